@@ -1,0 +1,17 @@
+# Notes
+
+## Open questions
+SPEC.md is a brief, so these were decided here. A modeler should confirm them.
+
+1. **Which flow is "the largest that keeps the clearance" if a smaller one isn't safe?** A sill can be flagged at a low flow and drowned at a high one. The largest safe flow is still given, with a count of the smaller ones that aren't safe.
+2. **Which stretch is "the weakest"?** The one that loses its clearance at the lowest tested flow. If no dike ever does, it's the section that comes closest.
+3. **Should floodplains be solved apart from the main channel?** The input has no bank markers and one roughness, so each section is one channel. Its conveyance is never allowed to fall as the water rises. Over a shallow floodplain this tends to give higher levels, and more flags, than a divided channel would.
+4. **Which level is meant if several balance?** The highest one with slow flow, since that's the worst for the dikes.
+
+## Rules that must always hold
+1. The sections that I'm told are overtopped are the ones that a plain solver finds, whatever other scenarios I run beside this one.
+2. A section is flagged exactly when no slow, deep flow balances there.
+3. A scenario is never called safe if a section is flagged, or if the water is closer to a dike top than I allow.
+4. Water is never reported below the riverbed.
+5. The largest safe flow is one that I tested, it's safe, and no larger one that I tested is.
+6. Rounding never makes the water look lower, or the clearance larger, than it was solved to be.
