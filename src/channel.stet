@@ -1,0 +1,162 @@
+// The shape of a cross-section, cut into horizontal bands at the heights of its surveyed points.
+// Within a band the banks are straight, so a short formula gives the exact shape of the water.
+import ./units { Distance, Elevation, million }
+
+pub const gravity = 9.80665
+
+// The solvers look this far above the bed, which is 100 km.
+pub const max_depth = 100_000 * million
+
+// Micrometers above a section's lowest point.
+pub type Depth = Int where 0 <= it <= max_depth
+
+pub data Point { offset: Distance, elevation: Elevation }
+
+// The part of a cross-section that's under water, in meters.
+pub data Wetted { area: F64, width: F64, perimeter: F64 }
+
+// A band covers the depths from `bottom` to `top`, inclusive. Across it, the Froude number of any
+// one flow only rises or only falls.
+pub data Band {
+  bottom: Depth,
+  top: Depth,
+  base: Wetted,       // with the water at `bottom`
+  width_growth: F64,  // for each meter that the water rises
+  perimeter_growth: F64,
+  least_conveyance: F64,  // the most that any lower depth has
+}
+
+// The bands are in rising order, and cover every Depth.
+pub type Channel { pub readonly bed: Elevation, pub readonly bands: List<Band> }
+
+// The points run from one bank to the other. Above the first and the last, the sides are vertical.
+pub fn Channel.new(points: [Point]) -> Channel {
+  bed = points.map(point => point.elevation).min() else panic("a section has points")
+  var bands = List<Band>()
+  var base = Wetted { area: 0.0, width: 0.0, perimeter: 0.0 }, least_conveyance = 0.0
+  for layer in layers(points, bed) {
+    base.width += layer.flat_width
+    base.perimeter += layer.flat_width
+    band = Band {
+      bottom: layer.bottom,
+      top: layer.top,
+      base,
+      width_growth: layer.width_growth,
+      perimeter_growth: layer.perimeter_growth,
+      least_conveyance,
+    }
+
+    push_split_at_froude_peak(edit bands, band)
+    base = band.wetted_above(F64(band.top + 1 - band.bottom))
+    if base.area > 0.0 { least_conveyance = max(least_conveyance, base.conveyance()) }
+  }
+
+  Channel { bed, bands }
+}
+
+pub fn Channel.band_at(self, depth: Depth) -> read Band {
+  @bands[@bands.partition_point(band => band.top < depth)]
+}
+
+pub fn Band.wetted_at(self, depth: Depth) -> Wetted { @wetted_above(F64(depth - @bottom)) }
+
+// Returns the shape of the water when it's this many micrometers above the band's bottom.
+pub inline fn Band.wetted_above(self, micrometers: F64) -> Wetted {
+  rise = micrometers * 1e-6
+  width = @width_growth.mul_add(rise, @base.width)
+  Wetted {
+    area: (@base.width + width).mul_add(0.5 * rise, @base.area),
+    width,
+    perimeter: @perimeter_growth.mul_add(rise, @base.perimeter),
+  }
+}
+
+// Manning's formula alone would have a river carry less as it spills onto a floodplain, where the
+// perimeter grows much faster than the area. So the conveyance is held until it has caught up.
+pub fn Band.conveyance_at(self, depth: Depth) -> F64 {
+  max(@wetted_at(depth).conveyance(), @least_conveyance)
+}
+
+// Returns A * (A / P)^(2/3). Manning's flow is this times the root of the slope, divided by n.
+pub inline fn Wetted.conveyance(self) -> F64 {
+  @area * @area * inverse_cube_root(@area * @perimeter * @perimeter)
+}
+
+// Slow, deep flow is subcritical: its Froude number is below 1. A dry section never has it.
+pub inline fn Wetted.is_slow(self, flow_squared: F64) -> Bool {
+  flow_squared * @width < gravity * @area * @area * @area
+}
+
+// Returns x^(-1/3) for a positive x, to about 13 digits. Unlike `cbrt`, it can be vectorized.
+inline fn inverse_cube_root(x: F64) -> F64 {
+  // A float's bits are nearly its logarithm, so dividing them by -3 comes within 4%.
+  third = (x.bits() >> 32) *% 0x5555_5555
+  rough = F64.from_bits(0x553e_f0ff_0000_0000 -% third)
+
+  // Each correction is the start of the series for (1 - error)^(-1/3).
+  error = (-x * rough).mul_add(rough * rough, 1.0)
+  closer =
+    (rough * error).mul_add(error.mul_add(error.mul_add(14.0 / 81.0, 2.0 / 9.0), 1.0 / 3.0), rough)
+  remaining = (-x * closer).mul_add(closer * closer, 1.0)
+  (closer * remaining).mul_add(remaining.mul_add(2.0 / 9.0, 1.0 / 3.0), closer)
+}
+
+// What the ground adds to the water's shape between one surveyed height and the next.
+type Layer {
+  bottom: Depth,
+  top: Depth,
+  flat_width: F64 = 0.0,
+  width_growth: F64 = 0.0,
+  perimeter_growth: F64 = 0.0,
+}
+
+fn layers(points: [Point], bed: Elevation) -> List<Layer> {
+  var heights = points.map(point => point.elevation - bed)
+  heights.sort()
+  heights.dedup()
+  var all = List.filled_by(heights.size, i => Layer {
+    bottom: heights[i],
+    top: if heights.get(i + 1) is some(next) { next - 1 } else { max_depth },
+  })
+
+  starts = points.map(point => heights.partition_point(height => height < point.elevation - bed))
+  for i in 1..points.size {
+    run = units.to_float(points[i].offset - points[i - 1].offset)
+    rise = units.to_float((points[i].elevation - points[i - 1].elevation).abs())
+    if starts[i] == starts[i - 1] {
+      all[starts[i]].flat_width += run
+      continue
+    }
+
+    width_growth = run / rise
+    perimeter_growth = (1.0 + width_growth * width_growth).sqrt()
+    for edit layer in all[min(starts[i - 1], starts[i])..max(starts[i - 1], starts[i])] {
+      layer.width_growth += width_growth
+      layer.perimeter_growth += perimeter_growth
+    }
+  }
+
+  for wall_start in [starts[0], starts[starts.size - 1]] {
+    for edit layer in all[wall_start..] { layer.perimeter_growth += 1.0 }
+  }
+
+  all
+}
+
+// The Froude number goes with width / area^3. Where a band widens quickly, that first rises, and
+// then falls once width_growth * area < 3 * width^2. It can't turn a second time.
+fn push_split_at_froude_peak(edit bands: List<Band>, band: Band) {
+  width = band.base.width
+  peak_width_squared = (2.0 * band.width_growth * band.base.area - width * width) / 5.0
+  if peak_width_squared > width * width {
+    rise = (peak_width_squared.sqrt() - width) / band.width_growth * F64(million)
+    if rise < F64(band.top - band.bottom) {
+      peak = band.bottom + (rise.floor().to_int() else panic("the peak is inside the band"))
+      bands.push(Band { ..band, top: peak })
+      bands.push(Band { ..band, bottom: peak + 1, base: band.wetted_at(peak + 1) })
+      return
+    }
+  }
+
+  bands.push(band)
+}

@@ -1,0 +1,53 @@
+import sim
+import ./model
+import ./shapes { any_points, micro, points_of, with_floodplain }
+
+fn is_close(a: F64, b: F64) -> Bool { (a - b).abs() <= 1e-9 * (1.0 + b.abs()) }
+
+test "a trapezoid, and the walls above it" {
+  channel = Channel.new(points_of([(0.0, 1.0), (4.0, -2.0), (14.0, -2.0), (18.0, 1.0)]))
+  expect channel.bed == micro(-2.0)
+  half = channel.band_at(micro(1.5)).wetted_at(micro(1.5))
+  expect is_close(half.area, 18.0) and is_close(half.width, 14.0) and is_close(half.perimeter, 15.0)
+  over = channel.band_at(micro(4.0)).wetted_at(micro(4.0))
+  expect is_close(over.area, 60.0) and is_close(over.width, 18.0) and is_close(over.perimeter, 22.0)
+}
+
+test "spilling onto a floodplain doesn't lower the conveyance" {
+  channel = Channel.new(with_floodplain(0.0))
+  bank_full = 20.0 * (20.0 / 14.0).pow(2.0 / 3.0)
+  expect is_close(channel.band_at(micro(2.01)).conveyance_at(micro(2.01)), bank_full)
+  expect channel.band_at(micro(3.0)).conveyance_at(micro(3.0)) > 8.0 * bank_full
+}
+
+test "the bands give the shape that the surveyed points do" (_seed: u8) {
+  points = any_points(-3.0)
+  channel = Channel.new(points)
+  depth = 1 + Sim.below(8 * million)
+  level = units.to_float(channel.bed + depth)
+  water = channel.band_at(depth).wetted_at(depth)
+  expected = model.shape(points, level)
+  expect is_close(water.area, expected.area) and is_close(water.width, expected.width)
+  expect is_close(water.perimeter, expected.perimeter)
+  expect is_close(channel.band_at(depth).conveyance_at(depth), model.conveyance(points, level))
+}
+
+test "the bands cover every depth, and the Froude number doesn't turn in one" (_seed: u8) {
+  var next = 0
+  for band in Channel.new(any_points(0.0)).bands {
+    expect band.bottom == next
+    next = band.top + 1
+    critical_flows = List
+      .filled_by(41, i => band.wetted_at(band.bottom + (band.top - band.bottom) * i / 40))
+      .filter(water => water.area > 0.0)
+      .map(water => water.area.powi(3) / water.width)
+    expect critical_flows.is_sorted() or critical_flows.reversed().is_sorted()
+  }
+
+  expect next == max_depth + 1
+}
+
+test "the inverse cube root has 13 digits" (fraction: u16, exponent: i8) {
+  x = (1.0 + F64(fraction) / 65_536.0).ldexp(2 * Int(exponent))
+  expect (inverse_cube_root(x) * x.cbrt() - 1.0).abs() < 1e-13
+}

@@ -1,0 +1,33 @@
+// Every quantity that's read or printed is a whole number of millionths of its SI unit, so
+// comparing a water level with a dike top involves no rounding. The ranges are far beyond any
+// river.
+
+pub const million = 1_000_000
+
+// Micrometers above the survey's datum.
+pub type Elevation = Int where -10_000 * million <= it <= 10_000 * million
+
+// Micrometers along the river, or across it.
+pub type Distance = Int where -100_000_000 * million <= it <= 100_000_000 * million
+
+// Millionths of a cubic meter per second.
+pub type Flow = Int where 0 <= it <= 10_000_000 * million
+
+// Millionths of Manning's n.
+pub type Roughness = Int where 0 <= it <= 10 * million
+
+// Reads a decimal number, to the nearest millionth.
+pub fn parse(text: Str) -> Int? {
+  number = try text.trim().to_float()
+  (number * F64(million)).round().to_int()
+}
+
+pub inline fn to_float(millionths: Int) -> F64 { F64(millionths) / F64(million) }
+
+// Returns the number in full, without trailing zeros.
+pub fn text(millionths: Int) -> Text {
+  sign = if millionths < 0 { "-" } else { "" }
+  whole = (millionths / million).abs()
+  fraction = (millionths % million).abs()
+  "{sign}{whole}.{fraction.zero_pad(6)}".without_trailing_zeros()
+}

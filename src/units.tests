@@ -1,0 +1,14 @@
+expect parse(" 1.25 ") == 1_250_000
+expect parse("-0.0000016") == -2
+expect parse("1e3") == 1000 * million
+expect parse("") is none
+expect parse("NaN") is none
+expect parse("1e300") is none
+
+expect text(0) == "0"
+expect text(100 * million) == "100"
+expect text(-30_000) == "-0.03"
+
+test "a printed number reads back the same" (distance: Distance) {
+  expect parse(text(distance)) == distance
+}
