@@ -1,6 +1,9 @@
 // A textbook model of the river, in meters. It works straight from the surveyed points, and calls
 // none of the program's code.
 import ./channel { Point }
+import ./river { Scenario }
+
+const g = 9.80665
 
 pub data Shape { area: F64, width: F64, perimeter: F64 }
 
@@ -37,4 +40,109 @@ pub fn conveyance(points: [Point], level: F64) -> F64 {
   }
 
   best
+}
+
+pub data Water { level: F64, is_flagged: Bool }
+
+// The standard step method. The stations are in micrometers.
+pub fn profile(stations: [Int], surveys: [List<Point>], scenario: Scenario) -> List<Water> {
+  (flow, sea) = (meters(scenario.flow), meters(scenario.sea))
+  var waters: List<Water> = [Water { level: sea, is_flagged: false }]
+  if not is_slow(surveys[0], flow, sea) { waters[0] = critical(slow_levels(surveys[0], flow)) }
+  for i in 1..surveys.size {
+    below = end_at(surveys[i - 1], scenario, waters[i - 1].level, stations[i] - stations[i - 1])
+    waters.push(step(surveys[i], scenario, below))
+  }
+
+  waters
+}
+
+// The downstream end of a reach.
+pub data End { energy: F64, conveyance: F64, distance: F64 }
+
+pub fn end_at(points: [Point], scenario: Scenario, level: F64, distance: Int) -> End {
+  End {
+    energy: energy(points, meters(scenario.flow), level),
+    conveyance: conveyance(points, level),
+    distance: meters(distance),
+  }
+}
+
+pub fn step(points: [Point], scenario: Scenario, below: End) -> Water {
+  (flow, n) = (meters(scenario.flow), meters(scenario.roughness))
+  slow = slow_levels(points, flow)
+  for (low, high) in reverse slow {
+    // `boundary` is only good to 1e-10, so a dry bed as high as the last one would seem to be wet.
+    is_short = surplus(points, flow, n, below, low) < -1e-9
+    if is_short and surplus(points, flow, n, below, high) >= 0.0 {
+      level = boundary(low, high, middle => surplus(points, flow, n, below, middle) >= 0.0)
+      return Water { level, is_flagged: false }
+    }
+  }
+
+  critical(slow)
+}
+
+fn critical(slow: [(F64, F64)]) -> Water {
+  Water { level: slow[slow.size - 1].0, is_flagged: true }
+}
+
+fn energy(points: [Point], flow: F64, level: F64) -> F64 {
+  level + (flow / shape(points, level).area).powi(2) / (2.0 * g)
+}
+
+fn surplus(points: [Point], flow: F64, n: F64, below: End, level: F64) -> F64 {
+  slope = (n * flow / ((conveyance(points, level) + below.conveyance) / 2.0)).powi(2)
+  energy(points, flow, level) - below.energy - slope * below.distance
+}
+
+fn is_slow(points: [Point], flow: F64, level: F64) -> Bool {
+  water = shape(points, level)
+  water.area > 0.0 and flow / water.area < (g * water.area / water.width).sqrt()
+}
+
+// Finds where the flow is slow, by sampling between each surveyed height and the next.
+fn slow_levels(points: [Point], flow: F64) -> List<(F64, F64)> {
+  heights = points.map(point => meters(point.elevation)).sorted() + [1000.0]
+  var ranges = List<(F64, F64)>(), previous = heights[0], start: F64? = none
+  for i in 1..heights.size {
+    if heights[i] == heights[i - 1] { continue }
+    (bottom, top) = (heights[i - 1], heights[i] - 1e-9)
+    evenly = List.filled_by(21, k => bottom + (top - bottom) * F64(k) / 20.0)
+    for level in (evenly + [fastest_level(points, bottom, top)]).sorted() {
+      if start is some(low) and not is_slow(points, flow, level) {
+        ranges.push((low, boundary(previous, level, middle => not is_slow(points, flow, middle))))
+        start = none
+      } else if start is none and is_slow(points, flow, level) {
+        start = boundary(previous, level, middle => is_slow(points, flow, middle))
+      }
+
+      previous = level
+    }
+  }
+
+  ranges + [(start else panic("1 km of water is slow"), previous)]
+}
+
+// Searches for the highest Froude number, since fast flow may take up only a sliver around it.
+fn fastest_level(points: [Point], bottom: F64, top: F64) -> F64 {
+  var low = bottom, high = top
+  for _ in 0..30 {
+    third = (high - low) / 3.0
+    (lower, upper) = (shape(points, low + third), shape(points, high - third))
+    is_rising = lower.width / lower.area.powi(3) < upper.width / upper.area.powi(3)
+    if is_rising { low += third } else { high -= third }
+  }
+
+  low
+}
+
+fn boundary(from: F64, to: F64, is_past: fn(F64) -> Bool) -> F64 {
+  var low = from, high = to
+  while high - low > 1e-10 {
+    middle = (low + high) / 2.0
+    if is_past(middle) { high = middle } else { low = middle }
+  }
+
+  high
 }

@@ -1,6 +1,7 @@
-// Cross-sections for the tests.
+// Cross-sections, rivers and scenarios for the tests.
 import sim
-import ./channel { Point }
+import ./channel { Channel, Point }
+import ./river { Scenario, Section }
 
 pub fn micro(meters: F64) -> Int { (meters * 1e6).round().to_int() else panic("it's in range") }
 
@@ -25,4 +26,35 @@ pub fn any_points(bed: F64) -> List<Point> {
   }
 
   points_of(pairs)
+}
+
+pub fn section(station: F64, points: [Point], dike: F64 = 100.0) -> Section {
+  Section {
+    station: micro(station),
+    channel: Channel.new(points),
+    left_dike: micro(dike),
+    right_dike: micro(dike),
+  }
+}
+
+pub fn scenario(flow: F64, sea: F64, roughness: F64 = 0.03) -> Scenario {
+  Scenario { flow: micro(flow), sea: micro(sea), roughness: micro(roughness) }
+}
+
+// Returns a rough river that has sills and pools, and the points of each of its sections.
+pub fn any_river(size: Int) -> (List<Section>, List<List<Point>>) {
+  var sections = List<Section>(), surveys = List<List<Point>>(), station = 0.0
+  for _ in 0..size {
+    points = any_points(F64(Sim.below(200)) / 100.0 - 3.0)
+    sections.push(section(station, points, dike: 2.0 + F64(Sim.below(400)) / 100.0))
+    surveys.push(points)
+    station += [1.0, 50.0, 800.0][Sim.below(3)]
+  }
+
+  (sections, surveys)
+}
+
+pub fn any_scenario() -> Scenario {
+  flow = F64(Sim.below(100)) * [0.01, 1.0, 15.0][Sim.below(3)]
+  scenario(flow, F64(Sim.below(900)) / 100.0 - 3.003, F64(10 + Sim.below(50)) / 1000.0)
 }

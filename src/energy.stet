@@ -1,0 +1,79 @@
+// The energy balance between a section and its downstream neighbor:
+//
+//   level + V^2 / 2g  =  downstream energy + length * (n * Q / mean conveyance)^2
+//
+// Heights are in micrometers. Both solvers do their arithmetic here, so they get the same bits.
+import ./channel { Band, Channel, Depth, Wetted, gravity }
+import ./river { Scenario, Section }
+import ./units { million }
+
+const head_per_velocity_squared = F64(million) / (2.0 * gravity)
+
+// A scenario, in the form that the balance uses.
+pub data Forcing { flow_squared: F64, friction: F64 }
+
+pub fn Forcing.of(scenario: Scenario) -> Forcing {
+  flow = units.to_float(scenario.flow)
+  root_friction = 2.0 * units.to_float(scenario.roughness) * flow
+  Forcing { flow_squared: flow * flow, friction: root_friction * root_friction }
+}
+
+// What a solved section hands to the next. The energy is above its own bed. It's carried along, and
+// not worked out again from the depth, so that rounding each depth up doesn't build up over a
+// river.
+pub data Handover { energy: F64, conveyance: F64 }
+
+// Starts from a depth that no balance gave: the sea's, or a flagged section's.
+pub fn Handover.at(channel: Channel, forcing: Forcing, depth: Depth) -> Handover {
+  band = channel.band_at(depth)
+  area = band.wetted_at(depth).area
+  Handover {
+    energy: F64(depth) + head_per_velocity_squared * forcing.flow_squared / (area * area),
+    conveyance: band.conveyance_at(depth),
+  }
+}
+
+// The river between two neighboring sections.
+pub data Reach { length: F64, bed_rise: F64 }
+
+pub fn Reach.between(downstream: Section, upstream: Section) -> Reach {
+  Reach {
+    length: F64(upstream.station - downstream.station),
+    bed_rise: F64(upstream.channel.bed - downstream.channel.bed),
+  }
+}
+
+// One section's equation. Here the downstream energy is above this section's bed.
+pub data Balance { flow_squared: F64, friction: F64, energy: F64, downstream_conveyance: F64 }
+
+pub inline fn Balance.new(forcing: Forcing, reach: Reach, downstream: Handover) -> Balance {
+  Balance {
+    flow_squared: forcing.flow_squared,
+    friction: forcing.friction * reach.length,
+    energy: downstream.energy - reach.bed_rise,
+    downstream_conveyance: downstream.conveyance,
+  }
+}
+
+// The surplus is how much more energy the water has at a depth than the balance asks for. Wherever
+// the flow is slow, it rises with the depth.
+pub data Trial { surplus: F64, handover: Handover }
+
+// The depth is a whole number within the band.
+pub inline fn Balance.try_depth(self, band: Band, depth: F64) -> Trial {
+  water = band.wetted_above(depth - F64(band.bottom))
+  conveyance = max(water.conveyance(), band.least_conveyance)
+  both_conveyances = conveyance + @downstream_conveyance
+
+  // One division serves for two.
+  inverse = 1.0 / (water.area * both_conveyances)
+  (per_area, per_conveyance) = (inverse * both_conveyances, inverse * water.area)
+  velocity_head = head_per_velocity_squared * @flow_squared * per_area * per_area
+  needed = @energy + @friction * per_conveyance * per_conveyance
+  available = depth + velocity_head
+
+  // The exact solution is less than a micrometer below the depth that's chosen. In very shallow
+  // water, that micrometer takes far more than its own height off the friction loss.
+  energy = max(needed, available - 1.0)
+  Trial { surplus: available - needed, handover: Handover { energy, conveyance } }
+}

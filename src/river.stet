@@ -1,0 +1,23 @@
+// What the solvers take and give.
+import ./channel { Channel, Depth }
+import ./units { Distance, Elevation, Flow, Roughness }
+
+// A river is a list of these, from the sea upstream. The station is the distance from the sea.
+pub data Section {
+  station: Distance,
+  channel: Channel,
+  left_dike: Elevation,
+  right_dike: Elevation,
+}
+
+pub data Scenario { flow: Flow, sea: Elevation, roughness: Roughness }
+
+// The water at one section. It's flagged if no slow, deep flow balances there. It holds a depth,
+// which can't be negative, so that no solver can put the water below the bed.
+pub data Stage { depth: Depth, is_flagged: Bool }
+
+pub fn Section.level(self, stage: Stage) -> Int {
+  claim result >= @channel.bed
+
+  @channel.bed + stage.depth
+}
