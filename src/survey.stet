@@ -1,0 +1,94 @@
+// Reads a river from two CSV files: one of surveyed points, and one of dike tops.
+import csv
+import parallel
+import ./channel { Channel, Point }
+import ./river { Section }
+import ./units { Distance, Elevation }
+
+// Something that's wrong in a file. The message doesn't name the file.
+pub data Problem { message: Text }
+
+// The points of each section, by its station.
+pub type Ground { points: Map<Distance, List<Point>> }
+
+pub fn read_ground(text: Str) -> Ground {
+  var points = Map<Distance, List<Point>>()
+  each_row(text, ["station", "offset", "elevation"], row => {
+    point = Point { offset: row.distance(1), elevation: row.elevation(2) }
+    edit section = points.get_or_insert(row.distance(0), [])
+    if section.last() is some(previous) and point.offset < previous.offset {
+      fail row.problem("the offsets of a section can't go backward")
+    }
+
+    section.push(point)
+  })
+
+  if points.is_empty() { fail Problem { message: "there are no sections" } }
+  for station, section in points {
+    if section[0].offset == section[section.size - 1].offset {
+      fail Problem { message: "the section at station {units.text(station)} has no width" }
+    }
+  }
+
+  Ground { points }
+}
+
+// Reads the dike tops, one row for each section, and returns the sections from the sea upstream.
+pub fn Ground.with_dikes(self, text: Str) -> List<Section> {
+  var dikes = Map<Distance, (Elevation, Elevation)>()
+  each_row(text, ["station", "left", "right"], row => {
+    (station, left, right) = (row.distance(0), row.elevation(1), row.elevation(2))
+    points = @points.get(station) else fail row.problem("no section was surveyed at this station")
+    if dikes.has(station) { fail row.problem("this station is listed twice") }
+    if points.all(point => min(left, right) <= point.elevation) {
+      fail row.problem("a dike top isn't above the riverbed")
+    }
+
+    dikes[station] = (left, right)
+  })
+
+  parallel.map(@points.keys().sorted(), station => {
+    (left_dike, right_dike) = dikes.get(station)
+      else fail Problem { message: "the section at station {units.text(station)} has no dikes" }
+    points = @points.get(station) else panic("the station is one of the keys")
+    Section { station, channel: Channel.new(points), left_dike, right_dike }
+  })
+}
+
+// The three cells of a line that are wanted, with the names of their columns.
+type Row { line: Size, names: [Str; 3], cells: [Str; 3] }
+
+// Finds the columns by name, in any order and any case, and ignores the others.
+fn each_row(text: Str, names: [Str; 3], visit: fn(Row) fails Problem) {
+  var reader = csv.named_reader(text, ',') catch error { fail Problem { message: "{error}" } }
+  header = reader.names.map(name => name.trim().lower_ascii())
+  var columns = [0; 3]
+  for i, name in names {
+    if header.count(each => each == name) != 1 {
+      fail Problem { message: "the first line has to name one column \"{name}\"" }
+    }
+
+    columns[i] = header.find_where(each => each == name) else panic("it was counted")
+  }
+
+  while (reader.next() catch error { fail Problem { message: "{error}" } }) {
+    cells: [Str; 3] = [reader.row[columns[0]], reader.row[columns[1]], reader.row[columns[2]]]
+    visit(Row { line: reader.line, names, cells })
+  }
+}
+
+fn Row.problem(self, message: Str) -> Problem { Problem { message: "line {@line}: {message}" } }
+
+fn Row.number(self, column: Int) -> Int {
+  units.parse(@cells[column]) else fail @problem("the {@names[column]} column needs a number")
+}
+
+fn Row.distance(self, column: Int) -> Distance {
+  Distance.of(@number(column))
+    else fail @problem("the {@names[column]} column has to be within 100,000 km of zero")
+}
+
+fn Row.elevation(self, column: Int) -> Elevation {
+  Elevation.of(@number(column))
+    else fail @problem("the {@names[column]} column has to be within 10,000 m of zero")
+}

@@ -1,0 +1,49 @@
+const ground = "station,offset,elevation\n500,0,-1\n500,20,-1.5\n0,0,-2\n0,30,-2\n"
+const dikes = "station,left,right\n0,4,4.5\n500,5.25,5\n"
+
+fn problem(ground_text: Str, dikes_text: Str) -> Text {
+  _ = read_ground(ground_text).with_dikes(dikes_text) catch error { return error.message }
+  "none"
+}
+
+test "sections are put in order from the sea, each with its own dikes" {
+  sections = read_ground(ground).with_dikes(dikes)
+  expect sections.map(each => (each.station, each.channel.bed, each.left_dike, each.right_dike))
+    == [(0, -2_000_000, 4_000_000, 4_500_000), (500_000_000, -1_500_000, 5_250_000, 5_000_000)]
+}
+
+test "a spreadsheet's export is read" {
+  exported = "\u{feff}Right, Station ,note,Left\r\n4.5, 0.0 ,\"a, b\",4\r\n\r\n5,5e2,,5.25\r\n"
+  expect read_ground(ground).with_dikes(exported) == read_ground(ground).with_dikes(dikes)
+}
+
+test "a bad survey is refused" {
+  expect problem("", dikes) == "the first line has to name one column \"station\""
+  expect problem("station,offset,elevation\n", dikes) == "there are no sections"
+  expect problem(ground + "0,29,1\n", dikes) == "line 6: the offsets of a section can't go backward"
+  expect problem(ground + "9,1,1\n9,1,0\n", dikes) == "the section at station 9 has no width"
+  expect problem(ground + "0,31,NaN\n", dikes) == "line 6: the elevation column needs a number"
+  expect problem(ground + "0,31,-99999\n", dikes)
+    == "line 6: the elevation column has to be within 10,000 m of zero"
+  expect problem(ground + "1e9,31,0\n", dikes)
+    == "line 6: the station column has to be within 100,000 km of zero"
+  expect problem(ground + "0,31\n", dikes)
+    == "a row has a different number of cells than the header, on line 6"
+}
+
+test "every section needs exactly one pair of dikes, above its bed" {
+  expect problem(ground, "station,left,right\n0,4,4\n") == "the section at station 500 has no dikes"
+  expect problem(ground, dikes + "0,9,9\n") == "line 4: this station is listed twice"
+  expect problem(ground, dikes + "7,9,9\n") == "line 4: no section was surveyed at this station"
+  expect problem(ground, "station,left,right\n0,4,-2\n")
+    == "line 2: a dike top isn't above the riverbed"
+  expect problem(ground, "station,left,Left,right\n")
+    == "the first line has to name one column \"left\""
+}
+
+test "a damaged file is read or refused, and never panics" (position: u8, byte: u8?) {
+  var damaged = copy ground.bytes
+  at = Int(position) % damaged.size
+  if byte is some(new) { damaged[at] = new } else { damaged.truncate(at) }
+  _ = problem(damaged.utf8_lossy(), dikes)
+}
