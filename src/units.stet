@@ -16,6 +16,9 @@ pub type Flow = Int where 0 <= it <= 10_000_000 * million
 // Millionths of Manning's n.
 pub type Roughness = Int where 0 <= it <= 10 * million
 
+// Micrometers that have to be left between the water and a dike top.
+pub type Clearance = Int where 0 <= it <= 10_000 * million
+
 // Reads a decimal number, to the nearest millionth.
 pub fn parse(text: Str) -> Int? {
   number = try text.trim().to_float()

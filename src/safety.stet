@@ -1,0 +1,115 @@
+// Judges a level profile against the dikes.
+import ./river { Section, Stage }
+import ./units { Clearance, Flow }
+
+// A scenario gets the first of these that applies to any of its sections.
+pub type Verdict = overtopped | too_close | flagged | safe
+
+// The section with the least clearance, and the run of sections around it that are too close.
+pub data Stretch { first: Size, last: Size, worst: Size, clearance: Int }
+
+pub data Outcome { verdict: Verdict, is_flagged: Bool, weakest: Stretch }
+
+// Returns how far the water is below the lower of the two dike tops.
+pub inline fn clearance(section: Section, stage: Stage) -> Int {
+  min(section.left_dike, section.right_dike) - section.level(stage)
+}
+
+pub fn judge(sections: [Section], stages: [Stage], required: Clearance) -> Outcome {
+  require sections.size > 0, stages.size == sections.size
+  claim (result.verdict is :safe) == every i in 0..sections.size {
+    not stages[i].is_flagged and not reaches(sections[i], stages[i], required)
+  }
+
+  claim (result.verdict is :overtopped)
+    == any i in 0..sections.size { reaches(sections[i], stages[i], 0) }
+
+  weakest = weakest_stretch(sections, stages, required)
+  is_flagged = stages.any(stage => stage.is_flagged)
+  Outcome { verdict: verdict(weakest.clearance, required, is_flagged), is_flagged, weakest }
+}
+
+pub fn verdict(least_clearance: Int, required: Clearance, is_flagged: Bool) -> Verdict {
+  if least_clearance < 0 { return :overtopped }
+  if least_clearance < required { return :too_close }
+  if is_flagged { :flagged } else { :safe }
+}
+
+// Returns the positions of the overtopped sections. Water that's level with a dike top is held.
+pub fn overtopped(sections: [Section], stages: [Stage]) -> List<Size> {
+  require stages.size == sections.size
+  claim every i in result { i < sections.size and reaches(sections[i], stages[i], 0) }
+  claim every i in 0..sections.size {
+    if reaches(sections[i], stages[i], 0) { result.has(i) }
+  }
+
+  var found = List<Size>()
+  for i, section in sections {
+    if clearance(section, stages[i]) < 0 { found.push(i) }
+  }
+
+  found
+}
+
+// Returns the position of the section nearest the sea that doesn't keep the clearance.
+pub fn first_too_close(sections: [Section], stages: [Stage], required: Clearance) -> Size? {
+  require stages.size == sections.size
+  claim if result is some(i) {
+    i < sections.size and reaches(sections[i], stages[i], required)
+  }
+
+  claim every i in 0..(result else sections.size) { not reaches(sections[i], stages[i], required) }
+
+  for i, section in sections {
+    if clearance(section, stages[i]) < required { return i }
+  }
+
+  none
+}
+
+// Takes each tested flow's verdict. A smaller flow than the result needn't be safe.
+pub fn largest_safe_flow(flows: [Flow], is_safe: [Bool]) -> Flow? {
+  require is_safe.size == flows.size
+  claim if result is some(flow) {
+    any i in 0..flows.size { flows[i] == flow and is_safe[i] }
+  }
+
+  claim every i in 0..flows.size {
+    if is_safe[i] { result is some(flow) and flows[i] <= flow }
+  }
+
+  var largest: Flow? = none
+  for i, flow in flows {
+    if is_safe[i] { largest = max(flow, largest else flow) }
+  }
+
+  largest
+}
+
+// Of sections that tie for the least clearance, the one nearest the sea is the worst.
+fn weakest_stretch(sections: [Section], stages: [Stage], required: Clearance) -> Stretch {
+  require sections.size > 0, stages.size == sections.size
+  claim result.first <= result.worst <= result.last < sections.size
+  claim result.clearance == clearance(sections[result.worst], stages[result.worst])
+  claim every i in 0..sections.size { result.clearance <= clearance(sections[i], stages[i]) }
+
+  var worst: Size = 0, least = clearance(sections[0], stages[0])
+  for i, section in sections {
+    here = clearance(section, stages[i])
+    if here < least { (worst, least) = (i, here) }
+  }
+
+  var first = worst, last = worst
+  while first > 0 and clearance(sections[first - 1], stages[first - 1]) < required { first -= 1 }
+  while last + 1 < sections.size and clearance(sections[last + 1], stages[last + 1]) < required {
+    last += 1
+  }
+
+  Stretch { first, last, worst, clearance: least }
+}
+
+// Whether the water is above the line that's `margin` below the top of either dike.
+spec fn reaches(section: Section, stage: Stage, margin: Int) -> Bool {
+  level = section.channel.bed + stage.depth
+  level + margin > section.left_dike or level + margin > section.right_dike
+}

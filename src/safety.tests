@@ -1,0 +1,52 @@
+import ./shapes { rectangle, section }
+
+// The water is 1,000 micrometers deep everywhere, and the lower dike is on alternate banks.
+fn river_with(clearances: [Int]) -> (List<Section>, List<Stage>) {
+  sections = List.filled_by(clearances.size, i => {
+    (low, high) = (1000 + clearances[i], 5000)
+    (left_dike, right_dike) = if i % 2 == 0 { (low, high) } else { (high, low) }
+    Section { ..section(F64(i), rectangle(10.0, 0.0)), left_dike, right_dike }
+  })
+
+  (sections, List.filled(clearances.size, Stage { depth: 1000, is_flagged: false }))
+}
+
+fn outcome_of(clearances: [Int], flagged: Size? = none) -> Outcome {
+  (sections, unflagged) = river_with(clearances)
+  var stages = unflagged
+  if flagged is some(i) { stages[i].is_flagged = true }
+  judge(sections, stages, 500)
+}
+
+test "a micrometer decides each verdict" {
+  expect outcome_of([900, 500]).verdict == :safe
+  expect outcome_of([900, 499]).verdict == :too_close
+  expect outcome_of([0, 900]).verdict == :too_close
+  expect outcome_of([-1, 900]).verdict == :overtopped
+}
+
+test "a flag keeps a scenario from being safe, and doesn't hide anything worse" {
+  expect outcome_of([900, 900], flagged: 1).verdict == :flagged
+  flooded = outcome_of([-1, 900], flagged: 1)
+  expect flooded.verdict == :overtopped and flooded.is_flagged
+  expect not outcome_of([-1, 900]).is_flagged
+}
+
+test "the weakest stretch is the run of too-close sections around the worst one" {
+  expect outcome_of([100, 500, 400, 50, -7, 499, 500, -7]).weakest
+    == Stretch { first: 2, last: 5, worst: 4, clearance: -7 }
+  expect outcome_of([3, 2, 3]).weakest == Stretch { first: 0, last: 2, worst: 1, clearance: 2 }
+  expect outcome_of([900, 600, 700]).weakest
+    == Stretch { first: 1, last: 1, worst: 1, clearance: 600 }
+}
+
+test "overtopped and too-close sections are found on either bank" {
+  (sections, stages) = river_with([500, 499, 0, -1, -1])
+  expect overtopped(sections, stages) == [3, 4]
+  expect first_too_close(sections, stages, 500) == 1
+  expect first_too_close(sections[..1], stages[..1], 500) is none
+}
+
+expect largest_safe_flow([10, 30, 20, 40], [false, true, true, false]) == 30
+expect largest_safe_flow([0], [true]) == 0
+expect largest_safe_flow([10], [false]) is none
