@@ -1,0 +1,52 @@
+// The scenarios to test, which are every combination of some flows, sea levels and roughnesses.
+import ./river { Scenario }
+import ./units { Elevation, Flow, Roughness }
+
+// This only stops a mistyped step from filling the memory.
+const max_values = 1_000_000
+
+pub table Problem | message: Str {
+  malformed       | "needs numbers or FROM:TO:STEP ranges, separated by commas"
+  backward        | "needs ranges that go upward, in steps of at least 0.000001"
+  too_many        | "has more than a million values"
+  out_of_range    | "has a value that's out of range"
+}
+
+pub data Sweep { flows: List<Flow>, seas: List<Elevation>, roughnesses: List<Roughness> }
+
+pub fn Sweep.size(self) -> Int { @flows.size * @seas.size * @roughnesses.size }
+
+// The flow changes fastest and the sea level slowest.
+pub fn Sweep.scenario(self, index: Int) -> Scenario {
+  require 0 <= index < @size()
+
+  condition = index / @flows.size
+  Scenario {
+    flow: @flows[index % @flows.size],
+    sea: @seas[condition / @roughnesses.size],
+    roughness: @roughnesses[condition % @roughnesses.size],
+  }
+}
+
+// Reads a list such as "0.5,1:3:0.25", and returns its values in rising order, with no repeats.
+pub fn parse_values<T>(text: Str, checked: fn(Int) -> T?) -> List<T> {
+  var values = List<Int>()
+  for item in text.split(',') {
+    numbers = item.split(':').list().map(part => units.parse(part) else fail Problem.malformed)
+    (from, to, step) = match numbers {
+      [only] => (only, only, 1)
+      [first, last, gap] => (first, last, gap)
+      else => fail Problem.malformed
+    }
+
+    if checked(from) is none or checked(to) is none { fail Problem.out_of_range }
+    if to < from or step <= 0 { fail Problem.backward }
+    count = (to - from) / step + 1
+    if count > max_values - values.size { fail Problem.too_many }
+    for i in 0..count { values.push(from + i * step) }
+  }
+
+  values.sort()
+  values.dedup()
+  values.map(value => checked(value) else panic("it's between two values that are in range"))
+}
