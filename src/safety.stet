@@ -29,7 +29,7 @@ pub fn judge(sections: [Section], stages: [Stage], required: Clearance) -> Outco
   Outcome { verdict: verdict(weakest.clearance, required, is_flagged), is_flagged, weakest }
 }
 
-pub fn verdict(least_clearance: Int, required: Clearance, is_flagged: Bool) -> Verdict {
+fn verdict(least_clearance: Int, required: Clearance, is_flagged: Bool) -> Verdict {
   if least_clearance < 0 { return :overtopped }
   if least_clearance < required { return :too_close }
   if is_flagged { :flagged } else { :safe }
@@ -46,6 +46,21 @@ pub fn overtopped(sections: [Section], stages: [Stage]) -> List<Size> {
   var found = List<Size>()
   for i, section in sections {
     if clearance(section, stages[i]) < 0 { found.push(i) }
+  }
+
+  found
+}
+
+// Returns the positions of the flagged sections.
+pub fn flagged(stages: [Stage]) -> List<Size> {
+  claim every i in result { i < stages.size and stages[i].is_flagged }
+  claim every i in 0..stages.size {
+    if stages[i].is_flagged { result.has(i) }
+  }
+
+  var found = List<Size>()
+  for i, stage in stages {
+    if stage.is_flagged { found.push(i) }
   }
 
   found

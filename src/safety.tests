@@ -11,10 +11,10 @@ fn river_with(clearances: [Int]) -> (List<Section>, List<Stage>) {
   (sections, List.filled(clearances.size, Stage { depth: 1000, is_flagged: false }))
 }
 
-fn outcome_of(clearances: [Int], flagged: Size? = none) -> Outcome {
+fn outcome_of(clearances: [Int], flag_at: Size? = none) -> Outcome {
   (sections, unflagged) = river_with(clearances)
   var stages = unflagged
-  if flagged is some(i) { stages[i].is_flagged = true }
+  if flag_at is some(i) { stages[i].is_flagged = true }
   judge(sections, stages, 500)
 }
 
@@ -26,8 +26,8 @@ test "a micrometer decides each verdict" {
 }
 
 test "a flag keeps a scenario from being safe, and doesn't hide anything worse" {
-  expect outcome_of([900, 900], flagged: 1).verdict == :flagged
-  flooded = outcome_of([-1, 900], flagged: 1)
+  expect outcome_of([900, 900], flag_at: 1).verdict == :flagged
+  flooded = outcome_of([-1, 900], flag_at: 1)
   expect flooded.verdict == :overtopped and flooded.is_flagged
   expect not outcome_of([-1, 900]).is_flagged
 }

@@ -34,3 +34,11 @@ pub fn text(millionths: Int) -> Text {
   fraction = (millionths % million).abs()
   "{sign}{whole}.{fraction.zero_pad(6)}".without_trailing_zeros()
 }
+
+// Appends a number of millimeters as meters, with three places.
+pub fn add_millimeters(edit out: List<u8>, millimeters: Int) {
+  if millimeters < 0 { out.push('-') }
+  out.extend_number(millimeters.abs() / 1000, 10)
+  fraction = millimeters.abs() % 1000
+  out.extend(['.', '0' + u8(fraction / 100), '0' + u8(fraction / 10 % 10), '0' + u8(fraction % 10)])
+}

@@ -12,3 +12,9 @@ expect text(-30_000) == "-0.03"
 test "a printed number reads back the same" (distance: Distance) {
   expect parse(text(distance)) == distance
 }
+
+test "millimeters are printed as meters" (millimeters: i32) {
+  var out = List<u8>()
+  add_millimeters(edit out, millimeters)
+  expect out.utf8_lossy() == (F64(millimeters) / 1000.0).to_fixed(3)
+}

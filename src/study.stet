@@ -1,0 +1,36 @@
+// Runs every scenario of a sweep on a river, on all cores.
+import parallel
+import ./plain
+import ./river { Scenario, Section, Stage }
+import ./sweep { Sweep }
+import ./units { Clearance }
+
+const batch_size = 32
+
+pub data Study { sections: List<Section>, sweep: Sweep, required: Clearance }
+  where sections.size > 0
+
+// Passes each scenario's profile to `digest`, on any core, and the results to `collect`, in order.
+// Only one round's results are in memory at a time.
+pub fn Study.run<R: Owned, E>(
+  self,
+  digest: pure fn(Scenario, [Stage]) -> R,
+  collect: fn(R) fails E,
+  batches_per_round: Int,
+) {
+  require batches_per_round > 0
+
+  batch_count = @sweep.size().ceil_div(batch_size)
+  for first_batch in 0..batch_count by batches_per_round {
+    batches = parallel.filled_by(min(batches_per_round, batch_count - first_batch), batch => {
+      start = (first_batch + batch) * batch_size
+      scenarios =
+        List.filled_by(min(batch_size, @sweep.size() - start), i => @sweep.scenario(start + i))
+      scenarios.map(scenario => digest(scenario, plain.profile(@sections, scenario)))
+    })
+
+    for batch in batches {
+      for digested in batch { collect(digested) }
+    }
+  }
+}
