@@ -4,6 +4,7 @@ import io
 import system
 import ./river { Section }
 import ./study { Study }
+import ./summary
 import ./survey
 import ./sweep { Sweep }
 import ./tables
@@ -13,16 +14,16 @@ import ./units { Clearance, Elevation, Flow, Roughness }
 // compares them with its dikes. Lengths are in meters. VALUES is a list such as 500,1000:4000:250,
 // where a range is FROM:TO:STEP.
 data Options {
-  sections: cli.File,           // a CSV file with the columns station, offset and elevation
-  dikes: cli.File,              // a CSV file with the columns station, left and right
-  flow: Text,                   // in cubic meters per second, from 0 to 10,000,000
-  sea: Text,                    // the level at the first section, from -10,000 to 10,000
-  roughness: Text,              // Manning's n, from 0 to 10
-  clearance: Text,              // the height that has to be left below every dike top
-  report: Report = :scenarios,  // what to print
+  sections: cli.File,         // a CSV file with the columns station, offset and elevation
+  dikes: cli.File,            // a CSV file with the columns station, left and right
+  flow: Text,                 // in cubic meters per second, from 0 to 10,000,000
+  sea: Text,                  // the level at the first section, from -10,000 to 10,000
+  roughness: Text,            // Manning's n, from 0 to 10
+  clearance: Text,            // the height that has to be left below every dike top
+  report: Report = :summary,  // what to print
 }
 
-type Report = scenarios | profiles
+type Report = summary | scenarios | profiles
 
 Options is cli.Cli {
   sections as "SECTIONS",
@@ -75,6 +76,7 @@ fn main() -> u8 {
   }
 
   io.with_stdout(write => match options.report {
+    :summary => write(summary.report(chosen))
     :scenarios => tables.write_scenarios(chosen, write)
     :profiles => tables.write_profiles(chosen, write)
   }) catch error {

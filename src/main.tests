@@ -62,6 +62,63 @@ test "a profile rounds levels up and clearances down" with scenarios {
   })
 }
 
+test "the summary has the weakest stretch, and the largest safe flows" with scenarios {
+  with_tool(() => {
+    expect output("--flow 0,10,50 --sea 0,1,2.1 --roughness 0") == """
+      3 sections, with a required clearance of 0.5 m
+      9 scenarios: 2 safe, 2 flagged, 0 too close, 5 overtopped
+        In 4 of them, a section has no slow, deep flow, so the levels from there upstream are estimates.
+
+      Weakest stretch: station 0 to 200
+        It loses its clearance first, at 0 m3/s, with sea level 2.1 and roughness 0.
+        That leaves -0.500 m on the right dike at station 200.
+
+      Largest flow that's safe at every sea level and roughness: none
+
+      sea  roughness  largest safe flow  smaller but unsafe  too close from  at station
+        0          0               none                   -              50  200
+        1          0                 10                   0              50  200
+      2.1          0               none                   -               0  0 to 200
+      """
+  })
+}
+
+// With no flow the sill is dry, but friction backs the other flows up until they drown it.
+test "a safe flow is reported with the smaller ones that are flagged" with scenarios {
+  with_tool(() => {
+    expect output("--flow 0,1,2 --sea 0 --roughness 0.5").lines()[4..].join("\n") == """
+      Weakest stretch: station 200
+        It keeps its clearance, but comes closest at 2 m3/s, with sea level 0 and roughness 0.5.
+        That leaves 0.878 m on the right dike at station 200.
+
+      Largest flow that's safe at every sea level and roughness: 2 m3/s
+        But 1 smaller flow isn't always safe.
+
+      sea  roughness  largest safe flow  smaller but unsafe  too close from  at station
+        0        0.5                  2                   1           never  -
+      """
+  })
+}
+
+// At 20 m3/s the sill is flagged, which is all that's wrong where there's no friction.
+test "a flow is only safe overall if it's safe at every sea level and roughness" with scenarios {
+  with_tool(() => {
+    expect output("--flow 5:20:5 --sea 1,1.05 --roughness 0,0.03").lines()[4..].join("\n") == """
+      Weakest stretch: station 200
+        It loses its clearance first, at 15 m3/s, with sea level 1.05 and roughness 0.03.
+        That leaves 0.497 m on the right dike at station 200.
+
+      Largest flow that's safe at every sea level and roughness: 10 m3/s
+
+       sea  roughness  largest safe flow  smaller but unsafe  too close from  at station
+         1          0                 15                   0           never  -
+         1       0.03                 15                   0              20  200
+      1.05          0                 15                   0           never  -
+      1.05       0.03                 10                   0              15  200
+      """
+  })
+}
+
 test "bad input is refused, with the option or the file that it's in" with scenarios {
   with_tool(() => {
     rest = "--sea 0 --roughness 0.03"
