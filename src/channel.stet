@@ -15,15 +15,21 @@ pub data Point { offset: Distance, elevation: Elevation }
 // The part of a cross-section that's under water, in meters.
 pub data Wetted { area: F64, width: F64, perimeter: F64 }
 
+// How the water's shape changes across a band.
+pub data Banks {
+  base: Wetted,       // with the water at the band's bottom
+  width_growth: F64,  // for each meter that the water rises
+  perimeter_growth: F64,
+  least_conveyance: F64,  // the most that any lower depth has
+}
+
 // A band covers the depths from `bottom` to `top`, inclusive. Across it, the Froude number of any
 // one flow only rises or only falls.
 pub data Band {
   bottom: Depth,
   top: Depth,
-  base: Wetted,       // with the water at `bottom`
-  width_growth: F64,  // for each meter that the water rises
-  perimeter_growth: F64,
-  least_conveyance: F64,  // the most that any lower depth has
+  banks: Banks,
+  slow_limit: F64 = 0.0,  // a flow whose square is less than this is slow from `top` all the way up
 }
 
 // The bands are in rising order, and cover every Depth.
@@ -37,18 +43,23 @@ pub fn Channel.new(points: [Point]) -> Channel {
   for layer in layers(points, bed) {
     base.width += layer.flat_width
     base.perimeter += layer.flat_width
-    band = Band {
-      bottom: layer.bottom,
-      top: layer.top,
+    banks = Banks {
       base,
       width_growth: layer.width_growth,
       perimeter_growth: layer.perimeter_growth,
       least_conveyance,
     }
 
-    push_split_at_froude_peak(edit bands, band)
-    base = band.wetted_above(F64(band.top + 1 - band.bottom))
+    push_split_at_froude_peak(edit bands, Band { bottom: layer.bottom, top: layer.top, banks })
+    base = banks.wetted_above(F64(layer.top + 1 - layer.bottom))
     if base.area > 0.0 { least_conveyance = max(least_conveyance, base.conveyance()) }
+  }
+
+  var limit = F64.infinity()
+  for i in reverse 0..bands.size {
+    edit band = bands[i]
+    band.slow_limit = min(limit, band.wetted_at(band.top).critical_flow_squared())
+    limit = min(band.slow_limit, band.banks.base.critical_flow_squared())
   }
 
   Channel { bed, bands }
@@ -58,10 +69,10 @@ pub fn Channel.band_at(self, depth: Depth) -> read Band {
   @bands[@bands.partition_point(band => band.top < depth)]
 }
 
-pub fn Band.wetted_at(self, depth: Depth) -> Wetted { @wetted_above(F64(depth - @bottom)) }
+pub fn Band.wetted_at(self, depth: Depth) -> Wetted { @banks.wetted_above(F64(depth - @bottom)) }
 
 // Returns the shape of the water when it's this many micrometers above the band's bottom.
-pub inline fn Band.wetted_above(self, micrometers: F64) -> Wetted {
+pub inline fn Banks.wetted_above(self, micrometers: F64) -> Wetted {
   rise = micrometers * 1e-6
   width = @width_growth.mul_add(rise, @base.width)
   Wetted {
@@ -74,7 +85,7 @@ pub inline fn Band.wetted_above(self, micrometers: F64) -> Wetted {
 // Manning's formula alone would have a river carry less as it spills onto a floodplain, where the
 // perimeter grows much faster than the area. So the conveyance is held until it has caught up.
 pub fn Band.conveyance_at(self, depth: Depth) -> F64 {
-  max(@wetted_at(depth).conveyance(), @least_conveyance)
+  max(@wetted_at(depth).conveyance(), @banks.least_conveyance)
 }
 
 // Returns A * (A / P)^(2/3). Manning's flow is this times the root of the slope, divided by n.
@@ -85,6 +96,10 @@ pub inline fn Wetted.conveyance(self) -> F64 {
 // Slow, deep flow is subcritical: its Froude number is below 1. A dry section never has it.
 pub inline fn Wetted.is_slow(self, flow_squared: F64) -> Bool {
   flow_squared * @width < gravity * @area * @area * @area
+}
+
+fn Wetted.critical_flow_squared(self) -> F64 {
+  if @area > 0.0 { gravity * @area * @area * @area / @width } else { 0.0 }
 }
 
 // Returns x^(-1/3) for a positive x, to about 13 digits. Unlike `cbrt`, it can be vectorized.
@@ -146,14 +161,15 @@ fn layers(points: [Point], bed: Elevation) -> List<Layer> {
 // The Froude number goes with width / area^3. Where a band widens quickly, that first rises, and
 // then falls once width_growth * area < 3 * width^2. It can't turn a second time.
 fn push_split_at_froude_peak(edit bands: List<Band>, band: Band) {
-  width = band.base.width
-  peak_width_squared = (2.0 * band.width_growth * band.base.area - width * width) / 5.0
+  (banks, width) = (band.banks, band.banks.base.width)
+  peak_width_squared = (2.0 * banks.width_growth * banks.base.area - width * width) / 5.0
   if peak_width_squared > width * width {
-    rise = (peak_width_squared.sqrt() - width) / band.width_growth * F64(million)
+    rise = (peak_width_squared.sqrt() - width) / banks.width_growth * F64(million)
     if rise < F64(band.top - band.bottom) {
       peak = band.bottom + (rise.floor().to_int() else panic("the peak is inside the band"))
+      upper_banks = Banks { ..banks, base: band.wetted_at(peak + 1) }
       bands.push(Band { ..band, top: peak })
-      bands.push(Band { ..band, bottom: peak + 1, base: band.wetted_at(peak + 1) })
+      bands.push(Band { ..band, bottom: peak + 1, banks: upper_banks })
       return
     }
   }

@@ -3,7 +3,7 @@
 //   level + V^2 / 2g  =  downstream energy + length * (n * Q / mean conveyance)^2
 //
 // Heights are in micrometers. Both solvers do their arithmetic here, so they get the same bits.
-import ./channel { Band, Channel, Depth, Wetted, gravity }
+import ./channel { Banks, Channel, Depth, Wetted, gravity }
 import ./river { Scenario, Section }
 import ./units { million }
 
@@ -56,24 +56,42 @@ pub inline fn Balance.new(forcing: Forcing, reach: Reach, downstream: Handover) 
 }
 
 // The surplus is how much more energy the water has at a depth than the balance asks for. Wherever
-// the flow is slow, it rises with the depth.
-pub data Trial { surplus: F64, handover: Handover }
+// the flow is slow, it rises with the depth. `excess` is Newton's estimate of how much too deep the
+// water is.
+pub data Trial { surplus: F64, excess: F64, froude_squared: F64, handover: Handover }
 
-// The depth is a whole number within the band.
-pub inline fn Balance.try_depth(self, band: Band, depth: F64) -> Trial {
-  water = band.wetted_above(depth - F64(band.bottom))
-  conveyance = max(water.conveyance(), band.least_conveyance)
+// The depth is a whole number, in the band that has these banks and this bottom.
+pub inline fn Balance.try_depth(self, banks: Banks, bottom: F64, depth: F64) -> Trial {
+  water = banks.wetted_above(depth - bottom)
+  own_conveyance = water.conveyance()
+  is_held = own_conveyance < banks.least_conveyance
+  conveyance = if is_held { banks.least_conveyance } else { own_conveyance }
   both_conveyances = conveyance + @downstream_conveyance
 
   // One division serves for two.
   inverse = 1.0 / (water.area * both_conveyances)
   (per_area, per_conveyance) = (inverse * both_conveyances, inverse * water.area)
   velocity_head = head_per_velocity_squared * @flow_squared * per_area * per_area
-  needed = @energy + @friction * per_conveyance * per_conveyance
+  loss = @friction * per_conveyance * per_conveyance
+  needed = @energy + loss
   available = depth + velocity_head
+  surplus = available - needed
 
   // The exact solution is less than a micrometer below the depth that's chosen. In very shallow
   // water, that micrometer takes far more than its own height off the friction loss.
-  energy = max(needed, available - 1.0)
-  Trial { surplus: available - needed, handover: Handover { energy, conveyance } }
+  energy = if surplus > 1.0 { available - 1.0 } else { needed }
+
+  // These slopes are multiplied by the perimeter, which saves dividing by it.
+  widening = water.width * per_area
+  froude_squared = 2e-6 * velocity_head * widening
+  conveyance_slope =
+    (5.0 / 3.0 * widening).mul_add(water.perimeter, -2.0 / 3.0 * banks.perimeter_growth)
+  loss_slope = if is_held {
+    0.0
+  } else {
+    2e-6 * loss * per_conveyance * conveyance * conveyance_slope
+  }
+
+  excess = surplus * water.perimeter / (1.0 - froude_squared).mul_add(water.perimeter, loss_slope)
+  Trial { surplus, excess, froude_squared, handover: Handover { energy, conveyance } }
 }

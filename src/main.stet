@@ -21,6 +21,7 @@ data Options {
   roughness: Text,            // Manning's n, from 0 to 10
   clearance: Text,            // the height that has to be left below every dike top
   report: Report = :summary,  // what to print
+  plain: Bool,                // use the slow, plain solver, which should print exactly the same
 }
 
 type Report = summary | scenarios | profiles
@@ -66,7 +67,12 @@ fn read_study(options: Options) -> Study {
 
   some(some(required)) = units.parse(options.clearance).map(n => Clearance.of(n))
     else fail BadInput { message: "--clearance needs a number from 0 to 10,000" }
-  Study { sections: read_river(options.sections, options.dikes), sweep: tested, required }
+  Study {
+    sections: read_river(options.sections, options.dikes),
+    sweep: tested,
+    required,
+    is_plain: options.plain,
+  }
 }
 
 fn main() -> u8 {

@@ -119,6 +119,13 @@ test "a flow is only safe overall if it's safe at every sea level and roughness"
   })
 }
 
+test "the plain solver prints the same profiles" with scenarios {
+  with_tool(() => {
+    options = "--flow 0:60:5 --sea -3:3:1 --roughness 0.03 --report profiles"
+    expect output(options) == output("{options} --plain")
+  })
+}
+
 test "bad input is refused, with the option or the file that it's in" with scenarios {
   with_tool(() => {
     rest = "--sea 0 --roughness 0.03"

@@ -73,7 +73,8 @@ fn flagged(channel: Channel, forcing: Forcing, depth: Depth) -> Step {
 }
 
 fn trial_at(channel: Channel, balance: Balance, depth: Depth) -> Trial {
-  balance.try_depth(channel.band_at(depth), F64(depth))
+  band = channel.band_at(depth)
+  balance.try_depth(band.banks, F64(band.bottom), F64(depth))
 }
 
 fn has_enough(channel: Channel, balance: Balance, depth: Depth) -> Bool {

@@ -1,14 +1,19 @@
 // Runs every scenario of a sweep on a river, on all cores.
 import parallel
+import ./lanes
 import ./plain
 import ./river { Scenario, Section, Stage }
 import ./sweep { Sweep }
 import ./units { Clearance }
 
-const batch_size = 32
+const batch_size = lanes.width
 
-pub data Study { sections: List<Section>, sweep: Sweep, required: Clearance }
-  where sections.size > 0
+pub data Study {
+  sections: List<Section>,
+  sweep: Sweep,
+  required: Clearance,
+  is_plain: Bool = false,
+} where sections.size > 0
 
 // Passes each scenario's profile to `digest`, on any core, and the results to `collect`, in order.
 // Only one round's results are in memory at a time.
@@ -26,7 +31,13 @@ pub fn Study.run<R: Owned, E>(
       start = (first_batch + batch) * batch_size
       scenarios =
         List.filled_by(min(batch_size, @sweep.size() - start), i => @sweep.scenario(start + i))
-      scenarios.map(scenario => digest(scenario, plain.profile(@sections, scenario)))
+      profiles = if @is_plain {
+        scenarios.map(scenario => plain.profile(@sections, scenario))
+      } else {
+        lanes.profiles(@sections, scenarios)
+      }
+
+      List.filled_by(scenarios.size, i => digest(scenarios[i], profiles[i]))
     })
 
     for batch in batches {

@@ -1,0 +1,28 @@
+"""Writes sections.csv and dikes.csv for a made-up lowland river, with floodplains and a sill.
+
+Usage: make_river.py SECTIONS POINTS_PER_SECTION
+"""
+import math
+import random
+import sys
+
+LENGTH = 100_000
+section_count, point_count = map(int, sys.argv[1:])
+noise = random.Random(1)
+
+with open("sections.csv", "w") as sections, open("dikes.csv", "w") as dikes:
+    print("station,offset,elevation", file=sections)
+    print("station,left,right", file=dikes)
+    for i in range(section_count):
+        station = LENGTH * i // section_count
+        floodplain = 1 + station / 10_000
+        width = 700 + 200 * math.sin(station / 3000) + 40 * noise.random()
+        depth = 1.5 if i == section_count * 4 // 5 else 6 + noise.random()
+        left, right = (floodplain + 5 + 0.8 * noise.random() for _ in range(2))
+        print(f"{station},{left:.2f},{right:.2f}", file=dikes)
+        for k in range(point_count):
+            across = k / (point_count - 1)
+            channel = depth * math.exp(-(((across - 0.45) / 0.17) ** 4))
+            ground = floodplain - channel + 0.4 * noise.random()
+            elevation = left if k == 0 else right if k == point_count - 1 else ground
+            print(f"{station},{across * width:.1f},{elevation:.2f}", file=sections)
