@@ -32,8 +32,13 @@ pub data Band {
   slow_limit: F64 = 0.0,  // a flow whose square is less than this is slow from `top` all the way up
 }
 
-// The bands are in rising order, and cover every Depth.
-pub type Channel { pub readonly bed: Elevation, pub readonly bands: List<Band> }
+// The bands are in rising order, and cover every Depth. Their tops are also kept side by side, so
+// that a search reads only a few cache lines.
+pub type Channel {
+  pub readonly bed: Elevation,
+  pub readonly bands: List<Band>,
+  pub readonly tops: List<F64>,
+}
 
 // The points run from one bank to the other. Above the first and the last, the sides are vertical.
 pub fn Channel.new(points: [Point]) -> Channel {
@@ -62,11 +67,13 @@ pub fn Channel.new(points: [Point]) -> Channel {
     limit = min(band.slow_limit, band.banks.base.critical_flow_squared())
   }
 
-  Channel { bed, bands }
+  Channel { bed, bands, tops: bands.map(band => F64(band.top)) }
 }
 
-pub fn Channel.band_at(self, depth: Depth) -> read Band {
-  @bands[@bands.partition_point(band => band.top < depth)]
+pub fn Channel.band_at(self, depth: Depth) -> read Band { @bands[@band_index(F64(depth))] }
+
+pub inline fn Channel.band_index(self, depth: F64) -> Int {
+  @tops.partition_point(top => top < depth)
 }
 
 pub fn Band.wetted_at(self, depth: Depth) -> Wetted { @banks.wetted_above(F64(depth - @bottom)) }

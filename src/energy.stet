@@ -60,10 +60,14 @@ pub inline fn Balance.new(forcing: Forcing, reach: Reach, downstream: Handover) 
 // water is.
 pub data Trial { surplus: F64, excess: F64, froude_squared: F64, handover: Handover }
 
-// The depth is a whole number, in the band that has these banks and this bottom.
-pub inline fn Balance.try_depth(self, banks: Banks, bottom: F64, depth: F64) -> Trial {
-  water = banks.wetted_above(depth - bottom)
-  own_conveyance = water.conveyance()
+// Takes the water's shape at the depth, its `conveyance()`, and the banks of the band that it's in.
+pub inline fn Balance.try_depth(
+  self,
+  banks: Banks,
+  depth: F64,
+  water: Wetted,
+  own_conveyance: F64,
+) -> Trial {
   is_held = own_conveyance < banks.least_conveyance
   conveyance = if is_held { banks.least_conveyance } else { own_conveyance }
   both_conveyances = conveyance + @downstream_conveyance

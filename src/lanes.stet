@@ -5,7 +5,7 @@
 // rises, so that's the depth that the plain solver bisects to. Any other lane is handed to the
 // plain solver for that one section. Either way the next section starts from the very same numbers.
 import masks
-import ./channel { Band, Banks, Channel, Wetted, max_depth }
+import ./channel { Banks, Channel, Wetted, max_depth }
 import ./energy { Balance, Forcing, Handover, Reach }
 import ./plain { Step }
 import ./river { Scenario, Section, Stage }
@@ -39,6 +39,10 @@ pub fn profiles(sections: [Section], scenarios: [Scenario]) -> List<List<Stage>>
   used = all_lanes >> (width - scenarios.size)
   for i in 1..sections.size {
     channel = sections[i].channel
+    if sections.get(i + 1) is some(next) {
+      for at in 0..next.channel.tops.size by 8 { next.channel.tops.prefetch(at) }
+    }
+
     reach = Reach.between(sections[i - 1], sections[i])
     unsolved = lanes.step_upstream(channel, reach, used)
     for k, edit stages in all {
@@ -101,12 +105,16 @@ simd fn Lanes.step_upstream(edit self, channel: Channel, reach: Reach, used: u32
   // `low` is too shallow, or not surely slow. `high` has enough energy, and would hand over these.
   var low = zeros, high = [unknown_high; width], energy = zeros, conveyance = zeros
   var short = [-1.0; width]  // The last depth that was surely slow, and short of energy.
-  var seats = Seats {}, strayed = used
+  var seats = Seats {}, strayed = used, own_conveyance = zeros
   for _ in 0..max_rounds {
-    seats.move(channel.bands, depth, strayed)
+    seats.move(channel, depth, strayed)
+
+    // A round is one long chain of arithmetic. In short loops, more vectors are under way at once.
+    for k in 0..width { own_conveyance[k] = seats.wetted(k, depth[k]).conveyance() }
     for k in 0..width {
       balance = Balance.new(@forcing(k), reach, @handover(k))
-      trial = balance.try_depth(seats.banks(k), seats.bottom[k], depth[k])
+      trial =
+        balance.try_depth(seats.banks(k), depth[k], seats.wetted(k, depth[k]), own_conveyance[k])
       is_slow = (trial.froude_squared < max_froude_squared)
         & (@flow_squared[k] < max_froude_squared * seats.slow_limit[k])
       has_enough = is_slow & (trial.surplus >= 0.0)
@@ -169,17 +177,16 @@ type Seats {
 
 // Finds the bands of the lanes whose bits are set. Neighboring lanes have similar scenarios, so
 // each search walks on from where the last one ended.
-inline fn Seats.move(edit self, bands: [Band], depths: Row, moving: u32) {
+inline fn Seats.move(edit self, channel: Channel, depths: Row, moving: u32) {
   if moving == 0 { return }
   var remaining = moving
-  first_depth = depths[moving.trailing_zeros()]
-  var at = bands.partition_point(band => F64(band.top) < first_depth)
+  var at = channel.band_index(depths[moving.trailing_zeros()])
   while remaining != 0 {
     k = remaining.trailing_zeros()
     remaining &= remaining - 1
-    while F64(bands[at].top) < depths[k] { at += 1 }
-    while F64(bands[at].bottom) > depths[k] { at -= 1 }
-    band = bands[at]
+    while channel.tops[at] < depths[k] { at += 1 }
+    while at > 0 and channel.tops[at - 1] >= depths[k] { at -= 1 }
+    band = channel.bands[at]
     @bottom[k] = F64(band.bottom)
     @top[k] = F64(band.top)
     @area[k] = band.banks.base.area
@@ -199,4 +206,8 @@ inline fn Seats.banks(self, k: Int) -> Banks {
     perimeter_growth: @perimeter_growth[k],
     least_conveyance: @least_conveyance[k],
   }
+}
+
+inline fn Seats.wetted(self, k: Int, depth: F64) -> Wetted {
+  @banks(k).wetted_above(depth - @bottom[k])
 }

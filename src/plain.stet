@@ -74,7 +74,8 @@ fn flagged(channel: Channel, forcing: Forcing, depth: Depth) -> Step {
 
 fn trial_at(channel: Channel, balance: Balance, depth: Depth) -> Trial {
   band = channel.band_at(depth)
-  balance.try_depth(band.banks, F64(band.bottom), F64(depth))
+  water = band.wetted_at(depth)
+  balance.try_depth(band.banks, F64(depth), water, water.conveyance())
 }
 
 fn has_enough(channel: Channel, balance: Balance, depth: Depth) -> Bool {
