@@ -42,6 +42,9 @@ pub type Channel {
 
 // The points run from one bank to the other. Above the first and the last, the sides are vertical.
 pub fn Channel.new(points: [Point]) -> Channel {
+  claim every point in points { result.bed <= point.elevation }
+  claim any point in points { result.bed == point.elevation }
+
   bed = points.map(point => point.elevation).min() else panic("a section has points")
   var bands = List<Band>()
   var base = Wetted { area: 0.0, width: 0.0, perimeter: 0.0 }, least_conveyance = 0.0
