@@ -15,6 +15,10 @@ pub data Study {
   is_plain: Bool = false,
 } where sections.size > 0
 
+// Returns how many batches have about this many water levels, but at least a few, to keep cores
+// busy.
+pub fn Study.batches_with(self, levels: Int) -> Int { max(4, levels / batch_size / @sections.size) }
+
 // Passes each scenario's profile to `digest`, on any core, and the results to `collect`, in order.
 // Only one round's results are in memory at a time.
 pub fn Study.run<R: Owned, E>(

@@ -25,7 +25,7 @@ pub fn write_scenarios<E>(study: Study, write: fn([u8]) fails E) {
   study.run(
     (scenario, stages) => scenario_row(study, stations, scenario, stages),
     rows => write(rows),
-    batches_per_round: 64,
+    batches_per_round: study.batches_with(levels: 4_000_000),
   )
 }
 
@@ -35,7 +35,7 @@ pub fn write_profiles<E>(study: Study, write: fn([u8]) fails E) {
   study.run(
     (scenario, stages) => profile_rows(study, places, scenario, stages),
     rows => write(rows),
-    batches_per_round: 16,
+    batches_per_round: study.batches_with(levels: 1_000_000),
   )
 }
 
