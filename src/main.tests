@@ -67,7 +67,7 @@ test "the summary has the weakest stretch, and the largest safe flows" with scen
     expect output("--flow 0,10,50 --sea 0,1,2.1 --roughness 0") == """
       3 sections, with a required clearance of 0.5 m
       9 scenarios: 2 safe, 2 flagged, 0 too close, 5 overtopped
-        In 4 of them, a section has no slow, deep flow, so the levels from there upstream are estimates.
+        In all, 4 have a section with no slow, deep flow. Levels from there upstream are estimates.
 
       Weakest stretch: station 0 to 200
         It loses its clearance first, at 0 m3/s, with sea level 2.1 and roughness 0.

@@ -76,14 +76,17 @@ fn weakest_of(all: [Judged]) -> Judged {
 }
 
 fn counts_text(study: Study, tally: Tally) -> Text {
-  counts = Verdict.all.reversed()
-    .map(verdict => "{tally.by_verdict[Int(verdict)]} {verdict.name.replace("_", " ")}")
+  counts = Verdict.all.reversed().map(
+    verdict => "{tally.by_verdict[Int(verdict)].with_commas()} {verdict.name.replace("_", " ")}"
+  )
   sections = study.sections.size.with_noun("section", "sections")
   var text = "{sections}, with a required clearance of {units.text(study.required)} m\n"
   text.add("{study.sweep.size().with_noun("scenario", "scenarios")}: {counts.join(", ")}\n")
   if tally.with_flags > 0 {
-    text.add("  In {tally.with_flags} of them, a section has no slow, deep flow, ")
-    text.add("so the levels from there upstream are estimates.\n")
+    text.add(
+      "  In all, {tally.with_flags.with_noun("has", "have")} a section with no slow, deep flow. "
+    )
+    text.add("Levels from there upstream are estimates.\n")
   }
 
   text
