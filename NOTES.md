@@ -15,3 +15,16 @@ SPEC.md is a brief, so these were decided here. A modeler should confirm them.
 4. Water is never reported below the riverbed.
 5. The largest safe flow is one that I tested, it's safe, and no larger one that I tested is.
 6. Rounding never makes the water look lower, or the clearance larger, than it was solved to be.
+
+## Other rules
+- Water that's exactly level with a dike top isn't overtopping it, and exactly the required clearance is enough.
+- Above the first and the last surveyed point, a section's sides are vertical walls.
+- The sea level applies at the lowest station, which needn't be 0. That section is flagged if the sea is too low for slow flow there.
+- A flagged section takes the highest of its critical depths. If no depth up to 100 km would do, it takes 100 km.
+- With no flow, a section whose bed is at or above the water is dry, and so is flagged.
+- A stretch is a run of neighboring sections that are too close on either bank, around the one with the least clearance. A tie goes to the one nearest the sea.
+- Numbers are read to the nearest millionth. Heights have to be within 10 km of zero, and stations and offsets within 100,000 km. `--help` gives the options' ranges.
+- An option's values are sorted, and repeats are dropped. It can have up to a million. A range includes TO only if a step lands on it.
+- Rows are printed by sea level, then roughness, then flow, and then station.
+- Sections may come in any order, and columns in any order or case. Other columns are ignored.
+- A section is refused if it has no width, if its offsets go backward, if it hasn't exactly one row of dikes, or if a dike top isn't above its bed.
