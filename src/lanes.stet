@@ -23,48 +23,71 @@ const max_froude_squared = 0.99
 // A depth that's never tried, and so stands for a bound that hasn't been found.
 const unknown_high = F64(max_depth + 1)
 
-type Row = [F64; width]
+pub type Row = [F64; width]
 
 const zeros: Row = [0.0; width]
 
-// Returns the water at each section, for each scenario.
-pub fn profiles(sections: [Section], scenarios: [Scenario]) -> List<List<Stage>> {
-  require sections.size > 0, 0 < scenarios.size <= width
+// Scenarios that step upstream together. Scenario number `n` is in lane `n % width` of group
+// `n / width`. The last group may have spare lanes, whose numbers mean nothing.
+pub type Batch {
+  pub readonly groups: List<Lanes>,
+  pub readonly flagged: List<Size>,  // the scenarios that are flagged at the last section
+}
 
-  var lanes = Lanes {}, all = List<List<Stage>>()
-  for k, scenario in scenarios {
-    all.push(List.filled(sections.size, lanes.start(k, sections[0].channel, scenario)))
+// Solves each section in turn, from the sea, and shows it to `visit` with its position.
+pub fn solve(sections: [Section], scenarios: [Scenario], visit: fn(Size, Batch)) {
+  require sections.size > 0
+
+  var batch = Batch { groups: List.filled(scenarios.size.ceil_div(width), Lanes {}), flagged: [] }
+  for n, scenario in scenarios {
+    stage = batch.groups[n / width].start(n % width, sections[0].channel, scenario)
+    if stage.is_flagged { batch.flagged.push(n) }
   }
 
-  used = all_lanes >> (width - scenarios.size)
+  visit(0, batch)
   for i in 1..sections.size {
     channel = sections[i].channel
-    if sections.get(i + 1) is some(next) {
-      for at in 0..next.channel.tops.size by 8 { next.channel.tops.prefetch(at) }
-    }
-
     reach = Reach.between(sections[i - 1], sections[i])
-    unsolved = lanes.step_upstream(channel, reach, used)
-    for k, edit stages in all {
-      if (unsolved >> k) & 1 == 0 {
-        depth = lanes.depth[k].to_int(0, max_depth) else panic("only real depths are tried")
-        stages[i] = Stage { depth, is_flagged: false }
-      } else {
+    batch.flagged.clear()
+    for g, edit lanes in batch.groups {
+      used = all_lanes >> max((g + 1) * width - scenarios.size, 0)
+      var unsolved = lanes.step_upstream(channel, reach, used)
+      while unsolved != 0 {
+        k = unsolved.trailing_zeros()
+        unsolved &= unsolved - 1
         step = plain.step_upstream(channel, lanes.forcing(k), reach, lanes.handover(k))
         lanes.resume_from(k, step)
-        stages[i] = step.stage
+        if step.stage.is_flagged { batch.flagged.push(g * width + k) }
       }
     }
+
+    visit(i, batch)
   }
+}
+
+// Returns the water at each section, for each scenario.
+pub fn profiles(sections: [Section], scenarios: [Scenario]) -> List<List<Stage>> {
+  require sections.size > 0
+
+  unsolved = Stage { depth: 0, is_flagged: false }
+  var all = List.filled_by(scenarios.size, _ => List.filled(sections.size, unsolved))
+  solve(sections, scenarios, (i, batch) => {
+    for n, edit stages in all {
+      depth = batch.groups[n / width].depth[n % width]
+      stages[i].depth = depth.to_int(0, max_depth) else panic("only real depths are tried")
+    }
+
+    for n in batch.flagged { all[n][i].is_flagged = true }
+  })
 
   all
 }
 
 // Each lane's scenario, and the water at the last section that it has solved.
-type Lanes {
+pub type Lanes {
   flow_squared: Row = zeros,
   friction: Row = zeros,
-  depth: Row = zeros,
+  pub readonly depth: Row = zeros,
   energy: Row = zeros,
   conveyance: Row = zeros,
 }

@@ -11,7 +11,7 @@ fn expect_plain_answers(sections: [Section], scenarios: [Scenario]) {
 
 test "each lane gets the plain solver's answer, whatever is in the other lanes" (_seed: u8) {
   (sections, _) = any_river(1 + Sim.below(8))
-  expect_plain_answers(sections, List.filled_by(width - Sim.below(width), _ => any_scenario()))
+  expect_plain_answers(sections, List.filled_by(48 - Sim.below(48), _ => any_scenario()))
 }
 
 test "so do extreme scenarios, in extreme rivers" {

@@ -16,6 +16,9 @@ pub data Scenario { flow: Flow, sea: Elevation, roughness: Roughness }
 // which can't be negative, so that no solver can put the water below the bed.
 pub data Stage { depth: Depth, is_flagged: Bool }
 
+// Returns the greatest depth that both dikes hold.
+pub fn Section.capacity(self) -> Int { min(@left_dike, @right_dike) - @channel.bed }
+
 pub fn Section.level(self, stage: Stage) -> Int {
   claim result >= @channel.bed
 

@@ -10,6 +10,9 @@ pub data Stretch { first: Size, last: Size, worst: Size, clearance: Int }
 
 pub data Outcome { verdict: Verdict, is_flagged: Bool, weakest: Stretch }
 
+// All that a verdict depends on: the least clearance at any section, and whether any is flagged.
+pub data Margin { clearance: Int, is_flagged: Bool }
+
 // Returns how far the water is below the lower of the two dike tops.
 pub inline fn clearance(section: Section, stage: Stage) -> Int {
   min(section.left_dike, section.right_dike) - section.level(stage)
@@ -26,13 +29,18 @@ pub fn judge(sections: [Section], stages: [Stage], required: Clearance) -> Outco
 
   weakest = weakest_stretch(sections, stages, required)
   is_flagged = stages.any(stage => stage.is_flagged)
-  Outcome { verdict: verdict(weakest.clearance, required, is_flagged), is_flagged, weakest }
+  verdict = Margin { clearance: weakest.clearance, is_flagged }.verdict(required)
+  Outcome { verdict, is_flagged, weakest }
 }
 
-fn verdict(least_clearance: Int, required: Clearance, is_flagged: Bool) -> Verdict {
-  if least_clearance < 0 { return :overtopped }
-  if least_clearance < required { return :too_close }
-  if is_flagged { :flagged } else { :safe }
+pub fn Margin.verdict(self, required: Clearance) -> Verdict {
+  if @clearance < 0 { return :overtopped }
+  if @clearance < required { return :too_close }
+  if @is_flagged { :flagged } else { :safe }
+}
+
+pub fn Outcome.margin(self) -> Margin {
+  Margin { clearance: @weakest.clearance, is_flagged: @is_flagged }
 }
 
 // Returns the positions of the overtopped sections. Water that's level with a dike top is held.

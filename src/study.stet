@@ -1,4 +1,5 @@
 // Runs every scenario of a sweep on a river, on all cores.
+import cores
 import parallel
 import ./lanes
 import ./plain
@@ -8,12 +9,45 @@ import ./units { Clearance }
 
 const batch_size = lanes.width
 
+// A wide batch shares the cost of fetching each section, but its lanes have to stay in the cache.
+const largest_batch = 1024
+
 pub data Study {
   sections: List<Section>,
   sweep: Sweep,
   required: Clearance,
   is_plain: Bool = false,
 } where sections.size > 0
+
+pub fn Study.profiles(self, scenarios: [Scenario]) -> List<List<Stage>> {
+  if @is_plain {
+    scenarios.map(scenario => plain.profile(@sections, scenario))
+  } else {
+    lanes.profiles(@sections, scenarios)
+  }
+}
+
+// Passes the scenarios to `solve` a batch at a time, on any core, and the results to `add`, in
+// order. Only a few batches' results are in memory at a time.
+pub fn Study.fold<S: Owned, R: Copy + Owned, E: Copy>(
+  self,
+  take initial: S,
+  solve: concurrent fn([Scenario]) -> R,
+  add: concurrent fn(edit S, take R) fails E,
+) -> S {
+  count = @sweep.size()
+  size = (count / (8 * cores.count())).round_up(lanes.width).clamp(lanes.width, largest_batch)
+  (total, _) = cores.fold_stream(
+    0,
+    (edit next) => if next < count { replace(edit next, next + size) } else { none },
+    :in_order,
+    initial,
+    (take start) => solve(@sweep.scenarios(start, min(start + size, count))),
+    add,
+  )
+
+  total
+}
 
 // Returns how many batches have about this many water levels, but at least a few, to keep cores
 // busy.
@@ -33,14 +67,8 @@ pub fn Study.run<R: Owned, E>(
   for first_batch in 0..batch_count by batches_per_round {
     batches = parallel.filled_by(min(batches_per_round, batch_count - first_batch), batch => {
       start = (first_batch + batch) * batch_size
-      scenarios =
-        List.filled_by(min(batch_size, @sweep.size() - start), i => @sweep.scenario(start + i))
-      profiles = if @is_plain {
-        scenarios.map(scenario => plain.profile(@sections, scenario))
-      } else {
-        lanes.profiles(@sections, scenarios)
-      }
-
+      scenarios = @sweep.scenarios(start, min(start + batch_size, @sweep.size()))
+      profiles = @profiles(scenarios)
       List.filled_by(scenarios.size, i => digest(scenarios[i], profiles[i]))
     })
 

@@ -1,12 +1,15 @@
 // The report for people: the weakest stretch of dike, and the largest safe flows.
+import parallel
 import unicode
+import ./lanes
 import ./river { Scenario, Section }
-import ./safety { Outcome, Stretch, Verdict }
+import ./safety { Margin, Stretch, Verdict }
 import ./study { Study }
 import ./tables
 import ./units { Flow }
+import ./watch
 
-type Judged { scenario: Scenario, outcome: Outcome }
+type Judged { scenario: Scenario, margin: Margin, verdict: Verdict }
 
 // What was found for one sea level and roughness.
 type Condition { weakest: Judged, limit: Limit? }
@@ -18,45 +21,61 @@ type Tally {
   with_flags: Int = 0,
   conditions: List<Condition> = [],
   is_always_safe: List<Bool>,  // for each flow
+  pending: List<Judged> = [],  // the flows so far of the next condition
 }
 
 pub fn report(study: Study) -> Text {
   flows = study.sweep.flows
-  var tally = Tally { is_always_safe: List.filled(flows.size, true) }, pending = List<Judged>()
-  study.run(
-    (scenario, stages) => Judged {
-      scenario,
-      outcome: safety.judge(study.sections, stages, study.required),
-    },
-    judged => {
-      pending.push(judged)
-      if pending.size == flows.size {
-        tally.add_condition(flows, pending)
-        pending.clear()
-      }
-    },
-    batches_per_round: 1024,
+  tally = study.fold(
+    Tally { is_always_safe: List.filled(flows.size, true) },
+    scenarios => judge_all(study, scenarios),
+    (edit tally, take batch) => for judged in batch { tally.add(flows, judged) },
   )
 
   weakest = weakest_of(tally.conditions.map(condition => condition.weakest))
   [
     counts_text(study, tally),
-    weakest_text(study.sections, weakest),
+    weakest_text(study.sections, weakest, weakest_stretches(study, [weakest.scenario])[0]),
     limit_text(limit_of(flows, tally.is_always_safe)),
-    conditions_table(study.sections, tally.conditions),
+    conditions_table(study, tally.conditions),
   ].join("\n")
 }
 
-// Takes the outcome of every flow, at one sea level and roughness.
-fn Tally.add_condition(edit self, flows: [Flow], all: [Judged]) {
-  is_safe = all.map(judged => judged.outcome.verdict is :safe)
-  for i, judged in all {
-    @by_verdict[Int(judged.outcome.verdict)] += 1
-    if judged.outcome.is_flagged { @with_flags += 1 }
-    if not is_safe[i] { @is_always_safe[i] = false }
+fn judge_all(study: Study, scenarios: [Scenario]) -> List<Judged> {
+  margins = if study.is_plain {
+    watch.plain_margins(study.sections, scenarios)
+  } else {
+    watch.margins(study.sections, scenarios)
   }
 
-  @conditions.push(Condition { weakest: weakest_of(all), limit: limit_of(flows, is_safe) })
+  List.filled_by(scenarios.size, n => Judged {
+    scenario: scenarios[n],
+    margin: margins[n],
+    verdict: margins[n].verdict(study.required),
+  })
+}
+
+// Only a few scenarios' stretches are printed, so those are solved again to find them.
+fn weakest_stretches(study: Study, scenarios: [Scenario]) -> List<Stretch> {
+  parallel
+    .map(scenarios.chunks(lanes.width).list(), some_scenarios => {
+      study.profiles(some_scenarios)
+        .map(stages => safety.judge(study.sections, stages, study.required).weakest)
+    })
+    .flatten()
+}
+
+// Takes the scenarios in the sweep's order.
+fn Tally.add(edit self, flows: [Flow], judged: Judged) {
+  @by_verdict[Int(judged.verdict)] += 1
+  if judged.margin.is_flagged { @with_flags += 1 }
+  if judged.verdict is not :safe { @is_always_safe[@pending.size] = false }
+  @pending.push(judged)
+  if @pending.size < flows.size { return }
+
+  limit = limit_of(flows, @pending.map(each => each.verdict is :safe))
+  @conditions.push(Condition { weakest: weakest_of(@pending), limit })
+  @pending.clear()
 }
 
 fn limit_of(flows: [Flow], is_safe: [Bool]) -> Limit? {
@@ -65,13 +84,13 @@ fn limit_of(flows: [Flow], is_safe: [Bool]) -> Limit? {
   Limit { flow, unsafe_below: is_safe[..smaller].count(each => not each) }
 }
 
-fn Judged.loses_clearance(self) -> Bool { @outcome.verdict is :overtopped | :too_close }
+fn Judged.loses_clearance(self) -> Bool { @verdict is :overtopped | :too_close }
 
 // Returns the lowest flow that loses the clearance, or else the scenario that comes closest.
 fn weakest_of(all: [Judged]) -> Judged {
   losing = all.filter(judged => judged.loses_clearance())
-  losing.min_by(judged => (judged.scenario.flow, judged.outcome.weakest.clearance))
-    else all.min_by(judged => judged.outcome.weakest.clearance)
+  losing.min_by(judged => (judged.scenario.flow, judged.margin.clearance))
+    else all.min_by(judged => judged.margin.clearance)
     else panic("a sweep has a scenario")
 }
 
@@ -92,8 +111,8 @@ fn counts_text(study: Study, tally: Tally) -> Text {
   text
 }
 
-fn weakest_text(sections: [Section], weakest: Judged) -> Text {
-  (scenario, stretch) = (weakest.scenario, weakest.outcome.weakest)
+fn weakest_text(sections: [Section], weakest: Judged, stretch: Stretch) -> Text {
+  scenario = weakest.scenario
   worst = sections[stretch.worst]
   dike = if worst.left_dike == worst.right_dike {
     "both dikes"
@@ -141,13 +160,14 @@ fn limit_text(overall: Limit?) -> Text {
   text
 }
 
-fn conditions_table(sections: [Section], conditions: [Condition]) -> Text {
+fn conditions_table(study: Study, conditions: [Condition]) -> Text {
+  stretches = weakest_stretches(study, conditions.map(condition => condition.weakest.scenario))
   var rows: List<List<Text>> = [
     ["sea", "roughness", "largest safe flow", "smaller but unsafe", "too close from", "at station"],
   ]
 
-  for condition in conditions {
-    Judged { scenario, outcome } = condition.weakest
+  for i, condition in conditions {
+    scenario = condition.weakest.scenario
     var row: List<Text> = [units.text(scenario.sea), units.text(scenario.roughness)]
     if condition.limit is some(limit) {
       row.extend([units.text(limit.flow), "{limit.unsafe_below}"])
@@ -156,7 +176,7 @@ fn conditions_table(sections: [Section], conditions: [Condition]) -> Text {
     }
 
     if condition.weakest.loses_clearance() {
-      row.extend([units.text(scenario.flow), stretch_text(sections, outcome.weakest)])
+      row.extend([units.text(scenario.flow), stretch_text(study.sections, stretches[i])])
     } else {
       row.extend(["never", "-"])
     }

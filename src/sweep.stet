@@ -28,6 +28,10 @@ pub fn Sweep.scenario(self, index: Int) -> Scenario {
   }
 }
 
+pub fn Sweep.scenarios(self, start: Int, end: Int) -> List<Scenario> {
+  List.filled_by(end - start, i => @scenario(start + i))
+}
+
 // Reads a list such as "0.5,1:3:0.25", and returns its values in rising order, with no repeats.
 pub fn parse_values<T>(text: Str, checked: fn(Int) -> T?) -> List<T> {
   var values = List<Int>()

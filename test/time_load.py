@@ -1,0 +1,29 @@
+"""Times a build on a flood study: 400,000 scenarios on 2,000 sections, and 40,000 profiles.
+
+Usage: python3 time_load.py PROGRAM [OUTPUT]
+
+OUTPUT is the file that the reports go to, which is the null device by default. This isn't a test.
+"""
+import os
+import subprocess
+import sys
+import tempfile
+import time
+
+program = os.path.abspath(sys.argv[1])
+output = sys.argv[2] if len(sys.argv) > 2 else os.devnull
+make_river = os.path.join(os.path.dirname(os.path.abspath(__file__)), "make_river.py")
+options = "sections.csv dikes.csv --clearance 0.5 --flow 20:10000:20 --roughness 0.02:0.05:0.002"
+
+with tempfile.TemporaryDirectory() as folder:
+    subprocess.run([sys.executable, make_river, "2000", "100"], cwd=folder, check=True)
+    for report, seas in ("summary", "-1:3.9:0.1"), ("scenarios", "-1:3.9:0.1"), ("profiles", "-1:3:1"):
+        command = [program, *options.split(), "--sea", seas, "--report", report]
+        times = []
+        for _ in range(3):
+            with open(output, "wb") as out:
+                start = time.monotonic()
+                _, status, usage = os.wait4(subprocess.Popen(command, cwd=folder, stdout=out).pid, 0)
+                times.append(time.monotonic() - start)
+            assert status == 0
+        print(f"{report:9} {min(times):6.2f} s {usage.ru_maxrss / 1024:4.0f} MB")
