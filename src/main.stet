@@ -3,6 +3,7 @@ import cli
 import io
 import system
 import ./river { Section }
+import ./scenario_table
 import ./study { Study }
 import ./summary
 import ./survey
@@ -75,17 +76,25 @@ fn read_study(options: Options) -> Study {
   }
 }
 
+fn print_report(chosen: Study, report: Report) {
+  match report {
+    :summary => io.write_stdout(summary.report(chosen))
+    :scenarios => scenario_table.write(chosen, bytes => io.write_stdout(bytes))
+    :profiles => tables.write_profiles(chosen, bytes => io.write_stdout(bytes))
+  }
+}
+
+// As when SIGPIPE ends a C program.
+const closed_pipe_code = 141
+
 fn main() -> u8 {
   options = cli.read<Options>("backwater") catch error { return cli.report(error) }
   chosen = read_study(options) catch error {
     return io.report(2, "backwater: {system.unquoted_line(error.message)}")
   }
 
-  io.with_stdout(write => match options.report {
-    :summary => write(summary.report(chosen))
-    :scenarios => tables.write_scenarios(chosen, write)
-    :profiles => tables.write_profiles(chosen, write)
-  }) catch error {
+  print_report(chosen, options.report) catch error {
+    if error.reason is :closed { return closed_pipe_code }
     return io.report(3, "backwater: the output is incomplete: {error}")
   }
 

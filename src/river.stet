@@ -12,6 +12,14 @@ pub data Section {
 
 pub data Scenario { flow: Flow, sea: Elevation, roughness: Roughness }
 
+// Appends the cells that begin a row in both CSV reports.
+pub fn Scenario.add_cells(self, edit out: List<u8>) {
+  for value in [@flow, @sea, @roughness] {
+    units.add_text(edit out, value)
+    out.push(',')
+  }
+}
+
 // The water at one section. It's flagged if no slow, deep flow balances there. It holds a depth,
 // which can't be negative, so that no solver can put the water below the bed.
 pub data Stage { depth: Depth, is_flagged: Bool }

@@ -10,7 +10,9 @@ import ./units { Clearance }
 const batch_size = lanes.width
 
 // A wide batch shares the cost of fetching each section, but its lanes have to stay in the cache.
-const largest_batch = 1024
+// Its results can have a bit or two for each water level, so on a long river it's narrower.
+const most_scenarios = 1024
+const most_levels = 1 << 24
 
 pub data Study {
   sections: List<Section>,
@@ -36,7 +38,8 @@ pub fn Study.fold<S: Owned, R: Copy + Owned, E: Copy>(
   add: concurrent fn(edit S, take R) fails E,
 ) -> S {
   count = @sweep.size()
-  size = (count / (8 * cores.count())).round_up(lanes.width).clamp(lanes.width, largest_batch)
+  most = min(most_scenarios, most_levels / @sections.size)
+  size = max(min(count / (8 * cores.count()), most), 1).round_up(lanes.width)
   (total, _) = cores.fold_stream(
     0,
     (edit next) => if next < count { replace(edit next, next + size) } else { none },

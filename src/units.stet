@@ -29,10 +29,20 @@ pub inline fn to_float(millionths: Int) -> F64 { F64(millionths) / F64(million) 
 
 // Returns the number in full, without trailing zeros.
 pub fn text(millionths: Int) -> Text {
-  sign = if millionths < 0 { "-" } else { "" }
-  whole = (millionths / million).abs()
-  fraction = (millionths % million).abs()
-  "{sign}{whole}.{fraction.zero_pad(6)}".without_trailing_zeros()
+  var out = List<u8>()
+  add_text(edit out, millionths)
+  out.into_text_lossy()
+}
+
+pub fn add_text(edit out: List<u8>, millionths: Int) {
+  if millionths < 0 { out.push('-') }
+  out.extend_number((millionths / million).abs(), 10)
+  var fraction = (millionths % million).abs()
+  if fraction != 0 { out.push('.') }
+  while fraction != 0 {
+    out.push('0' + u8(fraction / 100_000))
+    fraction = fraction % 100_000 * 10
+  }
 }
 
 // Appends a number of millimeters as meters, with three places.

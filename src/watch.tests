@@ -1,8 +1,31 @@
 import sim
-import ./shapes { any_river, any_scenario }
+import ./shapes { any_river, any_scenario, rectangle, scenario, section }
 
 test "the lanes' margins are those of the plain profiles" (_seed: u8) {
   (sections, _) = any_river(1 + Sim.below(6))
   scenarios = List.filled_by(40 - Sim.below(40), _ => any_scenario())
   expect margins(sections, scenarios) == plain_margins(sections, scenarios)
+}
+
+test "so are their findings" (_seed: u8) {
+  (sections, _) = any_river(1 + Sim.below(6))
+  scenarios = List.filled_by(40 - Sim.below(40), _ => any_scenario())
+  required = 500_000 * Sim.below(3)
+  expect findings(sections, scenarios, required)
+    == scenarios.map(scenario => plain_findings(sections, scenario, required))
+}
+
+// Still water is exactly level, so the clearances tie, and land on each limit and just beside it.
+test "a micrometer decides the findings, on a river with several words of sections" {
+  sections = List.filled_by(150, i => {
+    section(F64(i), rectangle(10.0, 0.0), dike: if i < 70 { 3.0 } else { 2.0 + F64(i % 2) })
+  })
+
+  scenarios = [1.5, 1.500001, 2.0, 2.000001, 3.0, 3.000001].map(sea => scenario(0.0, sea))
+  found = findings(sections, scenarios, 500_000)
+  expect found == scenarios.map(each => plain_findings(sections, each, 500_000))
+  expect found.map(each => each.first_too_close) == [none, 70, 70, 70, 0, 0]
+  expect found.map(each => each.overtopped.words.sum(word => word.count_ones()))
+    == [0, 0, 0, 40, 40, 150]
+  expect found.all(each => each.weakest == 70)
 }

@@ -1,0 +1,41 @@
+// Pieces of text that a report copies millions of times, such as each section's station.
+
+// A short cell is copied as a block of this many bytes, which is quicker than finding its end. So
+// a buffer needs this much spare room, and may have scraps after its text.
+pub const spare = 16
+
+// The cells are side by side in `bytes`. Cell `i` runs from `starts[i]` to `starts[i + 1]`.
+pub type Cells { bytes: List<u8>, starts: List<Size> }
+
+// `add` appends the text of one cell.
+pub fn Cells.new(count: Size, add: fn(edit List<u8>, Size)) -> Cells {
+  var bytes = List<u8>(), starts: List<Size> = [0]
+  for i in 0..count {
+    add(edit bytes, i)
+    starts.push(bytes.size)
+  }
+
+  bytes.grow_by(spare, 0)
+  Cells { bytes, starts }
+}
+
+pub fn Cells.total_size(self) -> Size { @bytes.size - spare }
+
+// Returns the cells from `first` up to but not including `end`.
+pub inline fn Cells.run(self, first: Size, end: Size) -> [u8] {
+  @bytes[@starts[first]..@starts[end]]
+}
+
+// Writes one cell at `at`, and returns where it ends.
+pub inline fn Cells.put(self, i: Size, edit out: [u8], at: Size) -> Size {
+  (start, end) = (@starts[i], @starts[i + 1])
+  if end - start > spare { return put(@bytes[start..end], edit out, at) }
+  out[at..at + spare].copy_from(@bytes[start..start + spare])
+  at + (end - start)
+}
+
+// Writes any text at `at`, and returns where it ends.
+pub inline fn put(text: [u8], edit out: [u8], at: Size) -> Size {
+  out[at..at + text.size].copy_from(text)
+  at + text.size
+}
