@@ -1,5 +1,6 @@
 // The shape of a cross-section, cut into horizontal bands at the heights of its surveyed points.
 // Within a band the banks are straight, so a short formula gives the exact shape of the water.
+import ./sketch { Sketch }
 import ./units { Distance, Elevation, million }
 
 pub const gravity = 9.80665
@@ -25,19 +26,19 @@ pub data Banks {
 
 // A band covers the depths from `bottom` to `top`, inclusive. Across it, the Froude number of any
 // one flow only rises or only falls.
-pub data Band {
-  bottom: Depth,
-  top: Depth,
-  banks: Banks,
-  slow_limit: F64 = 0.0,  // a flow whose square is less than this is slow from `top` all the way up
-}
+pub data Band { bottom: Depth, top: Depth, banks: Banks }
 
-// The bands are in rising order, and cover every Depth. Their tops are also kept side by side, so
-// that a search reads only a few cache lines.
+// A band as one vector, so that eight lanes can fetch theirs with eight loads and a transpose. It
+// has the bottom, the top, and then the numbers of the banks.
+pub type PackedBand = [F64; 8]
+
+// The bands are in rising order, and cover every Depth. A flow whose square is less than a band's
+// slow limit is slow from that band's top all the way up, with room to spare for rounding.
 pub type Channel {
   pub readonly bed: Elevation,
-  pub readonly bands: List<Band>,
-  pub readonly tops: List<F64>,
+  pub readonly bands: List<PackedBand>,
+  pub readonly slow_limits: List<F32>,
+  pub readonly sketch: Sketch,
 }
 
 // The points run from one bank to the other. Above the first and the last, the sides are vertical.
@@ -63,20 +64,66 @@ pub fn Channel.new(points: [Point]) -> Channel {
     if base.area > 0.0 { least_conveyance = max(least_conveyance, base.conveyance()) }
   }
 
-  var limit = F64.infinity()
-  for i in reverse 0..bands.size {
-    edit band = bands[i]
-    band.slow_limit = min(limit, band.wetted_at(band.top).critical_flow_squared())
-    limit = min(band.slow_limit, band.banks.base.critical_flow_squared())
+  Channel {
+    bed,
+    bands: bands.map(band => band.packed()),
+    slow_limits: slow_limits_of(bands),
+    sketch: Sketch.new(bands),
   }
-
-  Channel { bed, bands, tops: bands.map(band => F64(band.top)) }
 }
 
-pub fn Channel.band_at(self, depth: Depth) -> read Band { @bands[@band_index(F64(depth))] }
+fn slow_limits_of(bands: [Band]) -> List<F32> {
+  var limits = List.filled(bands.size, F32(0)), limit = F64.infinity()
+  for i, band in reverse bands {
+    limit = min(limit, band.wetted_at(band.top).critical_flow_squared())
+    limits[i] = F32(0.99 * limit)
+    limit = min(limit, band.banks.base.critical_flow_squared())
+  }
+
+  limits
+}
+
+pub fn Channel.band_at(self, depth: Depth) -> Band { @band(@band_index(F64(depth))) }
 
 pub inline fn Channel.band_index(self, depth: F64) -> Int {
-  @tops.partition_point(top => top < depth)
+  @bands.partition_point(band => band[1] < depth)
+}
+
+pub inline fn Channel.band(self, index: Int) -> Band {
+  packed = @bands[index]
+  Band {
+    bottom: to_depth(packed[0]),
+    top: to_depth(packed[1]),
+    banks: Banks.unpacked(i => packed[i]),
+  }
+}
+
+pub inline fn to_depth(micrometers: F64) -> Depth {
+  micrometers.to_int(0, max_depth) else panic("the number is a depth")
+}
+
+fn Band.packed(self) -> PackedBand {
+  Banks { base, width_growth, perimeter_growth, least_conveyance } = @banks
+  [
+    F64(@bottom),
+    F64(@top),
+    base.area,
+    base.width,
+    base.perimeter,
+    width_growth,
+    perimeter_growth,
+    least_conveyance,
+  ]
+}
+
+// `field` returns the number at each index of a PackedBand.
+pub inline fn Banks.unpacked(field: fn(Int) -> F64) -> Banks {
+  Banks {
+    base: Wetted { area: field(2), width: field(3), perimeter: field(4) },
+    width_growth: field(5),
+    perimeter_growth: field(6),
+    least_conveyance: field(7),
+  }
 }
 
 pub fn Band.wetted_at(self, depth: Depth) -> Wetted { @banks.wetted_above(F64(depth - @bottom)) }

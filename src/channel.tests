@@ -34,7 +34,9 @@ test "the bands give the shape that the surveyed points do" (_seed: u8) {
 
 test "the bands cover every depth, and the Froude number doesn't turn in one" (_seed: u8) {
   var next = 0
-  for band in Channel.new(any_points(0.0)).bands {
+  channel = Channel.new(any_points(0.0))
+  for index in 0..channel.bands.size {
+    band = channel.band(index)
     expect band.bottom == next
     next = band.top + 1
     critical_flows = List

@@ -5,7 +5,7 @@
 // rises, so that's the depth that the plain solver bisects to. Any other lane is handed to the
 // plain solver for that one section. Either way the next section starts from the very same numbers.
 import masks
-import ./channel { Banks, Channel, Wetted, max_depth }
+import ./channel { Banks, Channel, Wetted, max_depth, to_depth }
 import ./energy { Balance, Forcing, Handover, Reach }
 import ./plain { Step }
 import ./river { Scenario, Section, Stage }
@@ -73,8 +73,7 @@ pub fn profiles(sections: [Section], scenarios: [Scenario]) -> List<List<Stage>>
   var all = List.filled_by(scenarios.size, _ => List.filled(sections.size, unsolved))
   solve(sections, scenarios, (i, batch) => {
     for n, edit stages in all {
-      depth = batch.groups[n / width].depth[n % width]
-      stages[i].depth = depth.to_int(0, max_depth) else panic("only real depths are tried")
+      stages[i].depth = to_depth(batch.groups[n / width].depth[n % width])
     }
 
     for n in batch.flagged { all[n][i].is_flagged = true }
@@ -138,8 +137,8 @@ simd fn Lanes.step_upstream(edit self, channel: Channel, reach: Reach, used: u32
       balance = Balance.new(@forcing(k), reach, @handover(k))
       trial =
         balance.try_depth(seats.banks(k), depth[k], seats.wetted(k, depth[k]), own_conveyance[k])
-      is_slow = (trial.froude_squared < max_froude_squared)
-        & (@flow_squared[k] < max_froude_squared * seats.slow_limit[k])
+      is_slow =
+        (trial.froude_squared < max_froude_squared) & (@flow_squared[k] < seats.slow_limit[k])
       has_enough = is_slow & (trial.surplus >= 0.0)
       low[k] = if has_enough { low[k] } else { depth[k] }
       high[k] = if has_enough { depth[k] } else { high[k] }
@@ -154,7 +153,7 @@ simd fn Lanes.step_upstream(edit self, channel: Channel, reach: Reach, used: u32
 
     if masks.bitmask_x32(k => high[k] - low[k] > 1.0) & used == 0 { break }
     strayed =
-      masks.bitmask_x32(k => (depth[k] < seats.bottom[k]) | (depth[k] > seats.top[k])) & used
+      masks.bitmask_x32(k => (depth[k] < seats.bottom(k)) | (depth[k] > seats.top(k))) & used
   }
 
   for k in 0..width {
@@ -186,17 +185,7 @@ inline fn between(depth: F64, low: F64, high: F64) -> F64 {
 }
 
 // The band that each lane's depth is in, laid out so that a vector loads one field for many lanes.
-type Seats {
-  bottom: Row = zeros,
-  top: Row = zeros,
-  area: Row = zeros,
-  width: Row = zeros,
-  perimeter: Row = zeros,
-  width_growth: Row = zeros,
-  perimeter_growth: Row = zeros,
-  least_conveyance: Row = zeros,
-  slow_limit: Row = zeros,
-}
+type Seats { bands: [Row; 8] = [zeros; 8], slow_limit: Row = zeros }
 
 // Finds the bands of the lanes whose bits are set. Neighboring lanes have similar scenarios, so
 // each search walks on from where the last one ended.
@@ -207,30 +196,17 @@ inline fn Seats.move(edit self, channel: Channel, depths: Row, moving: u32) {
   while remaining != 0 {
     k = remaining.trailing_zeros()
     remaining &= remaining - 1
-    while channel.tops[at] < depths[k] { at += 1 }
-    while at > 0 and channel.tops[at - 1] >= depths[k] { at -= 1 }
-    band = channel.bands[at]
-    @bottom[k] = F64(band.bottom)
-    @top[k] = F64(band.top)
-    @area[k] = band.banks.base.area
-    @width[k] = band.banks.base.width
-    @perimeter[k] = band.banks.base.perimeter
-    @width_growth[k] = band.banks.width_growth
-    @perimeter_growth[k] = band.banks.perimeter_growth
-    @least_conveyance[k] = band.banks.least_conveyance
-    @slow_limit[k] = band.slow_limit
+    while channel.bands[at][1] < depths[k] { at += 1 }
+    while at > 0 and channel.bands[at - 1][1] >= depths[k] { at -= 1 }
+    for field in 0..8 { @bands[field][k] = channel.bands[at][field] }
+    @slow_limit[k] = F64(channel.slow_limits[at])
   }
 }
 
-inline fn Seats.banks(self, k: Int) -> Banks {
-  Banks {
-    base: Wetted { area: @area[k], width: @width[k], perimeter: @perimeter[k] },
-    width_growth: @width_growth[k],
-    perimeter_growth: @perimeter_growth[k],
-    least_conveyance: @least_conveyance[k],
-  }
-}
+inline fn Seats.bottom(self, k: Int) -> F64 { @bands[0][k] }
+inline fn Seats.top(self, k: Int) -> F64 { @bands[1][k] }
+inline fn Seats.banks(self, k: Int) -> Banks { Banks.unpacked(field => @bands[field][k]) }
 
 inline fn Seats.wetted(self, k: Int, depth: F64) -> Wetted {
-  @banks(k).wetted_above(depth - @bottom[k])
+  @banks(k).wetted_above(depth - @bottom(k))
 }

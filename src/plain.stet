@@ -89,7 +89,8 @@ type Range { low: Depth, high: Depth }
 // water that has just spread over a floodplain is shallow on average.
 fn slow_ranges(channel: Channel, flow_squared: F64) -> List<Range> {
   var ranges = List<Range>()
-  for band in channel.bands {
+  for i in 0..channel.bands.size {
+    band = channel.band(i)
     var range = Range { low: band.bottom, high: band.top }
     starts_slow = band.wetted_at(band.bottom).is_slow(flow_squared)
     ends_slow = band.wetted_at(band.top).is_slow(flow_squared)
