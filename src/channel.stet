@@ -83,6 +83,29 @@ fn slow_limits_of(bands: [Band]) -> List<F32> {
   limits
 }
 
+// Asks for a few of the bands to be brought into the cache, starting from the top in turn 0.
+pub inline fn Channel.prefetch(self, turn: Int) {
+  highest = @bands.size - 1 - 4 * turn
+  for below in 0..4 { @bands.prefetch(highest - below) }
+  @slow_limits.prefetch(highest)
+  @sketch.bottoms.prefetch(highest)
+}
+
+// Puts field f of each lane's band in `fields[f]`.
+pub inline fn Channel.fetch_bands<n>(self, indexes: [u32; n], edit fields: [[F64; n]; 8]) {
+  for first in 0..n by 8 {
+    var bands = [[0.0; 8]; 8]
+    for j in 0..8 {
+      band = @bands[Int(indexes[first + j])]
+      for field in 0..8 { bands[j][field] = band[field] }
+    }
+
+    for field in 0..8 {
+      for j in 0..8 { fields[field][first + j] = bands[j][field] }
+    }
+  }
+}
+
 pub fn Channel.band_at(self, depth: Depth) -> Band { @band(@band_index(F64(depth))) }
 
 pub inline fn Channel.band_index(self, depth: F64) -> Int {
@@ -145,10 +168,17 @@ pub fn Band.conveyance_at(self, depth: Depth) -> F64 {
   max(@wetted_at(depth).conveyance(), @banks.least_conveyance)
 }
 
-// Returns A * (A / P)^(2/3). Manning's flow is this times the root of the slope, divided by n.
-pub inline fn Wetted.conveyance(self) -> F64 {
-  @area * @area * inverse_cube_root(@area * @perimeter * @perimeter)
+pub inline fn Banks.hold(self, conveyance: F64) -> F64 {
+  if conveyance < @least_conveyance { @least_conveyance } else { conveyance }
 }
+
+// Returns A * (A / P)^(2/3). Manning's flow is this times the root of the slope, divided by n.
+pub inline fn Wetted.conveyance(self) -> F64 { @conveyance_with(inverse_cube_root(@radicand())) }
+
+pub inline fn Wetted.radicand(self) -> F64 { @area * @perimeter * @perimeter }
+
+// Takes the inverse cube root of the radicand.
+pub inline fn Wetted.conveyance_with(self, root: F64) -> F64 { @area * @area * root }
 
 // Slow, deep flow is subcritical: its Froude number is below 1. A dry section never has it.
 pub inline fn Wetted.is_slow(self, flow_squared: F64) -> Bool {
@@ -160,17 +190,24 @@ fn Wetted.critical_flow_squared(self) -> F64 {
 }
 
 // Returns x^(-1/3) for a positive x, to about 13 digits. Unlike `cbrt`, it can be vectorized.
-inline fn inverse_cube_root(x: F64) -> F64 {
-  // A float's bits are nearly its logarithm, so dividing them by -3 comes within 4%.
-  third = (x.bits() >> 32) *% 0x5555_5555
-  rough = F64.from_bits(0x553e_f0ff_0000_0000 -% third)
+inline fn inverse_cube_root(x: F64) -> F64 { final_root(x, closer_root(x, rough_root(x))) }
 
-  // Each correction is the start of the series for (1 - error)^(-1/3).
-  error = (-x * rough).mul_add(rough * rough, 1.0)
-  closer =
-    (rough * error).mul_add(error.mul_add(error.mul_add(14.0 / 81.0, 2.0 / 9.0), 1.0 / 3.0), rough)
-  remaining = (-x * closer).mul_add(closer * closer, 1.0)
-  (closer * remaining).mul_add(remaining.mul_add(2.0 / 9.0, 1.0 / 3.0), closer)
+// A float's bits are nearly its logarithm, so dividing them by -3 comes within 4%.
+pub inline fn rough_root(x: F64) -> F64 {
+  // Ruling out NaN here is cheaper than letting `bits` deal with it.
+  third = ((if x > 0.0 { x } else { 0.0 }).bits() >> 32) *% 0x5555_5555
+  F64.from_bits(0x553e_f0ff_0000_0000 -% third)
+}
+
+// Each correction is the start of the series for (1 - error)^(-1/3).
+pub inline fn closer_root(x: F64, rough: F64) -> F64 {
+  error = (-(x * rough)).mul_add(rough * rough, 1.0)
+  (rough * error).mul_add(error.mul_add(error.mul_add(14.0 / 81.0, 2.0 / 9.0), 1.0 / 3.0), rough)
+}
+
+pub inline fn final_root(x: F64, closer: F64) -> F64 {
+  error = (-(x * closer)).mul_add(closer * closer, 1.0)
+  (closer * error).mul_add(error.mul_add(2.0 / 9.0, 1.0 / 3.0), closer)
 }
 
 // What the ground adds to the water's shape between one surveyed height and the next.

@@ -7,7 +7,7 @@ import ./channel { Banks, Channel, Depth, Wetted, gravity }
 import ./river { Scenario, Section }
 import ./units { million }
 
-const head_per_velocity_squared = F64(million) / (2.0 * gravity)
+pub const head_per_velocity_squared = F64(million) / (2.0 * gravity)
 
 // A scenario, in the form that the balance uses.
 pub data Forcing { flow_squared: F64, friction: F64 }
@@ -55,10 +55,50 @@ pub inline fn Balance.new(forcing: Forcing, reach: Reach, downstream: Handover) 
   }
 }
 
+// One division serves for both the area and the sum of the conveyances.
+pub inline fn Balance.inverse(self, area: F64, conveyance: F64) -> F64 {
+  1.0 / (area * (conveyance + @downstream_conveyance))
+}
+
 // The surplus is how much more energy the water has at a depth than the balance asks for. Wherever
-// the flow is slow, it rises with the depth. `excess` is Newton's estimate of how much too deep the
-// water is.
-pub data Trial { surplus: F64, excess: F64, froude_squared: F64, handover: Handover }
+// the flow is slow, it rises with the depth.
+pub data Terms {
+  velocity_head: F64,
+  loss: F64,
+  needed: F64,
+  surplus: F64,
+  widening: F64,        // the water's width over its area
+  per_conveyance: F64,  // one over the sum of the two conveyances
+}
+
+pub inline fn Balance.terms(
+  self,
+  depth: F64,
+  water: Wetted,
+  conveyance: F64,
+  inverse: F64,
+) -> Terms {
+  per_area = inverse * (conveyance + @downstream_conveyance)
+  per_conveyance = inverse * water.area
+  velocity_head = head_per_velocity_squared * @flow_squared * per_area * per_area
+  loss = @friction * per_conveyance * per_conveyance
+  needed = @energy + loss
+  surplus = depth + velocity_head - needed
+  Terms { velocity_head, loss, needed, surplus, widening: water.width * per_area, per_conveyance }
+}
+
+// Whether this depth has enough energy, and a micrometer less in the same band surely hasn't. If
+// so, the flow is slow at both, and the energy that's handed over is `needed`.
+//
+// Going down a micrometer can't lessen the loss. It takes at most a share u = widening / 10^6 off
+// the area. The 2e-4 holds u below 1/200, so the velocity head grows by less than 2.02 u of itself,
+// which is 1.01 times the square of the Froude number. That leaves 0.001 for rounding.
+pub inline fn Terms.is_surely_lowest(self) -> Bool {
+  (@surplus >= 0.0) & (@widening.mul_add(@velocity_head.mul_add(2.02e-6, 2e-4), @surplus) < 0.999)
+}
+
+// `excess` is Newton's estimate of how much too deep the water is.
+pub data Trial { terms: Terms, excess: F64, froude_squared: F64, handover: Handover }
 
 // Takes the water's shape at the depth, its `conveyance()`, and the banks of the band that it's in.
 pub inline fn Balance.try_depth(
@@ -68,34 +108,24 @@ pub inline fn Balance.try_depth(
   water: Wetted,
   own_conveyance: F64,
 ) -> Trial {
-  is_held = own_conveyance < banks.least_conveyance
-  conveyance = if is_held { banks.least_conveyance } else { own_conveyance }
-  both_conveyances = conveyance + @downstream_conveyance
-
-  // One division serves for two.
-  inverse = 1.0 / (water.area * both_conveyances)
-  (per_area, per_conveyance) = (inverse * both_conveyances, inverse * water.area)
-  velocity_head = head_per_velocity_squared * @flow_squared * per_area * per_area
-  loss = @friction * per_conveyance * per_conveyance
-  needed = @energy + loss
-  available = depth + velocity_head
-  surplus = available - needed
+  conveyance = banks.hold(own_conveyance)
+  terms = @terms(depth, water, conveyance, @inverse(water.area, conveyance))
 
   // The exact solution is less than a micrometer below the depth that's chosen. In very shallow
   // water, that micrometer takes far more than its own height off the friction loss.
-  energy = if surplus > 1.0 { available - 1.0 } else { needed }
+  energy = if terms.surplus > 1.0 { depth + terms.velocity_head - 1.0 } else { terms.needed }
 
   // These slopes are multiplied by the perimeter, which saves dividing by it.
-  widening = water.width * per_area
-  froude_squared = 2e-6 * velocity_head * widening
+  froude_squared = 2e-6 * terms.velocity_head * terms.widening
   conveyance_slope =
-    (5.0 / 3.0 * widening).mul_add(water.perimeter, -2.0 / 3.0 * banks.perimeter_growth)
-  loss_slope = if is_held {
+    (5.0 / 3.0 * terms.widening).mul_add(water.perimeter, -2.0 / 3.0 * banks.perimeter_growth)
+  loss_slope = if own_conveyance < banks.least_conveyance {
     0.0
   } else {
-    2e-6 * loss * per_conveyance * conveyance * conveyance_slope
+    2e-6 * terms.loss * terms.per_conveyance * conveyance * conveyance_slope
   }
 
-  excess = surplus * water.perimeter / (1.0 - froude_squared).mul_add(water.perimeter, loss_slope)
-  Trial { surplus, excess, froude_squared, handover: Handover { energy, conveyance } }
+  slope = (1.0 - froude_squared).mul_add(water.perimeter, loss_slope)
+  excess = terms.surplus * water.perimeter / slope
+  Trial { terms, excess, froude_squared, handover: Handover { energy, conveyance } }
 }

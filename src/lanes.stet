@@ -1,31 +1,25 @@
 // The fast solver, in which each SIMD lane has its own scenario.
 //
-// At each section, a lane takes Newton steps until it has tried two neighboring depths, of which
-// only the upper has enough energy. If the flow is slow from there all the way up, the surplus only
-// rises, so that's the depth that the plain solver bisects to. Any other lane is handed to the
-// plain solver for that one section. Either way the next section starts from the very same numbers.
+// At each section, forecast.stet predicts every lane's depth to the micrometer. That one depth is
+// then tried with the plain solver's own arithmetic, which nearly always shows it to be the plain
+// solver's answer. The lanes where it doesn't are packed together for search.stet, and any that
+// are left after that go to the plain solver. Whichever way a lane is solved, the next section
+// starts from the very same numbers.
 import masks
-import ./channel { Banks, Channel, Wetted, max_depth, to_depth }
+import cpu/simd
+import cpu/simd512
+import ./channel { Channel, Wetted, closer_root, final_root, rough_root, to_depth }
 import ./energy { Balance, Forcing, Handover, Reach }
-import ./plain { Step }
+import ./forecast { Forecast }
+import ./plain
 import ./river { Scenario, Section, Stage }
+import ./search { Search }
+import ./seats { Seats }
 
 // This is several vectors' worth, so that one's arithmetic can run while another's is waiting.
-pub const width = 32
-const all_lanes = u32.max_value()
-
-// A lane usually settles in four rounds.
-const max_rounds = 16
-
-// Nearer to critical flow than this, rounding could decide which depths are slow.
-const max_froude_squared = 0.99
-
-// A depth that's never tried, and so stands for a bound that hasn't been found.
-const unknown_high = F64(max_depth + 1)
+pub const width = 64
 
 pub type Row = [F64; width]
-
-const zeros: Row = [0.0; width]
 
 // Scenarios that step upstream together. Scenario number `n` is in lane `n % width` of group
 // `n / width`. The last group may have spare lanes, whose numbers mean nothing.
@@ -45,24 +39,30 @@ pub fn solve(sections: [Section], scenarios: [Scenario], visit: fn(Size, Batch))
   }
 
   visit(0, batch)
+  var seating = Seats.new(), missed = List<Size>(), searches = List<Search>()
   for i in 1..sections.size {
-    channel = sections[i].channel
-    reach = Reach.between(sections[i - 1], sections[i])
-    batch.flagged.clear()
-    for g, edit lanes in batch.groups {
-      used = all_lanes >> max((g + 1) * width - scenarios.size, 0)
-      var unsolved = lanes.step_upstream(channel, reach, used)
-      while unsolved != 0 {
-        k = unsolved.trailing_zeros()
-        unsolved &= unsolved - 1
-        step = plain.step_upstream(channel, lanes.forcing(k), reach, lanes.handover(k))
-        lanes.resume_from(k, step)
-        if step.stage.is_flagged { batch.flagged.push(g * width + k) }
-      }
-    }
-
+    (channel, reach) = (sections[i].channel, Reach.between(sections[i - 1], sections[i]))
+    next = sections[min(i + 1, sections.size - 1)].channel
+    try_forecasts(edit batch.groups, channel, next, reach, edit seating)
+    batch.list_missed(edit missed)
+    batch.settle(missed, channel, reach, edit searches)
     visit(i, batch)
   }
+}
+
+// Calls `solve_all` with the scenarios in an order that puts similar water levels in neighboring
+// lanes, which then mostly share a band. Returns its results in the original order.
+pub fn with_similar_together<R: Owned + Copy>(
+  scenarios: [Scenario],
+  solve_all: fn([Scenario]) -> List<R>,
+) -> List<R> {
+  order = List
+    .filled_by(scenarios.size, n => n)
+    .sorted_by(n => F64(scenarios[n].flow) * F64(scenarios[n].roughness))
+  results = solve_all(order.map(n => scenarios[n]))
+  var places = List.filled(scenarios.size, 0)
+  for place, n in order { places[n] = place }
+  places.map(place => results[place])
 }
 
 // Returns the water at each section, for each scenario.
@@ -82,13 +82,58 @@ pub fn profiles(sections: [Section], scenarios: [Scenario]) -> List<List<Stage>>
   all
 }
 
+fn Batch.list_missed(self, edit missed: List<Size>) {
+  missed.clear()
+  for g, lanes in @groups {
+    var remaining = lanes.missed
+    while remaining != 0 {
+      missed.push(g * width + remaining.trailing_zeros())
+      remaining &= remaining - 1
+    }
+  }
+}
+
+// Solves the scenarios whose numbers are in `missed`. `searches` is scratch space.
+fn Batch.settle(
+  edit self,
+  missed: [Size],
+  channel: Channel,
+  reach: Reach,
+  edit searches: List<Search>,
+) {
+  @flagged.clear()
+  vectors = missed.size.ceil_div(search.width)
+  while searches.size < vectors { searches.push(Search.new()) }
+  for j, n in missed {
+    (lanes, k) = (@groups[n / width], n % width)
+    searches[j / search.width].load(j % search.width, lanes.balance(k, reach), lanes.depth[k])
+  }
+
+  search.run(edit searches[..vectors], missed.size, channel)
+  for j, n in missed {
+    edit lanes = @groups[n / width]
+    k = n % width
+    if searches[j / search.width].answer(j % search.width) is some((depth, handover)) {
+      lanes.resume_from(k, depth, handover)
+    } else {
+      step = plain.step_upstream(channel, lanes.forcing(k), reach, lanes.handover(k))
+      lanes.resume_from(k, F64(step.stage.depth), step.handover)
+      if step.stage.is_flagged { @flagged.push(n) }
+    }
+  }
+}
+
 // Each lane's scenario, and the water at the last section that it has solved.
 pub type Lanes {
-  flow_squared: Row = zeros,
-  friction: Row = zeros,
-  pub readonly depth: Row = zeros,
-  energy: Row = zeros,
-  conveyance: Row = zeros,
+  flow_squared: Row = [0.0; width],
+  friction: Row = [0.0; width],
+  pub readonly depth: Row = [0.0; width],
+  energy: Row = [0.0; width],
+  conveyance: Row = [0.0; width],
+  forecast: Forecast = Forecast.new(),
+  used: u64 = 0,    // a bit for each lane that has a scenario
+  missed: u64 = 0,  // and for each whose forecast was wrong at this section
+  most_flow_squared: F64 = 0.0,
 }
 
 inline fn Lanes.forcing(self, k: Int) -> Forcing {
@@ -99,114 +144,106 @@ inline fn Lanes.handover(self, k: Int) -> Handover {
   Handover { energy: @energy[k], conveyance: @conveyance[k] }
 }
 
+inline fn Lanes.balance(self, k: Int, reach: Reach) -> Balance {
+  Balance.new(@forcing(k), reach, @handover(k))
+}
+
 // Gives a lane its scenario, and returns the water at the sea.
 fn Lanes.start(edit self, k: Int, channel: Channel, scenario: Scenario) -> Stage {
   forcing = Forcing.of(scenario)
   (@flow_squared[k], @friction[k]) = (forcing.flow_squared, forcing.friction)
+  @used |= u64(1) << k
+  @most_flow_squared = max(@most_flow_squared, forcing.flow_squared)
+  @forecast.start(k, forcing)
   step = plain.start_at_sea(channel, forcing, scenario.sea)
-  @resume_from(k, step)
+  @resume_from(k, F64(step.stage.depth), step.handover)
   step.stage
 }
 
-fn Lanes.resume_from(edit self, k: Int, step: Step) {
-  @depth[k] = F64(step.stage.depth)
-  @energy[k] = step.handover.energy
-  @conveyance[k] = step.handover.conveyance
+inline fn Lanes.resume_from(edit self, k: Int, depth: F64, handover: Handover) {
+  (@depth[k], @energy[k], @conveyance[k]) = (depth, handover.energy, handover.conveyance)
+  @forecast.resume_from(k, depth, handover)
 }
 
-// Solves the next section in the lanes whose bits are set in `used`. Returns a bit for each lane
-// that it couldn't solve, and leaves those lanes as they were.
-simd fn Lanes.step_upstream(edit self, channel: Channel, reach: Reach, used: u32) -> u32 {
-  // The first guess keeps the water's surface at the friction slope of the last section.
-  var depth = zeros
-  for k in 0..width {
-    loss = @friction[k] * reach.length / (4.0 * @conveyance[k] * @conveyance[k])
-    depth[k] = between((@depth[k] - reach.bed_rise + loss).ceil(), 0.0, unknown_high)
-  }
-
-  // `low` is too shallow, or not surely slow. `high` has enough energy, and would hand over these.
-  var low = zeros, high = [unknown_high; width], energy = zeros, conveyance = zeros
-  var short = [-1.0; width]  // The last depth that was surely slow, and short of energy.
-  var seats = Seats {}, strayed = used, own_conveyance = zeros
-  for _ in 0..max_rounds {
-    seats.move(channel, depth, strayed)
-
-    // A round is one long chain of arithmetic. In short loops, more vectors are under way at once.
-    for k in 0..width { own_conveyance[k] = seats.wetted(k, depth[k]).conveyance() }
-    for k in 0..width {
-      balance = Balance.new(@forcing(k), reach, @handover(k))
-      trial =
-        balance.try_depth(seats.banks(k), depth[k], seats.wetted(k, depth[k]), own_conveyance[k])
-      is_slow =
-        (trial.froude_squared < max_froude_squared) & (@flow_squared[k] < seats.slow_limit[k])
-      has_enough = is_slow & (trial.surplus >= 0.0)
-      low[k] = if has_enough { low[k] } else { depth[k] }
-      high[k] = if has_enough { depth[k] } else { high[k] }
-      short[k] = if is_slow & (trial.surplus < 0.0) { depth[k] } else { short[k] }
-      energy[k] = if has_enough { trial.handover.energy } else { energy[k] }
-      conveyance[k] = if has_enough { trial.handover.conveyance } else { conveyance[k] }
-
-      // A settled lane keeps its depth, so further rounds change nothing in it.
-      next = next_depth(if is_slow { depth[k] - trial.excess } else { -1.0 }, low[k], high[k])
-      depth[k] = if high[k] - low[k] > 1.0 { next } else { depth[k] }
-    }
-
-    if masks.bitmask_x32(k => high[k] - low[k] > 1.0) & used == 0 { break }
-    strayed =
-      masks.bitmask_x32(k => (depth[k] < seats.bottom(k)) | (depth[k] > seats.top(k))) & used
-  }
-
-  for k in 0..width {
-    is_solved = (short[k] + 1.0 == high[k]) & (high[k] < unknown_high)
-    @depth[k] = if is_solved { high[k] } else { @depth[k] }
-    @energy[k] = if is_solved { energy[k] } else { @energy[k] }
-    @conveyance[k] = if is_solved { conveyance[k] } else { @conveyance[k] }
-  }
-
-  ~masks.bitmask_x32(k => (short[k] + 1.0 == high[k]) & (high[k] < unknown_high)) & used
-}
-
-// Takes Newton's estimate if it's within the bounds. Otherwise it halves them, but goes no more
-// than about twice as deep.
-inline fn next_depth(estimate: F64, low: F64, high: F64) -> F64 {
-  (middle, doubled) = (0.5 * (low + high), 2.0 * low + 100_000.0)
-  fallback = if middle < doubled { middle } else { doubled }
-  between(
-    (if (estimate >= low) & (estimate <= high) { estimate } else { fallback }).ceil(),
-    low,
-    high,
-  )
-}
-
-// Returns the nearest whole number to `depth` that's strictly between the bounds.
-inline fn between(depth: F64, low: F64, high: F64) -> F64 {
-  above = if depth > low { depth } else { low + 1.0 }
-  if above < high { above } else { high - 1.0 }
-}
-
-// The band that each lane's depth is in, laid out so that a vector loads one field for many lanes.
-type Seats { bands: [Row; 8] = [zeros; 8], slow_limit: Row = zeros }
-
-// Finds the bands of the lanes whose bits are set. Neighboring lanes have similar scenarios, so
-// each search walks on from where the last one ended.
-inline fn Seats.move(edit self, channel: Channel, depths: Row, moving: u32) {
-  if moving == 0 { return }
-  var remaining = moving
-  var at = channel.band_index(depths[moving.trailing_zeros()])
-  while remaining != 0 {
-    k = remaining.trailing_zeros()
-    remaining &= remaining - 1
-    while channel.bands[at][1] < depths[k] { at += 1 }
-    while at > 0 and channel.bands[at - 1][1] >= depths[k] { at -= 1 }
-    for field in 0..8 { @bands[field][k] = channel.bands[at][field] }
-    @slow_limit[k] = F64(channel.slow_limits[at])
+// Solves the next section in each lane whose forecast is right, and marks the others as missed.
+// Those keep their handovers, and have the forecast as their depth. `next` is only prefetched.
+simd fn try_forecasts(
+  edit groups: [Lanes],
+  channel: Channel,
+  next: Channel,
+  reach: Reach,
+  edit seats: Seats,
+) {
+  simd.enable_gathers()
+  simd512.enable()
+  seats.forget_section()
+  for edit lanes in groups { lanes.forecast.guess(channel.sketch, reach) }
+  for g, edit lanes in groups {
+    next.prefetch(g)
+    seats.move(
+      channel, lanes.forecast.depth, lanes.used, lanes.flow_squared, lanes.most_flow_squared,
+    )
+    lanes.forecast.refine(seats, reach, lanes.energy, edit lanes.depth)
+    lanes.check_depths(seats, reach)
   }
 }
 
-inline fn Seats.bottom(self, k: Int) -> F64 { @bands[0][k] }
-inline fn Seats.top(self, k: Int) -> F64 { @bands[1][k] }
-inline fn Seats.banks(self, k: Int) -> Banks { Banks.unpacked(field => @bands[field][k]) }
+// Takes the handover of each lane whose depth is surely the answer. This is one long chain of
+// arithmetic, so it's cut into short loops, which keep several vectors under way at once. It takes
+// half of the lanes at a time, so that one half's divisions run during the other's work.
+inline fn Lanes.check_depths(edit self, seats: Seats, reach: Reach) {
+  var area = [0.0; width], top_width = [0.0; width], perimeter = [0.0; width]
+  var radicand = [0.0; width], root = [0.0; width]
+  var conveyance = [0.0; width], inverse = [0.0; width], wrong = [0.0; width]
+  for half in 0..2 {
+    each_lane_in(half, k => {
+      water = seats.banks(k).wetted_above(@depth[k] - seats.bottom(k))
+      (area[k], top_width[k], perimeter[k]) = (water.area, water.width, water.perimeter)
+      radicand[k] = water.radicand()
+    })
 
-inline fn Seats.wetted(self, k: Int, depth: F64) -> Wetted {
-  @banks(k).wetted_above(depth - @bottom(k))
+    each_lane_in(half, k => { root[k] = rough_root(radicand[k]) })
+    each_lane_in(half, k => { root[k] = closer_root(radicand[k], root[k]) })
+    each_lane_in(half, k => { root[k] = final_root(radicand[k], root[k]) })
+    each_lane_in(half, k => {
+      water = Wetted { area: area[k], width: top_width[k], perimeter: perimeter[k] }
+      conveyance[k] = seats.banks(k).hold(water.conveyance_with(root[k]))
+      inverse[k] = @balance(k, reach).inverse(area[k], conveyance[k])
+    })
+  }
+
+  each_lane(k => {
+    water = Wetted { area: area[k], width: top_width[k], perimeter: perimeter[k] }
+    terms = @balance(k, reach).terms(@depth[k], water, conveyance[k], inverse[k])
+    is_right =
+      (@depth[k] > seats.bottom(k)) & (@depth[k] <= seats.top(k)) & terms.is_surely_lowest()
+    @energy[k] = if is_right { terms.needed } else { @energy[k] }
+    @conveyance[k] = if is_right { conveyance[k] } else { @conveyance[k] }
+    wrong[k] = if is_right { 0.0 } else { 1.0 }
+  })
+
+  @missed = @used & lanes_where(k => wrong[k] > 0.0)
+}
+
+// The compiler keeps rows in registers for loops over 16 lanes, but not for one over all of them.
+pub inline fn each_lane(visit: fn(Int)) {
+  for first in 0..width by 16 {
+    for k in 0..16 { visit(first + k) }
+  }
+}
+
+inline fn each_lane_in(half: Int, visit: fn(Int)) {
+  for first in 0..width / 2 by 16 {
+    for k in 0..16 { visit(half * (width / 2) + first + k) }
+  }
+}
+
+// Returns a bit for each lane that passes a test.
+pub inline fn lanes_where(passes: fn(Int) -> Bool) -> u64 {
+  var bits: u64 = 0
+  for first in 0..width by 16 {
+    bits |= u64(masks.bitmask_x16(k => passes(first + k))) << first
+  }
+
+  bits
 }

@@ -1,4 +1,5 @@
 import sim
+import ./channel { Point }
 import ./shapes {
   any_river, any_scenario, points_of, rectangle, scenario, section, with_floodplain,
 }
@@ -11,7 +12,7 @@ fn expect_plain_answers(sections: [Section], scenarios: [Scenario]) {
 
 test "each lane gets the plain solver's answer, whatever is in the other lanes" (_seed: u8) {
   (sections, _) = any_river(1 + Sim.below(8))
-  expect_plain_answers(sections, List.filled_by(48 - Sim.below(48), _ => any_scenario()))
+  expect_plain_answers(sections, List.filled_by(80 - Sim.below(80), _ => any_scenario()))
 }
 
 test "so do extreme scenarios, in extreme rivers" {
@@ -33,23 +34,90 @@ test "so do extreme scenarios, in extreme rivers" {
 test "so do lanes that are close to critical flow, or to a floodplain" {
   sections = List.filled_by(4, i => section(F64(i), with_floodplain(0.01 * F64(i % 2))))
   flow = each(5.0, 30.0, 80.0)
-  expect_plain_answers(sections, List.filled_by(width, k => scenario(flow, 1.9 + 0.005 * F64(k))))
+  expect_plain_answers(sections, List.filled_by(32, k => scenario(flow, 1.9 + 0.005 * F64(k))))
+}
+
+// Returns a channel between floodplains, which are a little different at each section.
+fn lowland(bed: F64, spread: F64) -> List<Point> {
+  points_of(
+    [
+      (0.0, 9.0),
+      (10.0, 6.2),
+      (140.0, 6.0),
+      (150.0, 0.3),
+      (250.0, 0.0),
+      (260.0, 5.5),
+      (400.0, 5.9),
+      (410.0, 9.0),
+    ].map(((offset, height)) => (offset * spread, height + bed))
+  )
+}
+
+fn lowland_river(size: Int, gap: F64) -> List<Section> {
+  List.filled_by(
+    size,
+    i => section(gap * F64(i), lowland(0.07 * F64(i % 3), 1.0 + 0.03 * F64(i % 4))),
+  )
+}
+
+// Whole groups share a band here, or straddle a few, and the forecasts mostly hit.
+test "so do similar scenarios in a smooth river" (_seed: u8) {
+  sections = lowland_river(6, sim.one_of([1.0, 50.0, 2000.0]))
+  (flow, sea) = (F64(Sim.below(4000)), F64(Sim.below(100)) / 10.0)
+  expect_plain_answers(
+    sections,
+    List.filled_by(70, k => scenario(flow + F64(k), sea + 0.001 * F64(k))),
+  )
 }
 
 // The tests above would also pass if every lane were handed to the plain solver.
-test "the lanes solve an ordinary river by themselves" {
-  ground =
-    points_of([(0.0, 3.0), (40.0, 2.5), (50.0, -3.0), (150.0, -3.5), (160.0, 2.0), (300.0, 2.4)])
-  channel = Channel.new(ground)
-  var lanes = Lanes {}
+test "the forecasts of an ordinary river nearly all hit, and the search solves the rest" {
+  sections = lowland_river(61, 100.0)
+  sea = each(4.0, 7.0)
+  var batch = Batch { groups: [Lanes {}], flagged: [] }
   for k in 0..width {
-    _ = lanes.start(k, channel, scenario(500.0 * F64(k) / F64(width), 1.0))
+    _ = batch.groups[0].start(k, sections[0].channel, scenario(12.0 * F64(k), sea))
   }
 
-  for i in 0..60 {
-    reach = Reach { length: 500e6, bed_rise: if i % 2 == 0 { 300_000.0 } else { -280_000.0 } }
-    expect lanes.step_upstream(channel, reach, all_lanes) == 0
+  var seating = Seats.new(), missed = List<Size>(), searches = List<Search>(), misses = 0
+  for i in 1..sections.size {
+    (channel, reach) = (sections[i].channel, Reach.between(sections[i - 1], sections[i]))
+    try_forecasts(edit batch.groups, channel, channel, reach, edit seating)
+    batch.list_missed(edit missed)
+    batch.settle(missed, channel, reach, edit searches)
+    misses += missed.size
+    for j in 0..missed.size {
+      expect searches[j / search.width].answer(j % search.width) is not none
+    }
   }
 
-  expect lanes.depth[0] == 3_900_000.0
+  expect 0 < misses < 60 * width / 10
+  expect batch.groups[0].depth[0] == sea * 1e6
+}
+
+// A lane's forecast is only as good as what it's fed, so this feeds the check directly.
+test "no depth is accepted but the plain solver's" (_seed: u8) {
+  (sections, _) = any_river(2)
+  (channel, reach) = (sections[1].channel, Reach.between(sections[0], sections[1]))
+  chosen = any_scenario()
+  answer = plain.profile(sections, chosen)[1]
+  var lanes = Lanes {}, seating = Seats.new(), seat_depths = [F32(0); width]
+  for k in 0..width {
+    _ = lanes.start(k, sections[0].channel, chosen)
+    lanes.depth[k] = F64(if k < 9 { answer.depth + k - 4 } else { Sim.below(8_000_000) })
+    seat_depths[k] = F32(lanes.depth[k])
+  }
+
+  seating.move(channel, seat_depths, lanes.used, lanes.flow_squared, lanes.most_flow_squared)
+  lanes.check_depths(seating, reach)
+  for k in 0..width {
+    if (lanes.missed >> k) & 1 == 0 {
+      expect Stage { depth: to_depth(lanes.depth[k]), is_flagged: false } == answer
+    }
+  }
+}
+
+test "results come back in the scenarios' own order" (_seed: u8) {
+  scenarios = List.filled_by(Sim.below(20), _ => any_scenario())
+  expect with_similar_together(scenarios, sorted => sorted.list()) == scenarios
 }

@@ -79,7 +79,7 @@ fn trial_at(channel: Channel, balance: Balance, depth: Depth) -> Trial {
 }
 
 fn has_enough(channel: Channel, balance: Balance, depth: Depth) -> Bool {
-  trial_at(channel, balance, depth).surplus >= 0.0
+  trial_at(channel, balance, depth).terms.surplus >= 0.0
 }
 
 // Both ends are included.

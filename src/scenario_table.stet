@@ -5,6 +5,7 @@ import ./study { Study }
 import ./tables
 import ./watch { Findings, Positions }
 import ./units
+import ./lanes
 
 // The lists of stations make the text far larger than the findings. So they're only spelled out
 // when it's their turn to be written, into a page that stays in the cache.
@@ -40,7 +41,10 @@ fn solve_rows(study: Study, scenarios: [Scenario]) -> Rows {
   findings = if study.is_plain {
     scenarios.map(scenario => watch.plain_findings(study.sections, scenario, study.required))
   } else {
-    watch.findings(study.sections, scenarios, study.required)
+    lanes.with_similar_together(
+      scenarios,
+      sorted => watch.findings(study.sections, sorted, study.required),
+    )
   }
 
   heads =

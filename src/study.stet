@@ -11,7 +11,7 @@ const batch_size = lanes.width
 
 // A wide batch shares the cost of fetching each section, but its lanes have to stay in the cache.
 // Its results can have a bit or two for each water level, so on a long river it's narrower.
-const most_scenarios = 1024
+const most_scenarios = 4096
 const most_levels = 1 << 24
 
 pub data Study {

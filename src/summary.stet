@@ -45,7 +45,7 @@ fn judge_all(study: Study, scenarios: [Scenario]) -> List<Judged> {
   margins = if study.is_plain {
     watch.plain_margins(study.sections, scenarios)
   } else {
-    watch.margins(study.sections, scenarios)
+    lanes.with_similar_together(scenarios, sorted => watch.margins(study.sections, sorted))
   }
 
   List.filled_by(scenarios.size, n => Judged {

@@ -3,13 +3,13 @@ import ./shapes { any_river, any_scenario, rectangle, scenario, section }
 
 test "the lanes' margins are those of the plain profiles" (_seed: u8) {
   (sections, _) = any_river(1 + Sim.below(6))
-  scenarios = List.filled_by(40 - Sim.below(40), _ => any_scenario())
+  scenarios = List.filled_by(70 - Sim.below(70), _ => any_scenario())
   expect margins(sections, scenarios) == plain_margins(sections, scenarios)
 }
 
 test "so are their findings" (_seed: u8) {
   (sections, _) = any_river(1 + Sim.below(6))
-  scenarios = List.filled_by(40 - Sim.below(40), _ => any_scenario())
+  scenarios = List.filled_by(70 - Sim.below(70), _ => any_scenario())
   required = 500_000 * Sim.below(3)
   expect findings(sections, scenarios, required)
     == scenarios.map(scenario => plain_findings(sections, scenario, required))
