@@ -39,3 +39,27 @@ pub inline fn put(text: [u8], edit out: [u8], at: Size) -> Size {
   out[at..at + text.size].copy_from(text)
   at + text.size
 }
+
+// Text that's waiting to be written, which is the first `size` of the bytes.
+pub data Page { bytes: List<u8>, size: Size }
+
+// This is enough to make few system calls, and still stays in the cache.
+const full_page = 256 * 1024
+
+pub fn Page.new() -> Page { Page { bytes: [], size: 0 } }
+
+pub fn Page.make_room(edit self, room: Size) { @bytes.grow_to(@size + room, 0) }
+
+pub fn Page.add(edit self, text: [u8]) {
+  @make_room(text.size)
+  @size = put(text, edit @bytes, @size)
+}
+
+pub fn Page.flush_if_full<E>(edit self, write: fn([u8]) fails E) {
+  if @size >= full_page { @flush(write) }
+}
+
+pub fn Page.flush<E>(edit self, write: fn([u8]) fails E) {
+  write(@bytes[..@size])
+  @size = 0
+}

@@ -8,7 +8,7 @@ import ./study { Study }
 import ./summary
 import ./survey
 import ./sweep { Sweep }
-import ./tables
+import ./profile_table
 import ./units { Clearance, Elevation, Flow, Roughness }
 
 // Solves a river's water levels for every combination of flow, sea level and roughness, and
@@ -80,7 +80,7 @@ fn print_report(chosen: Study, report: Report) {
   match report {
     :summary => io.write_stdout(summary.report(chosen))
     :scenarios => scenario_table.write(chosen, bytes => io.write_stdout(bytes))
-    :profiles => tables.write_profiles(chosen, bytes => io.write_stdout(bytes))
+    :profiles => profile_table.write(chosen, bytes => io.write_stdout(bytes))
   }
 }
 

@@ -1,19 +1,18 @@
 // The CSV report that has a row for each scenario.
-import ./cells { Cells }
+import ./cells { Cells, Page }
 import ./river { Scenario }
 import ./study { Study }
-import ./tables
+import ./readings
 import ./watch { Findings, Positions }
 import ./units
 import ./lanes
 
+// A batch's findings have a bit or two for each of about this many water levels.
+const batch_levels = 1 << 24
+
 // The lists of stations make the text far larger than the findings. So they're only spelled out
 // when it's their turn to be written, into a page that stays in the cache.
-const page_size = 64 * 1024
-
 type Rows { heads: Cells, findings: List<Findings> }
-
-type Page { bytes: List<u8>, size: Size = 0 }
 
 pub fn write<E: Copy>(study: Study, write_out: concurrent fn([u8]) fails E) {
   write_out("flow,sea,roughness,verdict,first_too_close,weakest,clearance,overtopped,flagged\n")
@@ -22,19 +21,17 @@ pub fn write<E: Copy>(study: Study, write_out: concurrent fn([u8]) fails E) {
     out.push(' ')
   })
 
-  last = study.fold(
-    Page { bytes: [] },
+  var last = study.fold(
+    batch_levels,
+    Page.new(),
     scenarios => solve_rows(study, scenarios),
     (edit page, take rows) => for n, found in rows.findings {
-      page.add_row(rows.heads.run(n, n + 1), found, stations)
-      if page.size >= page_size {
-        write_out(page.bytes[..page.size])
-        page.size = 0
-      }
+      add_row(edit page, rows.heads.run(n, n + 1), found, stations)
+      page.flush_if_full(write_out)
     },
   )
 
-  write_out(last.bytes[..last.size])
+  last.flush(write_out)
 }
 
 fn solve_rows(study: Study, scenarios: [Scenario]) -> Rows {
@@ -61,15 +58,15 @@ fn add_head(edit out: List<u8>, study: Study, scenario: Scenario, found: Finding
   out.push(',')
   units.add_text(edit out, study.sections[found.weakest].station)
   out.push(',')
-  units.add_millimeters(edit out, tables.clearance_millimeters(found.margin.clearance))
+  units.add_millimeters(edit out, readings.clearance_millimeters(found.margin.clearance))
   out.push(',')
 }
 
-fn Page.add_row(edit self, head: [u8], found: Findings, stations: Cells) {
-  @bytes.grow_to(@size + head.size + 2 * stations.total_size() + cells.spare, 0)
-  @size = cells.put(head, edit @bytes, @size)
-  @size = put_list(found.overtopped, ',', stations, edit @bytes, @size)
-  @size = put_list(found.flagged, '\n', stations, edit @bytes, @size)
+fn add_row(edit page: Page, head: [u8], found: Findings, stations: Cells) {
+  page.add(head)
+  page.make_room(2 * stations.total_size() + cells.spare)
+  page.size = put_list(found.overtopped, ',', stations, edit page.bytes, page.size)
+  page.size = put_list(found.flagged, '\n', stations, edit page.bytes, page.size)
 }
 
 // Each station is followed by a space, and `ending` takes the place of the last one.

@@ -1,6 +1,5 @@
 // A rough picture of a cross-section in single precision, which a vector of 16 lanes can look up
 // at once. It only guides the search for a depth, so an error here costs time, and nothing else.
-import arrays
 import ./channel { Band }
 
 // A table of this size is one vector, and is read with a shuffle.
@@ -41,13 +40,15 @@ pub fn Sketch.new(bands: [Band]) -> Sketch {
 
 // Returns the quadratic that has the true area at the middle of a cell, and at both of its ends.
 fn fit_area(bands: [Band], middle: Int, half: Int) -> [F64; 3] {
-  [below, here, above] = arrays.map([middle - half, middle, middle + half], depth => {
-    bands[bands.partition_point(band => band.top < depth)].wetted_at(depth).area
-  })
-
+  (below, above) = (true_area(bands, middle - half), true_area(bands, middle + half))
+  here = true_area(bands, middle)
   (x, h) = (F64(middle), F64(half))
   (slope, curve) = ((above - below) / (2.0 * h), (above - 2.0 * here + below) / (2.0 * h * h))
   [here - slope * x + curve * x * x, slope - 2.0 * curve * x, curve]
+}
+
+fn true_area(bands: [Band], depth: Int) -> F64 {
+  bands[bands.partition_point(band => band.top < depth)].wetted_at(depth).area
 }
 
 // Estimates the area at a depth, and how much it grows in a micrometer.

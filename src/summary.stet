@@ -5,7 +5,7 @@ import ./lanes
 import ./river { Scenario, Section }
 import ./safety { Margin, Stretch, Verdict }
 import ./study { Study }
-import ./tables
+import ./readings
 import ./units { Flow }
 import ./watch
 
@@ -27,6 +27,7 @@ type Tally {
 pub fn report(study: Study) -> Text {
   flows = study.sweep.flows
   tally = study.fold(
+    Int.max_value(),
     Tally { is_always_safe: List.filled(flows.size, true) },
     scenarios => judge_all(study, scenarios),
     (edit tally, take batch) => for judged in batch { tally.add(flows, judged) },
@@ -130,7 +131,7 @@ fn weakest_text(sections: [Section], weakest: Judged, stretch: Stretch) -> Text 
 
   (flow, sea) = (units.text(scenario.flow), units.text(scenario.sea))
   var clearance = List<u8>()
-  units.add_millimeters(edit clearance, tables.clearance_millimeters(stretch.clearance))
+  units.add_millimeters(edit clearance, readings.clearance_millimeters(stretch.clearance))
   """
     Weakest stretch: station {stretch_text(sections, stretch)}
       {event} at {flow} m3/s, with sea level {sea} and roughness {units.text(scenario.roughness)}.

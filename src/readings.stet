@@ -1,0 +1,148 @@
+// Water levels as the profiles report prints them, packed into four bytes each.
+import cpu/simd512
+import ./lanes { Lanes, each_lane, width }
+import ./plain
+import ./river { Scenario, Section, Stage }
+import ./safety
+import ./units { Clearance }
+
+// Levels are printed to the millimeter, and rounded toward danger.
+pub fn level_millimeters(section: Section, stage: Stage) -> Int {
+  claim result * 1000 >= section.channel.bed
+  claim 0 <= result * 1000 - (section.channel.bed + stage.depth) < 1000
+
+  section.level(stage).ceil_div(1000)
+}
+
+pub fn clearance_millimeters(clearance: Int) -> Int {
+  claim 0 <= clearance - result * 1000 < 1000
+  claim (result < 0) == (clearance < 0)
+
+  clearance.floor_div(1000)
+}
+
+// From the top bit down, a reading has:
+// - the level, in millimeters
+// - a carry, which is 1 if the clearance is a millimeter more than the rounded dike less the
+//   rounded level
+// - three bits of status: twice the position of the DikeState, plus 1 if the section is flagged
+pub type Reading = i32
+
+pub type DikeState = clear | too_close | overtopped
+
+pub inline fn level_of(reading: Reading) -> i32 { reading >> 4 }
+pub inline fn status_of(reading: Reading) -> Int { Int(reading) & 7 }
+
+// Takes the section's `dike_millimeters`.
+pub inline fn clearance_of(reading: Reading, dike: Millimeters) -> i32 {
+  dike - level_of(reading) + ((reading >> 3) & 1)
+}
+
+pub type Millimeters = i32 where -10_000_000 <= it <= 10_000_000
+
+pub fn dike_millimeters(section: Section) -> Millimeters {
+  i32(min(section.left_dike, section.right_dike).floor_div(1000))
+}
+
+// The readings of some scenarios, one profile after another. Each is padded with zeros or
+// repeats to a multiple of `padded_to`.
+pub type Profiles { readings: List<Reading>, stride: Size }
+
+pub const padded_to = 64
+
+// The lanes' readings are turned into profiles this many sections at a time.
+const block = 16
+
+pub fn Profiles.of_scenario(self, n: Size) -> [Reading] { @readings.chunk(n, @stride) }
+
+fn Profiles.blank(sections: [Section], scenario_count: Size) -> Profiles {
+  stride = sections.size.round_up(padded_to)
+  Profiles { readings: List.filled(scenario_count * stride, i32(0)), stride }
+}
+
+pub fn plain_profiles(sections: [Section], scenarios: [Scenario], required: Clearance) -> Profiles {
+  var all = Profiles.blank(sections, scenarios.size)
+  for n, scenario in scenarios {
+    for i, stage in plain.profile(sections, scenario) {
+      all.readings[n * all.stride + i] = plain_reading(sections[i], stage, required)
+    }
+  }
+
+  all
+}
+
+fn plain_reading(section: Section, stage: Stage, required: Clearance) -> Reading {
+  (level, clearance) = (level_millimeters(section, stage), safety.clearance(section, stage))
+  carry = clearance_millimeters(clearance) - (dike_millimeters(section) - level)
+  state: DikeState = if clearance < 0 {
+    :overtopped
+  } else if clearance < required {
+    :too_close
+  } else {
+    :clear
+  }
+
+  i32(16 * level + 8 * carry + 2 * Int(state) + Int(stage.is_flagged))
+}
+
+pub fn profiles(sections: [Section], scenarios: [Scenario], required: Clearance) -> Profiles {
+  var all = Profiles.blank(sections, scenarios.size.round_up(block))
+  var recent = List<Block>.filled(scenarios.size.ceil_div(width), [[0; width]; block])
+  lanes.solve(sections, scenarios, (i, batch) => {
+    take_readings(edit recent, i % block, batch.groups, sections[i], required)
+    for n in batch.flagged { recent[n / width][i % block][n % width] += 1 }
+    if i % block == block - 1 or i == sections.size - 1 {
+      all.store(recent, i - i % block, scenarios.size)
+    }
+  })
+
+  all
+}
+
+// A group's readings, with a row for each section.
+type Block = [[Reading; width]; block]
+
+simd fn take_readings(
+  edit recent: [Block],
+  row: Int,
+  groups: [Lanes],
+  section: Section,
+  required: Clearance,
+) {
+  require recent.size == groups.size, 0 <= row < block
+
+  simd512.enable()
+  (bed, capacity) = (F64(section.channel.bed), F64(section.capacity()))
+  (dike, limit) = (F64(dike_millimeters(section)), capacity - F64(required))
+  for g, lanes in groups {
+    edit readings = recent[g][row]
+    each_lane(k => {
+      // Half a micrometer keeps each quotient far from a whole number, so it rounds the right way.
+      depth = lanes.depth[k]
+      level = ((depth + (bed - 0.5)) * 0.001).ceil()
+      carry = (((capacity + 0.5) - depth) * 0.001).floor() - (dike - level)
+      status = if depth > capacity { 4.0 } else if depth > limit { 2.0 } else { 0.0 }
+      reading = level.mul_add(16.0, carry.mul_add(8.0, status))
+
+      // Levels are within 110 km of zero, so only a spare lane's reading can be out of range.
+      readings[k] = i32(reading.to_int_clamped(i32.min_value(), i32.max_value()))
+    })
+  }
+}
+
+// Transposes the recent readings, whose first row is for the section at `start`.
+simd fn Profiles.store(edit self, recent: [Block], start: Size, scenario_count: Size) {
+  simd512.enable()
+  for first in 0..scenario_count by block {
+    (rows, lane) = (recent[first / width], first % width / block * block)
+    var square = [[i32(0); block]; block]
+    for i in 0..block {
+      for k in 0..block { square[i][k] = rows[i][lane + k] }
+    }
+
+    for k in 0..block {
+      edit profile = @readings[(first + k) * @stride + start..][..block]
+      for i in 0..block { profile[i] = square[i][k] }
+    }
+  }
+}
