@@ -1,4 +1,3 @@
-import arrays
 import sim
 import ./channel { Channel }
 import ./shapes { points_of, rectangle }
@@ -10,7 +9,8 @@ fn valley(points: Int) -> Channel {
 
 test "each depth's band is found, however many bands there are" (_seed: u8) {
   channel = valley(2 + Sim.below(150))
-  depths = arrays.map([0; 16], _ => F32(Sim.below(9_000_000)) + 0.5)
+  var depths = [F32(0); 16]
+  for edit depth in depths { depth = F32(Sim.below(9_000_000)) + 0.5 }
   for k, found in channel.sketch.find_bands(depths) {
     expect Int(found) == channel.band_index(F64(depths[k]).floor())
   }
