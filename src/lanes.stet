@@ -8,7 +8,7 @@
 import masks
 import cpu/simd
 import cpu/simd512
-import ./channel { Channel, Wetted, closer_root, final_root, rough_root, to_depth }
+import ./channel { Channel, Depth, Wetted, closer_root, final_root, rough_root, to_depth }
 import ./energy { Balance, Forcing, Handover, Reach }
 import ./forecast { Forecast }
 import ./plain
@@ -24,28 +24,74 @@ pub type Row = [F64; width]
 // Scenarios that step upstream together. Scenario number `n` is in lane `n % width` of group
 // `n / width`. The last group may have spare lanes, whose numbers mean nothing.
 pub type Batch {
-  pub readonly groups: List<Lanes>,
-  pub readonly flagged: List<Size>,  // the scenarios that are flagged at the last section
+  pub readonly groups: List<Lanes> = [],
+  pub readonly size: Size = 0,
+  pub readonly flagged: List<Size> = [],  // the scenarios that are flagged at the last section
+
+  // Scratch space for a step.
+  seating: Seats = Seats.new(),
+  missed: List<Size> = [],
+  searches: List<Search> = [],
+}
+
+// All that a scenario needs to carry on from a section.
+pub data Progress { forcing: Forcing, depth: Depth, handover: Handover }
+
+pub fn Batch.new() -> Batch { Batch {} }
+
+// Solves the first section, whose channel this is.
+pub fn Batch.at_sea(channel: Channel, scenarios: [Scenario]) -> Batch {
+  var batch = Batch {}
+  for n, scenario in scenarios {
+    forcing = Forcing.of(scenario)
+    step = plain.start_at_sea(channel, forcing, scenario.sea)
+    batch.add(Progress { forcing, depth: step.stage.depth, handover: step.handover })
+    if step.stage.is_flagged { batch.flagged.push(n) }
+  }
+
+  batch
+}
+
+pub fn Batch.add(edit self, progress: Progress) {
+  if @size % width == 0 { @groups.push(Lanes {}) }
+  @groups[@size / width].start(@size % width, progress)
+  @size += 1
+}
+
+// Drops all but the first `size` scenarios.
+pub fn Batch.truncate(edit self, size: Size) {
+  require size <= @size
+
+  @size = size
+  @groups.truncate(size.ceil_div(width))
+  if size % width != 0 { @groups[size / width].used = (u64(1) << (size % width)) - 1 }
+}
+
+pub fn Batch.progress(self, n: Size) -> Progress {
+  (lanes, k) = (@groups[n / width], n % width)
+  Progress {
+    forcing: lanes.forcing(k),
+    depth: to_depth(lanes.depth[k]),
+    handover: lanes.handover(k),
+  }
+}
+
+// Solves section `i`, which is the next one upstream.
+pub fn Batch.step(edit self, sections: [Section], i: Size) {
+  (channel, reach) = (sections[i].channel, Reach.between(sections[i - 1], sections[i]))
+  next = sections[min(i + 1, sections.size - 1)].channel
+  try_forecasts(edit @groups, channel, next, reach, edit @seating)
+  @list_missed()
+  @settle_missed(channel, reach)
 }
 
 // Solves each section in turn, from the sea, and shows it to `visit` with its position.
 pub fn solve(sections: [Section], scenarios: [Scenario], visit: fn(Size, Batch)) {
   require sections.size > 0
 
-  var batch = Batch { groups: List.filled(scenarios.size.ceil_div(width), Lanes {}), flagged: [] }
-  for n, scenario in scenarios {
-    stage = batch.groups[n / width].start(n % width, sections[0].channel, scenario)
-    if stage.is_flagged { batch.flagged.push(n) }
-  }
-
-  visit(0, batch)
-  var seating = Seats.new(), missed = List<Size>(), searches = List<Search>()
-  for i in 1..sections.size {
-    (channel, reach) = (sections[i].channel, Reach.between(sections[i - 1], sections[i]))
-    next = sections[min(i + 1, sections.size - 1)].channel
-    try_forecasts(edit batch.groups, channel, next, reach, edit seating)
-    batch.list_missed(edit missed)
-    batch.settle(missed, channel, reach, edit searches)
+  var batch = Batch.at_sea(sections[0].channel, scenarios)
+  for i in 0..sections.size {
+    if i > 0 { batch.step(sections, i) }
     visit(i, batch)
   }
 }
@@ -82,38 +128,31 @@ pub fn profiles(sections: [Section], scenarios: [Scenario]) -> List<List<Stage>>
   all
 }
 
-fn Batch.list_missed(self, edit missed: List<Size>) {
-  missed.clear()
+fn Batch.list_missed(edit self) {
+  @missed.clear()
   for g, lanes in @groups {
     var remaining = lanes.missed
     while remaining != 0 {
-      missed.push(g * width + remaining.trailing_zeros())
+      @missed.push(g * width + remaining.trailing_zeros())
       remaining &= remaining - 1
     }
   }
 }
 
-// Solves the scenarios whose numbers are in `missed`. `searches` is scratch space.
-fn Batch.settle(
-  edit self,
-  missed: [Size],
-  channel: Channel,
-  reach: Reach,
-  edit searches: List<Search>,
-) {
+fn Batch.settle_missed(edit self, channel: Channel, reach: Reach) {
   @flagged.clear()
-  vectors = missed.size.ceil_div(search.width)
-  while searches.size < vectors { searches.push(Search.new()) }
-  for j, n in missed {
+  vectors = @missed.size.ceil_div(search.width)
+  while @searches.size < vectors { @searches.push(Search.new()) }
+  for j, n in @missed {
     (lanes, k) = (@groups[n / width], n % width)
-    searches[j / search.width].load(j % search.width, lanes.balance(k, reach), lanes.depth[k])
+    @searches[j / search.width].load(j % search.width, lanes.balance(k, reach), lanes.depth[k])
   }
 
-  search.run(edit searches[..vectors], missed.size, channel)
-  for j, n in missed {
+  search.run(edit @searches[..vectors], @missed.size, channel)
+  for j, n in @missed {
     edit lanes = @groups[n / width]
     k = n % width
-    if searches[j / search.width].answer(j % search.width) is some((depth, handover)) {
+    if @searches[j / search.width].answer(j % search.width) is some((depth, handover)) {
       lanes.resume_from(k, depth, handover)
     } else {
       step = plain.step_upstream(channel, lanes.forcing(k), reach, lanes.handover(k))
@@ -148,16 +187,13 @@ inline fn Lanes.balance(self, k: Int, reach: Reach) -> Balance {
   Balance.new(@forcing(k), reach, @handover(k))
 }
 
-// Gives a lane its scenario, and returns the water at the sea.
-fn Lanes.start(edit self, k: Int, channel: Channel, scenario: Scenario) -> Stage {
-  forcing = Forcing.of(scenario)
+fn Lanes.start(edit self, k: Int, progress: Progress) {
+  forcing = progress.forcing
   (@flow_squared[k], @friction[k]) = (forcing.flow_squared, forcing.friction)
   @used |= u64(1) << k
   @most_flow_squared = max(@most_flow_squared, forcing.flow_squared)
   @forecast.start(k, forcing)
-  step = plain.start_at_sea(channel, forcing, scenario.sea)
-  @resume_from(k, F64(step.stage.depth), step.handover)
-  step.stage
+  @resume_from(k, F64(progress.depth), progress.handover)
 }
 
 inline fn Lanes.resume_from(edit self, k: Int, depth: F64, handover: Handover) {

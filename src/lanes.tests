@@ -74,20 +74,13 @@ test "so do similar scenarios in a smooth river" (_seed: u8) {
 test "the forecasts of an ordinary river nearly all hit, and the search solves the rest" {
   sections = lowland_river(61, 100.0)
   sea = each(4.0, 7.0)
-  var batch = Batch { groups: [Lanes {}], flagged: [] }
-  for k in 0..width {
-    _ = batch.groups[0].start(k, sections[0].channel, scenario(12.0 * F64(k), sea))
-  }
-
-  var seating = Seats.new(), missed = List<Size>(), searches = List<Search>(), misses = 0
+  scenarios = List.filled_by(width, k => scenario(12.0 * F64(k), sea))
+  var batch = Batch.at_sea(sections[0].channel, scenarios), misses = 0
   for i in 1..sections.size {
-    (channel, reach) = (sections[i].channel, Reach.between(sections[i - 1], sections[i]))
-    try_forecasts(edit batch.groups, channel, channel, reach, edit seating)
-    batch.list_missed(edit missed)
-    batch.settle(missed, channel, reach, edit searches)
-    misses += missed.size
-    for j in 0..missed.size {
-      expect searches[j / search.width].answer(j % search.width) is not none
+    batch.step(sections, i)
+    misses += batch.missed.size
+    for j in 0..batch.missed.size {
+      expect batch.searches[j / search.width].answer(j % search.width) is not none
     }
   }
 
@@ -101,9 +94,9 @@ test "no depth is accepted but the plain solver's" (_seed: u8) {
   (channel, reach) = (sections[1].channel, Reach.between(sections[0], sections[1]))
   chosen = any_scenario()
   answer = plain.profile(sections, chosen)[1]
-  var lanes = Lanes {}, seating = Seats.new(), seat_depths = [F32(0); width]
+  var lanes = copy Batch.at_sea(sections[0].channel, List.filled(width, chosen)).groups[0]
+  var seating = Seats.new(), seat_depths = [F32(0); width]
   for k in 0..width {
-    _ = lanes.start(k, sections[0].channel, chosen)
     lanes.depth[k] = F64(if k < 9 { answer.depth + k - 4 } else { Sim.below(8_000_000) })
     seat_depths[k] = F32(lanes.depth[k])
   }
@@ -120,4 +113,20 @@ test "no depth is accepted but the plain solver's" (_seed: u8) {
 test "results come back in the scenarios' own order" (_seed: u8) {
   scenarios = List.filled_by(Sim.below(20), _ => any_scenario())
   expect with_similar_together(scenarios, sorted => sorted.list()) == scenarios
+}
+
+test "scenarios carry on in another batch, and when later ones are dropped" (_seed: u8) {
+  (sections, _) = any_river(4)
+  scenarios = List.filled_by(70, _ => any_scenario())
+  var first = Batch.at_sea(sections[0].channel, scenarios), second = Batch.new()
+  first.step(sections, 1)
+  for n in reverse 0..70 { second.add(first.progress(n)) }
+  second.step(sections, 2)
+  second.truncate(sim.one_of([1, 63, 64, 65]))
+  second.step(sections, 3)
+  expect second.flagged.all(n => n < second.size)
+  for n in 0..second.size {
+    stage = Stage { depth: second.progress(n).depth, is_flagged: second.flagged.has(n) }
+    expect stage == plain.profile(sections, scenarios[69 - n])[3]
+  }
 }

@@ -1,6 +1,7 @@
 // Compares the lanes' water with the dikes as each section is solved, so that no profile has to be
 // kept. The plain versions, which define the answers, judge whole profiles with safety.stet.
-import ./lanes { Lanes, Row, width }
+import ./lanes { Batch, Lanes, Row, width }
+import ./legs { Leg, Patrol }
 import ./plain
 import ./river { Scenario, Section }
 import ./safety { Margin }
@@ -20,13 +21,43 @@ pub type Positions { pub readonly words: List<u64> = [] }
 
 pub fn Positions.of(positions: [Size]) -> Positions {
   var set = Positions {}
-  for i in positions { set.add(i) }
+  for i in positions { set.add_word(i / 64, u64(1) << (i % 64)) }
   set
 }
 
-fn Positions.add(edit self, i: Size) {
-  @words.grow_to(i / 64 + 1, 0)
-  @words[i / 64] |= u64(1) << (i % 64)
+fn Positions.add_word(edit self, index: Size, word: u64) {
+  if word == 0 { return }
+  @words.grow_to(index + 1, 0)
+  @words[index] |= word
+}
+
+// Returns the findings for no sections at all.
+pub fn Findings.blank() -> Findings {
+  Findings {
+    margin: Margin { clearance: Int.max_value(), is_flagged: false },
+    weakest: 0,
+    first_too_close: none,
+    overtopped: Positions {},
+    flagged: Positions {},
+  }
+}
+
+// Takes in the leg that has this number. They may come in any order.
+pub fn Findings.add(edit self, number: Size, leg: Leg) {
+  word = legs.start(number) / 64
+  weakest = 64 * word + Int(leg.weakest)
+  if (leg.clearance, weakest) < (@margin.clearance, @weakest) {
+    (@margin.clearance, @weakest) = (leg.clearance, weakest)
+  }
+
+  if leg.first_too_close is some(bit) {
+    position = 64 * word + Int(bit)
+    @first_too_close = min(position, @first_too_close else position)
+  }
+
+  if leg.flagged != 0 { @margin.is_flagged = true }
+  @overtopped.add_word(word, leg.overtopped)
+  @flagged.add_word(word, leg.flagged)
 }
 
 pub fn plain_margins(sections: [Section], scenarios: [Scenario]) -> List<Margin> {
@@ -60,65 +91,14 @@ pub fn plain_findings(sections: [Section], scenario: Scenario, required: Clearan
 }
 
 pub fn findings(sections: [Section], scenarios: [Scenario], required: Clearance) -> List<Findings> {
-  (group_count, word_count) = (scenarios.size.ceil_div(width), sections.size.ceil_div(64))
-  var records = List.filled(group_count, Record {})
-  var overtopped = List.filled(word_count * group_count, [u64(0); width])
-  var flagged = List.filled(scenarios.size, Positions {})
-  lanes.solve(sections, scenarios, (i, batch) => {
-    edit words = overtopped.chunk(i / 64, group_count)
-    keep_records(edit records, edit words, batch.groups, i, sections[i].capacity(), required)
-    for n in batch.flagged { flagged[n].add(i) }
-  })
-
-  List.filled_by(scenarios.size, n => {
-    (g, k) = (n / width, n % width)
-    var words = List.filled_by(word_count, at => overtopped[at * group_count + g][k])
-    while words.last() == 0 { words.pop() }
-    cleared = whole(records[g].cleared[k])
-    Findings {
-      margin: Margin {
-        clearance: whole(records[g].least[k]),
-        is_flagged: not flagged[n].words.is_empty(),
-      },
-      weakest: whole(records[g].weakest[k]),
-      first_too_close: if cleared < sections.size { cleared } else { none },
-      overtopped: Positions { words },
-      flagged: flagged[n],
-    }
-  })
-}
-
-// What a group of lanes has met so far.
-type Record {
-  least: Row = [F64.infinity(); width],  // clearance
-  weakest: Row = [0.0; width],           // the first section that had it
-  cleared: Row = [0.0; width],           // how many sections, from the sea, all kept the clearance
-}
-
-// `overtopped` has each lane's word for the 64 sections that this is one of.
-simd fn keep_records(
-  edit records: [Record],
-  edit overtopped: [[u64; width]],
-  groups: [Lanes],
-  position: Size,
-  capacity: Int,
-  required: Clearance,
-) {
-  require records.size == groups.size, overtopped.size == groups.size
-
-  (bit, here, top, wanted) =
-    (u64(1) << (position % 64), F64(position), F64(capacity), F64(required))
-  for g, edit record in records {
-    edit words = overtopped[g]
-    for k in 0..width {
-      clearance = top - groups[g].depth[k]
-      least = if clearance < record.least[k] { clearance } else { record.least[k] }
-      record.weakest[k] = if clearance < record.least[k] { here } else { record.weakest[k] }
-      record.least[k] = least
-      record.cleared[k] = if least >= wanted { record.cleared[k] + 1.0 } else { record.cleared[k] }
-      words[k] = if clearance < 0.0 { words[k] | bit } else { words[k] }
-    }
+  var patrol = Patrol.new(Batch.at_sea(sections[0].channel, scenarios), required)
+  var all = List.filled(scenarios.size, Findings.blank())
+  for number in 0..legs.count(sections.size) {
+    patrol.walk(sections, number)
+    for n, edit found in all { found.add(number, patrol.leg(n)) }
   }
+
+  all
 }
 
 // Depths and capacities are whole numbers far below 2^53, so their differences are exact.
