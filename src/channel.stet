@@ -83,6 +83,15 @@ fn slow_limits_of(bands: [Band]) -> List<F32> {
   limits
 }
 
+// A flow whose square is less than this is slow from `depth` all the way up.
+pub fn Channel.slow_limit_from(self, depth: Depth) -> F64 {
+  index = @band_index(F64(depth))
+  min(0.99 * @band(index).wetted_at(depth).critical_flow_squared(), F64(@slow_limits[index]))
+}
+
+// Returns the width between the walls, in meters.
+pub fn Channel.full_width(self) -> F64 { @band(@bands.size - 1).banks.base.width }
+
 // Asks for a few of the bands to be brought into the cache, starting from the top in turn 0.
 pub inline fn Channel.prefetch(self, turn: Int) {
   highest = @bands.size - 1 - 4 * turn

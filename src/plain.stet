@@ -46,7 +46,16 @@ pub fn step_upstream(
   downstream: Handover,
 ) -> Step {
   balance = Balance.new(forcing, reach, downstream)
-  ranges = slow_ranges(channel, forcing.flow_squared)
+  solve_balance(channel, forcing, balance, slow_ranges(channel, forcing.flow_squared))
+}
+
+// Takes the flow's `slow_ranges`.
+pub fn solve_balance(
+  channel: Channel,
+  forcing: Forcing,
+  balance: Balance,
+  ranges: [Range],
+) -> Step {
   for range in reverse ranges {
     if has_enough(channel, balance, range.low) or not has_enough(channel, balance, range.high) {
       continue
@@ -78,16 +87,16 @@ fn trial_at(channel: Channel, balance: Balance, depth: Depth) -> Trial {
   balance.try_depth(band.banks, F64(depth), water, water.conveyance())
 }
 
-fn has_enough(channel: Channel, balance: Balance, depth: Depth) -> Bool {
+pub fn has_enough(channel: Channel, balance: Balance, depth: Depth) -> Bool {
   trial_at(channel, balance, depth).terms.surplus >= 0.0
 }
 
 // Both ends are included.
-type Range { low: Depth, high: Depth }
+pub data Range { low: Depth, high: Depth }
 
 // Returns the depths at which the flow is slow, in rising order. There can be several ranges, since
 // water that has just spread over a floodplain is shallow on average.
-fn slow_ranges(channel: Channel, flow_squared: F64) -> List<Range> {
+pub fn slow_ranges(channel: Channel, flow_squared: F64) -> List<Range> {
   var ranges = List<Range>()
   for i in 0..channel.bands.size {
     band = channel.band(i)

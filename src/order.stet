@@ -1,0 +1,96 @@
+// Two scenarios that differ only in their sea level nearly always stay in order: the one with more
+// energy at a section has more at the next. This module says when that's sure, and bounds the water
+// where it isn't.
+//
+// Write S(y) for a depth plus its velocity head. A solved section hands over an energy from
+// S(y) - 1 to S(y). A step is *calm* for a scenario if, from a little below its depths upward,
+// 1. S rises at least half as fast as the depth, at both sections, and
+// 2. a rise downstream adds more to S than it takes off the friction loss.
+//
+// Suppose that a second scenario has at most `slack` less energy before a calm step, with a slack
+// of at least 1. Then it has at most that much less afterward:
+// - If it ends up at least as deep, its S is no less.
+// - If it's shallower upstream and no deeper downstream, it gains at least as much from friction.
+// - If it's shallower upstream but deeper downstream, rule 2 makes up for the friction.
+// By rule 1 it's then at most 2 * (slack + 1) shallower, and isn't flagged.
+import ./channel { Channel, Depth, gravity, max_depth }
+import ./energy { Balance, Forcing, Handover, Reach }
+import ./plain
+
+// The rules have to hold from this many micrometers below a scenario's depths.
+pub const margin = 20_000
+
+// A calm step is also calm with more depth, less flow or less friction.
+pub fn is_calm(
+  downstream: Channel,
+  upstream: Channel,
+  reach: Reach,
+  forcing: Forcing,
+  depth_before: Depth,
+  depth: Depth,
+) -> Bool {
+  (low_before, low) = (max(depth_before - margin, 0), max(depth - margin, 0))
+  slow_limit = downstream.slow_limit_from(low_before)
+  if 2.0 * forcing.flow_squared >= min(slow_limit, upstream.slow_limit_from(low)) { return false }
+
+  // Whatever the conveyance is downstream, a rise there takes at most 40/81 * loss * width / area
+  // of itself off the friction loss. Rule 1 leaves room for 1/2.
+  conveyance = upstream.band_at(low).conveyance_at(low)
+  loss = forcing.friction * reach.length * 1e-6 / (conveyance * conveyance)
+  width = downstream.full_width()
+  most_widening_cubed = width * width * gravity / slow_limit
+  loss * loss * loss * most_widening_cubed <= 1.0
+}
+
+// Bounds on what any of several scenarios hands over at a section.
+pub data Span { least: Handover, most: Handover }
+
+// Covers the scenarios that have up to `below` less energy than one at this depth, or up to `above`
+// more. Returns none unless rule 1 holds there.
+pub fn Span.around(
+  channel: Channel,
+  forcing: Forcing,
+  depth: Depth,
+  below: Int,
+  above: Int,
+) -> Span? {
+  require 0 <= 2 * (below + 1) <= margin, above >= 0
+
+  if 2.0 * forcing.flow_squared >= channel.slow_limit_from(max(depth - margin, 0)) { return none }
+  var span =
+    Span.between(channel, forcing, depth - 2 * (below + 1), min(depth + 2 * (above + 1), max_depth))
+  energy = Handover.at(channel, forcing, depth).energy
+  (span.least.energy, span.most.energy) = (energy - F64(below + 1), energy + F64(above))
+  span
+}
+
+// The flow has to be slow from one depth to the other, unless they're the same.
+fn Span.between(channel: Channel, forcing: Forcing, low: Depth, high: Depth) -> Span {
+  (least, most) = (Handover.at(channel, forcing, low), Handover.at(channel, forcing, high))
+
+  // The fractions cover rounding.
+  Span {
+    least: Handover { energy: least.energy - 1.01, conveyance: least.conveyance * (1.0 - 1e-11) },
+    most: Handover { energy: most.energy + 0.01, conveyance: most.conveyance * (1.0 + 1e-11) },
+  }
+}
+
+// Takes any step, calm or not, by solving its two extremes. Returns the next span, and how far
+// apart the depths can be, or none if some of the scenarios might be flagged or jump to another
+// depth.
+pub fn Span.step_upstream(self, channel: Channel, forcing: Forcing, reach: Reach) -> (Span, Int)? {
+  easiest = Balance.new(forcing, reach, Handover { ..@least, conveyance: @most.conveyance })
+  hardest = Balance.new(forcing, reach, Handover { ..@most, conveyance: @least.conveyance })
+  ranges = plain.slow_ranges(channel, forcing.flow_squared)
+  for range in ranges {
+    for end in [range.low, range.high] {
+      if plain.has_enough(channel, easiest, end) != plain.has_enough(channel, hardest, end) {
+        return none
+      }
+    }
+  }
+
+  low = plain.solve_balance(channel, forcing, easiest, ranges).stage.depth
+  high = plain.solve_balance(channel, forcing, hardest, ranges).stage.depth
+  (Span.between(channel, forcing, low, high), high - low)
+}

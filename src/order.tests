@@ -1,0 +1,64 @@
+import sim
+import ./shapes { any_river, any_scenario, micro, rectangle, scenario }
+
+fn any_gap() -> Int { Sim.below(sim.one_of([3, 1000, 100_000, 4_000_000])) }
+
+// Returns one of the handovers that a solved depth can have.
+fn any_handover(channel: Channel, forcing: Forcing, depth: Depth) -> Handover {
+  full = Handover.at(channel, forcing, depth)
+  Handover { ..full, energy: full.energy - sim.one_of([0.0, 0.5, 1.0]) }
+}
+
+test "deeper water stays at least as high across a calm step" (_seed: u8) {
+  (sections, _) = any_river(2)
+  (downstream, upstream) = (sections[0].channel, sections[1].channel)
+  reach = Reach.between(sections[0], sections[1])
+  forcing = Forcing.of(any_scenario())
+
+  // The lowest calm depth is where the rules have least to spare.
+  for depth in 30_000..12_000_000 by 150_000 {
+    lower = plain.step_upstream(upstream, forcing, reach, any_handover(downstream, forcing, depth))
+    if not is_calm(downstream, upstream, reach, forcing, depth, lower.stage.depth) { continue }
+    for _ in 0..20 {
+      deeper = any_handover(downstream, forcing, depth + any_gap())
+      higher = plain.step_upstream(upstream, forcing, reach, deeper)
+      expect not lower.stage.is_flagged and not higher.stage.is_flagged
+      expect higher.handover.energy >= lower.handover.energy - 1.000001
+      expect higher.stage.depth >= lower.stage.depth - 4
+    }
+
+    return
+  }
+}
+
+test "a step isn't calm if it's fast, or if friction takes much of the depth" {
+  flume = Channel.new(rectangle(10.0, 0.0))
+  (flow, length, expected) = each((10.0, 100.0, true), (70.0, 1.0, false), (10.0, 9000.0, false))
+  reach = Reach { length: F64(micro(length)), bed_rise: 0.0 }
+  forcing = Forcing.of(scenario(flow, 0.0))
+  expect is_calm(flume, flume, reach, forcing, micro(2.0), micro(2.0)) == expected
+}
+
+test "a span holds every scenario that starts in it" (_seed: u8) {
+  (sections, _) = any_river(4)
+  (channel, forcing) = (sections[0].channel, Forcing.of(any_scenario()))
+  for _ in 0..10 {
+    (depth, gap) = (Sim.below(8_000_000), any_gap())
+    var span = Span.around(channel, forcing, depth, 1, gap + 1) else continue
+    var handovers =
+      [0, Sim.below(gap + 1), gap].map(more => any_handover(channel, forcing, depth + more))
+    for i in 1..sections.size {
+      reach = Reach.between(sections[i - 1], sections[i])
+      (next, spread) = span.step_upstream(sections[i].channel, forcing, reach) else break
+      steps = handovers.map(each => plain.step_upstream(sections[i].channel, forcing, reach, each))
+      for step in steps {
+        expect step.stage.is_flagged == steps[0].stage.is_flagged
+        expect steps.all(other => other.stage.depth - step.stage.depth <= spread)
+        expect next.least.energy <= step.handover.energy <= next.most.energy
+        expect next.least.conveyance <= step.handover.conveyance <= next.most.conveyance
+      }
+
+      (span, handovers) = (next, steps.map(step => step.handover))
+    }
+  }
+}
