@@ -283,3 +283,8 @@ pub inline fn lanes_where(passes: fn(Int) -> Bool) -> u64 {
 
   bits
 }
+
+// Unlike `min`, this is one instruction. It returns `b` if either isn't a number.
+pub inline fn smaller(a: F64, b: F64) -> F64 {
+  if a < b { a } else { b }
+}

@@ -1,7 +1,6 @@
 import sim
-import ./channel { Point }
 import ./shapes {
-  any_river, any_scenario, points_of, rectangle, scenario, section, with_floodplain,
+  any_river, any_scenario, lowland_river, rectangle, scenario, section, with_floodplain,
 }
 
 fn expect_plain_answers(sections: [Section], scenarios: [Scenario]) {
@@ -35,29 +34,6 @@ test "so do lanes that are close to critical flow, or to a floodplain" {
   sections = List.filled_by(4, i => section(F64(i), with_floodplain(0.01 * F64(i % 2))))
   flow = each(5.0, 30.0, 80.0)
   expect_plain_answers(sections, List.filled_by(32, k => scenario(flow, 1.9 + 0.005 * F64(k))))
-}
-
-// Returns a channel between floodplains, which are a little different at each section.
-fn lowland(bed: F64, spread: F64) -> List<Point> {
-  points_of(
-    [
-      (0.0, 9.0),
-      (10.0, 6.2),
-      (140.0, 6.0),
-      (150.0, 0.3),
-      (250.0, 0.0),
-      (260.0, 5.5),
-      (400.0, 5.9),
-      (410.0, 9.0),
-    ].map(((offset, height)) => (offset * spread, height + bed))
-  )
-}
-
-fn lowland_river(size: Int, gap: F64) -> List<Section> {
-  List.filled_by(
-    size,
-    i => section(gap * F64(i), lowland(0.07 * F64(i % 3), 1.0 + 0.03 * F64(i % 4))),
-  )
 }
 
 // Whole groups share a band here, or straddle a few, and the forecasts mostly hit.

@@ -4,7 +4,7 @@
 // river's mouth, is shorter.
 import cpu/simd512
 import ./channel { Depth, to_depth }
-import ./lanes { Batch, Lanes, Row, each_lane, width }
+import ./lanes { Batch, Lanes, Row, each_lane, smaller, width }
 import ./river { Section }
 import ./units { Clearance }
 
@@ -53,14 +53,16 @@ type Record {
 
 pub fn Patrol.new(take batch: Batch, required: Clearance) -> Patrol { Patrol { batch, required } }
 
-// Solves a leg. The batch has to be at the end of the one before, or at the sea.
-pub fn Patrol.walk(edit self, sections: [Section], number: Size) {
+// Solves a leg, and shows each section to `visit` with its position. The batch has to be at the end
+// of the leg before, or at the sea.
+pub fn Patrol.walk(edit self, sections: [Section], number: Size, visit: fn(Size, Batch)) {
   @records.clear()
   @records.grow_to(@batch.groups.size, Record { cleared: [F64(start(number) % 64); width] })
   for i in start(number)..min(start(number + 1), sections.size) {
     if i > 0 { @batch.step(sections, i) }
     keep_records(edit @records, @batch.groups, i % 64, sections[i].capacity(), @required)
     for n in @batch.flagged { @records[n / width].flagged[n % width] |= u64(1) << (i % 64) }
+    visit(i, @batch)
   }
 }
 
@@ -111,9 +113,4 @@ simd fn keep_records(
       record.overtopped[k] |= if key < 0.0 { mask } else { 0 }
     })
   }
-}
-
-// Unlike `min`, this is one instruction, as it needn't deal with NaN.
-inline fn smaller(a: F64, b: F64) -> F64 {
-  if a < b { a } else { b }
 }

@@ -58,3 +58,26 @@ pub fn any_scenario() -> Scenario {
   flow = F64(Sim.below(100)) * [0.01, 1.0, 15.0][Sim.below(3)]
   scenario(flow, F64(Sim.below(900)) / 100.0 - 3.003, F64(10 + Sim.below(50)) / 1000.0)
 }
+
+// Returns a channel between floodplains, which are a little different at each section.
+fn lowland(bed: F64, spread: F64) -> List<Point> {
+  points_of(
+    [
+      (0.0, 9.0),
+      (10.0, 6.2),
+      (140.0, 6.0),
+      (150.0, 0.3),
+      (250.0, 0.0),
+      (260.0, 5.5),
+      (400.0, 5.9),
+      (410.0, 9.0),
+    ].map(((offset, height)) => (offset * spread, height + bed))
+  )
+}
+
+pub fn lowland_river(size: Int, gap: F64) -> List<Section> {
+  List.filled_by(
+    size,
+    i => section(gap * F64(i), lowland(0.07 * F64(i % 3), 1.0 + 0.03 * F64(i % 4))),
+  )
+}

@@ -94,7 +94,7 @@ pub fn findings(sections: [Section], scenarios: [Scenario], required: Clearance)
   var patrol = Patrol.new(Batch.at_sea(sections[0].channel, scenarios), required)
   var all = List.filled(scenarios.size, Findings.blank())
   for number in 0..legs.count(sections.size) {
-    patrol.walk(sections, number)
+    patrol.walk(sections, number, (_, _) => {})
     for n, edit found in all { found.add(number, patrol.leg(n)) }
   }
 
