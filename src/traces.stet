@@ -1,4 +1,5 @@
 // Follows scenarios upstream from the river's mouth, each only as far as it's needed.
+import ./channel { Depth }
 import ./lanes { Batch, Progress }
 import ./legs { Leg, Patrol }
 import ./lookout { Lookout, Upset }
@@ -8,11 +9,11 @@ import ./units { Clearance }
 // A scenario at the end of the mouth, and how many more legs to solve.
 pub data Trip { progress: Progress, leg_count: Size, wants_upsets: Bool }
 
-// What a scenario met after the mouth, so `legs[0]` is leg number 1.
-pub data Trace { legs: List<Leg>, upsets: List<Upset> }
+// What a scenario met after the mouth, so `legs[0]` is leg number 1. It starts from `first_depth`.
+pub data Trace { first_depth: Depth, legs: List<Leg>, upsets: List<Upset> }
 
 // The longest trips have to come first.
-pub fn follow(sections: [Section], required: Clearance, trips: [Trip]) -> List<Trace> {
+pub fn follow(sections: [Section], required: Clearance, trips: [Trip]) -> List<Frozen<Trace>> {
   require trips.map(trip => -trip.leg_count).is_sorted()
 
   var patrol = Patrol.new(Batch.new(), required)
@@ -20,7 +21,7 @@ pub fn follow(sections: [Section], required: Clearance, trips: [Trip]) -> List<T
 
   // With more steps than this that aren't calm, it's quicker to solve a scenario than to bound it.
   var lookout = Lookout.new(patrol.batch, patience: 4 + sections.size / 128)
-  var traces = List.filled(trips.size, Trace { legs: [], upsets: [] })
+  var traces = trips.map(trip => Trace { first_depth: trip.progress.depth, legs: [], upsets: [] })
   for n, trip in trips {
     traces[n].legs.reserve(trip.leg_count)
     if not trip.wants_upsets { lookout.ignore(n) }
@@ -36,5 +37,7 @@ pub fn follow(sections: [Section], required: Clearance, trips: [Trip]) -> List<T
   }
 
   for n, edit trace in traces { swap(edit trace.upsets, edit lookout.upsets[n]) }
-  traces
+  var frozen = List<Frozen<Trace>>()
+  for trace in take traces { frozen.push(Frozen.of(trace)) }
+  frozen
 }

@@ -1,0 +1,106 @@
+import sim
+import ./bracket { Detail }
+import ./readings
+import ./river { Section }
+import ./shapes { any_river, lowland_river, micro, rectangle, section, with_floodplain }
+import ./units { Clearance }
+import ./plain
+
+fn expect_plain_findings(sections: [Section], families: [Family], required: Clearance) {
+  verdicts = solve(Inquiry { sections, required, detail: :verdict }, families)
+  detailed = solve(Inquiry { sections, required, detail: :findings }, families)
+  for f, family in families {
+    for n, sea in family.seas {
+      chosen = Scenario { flow: family.flow, sea, roughness: family.roughness }
+      expected = watch.plain_findings(sections, chosen, required)
+      found = detailed[f][n].findings()
+      for margin in [verdicts[f][n].margin(), found.margin] {
+        expect margin.verdict(required) == expected.margin.verdict(required)
+        expect margin.is_flagged == expected.margin.is_flagged
+      }
+
+      expect Findings { ..found, margin: expected.margin } == expected
+      expect readings.clearance_millimeters(found.margin.clearance)
+        == readings.clearance_millimeters(expected.margin.clearance)
+    }
+  }
+}
+
+// Returns a gently sloping river with a few sills and narrows.
+fn any_lowland() -> List<Section> {
+  (gap, slope) = (sim.one_of([10.0, 200.0, 1500.0]), sim.one_of([0.0, 2e-5, 2e-4]))
+  has_floodplain = Sim.below(2) == 0
+  List.filled_by(sim.one_of([17, 64, 70, 140]), i => {
+    sill = if Sim.below(50) == 0 { 0.03 * F64(Sim.below(100)) } else { 0.0 }
+    bed = slope * gap * F64(i) + 0.01 * F64(Sim.below(20)) + sill
+    points = if has_floodplain {
+      with_floodplain(bed)
+    } else {
+      rectangle(F64(15 + Sim.below(9)), bed)
+    }
+
+    section(gap * F64(i), points)
+  })
+}
+
+fn any_seas() -> List<Elevation> {
+  (lowest, step) = (Sim.below(3_000_000), sim.one_of([1, 30, 2000, 200_000]))
+  List.filled_by(1 + Sim.below(12), n => lowest + n * step)
+}
+
+// Some dikes are put at one member's water, or the clearance above it, give or take a micrometer.
+test "each member gets the plain solver's findings" (_seed: u8) {
+  var sections = any_lowland()
+  (seas, required) = (any_seas(), sim.one_of([0, 300, 500_000]))
+  family = Family { flow: micro(F64(Sim.below(40))), roughness: Sim.below(40_000), seas }
+  chosen = Scenario { flow: family.flow, sea: sim.one_of(seas), roughness: family.roughness }
+  (rarity, offsets) =
+    (sim.one_of([3, 40]), [required + 7000, required, 0, -2000][..1 + Sim.below(4)].list())
+  for i, stage in plain.profile(sections, chosen) {
+    level = sections[i].level(stage) + sim.one_of(offsets) + Sim.below(3) - 1
+    if Sim.below(rarity) == 0 and Elevation.of(level) is some(top) { sections[i].left_dike = top }
+  }
+
+  expect_plain_findings(sections, [family], required)
+}
+
+test "so do families of several sizes, in a rough river" (_seed: u8) {
+  (sections, _) = any_river(15 + Sim.below(6))
+  seas = any_seas()
+  families = List.filled_by(3, _ => Family {
+    flow: micro(F64(Sim.below(100)) * sim.one_of([0.01, 1.0])),
+    roughness: 30_000,
+    seas: seas[Sim.below(seas.size)..],
+  })
+
+  expect_plain_findings(sections, families, 500_000)
+}
+
+test "so do extreme families, in extreme rivers" {
+  (river_width, gap) = (each(0.000001, 1e8), each(0.000001, 1e6))
+  bed_rise = each(-400.0, 0.0, 400.0)
+  sections =
+    List.filled_by(20, i => section(gap * F64(i), rectangle(river_width, bed_rise * F64(i))))
+  seas: List<Elevation> = [micro(-1e4), 1, micro(99.9), micro(100.0), micro(1e4)]
+  var families = List<Family>()
+  for flow in [0, 1, micro(1e7)] {
+    for roughness in [0, micro(10.0)] { families.push(Family { flow, roughness, seas }) }
+  }
+
+  expect_plain_findings(sections, families, 500_000)
+}
+
+// The tests above would also pass if no bracket were ever settled.
+test "an ordinary family is settled by its lowest and highest members" {
+  var sections = lowland_river(70, 100.0)
+  (flow, detail) = each((400.0, Detail.verdict), (50.0, Detail.findings))
+  if detail is :findings {
+    sections[30] = section(3000.0, rectangle(100.0, 7.0))  // Above this weir, no sea matters.
+  }
+
+  seas = List<Elevation>.filled_by(9, n => micro(4.0 + 0.1 * F64(n)))
+  inquiry = Inquiry { sections, required: 500_000, detail }
+  members = solve_mouths(inquiry, [Family { flow: micro(flow), roughness: 30_000, seas }])[0]
+  var all = [Ranked.new(members)]
+  expect solve_extremes(inquiry, edit all).is_empty()
+}
