@@ -13,9 +13,13 @@ type Solved { scenarios: List<Scenario>, profiles: Profiles }
 pub fn write<E: Copy>(study: Study, write_out: concurrent fn([u8]) fails E) {
   write_out("flow,sea,roughness,station,bed,level,clearance,dikes,flagged\n")
   var last = study.fold(
+    study.sweep.size(),
     batch_levels,
     Printer.new(study.sections),
-    scenarios => Solved { scenarios: scenarios.list(), profiles: solve(study, scenarios) },
+    (start, end) => {
+      scenarios = study.sweep.scenarios(start, end)
+      Solved { profiles: solve(study, scenarios), scenarios }
+    },
     (edit printer, take solved) => for n, scenario in solved.scenarios {
       printer.print(scenario, solved.profiles.of_scenario(n), write_out)
     },

@@ -22,9 +22,10 @@ pub fn write<E: Copy>(study: Study, write_out: concurrent fn([u8]) fails E) {
   })
 
   var last = study.fold(
+    study.sweep.size(),
     batch_levels,
     Page.new(),
-    scenarios => solve_rows(study, scenarios),
+    (start, end) => solve_rows(study, study.sweep.scenarios(start, end)),
     (edit page, take rows) => for n, found in rows.findings {
       add_row(edit page, rows.heads.run(n, n + 1), found, stations)
       page.flush_if_full(write_out)

@@ -24,30 +24,26 @@ pub fn Study.profiles(self, scenarios: [Scenario]) -> List<List<Stage>> {
   }
 }
 
-// Returns how many scenarios to solve together. They have at most `most_levels` water levels,
-// unless they're a single group of lanes, and are few enough to leave work for every core.
-pub fn Study.batch_size(self, most_levels: Int) -> Int {
-  most = min(min(most_scenarios, most_levels / @sections.size), @sweep.size() / (4 * cores.count()))
-  max(most / lanes.width, 1) * lanes.width
-}
-
-// Passes the scenarios to `solve` a batch at a time, on any core, and the results to `add`, in
-// order. Only a few batches' results are in memory at a time.
+// Cuts `count` scenarios into batches. Passes each one's start and end to `solve`, on any core, and
+// the results to `add`, in order. Only a few batches' results are in memory at a time.
+//
+// A batch has at most `most_levels` water levels, unless it's a single group of lanes.
 pub fn Study.fold<S: Owned, R: Copy + Owned, E: Copy>(
   self,
+  count: Int,
   most_levels: Int,
   take initial: S,
-  solve: concurrent fn([Scenario]) -> R,
+  solve: concurrent fn(Int, Int) -> R,
   add: concurrent fn(edit S, take R) fails E,
 ) -> S {
-  count = @sweep.size()
-  size = @batch_size(most_levels)
+  most = min(min(most_scenarios, most_levels / @sections.size), count / (4 * cores.count()))
+  size = max(most / lanes.width, 1) * lanes.width
   (total, _) = cores.fold_stream(
     0,
     (edit next) => if next < count { replace(edit next, next + size) } else { none },
     :in_order,
     initial,
-    (take start) => solve(@sweep.scenarios(start, min(start + size, count))),
+    (take start) => solve(start, min(start + size, count)),
     add,
   )
 

@@ -2,17 +2,26 @@
 import parallel
 import unicode
 import ./lanes
+import ./readings
 import ./river { Scenario, Section }
 import ./safety { Margin, Stretch, Verdict }
+import ./slabs { Slab }
 import ./study { Study }
-import ./readings
-import ./units { Flow }
+import ./sweep { Sweep }
+import ./units { Clearance, Flow }
 import ./watch
 
-type Judged { scenario: Scenario, margin: Margin, verdict: Verdict }
+// A slab's marks take about 150 bytes for each family.
+const most_families = 1 << 17
 
-// What was found for one sea level and roughness.
-type Condition { weakest: Judged, limit: Limit? }
+// With fewer sea levels than this, it's quickest to solve every scenario in full.
+const least_family = 4
+
+type Mark { verdict: Verdict, is_flagged: Bool }
+
+// What was found for one sea level and roughness. Its weakest scenario is the lowest flow that
+// loses the clearance, or else the one that comes closest. That one is found afterward.
+type Condition { weakest: Scenario?, limit: Limit? }
 
 type Limit { flow: Flow, unsafe_below: Size }
 
@@ -20,62 +29,141 @@ type Tally {
   by_verdict: [Int; 4] = [0; 4],
   with_flags: Int = 0,
   conditions: List<Condition> = [],
-  is_always_safe: List<Bool>,  // for each flow
-  pending: List<Judged> = [],  // the flows so far of the next condition
+  is_always_safe: List<Bool>,   // for each flow
+  pending: List<Verdict> = [],  // the flows so far of the next condition
 }
 
-pub fn report(study: Study) -> Text {
-  flows = study.sweep.flows
-  tally = study.fold(
-    Int.max_value(),
-    Tally { is_always_safe: List.filled(flows.size, true) },
-    scenarios => judge_all(study, scenarios),
-    (edit tally, take batch) => for judged in batch { tally.add(flows, judged) },
-  )
+// A condition's weakest scenario, in full.
+type Judged { scenario: Scenario, verdict: Verdict, stretch: Stretch }
 
-  weakest = weakest_of(tally.conditions.map(condition => condition.weakest))
+pub fn report(study: Study) -> Text {
+  (tally, closest) = if study.is_plain or study.sweep.seas.size < least_family {
+    tally_singly(study)
+  } else {
+    tally_by_family(study)
+  }
+
+  judged = judge(study, List.filled_by(tally.conditions.size, number => {
+    tally.conditions[number].weakest else study.sweep.scenario(closest.of_condition[number].1)
+  }))
+
   [
     counts_text(study, tally),
-    weakest_text(study.sections, weakest, weakest_stretches(study, [weakest.scenario])[0]),
-    limit_text(limit_of(flows, tally.is_always_safe)),
-    conditions_table(study, tally.conditions),
+    weakest_text(study.sections, weakest_of(judged)),
+    limit_text(limit_of(study.sweep.flows, tally.is_always_safe)),
+    conditions_table(study.sections, tally.conditions, judged),
   ].join("\n")
 }
 
-fn judge_all(study: Study, scenarios: [Scenario]) -> List<Judged> {
-  margins = if study.is_plain {
-    watch.plain_margins(study.sections, scenarios)
-  } else {
-    lanes.with_similar_together(scenarios, sorted => watch.margins(study.sections, sorted))
+fn tally_singly(study: Study) -> (Tally, Closest) {
+  sweep = study.sweep
+  study.fold(
+    sweep.size(),
+    Int.max_value(),
+    (Tally.new(sweep), Closest.new(sweep)),
+    (start, end) => (start, margins_of(study, sweep.scenarios(start, end))),
+    (edit totals, take batch) => for n, margin in batch.1 {
+      totals.0.add(sweep, Mark.of(margin, study.required))
+      totals.1.add(sweep, batch.0 + n, margin)
+    },
+  )
+}
+
+// A family's members have no exact clearances, so the conditions that need them are solved again.
+fn tally_by_family(study: Study) -> (Tally, Closest) {
+  sweep = study.sweep
+  var tally = Tally.new(sweep), next = 0
+  while next < sweep.size() {
+    slab = Slab.starting_at(next, sweep, most_families)
+    marks = slab.solve(study, :verdict, members => {
+      members.map(member => Mark.of(member.margin(), study.required))
+    })
+
+    for index in slab.start..slab.end {
+      (family, position) = slab.place(index)
+      tally.add(sweep, marks[family][position])
+    }
+
+    next = slab.end
   }
 
-  List.filled_by(scenarios.size, n => Judged {
-    scenario: scenarios[n],
-    margin: margins[n],
-    verdict: margins[n].verdict(study.required),
-  })
+  holding = List
+    .filled_by(tally.conditions.size, number => number)
+    .filter(number => tally.conditions[number].weakest is none)
+  (tally, closest_in(study, holding))
+}
+
+// Solves every flow of the conditions that have these numbers.
+fn closest_in(study: Study, conditions: [Int]) -> Closest {
+  (sweep, flows) = (study.sweep, study.sweep.flows.size)
+  study.fold(
+    conditions.size * flows,
+    Int.max_value(),
+    Closest.new(sweep),
+    (start, end) => {
+      indexes = List.filled_by(
+        end - start,
+        n => conditions[(start + n) / flows] * flows + (start + n) % flows,
+      )
+      margins = margins_of(study, indexes.map(index => sweep.scenario(index)))
+      (indexes, margins)
+    },
+    (edit closest, take batch) => for n, index in batch.0 { closest.add(sweep, index, batch.1[n]) },
+  )
+}
+
+fn margins_of(study: Study, scenarios: [Scenario]) -> List<Margin> {
+  if study.is_plain { return watch.plain_margins(study.sections, scenarios) }
+  lanes.with_similar_together(scenarios, sorted => watch.margins(study.sections, sorted))
 }
 
 // Only a few scenarios' stretches are printed, so those are solved again to find them.
-fn weakest_stretches(study: Study, scenarios: [Scenario]) -> List<Stretch> {
+fn judge(study: Study, scenarios: [Scenario]) -> List<Judged> {
   parallel
     .map(scenarios.chunks(lanes.width).list(), some_scenarios => {
-      study.profiles(some_scenarios)
-        .map(stages => safety.judge(study.sections, stages, study.required).weakest)
+      profiles = study.profiles(some_scenarios)
+      List.filled_by(profiles.size, n => {
+        outcome = safety.judge(study.sections, profiles[n], study.required)
+        Judged { scenario: some_scenarios[n], verdict: outcome.verdict, stretch: outcome.weakest }
+      })
     })
     .flatten()
 }
 
-// Takes the scenarios in the sweep's order.
-fn Tally.add(edit self, flows: [Flow], judged: Judged) {
-  @by_verdict[Int(judged.verdict)] += 1
-  if judged.margin.is_flagged { @with_flags += 1 }
-  if judged.verdict is not :safe { @is_always_safe[@pending.size] = false }
-  @pending.push(judged)
-  if @pending.size < flows.size { return }
+fn Mark.of(margin: Margin, required: Clearance) -> Mark {
+  Mark { verdict: margin.verdict(required), is_flagged: margin.is_flagged }
+}
 
-  limit = limit_of(flows, @pending.map(each => each.verdict is :safe))
-  @conditions.push(Condition { weakest: weakest_of(@pending), limit })
+// Each condition's least clearance so far, and the index of the first scenario that has it.
+type Closest { of_condition: List<(Int, Int)> }
+
+fn Closest.new(sweep: Sweep) -> Closest {
+  Closest { of_condition: List.filled(sweep.size() / sweep.flows.size, (Int.max_value(), 0)) }
+}
+
+fn Closest.add(edit self, sweep: Sweep, index: Int, margin: Margin) {
+  edit least = @of_condition[index / sweep.flows.size]
+  if margin.clearance < least.0 { least = (margin.clearance, index) }
+}
+
+fn Tally.new(sweep: Sweep) -> Tally {
+  Tally { is_always_safe: List.filled(sweep.flows.size, true) }
+}
+
+// Takes the scenarios in the sweep's order.
+fn Tally.add(edit self, sweep: Sweep, mark: Mark) {
+  @by_verdict[Int(mark.verdict)] += 1
+  if mark.is_flagged { @with_flags += 1 }
+  if mark.verdict is not :safe { @is_always_safe[@pending.size] = false }
+  @pending.push(mark.verdict)
+  if @pending.size < sweep.flows.size { return }
+
+  start = @conditions.size * sweep.flows.size
+  @conditions.push(Condition {
+    weakest: @pending.find_where(loses_clearance).map(n => sweep.scenario(start + n)),
+    limit: limit_of(sweep.flows, @pending.map(verdict => verdict is :safe)),
+  })
+
   @pending.clear()
 }
 
@@ -85,13 +173,13 @@ fn limit_of(flows: [Flow], is_safe: [Bool]) -> Limit? {
   Limit { flow, unsafe_below: is_safe[..smaller].count(each => not each) }
 }
 
-fn Judged.loses_clearance(self) -> Bool { @verdict is :overtopped | :too_close }
+fn loses_clearance(verdict: Verdict) -> Bool { verdict is :overtopped | :too_close }
 
 // Returns the lowest flow that loses the clearance, or else the scenario that comes closest.
 fn weakest_of(all: [Judged]) -> Judged {
-  losing = all.filter(judged => judged.loses_clearance())
-  losing.min_by(judged => (judged.scenario.flow, judged.margin.clearance))
-    else all.min_by(judged => judged.margin.clearance)
+  losing = all.filter(judged => loses_clearance(judged.verdict))
+  losing.min_by(judged => (judged.scenario.flow, judged.stretch.clearance))
+    else all.min_by(judged => judged.stretch.clearance)
     else panic("a sweep has a scenario")
 }
 
@@ -112,8 +200,8 @@ fn counts_text(study: Study, tally: Tally) -> Text {
   text
 }
 
-fn weakest_text(sections: [Section], weakest: Judged, stretch: Stretch) -> Text {
-  scenario = weakest.scenario
+fn weakest_text(sections: [Section], weakest: Judged) -> Text {
+  (scenario, stretch) = (weakest.scenario, weakest.stretch)
   worst = sections[stretch.worst]
   dike = if worst.left_dike == worst.right_dike {
     "both dikes"
@@ -123,7 +211,7 @@ fn weakest_text(sections: [Section], weakest: Judged, stretch: Stretch) -> Text 
     "the right dike"
   }
 
-  event = if weakest.loses_clearance() {
+  event = if loses_clearance(weakest.verdict) {
     "It loses its clearance first,"
   } else {
     "It keeps its clearance, but comes closest"
@@ -161,14 +249,13 @@ fn limit_text(overall: Limit?) -> Text {
   text
 }
 
-fn conditions_table(study: Study, conditions: [Condition]) -> Text {
-  stretches = weakest_stretches(study, conditions.map(condition => condition.weakest.scenario))
+fn conditions_table(sections: [Section], conditions: [Condition], weakest: [Judged]) -> Text {
   var rows: List<List<Text>> = [
     ["sea", "roughness", "largest safe flow", "smaller but unsafe", "too close from", "at station"],
   ]
 
   for i, condition in conditions {
-    scenario = condition.weakest.scenario
+    scenario = weakest[i].scenario
     var row: List<Text> = [units.text(scenario.sea), units.text(scenario.roughness)]
     if condition.limit is some(limit) {
       row.extend([units.text(limit.flow), "{limit.unsafe_below}"])
@@ -176,8 +263,8 @@ fn conditions_table(study: Study, conditions: [Condition]) -> Text {
       row.extend(["none", "-"])
     }
 
-    if condition.weakest.loses_clearance() {
-      row.extend([units.text(scenario.flow), stretch_text(study.sections, stretches[i])])
+    if loses_clearance(weakest[i].verdict) {
+      row.extend([units.text(scenario.flow), stretch_text(sections, weakest[i].stretch)])
     } else {
       row.extend(["never", "-"])
     }
