@@ -1,8 +1,9 @@
 // Pieces of text that a report copies millions of times, such as each section's station.
+import cores
 
-// A short cell is copied as a block of this many bytes, which is quicker than finding its end. So
+// A short run is copied as a block of this many bytes, which is quicker than finding its end. So
 // a buffer needs this much spare room, and may have scraps after its text.
-pub const spare = 16
+pub const spare = 64
 
 // The cells are side by side in `bytes`. Cell `i` runs from `starts[i]` to `starts[i + 1]`.
 pub type Cells { bytes: List<u8>, starts: List<Size> }
@@ -26,12 +27,12 @@ pub inline fn Cells.run(self, first: Size, end: Size) -> [u8] {
   @bytes[@starts[first]..@starts[end]]
 }
 
-// Writes one cell at `at`, and returns where it ends.
-pub inline fn Cells.put(self, i: Size, edit out: [u8], at: Size) -> Size {
-  (start, end) = (@starts[i], @starts[i + 1])
-  if end - start > spare { return put(@bytes[start..end], edit out, at) }
-  out[at..at + spare].copy_from(@bytes[start..start + spare])
-  at + (end - start)
+// Writes a run of cells at `at`, and returns where it ends.
+pub inline fn Cells.put_run(self, first: Size, end: Size, edit out: [u8], at: Size) -> Size {
+  (from, to) = (@starts[first], @starts[end])
+  if to - from > spare { return put(@bytes[from..to], edit out, at) }
+  out[at..at + spare].copy_from(@bytes[from..from + spare])
+  at + (to - from)
 }
 
 // Writes any text at `at`, and returns where it ends.
@@ -62,4 +63,23 @@ pub fn Page.flush_if_full<E>(edit self, write: fn([u8]) fails E) {
 pub fn Page.flush<E>(edit self, write: fn([u8]) fails E) {
   write(@bytes[..@size])
   @size = 0
+}
+
+// Cuts a range of rows into pieces of `size`, has `print` turn each into a page on any core, and
+// writes the pages in order.
+pub fn write_pages<E: Copy>(
+  start: Int,
+  end: Int,
+  size: Size,
+  write: concurrent fn([u8]) fails E,
+  print: concurrent fn(Int, Int) -> Page,
+) {
+  _ = cores.fold_stream(
+    start,
+    (edit next) => if next < end { replace(edit next, next + size) } else { none },
+    :in_order,
+    0,
+    (take first) => print(first, min(first + size, end)),
+    (edit _, take page) => write(page.bytes[..page.size]),
+  )
 }

@@ -1,18 +1,17 @@
 // The CSV report that has a row for each scenario.
 import ./cells { Cells, Page }
-import ./river { Scenario }
+import ./history { Brief, History }
+import ./slabs { Slab }
 import ./study { Study }
-import ./readings
-import ./watch { Findings, Positions }
 import ./units
-import ./lanes
+import ./watch { Positions }
 
-// A batch's findings have a bit or two for each of about this many water levels.
-const batch_levels = 1 << 24
+// A slab's histories take a bit for each family and section, and a few bytes for each scenario.
+const most_families = 1 << 15
+const most_bits = 1 << 27
 
-// The lists of stations make the text far larger than the findings. So they're only spelled out
-// when it's their turn to be written, into a page that stays in the cache.
-type Rows { heads: Cells, findings: List<Findings> }
+// A core prints at most about this much at a time, so that it stays in the cache.
+const piece_size = 256 * 1024
 
 pub fn write<E: Copy>(study: Study, write_out: concurrent fn([u8]) fails E) {
   write_out("flow,sea,roughness,verdict,first_too_close,weakest,clearance,overtopped,flagged\n")
@@ -21,57 +20,89 @@ pub fn write<E: Copy>(study: Study, write_out: concurrent fn([u8]) fails E) {
     out.push(' ')
   })
 
-  var last = study.fold(
-    study.sweep.size(),
-    batch_levels,
-    Page.new(),
-    (start, end) => solve_rows(study, study.sweep.scenarios(start, end)),
-    (edit page, take rows) => for n, found in rows.findings {
-      add_row(edit page, rows.heads.run(n, n + 1), found, stations)
-      page.flush_if_full(write_out)
-    },
-  )
-
-  last.flush(write_out)
-}
-
-fn solve_rows(study: Study, scenarios: [Scenario]) -> Rows {
-  findings = if study.is_plain {
-    scenarios.map(scenario => watch.plain_findings(study.sections, scenario, study.required))
-  } else {
-    lanes.with_similar_together(
-      scenarios,
-      sorted => watch.findings(study.sections, sorted, study.required),
-    )
+  if study.is_plain {
+    write_plain_rows(study, stations, write_out)
+    return
   }
 
-  heads =
-    Cells.new(scenarios.size, (edit out, n) => add_head(edit out, study, scenarios[n], findings[n]))
-  Rows { heads, findings }
+  var next = 0
+  while next < study.sweep.size() {
+    slab =
+      Slab.starting_at(next, study.sweep, (most_bits / study.sections.size).clamp(1, most_families))
+    write_slab(study, slab, stations, write_out)
+    next = slab.end
+  }
 }
 
-// Appends the cells that come before the two lists.
-fn add_head(edit out: List<u8>, study: Study, scenario: Scenario, found: Findings) {
-  scenario.add_cells(edit out)
-  out.extend(found.margin.verdict(study.required).name)
-  out.push(',')
-  if found.first_too_close is some(i) { units.add_text(edit out, study.sections[i].station) }
-  out.push(',')
-  units.add_text(edit out, study.sections[found.weakest].station)
-  out.push(',')
-  units.add_millimeters(edit out, readings.clearance_millimeters(found.margin.clearance))
-  out.push(',')
+fn write_plain_rows<E: Copy>(
+  study: Study,
+  stations: Cells,
+  write_out: concurrent fn([u8]) fails E,
+) {
+  cells.write_pages(0, study.sweep.size(), rows_per_piece(stations), write_out, (start, end) => {
+    var rows = Rows.new()
+    for index in start..end {
+      found = watch.plain_findings(study.sections, study.sweep.scenario(index), study.required)
+      (rows.overtopped, rows.flagged) = (found.overtopped, found.flagged)
+      rows.add(study, stations, index, Brief.of(found, study.required))
+    }
+
+    rows.page
+  })
 }
 
-fn add_row(edit page: Page, head: [u8], found: Findings, stations: Cells) {
-  page.add(head)
-  page.make_room(2 * stations.total_size() + cells.spare)
-  page.size = put_list(found.overtopped, ',', stations, edit page.bytes, page.size)
-  page.size = put_list(found.flagged, '\n', stations, edit page.bytes, page.size)
+fn write_slab<E: Copy>(
+  study: Study,
+  slab: Slab,
+  stations: Cells,
+  write_out: concurrent fn([u8]) fails E,
+) {
+  histories = slab.solve(study, :findings, members => {
+    History.new(members.size, study.required, n => members[n].findings())
+  })
+
+  cells.write_pages(slab.start, slab.end, rows_per_piece(stations), write_out, (start, end) => {
+    var rows = Rows.new()
+    for index in start..end {
+      (family, member) = slab.place(index)
+      brief = histories[family].recall(member, edit rows.overtopped, edit rows.flagged)
+      rows.add(study, stations, index, brief)
+    }
+
+    rows.page
+  })
+}
+
+fn rows_per_piece(stations: Cells) -> Size { max(piece_size / (stations.total_size() + 64) - 2, 1) }
+
+// The rows so far, and the parts of the next one.
+type Rows { page: Page, head: List<u8> = [], overtopped: Positions, flagged: Positions }
+
+fn Rows.new() -> Rows {
+  var page = Page.new()
+  page.bytes.reserve(piece_size)
+  Rows { page, overtopped: Positions.of([]), flagged: Positions.of([]) }
+}
+
+fn Rows.add(edit self, study: Study, stations: Cells, index: Int, brief: Brief) {
+  @head.clear()
+  study.sweep.scenario(index).add_cells(edit @head)
+  @head.extend(brief.verdict.name)
+  @head.push(',')
+  if brief.first_too_close is some(i) { @head.extend(stations.run(i, i + 1).trim_end()) }
+  @head.push(',')
+  @head.extend(stations.run(brief.weakest, brief.weakest + 1).trim_end())
+  @head.push(',')
+  units.add_millimeters(edit @head, brief.clearance)
+  @head.push(',')
+  @page.add(@head)
+  @page.make_room(2 * stations.total_size() + cells.spare)
+  @page.size = put_list(@overtopped, ',', stations, edit @page.bytes, @page.size)
+  @page.size = put_list(@flagged, '\n', stations, edit @page.bytes, @page.size)
 }
 
 // Each station is followed by a space, and `ending` takes the place of the last one.
-fn put_list(
+simd fn put_list(
   positions: Positions,
   ending: u8,
   stations: Cells,
@@ -79,20 +110,7 @@ fn put_list(
   start: Size,
 ) -> Size {
   var at = start
-  for number, word in positions.words {
-    first = 64 * number
-    if word == u64.max_value() {
-      at = cells.put(stations.run(first, first + 64), edit out, at)
-      continue
-    }
-
-    var remaining = word
-    while remaining != 0 {
-      at = stations.put(first + remaining.trailing_zeros(), edit out, at)
-      remaining &= remaining - 1
-    }
-  }
-
+  positions.each_run((first, end) => { at = stations.put_run(first, end, edit out, at) })
   end = max(at, start + 1)
   out[end - 1] = ending
   end

@@ -1,7 +1,7 @@
 // Compares the lanes' water with the dikes as each section is solved, so that no profile has to be
 // kept. The plain versions, which define the answers, judge whole profiles with safety.stet.
-import ./lanes { Batch, Lanes, Row, width }
-import ./legs { Leg, Patrol }
+import ./lanes { Lanes, Row, width }
+import ./legs { Leg }
 import ./plain
 import ./river { Scenario, Section }
 import ./safety { Margin }
@@ -29,6 +29,53 @@ fn Positions.add_word(edit self, index: Size, word: u64) {
   if word == 0 { return }
   @words.grow_to(index + 1, 0)
   @words[index] |= word
+}
+
+// Unlike an assignment, this reuses the set's memory.
+pub fn Positions.copy_from(edit self, other: Positions) {
+  @words.clear()
+  @words.extend(other.words)
+}
+
+// Adds a section if it's missing, and otherwise removes it.
+pub inline fn Positions.flip(edit self, i: Size) {
+  if i / 64 >= @words.size { @words.grow_to(i / 64 + 1, 0) }
+  @words[i / 64] ^= u64(1) << (i % 64)
+  while @words.last() == 0 { @words.pop() }
+}
+
+// Visits the sections that are in just one of the two sets.
+pub inline fn Positions.each_difference(self, other: Positions, visit: fn(Size)) {
+  for index in 0..max(@words.size, other.words.size) {
+    var bits = (@words.get(index) else 0) ^ (other.words.get(index) else 0)
+    while bits != 0 {
+      visit(64 * index + bits.trailing_zeros())
+      bits &= bits - 1
+    }
+  }
+}
+
+// Visits the first section of each run of neighbors, along with the one after its last.
+pub inline fn Positions.each_run(self, visit: fn(Size, Size)) {
+  var first: Size = 0, carry: u64 = 0
+  for index, word in @words {
+    shifted = (word <<% 1) | carry
+    var starts = word & ~shifted, ends = ~word & shifted
+    if carry != 0 and ends != 0 {
+      visit(first, 64 * index + ends.trailing_zeros())
+      ends &= ends - 1
+    }
+
+    while ends != 0 {
+      visit(64 * index + starts.trailing_zeros(), 64 * index + ends.trailing_zeros())
+      (starts, ends) = (starts & (starts - 1), ends & (ends - 1))
+    }
+
+    if starts != 0 { first = 64 * index + starts.trailing_zeros() }
+    carry = word >> 63
+  }
+
+  if carry != 0 { visit(first, 64 * @words.size) }
 }
 
 // Returns the findings for no sections at all.
@@ -88,17 +135,6 @@ pub fn plain_findings(sections: [Section], scenario: Scenario, required: Clearan
     overtopped: Positions.of(safety.overtopped(sections, stages)),
     flagged: Positions.of(safety.flagged(stages)),
   }
-}
-
-pub fn findings(sections: [Section], scenarios: [Scenario], required: Clearance) -> List<Findings> {
-  var patrol = Patrol.new(Batch.at_sea(sections[0].channel, scenarios), required)
-  var all = List.filled(scenarios.size, Findings.blank())
-  for number in 0..legs.count(sections.size) {
-    patrol.walk(sections, number, (_, _) => {})
-    for n, edit found in all { found.add(number, patrol.leg(n)) }
-  }
-
-  all
 }
 
 // Depths and capacities are whole numbers far below 2^53, so their differences are exact.

@@ -1,5 +1,19 @@
 import sim
+import ./lanes { Batch }
+import ./legs { Patrol }
 import ./shapes { any_river, any_scenario, rectangle, scenario, section }
+
+// Walks every scenario up the whole river.
+fn findings(sections: [Section], scenarios: [Scenario], required: Clearance) -> List<Findings> {
+  var patrol = Patrol.new(Batch.at_sea(sections[0].channel, scenarios), required)
+  var all = List.filled(scenarios.size, Findings.blank())
+  for number in 0..legs.count(sections.size) {
+    patrol.walk(sections, number, (_, _) => {})
+    for n, edit found in all { found.add(number, patrol.leg(n)) }
+  }
+
+  all
+}
 
 test "the lanes' margins are those of the plain profiles" (_seed: u8) {
   (sections, _) = any_river(1 + Sim.below(6))
