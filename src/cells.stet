@@ -1,9 +1,8 @@
 // Pieces of text that a report copies millions of times, such as each section's station.
 import cores
 
-// A short run is copied as a block of this many bytes, which is quicker than finding its end. So
-// a buffer needs this much spare room, and may have scraps after its text.
-pub const spare = 64
+// A short run is copied as a block of this many bytes, which is quicker than finding its end.
+const spare = 64
 
 // The cells are side by side in `bytes`. Cell `i` runs from `starts[i]` to `starts[i + 1]`.
 pub type Cells { bytes: List<u8>, starts: List<Size> }
@@ -27,12 +26,16 @@ pub inline fn Cells.run(self, first: Size, end: Size) -> [u8] {
   @bytes[@starts[first]..@starts[end]]
 }
 
-// Writes a run of cells at `at`, and returns where it ends.
-pub inline fn Cells.put_run(self, first: Size, end: Size, edit out: [u8], at: Size) -> Size {
+pub inline fn Cells.add_run(self, first: Size, end: Size, edit out: List<u8>) {
   (from, to) = (@starts[first], @starts[end])
-  if to - from > spare { return put(@bytes[from..to], edit out, at) }
-  out[at..at + spare].copy_from(@bytes[from..from + spare])
-  at + (to - from)
+  if to - from > spare {
+    out.extend(@bytes[from..to])
+    return
+  }
+
+  size = out.size + (to - from)
+  out.extend(@bytes[from..from + spare])
+  out.truncate(size)
 }
 
 // Writes any text at `at`, and returns where it ends.
@@ -72,7 +75,7 @@ pub fn write_pages<E: Copy>(
   end: Int,
   size: Size,
   write: concurrent fn([u8]) fails E,
-  print: concurrent fn(Int, Int) -> Page,
+  print: concurrent fn(Int, Int) -> List<u8>,
 ) {
   _ = cores.fold_stream(
     start,
@@ -80,6 +83,6 @@ pub fn write_pages<E: Copy>(
     :in_order,
     0,
     (take first) => print(first, min(first + size, end)),
-    (edit _, take page) => write(page.bytes[..page.size]),
+    (edit _, take page) => write(page),
   )
 }

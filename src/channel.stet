@@ -85,19 +85,21 @@ fn slow_limits_of(bands: [Band]) -> List<F32> {
 
 // A flow whose square is less than this is slow from `depth` all the way up.
 pub fn Channel.slow_limit_from(self, depth: Depth) -> F64 {
-  index = @band_index(F64(depth))
+  index = @quick_band_index(depth)
   min(0.99 * @band(index).wetted_at(depth).critical_flow_squared(), F64(@slow_limits[index]))
 }
 
 // Returns the width between the walls, in meters.
 pub fn Channel.full_width(self) -> F64 { @band(@bands.size - 1).banks.base.width }
 
-// Asks for a few of the bands to be brought into the cache, starting from the top in turn 0.
-pub inline fn Channel.prefetch(self, turn: Int) {
-  highest = @bands.size - 1 - 4 * turn
-  for below in 0..4 { @bands.prefetch(highest - below) }
-  @slow_limits.prefetch(highest)
-  @sketch.bottoms.prefetch(highest)
+// Asks for the tables that have a number for each band to be brought into the cache.
+pub inline fn Channel.prefetch_tables(self) {
+  for at in 0..min(@bands.size + 16, 256) by 16 {
+    @sketch.bottoms.prefetch(at)
+    @slow_limits.prefetch(at)
+  }
+
+  @bands.prefetch(@bands.size - 1)
 }
 
 // Puts field f of each lane's band in `fields[f]`.
@@ -119,6 +121,13 @@ pub fn Channel.band_at(self, depth: Depth) -> Band { @band(@band_index(F64(depth
 
 pub inline fn Channel.band_index(self, depth: F64) -> Int {
   @bands.partition_point(band => band[1] < depth)
+}
+
+// Returns the same as `band_index`, but reads far less memory.
+pub inline fn Channel.quick_band_index(self, depth: Depth) -> Int {
+  var index = @sketch.find_band(F32(depth))
+  while @bands[index][0] > F64(depth) { index -= 1 }
+  index
 }
 
 pub inline fn Channel.band(self, index: Int) -> Band {

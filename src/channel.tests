@@ -53,3 +53,10 @@ test "the inverse cube root has 13 digits" (fraction: u16, exponent: i8) {
   x = (1.0 + F64(fraction) / 65_536.0).ldexp(2 * Int(exponent))
   expect (inverse_cube_root(x) * x.cbrt() - 1.0).abs() < 1e-13
 }
+
+// At these depths, neighboring micrometers are the same in single precision.
+test "the quick index finds the same band" {
+  channel = Channel.new(points_of([(0.0, 90.000002), (1.0, 0.0), (2.0, 90.0), (3.0, 90.000001)]))
+  depth = each(0, 89_999_999, 90_000_000, 90_000_001, 90_000_002, max_depth)
+  expect channel.quick_band_index(depth) == channel.band_index(F64(depth))
+}

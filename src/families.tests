@@ -13,8 +13,8 @@ fn expect_plain_findings(sections: [Section], families: [Family], required: Clea
     for n, sea in family.seas {
       chosen = Scenario { flow: family.flow, sea, roughness: family.roughness }
       expected = watch.plain_findings(sections, chosen, required)
-      found = detailed[f][n].findings()
-      for margin in [verdicts[f][n].margin(), found.margin] {
+      found = detailed[f].findings(n)
+      for margin in [verdicts[f].margin(n), found.margin] {
         expect margin.verdict(required) == expected.margin.verdict(required)
         expect margin.is_flagged == expected.margin.is_flagged
       }
@@ -101,6 +101,6 @@ test "an ordinary family is settled by its lowest and highest members" {
   seas = List<Elevation>.filled_by(9, n => micro(4.0 + 0.1 * F64(n)))
   inquiry = Inquiry { sections, required: 500_000, detail }
   members = solve_mouths(inquiry, [Family { flow: micro(flow), roughness: 30_000, seas }])[0]
-  var all = [Ranked.new(members)]
+  var all = [Solved.new(members)]
   expect solve_extremes(inquiry, edit all).is_empty()
 }

@@ -80,6 +80,8 @@ pub fn Batch.progress(self, n: Size) -> Progress {
 pub fn Batch.step(edit self, sections: [Section], i: Size) {
   (channel, reach) = (sections[i].channel, Reach.between(sections[i - 1], sections[i]))
   next = sections[min(i + 1, sections.size - 1)].channel
+  sections[min(i + 2, sections.size - 1)].channel.prefetch_tables()
+  sections.prefetch(i + 4)
   try_forecasts(edit @groups, channel, next, reach, edit @seating)
   @list_missed()
   @settle_missed(channel, reach)
@@ -214,8 +216,12 @@ simd fn try_forecasts(
   simd512.enable()
   seats.forget_section()
   for edit lanes in groups { lanes.forecast.guess(channel.sketch, reach) }
+  first = groups.first() else return
+
+  // The first lane tends to have the lowest water.
+  lowest = next.sketch.find_band(first.forecast.depth[0] - F32(next.bed - channel.bed)) - 2
   for g, edit lanes in groups {
-    next.prefetch(g)
+    for above in 0..4 { next.bands.prefetch(lowest + 4 * g + above) }
     seats.move(
       channel, lanes.forecast.depth, lanes.used, lanes.flow_squared, lanes.most_flow_squared,
     )

@@ -35,7 +35,7 @@ pub fn is_calm(
 
   // Whatever the conveyance is downstream, a rise there takes at most 40/81 * loss * width / area
   // of itself off the friction loss. Rule 1 leaves room for 1/2.
-  conveyance = upstream.band_at(low).conveyance_at(low)
+  conveyance = upstream.band(upstream.quick_band_index(low)).conveyance_at(low)
   loss = forcing.friction * reach.length * 1e-6 / (conveyance * conveyance)
   width = downstream.full_width()
   most_widening_cubed = width * width * gravity / slow_limit

@@ -27,8 +27,8 @@ pub fn profile(sections: [Section], scenario: Scenario) -> List<Stage> {
 pub fn start_at_sea(channel: Channel, forcing: Forcing, sea: Elevation) -> Step {
   claim result.stage.is_flagged or channel.bed + result.stage.depth == sea
 
-  depth = sea - channel.bed
-  if depth > 0 and channel.band_at(depth).wetted_at(depth).is_slow(forcing.flow_squared) {
+  if is_slow_at_sea(channel, forcing, sea) {
+    depth = sea - channel.bed
     return Step {
       stage: Stage { depth, is_flagged: false },
       handover: Handover.at(channel, forcing, depth),
@@ -36,6 +36,11 @@ pub fn start_at_sea(channel: Channel, forcing: Forcing, sea: Elevation) -> Step 
   }
 
   flagged(channel, forcing, highest_critical_depth(slow_ranges(channel, forcing.flow_squared)))
+}
+
+pub fn is_slow_at_sea(channel: Channel, forcing: Forcing, sea: Elevation) -> Bool {
+  depth = sea - channel.bed
+  depth > 0 and channel.band_at(depth).wetted_at(depth).is_slow(forcing.flow_squared)
 }
 
 // Finds the highest depth at which slow flow balances, rounded up to a micrometer.

@@ -57,8 +57,8 @@ fn write_slab<E: Copy>(
   stations: Cells,
   write_out: concurrent fn([u8]) fails E,
 ) {
-  histories = slab.solve(study, :findings, members => {
-    History.new(members.size, study.required, n => members[n].findings())
+  histories = slab.solve(study, :findings, family => {
+    History.new(family.size(), study.required, n => family.findings(n))
   })
 
   cells.write_pages(slab.start, slab.end, rows_per_piece(stations), write_out, (start, end) => {
@@ -73,45 +73,35 @@ fn write_slab<E: Copy>(
   })
 }
 
-fn rows_per_piece(stations: Cells) -> Size { max(piece_size / (stations.total_size() + 64) - 2, 1) }
+fn rows_per_piece(stations: Cells) -> Size { max(piece_size / (stations.total_size() + 128), 1) }
 
-// The rows so far, and the parts of the next one.
-type Rows { page: Page, head: List<u8> = [], overtopped: Positions, flagged: Positions }
+// The rows so far, and the lists of the next one.
+type Rows { page: List<u8>, overtopped: Positions, flagged: Positions }
 
 fn Rows.new() -> Rows {
-  var page = Page.new()
-  page.bytes.reserve(piece_size)
+  var page = List<u8>()
+  page.reserve(piece_size)
   Rows { page, overtopped: Positions.of([]), flagged: Positions.of([]) }
 }
 
 fn Rows.add(edit self, study: Study, stations: Cells, index: Int, brief: Brief) {
-  @head.clear()
-  study.sweep.scenario(index).add_cells(edit @head)
-  @head.extend(brief.verdict.name)
-  @head.push(',')
-  if brief.first_too_close is some(i) { @head.extend(stations.run(i, i + 1).trim_end()) }
-  @head.push(',')
-  @head.extend(stations.run(brief.weakest, brief.weakest + 1).trim_end())
-  @head.push(',')
-  units.add_millimeters(edit @head, brief.clearance)
-  @head.push(',')
-  @page.add(@head)
-  @page.make_room(2 * stations.total_size() + cells.spare)
-  @page.size = put_list(@overtopped, ',', stations, edit @page.bytes, @page.size)
-  @page.size = put_list(@flagged, '\n', stations, edit @page.bytes, @page.size)
+  study.sweep.scenario(index).add_cells(edit @page)
+  @page.extend(brief.verdict.name)
+  @page.push(',')
+  if brief.first_too_close is some(i) { @page.extend(stations.run(i, i + 1).trim_end()) }
+  @page.push(',')
+  @page.extend(stations.run(brief.weakest, brief.weakest + 1).trim_end())
+  @page.push(',')
+  units.add_millimeters(edit @page, brief.clearance)
+  @page.push(',')
+  add_list(edit @page, @overtopped, stations)
+  @page.push(',')
+  add_list(edit @page, @flagged, stations)
+  @page.push('\n')
 }
 
-// Each station is followed by a space, and `ending` takes the place of the last one.
-simd fn put_list(
-  positions: Positions,
-  ending: u8,
-  stations: Cells,
-  edit out: [u8],
-  start: Size,
-) -> Size {
-  var at = start
-  positions.each_run((first, end) => { at = stations.put_run(first, end, edit out, at) })
-  end = max(at, start + 1)
-  out[end - 1] = ending
-  end
+// Each station's cell ends with a space.
+simd fn add_list(edit out: List<u8>, positions: Positions, stations: Cells) {
+  positions.each_run((first, end) => stations.add_run(first, end, edit out))
+  if not positions.words.is_empty() { out.pop() }
 }

@@ -6,7 +6,7 @@ test "a list has the stations of its positions" (_seed: u8) {
   stations = Cells.new(texts.size, (edit out, i) => out.extend("{texts[i]} "))
   shares = List.filled_by(4, _ => Sim.below(3))
   positions = List<Size>.filled_by(200, i => i).filter(i => Sim.below(2) < shares[i / 64])
-  var out = List.filled(3 + stations.total_size() + cells.spare, u8('>'))
-  end = put_list(Positions.of(positions), ',', stations, edit out, 3)
-  expect out[..end].utf8_lossy() == ">>>{positions.map(i => texts[i]).join(" ")},"
+  var out = copy ">>>".bytes
+  add_list(edit out, Positions.of(positions), stations)
+  expect out.utf8_lossy() == ">>>{positions.map(i => texts[i]).join(" ")}"
 }

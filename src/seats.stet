@@ -41,7 +41,7 @@ pub inline fn Seats.move(
   if @shared.holds(depths, used, most_flow_squared) { return }
 
   // Try the first lane's band for all of them.
-  at = max(channel.sketch.bottoms.partition_point(bottom => bottom < depths[0]) - 1, 0)
+  at = channel.sketch.find_band(depths[0])
   band = channel.bands[at]
   @shared = SharedBand {
     bottom: F32(band[0]),

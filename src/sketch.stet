@@ -58,6 +58,11 @@ pub inline fn Sketch.area_at(self, depth: F32) -> (F32, F32) {
   (mean_growth.mul_add(depth, @area[0][cell]), @area[2][cell].mul_add(depth, mean_growth))
 }
 
+// Returns the index of the last band that seems to start at or below a depth, or else 0.
+pub inline fn Sketch.find_band(self, depth: F32) -> Int {
+  max(@bottoms.partition_point(bottom => bottom <= depth) - 1, 0)
+}
+
 // Returns the index of each depth's band, by a binary search in every lane. A depth that's out of
 // range, or isn't a number, still gets one of the bands.
 pub inline fn Sketch.find_bands<n>(self, depths: [F32; n]) -> [u32; n] {

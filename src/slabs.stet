@@ -2,7 +2,7 @@
 // slab's families on all cores.
 import cores
 import ./bracket { Detail, Inquiry }
-import ./families { Family, Member }
+import ./families { Family, Solved }
 import ./lanes
 import ./study { Study }
 import ./sweep { Sweep }
@@ -14,7 +14,12 @@ const usual_families = 8192
 
 // A tile is the families that one core solves together.
 const tile_families = 1024
-const tile_members = 12_800
+
+// Full findings take several times as much memory for each member while they're being solved.
+table tile_members(detail: Detail) -> Size {
+  :verdict  => 12_800
+  :findings => 6400
+}
 
 // The scenarios from `start` up to `end`. A family has up to `seas` of them, `stride` apart.
 pub data Slab { start: Int, end: Int, seas: Size, stride: Size }
@@ -55,12 +60,12 @@ fn Slab.family(self, sweep: Sweep, number: Size) -> Family {
   }
 }
 
-// Returns the digest of each family's members.
+// Returns the digest of each family.
 pub fn Slab.solve<R: Copy + Owned>(
   self,
   study: Study,
   detail: Detail,
-  digest: concurrent fn([Member]) -> R,
+  digest: concurrent fn(Solved) -> R,
 ) -> List<R> {
   // Away from the sea, the water's level goes with the flow times the roughness.
   levels = List.filled_by(@family_count(), number => {
@@ -69,11 +74,12 @@ pub fn Slab.solve<R: Copy + Owned>(
   })
 
   by_level = List<Size>.filled_by(levels.size, number => number).sorted_by(number => levels[number])
-  size = min(min(tile_families, tile_members / @seas), levels.size.ceil_div(2 * cores.count()))
+  size =
+    min(min(tile_families, tile_members(detail) / @seas), levels.size.ceil_div(2 * cores.count()))
   tiles = cores.map(by_level.chunks(size.round_up(lanes.width)).list(), numbers => {
     inquiry = Inquiry { sections: study.sections, required: study.required, detail }
     families.solve(inquiry, numbers.map(number => @family(study.sweep, number)))
-      .map(members => digest(members))
+      .map(solved => digest(solved))
   })
 
   var digests = List<R>(), numbers = by_level

@@ -14,8 +14,11 @@ test "the slabs have every scenario once, in its own place" (_seed: u8) {
   most_families = 1 + Sim.below(30)
   while start < sweep.size() {
     slab = Slab.starting_at(start, sweep, most_families)
-    clearances =
-      slab.solve(study, :verdict, members => members.map(each => each.margin().clearance))
+    clearances = slab.solve(
+      study,
+      :verdict,
+      solved => List.filled_by(solved.size(), n => solved.margin(n).clearance),
+    )
     expect clearances.size <= most_families
     expect clearances.sum(each => each.size) == slab.end - start
     for index in start..slab.end {

@@ -75,8 +75,8 @@ fn tally_by_family(study: Study) -> (Tally, Closest) {
   var tally = Tally.new(sweep), next = 0
   while next < sweep.size() {
     slab = Slab.starting_at(next, sweep, most_families)
-    marks = slab.solve(study, :verdict, members => {
-      members.map(member => Mark.of(member.margin(), study.required))
+    marks = slab.solve(study, :verdict, family => {
+      List.filled_by(family.size(), n => Mark.of(family.margin(n), study.required))
     })
 
     for index in slab.start..slab.end {

@@ -20,10 +20,10 @@ with tempfile.TemporaryDirectory() as folder:
     for report, seas in ("summary", "-1:3.9:0.1"), ("scenarios", "-1:3.9:0.1"), ("profiles", "-1:3:1"):
         command = [program, *options.split(), "--sea", seas, "--report", report]
         times = []
-        for _ in range(3):
+        for _ in range(5):
             with open(output, "wb") as out:
                 start = time.monotonic()
                 _, status, usage = os.wait4(subprocess.Popen(command, cwd=folder, stdout=out).pid, 0)
                 times.append(time.monotonic() - start)
             assert status == 0
-        print(f"{report:9} {min(times):6.2f} s {usage.ru_maxrss / 1024:4.0f} MB")
+        print(f"{report:9} {min(times):6.3f} s {usage.ru_maxrss / 1024:4.0f} MB")
