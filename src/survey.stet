@@ -2,6 +2,7 @@
 import csv
 import parallel
 import ./channel { Channel, Point }
+import ./quick_survey { Columns }
 import ./river { Section }
 import ./units { Distance, Elevation }
 
@@ -11,9 +12,29 @@ pub data Problem { message: Text }
 // The points of each section, by its station.
 pub type Ground { points: Map<Distance, List<Point>> }
 
+const point_names: [Str; 3] = ["station", "offset", "elevation"]
+
 pub fn read_ground(text: Str) -> Ground {
+  points = read_points_quickly(text) else read_points(text)
+  if points.is_empty() { fail Problem { message: "there are no sections" } }
+  for station, section in points {
+    if section[0].offset == section[section.size - 1].offset {
+      fail Problem { message: "the section at station {units.text(station)} has no width" }
+    }
+  }
+
+  Ground { points }
+}
+
+fn read_points_quickly(text: Str) -> Map<Distance, List<Point>>? {
+  header = open_reader(text).names
+  [station, offset, elevation] = find_columns(header, point_names)
+  quick_survey.read_points(text, Columns { station, offset, elevation, count: header.size })
+}
+
+fn read_points(text: Str) -> Map<Distance, List<Point>> {
   var points = Map<Distance, List<Point>>()
-  each_row(text, ["station", "offset", "elevation"], row => {
+  each_row(text, point_names, row => {
     point = Point { offset: row.distance(1), elevation: row.elevation(2) }
     edit section = points.get_or_insert(row.distance(0), [])
     if section.last() is some(previous) and point.offset < previous.offset {
@@ -23,14 +44,7 @@ pub fn read_ground(text: Str) -> Ground {
     section.push(point)
   })
 
-  if points.is_empty() { fail Problem { message: "there are no sections" } }
-  for station, section in points {
-    if section[0].offset == section[section.size - 1].offset {
-      fail Problem { message: "the section at station {units.text(station)} has no width" }
-    }
-  }
-
-  Ground { points }
+  points
 }
 
 // Reads the dike tops, one row for each section, and returns the sections from the sea upstream.
@@ -58,19 +72,28 @@ pub fn Ground.with_dikes(self, text: Str) -> List<Section> {
 // The three cells of a line that are wanted, with the names of their columns.
 type Row { line: Size, names: [Str; 3], cells: [Str; 3] }
 
+fn open_reader(text: Str) -> csv.Reader {
+  csv.named_reader(text, ',') catch error { fail Problem { message: "{error}" } }
+}
+
 // Finds the columns by name, in any order and any case, and ignores the others.
-fn each_row(text: Str, names: [Str; 3], visit: fn(Row) fails Problem) {
-  var reader = csv.named_reader(text, ',') catch error { fail Problem { message: "{error}" } }
-  header = reader.names.map(name => name.trim().lower_ascii())
+fn find_columns(header: [Text], names: [Str; 3]) -> [Int; 3] {
+  given = header.map(name => name.trim().lower_ascii())
   var columns = [0; 3]
   for i, name in names {
-    if header.count(each => each == name) != 1 {
+    if given.count(each => each == name) != 1 {
       fail Problem { message: "the first line has to name one column \"{name}\"" }
     }
 
-    columns[i] = header.find_where(each => each == name) else panic("it was counted")
+    columns[i] = given.find_where(each => each == name) else panic("it was counted")
   }
 
+  columns
+}
+
+fn each_row(text: Str, names: [Str; 3], visit: fn(Row) fails Problem) {
+  var reader = open_reader(text)
+  columns = find_columns(reader.names, names)
   while (reader.next() catch error { fail Problem { message: "{error}" } }) {
     cells: [Str; 3] = [reader.row[columns[0]], reader.row[columns[1]], reader.row[columns[2]]]
     visit(Row { line: reader.line, names, cells })

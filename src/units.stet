@@ -25,6 +25,27 @@ pub fn parse(text: Str) -> Int? {
   (number * F64(million)).round().to_int()
 }
 
+// Gives the same answers as `parse`. It's quick for up to eight digits and six places, which are
+// few enough that a float would have come out exact.
+pub inline fn parse_bytes(text: [u8]) -> Int? {
+  sign_size = Int(text.first() == '-')
+  var at: Size = sign_size, value = 0, scale = million
+  while at < min(text.size, sign_size + 8) and text[at].is_digit() {
+    (value, at) = (10 * value + Int(text[at] - '0'), at + 1)
+  }
+
+  has_digits = at > sign_size
+  if at + 1 < text.size and text[at] == '.' {
+    at += 1
+    while at < text.size and scale > 1 and text[at].is_digit() {
+      (value, scale, at) = (10 * value + Int(text[at] - '0'), scale / 10, at + 1)
+    }
+  }
+
+  if at < text.size or not has_digits { return parse(try text.utf8()) }
+  if sign_size == 1 { -value * scale } else { value * scale }
+}
+
 pub inline fn to_float(millionths: Int) -> F64 { F64(millionths) / F64(million) }
 
 // Returns the number in full, without trailing zeros.
