@@ -11,7 +11,7 @@ const most_families = 1 << 15
 const most_bits = 1 << 27
 
 // A core prints at most about this much at a time, so that it stays in the cache.
-const piece_size = 256 * 1024
+const piece_size = 1024 * 1024
 
 pub fn write<E: Copy>(study: Study, write_out: concurrent fn([u8]) fails E) {
   write_out("flow,sea,roughness,verdict,first_too_close,weakest,clearance,overtopped,flagged\n")
