@@ -2,14 +2,16 @@
 import cli
 import io
 import system
+import ./channel { Point }
+import ./profile_table
+import ./quick_survey
 import ./river { Section }
 import ./scenario_table
 import ./study { Study }
 import ./summary
-import ./survey
+import ./survey { Ground }
 import ./sweep { Sweep }
-import ./profile_table
-import ./units { Clearance, Elevation, Flow, Roughness }
+import ./units { Clearance, Distance, Elevation, Flow, Roughness }
 
 // Solves a river's water levels for every combination of flow, sea level and roughness, and
 // compares them with its dikes. Lengths are in meters. VALUES is a list such as 500,1000:4000:250,
@@ -49,8 +51,22 @@ fn read_text(file: cli.File) -> Text {
   io.read_text(file.path()) catch error { fail BadInput { message: "{error.unquoted()}" } }
 }
 
+// If the quick reader gives up, the full one starts again, and reports whatever is wrong.
+fn read_ground(file: cli.File) -> Ground {
+  quick = read_quickly(file.path()) catch _ { none }
+  if take quick is some(points) { Ground.new(points) } else { survey.read_ground(read_text(file)) }
+}
+
+// A pipe is left alone, since it can't be read twice.
+fn read_quickly(path: Path) -> Map<Distance, List<Point>>? {
+  if io.stat(path)?.kind != :file { return none }
+  file = io.open(path)
+  var at: Size = 0
+  quick_survey.read_points(() => file.next_at(edit at))
+}
+
 fn read_river(sections: cli.File, dikes: cli.File) -> List<Section> {
-  ground = survey.read_ground(read_text(sections)) catch survey.Problem(problem) {
+  ground = read_ground(sections) catch survey.Problem(problem) {
     fail BadInput { message: "{sections.text()}: {problem.message}" }
   }
 

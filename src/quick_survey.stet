@@ -1,24 +1,59 @@
-// Reads an ordinary file of surveyed points on all cores. It gives up on a quoted cell, and on
-// anything that's wrong, and leaves those to the full CSV reader in survey.stet.
+// Reads an ordinary file of surveyed points on all cores, without holding all of its text. It gives
+// up on a quoted cell, and on anything that's wrong, and leaves those to the reader in survey.stet.
+import csv
 import parallel
+import streams
+import system
 import ./channel { Point }
+import ./survey
 import ./units { Distance, Elevation }
 
+const pieces_per_batch = 16
+
 // Where the wanted cells are in a row, and how many cells it has.
-pub data Columns { station: Size, offset: Size, elevation: Size, count: Size }
+type Columns { station: Size, offset: Size, elevation: Size, count: Size }
 
 // Neighboring rows that have the same station.
 type Run { station: Distance, points: List<Point> }
 
-// Returns each station's points. `piece_size` is about how many bytes a core takes at a time.
-pub fn read_points(
-  text: [u8],
-  columns: Columns,
-  piece_size: Size = 64 * 1024,
+// Returns each station's points. `next_chunk` returns the file's next bytes, or none at its end,
+// and a core takes about `piece_size` of them at a time.
+pub fn read_points<E>(
+  next_chunk: fn() -> List<u8>? fails E,
+  piece_size: Size = 32 * 1024,
 ) -> Map<Distance, List<Point>>? {
-  (header, some(rows)) = text.cut('\n') else return none
-  if (header.strip_suffix("\r") else header).has('\r') or header.has('"') { return none }
-  var pieces = List<[u8]>(), start = 0
+  var lines = streams.LineReader.new_batching(system.no_limit, pieces_per_batch * piece_size)
+  var points = Map<Distance, List<Point>>(), columns: Columns? = none
+  while (lines.next(() => next_chunk()) catch streams.LineTooLong(_) { return none }) {
+    var rows = lines.line_with_ending()
+    if columns is none {
+      (header, rest) = rows.cut('\n')
+      (columns, rows) = (read_header(header), try rest)
+    }
+
+    for run in take (try read_batch(rows, try columns, piece_size)) {
+      edit section = points.get_or_insert(run.station, [])
+      if section.last() is some(last) and run.points[0].offset < last.offset { return none }
+      if section.is_empty() { section = run.points } else { section.append(run.points) }
+    }
+  }
+
+  if columns is none { none } else { points }
+}
+
+fn read_header(line: [u8]) -> Columns? {
+  text = (try line.utf8()).trim_suffix("\r")
+  if text.has('\r') { return none }
+  names = (csv.named_reader(text, ',') catch _ { return none }).names
+  [station, offset, elevation] = survey.find_columns(names, survey.point_names) catch _ {
+    return none
+  }
+
+  Columns { station, offset, elevation, count: names.size }
+}
+
+fn read_batch(rows: [u8], columns: Columns, piece_size: Size) -> List<Run>? {
+  var pieces = List<[u8]>(), start = 0, runs = List<Run>()
   while start < rows.size {
     middle = min(start + piece_size, rows.size)
     end = min(middle + rows[middle..].find_or_end('\n') + 1, rows.size)
@@ -26,16 +61,11 @@ pub fn read_points(
     start = end
   }
 
-  var points = Map<Distance, List<Point>>()
-  for runs in take parallel.map(pieces, piece => read_runs(piece, columns)) {
-    for run in take (try take runs) {
-      edit section = points.get_or_insert(run.station, [])
-      if section.last() is some(last) and run.points[0].offset < last.offset { return none }
-      if section.is_empty() { section = run.points } else { section.append(run.points) }
-    }
+  for found in take parallel.map(pieces, piece => read_runs(try piece.utf8(), columns)) {
+    runs.append(try take found)
   }
 
-  points
+  runs
 }
 
 const cell_ends = ascii_set(",\r\n\"")

@@ -2,7 +2,6 @@
 import csv
 import parallel
 import ./channel { Channel, Point }
-import ./quick_survey { Columns }
 import ./river { Section }
 import ./units { Distance, Elevation }
 
@@ -12,10 +11,11 @@ pub data Problem { message: Text }
 // The points of each section, by its station.
 pub type Ground { points: Map<Distance, List<Point>> }
 
-const point_names: [Str; 3] = ["station", "offset", "elevation"]
+pub const point_names: [Str; 3] = ["station", "offset", "elevation"]
 
-pub fn read_ground(text: Str) -> Ground {
-  points = read_points_quickly(text) else read_points(text)
+pub fn read_ground(text: Str) -> Ground { Ground.new(read_points(text)) }
+
+pub fn Ground.new(take points: Map<Distance, List<Point>>) -> Ground {
   if points.is_empty() { fail Problem { message: "there are no sections" } }
   for station, section in points {
     if section[0].offset == section[section.size - 1].offset {
@@ -24,12 +24,6 @@ pub fn read_ground(text: Str) -> Ground {
   }
 
   Ground { points }
-}
-
-fn read_points_quickly(text: Str) -> Map<Distance, List<Point>>? {
-  header = open_reader(text).names
-  [station, offset, elevation] = find_columns(header, point_names)
-  quick_survey.read_points(text, Columns { station, offset, elevation, count: header.size })
 }
 
 fn read_points(text: Str) -> Map<Distance, List<Point>> {
@@ -72,12 +66,8 @@ pub fn Ground.with_dikes(self, text: Str) -> List<Section> {
 // The three cells of a line that are wanted, with the names of their columns.
 type Row { line: Size, names: [Str; 3], cells: [Str; 3] }
 
-fn open_reader(text: Str) -> csv.Reader {
-  csv.named_reader(text, ',') catch error { fail Problem { message: "{error}" } }
-}
-
 // Finds the columns by name, in any order and any case, and ignores the others.
-fn find_columns(header: [Text], names: [Str; 3]) -> [Int; 3] {
+pub fn find_columns(header: [Text], names: [Str; 3]) -> [Int; 3] {
   given = header.map(name => name.trim().lower_ascii())
   var columns = [0; 3]
   for i, name in names {
@@ -92,7 +82,7 @@ fn find_columns(header: [Text], names: [Str; 3]) -> [Int; 3] {
 }
 
 fn each_row(text: Str, names: [Str; 3], visit: fn(Row) fails Problem) {
-  var reader = open_reader(text)
+  var reader = csv.named_reader(text, ',') catch error { fail Problem { message: "{error}" } }
   columns = find_columns(reader.names, names)
   while (reader.next() catch error { fail Problem { message: "{error}" } }) {
     cells: [Str; 3] = [reader.row[columns[0]], reader.row[columns[1]], reader.row[columns[2]]]

@@ -1,4 +1,5 @@
 import sim
+import ./quick_survey
 
 const ground = "station,offset,elevation\n500,0,-1\n500,20,-1.5\n0,0,-2\n0,30,-2\n"
 const dikes = "station,left,right\n0,4,4.5\n500,5.25,5\n"
@@ -50,26 +51,23 @@ test "a damaged file is read or refused, and never panics" (position: u8, byte: 
   _ = problem(damaged.utf8_lossy(), dikes)
 }
 
+fn read_quickly(text: Str) -> Map<Distance, List<Point>>? {
+  var chunks = text.bytes.chunks(1 + Sim.below(50)).map(chunk => chunk.list()).reversed()
+  quick_survey.read_points(() => chunks.pop(), piece_size: 1 + Sim.below(20))
+}
+
 test "the quick reader reads what the full one does, or gives up if it's damaged" (_seed: u8) {
   ending = sim.one_of(["\n", "\r\n", "\n\n"])
   rows = List.filled_by(1 + Sim.below(9), i => "{Sim.below(9) - 4}.5,a b,{Sim.below(3)},{i}")
   whole = "elevation,note,station,offset{ending}{rows.join(ending)}{sim.one_of(["", ending])}"
   var damaged = copy whole
   for _ in 0..1 + Sim.below(2) {
-    at = sim.one_of([0, 12, 29 + Sim.below(whole.size - 28), 29 + Sim.below(whole.size - 28)])
+    at = Sim.below(damaged.size + 1)
     damaged.insert(at, sim.one_of(["\"", "\r", "\n", ",", " ", "-", "9", "99999", "e"]))
   }
 
-  columns = Columns { station: 2, offset: 3, elevation: 0, count: 4 }
-  expect quick_survey.read_points(whole, columns, Sim.below(40))?.entry_list()
-    == read_points(whole).entry_list()
-  quick = if damaged.starts_with(whole[..30]) {
-    quick_survey.read_points(damaged, columns, Sim.below(40))
-  } else {
-    read_points_quickly(damaged) catch _ { return }  // Both readers check the header alike.
-  }
-
-  if quick is some(points) {
+  expect read_quickly(whole)?.entry_list() == read_points(whole).entry_list()
+  if read_quickly(damaged) is some(points) {
     expect points.entry_list() == read_points(damaged).entry_list()
   }
 }
