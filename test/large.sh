@@ -24,3 +24,17 @@ cmp plain profiles
 # No level is below its bed, and no scenario with an overtopped or flagged section is safe.
 awk -F, 'NR > 1 && $6 < $5 { exit 1 }' profiles
 awk -F, '$4 == "safe" && $8 $9 != "" { exit 1 }' scenarios
+
+# A whole flood study of 400,000 scenarios, most of which are settled by their neighbors. Its report
+# is 2 GB, so only the counts of the verdicts are kept, and the rows of 225 scenarios.
+study='--flow 20:10000:20 --sea -1:3.9:0.1 --roughness 0.02:0.05:0.002'
+sample='--flow 40:10000:680 --sea -0.8,0.3,1.4,2.7,3.8 --roughness 0.02,0.034,0.05'
+run $sample --report scenarios --plain > plain
+run $study --report scenarios | python3 "$(dirname "$0")/sample_rows.py" plain counts > sampled
+cmp plain sampled
+run $study > summary
+grep -qx "400,000 scenarios: $(cat counts)" summary
+
+run $sample --plain > plain
+run $sample > summary
+cmp plain summary

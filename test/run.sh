@@ -30,6 +30,15 @@ END
 expect_exit 0 "$PROGRAM" sections.csv dikes.csv $options
 diff expected out
 
+# The quick reader leaves a quoted cell to the full one, and a pipe can only be read once.
+sed 's/,10,/,"10",/' sections.csv > quoted.csv
+expect_exit 0 "$PROGRAM" quoted.csv dikes.csv $options
+diff expected out
+mkfifo pipe
+cat quoted.csv > pipe &
+expect_exit 0 "$PROGRAM" pipe dikes.csv $options
+diff expected out
+
 expect_exit 2 "$PROGRAM" missing.csv dikes.csv $options
 expect_text err 'no such file or folder'
 
