@@ -2,7 +2,9 @@ import sim
 import ./bracket { Detail }
 import ./readings
 import ./river { Section }
-import ./shapes { any_river, lowland_river, micro, rectangle, section, with_floodplain }
+import ./shapes {
+  any_irregular_river, any_river, lowland_river, micro, rectangle, section, with_floodplain,
+}
 import ./units { Clearance }
 import ./plain
 
@@ -74,6 +76,31 @@ test "so do families of several sizes, in a rough river" (_seed: u8) {
   })
 
   expect_plain_findings(sections, families, 500_000)
+}
+
+// The weakest section is above the mouth, where the members may be out of order.
+test "so do families in an irregular river, with seas from below the bed upward" (_seed: u8) {
+  var sections = any_irregular_river()
+  seas = List<Elevation>.filled_by(9, n => micro(0.5 * F64(n) - 0.5))
+  family = Family { flow: micro(sim.one_of([83.0, 130.0])), roughness: 80_000, seas }
+  sections[16 + Sim.below(8)].left_dike = micro(5.0)
+  expect_plain_findings(sections, [family], 500_000)
+}
+
+// Below the long reach, the floodplain starts to carry water at the middle sea. So above it, that
+// member's water is a little higher than the others'. The weakest dike is in the mouth.
+test "a member can overtop a dike that the outer ones both stay below" {
+  var sections = List.filled_by(20, i => section(F64(i), with_floodplain(0.0)))
+  sections[0].left_dike = micro(1.0)
+  sections.push(section(4020.0, rectangle(10.0, 0.0)))
+  family = Family { flow: micro(10.0), roughness: 30_000, seas: [2_185_300, 2_185_800, 2_186_300] }
+  levels = family.seas.map(sea => {
+    plain.profile(sections, Scenario { flow: family.flow, sea, roughness: 30_000 })[20].depth
+  })
+
+  sections[20].left_dike = levels[1] - 1
+  expect max(levels[0], levels[2]) < sections[20].left_dike
+  expect_plain_findings(sections, [family], 500_000)
 }
 
 test "so do extreme families, in extreme rivers" {

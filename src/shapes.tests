@@ -54,6 +54,17 @@ pub fn any_river(size: Int) -> (List<Section>, List<List<Point>>) {
   (sections, surveys)
 }
 
+// Returns a river of two or three legs, whose sections are a few rough shapes at uneven heights.
+pub fn any_irregular_river() -> List<Section> {
+  (gap, slope) = (sim.one_of([25.0, 400.0]), sim.one_of([0.0, 0.0005, 0.003]))
+  shapes = List.filled_by(1 + Sim.below(5), _ => any_points(0.0))
+  List.filled_by(sim.one_of([24, 70]), i => {
+    rise = micro(slope * gap * F64(i)) + Sim.below(300_000)
+    points = sim.one_of(shapes).map(point => Point { ..point, elevation: point.elevation + rise })
+    section(gap * F64(i), points)
+  })
+}
+
 pub fn any_scenario() -> Scenario {
   flow = F64(Sim.below(100)) * [0.01, 1.0, 15.0][Sim.below(3)]
   scenario(flow, F64(Sim.below(900)) / 100.0 - 3.003, F64(10 + Sim.below(50)) / 1000.0)
