@@ -15,6 +15,8 @@ pub data Margin { clearance: Int, is_flagged: Bool }
 
 // Returns how far the water is below the lower of the two dike tops.
 pub inline fn clearance(section: Section, stage: Stage) -> Int {
+  claim reaches(section, stage, result + 1) and not reaches(section, stage, result)
+
   min(section.left_dike, section.right_dike) - section.level(stage)
 }
 
@@ -27,6 +29,10 @@ pub fn judge(sections: [Section], stages: [Stage], required: Clearance) -> Outco
   claim (result.verdict is :overtopped)
     == any i in 0..sections.size { reaches(sections[i], stages[i], 0) }
 
+  claim result.verdict == verdict_of(sections, stages, required)
+  claim is_margin(result.margin(), sections, stages)
+  claim is_weakest_stretch(result.weakest, sections, stages, required)
+
   weakest = weakest_stretch(sections, stages, required)
   is_flagged = stages.any(stage => stage.is_flagged)
   verdict = Margin { clearance: weakest.clearance, is_flagged }.verdict(required)
@@ -37,6 +43,17 @@ pub fn Margin.verdict(self, required: Clearance) -> Verdict {
   if @clearance < 0 { return :overtopped }
   if @clearance < required { return :too_close }
   if @is_flagged { :flagged } else { :safe }
+}
+
+// The fast solver keeps only a margin, which is enough to give the right verdict.
+pub proof fn margin_decides(
+  margin: Margin,
+  sections: [Section],
+  stages: [Stage],
+  required: Clearance,
+) {
+  require stages.size == sections.size, is_margin(margin, sections, stages)
+  claim margin.verdict(required) == verdict_of(sections, stages, required)
 }
 
 pub fn Outcome.margin(self) -> Margin {
@@ -109,12 +126,9 @@ pub fn largest_safe_flow(flows: [Flow], is_safe: [Bool]) -> Flow? {
   largest
 }
 
-// Of sections that tie for the least clearance, the one nearest the sea is the worst.
 fn weakest_stretch(sections: [Section], stages: [Stage], required: Clearance) -> Stretch {
   require sections.size > 0, stages.size == sections.size
-  claim result.first <= result.worst <= result.last < sections.size
-  claim result.clearance == clearance(sections[result.worst], stages[result.worst])
-  claim every i in 0..sections.size { result.clearance <= clearance(sections[i], stages[i]) }
+  claim is_weakest_stretch(result, sections, stages, required)
 
   var worst: Size = 0, least = clearance(sections[0], stages[0])
   for i, section in sections {
@@ -132,7 +146,44 @@ fn weakest_stretch(sections: [Section], stages: [Stage], required: Clearance) ->
 }
 
 // Whether the water is above the line that's `margin` below the top of either dike.
-spec fn reaches(section: Section, stage: Stage, margin: Int) -> Bool {
+pub spec fn reaches(section: Section, stage: Stage, margin: Int) -> Bool {
   level = section.channel.bed + stage.depth
   level + margin > section.left_dike or level + margin > section.right_dike
+}
+
+// The README's table of verdicts.
+pub spec fn verdict_of(sections: [Section], stages: [Stage], required: Clearance) -> Verdict {
+  require stages.size == sections.size
+
+  if any i in 0..sections.size { reaches(sections[i], stages[i], 0) } { return :overtopped }
+  if any i in 0..sections.size { reaches(sections[i], stages[i], required) } { return :too_close }
+  if any stage in stages { stage.is_flagged } { :flagged } else { :safe }
+}
+
+pub spec fn is_margin(margin: Margin, sections: [Section], stages: [Stage]) -> Bool {
+  require stages.size == sections.size
+
+  (every i in 0..sections.size { margin.clearance <= clearance(sections[i], stages[i]) })
+    and (any i in 0..sections.size { margin.clearance == clearance(sections[i], stages[i]) })
+    and margin.is_flagged == any stage in stages { stage.is_flagged }
+}
+
+// Of sections that tie for the least clearance, the one nearest the sea is the worst. The stretch
+// takes in its neighbors for as long as they're too close, and no further.
+pub spec fn is_weakest_stretch(
+  stretch: Stretch,
+  sections: [Section],
+  stages: [Stage],
+  required: Clearance,
+) -> Bool {
+  require stages.size == sections.size
+
+  Stretch { first, last, worst, clearance: least } = stretch
+  first <= worst <= last < sections.size
+    and least == clearance(sections[worst], stages[worst])
+    and (every i in 0..sections.size { least <= clearance(sections[i], stages[i]) })
+    and (every i in 0..worst { least < clearance(sections[i], stages[i]) })
+    and (every i in first..=last { i == worst or reaches(sections[i], stages[i], required) })
+    and (first == 0 or not reaches(sections[first - 1], stages[first - 1], required))
+    and (last + 1 == sections.size or not reaches(sections[last + 1], stages[last + 1], required))
 }
