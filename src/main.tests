@@ -100,6 +100,16 @@ test "a safe flow is reported with the smaller ones that are flagged" with scena
   })
 }
 
+test "if no dike loses its clearance, the sea level that comes closest is named" with scenarios {
+  with_tool(() => {
+    expect output("--flow 0 --sea 0.5,1 --roughness 0").lines()[3..6].join("\n") == """
+      Weakest stretch: station 200
+        It keeps its clearance, but comes closest at 0 m3/s, with sea level 1 and roughness 0.
+        That leaves 0.600 m on the right dike at station 200.
+      """
+  })
+}
+
 // At 20 m3/s the sill is flagged, which is all that's wrong where there's no friction.
 test "a flow is only safe overall if it's safe at every sea level and roughness" with scenarios {
   with_tool(() => {

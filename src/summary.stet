@@ -177,10 +177,24 @@ fn loses_clearance(verdict: Verdict) -> Bool { verdict is :overtopped | :too_clo
 
 // Returns the lowest flow that loses the clearance, or else the scenario that comes closest.
 fn weakest_of(all: [Judged]) -> Judged {
+  claim all.has(result)
+  claim every other in all { not is_weaker(other, result) }
+
   losing = all.filter(judged => loses_clearance(judged.verdict))
   losing.min_by(judged => (judged.scenario.flow, judged.stretch.clearance))
     else all.min_by(judged => judged.stretch.clearance)
     else panic("a sweep has a scenario")
+}
+
+spec fn is_weaker(one: Judged, other: Judged) -> Bool {
+  is_closer = one.stretch.clearance < other.stretch.clearance
+  match (one.verdict, other.verdict) {
+    (:safe | :flagged, :safe | :flagged) => is_closer
+    (:safe | :flagged, _) => false
+    (_, :safe | :flagged) => true
+    else => one.scenario.flow < other.scenario.flow
+      or (one.scenario.flow == other.scenario.flow and is_closer)
+  }
 }
 
 fn counts_text(study: Study, tally: Tally) -> Text {

@@ -1,4 +1,6 @@
-import ./shapes { lowland_river, micro }
+import sim
+import ./plain
+import ./shapes { lowland_river, micro, rectangle, section }
 
 // The lower seas never lose the clearance, and the lowest is flagged.
 test "families give the plain solver's summary" {
@@ -14,4 +16,98 @@ test "families give the plain solver's summary" {
   text = report(study)
   expect text == report(Study { ..study, is_plain: true })
   expect text.contains("never") and text.contains("It loses its clearance first")
+}
+
+// One scenario, judged straight from the plain solver's stages.
+data Run { scenario: Scenario, clearances: List<Int>, least: Int, is_flagged: Bool, is_safe: Bool }
+
+fn Run.of(study: Study, scenario: Scenario) -> Run {
+  stages = plain.profile(study.sections, scenario)
+  clearances = List.filled_by(stages.size, i => study.sections[i].capacity() - stages[i].depth)
+  least = clearances.min() else panic("a river has a section")
+  is_flagged = stages.any(stage => stage.is_flagged)
+  Run {
+    scenario,
+    clearances,
+    least,
+    is_flagged,
+    is_safe: least >= study.required and not is_flagged,
+  }
+}
+
+fn Run.stretch(self, study: Study) -> Text {
+  worst = @clearances.find(@least) else panic("it's one of them")
+  first = (@clearances[..worst].find_last_where(each => each >= study.required) else -1) + 1
+  after = @clearances[worst + 1..]
+  last = worst + (after.find_where(each => each >= study.required) else after.size)
+  (from, to) = (units.text(study.sections[first].station), units.text(study.sections[last].station))
+  if first == last { from } else { "{from} to {to}" }
+}
+
+// Returns the largest flow that's safe in all of these runs, and how many smaller ones aren't.
+fn model_limit(study: Study, runs: [Run]) -> (Text, Int)? {
+  safe = study.sweep.flows.filter(flow => runs.all(run => run.scenario.flow != flow or run.is_safe))
+  largest = try safe.max()
+  (units.text(largest), study.sweep.flows.count(flow => flow < largest and not safe.has(flow)))
+}
+
+// Returns the words of a row of the table.
+fn model_row(study: Study, runs: [Run]) -> Text {
+  limit = model_limit(study, runs).map(((flow, unsafe)) => "{flow} {unsafe}") else "none -"
+  loss = runs
+    .first_where(run => run.least < study.required)
+    .map(run => "{units.text(run.scenario.flow)} {run.stretch(study)}")
+  (sea, roughness) = (units.text(runs[0].scenario.sea), units.text(runs[0].scenario.roughness))
+  "{sea} {roughness} {limit} {loss else "never -"}"
+}
+
+// A flume with a few sills, whose dikes are so alike that clearances often tie.
+fn any_study() -> Study {
+  dike = sim.one_of([2.0, 2.5, 6.0])
+  sections = List.filled_by(1 + Sim.below(20), i => {
+    bed = if Sim.below(12) == 0 { 0.7 } else { -1.0 }
+    section(50.0 * F64(i), rectangle(10.0, bed), dike: dike + 0.25 * F64(Sim.below(3)))
+  })
+
+  sweep = Sweep {
+    flows: List.filled_by(1 + Sim.below(5), n => micro(F64(n * n))),
+    seas: List.filled_by(1 + Sim.below(5), n => micro(0.5 + 0.25 * F64(n))),
+    roughnesses: [0, 30_000, 200_000][Sim.below(3)..].map(n => units.Roughness(n)),
+  }
+
+  Study { sections, sweep, required: sim.one_of([0, 500_000, 1_000_000]) }
+}
+
+test "the summary says what the scenarios do, one by one" (_seed: u8) {
+  study = any_study()
+  runs = List.filled_by(study.sweep.size(), index => Run.of(study, study.sweep.scenario(index)))
+  (losing, text) = (runs.filter(run => run.least < study.required), report(study))
+  (safe, overtopped) = (runs.count(run => run.is_safe), runs.count(run => run.least < 0))
+  expect text.contains(": {safe} safe, {runs.size - losing.size - safe} flagged, ")
+  expect text.contains(", {losing.size - overtopped} too close, {overtopped} overtopped\n")
+  flagged = runs.count(run => run.is_flagged)
+  expect text.contains("In all, {flagged} ha") == (flagged > 0)
+
+  weakest = if losing.is_empty() {
+    runs.sorted_by(run => run.least)[0]
+  } else {
+    losing.sorted_by(run => (run.scenario.flow, run.least))[0]
+  }
+
+  Scenario { flow, sea, roughness } = weakest.scenario
+  expect text.contains("Weakest stretch: station {weakest.stretch(study)}\n")
+  expect text.contains("comes closest") == losing.is_empty()
+  expect text.contains("at {units.text(flow)} m3/s, with sea level {units.text(sea)} and ")
+  left = (F64(weakest.least.floor_div(1000)) / 1000.0).to_fixed(3)
+  expect text.contains("roughness {units.text(roughness)}.\n  That leaves {left} m ")
+
+  overall = match model_limit(study, runs) {
+    none => "none\n\n"
+    some((largest, 0)) => "{largest} m3/s\n\n"
+    some((largest, unsafe)) => "{largest} m3/s\n  But {unsafe} smaller"
+  }
+
+  expect text.contains("every sea level and roughness: {overall}")
+  rows = runs.chunks(study.sweep.flows.size).map(condition => model_row(study, condition))
+  expect text.lines().last_items(rows.size).map(line => line.words().list().join(" ")) == rows
 }
