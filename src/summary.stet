@@ -8,6 +8,7 @@ import ./safety { Margin, Stretch, Verdict }
 import ./slabs { Slab }
 import ./study { Study }
 import ./sweep { Sweep }
+import ./tally { Condition, Limit, Mark, Tally, loses_clearance }
 import ./units { Clearance, Flow }
 import ./watch
 
@@ -17,23 +18,8 @@ const most_families = 1 << 17
 // With fewer sea levels than this, it's quickest to solve every scenario in full.
 const least_family = 4
 
-type Mark { verdict: Verdict, is_flagged: Bool }
-
-// What was found for one sea level and roughness. Its weakest scenario is the lowest flow that
-// loses the clearance, or else the one that comes closest. That one is found afterward.
-type Condition { weakest: Scenario?, limit: Limit? }
-
-type Limit { flow: Flow, unsafe_below: Size }
-
-type Tally {
-  by_verdict: [Int; 4] = [0; 4],
-  with_flags: Int = 0,
-  conditions: List<Condition> = [],
-  is_always_safe: List<Bool>,   // for each flow
-  pending: List<Verdict> = [],  // the flows so far of the next condition
-}
-
-// A condition's weakest scenario, in full.
+// A condition's weakest scenario, which is the lowest flow that loses the clearance, or else the
+// one that comes closest.
 type Judged { scenario: Scenario, verdict: Verdict, stretch: Stretch }
 
 pub fn report(study: Study) -> Text {
@@ -43,14 +29,16 @@ pub fn report(study: Study) -> Text {
     tally_by_family(study)
   }
 
+  if tally.size() != study.sweep.size() { panic("every scenario has been tallied") }
   judged = judge(study, List.filled_by(tally.conditions.size, number => {
-    tally.conditions[number].weakest else study.sweep.scenario(closest.of_condition[number].1)
+    first_loss = tally.conditions[number].first_loss.map(n => number * tally.flows.size + n)
+    study.sweep.scenario(first_loss else closest.of_condition[number].1)
   }))
 
   [
     counts_text(study, tally),
     weakest_text(study.sections, weakest_of(judged)),
-    limit_text(limit_of(study.sweep.flows, tally.is_always_safe)),
+    limit_text(tally.overall_limit()),
     conditions_table(study.sections, tally.conditions, judged),
   ].join("\n")
 }
@@ -60,10 +48,10 @@ fn tally_singly(study: Study) -> (Tally, Closest) {
   study.fold(
     sweep.size(),
     Int.max_value(),
-    (Tally.new(sweep), Closest.new(sweep)),
+    (Tally.new(sweep.flows), Closest.new(sweep)),
     (start, end) => (start, margins_of(study, sweep.scenarios(start, end))),
     (edit totals, take batch) => for n, margin in batch.1 {
-      totals.0.add(sweep, Mark.of(margin, study.required))
+      totals.0.add(batch.0 + n, Mark.of(margin, study.required))
       totals.1.add(sweep, batch.0 + n, margin)
     },
   )
@@ -72,7 +60,7 @@ fn tally_singly(study: Study) -> (Tally, Closest) {
 // A family's members have no exact clearances, so the conditions that need them are solved again.
 fn tally_by_family(study: Study) -> (Tally, Closest) {
   sweep = study.sweep
-  var tally = Tally.new(sweep), next = 0
+  var tally = Tally.new(sweep.flows), next = 0
   while next < sweep.size() {
     slab = Slab.starting_at(next, sweep, most_families)
     marks = slab.solve(study, :verdict, family => {
@@ -81,7 +69,7 @@ fn tally_by_family(study: Study) -> (Tally, Closest) {
 
     for index in slab.start..slab.end {
       (family, position) = slab.place(index)
-      tally.add(sweep, marks[family][position])
+      tally.add(index, marks[family][position])
     }
 
     next = slab.end
@@ -89,7 +77,7 @@ fn tally_by_family(study: Study) -> (Tally, Closest) {
 
   holding = List
     .filled_by(tally.conditions.size, number => number)
-    .filter(number => tally.conditions[number].weakest is none)
+    .filter(number => tally.conditions[number].first_loss is none)
   (tally, closest_in(study, holding))
 }
 
@@ -130,10 +118,6 @@ fn judge(study: Study, scenarios: [Scenario]) -> List<Judged> {
     .flatten()
 }
 
-fn Mark.of(margin: Margin, required: Clearance) -> Mark {
-  Mark { verdict: margin.verdict(required), is_flagged: margin.is_flagged }
-}
-
 // Each condition's least clearance so far, and the index of the first scenario that has it.
 type Closest { of_condition: List<(Int, Int)> }
 
@@ -145,35 +129,6 @@ fn Closest.add(edit self, sweep: Sweep, index: Int, margin: Margin) {
   edit least = @of_condition[index / sweep.flows.size]
   if margin.clearance < least.0 { least = (margin.clearance, index) }
 }
-
-fn Tally.new(sweep: Sweep) -> Tally {
-  Tally { is_always_safe: List.filled(sweep.flows.size, true) }
-}
-
-// Takes the scenarios in the sweep's order.
-fn Tally.add(edit self, sweep: Sweep, mark: Mark) {
-  @by_verdict[Int(mark.verdict)] += 1
-  if mark.is_flagged { @with_flags += 1 }
-  if mark.verdict is not :safe { @is_always_safe[@pending.size] = false }
-  @pending.push(mark.verdict)
-  if @pending.size < sweep.flows.size { return }
-
-  start = @conditions.size * sweep.flows.size
-  @conditions.push(Condition {
-    weakest: @pending.find_where(loses_clearance).map(n => sweep.scenario(start + n)),
-    limit: limit_of(sweep.flows, @pending.map(verdict => verdict is :safe)),
-  })
-
-  @pending.clear()
-}
-
-fn limit_of(flows: [Flow], is_safe: [Bool]) -> Limit? {
-  flow = try safety.largest_safe_flow(flows, is_safe)
-  smaller = flows.partition_point(each => each < flow)
-  Limit { flow, unsafe_below: is_safe[..smaller].count(each => not each) }
-}
-
-fn loses_clearance(verdict: Verdict) -> Bool { verdict is :overtopped | :too_close }
 
 // Returns the lowest flow that loses the clearance, or else the scenario that comes closest.
 fn weakest_of(all: [Judged]) -> Judged {
