@@ -143,6 +143,10 @@ pub inline fn to_depth(micrometers: F64) -> Depth {
   micrometers.to_int(0, max_depth) else panic("the number is a depth")
 }
 
+// Vector code keeps a depth in a float, which `depth_in` reads.
+pub spec fn is_depth(micrometers: F64) -> Bool { micrometers == F64(depth_in(micrometers)) }
+pub spec fn depth_in(micrometers: F64) -> Depth { micrometers.to_int_clamped(0, max_depth) }
+
 fn Band.packed(self) -> PackedBand {
   Banks { base, width_growth, perimeter_growth, least_conveyance } = @banks
   [

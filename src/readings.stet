@@ -1,10 +1,13 @@
 // Water levels as the profiles report prints them, packed into four bytes each.
+part proofs/readings
+
 import cpu/simd512
+import ./channel { Depth, depth_in, is_depth, max_depth }
 import ./lanes { Lanes, each_lane, width }
 import ./plain
 import ./river { Scenario, Section, Stage }
 import ./safety
-import ./units { Clearance }
+import ./units { Clearance, Elevation }
 
 // Levels are printed to the millimeter, and rounded toward danger.
 pub fn level_millimeters(section: Section, stage: Stage) -> Int {
@@ -40,6 +43,30 @@ pub inline fn clearance_of(reading: Reading, dike: Millimeters) -> i32 {
 
 pub type Millimeters = i32 where -10_000_000 <= it <= 10_000_000
 
+// Whether the printer will find this water's level rounded up, its clearance rounded down, and the
+// right status.
+pub spec fn reads_as(
+  reading: Reading,
+  section: Section,
+  stage: Stage,
+  required: Clearance,
+) -> Bool {
+  level = Int(level_of(reading)) * 1000
+  clearance = Int(clearance_of(reading, dike_millimeters(section))) * 1000
+  state: DikeState = if safety.reaches(section, stage, 0) {
+    :overtopped
+  } else if safety.reaches(section, stage, required) {
+    :too_close
+  } else {
+    :clear
+  }
+
+  level >= section.channel.bed
+    and 0 <= level - (section.channel.bed + stage.depth) < 1000
+    and 0 <= safety.clearance(section, stage) - clearance < 1000
+    and status_of(reading) == 2 * Int(state) + Int(stage.is_flagged)
+}
+
 pub fn dike_millimeters(section: Section) -> Millimeters {
   i32(min(section.left_dike, section.right_dike).floor_div(1000))
 }
@@ -72,6 +99,8 @@ pub fn plain_profiles(sections: [Section], scenarios: [Scenario], required: Clea
 }
 
 fn plain_reading(section: Section, stage: Stage, required: Clearance) -> Reading {
+  claim reads_as(result, section, stage, required)
+
   (level, clearance) = (level_millimeters(section, stage), safety.clearance(section, stage))
   carry = clearance_millimeters(clearance) - (dike_millimeters(section) - level)
   state: DikeState = if clearance < 0 {
@@ -110,24 +139,72 @@ simd fn take_readings(
   required: Clearance,
 ) {
   require recent.size == groups.size, 0 <= row < block
+  claim recent.size == (old recent).size
+  claim every g in 0..groups.size {
+    every k in 0..width {
+      is_lanes_reading(recent[g][row][k], groups[g].depth[k], section, required)
+    }
+  } by {
+    gauge_is_exact(section, required, groups[g].depth[k])
+  }
+
+  claim every g in 0..groups.size {
+    every other in 0..block { other == row or recent[g][other] == (old recent)[g][other] }
+  }
 
   simd512.enable()
-  (bed, capacity) = (F64(section.channel.bed), F64(section.capacity()))
-  (dike, limit) = (F64(dike_millimeters(section)), capacity - F64(required))
+  gauge = Gauge.new(section, required)
   for g, lanes in groups {
-    edit readings = recent[g][row]
-    each_lane(k => {
-      // Half a micrometer keeps each quotient far from a whole number, so it rounds the right way.
-      depth = lanes.depth[k]
-      level = ((depth + (bed - 0.5)) * 0.001).ceil()
-      carry = (((capacity + 0.5) - depth) * 0.001).floor() - (dike - level)
-      status = if depth > capacity { 4.0 } else if depth > limit { 2.0 } else { 0.0 }
-      reading = level.mul_add(16.0, carry.mul_add(8.0, status))
+    invariant recent.size == (old recent).size
+    invariant every done in 0..g {
+      every k in 0..width { recent[done][row][k] == gauge.read(groups[done].depth[k]) }
+    }
 
-      // Levels are within 110 km of zero, so only a spare lane's reading can be out of range.
-      readings[k] = i32(reading.to_int_clamped(i32.min_value(), i32.max_value()))
-    })
+    edit readings = recent[g][row]
+    each_lane(k => { readings[k] = gauge.read(lanes.depth[k]) })
   }
+}
+
+// A lane that holds a depth gets the plain reading, but for its flag.
+spec fn is_lanes_reading(
+  reading: Reading,
+  lane: F64,
+  section: Section,
+  required: Clearance,
+) -> Bool {
+  stage = Stage { depth: depth_in(lane), is_flagged: false }
+  if is_depth(lane) { reading == plain_reading(section, stage, required) } else { true }
+}
+
+// A section's heights, in the form that the lanes use.
+type Gauge { bed: F64, capacity: F64, dike: F64, limit: F64 }
+
+inline fn Gauge.new(section: Section, required: Clearance) -> Gauge {
+  Gauge {
+    bed: F64(section.channel.bed),
+    capacity: F64(section.capacity()),
+    dike: F64(dike_millimeters(section)),
+    limit: F64(section.capacity() - required),
+  }
+}
+
+// Each half keeps a number far from a whole one, so it rounds the right way.
+inline fn Gauge.read(self, depth: F64) -> Reading {
+  level = millimeters_up(@bed, depth)
+  carry = millimeters_down(@capacity, depth) - (@dike - level)
+  packed(level, carry, if depth > @capacity { 4.5 } else if depth > @limit { 2.5 } else { 0.5 })
+}
+
+inline fn millimeters_up(bed: F64, depth: F64) -> F64 { ((depth + (bed - 0.5)) * 0.001).ceil() }
+
+inline fn millimeters_down(capacity: F64, depth: F64) -> F64 {
+  (((capacity + 0.5) - depth) * 0.001).floor()
+}
+
+// Levels are within 110 km of zero, so only a spare lane's reading can be out of range.
+inline fn packed(level: F64, carry: F64, status: F64) -> Reading {
+  reading = level.mul_add(16.0, carry.mul_add(8.0, status)).floor()
+  i32(reading.to_int_clamped(i32.min_value(), i32.max_value()))
 }
 
 // Transposes the recent readings, whose first row is for the section at `start`.
