@@ -40,6 +40,19 @@ pub type Channel {
   pub readonly slow_limits: List<F32>,
   pub readonly sketch: Sketch,
 }
+  claim @slow_limits.size == @bands.size, are_in_order(@bands)
+
+pub spec fn are_in_order(bands: [PackedBand]) -> Bool {
+  opaque
+
+  bands.size > 0
+    and depth_in(bands[0][0]) == 0
+    and depth_in(bands[bands.size - 1][1]) == max_depth
+    and (every band in bands {
+      is_depth(band[0]) and is_depth(band[1]) and band[0] <= band[1]
+    })
+    and every i in 1..bands.size { depth_in(bands[i][0]) == depth_in(bands[i - 1][1]) + 1 }
+}
 
 // The points run from one bank to the other. Above the first and the last, the sides are vertical.
 pub fn Channel.new(points: [Point]) -> Channel {
@@ -49,7 +62,10 @@ pub fn Channel.new(points: [Point]) -> Channel {
   bed = points.map(point => point.elevation).min() else panic("a section has points")
   var bands = List<Band>()
   var base = Wetted { area: 0.0, width: 0.0, perimeter: 0.0 }, least_conveyance = 0.0
-  for layer in layers(points, bed) {
+  all = layers(points, bed)
+  for done, layer in all {
+    invariant covers(bands, if done == 0 { 0 } else { all[done - 1].top + 1 })
+
     base.width += layer.flat_width
     base.perimeter += layer.flat_width
     banks = Banks {
@@ -72,7 +88,17 @@ pub fn Channel.new(points: [Point]) -> Channel {
   }
 }
 
+// Whether the bands are in rising order, and have each depth below `end` once.
+spec fn covers(bands: [Band], end: Int) -> Bool {
+  (every i in 0..bands.size {
+    bands[i].bottom <= bands[i].top
+      and bands[i].bottom == if i == 0 { 0 } else { bands[i - 1].top + 1 }
+  }) and end == if bands.size == 0 { 0 } else { bands[bands.size - 1].top + 1 }
+}
+
 fn slow_limits_of(bands: [Band]) -> List<F32> {
+  claim result.size == bands.size
+
   var limits = List.filled(bands.size, F32(0)), limit = F64.infinity()
   for i, band in reverse bands {
     limit = min(limit, band.wetted_at(band.top).critical_flow_squared())
@@ -117,7 +143,11 @@ pub inline fn Channel.fetch_bands<n>(self, indexes: [u32; n], edit fields: [[F64
   }
 }
 
-pub fn Channel.band_at(self, depth: Depth) -> Band { @band(@band_index(F64(depth))) }
+pub fn Channel.band_at(self, depth: Depth) -> Band {
+  claim result.bottom <= depth <= result.top
+
+  @band(@band_index(F64(depth)))
+}
 
 pub inline fn Channel.band_index(self, depth: F64) -> Int {
   @bands.partition_point(band => band[1] < depth)
@@ -242,6 +272,10 @@ type Layer {
 }
 
 fn layers(points: [Point], bed: Elevation) -> List<Layer> {
+  proved require every point in points { bed <= point.elevation }
+  proved require any point in points { bed == point.elevation }
+  claim are_stacked(result)
+
   var heights = points.map(point => point.elevation - bed)
   heights.sort()
   heights.dedup()
@@ -274,15 +308,26 @@ fn layers(points: [Point], bed: Elevation) -> List<Layer> {
   all
 }
 
+spec fn are_stacked(all: [Layer]) -> Bool {
+  all.size > 0 and all[all.size - 1].top == max_depth and every i in 0..all.size {
+    all[i].bottom <= all[i].top and all[i].bottom == if i == 0 { 0 } else { all[i - 1].top + 1 }
+  }
+}
+
 // The Froude number goes with width / area^3. Where a band widens quickly, that first rises, and
 // then falls once width_growth * area < 3 * width^2. It can't turn a second time.
 fn push_split_at_froude_peak(edit bands: List<Band>, band: Band) {
+  proved require covers(bands, band.bottom), band.bottom <= band.top
+  claim covers(bands, band.top + 1)
+
   (banks, width) = (band.banks, band.banks.base.width)
   peak_width_squared = (2.0 * banks.width_growth * banks.base.area - width * width) / 5.0
   if peak_width_squared > width * width {
     rise = (peak_width_squared.sqrt() - width) / banks.width_growth * F64(million)
-    if rise < F64(band.top - band.bottom) {
+    if 0.0 <= rise < F64(band.top - band.bottom) {
       peak = band.bottom + (rise.floor().to_int() else panic("the peak is inside the band"))
+      prove rise.floor() <= rise
+      prove band.bottom <= peak < band.top
       upper_banks = Banks { ..banks, base: band.wetted_at(peak + 1) }
       bands.push(Band { ..band, top: peak })
       bands.push(Band { ..band, bottom: peak + 1, banks: upper_banks })

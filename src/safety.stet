@@ -132,6 +132,10 @@ fn weakest_stretch(sections: [Section], stages: [Stage], required: Clearance) ->
 
   var worst: Size = 0, least = clearance(sections[0], stages[0])
   for i, section in sections {
+    invariant worst < sections.size and least == clearance(sections[worst], stages[worst])
+    invariant every j in 0..i { least <= clearance(sections[j], stages[j]) }
+    invariant every j in 0..worst { least < clearance(sections[j], stages[j]) }
+
     here = clearance(section, stages[i])
     if here < least { (worst, least) = (i, here) }
   }
