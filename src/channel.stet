@@ -144,9 +144,37 @@ pub inline fn Channel.fetch_bands<n>(self, indexes: [u32; n], edit fields: [[F64
 }
 
 pub fn Channel.band_at(self, depth: Depth) -> Band {
+  claim never panics
   claim result.bottom <= depth <= result.top
 
   @band(@band_index(F64(depth)))
+}
+
+// How many depths the first `count` bands have.
+pub spec fn Channel.depths_below(self, count: Int) -> Int {
+  require 0 <= count <= @bands.size
+
+  if count == 0 { 0 } else { depth_in(@bands[count - 1][1]) + 1 }
+}
+
+pub proof fn band_is_found(channel: Channel, index: Int, depth: Depth) {
+  require 0 <= index < channel.bands.size
+  require channel.band(index).bottom <= depth <= channel.band(index).top
+  claim channel.band_index(F64(depth)) == index
+
+  prove every i in 0..channel.bands.size {
+    every j in 0..i {
+      depth_in(channel.bands[j][1]) < depth_in(channel.bands[i][0])
+    }
+  }
+}
+
+pub proof fn band_follows(channel: Channel, index: Int) {
+  require 0 <= index < channel.bands.size
+  claim channel.depths_below(index) == channel.band(index).bottom
+  claim channel.band(index).bottom <= channel.band(index).top
+  claim channel.depths_below(index + 1) == channel.band(index).top + 1
+  claim channel.depths_below(channel.bands.size) == max_depth + 1
 }
 
 pub inline fn Channel.band_index(self, depth: F64) -> Int {
@@ -161,6 +189,9 @@ pub inline fn Channel.quick_band_index(self, depth: Depth) -> Int {
 }
 
 pub inline fn Channel.band(self, index: Int) -> Band {
+  require 0 <= index < @bands.size
+  claim never panics
+
   packed = @bands[index]
   Band {
     bottom: to_depth(packed[0]),

@@ -1,5 +1,7 @@
 // The plain solver, which defines the answer. It takes one scenario at a time, and only bisects.
-import ./channel { Channel, Depth, max_depth }
+part proofs/plain
+
+import ./channel { Band, Channel, Depth, band_follows, band_is_found, max_depth }
 import ./energy { Balance, Forcing, Handover, Reach, Trial }
 import ./river { Scenario, Section, Stage }
 import ./units { Elevation }
@@ -26,6 +28,8 @@ pub fn profile(sections: [Section], scenario: Scenario) -> List<Stage> {
 // The sea sets the level at the first section, unless it's too low for slow flow there.
 pub fn start_at_sea(channel: Channel, forcing: Forcing, sea: Elevation) -> Step {
   claim result.stage.is_flagged or channel.bed + result.stage.depth == sea
+  claim result.stage.is_flagged
+    == (sea <= channel.bed or not is_slow(channel, forcing.flow_squared, sea - channel.bed))
 
   if is_slow_at_sea(channel, forcing, sea) {
     depth = sea - channel.bed
@@ -50,6 +54,8 @@ pub fn step_upstream(
   reach: Reach,
   downstream: Handover,
 ) -> Step {
+  claim is_answer(result, channel, Balance.new(forcing, reach, downstream))
+
   balance = Balance.new(forcing, reach, downstream)
   solve_balance(channel, forcing, balance, slow_ranges(channel, forcing.flow_squared))
 }
@@ -61,17 +67,26 @@ pub fn solve_balance(
   balance: Balance,
   ranges: [Range],
 ) -> Step {
-  for range in reverse ranges {
+  claim if are_slow_ranges(ranges, channel, balance.flow_squared) {
+    is_answer(result, channel, balance)
+  }
+
+  for at, range in reverse ranges {
+    invariant every later in at..ranges.size { not crosses(channel, balance, ranges[later]) }
+
     if has_enough(channel, balance, range.low) or not has_enough(channel, balance, range.high) {
       continue
     }
 
     depth = bisect(range, middle => has_enough(channel, balance, middle))
+    proof found_the_highest(channel, balance, ranges, at, depth)
     return Step {
       stage: Stage { depth, is_flagged: false },
       handover: trial_at(channel, balance, depth).handover,
     }
   }
+
+  proof none_balances(channel, balance, ranges)
 
   // The water passes through critical depth, unless the balance asks for more than any depth has.
   critical = highest_critical_depth(ranges)
@@ -86,7 +101,7 @@ fn flagged(channel: Channel, forcing: Forcing, depth: Depth) -> Step {
   Step { stage: Stage { depth, is_flagged: true }, handover: Handover.at(channel, forcing, depth) }
 }
 
-fn trial_at(channel: Channel, balance: Balance, depth: Depth) -> Trial {
+pub fn trial_at(channel: Channel, balance: Balance, depth: Depth) -> Trial {
   band = channel.band_at(depth)
   water = band.wetted_at(depth)
   balance.try_depth(band.banks, F64(depth), water, water.conveyance())
@@ -102,26 +117,53 @@ pub data Range { low: Depth, high: Depth }
 // Returns the depths at which the flow is slow, in rising order. There can be several ranges, since
 // water that has just spread over a floodplain is shallow on average.
 pub fn slow_ranges(channel: Channel, flow_squared: F64) -> List<Range> {
+  claim are_slow_ranges(result, channel, flow_squared)
+
   var ranges = List<Range>()
   for i in 0..channel.bands.size {
-    band = channel.band(i)
-    var range = Range { low: band.bottom, high: band.top }
-    starts_slow = band.wetted_at(band.bottom).is_slow(flow_squared)
-    ends_slow = band.wetted_at(band.top).is_slow(flow_squared)
-    if not starts_slow and not ends_slow { continue }
-    if starts_slow != ends_slow {
-      change = bisect(range, middle => band.wetted_at(middle).is_slow(flow_squared) == ends_slow)
-      if ends_slow { range.low = change } else { range.high = change - 1 }
-    }
+    invariant are_slow_below(ranges, channel, flow_squared, channel.depths_below(i))
 
-    if edit ranges.last() is some(last) and last.high + 1 == range.low {
-      last.high = range.high
-    } else {
-      ranges.push(range)
-    }
+    spec before = ranges
+    part = slow_part(channel, i, flow_squared)
+    if part is some(range) { join(edit ranges, range) }
+    proof one_more_band(before, ranges, channel, flow_squared, i, part)
   }
 
   ranges
+}
+
+// Returns the depths in one band at which the flow is slow.
+fn slow_part(channel: Channel, index: Size, flow_squared: F64) -> Range? {
+  require index < channel.bands.size
+  claim is_slow_part(result, channel, flow_squared, channel.band(index))
+
+  band = channel.band(index)
+  proof band_has_its_depths(channel, index, flow_squared)
+  var range = Range { low: band.bottom, high: band.top }
+  starts_slow = band.wetted_at(band.bottom).is_slow(flow_squared)
+  ends_slow = band.wetted_at(band.top).is_slow(flow_squared)
+  if not starts_slow and not ends_slow { return none }
+  if starts_slow != ends_slow {
+    change = bisect(range, middle => band.wetted_at(middle).is_slow(flow_squared) == ends_slow)
+    if ends_slow { range.low = change } else { range.high = change - 1 }
+  }
+
+  range
+}
+
+fn join(edit ranges: List<Range>, range: Range) {
+  proved require are_apart(ranges), range.low <= range.high
+  proved require every other in ranges { other.high < range.low }
+  claim are_apart(ranges), every other in ranges { other.high <= range.high }
+  claim every depth: Depth {
+    holds(ranges, depth) == (holds(old ranges, depth) or range.low <= depth <= range.high)
+  }
+
+  if edit ranges.last() is some(last) and last.high + 1 == range.low {
+    last.high = range.high
+  } else {
+    ranges.push(range)
+  }
 }
 
 // Returns the depth from which the flow is slow all the way up, or else the greatest depth.
@@ -132,6 +174,10 @@ fn highest_critical_depth(ranges: [Range]) -> Depth {
 // Returns the first depth that passes a test, which the range's low end fails and its high end
 // passes.
 fn bisect(range: Range, passes: fn(Depth) -> Bool) -> Depth {
+  claim if range.low < range.high and not passes(range.low) and passes(range.high) {
+    range.low < result <= range.high and passes(result) and not passes(result - 1)
+  }
+
   var low = range.low, high = range.high
   while high - low > 1 {
     middle = (low + high) / 2
@@ -139,4 +185,89 @@ fn bisect(range: Range, passes: fn(Depth) -> Bool) -> Depth {
   }
 
   high
+}
+
+pub spec fn is_slow(channel: Channel, flow_squared: F64, depth: Depth) -> Bool {
+  opaque
+
+  channel.band_at(depth).wetted_at(depth).is_slow(flow_squared)
+}
+
+// Slow flow balances within the micrometer below this depth.
+pub spec fn balances(channel: Channel, balance: Balance, depth: Depth) -> Bool {
+  depth > 0
+    and is_slow(channel, balance.flow_squared, depth - 1)
+    and is_slow(channel, balance.flow_squared, depth)
+    and not has_enough(channel, balance, depth - 1)
+    and has_enough(channel, balance, depth)
+}
+
+// Within a band, the flow changes between fast and slow at most once.
+pub spec fn changes_once(channel: Channel, flow_squared: F64) -> Bool {
+  opaque
+
+  every i in 0..channel.bands.size { changes_once_in(channel, flow_squared, channel.band(i)) }
+}
+
+spec fn changes_once_in(channel: Channel, flow_squared: F64, band: Band) -> Bool {
+  every high in band.bottom..band.top + 1 {
+    every low in band.bottom..high {
+      if is_slow(channel, flow_squared, low) == is_slow(channel, flow_squared, high) {
+        every depth in low..high {
+          is_slow(channel, flow_squared, depth) == is_slow(channel, flow_squared, high)
+        }
+      }
+    }
+  }
+}
+
+// While the flow is slow, water that has enough energy still has it a micrometer deeper.
+pub spec fn deeper_has_more(channel: Channel, balance: Balance) -> Bool {
+  opaque
+
+  every depth in 0..max_depth {
+    if is_slow(channel, balance.flow_squared, depth)
+        and is_slow(channel, balance.flow_squared, depth + 1)
+        and has_enough(channel, balance, depth) {
+      has_enough(channel, balance, depth + 1)
+    }
+  }
+}
+
+// What rule 2 rests on. Both facts hold in exact arithmetic, and are tested in floats.
+pub spec fn is_regular(channel: Channel, balance: Balance) -> Bool {
+  changes_once(channel, balance.flow_squared) and deeper_has_more(channel, balance)
+}
+
+// Unless it's flagged, it's where the water first has enough energy. In a regular channel it's
+// flagged exactly if no slow flow balances, and is otherwise the highest depth that does.
+pub spec fn is_answer(step: Step, channel: Channel, balance: Balance) -> Bool {
+  Stage { depth, is_flagged } = step.stage
+  (is_flagged
+      or (depth > 0
+        and has_enough(channel, balance, depth)
+        and not has_enough(channel, balance, depth - 1)
+        and identical(step.handover, trial_at(channel, balance, depth).handover)))
+    and if is_regular(channel, balance) {
+      if is_flagged {
+        none_balance(channel, balance)
+      } else {
+        is_highest_balance(channel, balance, depth)
+      }
+    } else {
+      true
+    }
+}
+
+pub spec fn none_balance(channel: Channel, balance: Balance) -> Bool {
+  opaque
+
+  every depth: Depth { not balances(channel, balance, depth) }
+}
+
+pub spec fn is_highest_balance(channel: Channel, balance: Balance, depth: Depth) -> Bool {
+  opaque
+
+  balances(channel, balance, depth)
+    and every other: Depth { other <= depth or not balances(channel, balance, other) }
 }

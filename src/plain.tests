@@ -125,3 +125,35 @@ test "each level is the textbook model's, rounded up to a micrometer" (_seed: u8
     expect lowest.level - 1e-8 <= levels[i] <= highest.level + 1.01e-6
   }
 }
+
+// Rounding matters most where something changes, so these depths crowd around those places.
+fn telling_depths(channel: Channel, ranges: [Range], answer: Depth) -> List<Depth> {
+  var places: List<Int> = [answer]
+  for range in ranges { places.extend([range.low, range.high]) }
+  for i in 0..channel.bands.size { places.push(channel.band(i).bottom) }
+  for _ in 0..20 { places.push(Sim.below(9_000_000)) }
+  places
+    .flat_map(place => [-1000, -2, -1, 0, 1, 2, 1000].filter_map(by => Depth.of(place + by)))
+    .sorted()
+}
+
+// The proof of rule 2 takes `is_regular` as given.
+test "the ranges have the slow depths, and deeper water in one never has less energy" (_seed: u8) {
+  (sections, _) = any_river(2)
+  (chosen, channel) = (any_scenario(), sections[1].channel)
+  (forcing, reach) = (Forcing.of(chosen), Reach.between(sections[0], sections[1]))
+  below = start_at_sea(sections[0].channel, forcing, chosen.sea).handover
+  (balance, ranges) =
+    (Balance.new(forcing, reach, below), slow_ranges(channel, forcing.flow_squared))
+  answer = step_upstream(channel, forcing, reach, below).stage.depth
+  tried = telling_depths(channel, ranges, answer)
+  for depth in tried {
+    expect channel.band_at(depth).wetted_at(depth).is_slow(forcing.flow_squared)
+      == ranges.any(range => range.low <= depth <= range.high)
+  }
+
+  for range in ranges {
+    inside = tried.filter(depth => range.low <= depth <= range.high)
+    expect inside.map(depth => has_enough(channel, balance, depth)).is_sorted()
+  }
+}

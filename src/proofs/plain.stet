@@ -1,0 +1,167 @@
+// Why bisecting the slow ranges finds the highest depth that balances, if there is one.
+part of plain
+
+spec fn holds(ranges: [Range], depth: Depth) -> Bool {
+  any range in ranges { range.low <= depth <= range.high }
+}
+
+spec fn are_apart(ranges: [Range]) -> Bool {
+  (every range in ranges { range.low <= range.high }) and every j in 0..ranges.size {
+    every i in 0..j { ranges[i].high + 1 < ranges[j].low }
+  }
+}
+
+spec fn are_slow_below(ranges: [Range], channel: Channel, flow_squared: F64, end: Int) -> Bool {
+  are_apart(ranges)
+    and (every range in ranges { range.high < end })
+    and if changes_once(channel, flow_squared) {
+      every depth: Depth {
+        depth >= end or is_slow(channel, flow_squared, depth) == holds(ranges, depth)
+      }
+    } else {
+      true
+    }
+}
+
+spec fn are_slow_ranges(ranges: [Range], channel: Channel, flow_squared: F64) -> Bool {
+  opaque
+
+  are_slow_below(ranges, channel, flow_squared, max_depth + 1)
+}
+
+spec fn is_slow_part(part: Range?, channel: Channel, flow_squared: F64, band: Band) -> Bool {
+  (if part is some(range) { band.bottom <= range.low <= range.high <= band.top } else { true })
+    and if changes_once_in(channel, flow_squared, band) {
+      every depth in band.bottom..band.top + 1 {
+        is_slow(channel, flow_squared, depth)
+          == (part is some(range) and range.low <= depth <= range.high)
+      }
+    } else {
+      true
+    }
+}
+
+proof fn band_has_its_depths(channel: Channel, index: Size, flow_squared: F64) {
+  require index < channel.bands.size
+  claim channel.band(index).bottom <= channel.band(index).top
+  claim every depth in channel.band(index).bottom..channel.band(index).top + 1 {
+    is_slow(channel, flow_squared, depth)
+      == channel.band(index).wetted_at(depth).is_slow(flow_squared)
+  } by {
+    band_is_found(channel, index, depth)
+  }
+
+  band_follows(channel, index)
+}
+
+proof fn one_more_band(
+  before: [Range],
+  ranges: [Range],
+  channel: Channel,
+  flow_squared: F64,
+  i: Size,
+  part: Range?,
+) {
+  require i < channel.bands.size
+  require are_slow_below(before, channel, flow_squared, channel.depths_below(i))
+  require is_slow_part(part, channel, flow_squared, channel.band(i))
+  require are_apart(ranges), every range in ranges { range.high < channel.depths_below(i + 1) }
+  require every depth: Depth {
+    holds(ranges, depth)
+      == (holds(before, depth) or (part is some(range) and range.low <= depth <= range.high))
+  }
+
+  claim are_slow_below(ranges, channel, flow_squared, channel.depths_below(i + 1))
+
+  band_follows(channel, i)
+  if changes_once(channel, flow_squared) {
+    prove changes_once_in(channel, flow_squared, channel.band(i))
+  }
+}
+
+// The water is short of energy at the range's low end, and has enough at its high end.
+spec fn crosses(channel: Channel, balance: Balance, range: Range) -> Bool {
+  not has_enough(channel, balance, range.low) and has_enough(channel, balance, range.high)
+}
+
+proof fn stays_enough(channel: Channel, balance: Balance, low: Depth, high: Depth) {
+  require deeper_has_more(channel, balance), low <= high
+  require every depth in low..high + 1 { is_slow(channel, balance.flow_squared, depth) }
+  claim if has_enough(channel, balance, low) { has_enough(channel, balance, high) }
+  decreases high - low
+
+  if low < high { stays_enough(channel, balance, low, high - 1) }
+}
+
+// A depth that balances is inside a range that crosses.
+proof fn is_in_a_crossing(channel: Channel, balance: Balance, ranges: [Range], depth: Depth) {
+  require is_regular(channel, balance), are_slow_ranges(ranges, channel, balance.flow_squared)
+  require balances(channel, balance, depth)
+  claim any i in 0..ranges.size {
+    ranges[i].low < depth <= ranges[i].high and crosses(channel, balance, ranges[i])
+  }
+
+  prove holds(ranges, depth) and holds(ranges, depth - 1)
+
+  if ranges.find_where(range => range.low <= depth <= range.high) is some(i) {
+    range = ranges[i]
+    prove range.low < depth
+    prove every other in range.low..range.high + 1 { holds(ranges, other) }
+    stays_enough(channel, balance, range.low, depth - 1)
+    stays_enough(channel, balance, depth, range.high)
+    prove crosses(channel, balance, ranges[i])
+  }
+}
+
+proof fn none_balances(channel: Channel, balance: Balance, ranges: [Range]) {
+  require every i in 0..ranges.size { not crosses(channel, balance, ranges[i]) }
+  claim if is_regular(channel, balance) and are_slow_ranges(ranges, channel, balance.flow_squared) {
+    none_balance(channel, balance)
+  }
+
+  if is_regular(channel, balance) and are_slow_ranges(ranges, channel, balance.flow_squared) {
+    prove every depth: Depth {
+      if balances(channel, balance, depth) { false }
+    } by {
+      is_in_a_crossing(channel, balance, ranges, depth)
+    }
+  }
+}
+
+proof fn found_the_highest(
+  channel: Channel,
+  balance: Balance,
+  ranges: [Range],
+  at: Size,
+  depth: Depth,
+) {
+  require at < ranges.size, crosses(channel, balance, ranges[at])
+  require every later in at + 1..ranges.size { not crosses(channel, balance, ranges[later]) }
+  require if ranges[at].low < ranges[at].high {
+    ranges[at].low < depth <= ranges[at].high
+      and has_enough(channel, balance, depth)
+      and not has_enough(channel, balance, depth - 1)
+  }
+
+  claim if are_slow_ranges(ranges, channel, balance.flow_squared) {
+    ranges[at].low < ranges[at].high
+  }
+
+  claim if is_regular(channel, balance) and are_slow_ranges(ranges, channel, balance.flow_squared) {
+    is_highest_balance(channel, balance, depth)
+  }
+
+  if is_regular(channel, balance) and are_slow_ranges(ranges, channel, balance.flow_squared) {
+    range = ranges[at]
+    prove range.low < range.high
+    prove every other in range.low..range.high + 1 { holds(ranges, other) }
+    prove balances(channel, balance, depth)
+    prove every other: Depth {
+      if other > depth and balances(channel, balance, other) { false }
+    } by {
+      is_in_a_crossing(channel, balance, ranges, other)
+      prove other <= range.high
+      stays_enough(channel, balance, depth, other - 1)
+    }
+  }
+}
