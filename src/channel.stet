@@ -130,6 +130,12 @@ pub inline fn Channel.prefetch_tables(self) {
 
 // Puts field f of each lane's band in `fields[f]`.
 pub inline fn Channel.fetch_bands<n>(self, indexes: [u32; n], edit fields: [[F64; n]; 8]) {
+  require n % 8 == 0
+  claim every k in 0..n {
+    indexes[k] < @bands.size
+      and every field in 0..8 { identical(fields[field][k], @bands[Int(indexes[k])][field]) }
+  }
+
   for first in 0..n by 8 {
     var bands = [[0.0; 8]; 8]
     for j in 0..8 {
@@ -207,6 +213,20 @@ pub inline fn to_depth(micrometers: F64) -> Depth {
 // Vector code keeps a depth in a float, which `depth_in` reads.
 pub spec fn is_depth(micrometers: F64) -> Bool { micrometers == F64(depth_in(micrometers)) }
 pub spec fn depth_in(micrometers: F64) -> Depth { micrometers.to_int_clamped(0, max_depth) }
+
+// Whether a float is a whole number, or else far out of range.
+pub spec fn is_whole(micrometers: F64) -> Bool {
+  not (0.0 < micrometers < F64(max_depth + 1)) or is_depth(micrometers)
+}
+
+pub inline fn whole_above(micrometers: F64) -> F64 {
+  claim is_whole(result)
+
+  whole = micrometers.ceil()
+  prove if 0.0 < whole < F64(max_depth + 1) { whole == F64(whole.to_int_clamped()) }
+  prove if 0.0 < whole < F64(max_depth + 1) { 0 <= whole.to_int_clamped() <= max_depth }
+  whole
+}
 
 fn Band.packed(self) -> PackedBand {
   Banks { base, width_growth, perimeter_growth, least_conveyance } = @banks

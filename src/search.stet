@@ -3,19 +3,21 @@
 // A lane takes steps until it has a depth with enough energy, and knows that the one below hasn't.
 // If the flow is slow from there all the way up, the surplus only rises, so that's the depth that
 // the plain solver bisects to. Any other lane is left unsolved.
+part proofs/search
+
 import masks
 import cpu/simd
 import cpu/simd512
-import ./channel { Banks, Channel, Wetted, max_depth }
-import ./energy { Balance, Forcing, Handover, Reach }
+import ./channel {
+  Banks, Channel, Depth, PackedBand, Wetted, depth_in, is_depth, is_whole, max_depth, whole_above,
+}
+import ./energy { Balance, Handover, Trial }
+import ./evidence { is_above_short, is_enough, lane_trial, max_froude_squared, trials_agree }
 
 pub const width = 16
 
 // A lane usually settles in one round or two.
 const max_rounds = 12
-
-// Nearer to critical flow than this, rounding could decide which depths are slow.
-const max_froude_squared = 0.99
 
 // A depth that's never tried, and so stands for a bound that hasn't been found.
 const unknown_high = F64(max_depth + 1)
@@ -48,6 +50,14 @@ pub fn Search.new() -> Search { Search {} }
 
 // The guess has to be a whole number, unless it's infinite or not a number.
 pub inline fn Search.load(edit self, k: Int, balance: Balance, guess: F64) {
+  require 0 <= k < width
+  claim identical(@balance_of(k), balance), identical(@guess(k), guess)
+  claim every other in 0..width {
+    other == k
+      or (identical(@balance_of(other), (old self).balance_of(other))
+        and identical(@guess(other), (old self).guess(other)))
+  }
+
   (@balance[0][k], @balance[1][k]) = (balance.flow_squared, balance.friction)
   (@balance[2][k], @balance[3][k]) = (balance.energy, balance.downstream_conveyance)
   @depth[k] = guess
@@ -59,32 +69,116 @@ pub inline fn Search.answer(self, k: Int) -> (F64, Handover)? {
   (@high[k], Handover { energy: @energy[k], conveyance: @conveyance[k] })
 }
 
+pub inline fn Search.balance_of(self, k: Int) -> Balance {
+  Balance {
+    flow_squared: @balance[0][k],
+    friction: @balance[1][k],
+    energy: @balance[2][k],
+    downstream_conveyance: @balance[3][k],
+  }
+}
+
+pub spec fn Search.guess(self, k: Int) -> F64 {
+  require 0 <= k < width
+
+  @depth[k]
+}
+
+// If a lane has an answer, it has the evidence for it.
+pub spec fn Search.is_sound(self, k: Int, channel: Channel, balance: Balance) -> Bool {
+  require 0 <= k < width
+
+  if @answer(k) is some((depth, handover)) {
+    is_depth(depth)
+      and is_above_short(channel, balance, depth_in(depth))
+      and is_enough(channel, balance, depth_in(depth), handover)
+  } else {
+    true
+  }
+}
+
 // Solves the first `count` lanes. A round is one long chain of arithmetic, so the vectors take
 // turns at each part of it.
 pub simd fn run(edit searches: [Search], count: Size, channel: Channel) {
   require searches.size == count.ceil_div(width)
+  claim searches.size == (old searches).size
+  claim every i in 0..searches.size {
+    every k in 0..width {
+      if is_whole((old searches)[i].guess(k)) {
+        searches[i].is_sound(k, channel, (old searches)[i].balance_of(k))
+      }
+    }
+  }
 
   simd.enable_gathers()
   simd512.enable()
-  for i, edit lanes in searches { lanes.begin(min(count - i * width, width)) }
+  spec start = searches
+  for i, edit lanes in searches {
+    invariant searches.size == start.size
+    invariant every j in 0..i { searches[j].follows(start[j], channel) }
+    invariant every j in i..searches.size { identical(searches[j], start[j]) }
+
+    lanes.begin(min(count - i * width, width))
+    proof has_begun(lanes, start[i], channel)
+  }
+
   for _ in 0..max_rounds {
-    for edit lanes in searches {
+    invariant searches.size == start.size
+    invariant every j in 0..searches.size { searches[j].follows(start[j], channel) }
+
+    for i, edit lanes in searches {
+      invariant searches.size == start.size
+      invariant every j in 0..searches.size { searches[j].follows(start[j], channel) }
+      invariant every j in 0..i { searches[j].is_seated(channel) }
+
       if lanes.strayed != 0 { lanes.find_bands(channel) }
     }
 
-    for edit lanes in searches {
+    for i, edit lanes in searches {
+      invariant searches.size == start.size
+      invariant every j in 0..searches.size {
+        searches[j].follows(start[j], channel) and searches[j].is_seated(channel)
+      }
+
+      invariant every j in 0..i { searches[j].unsettled == 0 or searches[j].is_measured() }
+
       if lanes.unsettled != 0 { lanes.measure() }
     }
 
-    for edit lanes in searches {
-      if lanes.unsettled != 0 { lanes.step() }
+    for i, edit lanes in searches {
+      invariant searches.size == start.size
+      invariant every j in 0..searches.size {
+        searches[j].follows(start[j], channel) and searches[j].is_seated(channel)
+      }
+
+      invariant every j in i..searches.size {
+        searches[j].unsettled == 0 or searches[j].is_measured()
+      }
+
+      spec before = lanes
+      if lanes.unsettled != 0 {
+        lanes.step()
+        proof has_stepped(lanes, before, start[i], channel)
+      }
     }
 
-    if searches.all(lanes => lanes.unsettled == 0) { return }
+    if searches.all(lanes => lanes.unsettled == 0) { break }
+  }
+
+  prove every i in 0..searches.size {
+    every k in 0..width {
+      if is_whole(start[i].guess(k)) { searches[i].is_sound(k, channel, start[i].balance_of(k)) }
+    }
+  } by {
+    has_ended(searches[i], start[i], k, channel)
   }
 }
 
 inline fn Search.begin(edit self, count: Int) {
+  require 1 <= count <= width
+  claim identical(@balance, old @balance), @strayed != 0
+  claim every k in 0..width { @bounds(k).is_fresh((old @depth)[k]) }
+
   for k in 0..width {
     @depth[k] = between(@depth[k], 0.0, unknown_high)
     (@low[k], @high[k], @short[k]) = (0.0, unknown_high, -1.0)
@@ -95,11 +189,17 @@ inline fn Search.begin(edit self, count: Int) {
 }
 
 inline fn Search.find_bands(edit self, channel: Channel) {
+  claim identical(self, Search { ..old self, band: @band, slow_limit: @slow_limit })
+  claim @is_seated(channel)
+
   var depths = [F32(0); width]
   for k in 0..width { depths[k] = F32(@depth[k] + 0.5) }
   indexes = channel.sketch.find_bands(depths)
   for k in 0..width { @slow_limit[k] = channel.slow_limits[Int(indexes[k])] }
   channel.fetch_bands(indexes, edit @band)
+  prove every k in 0..width { is_fetched(@packed_band(k), @slow_limit[k], channel) } by {
+    prove identical(@packed_band(k), channel.bands[Int(indexes[k])])
+  }
 }
 
 inline fn Search.banks(self, k: Int) -> Banks { Banks.unpacked(field => @band[field][k]) }
@@ -111,57 +211,94 @@ inline fn Search.is_in_band(self, k: Int) -> Bool {
 }
 
 inline fn Search.measure(edit self) {
+  claim identical(self, Search { ..old self, own_conveyance: @own_conveyance })
+  claim @is_measured()
+
   for k in 0..width { @own_conveyance[k] = @wetted(k).conveyance() }
 }
 
 inline fn Search.step(edit self) {
+  claim identical(@balance, old @balance),
+    identical(@band, old @band),
+    identical(@slow_limit, old @slow_limit)
+  claim every k in 0..width { identical(@bounds(k), (old self).narrowed(k)) }
+
   for k in 0..width {
-    depth = @depth[k]
-    balance = Balance {
-      flow_squared: @balance[0][k],
-      friction: @balance[1][k],
-      energy: @balance[2][k],
-      downstream_conveyance: @balance[3][k],
-    }
+    invariant identical(@balance, old @balance),
+      identical(@band, old @band),
+      identical(@slow_limit, old @slow_limit),
+      identical(@own_conveyance, old @own_conveyance)
+    invariant every j in 0..k { identical(@bounds(j), (old self).narrowed(j)) }
+    invariant every j in k..width { identical(@bounds(j), (old self).bounds(j)) }
 
-    trial = balance.try_depth(@banks(k), depth, @wetted(k), @own_conveyance[k])
-
-    // The sketch can pick the wrong band for a depth at its very edge, which then proves nothing.
-    is_slow = @is_in_band(k)
-      & (trial.froude_squared < max_froude_squared)
-      & (balance.flow_squared < F64(@slow_limit[k]))
-    has_enough = is_slow & (trial.terms.surplus >= 0.0)
-    is_lowest = is_slow & trial.terms.is_surely_lowest() & (depth > @band[0][k])
-    low = if is_lowest { depth - 1.0 } else if has_enough { @low[k] } else { depth }
-    high = if has_enough { depth } else { @high[k] }
-    (@low[k], @high[k]) = (low, high)
-    @short[k] = if is_lowest | (is_slow & (trial.terms.surplus < 0.0)) { low } else { @short[k] }
-    @energy[k] = if has_enough { trial.handover.energy } else { @energy[k] }
-    @conveyance[k] = if has_enough { trial.handover.conveyance } else { @conveyance[k] }
-
-    // A settled lane keeps its depth, so further rounds change nothing in it.
-    next = next_depth(if is_slow { depth - trial.excess } else { -1.0 }, low, high)
-    @depth[k] = if high - low > 1.0 { next } else { depth }
+    next = @narrowed(k)
+    (@depth[k], @low[k], @high[k], @short[k]) = (next.depth, next.low, next.high, next.short)
+    (@energy[k], @conveyance[k]) = (next.handover.energy, next.handover.conveyance)
   }
 
   @unsettled &= masks.bitmask_x16(k => @high[k] - @low[k] > 1.0)
   @strayed = @unsettled & ~masks.bitmask_x16(k => @is_in_band(k))
 }
 
+// One lane's share of the fields that a step changes.
+type Bounds { depth: F64, low: F64, high: F64, short: F64, handover: Handover }
+
+inline fn Search.bounds(self, k: Int) -> Bounds {
+  handover = Handover { energy: @energy[k], conveyance: @conveyance[k] }
+  Bounds { depth: @depth[k], low: @low[k], high: @high[k], short: @short[k], handover }
+}
+
+inline fn Search.narrowed(self, k: Int) -> Bounds {
+  trial = @balance_of(k).try_depth(@banks(k), @depth[k], @wetted(k), @own_conveyance[k])
+
+  // The sketch can pick the wrong band for a depth at its very edge, which then proves nothing.
+  is_slow = @is_in_band(k)
+    & (trial.froude_squared < max_froude_squared)
+    & (@balance[0][k] < F64(@slow_limit[k]))
+  is_lowest = is_slow & trial.terms.is_surely_lowest() & (@depth[k] > @band[0][k])
+  @bounds(k).after(trial, is_slow, is_lowest)
+}
+
+inline fn Bounds.after(self, trial: Trial, is_slow: Bool, is_lowest: Bool) -> Bounds {
+  has_enough = is_slow & (trial.terms.surplus >= 0.0)
+  low = if is_lowest { @depth - 1.0 } else if has_enough { @low } else { @depth }
+  high = if has_enough { @depth } else { @high }
+  next = next_depth(if is_slow { @depth - trial.excess } else { -1.0 }, low, high)
+  Bounds {
+    // A settled lane keeps its depth, so further rounds change nothing in it.
+    depth: if high - low > 1.0 { next } else { @depth },
+    low,
+    high,
+    short: if is_lowest | (is_slow & (trial.terms.surplus < 0.0)) { low } else { @short },
+    handover: Handover {
+      energy: if has_enough { trial.handover.energy } else { @handover.energy },
+      conveyance: if has_enough { trial.handover.conveyance } else { @handover.conveyance },
+    },
+  }
+}
+
 // Takes Newton's estimate if it's within the bounds. Otherwise it halves them, but goes no more
 // than about twice as deep.
 inline fn next_depth(estimate: F64, low: F64, high: F64) -> F64 {
+  claim if is_depth(low) and is_high(high) and high - low > 1.0 {
+    is_depth(result) and result > 0.0
+  }
+
   (middle, doubled) = (0.5 * (low + high), 2.0 * low + 100_000.0)
   fallback = if middle < doubled { middle } else { doubled }
-  between(
-    (if (estimate >= low) & (estimate <= high) { estimate } else { fallback }).ceil(),
-    low,
-    high,
-  )
+  chosen = if (estimate >= low) & (estimate <= high) { estimate } else { fallback }
+  between(whole_above(chosen), low, high)
 }
 
 // Returns the nearest whole number to `depth` that's strictly between the bounds.
 inline fn between(depth: F64, low: F64, high: F64) -> F64 {
+  claim if is_whole(depth) and is_depth(low) and is_high(high) and high - low > 1.0 {
+    is_depth(result) and result > 0.0
+  } by {
+    neighbors(low)
+    neighbors(high)
+  }
+
   above = if depth > low { depth } else { low + 1.0 }
   if above < high { above } else { high - 1.0 }
 }

@@ -165,3 +165,21 @@ proof fn found_the_highest(
     }
   }
 }
+
+// If the flow is slow from a depth that balances all the way up, every answer is that depth.
+pub proof fn is_the_only_answer(channel: Channel, balance: Balance, depth: Depth) {
+  require is_regular(channel, balance), depth > 0
+  require every other: Depth {
+    other < depth - 1 or is_slow(channel, balance.flow_squared, other)
+  }
+
+  require has_enough(channel, balance, depth), not has_enough(channel, balance, depth - 1)
+  claim not none_balance(channel, balance)
+  claim every other: Depth {
+    if is_highest_balance(channel, balance, other) { other == depth }
+  } by {
+    if other > depth { stays_enough(channel, balance, depth, other - 1) }
+  }
+
+  prove balances(channel, balance, depth)
+}

@@ -1,0 +1,152 @@
+// What the lanes find out about a depth, and why that makes it the plain solver's answer. There's
+// no code here, only the terms of the proof of rule 1.
+import ./channel { Banks, Channel, Depth, PackedBand, band_is_found, depth_in, is_depth }
+import ./energy { Balance, Forcing, Handover, Reach, Trial }
+import ./plain { Step, has_enough, is_slow, trial_at }
+import ./river { Stage }
+
+// Nearer to critical flow than this, rounding could decide which depths are slow.
+pub const max_froude_squared = 0.99
+
+// The flow is within the slow limit of a band that starts no higher than this.
+pub spec fn is_within_limit(channel: Channel, flow_squared: F64, micrometers: F64) -> Bool {
+  any b in 0..channel.bands.size {
+    channel.bands[b][0] <= micrometers and not (flow_squared >= F64(channel.slow_limits[b]))
+  }
+}
+
+pub spec fn seems_slow(channel: Channel, balance: Balance, depth: Depth) -> Bool {
+  is_within_limit(channel, balance.flow_squared, F64(depth))
+    and trial_at(channel, balance, depth).froude_squared < max_froude_squared
+}
+
+pub spec fn seems_lowest(channel: Channel, balance: Balance, depth: Depth) -> Bool {
+  is_within_limit(channel, balance.flow_squared, F64(depth))
+    and depth > channel.band_at(depth).bottom
+    and trial_at(channel, balance, depth).terms.is_surely_lowest()
+}
+
+// The facts about the arithmetic that the proof takes as given. They're tested.
+pub spec fn can_trust(channel: Channel, balance: Balance) -> Bool {
+  opaque
+
+  plain.is_regular(channel, balance)
+    and (every depth: Depth {
+      if seems_slow(channel, balance, depth) { is_slow_from(channel, balance, depth) }
+    })
+    and every depth: Depth {
+      if seems_lowest(channel, balance, depth) {
+        is_slow_from(channel, balance, depth - 1)
+          and not has_enough(channel, balance, depth - 1)
+          and trial_at(channel, balance, depth).terms.surplus <= 1.0
+      }
+    }
+}
+
+spec fn is_slow_from(channel: Channel, balance: Balance, lowest: Int) -> Bool {
+  every depth: Depth {
+    depth < lowest or is_slow(channel, balance.flow_squared, depth)
+  }
+}
+
+// The lanes have seen that the micrometer below this depth is too shallow.
+pub spec fn is_above_short(channel: Channel, balance: Balance, depth: Depth) -> Bool {
+  opaque
+
+  seems_lowest(channel, balance, depth)
+    or (depth > 0
+      and seems_slow(channel, balance, depth - 1)
+      and not has_enough(channel, balance, depth - 1))
+}
+
+// They've seen that this depth has enough energy, and what it hands over.
+pub spec fn is_enough(
+  channel: Channel,
+  balance: Balance,
+  depth: Depth,
+  handover: Handover,
+) -> Bool {
+  opaque
+
+  has_enough(channel, balance, depth)
+    and (not can_trust(channel, balance)
+      or identical(handover, trial_at(channel, balance, depth).handover))
+}
+
+// Whether a step has the very bits of the plain solver's. One that isn't flagged only has to if the
+// arithmetic can be trusted, but it has enough energy in any case.
+pub spec fn is_plain_step(
+  step: Step,
+  channel: Channel,
+  forcing: Forcing,
+  reach: Reach,
+  downstream: Handover,
+) -> Bool {
+  opaque
+
+  balance = Balance.new(forcing, reach, downstream)
+  (step.stage.is_flagged or has_enough(channel, balance, step.stage.depth))
+    and if step.stage.is_flagged or can_trust(channel, balance) {
+      if plain.step_upstream(channel, forcing, reach, downstream) returns expected {
+        identical(step, expected)
+      }
+    } else {
+      true
+    }
+}
+
+pub proof fn is_pinned_down(
+  channel: Channel,
+  forcing: Forcing,
+  reach: Reach,
+  downstream: Handover,
+  depth: Depth,
+  handover: Handover,
+) {
+  require is_above_short(channel, Balance.new(forcing, reach, downstream), depth)
+  require is_enough(channel, Balance.new(forcing, reach, downstream), depth, handover)
+  claim is_plain_step(
+    Step { stage: Stage { depth, is_flagged: false }, handover },
+    channel,
+    forcing,
+    reach,
+    downstream,
+  )
+
+  balance = Balance.new(forcing, reach, downstream)
+  if can_trust(channel, balance) {
+    prove depth > 0
+      and is_slow_from(channel, balance, depth - 1)
+      and not has_enough(channel, balance, depth - 1)
+    plain.is_the_only_answer(channel, balance, depth)
+  }
+}
+
+// Returns what a lane works out, from a band that it has fetched.
+pub spec fn lane_trial(band: PackedBand, balance: Balance, lane: F64) -> Trial {
+  banks = Banks.unpacked(field => band[field])
+  water = banks.wetted_above(lane - band[0])
+  balance.try_depth(banks, lane, water, water.conveyance())
+}
+
+// If the lane's depth is in that band, so does the plain solver.
+pub proof fn trials_agree(channel: Channel, index: Int, balance: Balance, lane: F64) {
+  require 0 <= index < channel.bands.size
+  require is_depth(lane), lane > 0.0, channel.bands[index][0] <= lane <= channel.bands[index][1]
+  claim identical(
+    lane_trial(channel.bands[index], balance, lane),
+    trial_at(channel, balance, depth_in(lane)),
+  )
+  claim F64(channel.band_at(depth_in(lane)).bottom) == channel.bands[index][0]
+
+  (depth, band) = (depth_in(lane), channel.band(index))
+  prove channel.bands[index][0] == F64(band.bottom) and channel.bands[index][1] == F64(band.top)
+  band_is_found(channel, index, depth)
+  prove identical(channel.band_at(depth), band)
+  prove identical(lane, F64(depth))
+  prove identical(lane - channel.bands[index][0], F64(depth) - F64(band.bottom)) by {
+    cases band.bottom == 0
+  }
+
+  prove identical(F64(depth) - F64(band.bottom), F64(depth - band.bottom))
+}

@@ -1,0 +1,161 @@
+// Why each bound that a search keeps is backed by a trial of the plain solver's own.
+part of search
+
+spec fn is_high(high: F64) -> Bool { high == unknown_high or (is_depth(high) and high > 0.0) }
+
+proof fn neighbors(x: F64) {
+  claim if is_depth(x) {
+    x + 1.0 == F64(depth_in(x) + 1) and x - 1.0 == F64(depth_in(x) - 1)
+  }
+
+  if is_depth(x) {
+    prove x + 1.0 == F64(depth_in(x)) + F64(1)
+    prove x - 1.0 == F64(depth_in(x)) - F64(1)
+  }
+}
+
+spec fn Bounds.is_fresh(self, guess: F64) -> Bool {
+  @low == 0.0
+    and @high == unknown_high
+    and @short == -1.0
+    and (not is_whole(guess) or (is_depth(@depth) and @depth > 0.0))
+}
+
+spec fn Bounds.is_backed(self, channel: Channel, balance: Balance) -> Bool {
+  opaque
+
+  is_depth(@depth)
+    and @depth > 0.0
+    and is_depth(@low)
+    and is_high(@high)
+    and (@high == unknown_high or is_enough(channel, balance, depth_in(@high), @handover))
+    and (@short == -1.0
+      or (is_depth(@short)
+        and (depth_in(@short) == max_depth
+          or is_above_short(channel, balance, depth_in(@short) + 1))))
+}
+
+spec fn Search.packed_band(self, k: Int) -> PackedBand {
+  require 0 <= k < width
+
+  [
+    @band[0][k],
+    @band[1][k],
+    @band[2][k],
+    @band[3][k],
+    @band[4][k],
+    @band[5][k],
+    @band[6][k],
+    @band[7][k],
+  ]
+}
+
+spec fn is_fetched(band: PackedBand, slow_limit: F32, channel: Channel) -> Bool {
+  opaque
+
+  any b in 0..channel.bands.size {
+    identical(band, channel.bands[b]) and identical(slow_limit, channel.slow_limits[b])
+  }
+}
+
+spec fn Search.is_seated(self, channel: Channel) -> Bool {
+  every k in 0..width { is_fetched(@packed_band(k), @slow_limit[k], channel) }
+}
+
+spec fn Search.is_measured(self) -> Bool {
+  every k in 0..width { identical(@own_conveyance[k], @wetted(k).conveyance()) }
+}
+
+// Whether this is a later state of the search that was loaded as `start`.
+spec fn Search.follows(self, start: Search, channel: Channel) -> Bool {
+  identical(@balance, start.balance)
+    and (@strayed != 0 or @is_seated(channel))
+    and every k in 0..width {
+      not is_whole(start.depth[k]) or @bounds(k).is_backed(channel, start.balance_of(k))
+    }
+}
+
+proof fn has_begun(now: Search, start: Search, channel: Channel) {
+  require identical(now.balance, start.balance), now.strayed != 0
+  require every k in 0..width { now.bounds(k).is_fresh(start.depth[k]) }
+  claim now.follows(start, channel)
+}
+
+proof fn stays_backed(
+  bounds: Bounds,
+  trial: Trial,
+  is_slow: Bool,
+  is_lowest: Bool,
+  channel: Channel,
+  balance: Balance,
+) {
+  require bounds.is_backed(channel, balance)
+  require if is_slow and trial.terms.surplus >= 0.0 {
+    is_enough(channel, balance, depth_in(bounds.depth), trial.handover)
+  }
+
+  require if is_lowest { is_above_short(channel, balance, depth_in(bounds.depth)) }
+  require if is_slow and trial.terms.surplus < 0.0 and depth_in(bounds.depth) < max_depth {
+    is_above_short(channel, balance, depth_in(bounds.depth) + 1)
+  }
+
+  claim bounds.after(trial, is_slow, is_lowest).is_backed(channel, balance)
+
+  neighbors(bounds.depth)
+  prove is_depth(bounds.depth - 1.0) and depth_in(bounds.depth - 1.0) == depth_in(bounds.depth) - 1
+}
+
+proof fn lane_is_narrowed(lanes: Search, k: Int, channel: Channel) {
+  require 0 <= k < width, is_fetched(lanes.packed_band(k), lanes.slow_limit[k], channel)
+  require identical(lanes.own_conveyance[k], lanes.wetted(k).conveyance())
+  require lanes.bounds(k).is_backed(channel, lanes.balance_of(k))
+  claim lanes.narrowed(k).is_backed(channel, lanes.balance_of(k))
+
+  (band, balance, depth) = (lanes.packed_band(k), lanes.balance_of(k), lanes.depth[k])
+  trial = lane_trial(band, balance, depth)
+  is_slow = lanes.is_in_band(k)
+    and trial.froude_squared < max_froude_squared
+    and balance.flow_squared < F64(lanes.slow_limit[k])
+  is_lowest = is_slow and trial.terms.is_surely_lowest() and depth > band[0]
+  prove identical(lanes.narrowed(k), lanes.bounds(k).after(trial, is_slow, is_lowest))
+  prove is_depth(depth) and depth > 0.0
+  if is_slow {
+    if range_list(0, channel.bands.size).first_where(
+      b => identical(band, channel.bands[b])
+        and identical(lanes.slow_limit[k], channel.slow_limits[b])
+    ) is some(b) {
+      trials_agree(channel, b, balance, depth)
+      prove evidence.is_within_limit(channel, balance.flow_squared, F64(depth_in(depth)))
+      prove evidence.seems_slow(channel, balance, depth_in(depth))
+      prove if is_lowest { evidence.seems_lowest(channel, balance, depth_in(depth)) }
+    } else {
+      prove false
+    }
+  }
+
+  stays_backed(lanes.bounds(k), trial, is_slow, is_lowest, channel, balance)
+}
+
+proof fn has_stepped(now: Search, before: Search, start: Search, channel: Channel) {
+  require before.follows(start, channel), before.is_seated(channel), before.is_measured()
+  require identical(now.balance, before.balance),
+    identical(now.band, before.band),
+    identical(now.slow_limit, before.slow_limit)
+  require every k in 0..width { identical(now.bounds(k), before.narrowed(k)) }
+  claim now.follows(start, channel), now.is_seated(channel)
+
+  prove every k in 0..width {
+    if is_whole(start.depth[k]) { now.bounds(k).is_backed(channel, start.balance_of(k)) }
+  } by {
+    lane_is_narrowed(before, k, channel)
+  }
+}
+
+proof fn has_ended(now: Search, start: Search, k: Int, channel: Channel) {
+  require 0 <= k < width, now.follows(start, channel), is_whole(start.guess(k))
+  claim now.is_sound(k, channel, start.balance_of(k))
+
+  prove now.bounds(k).is_backed(channel, start.balance_of(k))
+
+  neighbors(now.short[k])
+}
