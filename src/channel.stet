@@ -175,6 +175,16 @@ pub proof fn band_is_found(channel: Channel, index: Int, depth: Depth) {
   }
 }
 
+pub proof fn bottoms_rise(channel: Channel, lower: Int, higher: Int) {
+  require 0 <= lower <= higher < channel.bands.size
+  claim 0.0 <= channel.bands[lower][0] <= channel.bands[higher][0]
+  claim channel.bands[higher][1] <= F64(max_depth)
+
+  prove every i in lower..higher + 1 {
+    depth_in(channel.bands[lower][0]) <= depth_in(channel.bands[i][0])
+  }
+}
+
 pub proof fn band_follows(channel: Channel, index: Int) {
   require 0 <= index < channel.bands.size
   claim channel.depths_below(index) == channel.band(index).bottom

@@ -124,6 +124,8 @@ pub proof fn is_pinned_down(
 
 // Returns what a lane works out, from a band that it has fetched.
 pub spec fn lane_trial(band: PackedBand, balance: Balance, lane: F64) -> Trial {
+  opaque
+
   banks = Banks.unpacked(field => band[field])
   water = banks.wetted_above(lane - band[0])
   balance.try_depth(banks, lane, water, water.conveyance())

@@ -1,7 +1,7 @@
 // Predicts each lane's depth at the next section, in single precision, which fits twice as many
 // lanes in a vector. It's right to the micrometer about 98 times in 100. Every prediction is
 // checked, so nothing here has to be exact, or even finite.
-import ./channel { Banks }
+import ./channel { Banks, is_whole, whole_above }
 import ./energy { Forcing, Handover, Reach, head_per_velocity_squared }
 import ./lanes { Row, each_lane, width }
 import ./seats { Seats }
@@ -61,6 +61,8 @@ pub inline fn Forecast.refine(
   energies: Row,
   edit depths: Row,
 ) {
+  claim every k in 0..width { is_whole(depths[k]) }
+
   draft = @draft(seats)
   length = F32(reach.length)
   var above = [F32(0); width], head = [F32(0); width], per_both = [F32(0); width]
@@ -91,7 +93,7 @@ pub inline fn Forecast.refine(
   })
 
   each_lane(k => {
-    depths[k] = (energies[k] - reach.bed_rise + F64(above[k])).ceil()
+    depths[k] = whole_above(energies[k] - reach.bed_rise + F64(above[k]))
   })
 }
 

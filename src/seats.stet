@@ -1,5 +1,6 @@
 // The band that each lane's depth is in, laid out so that a vector loads one field for many lanes.
-import ./channel { Banks, Channel }
+import ./channel { Banks, Channel, PackedBand, bottoms_rise }
+import ./evidence { is_within_limit }
 import ./forecast { RoughBand, RoughRow }
 import ./lanes { Row, each_lane, lanes_where, width }
 
@@ -19,7 +20,11 @@ const none_shared = SharedBand { bottom: 0.0, top: 0.0, slow_limit: 0.0 }
 
 pub fn Seats.new() -> Seats { Seats {} }
 
-pub inline fn Seats.forget_section(edit self) { @shared = none_shared }
+pub inline fn Seats.forget_section(edit self) {
+  claim every channel: Channel { @is_for(channel) }
+
+  @shared = none_shared
+}
 
 pub inline fn Seats.bottom(self, k: Int) -> F64 { @exact[0][k] }
 pub inline fn Seats.top(self, k: Int) -> F64 { @exact[1][k] }
@@ -38,6 +43,10 @@ pub inline fn Seats.move(
   flows_squared: Row,
   most_flow_squared: F64,
 ) {
+  proved require @is_for(channel), is_most(most_flow_squared, flows_squared)
+  claim @is_for(channel)
+  claim every k in 0..width { is_seat(@band(k), channel, flows_squared[k]) }
+
   if @shared.holds(depths, used, most_flow_squared) { return }
 
   // Try the first lane's band for all of them.
@@ -50,13 +59,17 @@ pub inline fn Seats.move(
   }
 
   if @shared.holds(depths, used, most_flow_squared) {
-    for field in 0..8 {
-      each_lane(k => { @exact[field][k] = band[field] })
-    }
+    @seat_together(band)
   } else {
     @shared = none_shared
     @seat_apart(channel, channel.sketch.find_bands(depths), flows_squared, most_flow_squared)
   }
+
+  @round_off()
+}
+
+inline fn Seats.round_off(edit self) {
+  claim identical(@exact, old @exact), identical(@shared, old @shared)
 
   each_lane(k => {
     rough = RoughBand.of(@bottom(k), @banks(k)).packed()
@@ -64,7 +77,18 @@ pub inline fn Seats.move(
   })
 }
 
+inline fn Seats.seat_together(edit self, band: PackedBand) {
+  claim identical(@shared, old @shared)
+  claim every k in 0..width { identical(@band(k), band) }
+
+  for field in 0..8 {
+    each_lane(k => { @exact[field][k] = band[field] })
+  }
+}
+
 inline fn SharedBand.holds(self, depths: RoughRow, used: u64, most_flow_squared: F64) -> Bool {
+  claim if result { most_flow_squared < @slow_limit }
+
   inside = lanes_where(k => (depths[k] >= @bottom) & (depths[k] <= @top))
   (used & ~inside == 0) & (most_flow_squared < @slow_limit)
 }
@@ -76,13 +100,76 @@ inline fn Seats.seat_apart(
   flows_squared: Row,
   most_flow_squared: F64,
 ) {
+  proved require is_most(most_flow_squared, flows_squared)
+  claim identical(@shared, old @shared)
+  claim every k in 0..width { is_seat(@band(k), channel, flows_squared[k]) } by {
+    bottoms_rise(channel, 0, Int(indexes[k]))
+    prove if @exact[1][k] != -1.0 { identical(@band(k), channel.bands[Int(indexes[k])]) }
+  }
+
   channel.fetch_bands(indexes, edit @exact)
+  spec fetched = @exact
 
   // The slow limits rise with the bands, so one test usually serves for all of the lanes.
   var lowest = u32.max_value()
-  for k in 0..width { lowest = min(lowest, indexes[k]) }
-  if most_flow_squared < F64(channel.slow_limits[Int(lowest)]) { return }
+  for k in 0..width {
+    invariant every j in 0..k { lowest <= indexes[j] }
+
+    lowest = min(lowest, indexes[k])
+  }
+
+  if most_flow_squared < F64(channel.slow_limits[Int(lowest)]) {
+    prove every k in 0..width { is_within_limit(channel, flows_squared[k], @exact[0][k]) } by {
+      bottoms_rise(channel, Int(lowest), Int(indexes[k]))
+    }
+
+    return
+  }
+
   for k, index in indexes {
+    invariant every field in 0..8 { field == 1 or identical(@exact[field], fetched[field]) }
+    invariant every j in k..width { identical(@exact[1][j], fetched[1][j]) }
+    invariant every j in 0..k {
+      @exact[1][j] == -1.0
+        or (identical(@exact[1][j], fetched[1][j])
+          and is_within_limit(channel, flows_squared[j], @exact[0][j]))
+    }
+
     if flows_squared[k] >= F64(channel.slow_limits[Int(index)]) { @exact[1][k] = -1.0 }
   }
+}
+
+pub spec fn Seats.band(self, k: Int) -> PackedBand {
+  require 0 <= k < width
+
+  [
+    @exact[0][k],
+    @exact[1][k],
+    @exact[2][k],
+    @exact[3][k],
+    @exact[4][k],
+    @exact[5][k],
+    @exact[6][k],
+    @exact[7][k],
+  ]
+}
+
+// A seat has no depths, or else it's one of the channel's bands, and the flow is within its limit.
+pub spec fn is_seat(band: PackedBand, channel: Channel, flow_squared: F64) -> Bool {
+  band[1] < band[0]
+    or (is_within_limit(channel, flow_squared, band[0])
+      and any b in 0..channel.bands.size { identical(band, channel.bands[b]) })
+}
+
+// If a band is shared, it's this channel's, and every lane has it.
+pub spec fn Seats.is_for(self, channel: Channel) -> Bool {
+  @shared.slow_limit == 0.0 or any b in 0..channel.bands.size {
+    identical(@shared.slow_limit, F64(channel.slow_limits[b]))
+      and every k in 0..width { identical(@band(k), channel.bands[b]) }
+  }
+}
+
+// This is worded so that it holds even of floats that aren't numbers.
+pub spec fn is_most(most: F64, all: Row) -> Bool {
+  not (most < 0.0) and every k in 0..width { not (all[k] > most) }
 }
