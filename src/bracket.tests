@@ -1,4 +1,5 @@
 import sim
+import ./climb
 import ./lanes { Batch }
 import ./legs { Patrol }
 import ./river { Scenario, Stage }
@@ -24,7 +25,7 @@ fn bracket_of(sections: [Section], members: [Scenario]) -> Bracket {
 // one's, or none if the bracket has no bounds.
 fn expect_within_bounds(sections: [Section], members: [Scenario]) -> Int? {
   errors = try bracket_of(sections, members).depth_errors(sections)
-  profiles = lanes.profiles(sections, members)
+  profiles = climb.profiles(sections, members)
   ranked = profiles.sorted_by(stages => stages[legs.start(1) - 1].depth)
   (low, high) = (ranked[0], ranked[ranked.size - 1])
   var furthest = 0

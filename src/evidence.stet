@@ -3,7 +3,7 @@
 import ./channel { Banks, Channel, Depth, PackedBand, band_is_found, depth_in, is_depth }
 import ./energy { Balance, Forcing, Handover, Reach, Trial }
 import ./plain { Step, has_enough, is_slow, trial_at }
-import ./river { Stage }
+import ./river { Scenario, Section, Stage }
 
 // Nearer to critical flow than this, rounding could decide which depths are slow.
 pub const max_froude_squared = 0.99
@@ -151,4 +151,64 @@ pub proof fn trials_agree(channel: Channel, index: Int, balance: Balance, lane: 
   }
 
   prove identical(F64(depth) - F64(band.bottom), F64(depth - band.bottom))
+}
+
+// Whether a scenario starts as the plain solver does, and then takes plain steps.
+pub spec fn is_run(steps: [Step], sections: [Section], scenario: Scenario) -> Bool {
+  forcing = Forcing.of(scenario)
+  1 <= steps.size <= sections.size
+    and (if plain.start_at_sea(sections[0].channel, forcing, scenario.sea) returns first {
+      identical(steps[0], first)
+    })
+    and every i in 1..steps.size {
+      is_plain_step(
+        steps[i],
+        sections[i].channel,
+        forcing,
+        Reach.between(sections[i - 1], sections[i]),
+        steps[i - 1].handover,
+      )
+    }
+}
+
+// Whether this is the water that the lanes can give a scenario.
+pub spec fn is_profile(stages: [Stage], sections: [Section], scenario: Scenario) -> Bool {
+  opaque
+
+  stages.size == sections.size and any steps: List<Step> {
+    is_run(steps, sections, scenario)
+      and steps.size == stages.size
+      and every i in 0..steps.size { steps[i].stage == stages[i] }
+  }
+}
+
+pub proof fn run_gives_profile(
+  steps: [Step],
+  stages: [Stage],
+  sections: [Section],
+  scenario: Scenario,
+) {
+  require is_run(steps, sections, scenario), steps.size == stages.size, stages.size == sections.size
+  require every i in 0..steps.size { steps[i].stage == stages[i] }
+  require sections.size <= 1 << 48
+  claim is_profile(stages, sections, scenario)
+}
+
+// Rule 1. If the arithmetic can be trusted at each step of a run, its water is the plain solver's.
+pub proof fn run_is_plain(steps: [Step], sections: [Section], scenario: Scenario) {
+  require is_run(steps, sections, scenario), steps.size == sections.size
+  require every i in 1..steps.size {
+    can_trust(
+      sections[i].channel,
+      Balance.new(
+        Forcing.of(scenario),
+        Reach.between(sections[i - 1], sections[i]),
+        steps[i - 1].handover,
+      ),
+    )
+  }
+
+  claim every i in 0..steps.size { plain.profile(sections, scenario)[i] == steps[i].stage }
+
+  prove plain.is_chain(steps, sections, scenario)
 }

@@ -210,23 +210,6 @@ pub fn with_similar_together<R: Owned + Copy>(
   places.map(place => results[place])
 }
 
-// Returns the water at each section, for each scenario.
-pub fn profiles(sections: [Section], scenarios: [Scenario]) -> List<List<Stage>> {
-  require sections.size > 0
-
-  unsolved = Stage { depth: 0, is_flagged: false }
-  var all = List.filled_by(scenarios.size, _ => List.filled(sections.size, unsolved))
-  solve(sections, scenarios, (i, batch) => {
-    for n, edit stages in all {
-      stages[i].depth = to_depth(batch.groups[n / width].depth[n % width])
-    }
-
-    for n in batch.flagged { all[n][i].is_flagged = true }
-  })
-
-  all
-}
-
 fn list_missed(groups: [Lanes], edit missed: List<Size>) {
   claim are_missed(missed, groups)
 

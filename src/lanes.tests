@@ -1,10 +1,11 @@
 import sim
+import ./climb
 import ./shapes {
   any_river, any_scenario, lowland_river, rectangle, scenario, section, with_floodplain,
 }
 
 fn expect_plain_answers(sections: [Section], scenarios: [Scenario]) {
-  for k, stages in profiles(sections, scenarios) {
+  for k, stages in climb.profiles(sections, scenarios) {
     expect stages == plain.profile(sections, scenarios[k])
   }
 }

@@ -12,17 +12,45 @@ pub data Step { stage: Stage, handover: Handover }
 pub fn profile(sections: [Section], scenario: Scenario) -> List<Stage> {
   require sections.size > 0
   claim result.size == sections.size
+  claim every steps: List<Step> {
+    if is_chain(steps, sections, scenario) {
+      every i in 0..steps.size { result[i] == steps[i].stage }
+    }
+  }
 
   forcing = Forcing.of(scenario)
   var last = start_at_sea(sections[0].channel, forcing, scenario.sea)
   var stages: List<Stage> = [last.stage]
   for i in 1..sections.size {
+    invariant stages.size == i
+    invariant every steps: List<Step> {
+      if is_chain(steps, sections, scenario) {
+        identical(last, steps[i - 1]) and every j in 0..i { stages[j] == steps[j].stage }
+      }
+    }
+
     reach = Reach.between(sections[i - 1], sections[i])
     last = step_upstream(sections[i].channel, forcing, reach, last.handover)
     stages.push(last.stage)
   }
 
   stages
+}
+
+// Whether these are the steps that `profile` takes.
+pub spec fn is_chain(steps: [Step], sections: [Section], scenario: Scenario) -> Bool {
+  forcing = Forcing.of(scenario)
+  steps.size == sections.size
+    and steps.size > 0
+    and (if start_at_sea(sections[0].channel, forcing, scenario.sea) returns first {
+      identical(steps[0], first)
+    })
+    and every i in 1..steps.size {
+      reach = Reach.between(sections[i - 1], sections[i])
+      if step_upstream(sections[i].channel, forcing, reach, steps[i - 1].handover) returns next {
+        identical(steps[i], next)
+      }
+    }
 }
 
 // The sea sets the level at the first section, unless it's too low for slow flow there.

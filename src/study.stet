@@ -1,5 +1,6 @@
 // Runs every scenario of a sweep on a river, on all cores.
 import cores
+import ./climb
 import ./lanes
 import ./plain
 import ./river { Scenario, Section, Stage }
@@ -20,7 +21,7 @@ pub fn Study.profiles(self, scenarios: [Scenario]) -> List<List<Stage>> {
   if @is_plain {
     scenarios.map(scenario => plain.profile(@sections, scenario))
   } else {
-    lanes.profiles(@sections, scenarios)
+    climb.profiles(@sections, scenarios)
   }
 }
 
