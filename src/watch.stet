@@ -1,10 +1,15 @@
 // Compares the lanes' water with the dikes as each section is solved, so that no profile has to be
 // kept. The plain versions, which define the answers, judge whole profiles with safety.stet.
-import ./lanes { Lanes, Row, width }
+part proofs/watch
+
+import ./channel { depth_in, is_depth }
+import ./climb { Climb }
+import ./evidence { is_profile }
+import ./lanes { Lanes, Row, smaller, width }
 import ./legs { Leg }
 import ./plain
-import ./river { Scenario, Section }
-import ./safety { Margin }
+import ./river { Scenario, Section, Stage }
+import ./safety { Margin, is_margin }
 import ./units { Clearance }
 
 // What the scenarios report says about one scenario. Sections are given by their positions.
@@ -112,17 +117,62 @@ pub fn plain_margins(sections: [Section], scenarios: [Scenario]) -> List<Margin>
 }
 
 pub fn margins(sections: [Section], scenarios: [Scenario]) -> List<Margin> {
+  require sections.size > 0
+  claim result.size == scenarios.size
+  claim every n in 0..scenarios.size { is_margin_of(result[n], sections, scenarios[n]) }
+
   var least = List<Row>.filled(scenarios.size.ceil_div(width), [F64.infinity(); width])
   var is_flagged = List.filled(scenarios.size, false)
-  lanes.solve(sections, scenarios, (i, batch) => {
-    keep_least(edit least, batch.groups, F64(sections[i].capacity()))
-    for n in batch.flagged { is_flagged[n] = true }
-  })
+  var climb = Climb.new(sections, scenarios)
+  for i in 0..sections.size {
+    invariant identical(climb.sections, sections),
+      climb.scenarios == scenarios,
+      climb.count == max(i, 1)
+    invariant least.size == scenarios.size.ceil_div(width), is_flagged.size == scenarios.size
+    invariant every n in 0..scenarios.size {
+      is_least(least[n / width][n % width], is_flagged[n], sections, climb.water(n), i)
+    }
 
-  List.filled_by(scenarios.size, n => Margin {
+    spec before = (least, is_flagged, climb)
+    if i > 0 { climb.step() }
+    keep_least(edit least, climb.batch.groups, F64(sections[i].capacity()))
+    keep_flags(edit is_flagged, climb.batch.flagged)
+    prove every n in 0..scenarios.size {
+      is_least(least[n / width][n % width], is_flagged[n], sections, climb.water(n), i + 1)
+    } by {
+      one_more_section(
+        before.0[n / width][n % width],
+        before.1[n],
+        sections,
+        before.2.water(n),
+        climb.water(n),
+        i,
+        climb.batch.groups[n / width].depth[n % width],
+      )
+    }
+  }
+
+  all = List.filled_by(scenarios.size, n => Margin {
     clearance: whole(least[n / width][n % width]),
     is_flagged: is_flagged[n],
   })
+
+  prove every n in 0..scenarios.size { is_margin_of(all[n], sections, scenarios[n]) } by {
+    least_is_margin(all[n], least[n / width][n % width], sections, climb.water(n), scenarios[n])
+  }
+
+  all
+}
+
+// Whether this is the margin of the water that the lanes give a scenario.
+pub spec fn is_margin_of(margin: Margin, sections: [Section], scenario: Scenario) -> Bool {
+  opaque
+
+  any stages: List<Stage> {
+    stages.size == sections.size
+      and is_profile(stages, sections, scenario)
+      and is_margin(margin, sections, stages)
+  }
 }
 
 pub fn plain_findings(sections: [Section], scenario: Scenario, required: Clearance) -> Findings {
@@ -142,11 +192,21 @@ fn whole(number: F64) -> Int { number.to_int() else panic("a river has a section
 
 simd fn keep_least(edit least: [Row], groups: [Lanes], capacity: F64) {
   require least.size == groups.size
-
-  for g, edit row in least {
-    for k in 0..width {
-      clearance = capacity - groups[g].depth[k]
-      row[k] = if clearance < row[k] { clearance } else { row[k] }
+  claim least.size == groups.size
+  claim every g in 0..groups.size {
+    every k in 0..width {
+      identical(least[g][k], smaller(capacity - groups[g].depth[k], (old least)[g][k]))
     }
   }
+
+  for g, edit row in least {
+    for k in 0..width { row[k] = smaller(capacity - groups[g].depth[k], row[k]) }
+  }
+}
+
+fn keep_flags(edit is_flagged: [Bool], flagged: [Size]) {
+  claim is_flagged.size == (old is_flagged).size
+  claim every n in 0..is_flagged.size { is_flagged[n] == ((old is_flagged)[n] or flagged.has(n)) }
+
+  for n in flagged { is_flagged[n] = true }
 }
