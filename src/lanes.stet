@@ -184,17 +184,6 @@ pub fn Batch.step(edit self, sections: [Section], i: Size) {
   }
 }
 
-// Solves each section in turn, from the sea, and shows it to `visit` with its position.
-pub fn solve(sections: [Section], scenarios: [Scenario], visit: fn(Size, Batch)) {
-  require sections.size > 0
-
-  var batch = Batch.at_sea(sections[0].channel, scenarios)
-  for i in 0..sections.size {
-    if i > 0 { batch.step(sections, i) }
-    visit(i, batch)
-  }
-}
-
 // Calls `solve_all` with the scenarios in an order that puts similar water levels in neighboring
 // lanes, which then mostly share a band. Returns its results in the original order.
 pub fn with_similar_together<R: Owned + Copy>(

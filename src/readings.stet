@@ -3,7 +3,9 @@ part proofs/readings
 
 import cpu/simd512
 import ./channel { Depth, depth_in, is_depth, max_depth }
-import ./lanes { Lanes, each_lane, width }
+import ./climb { Climb }
+import ./evidence { is_profile }
+import ./lanes { Batch, Lanes, each_lane, width }
 import ./plain
 import ./river { Scenario, Section, Stage }
 import ./safety
@@ -80,7 +82,18 @@ pub const padded_to = 64
 // The lanes' readings are turned into profiles this many sections at a time.
 const block = 16
 
-pub fn Profiles.of_scenario(self, n: Size) -> [Reading] { @readings.chunk(n, @stride) }
+pub fn Profiles.of_scenario(self, n: Size) -> [Reading] {
+  claim every i in 0..min(@stride, result.size) { result[i] == @at(n, i) }
+
+  @readings.chunk(n, @stride)
+}
+
+// The reading of scenario `n` at section `i`.
+pub spec fn Profiles.at(self, n: Int, i: Int) -> Reading {
+  opaque
+
+  @readings.get(n * @stride + i) else 0
+}
 
 fn Profiles.blank(sections: [Section], scenario_count: Size) -> Profiles {
   stride = sections.size.round_up(padded_to)
@@ -115,17 +128,96 @@ fn plain_reading(section: Section, stage: Stage, required: Clearance) -> Reading
 }
 
 pub fn profiles(sections: [Section], scenarios: [Scenario], required: Clearance) -> Profiles {
+  require sections.size > 0
+  claim every n in 0..scenarios.size { result.has_profile(n, sections, scenarios[n], required) }
+
   var all = Profiles.blank(sections, scenarios.size.round_up(block))
   var recent = List<Block>.filled(scenarios.size.ceil_div(width), [[0; width]; block])
-  lanes.solve(sections, scenarios, (i, batch) => {
-    take_readings(edit recent, i % block, batch.groups, sections[i], required)
-    for n in batch.flagged { recent[n / width][i % block][n % width] += 1 }
+  var climb = Climb.new(sections, scenarios)
+  for i in 0..sections.size {
+    invariant identical(climb.sections, sections),
+      climb.scenarios == scenarios,
+      climb.count == max(i, 1)
+    invariant recent.size == scenarios.size.ceil_div(width),
+      all.stride == sections.size.round_up(padded_to)
+    invariant every n in 0..scenarios.size {
+      every j in 0..i {
+        is_stored = j < i - i % block or i == sections.size
+        reading = if is_stored { all.at(n, j) } else { recent[n / width][j % block][n % width] }
+        is_plain_reading(reading, sections[j], climb.water(n)[j], required)
+      }
+    }
+
+    if i > 0 { climb.step() }
+    read_section(edit recent, i % block, climb.batch, sections[i], required)
+    prove every n in 0..scenarios.size {
+      every j in i - i % block..i + 1 {
+        is_plain_reading(
+          recent[n / width][j % block][n % width],
+          sections[j],
+          climb.water(n)[j],
+          required,
+        )
+      }
+    }
+
     if i % block == block - 1 or i == sections.size - 1 {
       all.store(recent, i - i % block, scenarios.size)
     }
-  })
+  }
+
+  prove every n in 0..scenarios.size { all.has_profile(n, sections, scenarios[n], required) } by {
+    readings_are_whole(all, n, sections, climb.water(n), scenarios[n], required)
+  }
 
   all
+}
+
+// Whether scenario `n` has the readings of the water that the lanes give it.
+pub spec fn Profiles.has_profile(
+  self,
+  n: Int,
+  sections: [Section],
+  scenario: Scenario,
+  required: Clearance,
+) -> Bool {
+  opaque
+
+  any stages: List<Stage> {
+    stages.size == sections.size
+      and is_profile(stages, sections, scenario)
+      and every i in 0..sections.size { reads_as(@at(n, i), sections[i], stages[i], required) }
+  }
+}
+
+// Puts the readings of the section that the batch has just solved in one row of each block.
+fn read_section(
+  edit recent: [Block],
+  row: Int,
+  batch: Batch,
+  section: Section,
+  required: Clearance,
+) {
+  require recent.size == batch.groups.size, 0 <= row < block
+  claim keeps_other_rows(recent, old recent, row)
+  claim every n in 0..batch.size {
+    is_plain_reading(recent[n / width][row][n % width], section, batch.stage(n), required)
+  } by {
+    flag_is_last_bit(section, batch.stage(n).depth, required)
+  }
+
+  take_readings(edit recent, row, batch.groups, section, required)
+  spec unflagged = recent
+  for done, n in batch.flagged {
+    invariant keeps_other_rows(recent, old recent, row)
+    invariant every m in 0..batch.size {
+      reading = unflagged[m / width][row][m % width]
+      recent[m / width][row][m % width]
+        == if batch.flagged[..done].has(m) { reading | 1 } else { reading }
+    }
+
+    recent[n / width][row][n % width] |= 1
+  }
 }
 
 // A group's readings, with a row for each section.
@@ -139,17 +231,13 @@ simd fn take_readings(
   required: Clearance,
 ) {
   require recent.size == groups.size, 0 <= row < block
-  claim recent.size == (old recent).size
+  claim keeps_other_rows(recent, old recent, row)
   claim every g in 0..groups.size {
     every k in 0..width {
       is_lanes_reading(recent[g][row][k], groups[g].depth[k], section, required)
     }
   } by {
     gauge_is_exact(section, required, groups[g].depth[k])
-  }
-
-  claim every g in 0..groups.size {
-    every other in 0..block { other == row or recent[g][other] == (old recent)[g][other] }
   }
 
   simd512.enable()
@@ -209,17 +297,58 @@ inline fn packed(level: F64, carry: F64, status: F64) -> Reading {
 
 // Transposes the recent readings, whose first row is for the section at `start`.
 simd fn Profiles.store(edit self, recent: [Block], start: Size, scenario_count: Size) {
-  simd512.enable()
-  for first in 0..scenario_count by block {
-    (rows, lane) = (recent[first / width], first % width / block * block)
-    var square = [[i32(0); block]; block]
-    for i in 0..block {
-      for k in 0..block { square[i][k] = rows[i][lane + k] }
-    }
+  require start + block <= @stride, scenario_count <= recent.size * width
+  claim @stride == old @stride
+  claim every n in 0..scenario_count { @has_stored(old self, recent, start, n) }
 
+  simd512.enable()
+  for group in 0..scenario_count.ceil_div(block) {
+    invariant @stride == old @stride
+    invariant every n in 0..group * block { @has_stored(old self, recent, start, n) }
+    invariant every n in group * block..scenario_count + block { @is_unchanged(old self, n) }
+
+    first = group * block
+    square = square_of(recent[first / width], first % width / block * block)
     for k in 0..block {
-      edit profile = @readings[(first + k) * @stride + start..][..block]
-      for i in 0..block { profile[i] = square[i][k] }
+      invariant @stride == old @stride
+      invariant every n in 0..first + k { @has_stored(old self, recent, start, n) }
+      invariant every n in first + k..scenario_count + block { @is_unchanged(old self, n) }
+
+      @put_column(first + k, start, square, k)
     }
   }
+}
+
+inline fn square_of(rows: Block, lane: Int) -> [[Reading; block]; block] {
+  require 0 <= lane <= width - block
+  claim every i in 0..block {
+    every k in 0..block { result[i][k] == rows[i][lane + k] }
+  }
+
+  var square = [[i32(0); block]; block]
+  for i in 0..block {
+    for k in 0..block { square[i][k] = rows[i][lane + k] }
+  }
+
+  square
+}
+
+inline fn Profiles.put_column(
+  edit self,
+  n: Size,
+  start: Size,
+  square: [[Reading; block]; block],
+  k: Int,
+) {
+  require start + block <= @stride, 0 <= k < block
+  claim @stride == old @stride
+  claim every i in 0..block { @at(n, start + i) == square[i][k] }
+  claim every i in 0..start { @at(n, i) == (old self).at(n, i) }
+  claim every other: Size { other == n or @is_unchanged(old self, other) } by {
+    prove if other < n { other * @stride + @stride <= n * @stride }
+    prove if other > n { other * @stride >= n * @stride + @stride }
+  }
+
+  edit profile = @readings[n * @stride + start..][..block]
+  for i in 0..block { profile[i] = square[i][k] }
 }

@@ -1,4 +1,4 @@
-// Why a gauge's floats give the plain reading. The prover allows for rounding in every product, so
+// Why the lanes' readings are the plain ones. The prover allows for rounding in every product, so
 // each number that's rounded is first shown to be well away from a whole one.
 part of readings
 
@@ -73,4 +73,58 @@ proof fn gauge_is_exact(section: Section, required: Clearance, lane: F64) {
     dike_millimeters(section),
     status,
   )
+}
+
+spec fn is_plain_reading(
+  reading: Reading,
+  section: Section,
+  stage: Stage,
+  required: Clearance,
+) -> Bool {
+  opaque
+
+  reading == plain_reading(section, stage, required)
+}
+
+proof fn flag_is_last_bit(section: Section, depth: Depth, required: Clearance) {
+  claim plain_reading(section, Stage { depth, is_flagged: true }, required)
+    == plain_reading(section, Stage { depth, is_flagged: false }, required) | 1
+
+  prove plain_reading(section, Stage { depth, is_flagged: false }, required) % 2 == 0
+}
+
+spec fn keeps_other_rows(now: [Block], was: [Block], row: Int) -> Bool {
+  now.size == was.size and every g in 0..now.size {
+    every other in 0..block { other == row or now[g][other] == was[g][other] }
+  }
+}
+
+spec fn Profiles.is_unchanged(self, was: Profiles, n: Int) -> Bool {
+  every i in 0..@stride { @at(n, i) == was.at(n, i) }
+}
+
+spec fn Profiles.has_stored(self, was: Profiles, recent: [Block], start: Size, n: Int) -> Bool {
+  0 <= n < recent.size * width
+    and (every i in 0..start { @at(n, i) == was.at(n, i) })
+    and every i in start..start + block { @at(n, i) == recent[n / width][i - start][n % width] }
+}
+
+proof fn readings_are_whole(
+  all: Profiles,
+  n: Int,
+  sections: [Section],
+  stages: [Stage],
+  scenario: Scenario,
+  required: Clearance,
+) {
+  require stages.size == sections.size,
+    sections.size <= 1 << 48,
+    is_profile(stages, sections, scenario)
+  require every i in 0..sections.size {
+    is_plain_reading(all.at(n, i), sections[i], stages[i], required)
+  }
+
+  claim all.has_profile(n, sections, scenario, required)
+
+  prove every i in 0..sections.size { reads_as(all.at(n, i), sections[i], stages[i], required) }
 }
