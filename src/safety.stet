@@ -172,6 +172,14 @@ pub spec fn is_margin(margin: Margin, sections: [Section], stages: [Stage]) -> B
     and margin.is_flagged == any stage in stages { stage.is_flagged }
 }
 
+// Each section's own margin, as far as the stages go.
+pub spec fn margins_along(sections: [Section], stages: [Stage]) -> [Margin] {
+  range_list(0, min(sections.size, stages.size)).map(i => Margin {
+    clearance: clearance(sections[i], stages[i]),
+    is_flagged: stages[i].is_flagged,
+  })
+}
+
 // Of sections that tie for the least clearance, the one nearest the sea is the worst. The stretch
 // takes in its neighbors for as long as they're too close, and no further.
 pub spec fn is_weakest_stretch(
