@@ -6,11 +6,11 @@
 // as far as the bracket is open, and splits the bracket there.
 import ./bracket { Bracket, Inquiry, Mouths }
 import ./lanes { Batch, Progress }
-import ./legs { Leg, Patrol }
+import ./legs { Leg, Patrol, end_of }
 import ./river { Scenario }
 import ./safety { Margin }
 import ./traces { Trace, Trip }
-import ./units { Elevation, Flow, Roughness }
+import ./units { Clearance, Elevation, Flow, Roughness }
 import ./watch { Findings }
 import ./plain
 
@@ -30,6 +30,18 @@ type Member { progress: Progress, mouth: Leg, upstream: Size = 0 }
 pub fn Solved.size(self) -> Size { @members.size }
 
 pub fn Solved.findings(self, n: Size) -> Findings {
+  require n < @members.size, @members[n].upstream < @upstream.size
+  claim result.margin == @margin(n)
+  claim every margins: List<Margin> {
+    every required: Clearance {
+      end = end_of(0, margins.size)
+      if @members[n].mouth.describes(margins, 0, end, required)
+          and @upstream[@members[n].upstream].describes(margins, end, required) {
+        result.describes(margins, 0, required)
+      }
+    }
+  }
+
   var found = copy @upstream[@members[n].upstream]
   found.add(0, @members[n].mouth)
   found
@@ -103,7 +115,28 @@ fn Solved.assign(edit self, first: Size, end: Size, take found: Findings) {
 
 // Returns what a trace found, along with the settled legs beyond it.
 fn findings_of(trace: Trace, take settled: Findings) -> Findings {
-  for i, leg in reverse trace.legs { settled.add(i + 1, leg) }
+  claim every margins: List<Margin> {
+    every required: Clearance {
+      if trace.describes(margins, required)
+          and (old settled).describes(margins, end_of(trace.legs.size, margins.size), required) {
+        result.describes(margins, end_of(0, margins.size), required)
+      }
+    }
+  }
+
+  for i, leg in reverse trace.legs {
+    invariant every margins: List<Margin> {
+      every required: Clearance {
+        if trace.describes(margins, required)
+            and (old settled).describes(margins, end_of(trace.legs.size, margins.size), required) {
+          settled.describes(margins, end_of(i, margins.size), required)
+        }
+      }
+    }
+
+    settled.add(i + 1, leg)
+  }
+
   settled
 }
 

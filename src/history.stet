@@ -9,6 +9,10 @@ import ./watch { Findings, Positions }
 pub data Brief { verdict: Verdict, first_too_close: u32?, weakest: u32, clearance: i32 }
 
 pub fn Brief.of(found: Findings, required: Clearance) -> Brief {
+  claim result.verdict == found.margin.verdict(required), Int(result.weakest) == found.weakest
+  claim result.first_too_close.map(i => Size(i)) == found.first_too_close
+  claim 0 <= found.margin.clearance - Int(result.clearance) * 1000 < 1000
+
   Brief {
     verdict: found.margin.verdict(required),
     first_too_close: found.first_too_close.map(i => u32(i)),

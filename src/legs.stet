@@ -18,11 +18,20 @@ const mouth_size = 16
 
 // Returns the position of a leg's first section.
 pub fn start(number: Size) -> Size {
+  claim result == first_of(number)
+
   match number {
     0 => 0
     1 => mouth_size
     else => 64 * (number - 1)
   }
+}
+
+// The position after a leg's last section, in a river of this size.
+pub spec fn end_of(number: Int, size: Int) -> Int { min(first_of(number + 1), size) }
+
+pub spec fn first_of(number: Int) -> Int {
+  if number == 0 { 0 } else if number == 1 { mouth_size } else { 64 * (number - 1) }
 }
 
 pub fn count(section_count: Size) -> Size {
@@ -56,6 +65,7 @@ pub spec fn Leg.describes(
   weakest = first / 64 * 64 + Int(@weakest)
   0 <= first <= weakest < end <= min(margins.size, first / 64 * 64 + 64)
     and margins[weakest].clearance == @clearance
+    and @clearance.abs() <= 2 * max_depth
     and (every i in first..weakest { margins[i].clearance > @clearance })
     and (every i in first..end { i == weakest or margins[i].clearance >= @clearance + @lead })
     and (every i in first..end {

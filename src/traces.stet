@@ -1,9 +1,10 @@
 // Follows scenarios upstream from the river's mouth, each only as far as it's needed.
 import ./channel { Depth }
 import ./lanes { Batch, Progress }
-import ./legs { Leg, Patrol }
+import ./legs { Leg, Patrol, end_of, first_of }
 import ./lookout { Lookout, Upset }
 import ./river { Section }
+import ./safety { Margin }
 import ./units { Clearance }
 
 // A scenario at the end of the mouth, and how many more legs to solve.
@@ -11,6 +12,12 @@ pub data Trip { progress: Progress, leg_count: Size, wants_upsets: Bool }
 
 // What a scenario met after the mouth, so `legs[0]` is leg number 1. It starts from `first_depth`.
 pub data Trace { first_depth: Depth, legs: List<Leg>, upsets: List<Upset> }
+
+pub spec fn Trace.describes(self, margins: [Margin], required: Clearance) -> Bool {
+  every i, leg in @legs {
+    leg.describes(margins, first_of(i + 1), end_of(i + 1, margins.size), required)
+  }
+}
 
 // The longest trips have to come first.
 pub fn follow(sections: [Section], required: Clearance, trips: [Trip]) -> List<Frozen<Trace>> {

@@ -2,14 +2,15 @@
 // kept. The plain versions, which define the answers, judge whole profiles with safety.stet.
 part proofs/watch
 
+import masks
 import ./channel { depth_in, is_depth }
 import ./climb { Climb }
 import ./evidence { is_profile }
 import ./lanes { Lanes, Row, smaller, width }
-import ./legs { Leg }
+import ./legs { Leg, end_of, first_of }
 import ./plain
 import ./river { Scenario, Section, Stage }
-import ./safety { Margin, is_margin }
+import ./safety { Margin, is_margin, margins_along }
 import ./units { Clearance }
 
 // What the scenarios report says about one scenario. Sections are given by their positions.
@@ -21,16 +22,100 @@ pub data Findings {
   flagged: Positions,
 }
 
+// Whether these are the findings for the sections from position `first` upstream.
+pub spec fn Findings.describes(self, margins: [Margin], first: Int, required: Clearance) -> Bool {
+  0 <= first <= margins.size
+    and (every i: Size {
+      @overtopped.has(i) == (first <= i < margins.size and margins[i].clearance < 0)
+    })
+    and (every i: Size {
+      @flagged.has(i) == (first <= i < margins.size and margins[i].is_flagged)
+    })
+    and @margin.is_flagged == (any i in first..margins.size { margins[i].is_flagged })
+    and @has_first_too_close(margins, first, required)
+    and if first == margins.size {
+      @margin.clearance == Int.max_value()
+    } else {
+      @has_weakest(margins, first)
+    }
+}
+
+spec fn Findings.has_first_too_close(
+  self,
+  margins: [Margin],
+  first: Int,
+  required: Clearance,
+) -> Bool {
+  stop = @first_too_close else margins.size
+  0 <= first <= stop <= margins.size
+    and (every i in first..stop { margins[i].clearance >= required })
+    and (@first_too_close is none or (stop < margins.size and margins[stop].clearance < required))
+}
+
+spec fn Findings.has_weakest(self, margins: [Margin], first: Int) -> Bool {
+  0 <= first <= @weakest < margins.size
+    and margins[@weakest].clearance == @margin.clearance
+    and (every i in first..@weakest { margins[i].clearance > @margin.clearance })
+    and every i in first..margins.size { margins[i].clearance >= @margin.clearance }
+}
+
+// Findings that describe a whole profile say what the plain solver's judge would.
+pub proof fn findings_are_judged(
+  found: Findings,
+  sections: [Section],
+  stages: [Stage],
+  required: Clearance,
+) {
+  require sections.size > 0, stages.size == sections.size, sections.size <= 1 << 48
+  require found.describes(margins_along(sections, stages), 0, required)
+  claim found.margin.verdict(required) == safety.verdict_of(sections, stages, required)
+  claim found.weakest == safety.judge(sections, stages, required).weakest.worst
+  claim found.first_too_close == safety.first_too_close(sections, stages, required)
+  claim every i: Size {
+    found.overtopped.has(i) == (i < sections.size and safety.reaches(sections[i], stages[i], 0))
+  }
+
+  claim every i: Size {
+    found.flagged.has(i) == (i < sections.size and stages[i].is_flagged)
+  }
+
+  margins = margins_along(sections, stages)
+  prove every i in 0..sections.size {
+    margins[i].clearance == safety.clearance(sections[i], stages[i])
+      and margins[i].is_flagged == stages[i].is_flagged
+  }
+
+  prove is_margin(found.margin, sections, stages)
+  safety.margin_decides(found.margin, sections, stages, required)
+}
+
 // A set of sections, with a bit for each. The last word is never zero.
 pub type Positions { pub readonly words: List<u64> = [] }
 
+pub spec fn Positions.has(self, i: Size) -> Bool {
+  i / 64 < @words.size and has_bit(@words[i / 64], i % 64)
+}
+
 pub fn Positions.of(positions: [Size]) -> Positions {
+  claim every i: Size { result.has(i) == positions.has(i) }
+
   var set = Positions {}
-  for i in positions { set.add_word(i / 64, u64(1) << (i % 64)) }
+  for done, i in positions {
+    invariant every j: Size { set.has(j) == positions[..done].has(j) }
+
+    prove every bit in 0..64 { has_bit(u64(1) << (i % 64), bit) == (bit == i % 64) }
+    set.add_word(i / 64, u64(1) << (i % 64))
+  }
+
   set
 }
 
 fn Positions.add_word(edit self, index: Size, word: u64) {
+  claim every i: Size {
+    @has(i) == ((old self).has(i) or (i / 64 == index and has_bit(word, i % 64)))
+  }
+
+  proof zero_has_no_bits()
   if word == 0 { return }
   @words.grow_to(index + 1, 0)
   @words[index] |= word
@@ -85,6 +170,10 @@ pub inline fn Positions.each_run(self, visit: fn(Size, Size)) {
 
 // Returns the findings for no sections at all.
 pub fn Findings.blank() -> Findings {
+  claim every margins: List<Margin> {
+    every required: Clearance { result.describes(margins, margins.size, required) }
+  }
+
   Findings {
     margin: Margin { clearance: Int.max_value(), is_flagged: false },
     weakest: 0,
@@ -96,6 +185,29 @@ pub fn Findings.blank() -> Findings {
 
 // Takes in the leg that has this number. They may come in any order.
 pub fn Findings.add(edit self, number: Size, leg: Leg) {
+  claim @is_joined(old self, first_of(number) / 64, leg)
+
+  // So it extends the findings for all that's upstream of that leg.
+  claim every margins: List<Margin> {
+    every required: Clearance {
+      (first, end) = (first_of(number), end_of(number, margins.size))
+      if (old self).describes(margins, end, required)
+          and leg.describes(margins, first, end, required) {
+        @describes(margins, first, required)
+      }
+    }
+  } by {
+    leg_extends(
+      self,
+      old self,
+      leg,
+      margins,
+      first_of(number),
+      end_of(number, margins.size),
+      required,
+    )
+  }
+
   word = legs.start(number) / 64
   weakest = 64 * word + Int(leg.weakest)
   if (leg.clearance, weakest) < (@margin.clearance, @weakest) {
@@ -176,8 +288,16 @@ pub spec fn is_margin_of(margin: Margin, sections: [Section], scenario: Scenario
 }
 
 pub fn plain_findings(sections: [Section], scenario: Scenario, required: Clearance) -> Findings {
+  claim result.describes(margins_along(sections, plain.profile(sections, scenario)), 0, required)
+
   stages = plain.profile(sections, scenario)
   outcome = safety.judge(sections, stages, required)
+  spec margins = margins_along(sections, stages)
+  prove every i in 0..sections.size {
+    margins[i].clearance == safety.clearance(sections[i], stages[i])
+      and margins[i].is_flagged == stages[i].is_flagged
+  }
+
   Findings {
     margin: outcome.margin(),
     weakest: outcome.weakest.worst,
