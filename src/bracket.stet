@@ -3,9 +3,11 @@
 // All of them have the same flow and roughness, so they stay in order to within a few micrometers
 // (see order.stet). A leg is *settled* if the outer two agree on it, with room to spare for that.
 // The lower one's leg can then stand in for the others'.
+part proofs/bracket
+
 import ./channel { max_depth }
 import ./energy { Forcing, Reach }
-import ./legs { Leg }
+import ./legs { Leg, end_of, first_of }
 import ./lookout { Upset }
 import ./order { Span }
 import ./readings
@@ -41,31 +43,219 @@ pub fn Bracket.new(forcing: Forcing, take low: Frozen<Trace>, take high: Frozen<
 // Settles as many legs as it can, from the upstream end.
 pub fn Bracket.narrow(edit self, inquiry: Inquiry, mouths: Mouths) {
   errors = @depth_errors(inquiry.sections) else return
-  var needed: Size = 0
-  var ceiling_so_far = mouths.most
-  for i, error in errors {
-    is_too_close_already = ceiling_so_far < inquiry.required
-    if inquiry.detail is :findings
-        and not have_same_lists(@low.legs[i], @high.legs[i], error, is_too_close_already) {
-      needed = i + 1
-    }
+  @narrow_within(errors, inquiry, mouths)
+}
 
-    ceiling_so_far = min(ceiling_so_far, @low.legs[i].clearance + error)
+// Takes a bound for each open leg, on how far outside the outer two's water a member's can be.
+fn Bracket.narrow_within(edit self, errors: [Int], inquiry: Inquiry, mouths: Mouths) {
+  require errors.size == @open_legs, @open_legs <= min(@low.legs.size, @high.legs.size)
+
+  // Whatever a member's water is within those bounds, no leg that's settled can change its results.
+  claim every member: List<Margin> {
+    if (old self).encloses(member, errors, inquiry.required, mouths) {
+      reaches_down_to(member, member.size, @ceiling)
+        and every i in @open_legs..errors.size { @can_settle(member, i, errors.size, inquiry) }
+    }
   }
 
-  @ceiling = min(@ceiling, ceiling_so_far)
-  @settle_from(max(needed, match inquiry.detail {
+  (for_lists, ceiling) = @legs_for_lists(errors, inquiry, mouths)
+  @ceiling = min(@ceiling, ceiling)
+  @settle_from(max(for_lists, match inquiry.detail {
     :verdict => @legs_for_verdict(errors, inquiry.required)
     :findings => @legs_for_weakest(errors, inquiry.required, mouths)
   }))
 }
 
+// Whether a member's margins are within the bounds, in the mouth and on each open leg.
+spec fn Bracket.encloses(
+  self,
+  member: [Margin],
+  errors: [Int],
+  required: Clearance,
+  mouths: Mouths,
+) -> Bool {
+  mouth = end_of(0, member.size)
+  (every s in 0..mouth { member[s].clearance >= mouths.least })
+    and reaches_down_to(member, mouth, mouths.most)
+    and reaches_down_to(member, member.size, @ceiling)
+    and errors.size <= min(@low.legs.size, @high.legs.size)
+    and every i in 0..errors.size {
+      is_between(member, i + 1, @low.legs[i], @high.legs[i], errors[i], required)
+    }
+}
+
+// Whether a member's water on a leg is no more than `error` below that of one scenario, or above
+// that of another, and has the same flags.
+spec fn is_between(
+  member: [Margin],
+  number: Int,
+  low: Leg,
+  high: Leg,
+  error: Int,
+  required: Clearance,
+) -> Bool {
+  opaque
+
+  (first, end) = (first_of(number), end_of(number, member.size))
+  any lows: List<Margin> {
+    any highs: List<Margin> {
+      low.describes(lows, first, end, required)
+        and high.describes(highs, first, end, required)
+        and every s in first..end {
+          highs[s].clearance - error <= member[s].clearance <= lows[s].clearance + error
+            and member[s].is_flagged == lows[s].is_flagged
+        }
+    }
+  }
+}
+
+// Whether any section before `end` has no more than this clearance.
+spec fn reaches_down_to(member: [Margin], end: Int, clearance: Int) -> Bool {
+  any s in 0..min(end, member.size) { member[s].clearance <= clearance }
+}
+
+spec fn Bracket.can_settle(
+  self,
+  member: [Margin],
+  i: Int,
+  open_legs: Size,
+  inquiry: Inquiry,
+) -> Bool {
+  require 0 <= i < min(@low.legs.size, @high.legs.size)
+
+  match inquiry.detail {
+    :verdict => @keeps_verdict(member, i, inquiry.required)
+    :findings => @keeps_lists(member, i, inquiry.required)
+      and @keeps_weakest(member, i, open_legs, inquiry.required)
+  }
+}
+
+// Nothing on open leg `i` makes the verdict worse than it is at the ceiling.
+spec fn Bracket.keeps_verdict(self, member: [Margin], i: Int, required: Clearance) -> Bool {
+  require i >= 0
+
+  every s in first_of(i + 1)..end_of(i + 1, member.size) {
+    verdict_at(min(member[s].clearance, @ceiling), required) == verdict_at(@ceiling, required)
+  }
+}
+
+// The low leg has the member's lists. It has its first section that's too close, unless the member
+// has one further downstream.
+spec fn Bracket.keeps_lists(self, member: [Margin], i: Int, required: Clearance) -> Bool {
+  require 0 <= i < @low.legs.size
+
+  (low, first, end) = (@low.legs[i], first_of(i + 1), end_of(i + 1, member.size))
+  low.has_lists(member, first, end)
+    and (reaches_down_to(member, first, required - 1)
+      or low.has_first_too_close(member, first, end, required))
+}
+
+// Only the high leg's weakest section can be down to the ceiling. If it is, it prints as the
+// ceiling does, and no other section is as low in the mouth or on any open leg.
+spec fn Bracket.keeps_weakest(
+  self,
+  member: [Margin],
+  i: Int,
+  open_legs: Size,
+  required: Clearance,
+) -> Bool {
+  require 0 <= i < @high.legs.size
+
+  every s in first_of(i + 1)..end_of(i + 1, member.size) {
+    if member[s].clearance <= @ceiling {
+      s % 64 == @high.legs[i].weakest
+        and member[s].clearance.floor_div(1000) == @ceiling.floor_div(1000)
+        and verdict_at(member[s].clearance, required) == verdict_at(@ceiling, required)
+        and every other in 0..end_of(open_legs, member.size) {
+          other == s or member[other].clearance > @ceiling
+        }
+    }
+  }
+}
+
 // Leaves this many legs open.
 pub fn Bracket.settle_from(edit self, open_legs: Size) {
   require open_legs <= @open_legs
+  claim identical(self, Bracket { ..old self, open_legs, settled: @settled })
 
-  for i in reverse open_legs..@open_legs { @settled.add(i + 1, @low.legs[i]) }
+  // The findings that are settled now start with the low trace's legs.
+  claim every margins: List<Margin> {
+    every required: Clearance {
+      if (old self).continues(margins, open_legs, required) {
+        @settled.describes(margins, end_of(open_legs, margins.size), required)
+      }
+    }
+  }
+
+  for i in reverse open_legs..@open_legs {
+    invariant identical(self, Bracket { ..old self, settled: @settled })
+    invariant every margins: List<Margin> {
+      every required: Clearance {
+        if (old self).continues(margins, open_legs, required) {
+          @settled.describes(margins, end_of(i, margins.size), required)
+        }
+      }
+    }
+
+    @settled.add(i + 1, @low.legs[i])
+  }
+
   @open_legs = open_legs
+}
+
+// Returns how many legs it takes to pass the last one whose lists are in doubt, if they're wanted,
+// and a clearance that every member comes down to.
+fn Bracket.legs_for_lists(self, errors: [Int], inquiry: Inquiry, mouths: Mouths) -> (Size, Int) {
+  claim result.0 <= errors.size
+  claim every member: List<Margin> {
+    if @encloses(member, errors, inquiry.required, mouths) {
+      reaches_down_to(member, member.size, result.1) and every i in result.0..errors.size {
+        inquiry.detail is :verdict or @keeps_lists(member, i, inquiry.required)
+      }
+    }
+  }
+
+  var needed: Size = 0, ceiling = mouths.most
+  for i, error in errors {
+    invariant needed <= i
+    invariant every member: List<Margin> {
+      if @encloses(member, errors, inquiry.required, mouths) {
+        reaches_down_to(member, first_of(i + 1), ceiling) and every j in needed..i {
+          inquiry.detail is :verdict or @keeps_lists(member, j, inquiry.required)
+        }
+      }
+    }
+
+    is_too_close_already = ceiling < inquiry.required
+    if inquiry.detail is :findings
+        and not have_same_lists(@low.legs[i], @high.legs[i], error, is_too_close_already) {
+      needed = i + 1
+    }
+
+    prove every member: List<Margin> {
+      if @encloses(member, errors, inquiry.required, mouths) {
+        reaches_down_to(member, first_of(i + 2), @low.legs[i].clearance + error)
+          and (needed > i
+            or inquiry.detail is :verdict
+            or @keeps_lists(member, i, inquiry.required))
+      }
+    } by {
+      is_bounded(member, i + 1, @low.legs[i], @high.legs[i], error, inquiry.required)
+      lists_are_shared(
+        member,
+        i + 1,
+        @low.legs[i],
+        @high.legs[i],
+        error,
+        inquiry.required,
+        is_too_close_already,
+      )
+    }
+
+    ceiling = min(ceiling, @low.legs[i].clearance + error)
+  }
+
+  (needed, ceiling)
 }
 
 fn have_same_lists(low: Leg, high: Leg, error: Int, is_too_close_already: Bool) -> Bool {
@@ -80,6 +270,19 @@ fn verdict_at(clearance: Int, required: Clearance) -> Verdict {
 
 // Returns how many legs it takes to pass the last one that might make a verdict worse.
 fn Bracket.legs_for_verdict(self, errors: [Int], required: Clearance) -> Size {
+  claim result <= errors.size
+  claim every member: List<Margin> {
+    every i in result..errors.size {
+      if i < @low.legs.size
+          and i < @high.legs.size
+          and is_between(member, i + 1, @low.legs[i], @high.legs[i], errors[i], required) {
+        @keeps_verdict(member, i, required)
+      }
+    }
+  } by {
+    is_bounded(member, i + 1, @low.legs[i], @high.legs[i], errors[i], required)
+  }
+
   for i, error in reverse errors {
     floor = min(@high.legs[i].clearance - error, @ceiling)
     if verdict_at(floor, required) != verdict_at(@ceiling, required) { return i + 1 }
@@ -91,8 +294,28 @@ fn Bracket.legs_for_verdict(self, errors: [Int], required: Clearance) -> Size {
 // Returns how many legs it takes to pass the last one that might have a weakest section. That's
 // none if all the scenarios have the same weakest section, and its clearances print alike.
 fn Bracket.legs_for_weakest(self, errors: [Int], required: Clearance, mouths: Mouths) -> Size {
+  require errors.size <= @high.legs.size
+  claim result <= errors.size
+  claim every member: List<Margin> {
+    every i in result..errors.size {
+      if @encloses(member, errors, required, mouths) {
+        @keeps_weakest(member, i, errors.size, required)
+      }
+    }
+  } by {
+    weakest_is_shared(self, member, errors, required, mouths, i)
+  }
+
   var candidates = Int(mouths.least <= @ceiling), needed: Size = 0
   for i, error in errors {
+    invariant needed <= i, 0 <= candidates <= i + 1
+    invariant every j in needed..i { not @is_candidate(errors, j) }
+    invariant needed == 0 or (@is_candidate(errors, needed - 1) and candidates >= 1)
+    invariant if mouths.least <= @ceiling { candidates >= 1 + min(needed, 1) }
+    invariant if candidates <= 1 {
+      every j in 0..needed - 1 { not @is_candidate(errors, j) }
+    }
+
     if @high.legs[i].clearance - error <= @ceiling {
       (candidates, needed) = (candidates + 1, i + 1)
     }
