@@ -333,11 +333,33 @@ fn Bracket.legs_for_weakest(self, errors: [Int], required: Clearance, mouths: Mo
 // Returns how far outside the outer two's depths another's can be, on each open leg. Returns none
 // if there's no such bound, or if they might not all be flagged at the same sections.
 fn Bracket.depth_errors(self, sections: [Section]) -> List<Int>? {
+  // These are the conditions of order.stet's argument. That they bound the water is only tested.
+  claim if result is some(errors) {
+    errors.size == @open_legs and errors.is_sorted() and every i, error in errors {
+      6 <= error < order.margin / 2
+        and min(@low.legs[i].clearance, @high.legs[i].clearance) >= -max_depth / 2
+    }
+  }
+
+  // An earlier upset on the same leg may have put a member above the high one, or below the low
+  // one.
+  claim before Bracket.spread_across(_, _, _, below, above) { below >= 2 and above > 2 * below }
+
   // This is the micrometer that order.stet allows, and more than a river's rounding can add up to.
   least_slack = 2 + sections.size / 10_000
+  if 4 * (least_slack + 1) >= order.margin { return none }
   var errors = List.filled(@open_legs, 0), slack = least_slack, next = 0
-  var gap = @high.first_depth - @low.first_depth
+  var gap = (@high.first_depth - @low.first_depth).abs()
   for i, edit error in errors {
+    invariant errors.size == @open_legs,
+      least_slack <= slack,
+      4 * (slack + 1) < order.margin,
+      gap >= 0
+    invariant errors[..i].is_sorted(), every j in 0..i { 6 <= errors[j] <= 2 * (slack + 1) }
+    invariant every j in 0..i {
+      min(@low.legs[j].clearance, @high.legs[j].clearance) >= -max_depth / 2
+    }
+
     while @low.upsets.get(next) is some(upset) and upset.first < legs.start(i + 2) {
       spread = try @spread_across(sections, upset, slack, gap + 1 + 2 * slack)
       slack = max(slack, spread + least_slack)

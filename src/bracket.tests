@@ -53,6 +53,18 @@ test "the bounds allow for members that swap places" {
   expect expect_within_bounds(sections, members) is some(furthest) and furthest > 100
 }
 
+// All of the members have the same water at a weir, but that says nothing about the sections below.
+test "a later upset doesn't shrink the bounds" {
+  weir = each(21, 30)
+  sections = List.filled_by(40, i => {
+    bed = if i == weir { 20.0 } else { 0.0 }
+    section(F64(if i < 20 { i } else { i + 90_000 }), rectangle(10.0, bed))
+  })
+
+  members = List.filled_by(5, n => scenario(10.0, 1.0 + 0.001 * F64(n)))
+  expect expect_within_bounds(sections, members) is some(furthest) and furthest > 100
+}
+
 test "every member's water is within the bounds, in an irregular river" (_seed: u8) {
   sections = any_irregular_river()
   (flow, roughness) = (F64(1 + Sim.below(130)), sim.one_of([0.03, 0.08]))

@@ -212,6 +212,8 @@ fn Solved.settle_or_keep(edit self, inquiry: Inquiry, take gap: Gap, edit kept: 
 }
 
 fn Solved.mouths(self, low: Size, high: Size) -> Mouths {
+  claim every rank in low..=high { result.least <= @at(rank).mouth.clearance <= result.most }
+
   var range = Mouths { least: Int.max_value(), most: Int.min_value() }
   for rank in low..=high {
     clearance = @at(rank).mouth.clearance

@@ -39,6 +39,28 @@ test "a step isn't calm if it's fast, or if friction takes much of the depth" {
   expect is_calm(flume, flume, reach, forcing, micro(2.0), micro(2.0)) == expected
 }
 
+// Near critical flow, the depth changes by nearly twice as much as the energy.
+test "a span starts with every depth whose energy is close enough" (_seed: u8) {
+  (channel, forcing) = (any_river(1).0[0].channel, Forcing.of(any_scenario()))
+  (below, above) = (Sim.below(margin / 2 - 1), any_gap())
+  for depth in 30_000..12_000_000 by 50_000 {
+    span = Span.around(channel, forcing, depth, below, above) else continue
+    own = any_handover(channel, forcing, depth).energy
+    for tenths in -20..=30 {
+      other = any_handover(
+        channel,
+        forcing,
+        depth + (if tenths < 0 { below } else { above }) * tenths / 10,
+      )
+      if other.energy < own - F64(below) or other.energy > own + F64(above) { continue }
+      expect span.least.energy <= other.energy + 0.01 and other.energy <= span.most.energy + 0.01
+      expect span.least.conveyance <= other.conveyance <= span.most.conveyance
+    }
+
+    return
+  }
+}
+
 test "a span holds every scenario that starts in it" (_seed: u8) {
   (sections, _) = any_river(4)
   (channel, forcing) = (sections[0].channel, Forcing.of(any_scenario()))
