@@ -187,19 +187,7 @@ pub fn Bracket.settle_from(edit self, open_legs: Size) {
     }
   }
 
-  for i in reverse open_legs..@open_legs {
-    invariant identical(self, Bracket { ..old self, settled: @settled })
-    invariant every margins: List<Margin> {
-      every required: Clearance {
-        if (old self).continues(margins, open_legs, required) {
-          @settled.describes(margins, end_of(i, margins.size), required)
-        }
-      }
-    }
-
-    @settled.add(i + 1, @low.legs[i])
-  }
-
+  for i in reverse open_legs..@open_legs { @settled.add(i + 1, @low.legs[i]) }
   @open_legs = open_legs
 }
 
@@ -217,7 +205,6 @@ fn Bracket.legs_for_lists(self, errors: [Int], inquiry: Inquiry, mouths: Mouths)
 
   var needed: Size = 0, ceiling = mouths.most
   for i, error in errors {
-    invariant needed <= i
     invariant every member: List<Margin> {
       if @encloses(member, errors, inquiry.required, mouths) {
         reaches_down_to(member, first_of(i + 1), ceiling) and every j in needed..i {
@@ -240,7 +227,6 @@ fn Bracket.legs_for_lists(self, errors: [Int], inquiry: Inquiry, mouths: Mouths)
             or @keeps_lists(member, i, inquiry.required))
       }
     } by {
-      is_bounded(member, i + 1, @low.legs[i], @high.legs[i], error, inquiry.required)
       lists_are_shared(
         member,
         i + 1,
@@ -279,8 +265,6 @@ fn Bracket.legs_for_verdict(self, errors: [Int], required: Clearance) -> Size {
         @keeps_verdict(member, i, required)
       }
     }
-  } by {
-    is_bounded(member, i + 1, @low.legs[i], @high.legs[i], errors[i], required)
   }
 
   for i, error in reverse errors {
@@ -308,9 +292,7 @@ fn Bracket.legs_for_weakest(self, errors: [Int], required: Clearance, mouths: Mo
 
   var candidates = Int(mouths.least <= @ceiling), needed: Size = 0
   for i, error in errors {
-    invariant needed <= i, 0 <= candidates <= i + 1
     invariant every j in needed..i { not @is_candidate(errors, j) }
-    invariant needed == 0 or (@is_candidate(errors, needed - 1) and candidates >= 1)
     invariant if mouths.least <= @ceiling { candidates >= 1 + min(needed, 1) }
     invariant if candidates <= 1 {
       every j in 0..needed - 1 { not @is_candidate(errors, j) }
@@ -356,9 +338,6 @@ fn Bracket.depth_errors(self, sections: [Section]) -> List<Int>? {
       4 * (slack + 1) < order.margin,
       gap >= 0
     invariant errors[..i].is_sorted(), every j in 0..i { 6 <= errors[j] <= 2 * (slack + 1) }
-    invariant every j in 0..i {
-      min(@low.legs[j].clearance, @high.legs[j].clearance) >= -max_depth / 2
-    }
 
     while @low.upsets.get(next) is some(upset) and upset.first < legs.start(i + 2) {
       spread = try @spread_across(sections, upset, slack, gap + 1 + 2 * slack)

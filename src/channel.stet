@@ -179,10 +179,6 @@ pub proof fn bottoms_rise(channel: Channel, lower: Int, higher: Int) {
   require 0 <= lower <= higher < channel.bands.size
   claim 0.0 <= channel.bands[lower][0] <= channel.bands[higher][0]
   claim channel.bands[higher][1] <= F64(max_depth)
-
-  prove every i in lower..higher + 1 {
-    depth_in(channel.bands[lower][0]) <= depth_in(channel.bands[i][0])
-  }
 }
 
 pub proof fn band_follows(channel: Channel, index: Int) {
@@ -388,7 +384,6 @@ fn push_split_at_froude_peak(edit bands: List<Band>, band: Band) {
     if 0.0 <= rise < F64(band.top - band.bottom) {
       peak = band.bottom + (rise.floor().to_int() else panic("the peak is inside the band"))
       prove rise.floor() <= rise
-      prove band.bottom <= peak < band.top
       upper_banks = Banks { ..banks, base: band.wetted_at(peak + 1) }
       bands.push(Band { ..band, top: peak })
       bands.push(Band { ..band, bottom: peak + 1, banks: upper_banks })

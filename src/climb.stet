@@ -68,7 +68,6 @@ pub fn profiles(sections: [Section], scenarios: [Scenario]) -> List<List<Stage>>
     invariant identical(climb.sections, sections),
       climb.scenarios == scenarios,
       climb.count == max(i, 1)
-    invariant all.size == scenarios.size
     invariant every n in 0..all.size { all[n] == climb.water(n)[..i] }
 
     if i > 0 { climb.step() }
@@ -91,7 +90,6 @@ fn add_stages(edit all: [List<Stage>], batch: Batch) {
   }
 
   for done, n in batch.flagged {
-    invariant all.size == batch.size
     invariant every m in 0..all.size {
       all[m]
         == (old all)[m]

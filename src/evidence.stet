@@ -114,12 +114,7 @@ pub proof fn is_pinned_down(
   )
 
   balance = Balance.new(forcing, reach, downstream)
-  if can_trust(channel, balance) {
-    prove depth > 0
-      and is_slow_from(channel, balance, depth - 1)
-      and not has_enough(channel, balance, depth - 1)
-    plain.is_the_only_answer(channel, balance, depth)
-  }
+  if can_trust(channel, balance) { plain.is_the_only_answer(channel, balance, depth) }
 }
 
 // Returns what a lane works out, from a band that it has fetched.
@@ -144,13 +139,7 @@ pub proof fn trials_agree(channel: Channel, index: Int, balance: Balance, lane: 
   (depth, band) = (depth_in(lane), channel.band(index))
   prove channel.bands[index][0] == F64(band.bottom) and channel.bands[index][1] == F64(band.top)
   band_is_found(channel, index, depth)
-  prove identical(channel.band_at(depth), band)
-  prove identical(lane, F64(depth))
-  prove identical(lane - channel.bands[index][0], F64(depth) - F64(band.bottom)) by {
-    cases band.bottom == 0
-  }
-
-  prove identical(F64(depth) - F64(band.bottom), F64(depth - band.bottom))
+  prove identical(lane - channel.bands[index][0], F64(depth) - F64(band.bottom))
 }
 
 // Whether a scenario starts as the plain solver does, and then takes plain steps.
@@ -209,6 +198,4 @@ pub proof fn run_is_plain(steps: [Step], sections: [Section], scenario: Scenario
   }
 
   claim every i in 0..steps.size { plain.profile(sections, scenario)[i] == steps[i].stage }
-
-  prove plain.is_chain(steps, sections, scenario)
 }

@@ -109,7 +109,6 @@ pub fn Batch.add(edit self, progress: Progress) {
   }
 
   if @size % width == 0 { @groups.push(Lanes {}) }
-  proof zero_has_no_bits()
   @groups[@size / width].start(@size % width, progress)
   @size += 1
 }
@@ -204,7 +203,6 @@ fn list_missed(groups: [Lanes], edit missed: List<Size>) {
 
   missed.clear()
   for g, lanes in groups {
-    invariant is_rising(missed), every n in missed { n < g * width and is_missed(groups, n) }
     invariant every n in 0..g * width { not is_missed(groups, n) or missed.has(n) }
 
     var remaining = lanes.missed
@@ -224,8 +222,6 @@ fn list_missed(groups: [Lanes], edit missed: List<Size>) {
       remaining = masks.clear_first_set_bit(remaining)
       spec from = k + 1
     }
-
-    proof zero_has_no_bits()
   }
 }
 
@@ -280,8 +276,6 @@ fn settle_missed(
 
   flagged.clear()
   for j, n in missed {
-    invariant groups.size == (old groups).size,
-      every g in 0..groups.size { groups[g].used == (old groups)[g].used }
     invariant every m in flagged { missed[..j].has(m) }
     invariant every done in 0..j {
       is_settled(groups, old groups, flagged, missed[done], channel, reach)
@@ -292,7 +286,6 @@ fn settle_missed(
     }
 
     prove not missed[..j].has(n)
-    prove is_untouched(groups, old groups, n)
     is_flagged = groups[n / width].settle(
       n % width,
       searches[j / search.width],
@@ -374,7 +367,6 @@ fn Lanes.start(edit self, k: Int, progress: Progress) {
 
   forcing = progress.forcing
   (@flow_squared[k], @friction[k]) = (forcing.flow_squared, forcing.friction)
-  proof set_bit_if(@used, k, true)
   @used |= u64(1) << k
   @most_flow_squared = max(@most_flow_squared, forcing.flow_squared)
   @forecast.start(k, forcing)
@@ -402,7 +394,6 @@ simd fn try_forecasts(
   simd512.enable()
   seats.forget_section()
   for edit lanes in groups {
-    invariant groups.size == (old groups).size
     invariant every g in 0..groups.size { groups[g].is_before((old groups)[g]) }
 
     lanes.forecast.guess(channel.sketch, reach)
@@ -413,7 +404,7 @@ simd fn try_forecasts(
   // The first lane tends to have the lowest water.
   lowest = next.sketch.find_band(first.forecast.depth[0] - F32(next.bed - channel.bed)) - 2
   for g, edit lanes in groups {
-    invariant groups.size == (old groups).size, seats.is_for(channel)
+    // Each earlier group's lanes are solved, or are marked as missed.
     invariant every done in 0..g { groups[done].is_tried((old groups)[done], channel, reach) }
     invariant every later in g..groups.size { groups[later].is_before((old groups)[later]) }
 
@@ -435,7 +426,6 @@ inline fn Lanes.check_depths(edit self, seats: Seats, reach: Reach) {
   measures = @measure(seats, reach)
   var wrong = [0.0; width]
   each_lane(k => {
-    invariant identical(self, Lanes { ..old self, energy: @energy, conveyance: @conveyance })
     invariant every j in 0..k { @has_verdict(old self, j, wrong[j] > 0.0, seats, reach) }
     invariant every j in k..width { identical(@handover(j), (old self).handover(j)) }
 
@@ -454,11 +444,7 @@ inline fn Lanes.check_depths(edit self, seats: Seats, reach: Reach) {
     wrong[k] = if is_right { 0.0 } else { 1.0 }
   })
 
-  failed = lanes_where(k => wrong[k] > 0.0)
-  @missed = @used & failed
-  prove every k in 0..64 {
-    has_bit(@missed, k) == (has_bit(@used, k) and has_bit(failed, k))
-  }
+  @missed = @used & lanes_where(k => wrong[k] > 0.0)
 }
 
 // The water at each lane's depth.
@@ -485,7 +471,6 @@ inline fn Lanes.measure(self, seats: Seats, reach: Reach) -> Measures {
     invariant every j in 0..32 * half { all.is_of(self, j, seats, reach) }
 
     each_lane_in(half, k => {
-      invariant every j in 0..32 * half { all.is_of(self, j, seats, reach) }
       invariant every j in 32 * half..k {
         identical(all.water(j), @water(j, seats))
           and identical(radicand[j], @water(j, seats).radicand())
@@ -513,14 +498,12 @@ inline fn Lanes.measure(self, seats: Seats, reach: Reach) -> Measures {
     spec closer = root
     each_lane_in(half, k => {
       invariant every j in 32 * half..k { identical(root[j], final_root(radicand[j], closer[j])) }
-      invariant every j in k..width { identical(root[j], closer[j]) }
 
       root[k] = final_root(radicand[k], root[k])
     })
 
     each_lane_in(half, k => {
       invariant every j in 0..k { all.is_of(self, j, seats, reach) }
-      invariant every j in k..32 * half + 32 { identical(all.water(j), @water(j, seats)) }
 
       all.conveyance[k] = seats.banks(k).hold(all.water(k).conveyance_with(root[k]))
       all.inverse[k] = @balance(k, reach).inverse(all.area[k], all.conveyance[k])

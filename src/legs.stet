@@ -301,7 +301,6 @@ fn note_section(
   keep_records(edit records, batch.groups, bit, capacity, required)
   spec unflagged = records
   for done, n in batch.flagged {
-    invariant records.size == batch.groups.size
     invariant every m in 0..batch.size {
       identical(
         records[m / width].lane(m % width),
@@ -334,18 +333,6 @@ simd fn keep_records(
   simd512.enable()
   (dry_key, wanted, mask) = (dry_key_of(capacity, bit), F64(64 * required), u64(1) << bit)
   for g, edit record in records {
-    invariant records.size == groups.size
-    invariant every done in 0..g {
-      every k in 0..width {
-        identical(
-          records[done].lane(k),
-          (old records)[done].lane(k).after(groups[done].depth[k], bit, capacity, required),
-        )
-      }
-    }
-
-    invariant every later in g..groups.size { identical(records[later], (old records)[later]) }
-
     lanes = groups[g]
     each_lane(k => {
       invariant every j in 0..k {

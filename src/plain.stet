@@ -100,6 +100,7 @@ pub fn solve_balance(
   }
 
   for at, range in reverse ranges {
+    // No higher range has a depth that balances.
     invariant every later in at..ranges.size { not crosses(channel, balance, ranges[later]) }
 
     if has_enough(channel, balance, range.low) or not has_enough(channel, balance, range.high) {
@@ -151,10 +152,8 @@ pub fn slow_ranges(channel: Channel, flow_squared: F64) -> List<Range> {
   for i in 0..channel.bands.size {
     invariant are_slow_below(ranges, channel, flow_squared, channel.depths_below(i))
 
-    spec before = ranges
     part = slow_part(channel, i, flow_squared)
     if part is some(range) { join(edit ranges, range) }
-    proof one_more_band(before, ranges, channel, flow_squared, i, part)
   }
 
   ranges

@@ -83,7 +83,7 @@ pub const padded_to = 64
 const block = 16
 
 pub fn Profiles.of_scenario(self, n: Size) -> [Reading] {
-  claim every i in 0..min(@stride, result.size) { result[i] == @at(n, i) }
+  claim result.size == @stride, every i in 0..@stride { result[i] == @at(n, i) }
 
   @readings.chunk(n, @stride)
 }
@@ -138,8 +138,6 @@ pub fn profiles(sections: [Section], scenarios: [Scenario], required: Clearance)
     invariant identical(climb.sections, sections),
       climb.scenarios == scenarios,
       climb.count == max(i, 1)
-    invariant recent.size == scenarios.size.ceil_div(width),
-      all.stride == sections.size.round_up(padded_to)
     invariant every n in 0..scenarios.size {
       every j in 0..i {
         is_stored = j < i - i % block or i == sections.size
@@ -209,7 +207,6 @@ fn read_section(
   take_readings(edit recent, row, batch.groups, section, required)
   spec unflagged = recent
   for done, n in batch.flagged {
-    invariant keeps_other_rows(recent, old recent, row)
     invariant every m in 0..batch.size {
       reading = unflagged[m / width][row][m % width]
       recent[m / width][row][m % width]
@@ -243,7 +240,6 @@ simd fn take_readings(
   simd512.enable()
   gauge = Gauge.new(section, required)
   for g, lanes in groups {
-    invariant recent.size == (old recent).size
     invariant every done in 0..g {
       every k in 0..width { recent[done][row][k] == gauge.read(groups[done].depth[k]) }
     }
@@ -303,14 +299,9 @@ simd fn Profiles.store(edit self, recent: [Block], start: Size, scenario_count: 
 
   simd512.enable()
   for group in 0..scenario_count.ceil_div(block) {
-    invariant @stride == old @stride
-    invariant every n in 0..group * block { @has_stored(old self, recent, start, n) }
-    invariant every n in group * block..scenario_count + block { @is_unchanged(old self, n) }
-
     first = group * block
     square = square_of(recent[first / width], first % width / block * block)
     for k in 0..block {
-      invariant @stride == old @stride
       invariant every n in 0..first + k { @has_stored(old self, recent, start, n) }
       invariant every n in first + k..scenario_count + block { @is_unchanged(old self, n) }
 
@@ -344,10 +335,7 @@ inline fn Profiles.put_column(
   claim @stride == old @stride
   claim every i in 0..block { @at(n, start + i) == square[i][k] }
   claim every i in 0..start { @at(n, i) == (old self).at(n, i) }
-  claim every other: Size { other == n or @is_unchanged(old self, other) } by {
-    prove if other < n { other * @stride + @stride <= n * @stride }
-    prove if other > n { other * @stride >= n * @stride + @stride }
-  }
+  claim every other: Size { other == n or @is_unchanged(old self, other) }
 
   edit profile = @readings[n * @stride + start..][..block]
   for i in 0..block { profile[i] = square[i][k] }

@@ -113,21 +113,11 @@ pub simd fn run(edit searches: [Search], count: Size, channel: Channel) {
   simd.enable_gathers()
   simd512.enable()
   spec start = searches
-  for i, edit lanes in searches {
-    invariant searches.size == start.size
-    invariant every j in 0..i { searches[j].follows(start[j], channel) }
-    invariant every j in i..searches.size { identical(searches[j], start[j]) }
-
-    lanes.begin(min(count - i * width, width))
-    proof has_begun(lanes, start[i], channel)
-  }
-
+  for i, edit lanes in searches { lanes.begin(min(count - i * width, width)) }
   for _ in 0..max_rounds {
-    invariant searches.size == start.size
     invariant every j in 0..searches.size { searches[j].follows(start[j], channel) }
 
     for i, edit lanes in searches {
-      invariant searches.size == start.size
       invariant every j in 0..searches.size { searches[j].follows(start[j], channel) }
       invariant every j in 0..i { searches[j].is_seated(channel) }
 
@@ -135,18 +125,12 @@ pub simd fn run(edit searches: [Search], count: Size, channel: Channel) {
     }
 
     for i, edit lanes in searches {
-      invariant searches.size == start.size
-      invariant every j in 0..searches.size {
-        searches[j].follows(start[j], channel) and searches[j].is_seated(channel)
-      }
-
       invariant every j in 0..i { searches[j].unsettled == 0 or searches[j].is_measured() }
 
       if lanes.unsettled != 0 { lanes.measure() }
     }
 
     for i, edit lanes in searches {
-      invariant searches.size == start.size
       invariant every j in 0..searches.size {
         searches[j].follows(start[j], channel) and searches[j].is_seated(channel)
       }
@@ -197,9 +181,6 @@ inline fn Search.find_bands(edit self, channel: Channel) {
   indexes = channel.sketch.find_bands(depths)
   for k in 0..width { @slow_limit[k] = channel.slow_limits[Int(indexes[k])] }
   channel.fetch_bands(indexes, edit @band)
-  prove every k in 0..width { is_fetched(@packed_band(k), @slow_limit[k], channel) } by {
-    prove identical(@packed_band(k), channel.bands[Int(indexes[k])])
-  }
 }
 
 inline fn Search.banks(self, k: Int) -> Banks { Banks.unpacked(field => @band[field][k]) }
@@ -224,10 +205,6 @@ inline fn Search.step(edit self) {
   claim every k in 0..width { identical(@bounds(k), (old self).narrowed(k)) }
 
   for k in 0..width {
-    invariant identical(@balance, old @balance),
-      identical(@band, old @band),
-      identical(@slow_limit, old @slow_limit),
-      identical(@own_conveyance, old @own_conveyance)
     invariant every j in 0..k { identical(@bounds(j), (old self).narrowed(j)) }
     invariant every j in k..width { identical(@bounds(j), (old self).bounds(j)) }
 

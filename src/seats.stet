@@ -104,7 +104,6 @@ inline fn Seats.seat_apart(
   claim identical(@shared, old @shared)
   claim every k in 0..width { is_seat(@band(k), channel, flows_squared[k]) } by {
     bottoms_rise(channel, 0, Int(indexes[k]))
-    prove if @exact[1][k] != -1.0 { identical(@band(k), channel.bands[Int(indexes[k])]) }
   }
 
   channel.fetch_bands(indexes, edit @exact)
@@ -112,11 +111,7 @@ inline fn Seats.seat_apart(
 
   // The slow limits rise with the bands, so one test usually serves for all of the lanes.
   var lowest = u32.max_value()
-  for k in 0..width {
-    invariant every j in 0..k { lowest <= indexes[j] }
-
-    lowest = min(lowest, indexes[k])
-  }
+  for k in 0..width { lowest = min(lowest, indexes[k]) }
 
   if most_flow_squared < F64(channel.slow_limits[Int(lowest)]) {
     prove every k in 0..width { is_within_limit(channel, flows_squared[k], @exact[0][k]) } by {
@@ -127,13 +122,7 @@ inline fn Seats.seat_apart(
   }
 
   for k, index in indexes {
-    invariant every field in 0..8 { field == 1 or identical(@exact[field], fetched[field]) }
     invariant every j in k..width { identical(@exact[1][j], fetched[1][j]) }
-    invariant every j in 0..k {
-      @exact[1][j] == -1.0
-        or (identical(@exact[1][j], fetched[1][j])
-          and is_within_limit(channel, flows_squared[j], @exact[0][j]))
-    }
 
     if flows_squared[k] >= F64(channel.slow_limits[Int(index)]) { @exact[1][k] = -1.0 }
   }

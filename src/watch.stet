@@ -2,7 +2,6 @@
 // kept. The plain versions, which define the answers, judge whole profiles with safety.stet.
 part proofs/watch
 
-import masks
 import ./channel { depth_in, is_depth }
 import ./climb { Climb }
 import ./evidence { is_profile }
@@ -86,7 +85,6 @@ pub proof fn findings_are_judged(
   }
 
   prove is_margin(found.margin, sections, stages)
-  safety.margin_decides(found.margin, sections, stages, required)
 }
 
 // A set of sections, with a bit for each. The last word is never zero.
@@ -100,13 +98,7 @@ pub fn Positions.of(positions: [Size]) -> Positions {
   claim every i: Size { result.has(i) == positions.has(i) }
 
   var set = Positions {}
-  for done, i in positions {
-    invariant every j: Size { set.has(j) == positions[..done].has(j) }
-
-    prove every bit in 0..64 { has_bit(u64(1) << (i % 64), bit) == (bit == i % 64) }
-    set.add_word(i / 64, u64(1) << (i % 64))
-  }
-
+  for i in positions { set.add_word(i / 64, u64(1) << (i % 64)) }
   set
 }
 
@@ -115,7 +107,6 @@ fn Positions.add_word(edit self, index: Size, word: u64) {
     @has(i) == ((old self).has(i) or (i / 64 == index and has_bit(word, i % 64)))
   }
 
-  proof zero_has_no_bits()
   if word == 0 { return }
   @words.grow_to(index + 1, 0)
   @words[index] |= word
@@ -196,16 +187,6 @@ pub fn Findings.add(edit self, number: Size, leg: Leg) {
         @describes(margins, first, required)
       }
     }
-  } by {
-    leg_extends(
-      self,
-      old self,
-      leg,
-      margins,
-      first_of(number),
-      end_of(number, margins.size),
-      required,
-    )
   }
 
   word = legs.start(number) / 64
@@ -240,7 +221,6 @@ pub fn margins(sections: [Section], scenarios: [Scenario]) -> List<Margin> {
     invariant identical(climb.sections, sections),
       climb.scenarios == scenarios,
       climb.count == max(i, 1)
-    invariant least.size == scenarios.size.ceil_div(width), is_flagged.size == scenarios.size
     invariant every n in 0..scenarios.size {
       is_least(least[n / width][n % width], is_flagged[n], sections, climb.water(n), i)
     }

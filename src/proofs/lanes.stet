@@ -127,12 +127,9 @@ proof fn accepted_is_plain(
 
   (balance, depth) = (Balance.new(forcing, reach, downstream), depth_in(lane))
   if channel.bands.find_where(each => identical(band, each)) is some(b) {
-    bottoms_rise(channel, b, b)
-    prove is_depth(lane)
     evidence.trials_agree(channel, b, balance, lane)
     prove evidence.is_within_limit(channel, forcing.flow_squared, F64(depth))
     prove evidence.seems_lowest(channel, balance, depth)
-    prove evidence.is_enough(channel, balance, depth, accepted_handover(band, balance, lane))
     evidence.is_pinned_down(
       channel,
       forcing,
@@ -141,8 +138,6 @@ proof fn accepted_is_plain(
       depth,
       accepted_handover(band, balance, lane),
     )
-  } else {
-    prove false
   }
 }
 

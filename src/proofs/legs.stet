@@ -153,9 +153,6 @@ proof fn starts_blank(lane: Lane, margins: [Margin], first: Size, required: Clea
     lane.second_key == F64.infinity(),
     lane.nearest == F64.infinity()
   claim lane.sums_up(margins, first, required)
-
-  zero_has_no_bits()
-  prove lane.sums_up_with(margins, first, required, first, first)
 }
 
 proof fn key_is_close(depth: F64, capacity: Int, bit: Size, required: Clearance) {
@@ -187,7 +184,6 @@ proof fn counts_on(cleared: F64, count: Int) {
   claim cleared + 1.0 == F64(count + 1), cleared + 0.0 == F64(count)
 
   prove cleared + 1.0 == F64(count) + F64(1)
-  prove cleared + 0.0 == F64(count) + F64(0)
 }
 
 proof fn keys_follow(
@@ -249,10 +245,7 @@ proof fn one_more_section(
     }
   } by {
     prove next.has_nearest(more, first, required)
-    prove next.has_bits(more, first) by {
-      set_bit_if(lane.overtopped, bit, margin.clearance < 0)
-      set_bit_if(lane.flagged, bit, is_flagged)
-    }
+    prove next.has_bits(more, first)
 
     if first < last {
       keys_follow(lane, margins, first, weakest, margin, key, F64(64 * required), u64(1) << bit)
@@ -268,12 +261,8 @@ proof fn one_more_section(
     prove next.has_keys(more, first, new_weakest)
 
     new_stop = if stop == last and margin.clearance >= required { last + 1 } else { stop }
-    prove (lane.least_key >= F64(64 * required)) == (stop == last)
-    prove (smaller(key, lane.least_key) >= F64(64 * required)) == (new_stop > stop)
     counts_on(lane.cleared, stop - first / 64 * 64)
-    prove next.cleared == F64(new_stop - first / 64 * 64)
     prove next.has_cleared(more, first, required, new_stop)
-    prove next.sums_up_with(more, first, required, new_weakest, new_stop)
   }
 }
 
@@ -289,8 +278,6 @@ proof fn lead_is_bounded(least: F64, second: F64, weakest: (Room, u8), other: (R
     is_key(least, 64 * weakest.0 + weakest.1)
   require least <= second < F64(64 * other.0 + other.1) + 0.6
   claim least_gap(second - least) <= other.0 - weakest.0
-
-  gap_is_bounded(second - least, other.0 - weakest.0)
 }
 
 proof fn key_is_read(key: F64, whole: Int) {
@@ -333,7 +320,6 @@ proof fn lane_is_read_with(
 
   end = margins.size
   key_is_read(lane.least_key, whole_key(margins, weakest))
-  prove lane.cleared.to_int() == stop - first / 64 * 64
   leg = lane.leg(required, last_depth)
   prove leg.clearance == margins[weakest].clearance
     and first / 64 * 64 + Int(leg.weakest) == weakest
@@ -353,8 +339,5 @@ proof fn lane_is_read_with(
       and (margins[i].clearance - required).abs() >= leg.leeway
   } by {
     gap_is_bounded(lane.nearest, margins[i].clearance.abs())
-    gap_is_bounded(lane.nearest, (margins[i].clearance - required).abs())
   }
-
-  prove leg.has_first_too_close(margins, first, end, required)
 }

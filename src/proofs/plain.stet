@@ -54,31 +54,6 @@ proof fn band_has_its_depths(channel: Channel, index: Size, flow_squared: F64) {
   band_follows(channel, index)
 }
 
-proof fn one_more_band(
-  before: [Range],
-  ranges: [Range],
-  channel: Channel,
-  flow_squared: F64,
-  i: Size,
-  part: Range?,
-) {
-  require i < channel.bands.size
-  require are_slow_below(before, channel, flow_squared, channel.depths_below(i))
-  require is_slow_part(part, channel, flow_squared, channel.band(i))
-  require are_apart(ranges), every range in ranges { range.high < channel.depths_below(i + 1) }
-  require every depth: Depth {
-    holds(ranges, depth)
-      == (holds(before, depth) or (part is some(range) and range.low <= depth <= range.high))
-  }
-
-  claim are_slow_below(ranges, channel, flow_squared, channel.depths_below(i + 1))
-
-  band_follows(channel, i)
-  if changes_once(channel, flow_squared) {
-    prove changes_once_in(channel, flow_squared, channel.band(i))
-  }
-}
-
 // The water is short of energy at the range's low end, and has enough at its high end.
 spec fn crosses(channel: Channel, balance: Balance, range: Range) -> Bool {
   not has_enough(channel, balance, range.low) and has_enough(channel, balance, range.high)
@@ -101,15 +76,12 @@ proof fn is_in_a_crossing(channel: Channel, balance: Balance, ranges: [Range], d
     ranges[i].low < depth <= ranges[i].high and crosses(channel, balance, ranges[i])
   }
 
-  prove holds(ranges, depth) and holds(ranges, depth - 1)
-
   if ranges.find_where(range => range.low <= depth <= range.high) is some(i) {
     range = ranges[i]
     prove range.low < depth
     prove every other in range.low..range.high + 1 { holds(ranges, other) }
     stays_enough(channel, balance, range.low, depth - 1)
     stays_enough(channel, balance, depth, range.high)
-    prove crosses(channel, balance, ranges[i])
   }
 }
 
@@ -160,7 +132,6 @@ proof fn found_the_highest(
       if other > depth and balances(channel, balance, other) { false }
     } by {
       is_in_a_crossing(channel, balance, ranges, other)
-      prove other <= range.high
       stays_enough(channel, balance, depth, other - 1)
     }
   }
@@ -180,6 +151,4 @@ pub proof fn is_the_only_answer(channel: Channel, balance: Balance, depth: Depth
   } by {
     if other > depth { stays_enough(channel, balance, depth, other - 1) }
   }
-
-  prove balances(channel, balance, depth)
 }

@@ -89,8 +89,6 @@ spec fn is_plain_reading(
 proof fn flag_is_last_bit(section: Section, depth: Depth, required: Clearance) {
   claim plain_reading(section, Stage { depth, is_flagged: true }, required)
     == plain_reading(section, Stage { depth, is_flagged: false }, required) | 1
-
-  prove plain_reading(section, Stage { depth, is_flagged: false }, required) % 2 == 0
 }
 
 spec fn keeps_other_rows(now: [Block], was: [Block], row: Int) -> Bool {
@@ -125,6 +123,4 @@ proof fn readings_are_whole(
   }
 
   claim all.has_profile(n, sections, scenario, required)
-
-  prove every i in 0..sections.size { reads_as(all.at(n, i), sections[i], stages[i], required) }
 }

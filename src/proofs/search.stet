@@ -75,12 +75,6 @@ spec fn Search.follows(self, start: Search, channel: Channel) -> Bool {
     }
 }
 
-proof fn has_begun(now: Search, start: Search, channel: Channel) {
-  require identical(now.balance, start.balance), now.strayed != 0
-  require every k in 0..width { now.bounds(k).is_fresh(start.depth[k]) }
-  claim now.follows(start, channel)
-}
-
 proof fn stays_backed(
   bounds: Bounds,
   trial: Trial,
@@ -102,7 +96,6 @@ proof fn stays_backed(
   claim bounds.after(trial, is_slow, is_lowest).is_backed(channel, balance)
 
   neighbors(bounds.depth)
-  prove is_depth(bounds.depth - 1.0) and depth_in(bounds.depth - 1.0) == depth_in(bounds.depth) - 1
 }
 
 proof fn lane_is_narrowed(lanes: Search, k: Int, channel: Channel) {
@@ -118,7 +111,6 @@ proof fn lane_is_narrowed(lanes: Search, k: Int, channel: Channel) {
     and balance.flow_squared < F64(lanes.slow_limit[k])
   is_lowest = is_slow and trial.terms.is_surely_lowest() and depth > band[0]
   prove identical(lanes.narrowed(k), lanes.bounds(k).after(trial, is_slow, is_lowest))
-  prove is_depth(depth) and depth > 0.0
   if is_slow {
     if range_list(0, channel.bands.size).first_where(
       b => identical(band, channel.bands[b])
@@ -126,7 +118,6 @@ proof fn lane_is_narrowed(lanes: Search, k: Int, channel: Channel) {
     ) is some(b) {
       trials_agree(channel, b, balance, depth)
       prove evidence.is_within_limit(channel, balance.flow_squared, F64(depth_in(depth)))
-      prove evidence.seems_slow(channel, balance, depth_in(depth))
       prove if is_lowest { evidence.seems_lowest(channel, balance, depth_in(depth)) }
     } else {
       prove false
@@ -154,8 +145,6 @@ proof fn has_stepped(now: Search, before: Search, start: Search, channel: Channe
 proof fn has_ended(now: Search, start: Search, k: Int, channel: Channel) {
   require 0 <= k < width, now.follows(start, channel), is_whole(start.guess(k))
   claim now.is_sound(k, channel, start.balance_of(k))
-
-  prove now.bounds(k).is_backed(channel, start.balance_of(k))
 
   neighbors(now.short[k])
 }

@@ -1,4 +1,4 @@
-// Why the least of some floats is the least clearance, and why legs add up to findings.
+// Why the least of some floats is the least clearance, and what adding a leg does to findings.
 part of watch
 
 // Whether a lane's float and flag sum up the first `count` sections.
@@ -46,7 +46,6 @@ proof fn one_more_section(
 
   (capacity, depth) = (sections[i].capacity(), stages[i].depth)
   prove F64(capacity) - lane == F64(capacity) - F64(depth)
-  prove F64(capacity) - lane == F64(safety.clearance(sections[i], stages[i]))
 }
 
 proof fn least_is_margin(
@@ -62,8 +61,6 @@ proof fn least_is_margin(
   require is_least(least, margin.is_flagged, sections, stages, sections.size)
   require least.to_int() == margin.clearance
   claim is_margin_of(margin, sections, scenario)
-
-  prove is_margin(margin, sections, stages)
 }
 
 // Whether these are the earlier findings along with a leg's, whose bits are in this word.
@@ -87,40 +84,4 @@ spec fn Findings.is_joined(self, was: Findings, word: Int, leg: Leg) -> Bool {
     and every i: Size {
       @flagged.has(i) == (was.flagged.has(i) or (i / 64 == word and has_bit(leg.flagged, i % 64)))
     }
-}
-
-proof fn leg_extends(
-  now: Findings,
-  was: Findings,
-  leg: Leg,
-  margins: [Margin],
-  first: Int,
-  end: Int,
-  required: Clearance,
-) {
-  require now.is_joined(was, first / 64, leg), margins.size <= 1 << 48
-  claim if was.describes(margins, end, required) and leg.describes(margins, first, end, required) {
-    now.describes(margins, first, required)
-  }
-
-  if was.describes(margins, end, required) and leg.describes(margins, first, end, required) {
-    prove every i: Size {
-      if i / 64 == first / 64 {
-        has_bit(leg.overtopped, i % 64) == (first <= i < end and margins[i].clearance < 0)
-          and has_bit(leg.flagged, i % 64) == (first <= i < end and margins[i].is_flagged)
-      }
-    }
-
-    prove (leg.flagged != 0) == any i in first..end { margins[i].is_flagged } by {
-      zero_has_no_bits()
-      prove every i in first..end { has_bit(leg.flagged, i % 64) == margins[i].is_flagged }
-      if leg.flagged != 0 {
-        bit = masks.first_set_bit(leg.flagged)
-        prove margins[first / 64 * 64 + bit].is_flagged
-      }
-    }
-
-    prove now.has_weakest(margins, first)
-    prove now.has_first_too_close(margins, first, required)
-  }
 }
