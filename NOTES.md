@@ -23,6 +23,7 @@ SPEC.md is a brief, so these were decided here. A modeler should confirm them.
 - A flagged section takes the highest of its critical depths. If no depth up to 100 km would do, it takes 100 km.
 - With no flow, a section whose bed is at or above the water is dry, and so is flagged.
 - A stretch is a run of neighboring sections that are too close on either bank, around the one with the least clearance. A tie goes to the one nearest the sea.
+- If the lowest flow that loses the clearance does so at several sea levels or roughnesses, the summary names the one that leaves the least. Any other tie between scenarios goes to the one whose row is printed first.
 - Numbers are read to the nearest millionth. Heights have to be within 10 km of zero, and stations and offsets within 100,000 km. `--help` gives the options' ranges.
 - An option's values are sorted, and repeats are dropped. It can have up to a million. A range includes TO only if a step lands on it.
 - Rows are printed by sea level, then roughness, then flow, and then station.
