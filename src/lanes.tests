@@ -1,7 +1,7 @@
 import sim
 import ./climb
 import ./shapes {
-  any_river, any_scenario, lowland_river, rectangle, scenario, section, with_floodplain,
+  any_river, any_scenario, lowland_river, points_of, rectangle, scenario, section, with_floodplain,
 }
 
 fn expect_plain_answers(sections: [Section], scenarios: [Scenario]) {
@@ -28,6 +28,13 @@ test "so do extreme scenarios, in extreme rivers" {
   }
 
   expect_plain_answers(sections, scenarios)
+}
+
+// The friction slope in the sluice is so steep that the forecast above it overflows.
+test "so does a flood through a sluice, below a section with many points" {
+  valley = points_of(List.filled_by(19, i => (100.0 * F64(i), 0.25 * F64(i))))
+  sections = [section(0.0, rectangle(0.1, 0.0)), section(20_000.0, valley)]
+  expect_plain_answers(sections, [scenario(1000.0, 1.0, roughness: 0.1)])
 }
 
 // These levels pass through the floodplain's, where the larger flows have two solutions or none.
