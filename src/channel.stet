@@ -40,7 +40,7 @@ pub type Channel {
   pub readonly slow_limits: List<F32>,
   pub readonly sketch: Sketch,
 }
-  claim @slow_limits.size == @bands.size, are_in_order(@bands)
+  claim @slow_limits.size == @bands.size, @sketch.band_count == @bands.size, are_in_order(@bands)
 
 pub spec fn are_in_order(bands: [PackedBand]) -> Bool {
   opaque

@@ -1,7 +1,8 @@
 import sim
 import ./climb
 import ./shapes {
-  any_river, any_scenario, lowland_river, points_of, rectangle, scenario, section, with_floodplain,
+  any_extreme_river, any_extreme_scenario, any_river, any_scenario, lowland_river, points_of,
+  rectangle, scenario, section, with_floodplain,
 }
 
 fn expect_plain_answers(sections: [Section], scenarios: [Scenario]) {
@@ -28,6 +29,13 @@ test "so do extreme scenarios, in extreme rivers" {
   }
 
   expect_plain_answers(sections, scenarios)
+}
+
+// Each is also solved alone, since the first lane of a group picks the band that the rest try.
+test "so do scenarios of any size, in irregular rivers of any size" (_seed: u8) {
+  (sections, scenarios) = (any_extreme_river(4), List.filled_by(6, _ => any_extreme_scenario()))
+  expect_plain_answers(sections, scenarios)
+  for chosen in scenarios { expect_plain_answers(sections, [chosen]) }
 }
 
 // The friction slope in the sluice is so steep that the forecast above it overflows.

@@ -65,6 +65,28 @@ pub fn any_irregular_river() -> List<Section> {
   })
 }
 
+// Returns a number from 10^low to 10^high, whose every order of size is as likely.
+pub fn any_magnitude(low: Int, high: Int) -> F64 {
+  F64(10).pow(F64(low) + F64(Sim.below(10 * (high - low) + 1)) / 10.0)
+}
+
+// Returns a river of any size that a survey can have, whose sections have up to 70 bands.
+pub fn any_extreme_river(size: Int) -> List<Section> {
+  gap = any_magnitude(-6, 6)
+  List.filled_by(size, i => {
+    (step, height) = (any_magnitude(-6, 6), any_magnitude(-4, 3))
+    pairs = List.filled_by(2 + Sim.below(35), k => {
+      (step * F64(k), height * F64(Sim.below(1000)) / 1000.0)
+    })
+
+    section(gap * F64(i), points_of(pairs))
+  })
+}
+
+pub fn any_extreme_scenario() -> Scenario {
+  scenario(any_magnitude(-7, 7), any_magnitude(-6, 4), any_magnitude(-7, 1))
+}
+
 pub fn any_scenario() -> Scenario {
   flow = F64(Sim.below(100)) * [0.01, 1.0, 15.0][Sim.below(3)]
   scenario(flow, F64(Sim.below(900)) / 100.0 - 3.003, F64(10 + Sim.below(50)) / 1000.0)

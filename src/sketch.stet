@@ -6,6 +6,8 @@ import ./channel { Band }
 type Table = [F32; 16]
 
 pub type Sketch {
+  pub readonly band_count: Size,
+
   // The bottom of each band. After the last come enough infinities to fill a whole stride.
   pub readonly bottoms: List<F32>,
   stride: u32,   // a power of two
@@ -16,8 +18,12 @@ pub type Sketch {
   cells_per_micrometer: F32,
   area: [Table; 3],
 }
+  claim 0 < @band_count <= @bottoms.size
 
 pub fn Sketch.new(bands: [Band]) -> Sketch {
+  require bands.size > 0
+  claim result.band_count == bands.size
+
   var stride = 1
   while 16 * stride < bands.size { stride *= 2 }
   bottoms = List.filled_by(bands.size.round_up(stride), i => if i < bands.size {
@@ -35,7 +41,14 @@ pub fn Sketch.new(bands: [Band]) -> Sketch {
     }
   }
 
-  Sketch { bottoms, stride: u32(stride), marks, cells_per_micrometer: 0.5 / F32(half_cell), area }
+  Sketch {
+    band_count: bands.size,
+    bottoms,
+    stride: u32(stride),
+    marks,
+    cells_per_micrometer: 0.5 / F32(half_cell),
+    area,
+  }
 }
 
 // Returns the quadratic that has the true area at the middle of a cell, and at both of its ends.
@@ -60,6 +73,10 @@ pub inline fn Sketch.area_at(self, depth: F32) -> (F32, F32) {
 
 // Returns the index of the last band that seems to start at or below a depth, or else 0.
 pub inline fn Sketch.find_band(self, depth: F32) -> Int {
+  // A forecast can be any float at all, and still has to get one of the bands.
+  claim never panics
+  claim 0 <= result < @band_count
+
   max(@bottoms.partition_point(bottom => bottom <= depth) - 1, 0)
 }
 

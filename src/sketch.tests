@@ -22,6 +22,18 @@ test "a depth that makes no sense still gets a band" {
   expect found == [0, 0, u32(channel.bands.size - 1)]
 }
 
+test "so does any float, by either search, however many bands there are" (
+  any_float: F32,
+  _seed: u8,
+) {
+  channel = valley(2 + Sim.below(150))
+  depths = [any_float, F32.infinity(), -F32.infinity(), F32.nan(), F32.max_value()]
+  for k, found in channel.sketch.find_bands(depths) {
+    expect Int(found) < channel.bands.size
+    expect 0 <= channel.sketch.find_band(depths[k]) < channel.bands.size
+  }
+}
+
 test "the area is close to the true one, in the channel and far above it" {
   channel = valley(100)
   depth = each(1_000_000, 3_333_333, 4_949_999, 30_000_000)
