@@ -77,7 +77,7 @@ pub inline fn Sketch.find_band(self, depth: F32) -> Int {
   claim never panics
   claim 0 <= result < @band_count
 
-  max(@bottoms.partition_point(bottom => bottom <= depth) - 1, 0)
+  max(@bottoms[..@band_count].partition_point(bottom => bottom <= depth) - 1, 0)
 }
 
 // Returns the index of each depth's band, by a binary search in every lane. A depth that's out of
