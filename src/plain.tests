@@ -88,6 +88,14 @@ test "a sliver of fast flow inside a band is found" {
     == [Range { low: 3_388_444, high: 4_054_977 }, Range { low: 4_068_248, high: max_depth }]
 }
 
+// This trickle is slow at the ditch's brim and a micrometer above it, but fast in between.
+test "so is one that's thinner than a micrometer" {
+  ditch = points_of([(0.0, 0.0), (0.016, 0.0), (0.016, 0.0008), (1000.0, 0.000801)])
+  river = [section(0.0, rectangle(1000.0, -10.0)), section(1.0, ditch)]
+  stages = profile(river, scenario(0.000001, 0.0009, roughness: 0.0))
+  expect stages[1] == Stage { depth: 900, is_flagged: false }
+}
+
 test "a flow that no depth can carry is flagged at the greatest depth" {
   slot = [section(0.0, rectangle(0.000001, 0.0)), section(1e6, rectangle(0.000001, 0.0))]
   expect profile(slot, scenario(1e7, 1.0)) == [Stage { depth: max_depth, is_flagged: true }; 2]
