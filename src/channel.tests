@@ -1,6 +1,6 @@
 import sim
 import ./model
-import ./shapes { any_points, micro, points_of, with_floodplain }
+import ./shapes { any_ditch, any_points, micro, points_of, with_floodplain }
 
 fn is_close(a: F64, b: F64) -> Bool { (a - b).abs() <= 1e-9 * (1.0 + b.abs()) }
 
@@ -47,6 +47,21 @@ test "the bands cover every depth, and the Froude number doesn't turn in one" (_
   }
 
   expect next == max_depth + 1
+}
+
+// The solvers only look at whole micrometers, and rely on the energy rising between slow ones.
+test "a flow that's slow at two neighboring depths is slow in between" (_seed: u8) {
+  points = if Sim.below(2) == 0 { any_ditch() } else { any_points(0.0) }
+  channel = Channel.new(points)
+  for index in 1..channel.bands.size {
+    above = channel.band(index).bottom
+    ends = [above - 1, above].map(depth => channel.band_at(depth).wetted_at(depth))
+    limit = min(ends[0].critical_flow_squared(), ends[1].critical_flow_squared())
+    for tenths in 1..10 {
+      water = model.shape(points, units.to_float(channel.bed + above) - 1e-7 * F64(tenths))
+      expect gravity * water.area.powi(3) >= (1.0 - 1e-6) * limit * water.width
+    }
+  }
 }
 
 test "the inverse cube root has 13 digits" (fraction: u16, exponent: i8) {

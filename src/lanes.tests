@@ -1,8 +1,8 @@
 import sim
 import ./climb
 import ./shapes {
-  any_extreme_river, any_extreme_scenario, any_river, any_scenario, lowland_river, points_of,
-  rectangle, scenario, section, with_floodplain,
+  any_ditch, any_extreme_river, any_extreme_scenario, any_magnitude, any_river, any_scenario,
+  lowland_river, points_of, rectangle, scenario, section, with_floodplain,
 }
 
 fn expect_plain_answers(sections: [Section], scenarios: [Scenario]) {
@@ -43,6 +43,15 @@ test "so does a flood through a sluice, below a section with many points" {
   valley = points_of(List.filled_by(19, i => (100.0 * F64(i), 0.25 * F64(i))))
   sections = [section(0.0, rectangle(0.1, 0.0)), section(20_000.0, valley)]
   expect_plain_answers(sections, [scenario(1000.0, 1.0, roughness: 0.1)])
+}
+
+test "so do trickles that spill from a ditch onto a shelf" (_seed: u8) {
+  ditch = any_ditch()
+  sections = [section(0.0, rectangle(1000.0, -10.0)), section(1.0, ditch)]
+  expect_plain_answers(sections, List.filled_by(width, k => {
+    sea = ditch[2].elevation + k - 4
+    Scenario { ..scenario(any_magnitude(-6, -4), 0.0, roughness: 0.0), sea }
+  }))
 }
 
 // These levels pass through the floodplain's, where the larger flows have two solutions or none.

@@ -83,6 +83,13 @@ pub fn any_extreme_river(size: Int) -> List<Section> {
   })
 }
 
+// Returns a small ditch, beside a wide shelf that rises by a few micrometers.
+pub fn any_ditch() -> List<Point> {
+  (width, brim) = (any_magnitude(-3, 0), any_magnitude(-4, -1))
+  far_edge = (width + any_magnitude(1, 4), brim + 0.000001 * F64(1 + Sim.below(8)))
+  points_of([(0.0, 0.0), (width, 0.0), (width, brim), far_edge])
+}
+
 pub fn any_extreme_scenario() -> Scenario {
   scenario(any_magnitude(-7, 7), any_magnitude(-6, 4), any_magnitude(-7, 1))
 }
