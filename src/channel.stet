@@ -294,6 +294,12 @@ pub inline fn Wetted.is_slow(self, flow_squared: F64) -> Bool {
   flow_squared * @width < gravity * @area * @area * @area
 }
 
+// Returns this water with the other's Froude number. The width plays no part in its energy.
+fn Wetted.as_fast_as(self, other: Wetted) -> Wetted {
+  share = @area / other.area
+  Wetted { ..self, width: other.width * share * share * share }
+}
+
 fn Wetted.critical_flow_squared(self) -> F64 {
   if @area > 0.0 { gravity * @area * @area * @area / @width } else { 0.0 }
 }
@@ -373,6 +379,9 @@ spec fn are_stacked(all: [Layer]) -> Bool {
 
 // The Froude number goes with width / area^3. Where a band widens quickly, that first rises, and
 // then falls once width_growth * area < 3 * width^2. It can't turn a second time.
+//
+// The peak is between two whole micrometers, and the flow may be fast there though it's slow at
+// both. So the lower one gets a band to itself, which is given the peak's Froude number.
 fn push_split_at_froude_peak(edit bands: List<Band>, band: Band) {
   proved require covers(bands, band.bottom), band.bottom <= band.top
   claim covers(bands, band.top + 1)
@@ -381,12 +390,17 @@ fn push_split_at_froude_peak(edit bands: List<Band>, band: Band) {
   peak_width_squared = (2.0 * banks.width_growth * banks.base.area - width * width) / 5.0
   if peak_width_squared > width * width {
     rise = (peak_width_squared.sqrt() - width) / banks.width_growth * F64(million)
-    if 0.0 <= rise < F64(band.top - band.bottom) {
+    if 0.0 <= rise < F64(band.top + 1 - band.bottom) {
       peak = band.bottom + (rise.floor().to_int() else panic("the peak is inside the band"))
       prove rise.floor() <= rise
-      upper_banks = Banks { ..banks, base: band.wetted_at(peak + 1) }
-      bands.push(Band { ..band, top: peak })
-      bands.push(Band { ..band, bottom: peak + 1, banks: upper_banks })
+      if peak > band.bottom { bands.push(Band { ..band, top: peak - 1 }) }
+      widened = band.wetted_at(peak).as_fast_as(banks.wetted_above(rise))
+      bands.push(Band { bottom: peak, top: peak, banks: Banks { ..banks, base: widened } })
+      if peak < band.top {
+        upper_banks = Banks { ..banks, base: band.wetted_at(peak + 1) }
+        bands.push(Band { ..band, bottom: peak + 1, banks: upper_banks })
+      }
+
       return
     }
   }

@@ -27,8 +27,12 @@ test "the bands give the shape that the surveyed points do" (_seed: u8) {
   level = units.to_float(channel.bed + depth)
   water = channel.band_at(depth).wetted_at(depth)
   expected = model.shape(points, level)
-  expect is_close(water.area, expected.area) and is_close(water.width, expected.width)
-  expect is_close(water.perimeter, expected.perimeter)
+  expect is_close(water.area, expected.area) and is_close(water.perimeter, expected.perimeter)
+
+  // Just below a peak of the Froude number, the water counts as up to a micrometer's worth wider.
+  is_at_peak = channel.band_at(depth).bottom == channel.band_at(depth).top
+  expect is_close(water.width, expected.width)
+    or (is_at_peak and expected.width < water.width < model.shape(points, level + 1e-6).width)
   expect is_close(channel.band_at(depth).conveyance_at(depth), model.conveyance(points, level))
 }
 
