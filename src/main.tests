@@ -129,6 +129,13 @@ test "a flow is only safe overall if it's safe at every sea level and roughness"
   })
 }
 
+test "a second --sea doesn't hide the first" with scenarios {
+  with_tool(() => {
+    expect output("--flow 10 --sea 2.1 --sea 1 --roughness 0")
+      .contains("Largest flow that's safe at every sea level and roughness: none")
+  })
+}
+
 test "the plain solver prints the same profiles" with scenarios {
   with_tool(() => {
     options = "--flow 0:60:5 --sea -3:3:1 --roughness 0.03 --report profiles"
