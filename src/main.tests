@@ -1,4 +1,5 @@
 // These tests run the real main on a simulated machine.
+import sim
 import server/scenarios { CommandResult, run_command, start_command }
 
 // A flume that's 10 m wide, with a sill at 100 m and a low right dike at 200 m.
@@ -136,6 +137,20 @@ test "a second --sea doesn't hide the first" with scenarios {
   })
 }
 
+test "every value is tested, however it's shared among options" (_seed: u8) with scenarios {
+  var together = List<Text>(), apart = List<Text>()
+  for option in ["--flow", "--sea", "--roughness"] {
+    items = List.filled_by(1 + Sim.below(3), _ => sim.one_of(["0", "0.5", "1", "0:2:1"]))
+    together.push("{option} {items.join(",")}")
+    for item in items { apart.insert(Sim.below(apart.size + 1), "{option} {item}") }
+  }
+
+  with_tool(() => {
+    expect output("{apart.join(" ")} --report scenarios")
+      == output("{together.join(" ")} --report scenarios")
+  })
+}
+
 test "the plain solver prints the same profiles" with scenarios {
   with_tool(() => {
     options = "--flow 0:60:5 --sea -3:3:1 --roughness 0.03 --report profiles"
@@ -151,6 +166,9 @@ test "bad input is refused, with the option or the file that it's in" with scena
     expect refusal("s.csv d.csv --flow 1 {rest} --clearance -0.1")
       == "backwater: --clearance needs a number from 0 to 10,000"
     expect refusal("s.csv d.csv --flow 1 {rest}").contains("--clearance")
+    expect refusal("s.csv d.csv --flow 1 {rest} --clearance 1 --clearance 0")
+      == "backwater: --clearance can only be given once"
+    expect refusal("s.csv d.csv {rest} --clearance 1").contains("--flow")
     expect refusal("s.csv x.csv --flow 1 {rest} --clearance 1")
       == "backwater: x.csv: no such file or folder"
     expect refusal("d.csv s.csv --flow 1 {rest} --clearance 1")
