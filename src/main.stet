@@ -15,17 +15,20 @@ import ./units { Clearance, Distance, Elevation, Flow, Roughness }
 
 // Solves a river's water levels for every combination of flow, sea level and roughness, and
 // compares them with its dikes. Lengths are in meters. VALUES is a list such as 500,1000:4000:250,
-// where a range is FROM:TO:STEP.
+// where a range is FROM:TO:STEP. Repeated lists are joined, and the largest clearance applies.
 data Options {
   sections: cli.File,         // a CSV file with the columns station, offset and elevation
   dikes: cli.File,            // a CSV file with the columns station, left and right
-  flow: Text,                 // in cubic meters per second, from 0 to 10,000,000
-  sea: Text,                  // the level at the first section, from -10,000 to 10,000
-  roughness: Text,            // Manning's n, from 0 to 10
-  clearance: Text,            // the height that has to be left below every dike top
+  flow: Uses,                 // in cubic meters per second, from 0 to 10,000,000
+  sea: Uses,                  // the level at the first section, from -10,000 to 10,000
+  roughness: Uses,            // Manning's n, from 0 to 10
+  clearance: Uses,            // the height that has to be left below every dike top
   report: Report = :summary,  // what to print
   plain: Bool,                // use the slow, plain solver, which should print exactly the same
 }
+
+// Each use of an option. A plain Text would keep only the last, and say nothing.
+type Uses = List<Text> where it.size > 0
 
 type Report = summary | scenarios | profiles
 
@@ -41,8 +44,8 @@ Options is cli.Cli {
 
 type BadInput { message: Text }
 
-fn values<T>(option: Str, text: Str, checked: fn(Int) -> T?) -> List<T> {
-  sweep.parse_values(text, checked) catch problem {
+fn values<T: Owned>(option: Str, lists: [Text], checked: fn(Int) -> T?) -> List<T> {
+  sweep.parse_values(lists.join(","), checked) catch problem {
     fail BadInput { message: "{option} {problem.message}" }
   }
 }
@@ -82,8 +85,13 @@ fn read_study(options: Options) -> Study {
     roughnesses: values("--roughness", options.roughness, n => Roughness.of(n)),
   }
 
-  some(some(required)) = units.parse(options.clearance).map(n => Clearance.of(n))
-    else fail BadInput { message: "--clearance needs a number from 0 to 10,000" }
+  clearances = options.clearance.map(text => {
+    some(some(clearance)) = units.parse(text).map(n => Clearance.of(n))
+      else fail BadInput { message: "--clearance needs a number from 0 to 10,000" }
+    clearance
+  })
+
+  required = clearances.max() else panic("the option is required")
   Study {
     sections: read_river(options.sections, options.dikes),
     sweep: tested,

@@ -151,6 +151,14 @@ test "every value is tested, however it's shared among options" (_seed: u8) with
   })
 }
 
+test "every clearance that's given is kept" with scenarios {
+  with_tool(() => {
+    more = each("--clearance 0.7 --clearance 0", "--clearance 0 --clearance 0.7")
+    expect output("--flow 10 --sea 1 --roughness 0 {more} --report scenarios").lines()[1]
+      == "10,1,0,too_close,200,200,0.600,,"
+  })
+}
+
 test "the plain solver prints the same profiles" with scenarios {
   with_tool(() => {
     options = "--flow 0:60:5 --sea -3:3:1 --roughness 0.03 --report profiles"
@@ -166,8 +174,6 @@ test "bad input is refused, with the option or the file that it's in" with scena
     expect refusal("s.csv d.csv --flow 1 {rest} --clearance -0.1")
       == "backwater: --clearance needs a number from 0 to 10,000"
     expect refusal("s.csv d.csv --flow 1 {rest}").contains("--clearance")
-    expect refusal("s.csv d.csv --flow 1 {rest} --clearance 1 --clearance 0")
-      == "backwater: --clearance can only be given once"
     expect refusal("s.csv d.csv {rest} --clearance 1").contains("--flow")
     expect refusal("s.csv x.csv --flow 1 {rest} --clearance 1")
       == "backwater: x.csv: no such file or folder"
