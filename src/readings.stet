@@ -101,14 +101,50 @@ fn Profiles.blank(sections: [Section], scenario_count: Size) -> Profiles {
 }
 
 pub fn plain_profiles(sections: [Section], scenarios: [Scenario], required: Clearance) -> Profiles {
+  require sections.size > 0
+  claim every n in 0..scenarios.size {
+    result.reads(n, sections, plain.profile(sections, scenarios[n]), required)
+  }
+
   var all = Profiles.blank(sections, scenarios.size)
   for n, scenario in scenarios {
-    for i, stage in plain.profile(sections, scenario) {
-      all.readings[n * all.stride + i] = plain_reading(sections[i], stage, required)
+    invariant all.stride >= sections.size
+    invariant every m in 0..n {
+      all.reads(m, sections, plain.profile(sections, scenarios[m]), required)
     }
+
+    all.put_plain(n, sections, plain.profile(sections, scenario), required)
   }
 
   all
+}
+
+// Whether scenario `n` has the readings of these stages.
+pub spec fn Profiles.reads(
+  self,
+  n: Int,
+  sections: [Section],
+  stages: [Stage],
+  required: Clearance,
+) -> Bool {
+  stages.size == sections.size
+    and every i in 0..sections.size { reads_as(@at(n, i), sections[i], stages[i], required) }
+}
+
+fn Profiles.put_plain(
+  edit self,
+  n: Size,
+  sections: [Section],
+  stages: [Stage],
+  required: Clearance,
+) {
+  require stages.size == sections.size, sections.size <= @stride
+  claim @stride == old @stride, @reads(n, sections, stages, required)
+  claim every other in 0..n { @is_unchanged(old self, other) }
+
+  for i, stage in stages {
+    @readings[n * @stride + i] = plain_reading(sections[i], stage, required)
+  }
 }
 
 fn plain_reading(section: Section, stage: Stage, required: Clearance) -> Reading {

@@ -206,6 +206,12 @@ pub fn Findings.add(edit self, number: Size, leg: Leg) {
 }
 
 pub fn plain_margins(sections: [Section], scenarios: [Scenario]) -> List<Margin> {
+  require sections.size > 0
+  claim result.size == scenarios.size
+  claim every n in 0..scenarios.size {
+    is_margin(result[n], sections, plain.profile(sections, scenarios[n]))
+  }
+
   scenarios.map(scenario => safety.judge(sections, plain.profile(sections, scenario), 0).margin())
 }
 
