@@ -59,6 +59,9 @@ pub fn start_at_sea(channel: Channel, forcing: Forcing, sea: Elevation) -> Step 
   claim result.stage.is_flagged
     == (sea <= channel.bed or not is_slow(channel, forcing.flow_squared, sea - channel.bed))
 
+  // A flag never puts the water below the sea.
+  claim if changes_once(channel, forcing.flow_squared) { channel.bed + result.stage.depth >= sea }
+
   if is_slow_at_sea(channel, forcing, sea) {
     depth = sea - channel.bed
     return Step {
@@ -84,6 +87,9 @@ pub fn step_upstream(
 ) -> Step {
   claim is_answer(result, channel, Balance.new(forcing, reach, downstream))
 
+  // Water that was short of energy would hide the overtopping here and upstream, even with a flag.
+  claim is_high_enough(result.stage, channel, Balance.new(forcing, reach, downstream))
+
   balance = Balance.new(forcing, reach, downstream)
   solve_balance(channel, forcing, balance, slow_ranges(channel, forcing.flow_squared))
 }
@@ -98,6 +104,8 @@ pub fn solve_balance(
   claim if are_slow_ranges(ranges, channel, balance.flow_squared) {
     is_answer(result, channel, balance)
   }
+
+  claim is_high_enough(result.stage, channel, balance)
 
   for at, range in reverse ranges {
     // No higher range has a depth that balances.
@@ -127,6 +135,8 @@ pub fn solve_balance(
 }
 
 fn flagged(channel: Channel, forcing: Forcing, depth: Depth) -> Step {
+  claim result.stage == Stage { depth, is_flagged: true }
+
   Step { stage: Stage { depth, is_flagged: true }, handover: Handover.at(channel, forcing, depth) }
 }
 
@@ -284,6 +294,10 @@ pub spec fn is_answer(step: Step, channel: Channel, balance: Balance) -> Bool {
     } else {
       true
     }
+}
+
+spec fn is_high_enough(stage: Stage, channel: Channel, balance: Balance) -> Bool {
+  stage.depth == max_depth or has_enough(channel, balance, stage.depth)
 }
 
 pub spec fn none_balance(channel: Channel, balance: Balance) -> Bool {
