@@ -79,6 +79,9 @@ fn read_river(sections: cli.File, dikes: cli.File) -> List<Section> {
 }
 
 fn read_study(options: Options) -> Study {
+  // No test would notice if --plain were ignored, since it prints the same.
+  claim if succeeds { result.is_plain == options.plain }
+
   tested = Sweep {
     flows: values("--flow", options.flow, n => Flow.of(n)),
     seas: values("--sea", options.sea, n => Elevation.of(n)),

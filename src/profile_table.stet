@@ -1,4 +1,5 @@
 // The CSV report that has a row for each water level.
+import ./lanes
 import ./profile_rows { Printer }
 import ./readings { Profiles }
 import ./river { Scenario }
@@ -29,6 +30,8 @@ pub fn write<E: Copy>(study: Study, write_out: concurrent fn([u8]) fails E) {
 }
 
 fn solve(study: Study, scenarios: [Scenario]) -> Profiles {
+  claim if study.is_plain { lanes.Batch.step never called }
+
   if study.is_plain {
     readings.plain_profiles(study.sections, scenarios, study.required)
   } else {

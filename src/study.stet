@@ -18,6 +18,8 @@ pub data Study {
 } where sections.size > 0
 
 pub fn Study.profiles(self, scenarios: [Scenario]) -> List<List<Stage>> {
+  claim if @is_plain { lanes.Batch.step never called }
+
   if @is_plain {
     scenarios.map(scenario => plain.profile(@sections, scenario))
   } else {

@@ -101,6 +101,8 @@ fn closest_in(study: Study, conditions: [Int]) -> Closest {
 }
 
 fn margins_of(study: Study, scenarios: [Scenario]) -> List<Margin> {
+  claim if study.is_plain { lanes.Batch.step never called }
+
   if study.is_plain { return watch.plain_margins(study.sections, scenarios) }
   lanes.with_similar_together(scenarios, sorted => watch.margins(study.sections, sorted))
 }
