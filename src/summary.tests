@@ -18,6 +18,15 @@ test "families give the plain solver's summary" {
   expect text.contains("never") and text.contains("It loses its clearance first")
 }
 
+test "the summary names the lower dike" {
+  (left, right, name) =
+    each((2.0, 3.0, "the left dike"), (3.0, 2.0, "the right dike"), (2.0, 2.0, "both dikes"))
+  flume = section(0.0, rectangle(10.0, 0.0))
+  sections: List<Section> = [Section { ..flume, left_dike: micro(left), right_dike: micro(right) }]
+  sweep = Sweep { flows: [0], seas: [micro(1.0)], roughnesses: [0] }
+  expect report(Study { sections, sweep, required: 0 }).contains("leaves 1.000 m on {name} at")
+}
+
 // One scenario, judged straight from the plain solver's stages.
 data Run { scenario: Scenario, clearances: List<Int>, least: Int, is_flagged: Bool, is_safe: Bool }
 

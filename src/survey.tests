@@ -40,6 +40,8 @@ test "every section needs exactly one pair of dikes, above its bed" {
   expect problem(ground, dikes + "7,9,9\n") == "line 4: no section was surveyed at this station"
   expect problem(ground, "station,left,right\n0,4,-2\n")
     == "line 2: a dike top isn't above the riverbed"
+  expect problem(ground, "station,left,right\n0,-2,4\n")
+    == "line 2: a dike top isn't above the riverbed"
   expect problem(ground, "station,left,Left,right\n")
     == "the first line has to name one column \"left\""
 }

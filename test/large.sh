@@ -38,3 +38,14 @@ grep -qx "400,000 scenarios: $(cat counts)" summary
 run $sample --plain > plain
 run $sample > summary
 cmp plain summary
+
+# These sweeps take several slabs. The first has too many sea levels for one family, and the second
+# too many families for one slab. The river is short, so that the plain solver can do them all.
+python3 "$(dirname "$0")/make_river.py" 3 8
+for sweep in '--flow 2:8200:2 --sea -1:5.4:0.1' '--flow 0.1:6600:0.1 --sea 2:5:1'; do
+  for report in summary scenarios; do
+    run $sweep --roughness 0.02,0.03 --report $report --plain > plain
+    run $sweep --roughness 0.02,0.03 --report $report > fast
+    cmp plain fast
+  done
+done

@@ -42,5 +42,11 @@ diff expected out
 expect_exit 2 "$PROGRAM" missing.csv dikes.csv $options
 expect_text err 'no such file or folder'
 
+# A report that can't be written mustn't look finished.
+if [ -w /dev/full ]; then
+  expect_exit 3 sh -c '"$@" > /dev/full' sh "$PROGRAM" sections.csv dikes.csv $options
+  expect_text err 'the output is incomplete'
+fi
+
 expect_exit 0 "$PROGRAM" --help
 expect_text out usage
