@@ -7,6 +7,7 @@ SPEC.md is a brief, so these were decided here. A modeler should confirm them.
 2. **Which stretch is "the weakest"?** The one that loses its clearance at the lowest tested flow. If no dike ever does, it's the section that comes closest.
 3. **Should floodplains be solved apart from the main channel?** The input has no bank markers and one roughness, so each section is one channel. Its conveyance is never allowed to fall as the water rises. Over a shallow floodplain this tends to give higher levels, and more flags, than a divided channel would.
 4. **Which level is meant if several balance?** The highest one with slow flow, since that's the worst for the dikes.
+5. **Should sections that are too far apart be refused, or filled in?** Each reach is one step, however long it is, with no warning. Where friction takes much of the depth in one step, a higher sea can give lower water upstream. The alternative is to interpolate sections.
 
 ## Rules that must always hold
 1. The sections that I'm told are overtopped are the ones that a plain solver finds, whatever other scenarios I run beside this one.
@@ -21,11 +22,13 @@ SPEC.md is a brief, so these were decided here. A modeler should confirm them.
 - Above the first and the last surveyed point, a section's sides are vertical walls.
 - The sea level applies at the lowest station, which needn't be 0. That section is flagged if the sea is too low for slow flow there.
 - A flagged section takes the highest of its critical depths. If no depth up to 100 km would do, it takes 100 km.
+- Depths are whole micrometers, so a balance that's within a micrometer of fast flow, or of a dry bed, is flagged.
 - With no flow, a section whose bed is at or above the water is dry, and so is flagged.
 - A stretch is a run of neighboring sections that are too close on either bank, around the one with the least clearance. A tie goes to the one nearest the sea.
 - If the lowest flow that loses the clearance does so at several sea levels or roughnesses, the summary names the one that leaves the least. Any other tie between scenarios goes to the one whose row is printed first.
 - Numbers are read to the nearest millionth. Heights have to be within 10 km of zero, and stations and offsets within 100,000 km. `--help` gives the options' ranges.
-- An option's values are sorted, and repeats are dropped. It can have up to a million. A range includes TO only if a step lands on it.
+- An option's values are sorted, and repeats are dropped. It can have up to a million, counting repeats. A range includes TO only if a step lands on it.
+- If `--clearance` is given more than once, the largest applies.
 - Rows are printed by sea level, then roughness, then flow, and then station.
-- Sections may come in any order, and columns in any order or case. Other columns are ignored.
+- Sections may come in any order, and columns in any order or case. Other columns are ignored, but two with the same name are refused, and so is a row of empty cells.
 - A section is refused if it has no width, if its offsets go backward, if it hasn't exactly one row of dikes, or if a dike top isn't above its bed.
