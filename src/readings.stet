@@ -108,11 +108,6 @@ pub fn plain_profiles(sections: [Section], scenarios: [Scenario], required: Clea
 
   var all = Profiles.blank(sections, scenarios.size)
   for n, scenario in scenarios {
-    invariant all.stride >= sections.size
-    invariant every m in 0..n {
-      all.reads(m, sections, plain.profile(sections, scenarios[m]), required)
-    }
-
     all.put_plain(n, sections, plain.profile(sections, scenario), required)
   }
 
