@@ -1,13 +1,7 @@
 # Notes
 
 ## Open questions
-SPEC.md is a brief, so these were decided here. A modeler should confirm them.
-
-1. **Which flow is "the largest that keeps the clearance" if a smaller one isn't safe?** A sill can be flagged at a low flow and drowned at a high one. The largest safe flow is still given, with a count of the smaller ones that aren't safe.
-2. **Which stretch is "the weakest"?** The one that loses its clearance at the lowest tested flow. If no dike ever does, it's the section that comes closest.
-3. **Should floodplains be solved apart from the main channel?** The input has no bank markers and one roughness, so each section is one channel. Its conveyance is never allowed to fall as the water rises. Over a shallow floodplain this tends to give higher levels, and more flags, than a divided channel would.
-4. **Which level is meant if several balance?** The highest one with slow flow, since that's the worst for the dikes.
-5. **Should sections that are too far apart be refused, or filled in?** Each reach is one step, however long it is, with no warning. Where friction takes much of the depth in one step, a higher sea can give lower water upstream. The alternative is to interpolate sections.
+- **Should floodplains be solved apart from the main channel?** The input has no bank markers and one roughness, so each section is one channel. Its conveyance is never allowed to fall as the water rises. Over a shallow floodplain this tends to give higher levels, and more flags, than a divided channel would. A modeler should confirm this.
 
 ## Rules that must always hold
 1. The sections that I'm told are overtopped are the ones that a plain solver finds, whatever other scenarios I run beside this one.
@@ -16,8 +10,16 @@ SPEC.md is a brief, so these were decided here. A modeler should confirm them.
 4. Water is never reported below the riverbed.
 5. The largest safe flow is one that I tested, it's safe, and no larger one that I tested is.
 6. Rounding never makes the water look lower, or the clearance larger, than it was solved to be.
+7. Every coarse reach is in the warning, and no other reach is, whichever report I ask for.
+8. A warning or a skipped row never changes a level, a flag, a verdict, a safe flow or the exit code of a good run.
+9. `--plain` never takes an answer from the lanes or the families.
 
 ## Other rules
+- The largest safe flow is given even if a smaller one isn't safe, with a count of those that aren't. A sill can be flagged at a low flow and drowned at a high one.
+- The weakest stretch is the one that loses its clearance at the lowest tested flow. If no dike ever does, it's the section that comes closest.
+- If several levels balance, the highest one with slow flow is taken, since that's the worst for the dikes.
+- Each reach is one step, however long it is, so a coarse survey is warned about, and never refused or filled in. Where friction takes much of the depth in one step, a higher sea can give lower water upstream.
+- With a CSV report, the warning is written before the first row, so it's given even if the report is cut short. It's never shortened.
 - Water that's exactly level with a dike top isn't overtopping it, and exactly the required clearance is enough.
 - Above the first and the last surveyed point, a section's sides are vertical walls.
 - The sea level applies at the lowest station, which needn't be 0. That section is flagged if the sea is too low for slow flow there.
@@ -30,5 +32,6 @@ SPEC.md is a brief, so these were decided here. A modeler should confirm them.
 - An option's values are sorted, and repeats are dropped. It can have up to a million, counting repeats. A range includes TO only if a step lands on it.
 - If `--clearance` is given more than once, the largest applies.
 - Rows are printed by sea level, then roughness, then flow, and then station.
-- Sections may come in any order, and columns in any order or case. Other columns are ignored, but two with the same name are refused, and so is a row of empty cells.
+- Sections may come in any order, and columns in any order or case. Other columns are ignored, but two with the same name are refused.
+- A row after the header is skipped if its cells, quoted or not, are all empty or only spaces, however many it has. It still counts in line numbers. A tab isn't a space.
 - A section is refused if it has no width, if its offsets go backward, if it hasn't exactly one row of dikes, or if a dike top isn't above its bed.
