@@ -3,15 +3,29 @@ import cli
 import io
 import system
 import ./channel { Point }
+import ./families
+import ./lanes
 import ./profile_table
 import ./quick_survey
 import ./river { Section }
 import ./scenario_table
+import ./slabs
 import ./study { Study }
 import ./summary
 import ./survey { Ground }
 import ./sweep { Sweep }
 import ./units { Clearance, Distance, Elevation, Flow, Roughness }
+
+// --plain never takes an answer from the families or the lanes. These are the only ways to them,
+// and each has a rule that keeps --plain out. A claim on main couldn't follow the parallel loops.
+claim never uses families.solve except [slabs.Slab.solve]
+
+claim never uses lanes.Batch.step except [
+  slabs.Slab.solve,
+  summary.margins_of,
+  profile_table.solve,
+  Study.profiles,
+]
 
 // Solves a river's water levels for every combination of flow, sea level and roughness, and
 // compares them with its dikes. Lengths are in meters. VALUES is a list such as 500,1000:4000:250,

@@ -191,3 +191,69 @@ test "a reader that goes away ends the tool with 141" with scenarios {
     expect process.wait_for_exit(1m) == 141
   })
 }
+
+// Runs the tool on these two files.
+fn run_on(sections_text: Str, dikes_text: Str, options: Str) -> CommandResult {
+  var ended = CommandResult { exit_code: -1 }
+  scenarios.run(
+    main,
+    autostart: false,
+    files: [("s.csv", sections_text), ("d.csv", dikes_text)],
+    () => {
+      ended = run_command("s.csv d.csv --roughness 0.03 --clearance 0.5 {options}")
+    },
+  )
+  ended
+}
+
+const gentle_sections = """
+  station,offset,elevation
+  0,0,-4
+  0,60,-4
+  500,0,-3.9
+  500,60,-3.9
+  1000,0,-3.8
+  1000,60,-3.8
+  """
+
+const gentle_dikes = "station,left,right\n0,3,3\n500,3.2,2.6\n1000,3.3,3.3\n"
+
+// A normal run takes four sea levels to the families, which would panic if --plain did too.
+test "--plain sums up four sea levels without the families" with scenarios {
+  options = "--flow 400,800 --sea 0,1,2,2.5 {each("--plain", "")}"
+  stdout = """
+    3 sections, with a required clearance of 0.5 m
+    8 scenarios: 5 safe, 0 flagged, 2 too close, 1 overtopped
+
+    Weakest stretch: station 500
+      It loses its clearance first, at 400 m3/s, with sea level 2.5 and roughness 0.03.
+      That leaves 0.049 m on the right dike at station 500.
+
+    Largest flow that's safe at every sea level and roughness: none
+
+    sea  roughness  largest safe flow  smaller but unsafe  too close from  at station
+      0       0.03                800                   0           never  -
+      1       0.03                800                   0           never  -
+      2       0.03                400                   0             800  500
+    2.5       0.03               none                   -             400  500
+
+    """
+  expect run_on(gentle_sections, gentle_dikes, options) == CommandResult { stdout }
+}
+
+test "--plain lists the scenarios of four sea levels without the families" with scenarios {
+  options = "--flow 400,800 --sea 0,1,2,2.5 --report scenarios {each("--plain", "")}"
+  stdout = """
+    flow,sea,roughness,verdict,first_too_close,weakest,clearance,overtopped,flagged
+    400,0,0.03,safe,,500,2.370,,
+    800,0,0.03,safe,,500,1.740,,
+    400,1,0.03,safe,,500,1.485,,
+    800,1,0.03,safe,,500,1.141,,
+    400,2,0.03,safe,,500,0.535,,
+    800,2,0.03,too_close,500,500,0.337,,
+    400,2.5,0.03,too_close,500,500,0.049,,
+    800,2.5,0.03,overtopped,500,500,-0.105,500,
+
+    """
+  expect run_on(gentle_sections, gentle_dikes, options) == CommandResult { stdout }
+}

@@ -57,6 +57,8 @@ fn write_slab<E: Copy>(
   stations: Cells,
   write_out: concurrent fn([u8]) fails E,
 ) {
+  proved require not study.is_plain
+
   histories = slab.solve(study, :findings, family => {
     History.new(family.size(), study.required, n => family.findings(n))
   })

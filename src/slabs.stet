@@ -67,6 +67,10 @@ pub fn Slab.solve<R: Copy + Owned>(
   detail: Detail,
   digest: concurrent fn(Solved) -> R,
 ) -> List<R> {
+  // --plain never gets here. Every caller has to prove that, and a run checks it too.
+  require not study.is_plain
+  proved require not study.is_plain
+
   // Away from the sea, the water's level goes with the flow times the roughness.
   levels = List.filled_by(@family_count(), number => {
     family = @family(study.sweep, number)

@@ -59,6 +59,8 @@ fn tally_singly(study: Study) -> (Tally, Closest) {
 
 // A family's members have no exact clearances, so the conditions that need them are solved again.
 fn tally_by_family(study: Study) -> (Tally, Closest) {
+  proved require not study.is_plain
+
   sweep = study.sweep
   var tally = Tally.new(sweep.flows), next = 0
   while next < sweep.size() {
