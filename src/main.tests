@@ -257,3 +257,38 @@ test "--plain lists the scenarios of four sea levels without the families" with 
     """
   expect run_on(gentle_sections, gentle_dikes, options) == CommandResult { stdout }
 }
+
+test "a spreadsheet's empty rows are skipped" with scenarios {
+  spaced = """
+    station,offset,elevation,note
+    ,,,
+    0,0,-4,
+    0,60,-4,
+    ,,,
+    500,0,-3.9,
+     , ,,
+    500,60,-3.9,
+    ,
+    1000,0,-3.8,
+    1000,60,-3.8,
+    ,,,,,
+
+    """
+  spaced_dikes = "station,left,right\n0,3,3\n,,\n500,3.2,2.6\n1000,3.3,3.3\n,,\n"
+  stdout = """
+    flow,sea,roughness,station,bed,level,clearance,dikes,flagged
+    400,1,0.03,0,-4,1.000,2.000,clear,no
+    400,1,0.03,500,-3.9,1.115,1.485,clear,no
+    400,1,0.03,1000,-3.8,1.229,2.071,clear,no
+
+    """
+  expect run_on(spaced, spaced_dikes, "--flow 400 --sea 1 --report profiles")
+    == CommandResult { stdout }
+}
+
+test "a row that has only a note is refused, on its own line" with scenarios {
+  noted = "station,offset,elevation,note\n0,0,-4,\n,,,\n0,60,-4,\n,,,bridge\n"
+  stderr = "backwater: s.csv: line 5: the offset column needs a number\n"
+  expect run_on(noted, "station,left,right\n0,3,3\n", "--flow 400 --sea 1")
+    == CommandResult { exit_code: 2, stderr }
+}

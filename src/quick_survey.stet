@@ -69,11 +69,12 @@ fn read_batch(rows: [u8], columns: Columns, piece_size: Size) -> List<Run>? {
 }
 
 const cell_ends = ascii_set(",\r\n\"")
+const empty_cells = ascii_set(", ")
 
 fn read_runs(rows: [u8], columns: Columns) -> List<Run>? {
   var runs = List<Run>(), points = List<Point>(), last_station: Distance = 0, at: Size = 0
   while at < rows.size {
-    if after_line_end(rows, at) is some(next) {
+    if after_line_end(rows, rows.skip(at, empty_cells)) is some(next) {
       at = next
       continue
     }

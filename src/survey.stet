@@ -82,13 +82,24 @@ pub fn find_columns(header: [Text], names: [Str; 3]) -> [Int; 3] {
 }
 
 fn each_row(text: Str, names: [Str; 3], visit: fn(Row) fails Problem) {
-  var reader = csv.named_reader(text, ',') catch error { fail Problem { message: "{error}" } }
-  columns = find_columns(reader.names, names)
-  while (reader.next() catch error { fail Problem { message: "{error}" } }) {
+  header = (csv.named_reader(text, ',') catch error { fail Problem.from_csv(error) }).names
+  columns = find_columns(header, names)
+
+  // An empty row may have any number of cells, which a named reader would refuse.
+  var reader = csv.reader(text, ',')
+  _ = reader.next() catch _ { panic("the header has been read once already") }
+  while (reader.next() catch error { fail Problem.from_csv(error) }) {
+    if reader.row.all(cell => cell.bytes.all(byte => byte == ' ')) { continue }
+    if reader.row.size != header.size {
+      fail Problem.from_csv(csv.ParseError { line: reader.line, kind: :wrong_cell_count })
+    }
+
     cells: [Str; 3] = [reader.row[columns[0]], reader.row[columns[1]], reader.row[columns[2]]]
     visit(Row { line: reader.line, names, cells })
   }
 }
+
+fn Problem.from_csv(error: csv.ParseError) -> Problem { Problem { message: "{error}" } }
 
 fn Row.problem(self, message: Str) -> Problem { Problem { message: "line {@line}: {message}" } }
 

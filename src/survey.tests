@@ -20,6 +20,62 @@ test "a spreadsheet's export is read" {
   expect read_ground(ground).with_dikes(exported) == read_ground(ground).with_dikes(dikes)
 }
 
+// Returns a row of one to six cells, each of which is one of these.
+fn any_row(cells: [Str]) -> Text {
+  List.filled_by(1 + Sim.below(6), _ => "{sim.one_of(cells)}").join(",")
+}
+
+// Puts up to two such rows after each line.
+fn with_rows(text: Str, cells: [Str]) -> Text {
+  var lines = List<Text>()
+  for line in text.lines() {
+    lines.push(line)
+    for _ in 0..Sim.below(3) { lines.push(any_row(cells)) }
+  }
+
+  ending = sim.one_of(["\n", "\r\n"])
+  "{lines.join(ending)}{sim.one_of(["", ending])}"
+}
+
+test "empty rows change nothing in either file" (_seed: u8) {
+  cells: [Str; 5] = ["", " ", "   ", `""`, `" "`]
+  expect read_ground(with_rows(ground, cells)).with_dikes(with_rows(dikes, cells))
+    == read_ground(ground).with_dikes(dikes)
+}
+
+test "the quick reader skips empty rows, and doesn't give up" (_seed: u8) {
+  expect read_quickly(with_rows(ground, ["", " ", "   "]))?.entry_list()
+    == read_points(ground).entry_list()
+}
+
+test "an empty row counts as a line" {
+  expect problem(ground + ",,\n ,\n,,,,\n0,31\n", dikes)
+    == "a row has a different number of cells than the header, on line 9"
+  expect problem(ground, dikes + ",,\n \n0,9,9\n") == "line 6: this station is listed twice"
+}
+
+test "a row with anything in a cell isn't skipped" {
+  cell = each("x", "\t", "\u{a0}", `","`, `""""`, "\"\n\"")
+  noted = "station,offset,elevation,note\n0,0,-2,\n0,30,-2,\n"
+  expect problem("{noted},,,{cell}\n", dikes) == "line 4: the offset column needs a number"
+  expect read_quickly("{noted},,,{cell}\n") is none
+  expect problem(ground, "{dikes},,{cell}\n") == "line 4: the station column needs a number"
+  expect problem(ground, "{dikes},,,{cell}\n")
+    == "a row has a different number of cells than the header, on line 4"
+}
+
+test "an empty row can't stand for the header, or for a section" {
+  expect problem(",,\n{ground}", dikes) == "the first line has to name one column \"station\""
+  expect read_quickly(",,\n{ground}") is none
+  expect problem("station,offset,elevation\n,,\n", dikes) == "there are no sections"
+}
+
+test "the header may follow a blank line, but can't name two columns alike" {
+  expect problem("\n{ground}", "\u{feff}\r\n{dikes}") == "none"
+  expect problem(ground, "station,left,right,note,note\n0,4,4,,\n500,5,5,,\n")
+    == "{csv.ParseError { line: 1, kind: :duplicate_column }}"
+}
+
 test "a bad survey is refused" {
   expect problem("", dikes) == "the first line has to name one column \"station\""
   expect problem("station,offset,elevation\n", dikes) == "there are no sections"
@@ -59,7 +115,7 @@ fn read_quickly(text: Str) -> Map<Distance, List<Point>>? {
 }
 
 test "the quick reader reads what the full one does, or gives up if it's damaged" (_seed: u8) {
-  ending = sim.one_of(["\n", "\r\n", "\n\n"])
+  ending = sim.one_of(["\n", "\r\n", "\n\n", "\n,,,\n", "\r\n , \r\n"])
   rows = List.filled_by(1 + Sim.below(9), i => "{Sim.below(9) - 4}.5,a b,{Sim.below(3)},{i}")
   whole = "elevation,note,station,offset{ending}{rows.join(ending)}{sim.one_of(["", ending])}"
   var damaged = copy whole
