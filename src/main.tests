@@ -292,3 +292,89 @@ test "a row that has only a note is refused, on its own line" with scenarios {
   expect run_on(noted, "station,left,right\n0,3,3\n", "--flow 400 --sea 1")
     == CommandResult { exit_code: 2, stderr }
 }
+
+// A channel that rises 1 in 500, with a section every 2,000 m.
+const coarse_sections = """
+  station,offset,elevation
+  0,0,-3
+  0,60,-3
+  2000,0,1
+  2000,60,1
+  4000,0,5
+  4000,60,5
+  """
+
+const coarse_dikes = "station,left,right\n0,3.5,3.5\n2000,4.5,4.5\n4000,10,10\n"
+
+fn warning_for(runs: Str) -> Text {
+  "Warning: sections may be too far apart from station {runs}. "
+    + "Levels there and upstream may be too low."
+}
+
+test "a coarse survey is warned about in the summary's second line" with scenarios {
+  options = "--flow 500:700:50 --sea 2 {each("", "--plain")}"
+  stdout = """
+    3 sections, with a required clearance of 0.5 m
+    {warning_for("0 to 4000")}
+    5 scenarios: 4 safe, 0 flagged, 1 too close, 0 overtopped
+
+    Weakest stretch: station 2000
+      It loses its clearance first, at 700 m3/s, with sea level 2 and roughness 0.03.
+      That leaves 0.350 m on both dikes at station 2000.
+
+    Largest flow that's safe at every sea level and roughness: 650 m3/s
+
+    sea  roughness  largest safe flow  smaller but unsafe  too close from  at station
+      2       0.03                650                   0             700  2000
+
+    """
+  expect run_on(coarse_sections, coarse_dikes, options) == CommandResult { stdout }
+}
+
+// Returns the sections of a channel that's 60 m wide, from each one's station and bed.
+fn channel_of(beds: [(F64, Int)]) -> Text {
+  rows = beds.map(((station, bed)) => "{station},0,{bed}\n{station},60,{bed}\n")
+  "station,offset,elevation\n{rows.join("")}"
+}
+
+test "a survey that's exactly at the rule's limits gets no warning" with scenarios {
+  ground = channel_of([(0.0, -4), (1000.0, -3), (2000.0, -4), (2100.0, -1)])
+  tops = "station,left,right\n0,4,5\n1000,1,6\n2000,4,4\n2100,4,4\n"
+  stdout = """
+    4 sections, with a required clearance of 0.5 m
+    1 scenario: 1 safe, 0 flagged, 0 too close, 0 overtopped
+
+    Weakest stretch: station 1000
+      It keeps its clearance, but comes closest at 0 m3/s, with sea level 0 and roughness 0.03.
+      That leaves 1.000 m on the left dike at station 1000.
+
+    Largest flow that's safe at every sea level and roughness: 0 m3/s
+
+    sea  roughness  largest safe flow  smaller but unsafe  too close from  at station
+      0       0.03                  0                   0           never  -
+
+    """
+  expect run_on(ground, tops, "--flow 0 --sea 0") == CommandResult { stdout }
+}
+
+test "a survey that's just past them has each of its runs named" with scenarios {
+  ground =
+    channel_of([(0.0, -4), (1000.0, -3), (2000.0, -4), (3000.0, -4), (3100.5, -1), (3150.0, -4)])
+  tops = "station,left,right\n0,4,5\n1000,6,0.999999\n2000,4,4\n3000,4,4\n3100.5,4,4\n3150,4,4\n"
+  stdout = """
+    6 sections, with a required clearance of 0.5 m
+    {warning_for("0 to 2000, 3000 to 3100.5")}
+    1 scenario: 1 safe, 0 flagged, 0 too close, 0 overtopped
+
+    Weakest stretch: station 1000
+      It keeps its clearance, but comes closest at 0 m3/s, with sea level 0 and roughness 0.03.
+      That leaves 0.999 m on the right dike at station 1000.
+
+    Largest flow that's safe at every sea level and roughness: 0 m3/s
+
+    sea  roughness  largest safe flow  smaller but unsafe  too close from  at station
+      0       0.03                  0                   0           never  -
+
+    """
+  expect run_on(ground, tops, "--flow 0 --sea 0") == CommandResult { stdout }
+}

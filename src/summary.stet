@@ -6,6 +6,7 @@ import ./readings
 import ./river { Scenario, Section }
 import ./safety { Margin, Stretch, Verdict }
 import ./slabs { Slab }
+import ./spacing
 import ./study { Study }
 import ./sweep { Sweep }
 import ./tally { Condition, Limit, Mark, Tally, loses_clearance }
@@ -162,6 +163,7 @@ fn counts_text(study: Study, tally: Tally) -> Text {
   )
   sections = study.sections.size.with_noun("section", "sections")
   var text = "{sections}, with a required clearance of {units.text(study.required)} m\n"
+  if spacing.warning(study.sections) is some(warning) { text.add("{warning}\n") }
   text.add("{study.sweep.size().with_noun("scenario", "scenarios")}: {counts.join(", ")}\n")
   if tally.with_flags > 0 {
     text.add(

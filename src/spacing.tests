@@ -1,0 +1,61 @@
+import sim
+import ./shapes { micro, rectangle, section }
+
+// Takes each section's station and bed in meters. Its dikes are 4 m above that bed.
+fn river_of(beds: [(F64, F64)]) -> List<Section> {
+  beds.map(((station, bed)) => section(station, rectangle(60.0, bed), dike: bed + 4.0))
+}
+
+// Returns the warning's list of runs.
+fn places(sections: [Section]) -> Text {
+  line = warning(sections) else return "none"
+  line.trim_prefix("Warning: sections may be too far apart from station ")
+    .trim_suffix(". Levels there and upstream may be too low.")
+}
+
+test "exactly 100 m, or exactly a quarter, isn't coarse" {
+  sign = each(1.0, -1.0)
+  expect places(river_of([(0.0, 0.0), (100.0, sign * 3.0)])) == "none"
+  expect places(river_of([(0.0, 0.0), (100.000001, sign * 3.0)])) == "0 to 100.000001"
+  expect places(river_of([(0.0, 0.0), (9000.0, sign)])) == "none"
+  expect places(river_of([(0.0, 0.0), (9000.0, sign * 1.000001)])) == "0 to 9000"
+}
+
+test "the lowest of a reach's four dikes sets its height" {
+  var sections = river_of([(0.0, 0.0), (500.0, 1.0)])
+  edit lowered = sections[each(0, 1)]
+  if each(true, false) { lowered.left_dike -= 1 } else { lowered.right_dike -= 1 }
+  expect places(sections) == "0 to 500"
+}
+
+test "reaches that share a section are joined, and others aren't" {
+  beds = [(-300.5, 0.0), (0.0, 2.0), (200.0, 0.0), (400.0, 0.0), (600.0, 2.0), (650.0, 0.0)]
+  expect places(river_of(beds)) == "-300.5 to 200, 400 to 600"
+}
+
+test "one section has no reach, and the largest reach can be judged" {
+  expect places(river_of([(0.0, 0.0)])) == "none"
+  expect places(river_of([(-1e8, -10_000.0), (1e8, 9996.0)])) == "-100000000 to 100000000"
+}
+
+// Reads the line back, as its reader would. A bed that's 0 or 2 m high changes by half its height.
+test "a reach is inside one of the printed runs exactly if it's coarse" (_seed: u8) {
+  var beds: List<(F64, F64)> = [(-250.5, 0.0)]
+  for i in 0..Sim.below(12) {
+    beds.push((beds[i].0 + sim.one_of([0.25, 100.0, 100.25, 2000.0]), sim.one_of([0.0, 2.0])))
+  }
+
+  listed = places(river_of(beds))
+    .trim_prefix("none")
+    .replace(",", "")
+    .words()
+    .list()
+    .filter(word => word != "to")
+    .map(word => units.parse(word) else panic("it's a station"))
+  expect listed.is_sorted() and Set.of(listed).size == listed.size
+  for i in 1..beds.size {
+    ((from, bed), (to, next_bed)) = (beds[i - 1], beds[i])
+    expect listed.chunks(2).any(run => run[0] <= micro(from) and micro(to) <= run[1])
+      == (to - from > 100.0 and bed != next_bed)
+  }
+}
