@@ -10,6 +10,7 @@ import ./quick_survey
 import ./river { Section }
 import ./scenario_table
 import ./slabs
+import ./spacing
 import ./study { Study }
 import ./summary
 import ./survey { Ground }
@@ -118,6 +119,11 @@ fn read_study(options: Options) -> Study {
 }
 
 fn print_report(chosen: Study, report: Report) {
+  // The summary has the warning in it. This isn't logged, since a log would cut a long line short.
+  if report is not :summary and spacing.warning(chosen.sections) is some(warning) {
+    io.print_error("backwater: {warning}")
+  }
+
   match report {
     :summary => io.write_stdout(summary.report(chosen))
     :scenarios => scenario_table.write(chosen, bytes => io.write_stdout(bytes))

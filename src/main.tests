@@ -378,3 +378,48 @@ test "a survey that's just past them has each of its runs named" with scenarios 
     """
   expect run_on(ground, tops, "--flow 0 --sea 0") == CommandResult { stdout }
 }
+
+test "a CSV report's warning goes to standard error" with scenarios {
+  profiles = """
+    flow,sea,roughness,station,bed,level,clearance,dikes,flagged
+    650,2,0.03,0,-3,2.000,1.500,clear,no
+    650,2,0.03,2000,1,3.927,0.573,clear,no
+    650,2,0.03,4000,5,8.672,1.328,clear,no
+
+    """
+  rows = """
+    flow,sea,roughness,verdict,first_too_close,weakest,clearance,overtopped,flagged
+    650,2,0.03,safe,,2000,0.573,,
+
+    """
+  (report, stdout) = each(("profiles", profiles), ("scenarios", rows))
+  options = "--flow 650 --sea 2 --report {report} {each("", "--plain")}"
+  expect run_on(coarse_sections, coarse_dikes, options)
+    == CommandResult { stdout, stderr: "backwater: {warning_for("0 to 4000")}\n" }
+}
+
+// Every other reach is coarse, and the line is longer than a log would allow.
+test "every report gives all the runs, however many there are" with scenarios {
+  ground = channel_of(List.filled_by(400, i => (200.0 * F64(i), (i + 1) / 2 % 2 * 2 - 4)))
+  tops = "station,left,right\n{List.filled_by(400, i => "{200 * i},2,2\n").join("")}"
+  expected = warning_for(List.filled_by(200, n => "{400 * n} to {400 * n + 200}").join(", "))
+  report = each(Report.all)
+  run = run_on(ground, tops, "--flow 0 --sea 0 --report {report.name}")
+  expect run.exit_code == 0
+  if report is :summary {
+    expect run.stdout.lines()[1] == expected and run.stderr == ""
+  } else {
+    expect run.stderr == "backwater: {expected}\n" and not run.stdout.contains("Warning")
+  }
+}
+
+test "bad input gets no warning" with scenarios {
+  options = "--sea 2 --report {each(Report.all).name}"
+  expect run_on(coarse_sections, "{coarse_dikes}0,9,9\n", "--flow 1 {options}") == CommandResult {
+    exit_code: 2,
+    stderr: "backwater: d.csv: line 5: this station is listed twice\n",
+  }
+
+  expect run_on(coarse_sections, coarse_dikes, "--flow -1 {options}")
+    == CommandResult { exit_code: 2, stderr: "backwater: --flow has a value that's out of range\n" }
+}

@@ -48,5 +48,21 @@ if [ -w /dev/full ]; then
   expect_text err 'the output is incomplete'
 fi
 
+# A warning that can't be written doesn't spoil a good run.
+printf '2000,0,1\n2000,10,1\n' >> sections.csv
+printf '2000,5,5\n' >> dikes.csv
+expect_exit 0 "$PROGRAM" sections.csv dikes.csv $options
+expect_text err 'backwater: Warning: sections may be too far apart from station 0 to 2000.'
+mv out expected
+if [ -w /dev/full ]; then
+  expect_exit 0 sh -c '"$@" 2> /dev/full' sh "$PROGRAM" sections.csv dikes.csv $options
+  diff expected out
+fi
+
+# The same goes for a pipe whose reader has left. Descriptor 3 only lets 4 open without waiting.
+expect_exit 0 sh -c 'exec 3<> pipe 4> pipe 3<&-; "$@" 2>&4' sh \
+  "$PROGRAM" sections.csv dikes.csv $options
+diff expected out
+
 expect_exit 0 "$PROGRAM" --help
 expect_text out usage
