@@ -49,3 +49,24 @@ for sweep in '--flow 2:8200:2 --sea -1:5.4:0.1' '--flow 0.1:6600:0.1 --sea 2:5:1
     cmp plain fast
   done
 done
+
+# A survey of 100,000 sections with empty rows between them, where every other reach is coarse.
+awk 'BEGIN {
+  print "station,offset,elevation" > "sections.csv"
+  print "station,left,right" > "dikes.csv"
+  printf "Warning: sections may be too far apart from station "
+  for (i = 0; i < 100000; i++) {
+    bed = int((i + 1) / 2) % 2 * 2 - 4
+    printf "%d,0,%d\n%d,60,%d\n,,\n", 200 * i, bed, 200 * i, bed > "sections.csv"
+    printf "%d,2,2\n,,\n", 200 * i > "dikes.csv"
+    if (i % 2) printf "%s%d to %d", (i > 1 ? ", " : ""), 200 * (i - 1), 200 * i
+  }
+  print ". Levels there and upstream may be too low."
+}' > warning
+one='--flow 100 --sea 1 --roughness 0.03'
+run $one > summary
+sed -n 2p summary | cmp - warning
+for report in scenarios profiles; do
+  run $one --report $report > rows 2> errors
+  sed 's/^/backwater: /' warning | cmp - errors
+done
