@@ -1,10 +1,10 @@
 # Notes
 
 ## Open questions
-- **Should floodplains be solved apart from the main channel?** The input has no bank markers and one roughness, so each section is one channel. Its conveyance is never allowed to fall as the water rises. Over a shallow floodplain this tends to give higher levels, and more flags, than a divided channel would. A modeler should confirm this.
+None.
 
 ## Rules that must always hold
-1. The sections that I'm told are overtopped are the ones that a plain solver finds, whatever other scenarios I run beside this one.
+1. The sections that I'm told are overtopped are the ones that a plain solver finds, whatever other scenarios I run beside this one. So are the levels and the flags, with any banks and factors.
 2. A section is flagged exactly when no slow, deep flow balances there.
 3. A scenario is never called safe if a section is flagged, or if the water is closer to a dike top than I allow.
 4. Water is never reported below the riverbed.
@@ -13,6 +13,8 @@
 7. Every coarse reach is in the warning, and no other reach is, whichever report I ask for.
 8. A warning or a skipped row never changes a level, a flag, a verdict, a safe flow or the exit code of a good run.
 9. `--plain` never takes an answer from the lanes or the families.
+10. A section's three printed flows add up to exactly the scenario's flow. None is negative, and a dry part has none.
+11. Banks at every section's ends, with channel factors of 1, give exactly the answers of a run without banks.
 
 ## Other rules
 - The largest safe flow is given even if a smaller one isn't safe, with a count of those that aren't. A sill can be flagged at a low flow and drowned at a high one.
@@ -22,6 +24,10 @@
 - With a CSV report, the warning is written before the first row, so it's given even if the report is cut short. It's never shortened.
 - Water that's exactly level with a dike top isn't overtopping it, and exactly the required clearance is enough.
 - Above the first and the last surveyed point, a section's sides are vertical walls.
+- A conveyance is held so that it never falls as the water rises. With banks, each part's is held by itself.
+- The ground's height at a bank between two surveyed points isn't rounded.
+- If several points are at a bank's offset, the two parts meet at the highest of them, so each vertical face goes to the part whose water touches it. A slot of no width between two such highest points goes to the main channel.
+- In the flows report, amounts that differ by less than a trillionth of the flow count as equal. So mirrored floodplains tie, and an exact half isn't rounded down by 0.01.
 - The sea level applies at the lowest station, which needn't be 0. That section is flagged if the sea is too low for slow flow there.
 - A flagged section takes the highest of its critical depths. If no depth up to 100 km would do, it takes 100 km.
 - Depths are whole micrometers, so a balance that's within a micrometer of fast flow, or of a dry bed, is flagged.
@@ -35,3 +41,4 @@
 - Sections may come in any order, and columns in any order or case. Other columns are ignored, but two with the same name are refused.
 - A row after the header is skipped if its cells, quoted or not, are all empty or only spaces, however many it has. It still counts in line numbers. A tab isn't a space.
 - A section is refused if it has no width, if its offsets go backward, if it hasn't exactly one row of dikes, or if a dike top isn't above its bed.
+- With `--banks`, a section is also refused if it hasn't exactly one row of banks. The factor of a floodplain that isn't there still has to be from 0.1 to 100.
