@@ -1,5 +1,6 @@
 // The shape of a cross-section, cut into horizontal bands at the heights of its surveyed points.
 // Within a band the banks are straight, so a short formula gives the exact shape of the water.
+import ./layers { Walls }
 import ./sketch { Sketch }
 import ./units { Distance, Elevation, million }
 
@@ -60,32 +61,33 @@ pub fn Channel.new(points: [Point]) -> Channel {
   claim any point in points { result.bed == point.elevation }
 
   bed = points.map(point => point.elevation).min() else panic("a section has points")
-  var bands = List<Band>()
-  var base = Wetted { area: 0.0, width: 0.0, perimeter: 0.0 }, least_conveyance = 0.0
-  all = layers(points, bed)
-  for done, layer in all {
-    invariant covers(bands, if done == 0 { 0 } else { all[done - 1].top + 1 })
-
-    base.width += layer.flat_width
-    base.perimeter += layer.flat_width
-    banks = Banks {
-      base,
-      width_growth: layer.width_growth,
-      perimeter_growth: layer.perimeter_growth,
-      least_conveyance,
-    }
-
-    push_split_at_froude_peak(edit bands, Band { bottom: layer.bottom, top: layer.top, banks })
-    base = banks.wetted_above(F64(layer.top + 1 - layer.bottom))
-    if base.area > 0.0 { least_conveyance = max(least_conveyance, base.conveyance()) }
-  }
-
+  bands = bands_of(points, bed)
   Channel {
     bed,
     bands: bands.map(band => band.packed()),
     slow_limits: slow_limits_of(bands),
     sketch: Sketch.new(bands),
   }
+}
+
+fn bands_of(points: [Point], bed: Elevation) -> List<Band> {
+  proved require every point in points { bed <= point.elevation }
+  proved require any point in points { bed == point.elevation }
+  claim covers(result, max_depth + 1)
+
+  var bottoms = points.map(point => point.elevation - bed), bands = List<Band>()
+  bottoms.sort()
+  bottoms.dedup()
+  walls = Walls { left: true, right: true }
+  stacked = layers.stack(layers.spots_of(points, bed), walls, bottoms.map(bottom => F64(bottom)))
+  for i, bottom in bottoms {
+    invariant covers(bands, bottoms.get(i) else (max_depth + 1))
+
+    top = if bottoms.get(i + 1) is some(next) { next - 1 } else { max_depth }
+    push_split_at_froude_peak(edit bands, Band { bottom, top, banks: stacked[i] })
+  }
+
+  bands
 }
 
 // Whether the bands are in rising order, and have each depth below `end` once.
@@ -323,58 +325,6 @@ pub inline fn closer_root(x: F64, rough: F64) -> F64 {
 pub inline fn final_root(x: F64, closer: F64) -> F64 {
   error = (-(x * closer)).mul_add(closer * closer, 1.0)
   (closer * error).mul_add(error.mul_add(2.0 / 9.0, 1.0 / 3.0), closer)
-}
-
-// What the ground adds to the water's shape between one surveyed height and the next.
-type Layer {
-  bottom: Depth,
-  top: Depth,
-  flat_width: F64 = 0.0,
-  width_growth: F64 = 0.0,
-  perimeter_growth: F64 = 0.0,
-}
-
-fn layers(points: [Point], bed: Elevation) -> List<Layer> {
-  proved require every point in points { bed <= point.elevation }
-  proved require any point in points { bed == point.elevation }
-  claim are_stacked(result)
-
-  var heights = points.map(point => point.elevation - bed)
-  heights.sort()
-  heights.dedup()
-  var all = List.filled_by(heights.size, i => Layer {
-    bottom: heights[i],
-    top: if heights.get(i + 1) is some(next) { next - 1 } else { max_depth },
-  })
-
-  starts = points.map(point => heights.partition_point(height => height < point.elevation - bed))
-  for i in 1..points.size {
-    run = units.to_float(points[i].offset - points[i - 1].offset)
-    rise = units.to_float((points[i].elevation - points[i - 1].elevation).abs())
-    if starts[i] == starts[i - 1] {
-      all[starts[i]].flat_width += run
-      continue
-    }
-
-    width_growth = run / rise
-    perimeter_growth = (1.0 + width_growth * width_growth).sqrt()
-    for edit layer in all[min(starts[i - 1], starts[i])..max(starts[i - 1], starts[i])] {
-      layer.width_growth += width_growth
-      layer.perimeter_growth += perimeter_growth
-    }
-  }
-
-  for wall_start in [starts[0], starts[starts.size - 1]] {
-    for edit layer in all[wall_start..] { layer.perimeter_growth += 1.0 }
-  }
-
-  all
-}
-
-spec fn are_stacked(all: [Layer]) -> Bool {
-  all.size > 0 and all[all.size - 1].top == max_depth and every i in 0..all.size {
-    all[i].bottom <= all[i].top and all[i].bottom == if i == 0 { 0 } else { all[i - 1].top + 1 }
-  }
 }
 
 // The Froude number goes with width / area^3. Where a band widens quickly, that first rises, and
