@@ -273,12 +273,34 @@ pub inline fn Banks.wetted_above(self, micrometers: F64) -> Wetted {
   }
 }
 
-// Manning's formula alone would have a river carry less as it spills onto a floodplain, where the
-// perimeter grows much faster than the area. So the conveyance is held until it has caught up.
-pub fn Band.conveyance_at(self, depth: Depth) -> F64 {
-  max(@wetted_at(depth).conveyance(), @banks.least_conveyance)
+// A conveyance, and how much it grows for each meter that the water rises.
+pub data Conveyance { value: F64, growth: F64 }
+
+pub fn Channel.conveyance_at(self, depth: Depth) -> F64 {
+  index = @band_index(F64(depth))
+  @conveyance_in(index, F64(depth - @band(index).bottom)).value
 }
 
+// Takes a band's index, and how far the water is above that band's bottom.
+pub inline fn Channel.conveyance_in(self, index: Int, micrometers: F64) -> Conveyance {
+  packed = @bands[index]
+  Banks.unpacked(field => packed[field]).conveyance_above(micrometers)
+}
+
+pub inline fn Banks.conveyance_above(self, micrometers: F64) -> Conveyance {
+  water = @wetted_above(micrometers)
+  root = inverse_cube_root(water.radicand())
+  own = water.conveyance_with(root)
+
+  // The root's cube is 1 / (area * perimeter^2), which saves dividing by the perimeter.
+  own_per_area = water.area * root
+  radius = own_per_area * own_per_area * (water.perimeter * root)
+  growth = own_per_area * radius.mul_add(-2.0 / 3.0 * @perimeter_growth, 5.0 / 3.0 * water.width)
+  Conveyance { value: @hold(own), growth: if own < @least_conveyance { 0.0 } else { growth } }
+}
+
+// Manning's formula alone would have a river carry less as it spills onto a floodplain, where the
+// perimeter grows much faster than the area. So the conveyance is held until it has caught up.
 pub inline fn Banks.hold(self, conveyance: F64) -> F64 {
   if conveyance < @least_conveyance { @least_conveyance } else { conveyance }
 }

@@ -16,8 +16,8 @@ test "a trapezoid, and the walls above it" {
 test "spilling onto a floodplain doesn't lower the conveyance" {
   channel = Channel.new(with_floodplain(0.0))
   bank_full = 20.0 * (20.0 / 14.0).pow(2.0 / 3.0)
-  expect is_close(channel.band_at(micro(2.01)).conveyance_at(micro(2.01)), bank_full)
-  expect channel.band_at(micro(3.0)).conveyance_at(micro(3.0)) > 8.0 * bank_full
+  expect is_close(channel.conveyance_at(micro(2.01)), bank_full)
+  expect channel.conveyance_at(micro(3.0)) > 8.0 * bank_full
 }
 
 test "the bands give the shape that the surveyed points do" (_seed: u8) {
@@ -33,7 +33,17 @@ test "the bands give the shape that the surveyed points do" (_seed: u8) {
   is_at_peak = channel.band_at(depth).bottom == channel.band_at(depth).top
   expect is_close(water.width, expected.width)
     or (is_at_peak and expected.width < water.width < model.shape(points, level + 1e-6).width)
-  expect is_close(channel.band_at(depth).conveyance_at(depth), model.conveyance(points, level))
+  expect is_close(channel.conveyance_at(depth), model.conveyance(points, level))
+}
+
+// A wrong growth would only slow the search down, so no answer would show it.
+test "a conveyance's growth is its slope, and is zero while it's held" {
+  channel = Channel.new(with_floodplain(0.0))
+  depth = micro(each(1.0, 2.01, 3.0))
+  index = channel.band_index(F64(depth))
+  growth = channel.conveyance_in(index, F64(depth - channel.band(index).bottom)).growth
+  slope = (channel.conveyance_at(depth + 50) - channel.conveyance_at(depth - 50)) / 1e-4
+  expect (growth - slope).abs() <= 1e-6 * slope
 }
 
 test "the bands cover every depth, and the Froude number doesn't turn in one" (_seed: u8) {

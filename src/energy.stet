@@ -3,7 +3,7 @@
 //   level + V^2 / 2g  =  downstream energy + length * (n * Q / mean conveyance)^2
 //
 // Heights are in micrometers. Both solvers do their arithmetic here, so they get the same bits.
-import ./channel { Banks, Channel, Depth, Wetted, gravity }
+import ./channel { Channel, Conveyance, Depth, Wetted, gravity }
 import ./river { Scenario, Section }
 import ./units { million }
 
@@ -25,11 +25,10 @@ pub data Handover { energy: F64, conveyance: F64 }
 
 // Starts from a depth that no balance gave: the sea's, or a flagged section's.
 pub fn Handover.at(channel: Channel, forcing: Forcing, depth: Depth) -> Handover {
-  band = channel.band_at(depth)
-  area = band.wetted_at(depth).area
+  area = channel.band_at(depth).wetted_at(depth).area
   Handover {
     energy: F64(depth) + head_per_velocity_squared * forcing.flow_squared / (area * area),
-    conveyance: band.conveyance_at(depth),
+    conveyance: channel.conveyance_at(depth),
   }
 }
 
@@ -100,32 +99,16 @@ pub inline fn Terms.is_surely_lowest(self) -> Bool {
 // `excess` is Newton's estimate of how much too deep the water is.
 pub data Trial { terms: Terms, excess: F64, froude_squared: F64, handover: Handover }
 
-// Takes the water's shape at the depth, its `conveyance()`, and the banks of the band that it's in.
-pub inline fn Balance.try_depth(
-  self,
-  banks: Banks,
-  depth: F64,
-  water: Wetted,
-  own_conveyance: F64,
-) -> Trial {
-  conveyance = banks.hold(own_conveyance)
-  terms = @terms(depth, water, conveyance, @inverse(water.area, conveyance))
+// Takes the water's shape at the depth, and its conveyance.
+pub inline fn Balance.try_depth(self, depth: F64, water: Wetted, conveyance: Conveyance) -> Trial {
+  terms = @terms(depth, water, conveyance.value, @inverse(water.area, conveyance.value))
 
   // The exact solution is less than a micrometer below the depth that's chosen. In very shallow
   // water, that micrometer takes far more than its own height off the friction loss.
   energy = if terms.surplus > 1.0 { depth + terms.velocity_head - 1.0 } else { terms.needed }
-
-  // These slopes are multiplied by the perimeter, which saves dividing by it.
   froude_squared = 2e-6 * terms.velocity_head * terms.widening
-  conveyance_slope =
-    (5.0 / 3.0 * terms.widening).mul_add(water.perimeter, -2.0 / 3.0 * banks.perimeter_growth)
-  loss_slope = if own_conveyance < banks.least_conveyance {
-    0.0
-  } else {
-    2e-6 * terms.loss * terms.per_conveyance * conveyance * conveyance_slope
-  }
-
-  slope = (1.0 - froude_squared).mul_add(water.perimeter, loss_slope)
-  excess = terms.surplus * water.perimeter / slope
-  Trial { terms, excess, froude_squared, handover: Handover { energy, conveyance } }
+  loss_slope = 2e-6 * terms.loss * terms.per_conveyance * conveyance.growth
+  excess = terms.surplus / (1.0 - froude_squared + loss_slope)
+  handover = Handover { energy, conveyance: conveyance.value }
+  Trial { terms, excess, froude_squared, handover }
 }

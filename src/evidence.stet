@@ -122,8 +122,8 @@ pub spec fn lane_trial(band: PackedBand, balance: Balance, lane: F64) -> Trial {
   opaque
 
   banks = Banks.unpacked(field => band[field])
-  water = banks.wetted_above(lane - band[0])
-  balance.try_depth(banks, lane, water, water.conveyance())
+  rise = lane - band[0]
+  balance.try_depth(lane, banks.wetted_above(rise), banks.conveyance_above(rise))
 }
 
 // If the lane's depth is in that band, so does the plain solver.

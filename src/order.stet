@@ -35,11 +35,16 @@ pub fn is_calm(
 
   // Whatever the conveyance is downstream, a rise there takes at most 40/81 * loss * width / area
   // of itself off the friction loss. Rule 1 leaves room for 1/2.
-  conveyance = upstream.band(upstream.quick_band_index(low)).conveyance_at(low)
+  conveyance = quick_conveyance(upstream, low)
   loss = forcing.friction * reach.length * 1e-6 / (conveyance * conveyance)
   width = downstream.full_width()
   most_widening_cubed = width * width * gravity / slow_limit
   loss * loss * loss * most_widening_cubed <= 1.0
+}
+
+fn quick_conveyance(channel: Channel, depth: Depth) -> F64 {
+  index = channel.quick_band_index(depth)
+  channel.conveyance_in(index, F64(depth - channel.band(index).bottom)).value
 }
 
 // Bounds on what any of several scenarios hands over at a section.

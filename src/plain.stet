@@ -141,9 +141,10 @@ fn flagged(channel: Channel, forcing: Forcing, depth: Depth) -> Step {
 }
 
 pub fn trial_at(channel: Channel, balance: Balance, depth: Depth) -> Trial {
-  band = channel.band_at(depth)
-  water = band.wetted_at(depth)
-  balance.try_depth(band.banks, F64(depth), water, water.conveyance())
+  index = channel.band_index(F64(depth))
+  band = channel.band(index)
+  conveyance = channel.conveyance_in(index, F64(depth - band.bottom))
+  balance.try_depth(F64(depth), band.wetted_at(depth), conveyance)
 }
 
 pub fn has_enough(channel: Channel, balance: Balance, depth: Depth) -> Bool {

@@ -9,7 +9,8 @@ import masks
 import cpu/simd
 import cpu/simd512
 import ./channel {
-  Banks, Channel, Depth, PackedBand, Wetted, depth_in, is_depth, is_whole, max_depth, whole_above,
+  Banks, Channel, Conveyance, Depth, PackedBand, Wetted, depth_in, is_depth, is_whole, max_depth,
+  whole_above,
 }
 import ./energy { Balance, Handover, Trial }
 import ./evidence { is_above_short, is_enough, lane_trial, max_froude_squared, trials_agree }
@@ -36,10 +37,10 @@ pub type Search {
   conveyance: Row = [0.0; width],
   short: Row = [0.0; width],  // the last depth that was surely slow, and short of energy
 
-  // The band that each depth is in, and the water's own conveyance there.
+  // The band that each depth is in, and the fields of the Conveyance there.
   band: [Row; 8] = [[0.0; width]; 8],
   slow_limit: [F32; width] = [0.0; width],
-  own_conveyance: Row = [0.0; width],
+  measured: [Row; 2] = [[0.0; width]; 2],
 
   // These have a bit for each lane.
   unsettled: u16 = 0,
@@ -185,17 +186,26 @@ inline fn Search.find_bands(edit self, channel: Channel) {
 
 inline fn Search.banks(self, k: Int) -> Banks { Banks.unpacked(field => @band[field][k]) }
 
-inline fn Search.wetted(self, k: Int) -> Wetted { @banks(k).wetted_above(@depth[k] - @band[0][k]) }
+inline fn Search.rise(self, k: Int) -> F64 { @depth[k] - @band[0][k] }
+
+inline fn Search.wetted(self, k: Int) -> Wetted { @banks(k).wetted_above(@rise(k)) }
+
+inline fn Search.measure_of(self, k: Int) -> Conveyance {
+  Conveyance { value: @measured[0][k], growth: @measured[1][k] }
+}
 
 inline fn Search.is_in_band(self, k: Int) -> Bool {
   (@depth[k] >= @band[0][k]) & (@depth[k] <= @band[1][k])
 }
 
 inline fn Search.measure(edit self) {
-  claim identical(self, Search { ..old self, own_conveyance: @own_conveyance })
+  claim identical(self, Search { ..old self, measured: @measured })
   claim @is_measured()
 
-  for k in 0..width { @own_conveyance[k] = @wetted(k).conveyance() }
+  for k in 0..width {
+    conveyance = @banks(k).conveyance_above(@rise(k))
+    (@measured[0][k], @measured[1][k]) = (conveyance.value, conveyance.growth)
+  }
 }
 
 inline fn Search.step(edit self) {
@@ -226,7 +236,7 @@ inline fn Search.bounds(self, k: Int) -> Bounds {
 }
 
 inline fn Search.narrowed(self, k: Int) -> Bounds {
-  trial = @balance_of(k).try_depth(@banks(k), @depth[k], @wetted(k), @own_conveyance[k])
+  trial = @balance_of(k).try_depth(@depth[k], @wetted(k), @measure_of(k))
 
   // The sketch can pick the wrong band for a depth at its very edge, which then proves nothing.
   is_slow = @is_in_band(k)

@@ -63,7 +63,9 @@ spec fn Search.is_seated(self, channel: Channel) -> Bool {
 }
 
 spec fn Search.is_measured(self) -> Bool {
-  every k in 0..width { identical(@own_conveyance[k], @wetted(k).conveyance()) }
+  every k in 0..width {
+    identical(@measure_of(k), @banks(k).conveyance_above(@rise(k)))
+  }
 }
 
 // Whether this is a later state of the search that was loaded as `start`.
@@ -100,7 +102,7 @@ proof fn stays_backed(
 
 proof fn lane_is_narrowed(lanes: Search, k: Int, channel: Channel) {
   require 0 <= k < width, is_fetched(lanes.packed_band(k), lanes.slow_limit[k], channel)
-  require identical(lanes.own_conveyance[k], lanes.wetted(k).conveyance())
+  require identical(lanes.measure_of(k), lanes.banks(k).conveyance_above(lanes.rise(k)))
   require lanes.bounds(k).is_backed(channel, lanes.balance_of(k))
   claim lanes.narrowed(k).is_backed(channel, lanes.balance_of(k))
 
