@@ -1,6 +1,7 @@
 // The shape of a cross-section, cut into horizontal bands at the heights of its surveyed points.
 // Within a band the banks are straight, so a short formula gives the exact shape of the water.
 import ./layers { Walls }
+import ./parts { Division, Outline, Part }
 import ./sketch { Sketch }
 import ./units { Distance, Elevation, million }
 
@@ -35,13 +36,17 @@ pub type PackedBand = [F64; 8]
 
 // The bands are in rising order, and cover every Depth. A flow whose square is less than a band's
 // slow limit is slow from that band's top all the way up, with room to spare for rounding.
+//
+// The bands are the whole section's. If it's divided, only its conveyance comes from its parts.
 pub type Channel {
   pub readonly bed: Elevation,
   pub readonly bands: List<PackedBand>,
   pub readonly slow_limits: List<F32>,
   pub readonly sketch: Sketch,
+  pub readonly parts: List<Part>,
 }
   claim @slow_limits.size == @bands.size, @sketch.band_count == @bands.size, are_in_order(@bands)
+  claim @parts.size is 0 | 3, every part in @parts { part.bands.size == @bands.size }
 
 pub spec fn are_in_order(bands: [PackedBand]) -> Bool {
   opaque
@@ -60,22 +65,56 @@ pub fn Channel.new(points: [Point]) -> Channel {
   claim every point in points { result.bed <= point.elevation }
   claim any point in points { result.bed == point.elevation }
 
-  bed = points.map(point => point.elevation).min() else panic("a section has points")
-  bands = bands_of(points, bed)
+  bed = bed_of(points)
+  Channel.of(bed, bands_of(points, bed, []), [])
+}
+
+// The banks have to be within the points' offsets.
+pub fn Channel.divided(points: [Point], division: Division) -> Channel {
+  claim every point in points { result.bed <= point.elevation }
+  claim any point in points { result.bed == point.elevation }
+
+  // Rule 11. Banks at the ends, with a channel factor of 1, give the very same section as no banks.
+  claim if division.left_bank == points[0].offset
+      and division.right_bank == points[points.size - 1].offset
+      and division.factors[1] == 1_000_000 {
+    identical(result, Channel.new(points))
+  }
+
+  if division.changes_nothing(points) { return Channel.new(points) }
+  bed = bed_of(points)
+  outline = Outline.new(points, bed, division)
+  bands = bands_of(points, bed, outline.bank_depths())
+  Channel.of(bed, bands, [outline.part(0, bands), outline.part(1, bands), outline.part(2, bands)])
+}
+
+pub inline fn Channel.is_divided(self) -> Bool { not @parts.is_empty() }
+
+fn Channel.of(bed: Elevation, bands: [Band], take three: List<Part>) -> Channel {
+  proved require covers(bands, max_depth + 1)
+  proved require three.size is 0 | 3, every part in three { part.bands.size == bands.size }
+
   Channel {
     bed,
     bands: bands.map(band => band.packed()),
     slow_limits: slow_limits_of(bands),
     sketch: Sketch.new(bands),
+    parts: three,
   }
 }
 
-fn bands_of(points: [Point], bed: Elevation) -> List<Band> {
+fn bed_of(points: [Point]) -> Elevation {
+  points.map(point => point.elevation).min() else panic("a section has points")
+}
+
+// A band starts at each point's height, and at each of the cuts.
+fn bands_of(points: [Point], bed: Elevation, cuts: [Depth]) -> List<Band> {
   proved require every point in points { bed <= point.elevation }
   proved require any point in points { bed == point.elevation }
   claim covers(result, max_depth + 1)
 
   var bottoms = points.map(point => point.elevation - bed), bands = List<Band>()
+  for cut in cuts { bottoms.push(cut) }
   bottoms.sort()
   bottoms.dedup()
   walls = Walls { left: true, right: true }
@@ -236,7 +275,7 @@ pub inline fn whole_above(micrometers: F64) -> F64 {
   whole
 }
 
-fn Band.packed(self) -> PackedBand {
+pub fn Band.packed(self) -> PackedBand {
   Banks { base, width_growth, perimeter_growth, least_conveyance } = @banks
   [
     F64(@bottom),
@@ -276,6 +315,14 @@ pub inline fn Banks.wetted_above(self, micrometers: F64) -> Wetted {
 // A conveyance, and how much it grows for each meter that the water rises.
 pub data Conveyance { value: F64, growth: F64 }
 
+pub inline fn Conveyance.times(self, weight: F64) -> Conveyance {
+  Conveyance { value: @value * weight, growth: @growth * weight }
+}
+
+pub inline fn Conveyance.plus(self, other: Conveyance) -> Conveyance {
+  Conveyance { value: @value + other.value, growth: @growth + other.growth }
+}
+
 pub fn Channel.conveyance_at(self, depth: Depth) -> F64 {
   index = @band_index(F64(depth))
   @conveyance_in(index, F64(depth - @band(index).bottom)).value
@@ -283,6 +330,12 @@ pub fn Channel.conveyance_at(self, depth: Depth) -> F64 {
 
 // Takes a band's index, and how far the water is above that band's bottom.
 pub inline fn Channel.conveyance_in(self, index: Int, micrometers: F64) -> Conveyance {
+  if @is_divided() {
+    return @parts[0].conveyance_in(index, micrometers)
+      .plus(@parts[1].conveyance_in(index, micrometers))
+      .plus(@parts[2].conveyance_in(index, micrometers))
+  }
+
   packed = @bands[index]
   Banks.unpacked(field => packed[field]).conveyance_above(micrometers)
 }

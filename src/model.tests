@@ -1,6 +1,7 @@
 // A textbook model of the river, in meters. It works straight from the surveyed points, and calls
 // none of the program's code.
 import ./channel { Point }
+import ./parts { Division }
 import ./river { Scenario }
 
 const g = 9.80665
@@ -42,13 +43,103 @@ pub fn conveyance(points: [Point], level: F64) -> F64 {
   best
 }
 
+// A section's points, and its banks if it has any.
+pub data Survey { points: List<Point>, division: Division? = none }
+
+// Returns the area and the perimeter of each part's water.
+pub fn part_shapes(points: [Point], division: Division, level: F64) -> [(F64, F64); 3] {
+  (first, last) = (points[0], points[points.size - 1])
+  limits: [Int; 4] = [first.offset, division.left_bank, division.right_bank, last.offset]
+  var all = [(0.0, 0.0); 3]
+  for i in 1..points.size {
+    (from, to) = (points[i - 1], points[i])
+    for p in 0..3 {
+      (start, end) = (max(from.offset, limits[p]), min(to.offset, limits[p + 1]))
+      heights = if start < end {
+        [height_at(from, to, start), height_at(from, to, end)]
+      } else if from.offset == to.offset and p == owner_of_face(points, i, limits) {
+        [meters(from.elevation), meters(to.elevation)]
+      } else {
+        continue
+      }
+
+      (deep, shallow) = (level - min(heights[0], heights[1]), level - max(heights[0], heights[1]))
+      if deep < 0.0 { continue }
+      wet_share = if shallow >= 0.0 { 1.0 } else { deep / (deep - shallow) }
+      all[p].0 += wet_share * meters(end - start) * (deep + max(shallow, 0.0)) / 2.0
+      all[p].1 += wet_share * meters(end - start).hypot(deep - shallow)
+    }
+  }
+
+  all[if limits[0] < limits[1] { 0 } else { 1 }].1 += max(level - meters(first.elevation), 0.0)
+  all[if limits[2] < limits[3] { 2 } else { 1 }].1 += max(level - meters(last.elevation), 0.0)
+  all
+}
+
+fn height_at(from: Point, to: Point, offset: Int) -> F64 {
+  share = F64(offset - from.offset) / F64(to.offset - from.offset)
+  meters(from.elevation) + share * meters(to.elevation - from.elevation)
+}
+
+// The face is between point `i` and the one before. Water reaches it first from the side where it
+// has less to climb over, and the main channel wins a tie.
+fn owner_of_face(points: [Point], i: Int, limits: [Int; 4]) -> Int {
+  offset = points[i].offset
+  on_left = Int(offset > limits[1]) + Int(offset > limits[2])
+  on_right = Int(offset >= limits[1]) + Int(offset >= limits[2])
+  if offset == limits[0] { return on_right }
+  if offset == limits[3] { return on_left }
+  (left_climb, right_climb) = (highest_at(points[..i], offset), highest_at(points[i..], offset))
+  if left_climb < right_climb or (left_climb == right_climb and on_left == 1) {
+    on_left
+  } else {
+    on_right
+  }
+}
+
+fn highest_at(points: [Point], offset: Int) -> Int {
+  heights = points.filter(point => point.offset == offset).map(point => point.elevation)
+  heights.max() else panic("the face has an end here")
+}
+
+// Each part's best conveyance at or below the level, over its factor. It can only peak just under
+// a surveyed point or a bank.
+pub fn part_conveyances(points: [Point], division: Division, level: F64) -> [F64; 3] {
+  var peaks = points.map(point => meters(point.elevation)), best = [0.0; 3]
+  for i in 1..points.size {
+    for bank in [division.left_bank, division.right_bank] {
+      if points[i - 1].offset < bank < points[i].offset {
+        peaks.push(height_at(points[i - 1], points[i], bank))
+      }
+    }
+  }
+
+  for height in peaks.map(peak => peak - 1e-12) + [level] {
+    if height > level { continue }
+    for p, (area, perimeter) in part_shapes(points, division, height) {
+      if area > 0.0 {
+        own = area * (area / perimeter).pow(2.0 / 3.0)
+        best[p] = max(best[p], own / meters(division.factors[p]))
+      }
+    }
+  }
+
+  best
+}
+
+pub fn Survey.conveyance(self, level: F64) -> F64 {
+  division = @division else return conveyance(@points, level)
+  part_conveyances(@points, division, level).sum()
+}
+
 pub data Water { level: F64, is_flagged: Bool }
 
 // The standard step method. The stations are in micrometers.
-pub fn profile(stations: [Int], surveys: [List<Point>], scenario: Scenario) -> List<Water> {
+pub fn profile(stations: [Int], surveys: [Survey], scenario: Scenario) -> List<Water> {
   (flow, sea) = (meters(scenario.flow), meters(scenario.sea))
   var waters: List<Water> = [Water { level: sea, is_flagged: false }]
-  if not is_slow(surveys[0], flow, sea) { waters[0] = critical(slow_levels(surveys[0], flow)) }
+  mouth = surveys[0].points
+  if not is_slow(mouth, flow, sea) { waters[0] = critical(slow_levels(mouth, flow)) }
   for i in 1..surveys.size {
     below = end_at(surveys[i - 1], scenario, waters[i - 1].level, stations[i] - stations[i - 1])
     waters.push(step(surveys[i], scenario, below))
@@ -60,22 +151,22 @@ pub fn profile(stations: [Int], surveys: [List<Point>], scenario: Scenario) -> L
 // The downstream end of a reach.
 pub data End { energy: F64, conveyance: F64, distance: F64 }
 
-pub fn end_at(points: [Point], scenario: Scenario, level: F64, distance: Int) -> End {
+pub fn end_at(survey: Survey, scenario: Scenario, level: F64, distance: Int) -> End {
   End {
-    energy: energy(points, meters(scenario.flow), level),
-    conveyance: conveyance(points, level),
+    energy: energy(survey.points, meters(scenario.flow), level),
+    conveyance: survey.conveyance(level),
     distance: meters(distance),
   }
 }
 
-pub fn step(points: [Point], scenario: Scenario, below: End) -> Water {
+pub fn step(survey: Survey, scenario: Scenario, below: End) -> Water {
   (flow, n) = (meters(scenario.flow), meters(scenario.roughness))
-  slow = slow_levels(points, flow)
+  slow = slow_levels(survey.points, flow)
   for (low, high) in reverse slow {
     // `boundary` is only good to 1e-10, so a dry bed as high as the last one would seem to be wet.
-    is_short = surplus(points, flow, n, below, low) < -1e-9
-    if is_short and surplus(points, flow, n, below, high) >= 0.0 {
-      level = boundary(low, high, middle => surplus(points, flow, n, below, middle) >= 0.0)
+    is_short = surplus(survey, flow, n, below, low) < -1e-9
+    if is_short and surplus(survey, flow, n, below, high) >= 0.0 {
+      level = boundary(low, high, middle => surplus(survey, flow, n, below, middle) >= 0.0)
       return Water { level, is_flagged: false }
     }
   }
@@ -91,9 +182,9 @@ fn energy(points: [Point], flow: F64, level: F64) -> F64 {
   level + (flow / shape(points, level).area).powi(2) / (2.0 * g)
 }
 
-fn surplus(points: [Point], flow: F64, n: F64, below: End, level: F64) -> F64 {
-  slope = (n * flow / ((conveyance(points, level) + below.conveyance) / 2.0)).powi(2)
-  energy(points, flow, level) - below.energy - slope * below.distance
+fn surplus(survey: Survey, flow: F64, n: F64, below: End, level: F64) -> F64 {
+  slope = (n * flow / ((survey.conveyance(level) + below.conveyance) / 2.0)).powi(2)
+  energy(survey.points, flow, level) - below.energy - slope * below.distance
 }
 
 fn is_slow(points: [Point], flow: F64, level: F64) -> Bool {

@@ -106,7 +106,7 @@ test "a flow that no depth can carry is flagged at the greatest depth" {
 }
 
 test "the flagged and the overtopped sections are the textbook model's" (_seed: u8) {
-  (sections, surveys) = any_river(1 + Sim.below(6))
+  (sections, surveys) = any_river(1 + Sim.below(6), has_banks: each(false, true))
   chosen = any_scenario()
   expected = model.profile(sections.map(each => each.station), surveys, chosen)
   for i, stage in profile(sections, chosen) {
@@ -121,7 +121,7 @@ test "the flagged and the overtopped sections are the textbook model's" (_seed: 
 // next. So each step starts from the solver's own level, whose energy may be up to a micrometer
 // less.
 test "each level is the textbook model's, rounded up to a micrometer" (_seed: u8) {
-  (sections, surveys) = any_river(2 + Sim.below(3))
+  (sections, surveys) = any_river(2 + Sim.below(3), has_banks: each(false, true))
   chosen = any_scenario()
   stages = profile(sections, chosen)
   levels = List.filled_by(stages.size, i => units.to_float(sections[i].level(stages[i])))
@@ -147,7 +147,7 @@ fn telling_depths(channel: Channel, ranges: [Range], answer: Depth) -> List<Dept
 
 // The proof of rule 2 takes `is_regular` as given.
 test "the ranges have the slow depths, and deeper water in one never has less energy" (_seed: u8) {
-  (sections, _) = any_river(2)
+  (sections, _) = any_river(2, has_banks: each(false, true))
   (chosen, channel) = (any_scenario(), sections[1].channel)
   (forcing, reach) = (Forcing.of(chosen), Reach.between(sections[0], sections[1]))
   below = start_at_sea(sections[0].channel, forcing, chosen.sea).handover

@@ -1,6 +1,8 @@
 // Cross-sections, rivers and scenarios for the tests.
 import sim
 import ./channel { Channel, Point }
+import ./model { Survey }
+import ./parts { Division }
 import ./river { Scenario, Section }
 
 pub fn micro(meters: F64) -> Int { (meters * 1e6).round().to_int() else panic("it's in range") }
@@ -28,10 +30,44 @@ pub fn any_points(bed: F64) -> List<Point> {
   points_of(pairs)
 }
 
-pub fn section(station: F64, points: [Point], dike: F64 = 100.0) -> Section {
+// Takes the banks in meters, and the three factors.
+pub fn banks_at(left: F64, right: F64, factors: [F64; 3]) -> Division {
+  Division {
+    left_bank: micro(left),
+    right_bank: micro(right),
+    factors: [micro(factors[0]), micro(factors[1]), micro(factors[2])],
+  }
+}
+
+// Returns banks that are often at a point or an end, with factors that are often at their limits.
+pub fn any_division(points: [Point]) -> Division {
+  (first, last) = (points[0].offset, points[points.size - 1].offset)
+  offsets = points.map(point => point.offset)
+    + List.filled_by(points.size, _ => first + Sim.below(last - first))
+  one = sim.one_of(offsets)
+  other = sim.one_of(offsets.filter(offset => offset != one))
+  Division {
+    left_bank: min(one, other),
+    right_bank: max(one, other),
+    factors: [any_factor(), any_factor(), any_factor()],
+  }
+}
+
+fn any_factor() -> Int { micro(sim.one_of([1.0, 0.1, 100.0, any_magnitude(-1, 1)])) }
+
+pub fn section(
+  station: F64,
+  points: [Point],
+  dike: F64 = 100.0,
+  division: Division? = none,
+) -> Section {
   Section {
     station: micro(station),
-    channel: Channel.new(points),
+    channel: if division is some(banks) {
+      Channel.divided(points, banks)
+    } else {
+      Channel.new(points)
+    },
     left_dike: micro(dike),
     right_dike: micro(dike),
   }
@@ -41,13 +77,14 @@ pub fn scenario(flow: F64, sea: F64, roughness: F64 = 0.03) -> Scenario {
   Scenario { flow: micro(flow), sea: micro(sea), roughness: micro(roughness) }
 }
 
-// Returns a rough river that has sills and pools, and the points of each of its sections.
-pub fn any_river(size: Int) -> (List<Section>, List<List<Point>>) {
-  var sections = List<Section>(), surveys = List<List<Point>>(), station = 0.0
+// Returns a rough river that has sills and pools, and the survey of each of its sections.
+pub fn any_river(size: Int, has_banks: Bool = false) -> (List<Section>, List<Survey>) {
+  var sections = List<Section>(), surveys = List<Survey>(), station = 0.0
   for _ in 0..size {
     points = any_points(F64(Sim.below(200)) / 100.0 - 3.0)
-    sections.push(section(station, points, dike: 2.0 + F64(Sim.below(400)) / 100.0))
-    surveys.push(points)
+    division = if has_banks { any_division(points) } else { none }
+    sections.push(section(station, points, 2.0 + F64(Sim.below(400)) / 100.0, division))
+    surveys.push(Survey { points, division })
     station += [1.0, 50.0, 800.0][Sim.below(3)]
   }
 

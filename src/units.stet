@@ -16,6 +16,9 @@ pub type Flow = Int where 0 <= it <= 10_000_000 * million
 // Millionths of Manning's n.
 pub type Roughness = Int where 0 <= it <= 10 * million
 
+// Millionths of the number that a scenario's roughness is multiplied by, in one part of a section.
+pub type Factor = Int where million / 10 <= it <= 100 * million
+
 // Micrometers that have to be left between the water and a dike top.
 pub type Clearance = Int where 0 <= it <= 10_000 * million
 
