@@ -170,17 +170,17 @@ pub inline fn Channel.prefetch_tables(self) {
 }
 
 // Puts field f of each lane's band in `fields[f]`.
-pub inline fn Channel.fetch_bands<n>(self, indexes: [u32; n], edit fields: [[F64; n]; 8]) {
+pub inline fn fetch_bands<n>(all: [PackedBand], indexes: [u32; n], edit fields: [[F64; n]; 8]) {
   require n % 8 == 0
   claim every k in 0..n {
-    indexes[k] < @bands.size
-      and every field in 0..8 { identical(fields[field][k], @bands[Int(indexes[k])][field]) }
+    indexes[k] < all.size
+      and every field in 0..8 { identical(fields[field][k], all[Int(indexes[k])][field]) }
   }
 
   for first in 0..n by 8 {
     var bands = [[0.0; 8]; 8]
     for j in 0..8 {
-      band = @bands[Int(indexes[first + j])]
+      band = all[Int(indexes[first + j])]
       for field in 0..8 { bands[j][field] = band[field] }
     }
 

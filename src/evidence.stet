@@ -126,12 +126,35 @@ pub spec fn lane_trial(band: PackedBand, balance: Balance, lane: F64) -> Trial {
   balance.try_depth(lane, banks.wetted_above(rise), banks.conveyance_above(rise))
 }
 
-// If the lane's depth is in that band, so does the plain solver.
+// If the lane's depth is in that band, so does the plain solver, unless the section is divided.
 pub proof fn trials_agree(channel: Channel, index: Int, balance: Balance, lane: F64) {
-  require 0 <= index < channel.bands.size
+  require 0 <= index < channel.bands.size, not channel.is_divided()
   require is_depth(lane), lane > 0.0, channel.bands[index][0] <= lane <= channel.bands[index][1]
   claim identical(
     lane_trial(channel.bands[index], balance, lane),
+    trial_at(channel, balance, depth_in(lane)),
+  )
+  claim F64(channel.band_at(depth_in(lane)).bottom) == channel.bands[index][0]
+
+  searched_trials_agree(channel, index, balance, lane)
+}
+
+// Returns what the search works out, at any section, from the band that has this index.
+pub spec fn searched_trial(channel: Channel, index: Int, balance: Balance, lane: F64) -> Trial {
+  opaque
+
+  require 0 <= index < channel.bands.size
+
+  band = channel.bands[index]
+  water = Banks.unpacked(field => band[field]).wetted_above(lane - band[0])
+  balance.try_depth(lane, water, channel.conveyance_in(index, lane - band[0]))
+}
+
+pub proof fn searched_trials_agree(channel: Channel, index: Int, balance: Balance, lane: F64) {
+  require 0 <= index < channel.bands.size
+  require is_depth(lane), lane > 0.0, channel.bands[index][0] <= lane <= channel.bands[index][1]
+  claim identical(
+    searched_trial(channel, index, balance, lane),
     trial_at(channel, balance, depth_in(lane)),
   )
   claim F64(channel.band_at(depth_in(lane)).bottom) == channel.bands[index][0]

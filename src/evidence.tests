@@ -37,7 +37,7 @@ fn expect_trustworthy(sections: [Section], chosen: Scenario) -> Int {
 }
 
 test "a depth that seems slow, or the lowest with enough energy, is" (_seed: u8) {
-  (sections, _) = any_river(2)
+  (sections, _) = any_river(2, has_banks: each(false, true))
   _ = expect_trustworthy(sections, any_scenario())
 }
 

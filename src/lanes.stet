@@ -5,6 +5,8 @@
 // solver's answer. The lanes where it doesn't are packed together for search.stet, and any that
 // are left after that go to the plain solver. Whichever way a lane is solved, the next section
 // starts from the very same numbers.
+//
+// The forecast knows nothing of parts. So at a divided section, every lane goes to the search.
 part proofs/lanes
 
 import masks
@@ -12,7 +14,7 @@ import cpu/simd
 import cpu/simd512
 import ./channel {
   Channel, Depth, PackedBand, Wetted, bottoms_rise, closer_root, depth_in, final_root, is_depth,
-  is_whole, rough_root, to_depth,
+  is_whole, rough_root, to_depth, whole_above,
 }
 import ./energy { Balance, Forcing, Handover, Reach }
 import ./evidence { is_plain_step, lane_trial }
@@ -171,7 +173,12 @@ pub fn Batch.step(edit self, sections: [Section], i: Size) {
   next = sections[min(i + 1, sections.size - 1)].channel
   sections[min(i + 2, sections.size - 1)].channel.prefetch_tables()
   sections.prefetch(i + 4)
-  try_forecasts(edit @groups, channel, next, reach, edit @seating)
+  if channel.is_divided() {
+    guess_depths(edit @groups, channel, reach)
+  } else {
+    try_forecasts(edit @groups, channel, next, reach, edit @seating)
+  }
+
   spec tried = @groups
   list_missed(@groups, edit @missed)
   search_for(@groups, @missed, edit @searches, channel, reach)
@@ -378,6 +385,19 @@ inline fn Lanes.resume_from(edit self, k: Int, depth: F64, handover: Handover) {
   @forecast.resume_from(k, depth, handover)
 }
 
+// Marks every lane as missed, with a first guess as its depth.
+simd fn guess_depths(edit groups: [Lanes], channel: Channel, reach: Reach) {
+  claim groups.size == (old groups).size
+  claim every g in 0..groups.size { groups[g].is_tried((old groups)[g], channel, reach) }
+
+  simd512.enable()
+  for edit lanes in groups {
+    lanes.forecast.guess(channel.sketch, reach)
+    each_lane(k => { lanes.depth[k] = whole_above(F64(lanes.forecast.depth[k])) })
+    lanes.missed = lanes.used
+  }
+}
+
 // Solves the next section in each lane whose forecast is right, and marks the others as missed.
 // Those keep their handovers, and have the forecast as their depth. `next` is only prefetched.
 simd fn try_forecasts(
@@ -387,6 +407,7 @@ simd fn try_forecasts(
   reach: Reach,
   edit seats: Seats,
 ) {
+  proved require not channel.is_divided()
   claim groups.size == (old groups).size
   claim every g in 0..groups.size { groups[g].is_tried((old groups)[g], channel, reach) }
 

@@ -12,7 +12,7 @@ fn expect_plain_answers(sections: [Section], scenarios: [Scenario]) {
 }
 
 test "each lane gets the plain solver's answer, whatever is in the other lanes" (_seed: u8) {
-  (sections, _) = any_river(1 + Sim.below(8))
+  (sections, _) = any_river(1 + Sim.below(8), has_banks: each(false, true))
   expect_plain_answers(sections, List.filled_by(80 - Sim.below(80), _ => any_scenario()))
 }
 
@@ -33,7 +33,8 @@ test "so do extreme scenarios, in extreme rivers" {
 
 // Each is also solved alone, since the first lane of a group picks the band that the rest try.
 test "so do scenarios of any size, in irregular rivers of any size" (_seed: u8) {
-  (sections, scenarios) = (any_extreme_river(4), List.filled_by(6, _ => any_extreme_scenario()))
+  sections = any_extreme_river(4, has_banks: each(false, true))
+  scenarios = List.filled_by(6, _ => any_extreme_scenario())
   expect_plain_answers(sections, scenarios)
   for chosen in scenarios { expect_plain_answers(sections, [chosen]) }
 }
@@ -63,12 +64,18 @@ test "so do lanes that are close to critical flow, or to a floodplain" {
 
 // Whole groups share a band here, or straddle a few, and the forecasts mostly hit.
 test "so do similar scenarios in a smooth river" (_seed: u8) {
-  sections = lowland_river(6, sim.one_of([1.0, 50.0, 2000.0]))
+  sections = lowland_river(6, sim.one_of([1.0, 50.0, 2000.0]), has_banks: each(false, true))
   (flow, sea) = (F64(Sim.below(4000)), F64(Sim.below(100)) / 10.0)
   expect_plain_answers(
     sections,
     List.filled_by(70, k => scenario(flow + F64(k), sea + 0.001 * F64(k))),
   )
+}
+
+test "so do they where only some of the sections are divided" (_seed: u8) {
+  rivers = [lowland_river(8, 50.0), lowland_river(8, 50.0, has_banks: true)]
+  sections = List.filled_by(8, i => copy rivers[Sim.below(2)][i])
+  expect_plain_answers(sections, List.filled_by(70, k => scenario(40.0 * F64(k), 6.0)))
 }
 
 // The tests above would also pass if every lane were handed to the plain solver.
@@ -87,6 +94,19 @@ test "the forecasts of an ordinary river nearly all hit, and the search solves t
 
   expect 0 < misses < 60 * width / 10
   expect batch.groups[0].depth[0] == sea * 1e6
+}
+
+test "the search solves every lane of an ordinary river that has banks" {
+  sections = lowland_river(21, 100.0, has_banks: true)
+  sea = each(4.0, 7.0)
+  scenarios = List.filled_by(width, k => scenario(12.0 * F64(k), sea))
+  var batch = Batch.at_sea(sections[0].channel, scenarios)
+  for i in 1..sections.size {
+    batch.step(sections, i)
+    for j in 0..width {
+      expect batch.searches[j / search.width].answer(j % search.width) is not none
+    }
+  }
 }
 
 // A lane's forecast is only as good as what it's fed, so this feeds the check directly.

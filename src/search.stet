@@ -1,4 +1,5 @@
-// Newton's method in SIMD lanes, for the few scenarios whose forecast has missed.
+// Newton's method in SIMD lanes, for the few scenarios whose forecast has missed, and for all of
+// them at a section that's divided into parts.
 //
 // A lane takes steps until it has a depth with enough energy, and knows that the one below hasn't.
 // If the flow is slow from there all the way up, the surplus only rises, so that's the depth that
@@ -9,11 +10,12 @@ import masks
 import cpu/simd
 import cpu/simd512
 import ./channel {
-  Banks, Channel, Conveyance, Depth, PackedBand, Wetted, depth_in, is_depth, is_whole, max_depth,
-  whole_above,
+  Banks, Channel, Conveyance, Depth, PackedBand, Wetted, depth_in, fetch_bands, is_depth, is_whole,
+  max_depth, whole_above,
 }
 import ./energy { Balance, Handover, Trial }
-import ./evidence { is_above_short, is_enough, lane_trial, max_froude_squared, trials_agree }
+import ./evidence { is_above_short, is_enough, max_froude_squared }
+import ./parts { Part }
 
 pub const width = 16
 
@@ -24,6 +26,13 @@ const max_rounds = 12
 const unknown_high = F64(max_depth + 1)
 
 type Row = [F64; width]
+
+// The fields of each lane's Conveyance.
+type Measured = [Row; 2]
+
+inline fn measure_in(measured: Measured, k: Int) -> Conveyance {
+  Conveyance { value: measured[0][k], growth: measured[1][k] }
+}
 
 // One vector of lanes.
 pub type Search {
@@ -37,10 +46,11 @@ pub type Search {
   conveyance: Row = [0.0; width],
   short: Row = [0.0; width],  // the last depth that was surely slow, and short of energy
 
-  // The band that each depth is in, and the fields of the Conveyance there.
+  // The band that each depth is in, and the conveyance there.
+  index: [u32; width] = [0; width],
   band: [Row; 8] = [[0.0; width]; 8],
   slow_limit: [F32; width] = [0.0; width],
-  measured: [Row; 2] = [[0.0; width]; 2],
+  measured: Measured = [[0.0; width]; 2],
 
   // These have a bit for each lane.
   unsettled: u16 = 0,
@@ -126,9 +136,11 @@ pub simd fn run(edit searches: [Search], count: Size, channel: Channel) {
     }
 
     for i, edit lanes in searches {
-      invariant every j in 0..i { searches[j].unsettled == 0 or searches[j].is_measured() }
+      invariant every j in 0..i {
+        searches[j].unsettled == 0 or searches[j].is_measured(channel)
+      }
 
-      if lanes.unsettled != 0 { lanes.measure() }
+      if lanes.unsettled != 0 { lanes.measure(channel) }
     }
 
     for i, edit lanes in searches {
@@ -137,7 +149,7 @@ pub simd fn run(edit searches: [Search], count: Size, channel: Channel) {
       }
 
       invariant every j in i..searches.size {
-        searches[j].unsettled == 0 or searches[j].is_measured()
+        searches[j].unsettled == 0 or searches[j].is_measured(channel)
       }
 
       spec before = lanes
@@ -174,14 +186,15 @@ inline fn Search.begin(edit self, count: Int) {
 }
 
 inline fn Search.find_bands(edit self, channel: Channel) {
-  claim identical(self, Search { ..old self, band: @band, slow_limit: @slow_limit })
+  claim identical(self, Search { ..old self, index: @index, band: @band, slow_limit: @slow_limit })
   claim @is_seated(channel)
 
   var depths = [F32(0); width]
   for k in 0..width { depths[k] = F32(@depth[k] + 0.5) }
   indexes = channel.sketch.find_bands(depths)
+  @index = indexes
   for k in 0..width { @slow_limit[k] = channel.slow_limits[Int(indexes[k])] }
-  channel.fetch_bands(indexes, edit @band)
+  fetch_bands(channel.bands, indexes, edit @band)
 }
 
 inline fn Search.banks(self, k: Int) -> Banks { Banks.unpacked(field => @band[field][k]) }
@@ -190,26 +203,49 @@ inline fn Search.rise(self, k: Int) -> F64 { @depth[k] - @band[0][k] }
 
 inline fn Search.wetted(self, k: Int) -> Wetted { @banks(k).wetted_above(@rise(k)) }
 
-inline fn Search.measure_of(self, k: Int) -> Conveyance {
-  Conveyance { value: @measured[0][k], growth: @measured[1][k] }
-}
-
 inline fn Search.is_in_band(self, k: Int) -> Bool {
   (@depth[k] >= @band[0][k]) & (@depth[k] <= @band[1][k])
 }
 
-inline fn Search.measure(edit self) {
+inline fn Search.measure(edit self, channel: Channel) {
+  proved require @is_seated(channel)
   claim identical(self, Search { ..old self, measured: @measured })
-  claim @is_measured()
+  claim @is_measured(channel)
 
-  for k in 0..width {
-    conveyance = @banks(k).conveyance_above(@rise(k))
-    (@measured[0][k], @measured[1][k]) = (conveyance.value, conveyance.growth)
+  if channel.is_divided() {
+    left = @measure_part(channel.parts[0])
+    main = @measure_part(channel.parts[1])
+    right = @measure_part(channel.parts[2])
+    for k in 0..width {
+      sum = measure_in(left, k).plus(measure_in(main, k)).plus(measure_in(right, k))
+      (@measured[0][k], @measured[1][k]) = (sum.value, sum.growth)
+    }
+  } else {
+    for k in 0..width {
+      whole = @banks(k).conveyance_above(@rise(k))
+      (@measured[0][k], @measured[1][k]) = (whole.value, whole.growth)
+    }
   }
+}
+
+inline fn Search.measure_part(self, part: Part) -> Measured {
+  claim every k in 0..width {
+    identical(measure_in(result, k), part.conveyance_in(Int(@index[k]), @rise(k)))
+  }
+
+  var band = [[0.0; width]; 8], measured = [[0.0; width]; 2]
+  fetch_bands(part.bands, @index, edit band)
+  for k in 0..width {
+    own = Banks.unpacked(field => band[field][k]).conveyance_above(@rise(k)).times(part.weight)
+    (measured[0][k], measured[1][k]) = (own.value, own.growth)
+  }
+
+  measured
 }
 
 inline fn Search.step(edit self) {
   claim identical(@balance, old @balance),
+    identical(@index, old @index),
     identical(@band, old @band),
     identical(@slow_limit, old @slow_limit)
   claim every k in 0..width { identical(@bounds(k), (old self).narrowed(k)) }
@@ -236,7 +272,7 @@ inline fn Search.bounds(self, k: Int) -> Bounds {
 }
 
 inline fn Search.narrowed(self, k: Int) -> Bounds {
-  trial = @balance_of(k).try_depth(@depth[k], @wetted(k), @measure_of(k))
+  trial = @balance_of(k).try_depth(@depth[k], @wetted(k), measure_in(@measured, k))
 
   // The sketch can pick the wrong band for a depth at its very edge, which then proves nothing.
   is_slow = @is_in_band(k)

@@ -1,5 +1,5 @@
 // The band that each lane's depth is in, laid out so that a vector loads one field for many lanes.
-import ./channel { Banks, Channel, PackedBand, bottoms_rise }
+import ./channel { Banks, Channel, PackedBand, bottoms_rise, fetch_bands }
 import ./evidence { is_within_limit }
 import ./forecast { RoughBand, RoughRow }
 import ./lanes { Row, each_lane, lanes_where, width }
@@ -106,7 +106,7 @@ inline fn Seats.seat_apart(
     bottoms_rise(channel, 0, Int(indexes[k]))
   }
 
-  channel.fetch_bands(indexes, edit @exact)
+  fetch_bands(channel.bands, indexes, edit @exact)
   spec fetched = @exact
 
   // The slow limits rise with the bands, so one test usually serves for all of the lanes.

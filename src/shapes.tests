@@ -108,7 +108,7 @@ pub fn any_magnitude(low: Int, high: Int) -> F64 {
 }
 
 // Returns a river of any size that a survey can have, whose sections have up to 70 bands.
-pub fn any_extreme_river(size: Int) -> List<Section> {
+pub fn any_extreme_river(size: Int, has_banks: Bool) -> List<Section> {
   gap = any_magnitude(-6, 6)
   List.filled_by(size, i => {
     (step, height) = (any_magnitude(-6, 6), any_magnitude(-4, 3))
@@ -116,7 +116,8 @@ pub fn any_extreme_river(size: Int) -> List<Section> {
       (step * F64(k), height * F64(Sim.below(1000)) / 1000.0)
     })
 
-    section(gap * F64(i), points_of(pairs))
+    points = points_of(pairs)
+    section(gap * F64(i), points, division: if has_banks { any_division(points) } else { none })
   })
 }
 
@@ -152,9 +153,15 @@ fn lowland(bed: F64, spread: F64) -> List<Point> {
   )
 }
 
-pub fn lowland_river(size: Int, gap: F64) -> List<Section> {
-  List.filled_by(
-    size,
-    i => section(gap * F64(i), lowland(0.07 * F64(i % 3), 1.0 + 0.03 * F64(i % 4))),
-  )
+pub fn lowland_river(size: Int, gap: F64, has_banks: Bool = false) -> List<Section> {
+  List.filled_by(size, i => {
+    spread = 1.0 + 0.03 * F64(i % 4)
+    division = if has_banks {
+      banks_at(140.0 * spread, 259.0 * spread, [2.0, 1.1, 3.0])
+    } else {
+      none
+    }
+
+    section(gap * F64(i), lowland(0.07 * F64(i % 3), spread), division: division)
+  })
 }

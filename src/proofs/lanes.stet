@@ -111,7 +111,7 @@ proof fn accepted_is_plain(
   reach: Reach,
   downstream: Handover,
 ) {
-  require is_seat(band, channel, forcing.flow_squared), is_whole(lane)
+  require not channel.is_divided(), is_seat(band, channel, forcing.flow_squared), is_whole(lane)
   require is_accepted(band, Balance.new(forcing, reach, downstream), lane)
   claim is_depth(lane)
   claim is_plain_step(
@@ -149,7 +149,7 @@ proof fn checks_suffice(
   channel: Channel,
   reach: Reach,
 ) {
-  require refined.is_before(was), now.is_checked(refined, seats, reach)
+  require not channel.is_divided(), refined.is_before(was), now.is_checked(refined, seats, reach)
   require every k in 0..width { is_whole(refined.depth[k]) }
   require every k in 0..width { is_seat(seats.band(k), channel, refined.flow_squared[k]) }
   claim now.is_tried(was, channel, reach)

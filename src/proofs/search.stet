@@ -50,22 +50,30 @@ spec fn Search.packed_band(self, k: Int) -> PackedBand {
   ]
 }
 
-spec fn is_fetched(band: PackedBand, slow_limit: F32, channel: Channel) -> Bool {
+spec fn is_fetched(index: u32, band: PackedBand, slow_limit: F32, channel: Channel) -> Bool {
   opaque
 
-  any b in 0..channel.bands.size {
-    identical(band, channel.bands[b]) and identical(slow_limit, channel.slow_limits[b])
-  }
+  index < channel.bands.size
+    and identical(band, channel.bands[Int(index)])
+    and identical(slow_limit, channel.slow_limits[Int(index)])
 }
 
 spec fn Search.is_seated(self, channel: Channel) -> Bool {
-  every k in 0..width { is_fetched(@packed_band(k), @slow_limit[k], channel) }
+  every k in 0..width {
+    is_fetched(@index[k], @packed_band(k), @slow_limit[k], channel)
+  }
 }
 
-spec fn Search.is_measured(self) -> Bool {
+spec fn Search.is_measured(self, channel: Channel) -> Bool {
   every k in 0..width {
-    identical(@measure_of(k), @banks(k).conveyance_above(@rise(k)))
+    is_measure(measure_in(@measured, k), @index[k], @rise(k), channel)
   }
+}
+
+spec fn is_measure(measure: Conveyance, index: u32, rise: F64, channel: Channel) -> Bool {
+  opaque
+
+  index < channel.bands.size and identical(measure, channel.conveyance_in(Int(index), rise))
 }
 
 // Whether this is a later state of the search that was loaded as `start`.
@@ -101,37 +109,32 @@ proof fn stays_backed(
 }
 
 proof fn lane_is_narrowed(lanes: Search, k: Int, channel: Channel) {
-  require 0 <= k < width, is_fetched(lanes.packed_band(k), lanes.slow_limit[k], channel)
-  require identical(lanes.measure_of(k), lanes.banks(k).conveyance_above(lanes.rise(k)))
+  require 0 <= k < width
+  require is_fetched(lanes.index[k], lanes.packed_band(k), lanes.slow_limit[k], channel)
+  require is_measure(measure_in(lanes.measured, k), lanes.index[k], lanes.rise(k), channel)
   require lanes.bounds(k).is_backed(channel, lanes.balance_of(k))
   claim lanes.narrowed(k).is_backed(channel, lanes.balance_of(k))
 
   (band, balance, depth) = (lanes.packed_band(k), lanes.balance_of(k), lanes.depth[k])
-  trial = lane_trial(band, balance, depth)
+  trial = evidence.searched_trial(channel, Int(lanes.index[k]), balance, depth)
   is_slow = lanes.is_in_band(k)
     and trial.froude_squared < max_froude_squared
     and balance.flow_squared < F64(lanes.slow_limit[k])
   is_lowest = is_slow and trial.terms.is_surely_lowest() and depth > band[0]
   prove identical(lanes.narrowed(k), lanes.bounds(k).after(trial, is_slow, is_lowest))
   if is_slow {
-    if range_list(0, channel.bands.size).first_where(
-      b => identical(band, channel.bands[b])
-        and identical(lanes.slow_limit[k], channel.slow_limits[b])
-    ) is some(b) {
-      trials_agree(channel, b, balance, depth)
-      prove evidence.is_within_limit(channel, balance.flow_squared, F64(depth_in(depth)))
-      prove if is_lowest { evidence.seems_lowest(channel, balance, depth_in(depth)) }
-    } else {
-      prove false
-    }
+    evidence.searched_trials_agree(channel, Int(lanes.index[k]), balance, depth)
+    prove evidence.is_within_limit(channel, balance.flow_squared, F64(depth_in(depth)))
+    prove if is_lowest { evidence.seems_lowest(channel, balance, depth_in(depth)) }
   }
 
   stays_backed(lanes.bounds(k), trial, is_slow, is_lowest, channel, balance)
 }
 
 proof fn has_stepped(now: Search, before: Search, start: Search, channel: Channel) {
-  require before.follows(start, channel), before.is_seated(channel), before.is_measured()
+  require before.follows(start, channel), before.is_seated(channel), before.is_measured(channel)
   require identical(now.balance, before.balance),
+    identical(now.index, before.index),
     identical(now.band, before.band),
     identical(now.slow_limit, before.slow_limit)
   require every k in 0..width { identical(now.bounds(k), before.narrowed(k)) }
