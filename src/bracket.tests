@@ -66,7 +66,7 @@ test "a later upset doesn't shrink the bounds" {
 }
 
 test "every member's water is within the bounds, in an irregular river" (_seed: u8) {
-  sections = any_irregular_river()
+  sections = any_irregular_river(has_banks: each(false, true))
   (flow, roughness) = (F64(1 + Sim.below(130)), sim.one_of([0.03, 0.08]))
   (lowest, step) = (F64(Sim.below(8) - 1), sim.one_of([0.000001, 0.001, 0.5]))
   members = List.filled_by(9, n => scenario(flow, lowest + step * F64(n), roughness))

@@ -3,7 +3,8 @@ import ./bracket { Detail }
 import ./readings
 import ./river { Section }
 import ./shapes {
-  any_irregular_river, any_river, lowland_river, micro, rectangle, section, with_floodplain,
+  any_division, any_irregular_river, any_river, banks_at, lowland_river, micro, points_of,
+  rectangle, section, with_floodplain,
 }
 import ./units { Clearance }
 import ./plain
@@ -29,9 +30,10 @@ fn expect_plain_findings(sections: [Section], families: [Family], required: Clea
 }
 
 // Returns a gently sloping river with a few sills and narrows.
-fn any_lowland() -> List<Section> {
+fn any_lowland(has_banks: Bool) -> List<Section> {
   (gap, slope) = (sim.one_of([10.0, 200.0, 1500.0]), sim.one_of([0.0, 2e-5, 2e-4]))
   has_floodplain = Sim.below(2) == 0
+  division = if has_banks { any_division(rectangle(15.0, 0.0)) } else { none }
   List.filled_by(sim.one_of([17, 64, 70, 140]), i => {
     sill = if Sim.below(50) == 0 { 0.03 * F64(Sim.below(100)) } else { 0.0 }
     bed = slope * gap * F64(i) + 0.01 * F64(Sim.below(20)) + sill
@@ -41,7 +43,7 @@ fn any_lowland() -> List<Section> {
       rectangle(F64(15 + Sim.below(9)), bed)
     }
 
-    section(gap * F64(i), points)
+    section(gap * F64(i), points, division: division)
   })
 }
 
@@ -52,7 +54,7 @@ fn any_seas() -> List<Elevation> {
 
 // Some dikes are put at one member's water, or the clearance above it, give or take a micrometer.
 test "each member gets the plain solver's findings" (_seed: u8) {
-  var sections = any_lowland()
+  var sections = any_lowland(has_banks: each(false, true))
   (seas, required) = (any_seas(), sim.one_of([0, 300, 500_000]))
   family = Family { flow: micro(F64(Sim.below(40))), roughness: Sim.below(40_000), seas }
   chosen = Scenario { flow: family.flow, sea: sim.one_of(seas), roughness: family.roughness }
@@ -67,7 +69,7 @@ test "each member gets the plain solver's findings" (_seed: u8) {
 }
 
 test "so do families of several sizes, in a rough river" (_seed: u8) {
-  (sections, _) = any_river(15 + Sim.below(6))
+  (sections, _) = any_river(15 + Sim.below(6), has_banks: each(false, true))
   seas = any_seas()
   families = List.filled_by(3, _ => Family {
     flow: micro(F64(Sim.below(100)) * sim.one_of([0.01, 1.0])),
@@ -80,7 +82,7 @@ test "so do families of several sizes, in a rough river" (_seed: u8) {
 
 // The weakest section is above the mouth, where the members may be out of order.
 test "so do families in an irregular river, with seas from below the bed upward" (_seed: u8) {
-  var sections = any_irregular_river()
+  var sections = any_irregular_river(has_banks: each(false, true))
   seas = List<Elevation>.filled_by(9, n => micro(0.5 * F64(n) - 0.5))
   family = Family { flow: micro(sim.one_of([83.0, 130.0])), roughness: 80_000, seas }
   sections[16 + Sim.below(8)].left_dike = micro(5.0)
@@ -103,6 +105,25 @@ test "a member can overtop a dike that the outer ones both stay below" {
   expect_plain_findings(sections, [family], 500_000)
 }
 
+// Below the long reach, a smooth shelf beside a choked channel takes over the flow within a few
+// centimeters. The whole section is deep, so its shape gives no hint of that. The middle member's
+// water ends up the highest, by far.
+test "so can one whose water is just over a smooth floodplain" {
+  shelf = points_of([(0.0, 0.0), (10.0, 0.0), (10.0, 10.0), (20.0, 10.0)])
+  division = banks_at(0.0, 10.0, [1.0, 100.0, 0.1])
+  var sections = List.filled_by(20, i => section(0.001 * F64(i), shelf, division: division))
+  sections[0].left_dike = micro(1.0)
+  sections.push(section(1000.0, rectangle(10.0, 0.0), division: banks_at(0.0, 10.0, [50.0; 3])))
+  family = Family { flow: micro(5.0), roughness: 30_000, seas: [9_500_000, 10_000_000, 10_200_000] }
+  levels = family.seas.map(sea => {
+    plain.profile(sections, Scenario { flow: family.flow, sea, roughness: 30_000 })[20].depth
+  })
+
+  sections[20].left_dike = levels[1] - 1000
+  expect max(levels[0], levels[2]) < sections[20].left_dike - 100_000
+  expect_plain_findings(sections, [family], 500_000)
+}
+
 test "so do extreme families, in extreme rivers" {
   (river_width, gap) = (each(0.000001, 1e8), each(0.000001, 1e6))
   bed_rise = each(-400.0, 0.0, 400.0)
@@ -119,7 +140,7 @@ test "so do extreme families, in extreme rivers" {
 
 // The tests above would also pass if no bracket were ever settled.
 test "an ordinary family is settled by its lowest and highest members" {
-  var sections = lowland_river(70, 100.0)
+  var sections = lowland_river(70, 100.0, has_banks: each(false, true))
   (flow, detail) = each((400.0, Detail.verdict), (50.0, Detail.findings))
   if detail is :findings {
     sections[30] = section(3000.0, rectangle(100.0, 7.0))  // Above this weir, no sea matters.

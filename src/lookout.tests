@@ -3,7 +3,7 @@ import ./plain
 import ./shapes { any_river, any_scenario }
 
 test "the upsets are the steps that aren't calm, until patience runs out" (_seed: u8) {
-  (sections, _) = any_river(6)
+  (sections, _) = any_river(6, has_banks: each(false, true))
   scenarios = List.filled_by(70 - Sim.below(70), _ => any_scenario())
   patience = Sim.below(6)
   var batch = Batch.at_sea(sections[0].channel, scenarios), lookout = Lookout.new(batch, patience)

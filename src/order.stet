@@ -33,13 +33,31 @@ pub fn is_calm(
   slow_limit = downstream.slow_limit_from(low_before)
   if 2.0 * forcing.flow_squared >= min(slow_limit, upstream.slow_limit_from(low)) { return false }
 
-  // Whatever the conveyance is downstream, a rise there takes at most 40/81 * loss * width / area
-  // of itself off the friction loss. Rule 1 leaves room for 1/2.
+  // Say that the conveyance downstream grows by at most 5/3 * widening of itself in a meter.
+  // Whatever it is, a rise there then takes at most 40/81 * loss * widening of itself off the
+  // friction loss. Rule 1 leaves room for 1/2.
   conveyance = quick_conveyance(upstream, low)
   loss = forcing.friction * reach.length * 1e-6 / (conveyance * conveyance)
+  if downstream.is_divided() {
+    return loss * most_divided_widening(downstream, low_before) <= 1.0
+  }
+
+  // In one channel, the widening is the width over the area.
   width = downstream.full_width()
   most_widening_cubed = width * width * gravity / slow_limit
   loss * loss * loss * most_widening_cubed <= 1.0
+}
+
+// Bounds the widening from a depth upward. The whole section's shape doesn't, since a shallow,
+// smooth part can carry most of the flow.
+//
+// A part's perimeter is at least its width. So its conveyance K grows by at most
+// 5/3 * K^(2/5) * (width / factor)^(3/5) in a meter. By Hölder's inequality, the same holds of the
+// sums over the parts, and the sum of the conveyances never falls.
+fn most_divided_widening(channel: Channel, depth: Depth) -> F64 {
+  var weighted_width = 0.0
+  for part in channel.parts { weighted_width += part.weight * part.full_width() }
+  (weighted_width / quick_conveyance(channel, depth)).pow(0.6)
 }
 
 fn quick_conveyance(channel: Channel, depth: Depth) -> F64 {

@@ -1,5 +1,7 @@
 import sim
-import ./shapes { any_river, any_scenario, micro, rectangle, scenario }
+import ./shapes {
+  any_division, any_points, any_river, any_scenario, banks_at, micro, rectangle, scenario,
+}
 
 fn any_gap() -> Int { Sim.below(sim.one_of([3, 1000, 100_000, 4_000_000])) }
 
@@ -10,7 +12,7 @@ fn any_handover(channel: Channel, forcing: Forcing, depth: Depth) -> Handover {
 }
 
 test "deeper water stays at least as high across a calm step" (_seed: u8) {
-  (sections, _) = any_river(2)
+  (sections, _) = any_river(2, has_banks: each(false, true))
   (downstream, upstream) = (sections[0].channel, sections[1].channel)
   reach = Reach.between(sections[0], sections[1])
   forcing = Forcing.of(any_scenario())
@@ -39,9 +41,30 @@ test "a step isn't calm if it's fast, or if friction takes much of the depth" {
   expect is_calm(flume, flume, reach, forcing, micro(2.0), micro(2.0)) == expected
 }
 
+test "a divided section's conveyance grows no faster than its bound, at any depth above" (
+  _seed: u8,
+) {
+  points = any_points(0.0)
+  channel = Channel.divided(points, any_division(points))
+  if not channel.is_divided() { return }
+  for index in 0..channel.bands.size {
+    depth = channel.band(index).bottom + 1 + Sim.below(sim.one_of([10, 10_000, 1_000_000]))
+    (here, next) = (channel.conveyance_at(depth), channel.conveyance_at(depth + 1))
+    most = most_divided_widening(channel, depth - sim.one_of([0, Sim.below(depth)]))
+    expect here == 0.0 or (next / here).ln() <= 5.0 / 3.0 * most * 1.000001e-6
+  }
+}
+
+// A looser bound would only cost time, so no answer would show it.
+test "that bound is one over the depth in a wide, flat section, whatever its factors" {
+  channel = Channel.divided(rectangle(1e5, 0.0), banks_at(2e4, 7e4, [0.1, 1.0, 100.0]))
+  expect 0.5 <= most_divided_widening(channel, micro(2.0)) < 0.5001
+}
+
 // Near critical flow, the depth changes by nearly twice as much as the energy.
 test "a span starts with every depth whose energy is close enough" (_seed: u8) {
-  (channel, forcing) = (any_river(1).0[0].channel, Forcing.of(any_scenario()))
+  (sections, _) = any_river(1, has_banks: each(false, true))
+  (channel, forcing) = (sections[0].channel, Forcing.of(any_scenario()))
   (below, above) = (Sim.below(margin / 2 - 1), any_gap())
   for depth in 30_000..12_000_000 by 50_000 {
     span = Span.around(channel, forcing, depth, below, above) else continue
@@ -62,7 +85,7 @@ test "a span starts with every depth whose energy is close enough" (_seed: u8) {
 }
 
 test "a span holds every scenario that starts in it" (_seed: u8) {
-  (sections, _) = any_river(4)
+  (sections, _) = any_river(4, has_banks: each(false, true))
   (channel, forcing) = (sections[0].channel, Forcing.of(any_scenario()))
   for _ in 0..10 {
     (depth, gap) = (Sim.below(8_000_000), any_gap())

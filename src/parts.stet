@@ -86,6 +86,12 @@ pub fn Outline.part(self, number: Int, bands: [Band]) -> Part {
   }
 }
 
+// Returns the width between the part's banks or walls, in meters.
+pub fn Part.full_width(self) -> F64 {
+  packed = @bands[@bands.size - 1]
+  Banks.unpacked(field => packed[field]).base.width
+}
+
 // Takes a band's index, and how far the water is above that band's bottom.
 pub inline fn Part.conveyance_in(self, index: Int, micrometers: F64) -> Conveyance {
   packed = @bands[index]

@@ -92,13 +92,13 @@ pub fn any_river(size: Int, has_banks: Bool = false) -> (List<Section>, List<Sur
 }
 
 // Returns a river of two or three legs, whose sections are a few rough shapes at uneven heights.
-pub fn any_irregular_river() -> List<Section> {
+pub fn any_irregular_river(has_banks: Bool) -> List<Section> {
   (gap, slope) = (sim.one_of([25.0, 400.0]), sim.one_of([0.0, 0.0005, 0.003]))
   shapes = List.filled_by(1 + Sim.below(5), _ => any_points(0.0))
   List.filled_by(sim.one_of([24, 70]), i => {
     rise = micro(slope * gap * F64(i)) + Sim.below(300_000)
     points = sim.one_of(shapes).map(point => Point { ..point, elevation: point.elevation + rise })
-    section(gap * F64(i), points)
+    section(gap * F64(i), points, division: if has_banks { any_division(points) } else { none })
   })
 }
 
