@@ -1,4 +1,4 @@
-// Reads the command line and the two survey files, and prints a report.
+// Reads the command line and the survey's files, and prints a report.
 import cli
 import io
 import system
@@ -31,9 +31,12 @@ claim never uses lanes.Batch.step except [
 // Solves a river's water levels for every combination of flow, sea level and roughness, and
 // compares them with its dikes. Lengths are in meters. VALUES is a list such as 500,1000:4000:250,
 // where a range is FROM:TO:STEP. Repeated lists are joined, and the largest clearance applies.
+// The file of banks has the columns station, left_bank, right_bank, left_factor, channel_factor and
+// right_factor.
 data Options {
   sections: cli.File,         // a CSV file with the columns station, offset and elevation
   dikes: cli.File,            // a CSV file with the columns station, left and right
+  banks: BankFiles,           // a CSV file that divides the floodplains from the main channel
   flow: Uses,                 // in cubic meters per second, from 0 to 10,000,000
   sea: Uses,                  // the level at the first section, from -10,000 to 10,000
   roughness: Uses,            // Manning's n, from 0 to 10
@@ -45,11 +48,14 @@ data Options {
 // Each use of an option. A plain Text would keep only the last, and say nothing.
 type Uses = List<Text> where it.size > 0
 
+type BankFiles = List<cli.File> where it.size <= 1, "can only be given once"
+
 type Report = summary | scenarios | profiles
 
 Options is cli.Cli {
   sections as "SECTIONS",
   dikes as "DIKES",
+  banks as "--banks FILE",
   flow as "--flow VALUES",
   sea as "--sea VALUES",
   roughness as "--roughness VALUES",
@@ -83,9 +89,15 @@ fn read_quickly(path: Path) -> Map<Distance, List<Point>>? {
   quick_survey.read_points(() => file.next_at(edit at))
 }
 
-fn read_river(sections: cli.File, dikes: cli.File) -> List<Section> {
-  ground = read_ground(sections) catch survey.Problem(problem) {
+fn read_river(sections: cli.File, dikes: cli.File, banks: BankFiles) -> List<Section> {
+  var ground = read_ground(sections) catch survey.Problem(problem) {
     fail BadInput { message: "{sections.text()}: {problem.message}" }
+  }
+
+  for file in banks {
+    ground.divide(read_text(file)) catch survey.Problem(problem) {
+      fail BadInput { message: "{file.text()}: {problem.message}" }
+    }
   }
 
   ground.with_dikes(read_text(dikes)) catch survey.Problem(problem) {
@@ -111,7 +123,7 @@ fn read_study(options: Options) -> Study {
 
   required = clearances.max() else panic("the option is required")
   Study {
-    sections: read_river(options.sections, options.dikes),
+    sections: read_river(options.sections, options.dikes, options.banks),
     sweep: tested,
     required,
     is_plain: options.plain,

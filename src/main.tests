@@ -423,3 +423,170 @@ test "bad input gets no warning" with scenarios {
   expect run_on(coarse_sections, coarse_dikes, "--flow -1 {options}")
     == CommandResult { exit_code: 2, stderr: "backwater: --flow has a value that's out of range\n" }
 }
+
+const bank_header = "station,left_bank,right_bank,left_factor,channel_factor,right_factor"
+
+// Runs the tool on the texts of the sections, the dikes and the banks.
+fn run_with_banks(texts: [Str; 3], options: Str) -> CommandResult {
+  var ended = CommandResult { exit_code: -1 }
+  files = [("s.csv", texts[0]), ("d.csv", texts[1]), ("banks.csv", texts[2])]
+  scenarios.run(main, autostart: false, files: files.map(x => (x.0, x.1.bytes)), () => {
+    ended = run_command("s.csv d.csv --banks banks.csv --clearance 0.5 {options}")
+  })
+
+  ended
+}
+
+// A channel with vertical sides, between two flat floodplains.
+const stepped_sections = """
+  station,offset,elevation
+  0,0,1
+  0,50,1
+  0,50,-3
+  0,90,-3
+  0,90,1.5
+  0,170,1.5
+  500,0,1.1
+  500,50,1.1
+  500,50,-2.9
+  500,90,-2.9
+  500,90,1.6
+  500,170,1.6
+  1000,0,1.2
+  1000,50,1.2
+  1000,50,-2.8
+  1000,90,-2.8
+  1000,90,1.7
+  1000,170,1.7
+  """
+
+const stepped_dikes = "station,left,right\n0,4,4\n500,4.1,4.1\n1000,4.2,4.2\n"
+
+test "floodplains have their own roughness" with scenarios {
+  banks = "{bank_header}\n0,50,90,2,1,3\n500,50,90,2,1,3\n1000,50,90,2,1,3\n"
+  options = "--flow 100,600 --sea 0,2.5 --roughness 0.03 --report profiles {each("--plain", "")}"
+  stdout = """
+    flow,sea,roughness,station,bed,level,clearance,dikes,flagged
+    100,0,0.03,0,-3,0.000,4.000,clear,no
+    100,0,0.03,500,-2.9,0.088,4.012,clear,no
+    100,0,0.03,1000,-2.8,0.176,4.024,clear,no
+    600,0,0.03,0,-3,0.000,4.000,clear,no
+    600,0,0.03,500,-2.9,2.126,1.974,clear,no
+    600,0,0.03,1000,-2.8,2.639,1.561,clear,no
+    100,2.5,0.03,0,-3,2.500,1.500,clear,no
+    100,2.5,0.03,500,-2.9,2.510,1.590,clear,no
+    100,2.5,0.03,1000,-2.8,2.521,1.679,clear,no
+    600,2.5,0.03,0,-3,2.500,1.500,clear,no
+    600,2.5,0.03,500,-2.9,2.844,1.256,clear,no
+    600,2.5,0.03,1000,-2.8,3.128,1.072,clear,no
+
+    """
+  expect run_with_banks([stepped_sections, stepped_dikes, banks], options)
+    == CommandResult { stdout }
+}
+
+test "a channel factor sets each section's roughness" with scenarios {
+  ground = """
+    station,offset,elevation
+    0,0,-3
+    0,60,-3
+    600,0,-2.9
+    600,60,-2.9
+    1200,0,-2.8
+    1200,60,-2.8
+    1300,0,0.4
+    1300,60,0.4
+    """
+  tops = "station,left,right\n0,3,3\n600,3,3\n1200,3,3\n1300,4.5,4.5\n"
+  banks = "{bank_header}\n0,0,60,1,1,1\n600,0,60,1,2,1\n1200,0,60,1,3,1\n1300,0,60,1,0.5,1\n"
+  options = "--flow 40,350,500,600 --sea 0,1.5 --roughness 0.028 --report scenarios"
+  stdout = """
+    flow,sea,roughness,verdict,first_too_close,weakest,clearance,overtopped,flagged
+    40,0,0.028,flagged,,1200,2.949,,1300
+    350,0,0.028,flagged,,1200,1.183,,1300
+    500,0,0.028,too_close,1200,1200,0.329,,1300
+    600,0,0.028,overtopped,1200,1200,-0.196,1200,1300
+    40,1.5,0.028,safe,,1200,1.486,,
+    350,1.5,0.028,flagged,,1200,0.668,,1300
+    500,1.5,0.028,too_close,1200,1200,0.058,,1300
+    600,1.5,0.028,overtopped,1200,1200,-0.361,1200,
+
+    """
+  expect run_with_banks([ground, tops, banks], "{options} {each("--plain", "")}")
+    == CommandResult { stdout }
+}
+
+test "the example river carries more with its banks" with scenarios {
+  options = "--flow 1000:2000:50 --sea 0,1,2,3.5 --roughness 0.028 {each("--plain", "")}"
+  stdout = """
+    11 sections, with a required clearance of 0.5 m
+    84 scenarios: 51 safe, 0 flagged, 24 too close, 9 overtopped
+
+    Weakest stretch: station 12000 to 14000
+      It loses its clearance first, at 1500 m3/s, with sea level 3.5 and roughness 0.028.
+      That leaves 0.423 m on the right dike at station 14000.
+
+    Largest flow that's safe at every sea level and roughness: 1450 m3/s
+
+    sea  roughness  largest safe flow  smaller but unsafe  too close from  at station
+      0      0.028               1650                   0            1700  14000
+      1      0.028               1650                   0            1700  14000
+      2      0.028               1600                   0            1650  14000
+    3.5      0.028               1450                   0            1500  12000 to 14000
+
+    """
+  [ground, tops, banks] = example_river()
+  expect run_with_banks([ground, tops, banks], options) == CommandResult { stdout }
+}
+
+// The example river is the same shape all along, but for its right floodplain's width.
+fn example_river() -> [Text; 3] {
+  edges = [420, 400, 380, 360, 300, 240, 260, 320, 340, 340, 330]
+  lefts = [5.2, 5.2, 5.4, 5.5, 5.7, 5.8, 6.0, 6.1, 6.4, 6.7, 6.9]
+  rights = [5.2, 5.3, 5.3, 5.6, 5.6, 5.9, 5.5, 5.7, 6.5, 6.6, 6.9]
+  var ground = "station,offset,elevation\n"
+  var tops = "station,left,right\n"
+  var banks = "{bank_header}\n"
+  for i, edge in edges {
+    station = 2000 * i
+    ground.add("{station},0,{lefts[i]}\n")
+    for (offset, height) in [
+      (12, 1.4),
+      (60, 1.0),
+      (75, -4.0),
+      (165, -4.5),
+      (185, 1.0),
+      (edge - 12, 1.5),
+    ] {
+      ground.add("{station},{offset},{height + 0.2 * F64(i)}\n")
+    }
+
+    ground.add("{station},{edge},{rights[i]}\n")
+    tops.add("{station},{lefts[i]},{rights[i]}\n")
+    banks.add("{station},60,185,2,1,2\n")
+  }
+
+  [ground, tops, banks]
+}
+
+test "banks at the ends, with channel factors of 1, change no report" with scenarios {
+  banks = "{bank_header}\n0,0,170,5,1,0.1\n500,0,170,1,1,1\n1000,0,170,100,1,7\n"
+  options = "--flow 0:900:150 --sea -4:3:1 --report {each(Report.all).name}"
+  without = run_on(stepped_sections, stepped_dikes, options)
+  expect without.exit_code == 0
+  expect run_with_banks([stepped_sections, stepped_dikes, banks], "{options} --roughness 0.03")
+    == without
+}
+
+test "bad banks are refused, with their file and the line or station" with scenarios {
+  (middle, more, message) = each(
+    ("", "", "banks.csv: the section at station 500 has no banks"),
+    ("500,50,170.5,2,1,3\n", "", "banks.csv: line 3: a bank is outside its section's offsets"),
+    ("500,50,90,2,1,3\n", "--banks banks.csv", "--banks: can only be given once (see --help)"),
+  )
+  banks = "{bank_header}\n0,50,90,2,1,3\n{middle}1000,50,90,2,1,3\n"
+  options = "--flow 100 --sea 0 --roughness 0.03 --report profiles {more}"
+  run = run_with_banks([stepped_sections, stepped_dikes, banks], options)
+  expect run.exit_code == 2 and run.stdout == ""
+  expect run.stderr.lines()[0] == "backwater: {message}"
+}

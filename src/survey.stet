@@ -1,15 +1,16 @@
-// Reads a river from two CSV files: one of surveyed points, and one of dike tops.
+// Reads a river from CSV files: one of surveyed points, one of dike tops, and perhaps one of banks.
 import csv
 import parallel
 import ./channel { Channel, Point }
+import ./parts { Division }
 import ./river { Section }
-import ./units { Distance, Elevation }
+import ./units { Distance, Elevation, Factor }
 
 // Something that's wrong in a file. The message doesn't name the file.
 pub data Problem { message: Text }
 
-// The points of each section, by its station.
-pub type Ground { points: Map<Distance, List<Point>> }
+// The points of each section, and its banks if they've been read, by its station.
+pub type Ground { points: Map<Distance, List<Point>>, divisions: Map<Distance, Division> = Map() }
 
 pub const point_names: [Str; 3] = ["station", "offset", "elevation"]
 
@@ -41,6 +42,31 @@ fn read_points(text: Str) -> Map<Distance, List<Point>> {
   points
 }
 
+const bank_names: [Str; 6] = [
+  "station", "left_bank", "right_bank", "left_factor", "channel_factor", "right_factor",
+]
+
+// Reads the banks, one row for each section.
+pub fn Ground.divide(edit self, text: Str) {
+  each_row(text, bank_names, row => {
+    (station, left_bank, right_bank) = (row.distance(0), row.distance(1), row.distance(2))
+    factors = [row.factor(3), row.factor(4), row.factor(5)]
+    points = @points.get(station) else fail row.problem("no section was surveyed at this station")
+    if @divisions.has(station) { fail row.problem("this station is listed twice") }
+    if left_bank >= right_bank {
+      fail row.problem("the left bank has to be less than the right")
+    }
+
+    division = Division { left_bank, right_bank, factors }
+    if not division.fits(points) { fail row.problem("a bank is outside its section's offsets") }
+    @divisions[station] = division
+  })
+
+  if @points.keys().filter(station => not @divisions.has(station)).min() is some(station) {
+    fail Problem { message: "the section at station {units.text(station)} has no banks" }
+  }
+}
+
 // Reads the dike tops, one row for each section, and returns the sections from the sea upstream.
 pub fn Ground.with_dikes(self, text: Str) -> List<Section> {
   var dikes = Map<Distance, (Elevation, Elevation)>()
@@ -59,17 +85,22 @@ pub fn Ground.with_dikes(self, text: Str) -> List<Section> {
     (left_dike, right_dike) = dikes.get(station)
       else fail Problem { message: "the section at station {units.text(station)} has no dikes" }
     points = @points.get(station) else panic("the station is one of the keys")
-    Section { station, channel: Channel.new(points), left_dike, right_dike }
+    channel = match @divisions.get(station) {
+      some(division) => Channel.divided(points, division)
+      none => Channel.new(points)
+    }
+
+    Section { station, channel, left_dike, right_dike }
   })
 }
 
-// The three cells of a line that are wanted, with the names of their columns.
-type Row { line: Size, names: [Str; 3], cells: [Str; 3] }
+// The cells of a line that are wanted, with the names of their columns.
+type Row { line: Size, names: [Str], cells: [Str] }
 
 // Finds the columns by name, in any order and any case, and ignores the others.
-pub fn find_columns(header: [Text], names: [Str; 3]) -> [Int; 3] {
+pub fn find_columns<n>(header: [Text], names: [Str; n]) -> [Int; n] {
   given = header.map(name => name.trim().lower_ascii())
-  var columns = [0; 3]
+  var columns = [0; n]
   for i, name in names {
     if given.count(each => each == name) != 1 {
       fail Problem { message: "the first line has to name one column \"{name}\"" }
@@ -81,7 +112,7 @@ pub fn find_columns(header: [Text], names: [Str; 3]) -> [Int; 3] {
   columns
 }
 
-fn each_row(text: Str, names: [Str; 3], visit: fn(Row) fails Problem) {
+fn each_row<n>(text: Str, names: [Str; n], visit: fn(Row) fails Problem) {
   header = (csv.named_reader(text, ',') catch error { fail Problem.from_csv(error) }).names
   columns = find_columns(header, names)
 
@@ -94,7 +125,8 @@ fn each_row(text: Str, names: [Str; 3], visit: fn(Row) fails Problem) {
       fail Problem.from_csv(csv.ParseError { line: reader.line, kind: :wrong_cell_count })
     }
 
-    cells: [Str; 3] = [reader.row[columns[0]], reader.row[columns[1]], reader.row[columns[2]]]
+    var cells = names
+    for i, column in columns { cells[i] = reader.row[column] }
     visit(Row { line: reader.line, names, cells })
   }
 }
@@ -115,4 +147,9 @@ fn Row.distance(self, column: Int) -> Distance {
 fn Row.elevation(self, column: Int) -> Elevation {
   Elevation.of(@number(column))
     else fail @problem("the {@names[column]} column has to be within 10,000 m of zero")
+}
+
+fn Row.factor(self, column: Int) -> Factor {
+  Factor.of(@number(column))
+    else fail @problem("the {@names[column]} column has to be from 0.1 to 100")
 }

@@ -129,3 +129,41 @@ test "the quick reader reads what the full one does, or gives up if it's damaged
     expect points.entry_list() == read_points(damaged).entry_list()
   }
 }
+
+const bank_header = "station,left_bank,right_bank,left_factor,channel_factor,right_factor"
+
+// Takes the row for station 500, whose offsets go from 0 to 20.
+fn bank_problem(row: Str) -> Text {
+  var read = read_ground(ground)
+  read.divide("{bank_header}\n0,5,25,2,1,2\n,,\n{row}\n") catch error { return error.message }
+  "none"
+}
+
+test "every section needs exactly one row of banks" {
+  expect bank_problem("") == "the section at station 500 has no banks"
+  expect bank_problem("0,5,25,2,1,2") == "line 4: this station is listed twice"
+  expect bank_problem("7,5,15,2,1,2") == "line 4: no section was surveyed at this station"
+}
+
+test "the banks have to be in order, and within the section" {
+  expect bank_problem(each("500,0,20,1,1,1", "500,0,0.000001,1,1,1")) == "none"
+  expect bank_problem(each("500,-0.000001,20,1,1,1", "500,0,20.000001,1,1,1"))
+    == "line 4: a bank is outside its section's offsets"
+  expect bank_problem(each("500,5,5,1,1,1", "500,15,5,1,1,1"))
+    == "line 4: the left bank has to be less than the right"
+}
+
+test "a factor is from 0.1 to 100, even where there's no floodplain" {
+  (part, name) = each((0, "left"), (1, "channel"), (2, "right"))
+  (cell, expected) = each(
+    ("0.1", ""),
+    ("100", ""),
+    ("0.099999", "has to be from 0.1 to 100"),
+    ("100.000001", "has to be from 0.1 to 100"),
+    ("", "needs a number"),
+    ("NaN", "needs a number"),
+  )
+  factors = List.filled_by(3, p => if p == part { "{cell}" } else { "1" })
+  expect bank_problem("500,0,20,{factors.join(",")}")
+    == if expected == "" { "none" } else { "line 4: the {name}_factor column {expected}" }
+}
