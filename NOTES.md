@@ -27,7 +27,7 @@ None.
 - A conveyance is held so that it never falls as the water rises. With banks, each part's is held by itself.
 - The ground's height at a bank between two surveyed points isn't rounded.
 - If several points are at a bank's offset, the two parts meet at the highest of them, so each vertical face goes to the part whose water touches it. A slot of no width between two such highest points goes to the main channel.
-- In the flows report, amounts that differ by less than a trillionth of the flow count as equal. So mirrored floodplains tie, and an exact half isn't rounded down by 0.01.
+- In the flows report, amounts that differ by no more than a trillionth of the largest part's flow count as equal. So mirrored floodplains tie, and an exact half isn't rounded down by 0.01.
 - The sea level applies at the lowest station, which needn't be 0. That section is flagged if the sea is too low for slow flow there.
 - A flagged section takes the highest of its critical depths. If no depth up to 100 km would do, it takes 100 km.
 - Depths are whole micrometers, so a balance that's within a micrometer of fast flow, or of a dry bed, is flagged.

@@ -1,5 +1,6 @@
 // The shape of a cross-section, cut into horizontal bands at the heights of its surveyed points.
 // Within a band the banks are straight, so a short formula gives the exact shape of the water.
+import arrays
 import ./layers { Walls }
 import ./parts { Division, Outline, Part }
 import ./sketch { Sketch }
@@ -326,6 +327,14 @@ pub inline fn Conveyance.plus(self, other: Conveyance) -> Conveyance {
 pub fn Channel.conveyance_at(self, depth: Depth) -> F64 {
   index = @band_index(F64(depth))
   @conveyance_in(index, F64(depth - @band(index).bottom)).value
+}
+
+pub fn Channel.part_conveyances(self, depth: Depth) -> [F64; 3] {
+  require @is_divided()
+
+  index = @quick_band_index(depth)
+  rise = F64(depth) - @bands[index][0]
+  arrays.map([0, 1, 2], p => @parts[p].conveyance_in(index, rise).value)
 }
 
 // Takes a band's index, and how far the water is above that band's bottom.

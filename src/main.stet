@@ -4,6 +4,7 @@ import io
 import system
 import ./channel { Point }
 import ./families
+import ./flow_table
 import ./lanes
 import ./profile_table
 import ./quick_survey
@@ -50,7 +51,7 @@ type Uses = List<Text> where it.size > 0
 
 type BankFiles = List<cli.File> where it.size <= 1, "can only be given once"
 
-type Report = summary | scenarios | profiles
+type Report = summary | scenarios | profiles | flows
 
 Options is cli.Cli {
   sections as "SECTIONS",
@@ -140,6 +141,7 @@ fn print_report(chosen: Study, report: Report) {
     :summary => io.write_stdout(summary.report(chosen))
     :scenarios => scenario_table.write(chosen, bytes => io.write_stdout(bytes))
     :profiles => profile_table.write(chosen, bytes => io.write_stdout(bytes))
+    :flows => flow_table.write(chosen, bytes => io.write_stdout(bytes))
   }
 }
 

@@ -590,3 +590,130 @@ test "bad banks are refused, with their file and the line or station" with scena
   expect run.exit_code == 2 and run.stdout == ""
   expect run.stderr.lines()[0] == "backwater: {message}"
 }
+
+// The banks are between points, at the ends, and on a high face with water behind it.
+test "the flows report shares each flow among the parts" with scenarios {
+  ground = """
+    station,offset,elevation
+    0,0,4
+    0,10,1
+    0,60,1
+    0,80,-3
+    0,120,-3
+    0,140,1.5
+    0,200,2
+    0,210,4
+    400,0,4
+    400,20,-2.8
+    400,70,-2.8
+    400,85,1.2
+    400,180,1.6
+    400,190,4
+    800,0,0.2
+    800,60,0.2
+    800,60,3
+    800,70,-2.6
+    800,120,-2.6
+    800,130,4.2
+    """
+  tops = "station,left,right\n0,4,4\n400,4,4\n800,4.2,4.2\n"
+  banks = """
+    Station,Channel_Factor,Left_Bank,Right_Bank,Left_Factor,Right_Factor,cover
+    800,1,60,130,0.8,5,grass
+    ,,,,,,
+    0,1,65,136,2,1.5,reeds
+    400,1.2,0,85,5,2.5,wood
+    """
+  options = "--flow 60.5,450 --sea 0,2.5 --roughness 0.028 --report flows {each("--plain", "")}"
+  stdout = """
+    flow,sea,roughness,station,level,left,channel,right,flagged
+    60.5,0,0.028,0,0.000,0,60.5,0,no
+    60.5,0,0.028,400,0.017,0,60.5,0,no
+    60.5,0,0.028,800,0.032,0,60.5,0,no
+    450,0,0.028,0,0.000,0,450,0,no
+    450,0,0.028,400,0.754,0,450,0,no
+    450,0,0.028,800,1.134,56.08,393.92,0,no
+    60.5,2.5,0.028,0,2.500,3.33,55.5,1.67,no
+    60.5,2.5,0.028,400,2.502,0,57.27,3.23,no
+    60.5,2.5,0.028,800,2.503,16.19,44.31,0,no
+    450,2.5,0.028,0,2.500,24.78,412.77,12.45,no
+    450,2.5,0.028,400,2.570,0,424.11,25.89,no
+    450,2.5,0.028,800,2.629,124.4,325.6,0,no
+
+    """
+  expect run_with_banks([ground, tops, banks], options) == CommandResult { stdout }
+}
+
+test "a floodplain can have all of the flow, and its conveyance is held" with scenarios {
+  ground = """
+    station,offset,elevation
+    0,0,3
+    0,10,0.5
+    0,40,0.5
+    0,45,1
+    0,50,-1
+    0,56,-1
+    0,58,1
+    0,200,1
+    0,205,3
+    100,0,3.02
+    100,10,0.52
+    100,40,0.52
+    100,45,1.02
+    100,50,-0.98
+    100,56,-0.98
+    100,58,1.02
+    100,200,1.02
+    100,205,3.02
+    """
+  tops = "station,left,right\n0,3,3\n100,3,3\n"
+  banks = "{bank_header}\n0,0,45,1,1,1.5\n100,0,45,1,1,1.5\n"
+  options = "--flow 12 --sea 0.3,1.05,1.5 --roughness 0.03 --report flows {each("--plain", "")}"
+  stdout = """
+    flow,sea,roughness,station,level,left,channel,right,flagged
+    12,0.3,0.03,0,0.300,0,0,12,no
+    12,0.3,0.03,100,0.525,0,0,12,no
+    12,1.05,0.03,0,1.050,0,5.18,6.82,no
+    12,1.05,0.03,100,1.068,0,5.16,6.84,no
+    12,1.5,0.03,0,1.500,0,5.02,6.98,no
+    12,1.5,0.03,100,1.503,0,5.07,6.93,no
+
+    """
+  expect run_with_banks([ground, tops, banks], options) == CommandResult { stdout }
+}
+
+test "without banks, the whole flow is in the channel" with scenarios {
+  ground = channel_of([(0.0, -3), (1000.0, -1)])
+  options = "--flow 0,150.125 --sea -0.5,1 --report flows {each("--plain", "")}"
+  stdout = """
+    flow,sea,roughness,station,level,left,channel,right,flagged
+    0,-0.5,0.03,0,-0.500,0,0,0,no
+    0,-0.5,0.03,1000,-0.500,0,0,0,no
+    150.125,-0.5,0.03,0,-0.500,0,150.125,0,no
+    150.125,-0.5,0.03,1000,0.025,0,150.125,0,no
+    0,1,0.03,0,1.000,0,0,0,no
+    0,1,0.03,1000,1.000,0,0,0,no
+    150.125,1,0.03,0,1.000,0,150.125,0,no
+    150.125,1,0.03,1000,1.091,0,150.125,0,no
+
+    """
+  expect run_on(ground, "station,left,right\n0,2,2\n1000,4,4\n", options)
+    == CommandResult { stdout, stderr: "backwater: {warning_for("0 to 1000")}\n" }
+}
+
+// The middles of the rows differ: the bed, level, clearance and dikes, or the level and the flows.
+test "the flows have the rows of the profiles, and a flagged section has its share" with scenarios {
+  banks = "{bank_header}\n0,50,90,2,1,3\n500,60,90,2,1,3\n1000,50,100,0.1,1,3\n"
+  texts: [Str; 3] = [stepped_sections, stepped_dikes, banks]
+  options = "--flow 0,0.001,2000.005 --sea -4:2:2 --roughness 0,0.03 --report"
+  (profiles, flows) =
+    (run_with_banks(texts, "{options} profiles"), run_with_banks(texts, "{options} flows"))
+  (expected, rows) = (profiles.stdout.lines(), flows.stdout.lines())
+  expect rows.size == 73 and expected.size == 73
+  expect rows.any(row => row.ends_with(",yes") and not row.split(',').list()[5..8].has("0"))
+  for i in 1..rows.size {
+    (profile, row) = (expected[i].split(',').list(), rows[i].split(',').list())
+    expect row[..4] == profile[..4] and row[4] == profile[5] and row[8] == profile[8]
+    expect row[5..8].filter_map(cell => units.parse(cell)).sum() == units.parse(row[0])
+  }
+}

@@ -5,17 +5,10 @@ import ./shapes { any_division, any_points, banks_at, micro, points_of, rectangl
 
 fn is_close(a: F64, b: F64) -> Bool { (a - b).abs() <= 1e-9 * (1.0 + b.abs()) }
 
-fn conveyances(channel: Channel, depth: Depth) -> List<F64> {
-  index = channel.band_index(F64(depth))
-  channel.parts.map(
-    part => part.conveyance_in(index, F64(depth - channel.band(index).bottom)).value
-  )
-}
-
 // Takes each part's area and perimeter, with the water at this level.
 fn expect_parts(points: [Point], division: Division, level: F64, shapes: [(F64, F64); 3]) {
   channel = Channel.divided(points, division)
-  found = conveyances(channel, micro(level) - channel.bed)
+  found = channel.part_conveyances(micro(level) - channel.bed)
   for p, (area, perimeter) in shapes {
     own = if area > 0.0 { area * (area / perimeter).pow(2.0 / 3.0) } else { 0.0 }
     expect is_close(found[p], own / units.to_float(division.factors[p]))
@@ -48,7 +41,7 @@ test "a face at the section's end is the main channel's, if there's no floodplai
 test "a bank between two points is on the straight ground, to less than a micrometer" {
   ramp = points_of([(0.0, 0.0), (3000.0, 0.000001)])
   channel = Channel.divided(ramp, banks_at(1000.0, 2000.0, [1.0; 3]))
-  for p, conveyance in conveyances(channel, 1) {
+  for p, conveyance in channel.part_conveyances(1) {
     area = 1000.0 * [5.0, 3.0, 1.0][p] / 6e6
     expect (conveyance / (area * (area / 1000.0).pow(2.0 / 3.0)) - 1.0).abs() < 1e-9
   }
@@ -61,17 +54,19 @@ test "each part's conveyance is the textbook model's, and the section's is their
   depth = 1 + Sim.below(8_000_000)
   expected = model.part_conveyances(points, division, units.to_float(channel.bed + depth))
   expect is_close(channel.conveyance_at(depth), expected.sum())
-  for p, conveyance in conveyances(channel, depth) { expect is_close(conveyance, expected[p]) }
+  if not channel.is_divided() { return }
+  for p, conveyance in channel.part_conveyances(depth) { expect is_close(conveyance, expected[p]) }
 }
 
 test "no part's conveyance falls as the water rises into a band" (_seed: u8) {
   points = any_points(0.0)
   channel = Channel.divided(points, any_division(points))
+  if not channel.is_divided() { return }
   for index in 1..channel.bands.size {
     bottom = channel.band(index).bottom
     for rise in [0, 1, 1000] {
-      below = conveyances(channel, bottom - 1)
-      for p, above in conveyances(channel, bottom + rise) {
+      below = channel.part_conveyances(bottom - 1)
+      for p, above in channel.part_conveyances(bottom + rise) {
         expect above >= below[p] * (1.0 - 1e-12)
       }
     }

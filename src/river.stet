@@ -12,7 +12,7 @@ pub data Section {
 
 pub data Scenario { flow: Flow, sea: Elevation, roughness: Roughness }
 
-// Appends the cells that begin a row in both CSV reports.
+// Appends the cells that begin a row in all the CSV reports.
 pub fn Scenario.add_cells(self, edit out: List<u8>) {
   for value in [@flow, @sea, @roughness] {
     units.add_text(edit out, value)
