@@ -51,6 +51,13 @@ pub inline fn Forecast.guess(edit self, sketch: Sketch, reach: Reach) {
   })
 }
 
+// Sets `depths` to the guesses, as whole numbers.
+pub inline fn Forecast.round_up(self, edit depths: Row) {
+  claim every k in 0..width { is_whole(depths[k]) }
+
+  each_lane(k => { depths[k] = whole_above(F64(@depth[k])) })
+}
+
 // Takes one Newton step of the whole balance from each guess, and sets `depths` to whole numbers.
 // A depth is too large for single precision, so the step finds how far it is above the energy that
 // came from downstream, which is small.

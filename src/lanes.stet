@@ -14,7 +14,7 @@ import cpu/simd
 import cpu/simd512
 import ./channel {
   Channel, Depth, PackedBand, Wetted, bottoms_rise, closer_root, depth_in, final_root, is_depth,
-  is_whole, rough_root, to_depth, whole_above,
+  is_whole, rough_root, to_depth,
 }
 import ./energy { Balance, Forcing, Handover, Reach }
 import ./evidence { is_plain_step, lane_trial }
@@ -391,9 +391,12 @@ simd fn guess_depths(edit groups: [Lanes], channel: Channel, reach: Reach) {
   claim every g in 0..groups.size { groups[g].is_tried((old groups)[g], channel, reach) }
 
   simd512.enable()
-  for edit lanes in groups {
+  for g, edit lanes in groups {
+    invariant every done in 0..g { groups[done].is_tried((old groups)[done], channel, reach) }
+    invariant every later in g..groups.size { groups[later].is_before((old groups)[later]) }
+
     lanes.forecast.guess(channel.sketch, reach)
-    each_lane(k => { lanes.depth[k] = whole_above(F64(lanes.forecast.depth[k])) })
+    lanes.forecast.round_up(edit lanes.depth)
     lanes.missed = lanes.used
   }
 }

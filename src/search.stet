@@ -34,6 +34,18 @@ inline fn measure_in(measured: Measured, k: Int) -> Conveyance {
   Conveyance { value: measured[0][k], growth: measured[1][k] }
 }
 
+inline fn measure_each(measure: fn(Int) -> Conveyance) -> Measured {
+  claim every k in 0..width { identical(measure_in(result, k), measure(k)) }
+
+  var measured = [[0.0; width]; 2]
+  for k in 0..width {
+    conveyance = measure(k)
+    (measured[0][k], measured[1][k]) = (conveyance.value, conveyance.growth)
+  }
+
+  measured
+}
+
 // One vector of lanes.
 pub type Search {
   balance: [Row; 4] = [[0.0; width]; 4],  // the fields of a Balance
@@ -212,20 +224,27 @@ inline fn Search.measure(edit self, channel: Channel) {
   claim identical(self, Search { ..old self, measured: @measured })
   claim @is_measured(channel)
 
-  if channel.is_divided() {
-    left = @measure_part(channel.parts[0])
-    main = @measure_part(channel.parts[1])
-    right = @measure_part(channel.parts[2])
-    for k in 0..width {
-      sum = measure_in(left, k).plus(measure_in(main, k)).plus(measure_in(right, k))
-      (@measured[0][k], @measured[1][k]) = (sum.value, sum.growth)
-    }
-  } else {
-    for k in 0..width {
-      whole = @banks(k).conveyance_above(@rise(k))
-      (@measured[0][k], @measured[1][k]) = (whole.value, whole.growth)
-    }
+  @measured = if channel.is_divided() { @measure_divided(channel) } else { @measure_whole() }
+}
+
+inline fn Search.measure_whole(self) -> Measured {
+  claim every k in 0..width {
+    identical(measure_in(result, k), @banks(k).conveyance_above(@rise(k)))
   }
+
+  measure_each(k => @banks(k).conveyance_above(@rise(k)))
+}
+
+inline fn Search.measure_divided(self, channel: Channel) -> Measured {
+  require channel.is_divided()
+  claim every k in 0..width {
+    identical(measure_in(result, k), channel.conveyance_in(Int(@index[k]), @rise(k)))
+  }
+
+  left = @measure_part(channel.parts[0])
+  main = @measure_part(channel.parts[1])
+  right = @measure_part(channel.parts[2])
+  measure_each(k => measure_in(left, k).plus(measure_in(main, k)).plus(measure_in(right, k)))
 }
 
 inline fn Search.measure_part(self, part: Part) -> Measured {
@@ -233,14 +252,11 @@ inline fn Search.measure_part(self, part: Part) -> Measured {
     identical(measure_in(result, k), part.conveyance_in(Int(@index[k]), @rise(k)))
   }
 
-  var band = [[0.0; width]; 8], measured = [[0.0; width]; 2]
+  var band = [[0.0; width]; 8]
   fetch_bands(part.bands, @index, edit band)
-  for k in 0..width {
-    own = Banks.unpacked(field => band[field][k]).conveyance_above(@rise(k)).times(part.weight)
-    (measured[0][k], measured[1][k]) = (own.value, own.growth)
-  }
-
-  measured
+  measure_each(k => {
+    Banks.unpacked(field => band[field][k]).conveyance_above(@rise(k)).times(part.weight)
+  })
 }
 
 inline fn Search.step(edit self) {
