@@ -49,6 +49,7 @@ data Options {
 // Each use of an option. A plain Text would keep only the last, and say nothing.
 type Uses = List<Text> where it.size > 0
 
+// This is only a list so that a second use can be refused.
 type BankFiles = List<cli.File> where it.size <= 1, "can only be given once"
 
 type Report = summary | scenarios | profiles | flows
@@ -145,11 +146,25 @@ fn print_report(chosen: Study, report: Report) {
   }
 }
 
+// The library says that any list can be repeated.
+fn help_line(line: Str) -> Str {
+  if line.trim_start().starts_with("--banks") {
+    line.trim_suffix(" (can be repeated)")
+  } else {
+    line
+  }
+}
+
 // As when SIGPIPE ends a C program.
 const closed_pipe_code = 141
 
 fn main() -> u8 {
-  options = cli.read<Options>("backwater") catch error { return cli.report(error) }
+  options = cli.read<Options>("backwater", prints_help: false) catch error {
+    if error.reason is not :help { return cli.report(error) }
+    for line in error.help { Console.print(help_line("{line}")) }
+    return 0
+  }
+
   chosen = read_study(options) catch error {
     return io.report(2, "backwater: {system.unquoted_line(error.message)}")
   }

@@ -717,3 +717,13 @@ test "the flows have the rows of the profiles, and a flagged section has its sha
     expect row[5..8].filter_map(cell => units.parse(cell)).sum() == units.parse(row[0])
   }
 }
+
+test "the help doesn't say that --banks can be repeated" with scenarios {
+  run = run_on("", "", "--help")
+  expect run.exit_code == 0 and run.stdout.starts_with("usage: backwater")
+  expect run.stdout.lines()
+      .filter(line => line.ends_with("(can be repeated)"))
+      .filter_map(line => line.words().first())
+    == ["--flow", "--sea", "--roughness", "--clearance"]
+  expect run.stdout.contains("  --banks FILE ")
+}
