@@ -66,7 +66,7 @@ awk 'BEGIN {
 one='--flow 100 --sea 1 --roughness 0.03'
 run $one > summary
 sed -n 2p summary | cmp - warning
-for report in scenarios profiles; do
+for report in scenarios profiles flows; do
   run $one --report $report > rows 2> errors
   sed 's/^/backwater: /' warning | cmp - errors
 done

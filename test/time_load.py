@@ -1,4 +1,5 @@
 """Times a build on a flood study: 400,000 scenarios on 2,000 sections, and 40,000 profiles.
+Each report is timed without banks, and then with them.
 
 Usage: python3 time_load.py PROGRAM [OUTPUT]
 
@@ -14,11 +15,13 @@ program = os.path.abspath(sys.argv[1])
 output = sys.argv[2] if len(sys.argv) > 2 else os.devnull
 make_river = os.path.join(os.path.dirname(os.path.abspath(__file__)), "make_river.py")
 options = "sections.csv dikes.csv --clearance 0.5 --flow 20:10000:20 --roughness 0.02:0.05:0.002"
+runs = [("summary", "-1:3.9:0.1"), ("scenarios", "-1:3.9:0.1"), ("profiles", "-1:3:1"), ("flows", "-1:3:1")]
+runs += [(*run, "--banks", "banks.csv") for run in runs]
 
 with tempfile.TemporaryDirectory() as folder:
     subprocess.run([sys.executable, make_river, "2000", "100"], cwd=folder, check=True)
-    for report, seas in ("summary", "-1:3.9:0.1"), ("scenarios", "-1:3.9:0.1"), ("profiles", "-1:3:1"):
-        command = [program, *options.split(), "--sea", seas, "--report", report]
+    for report, seas, *more in runs:
+        command = [program, *options.split(), "--sea", seas, "--report", report, *more]
         times = []
         for _ in range(5):
             with open(output, "wb") as out:
@@ -26,4 +29,4 @@ with tempfile.TemporaryDirectory() as folder:
                 _, status, usage = os.wait4(subprocess.Popen(command, cwd=folder, stdout=out).pid, 0)
                 times.append(time.monotonic() - start)
             assert status == 0
-        print(f"{report:9} {min(times):6.3f} s {usage.ru_maxrss / 1024:4.0f} MB")
+        print(f"{report:9} {min(times):6.3f} s {usage.ru_maxrss / 1024:4.0f} MB", *more)
