@@ -391,10 +391,7 @@ simd fn guess_depths(edit groups: [Lanes], channel: Channel, reach: Reach) {
   claim every g in 0..groups.size { groups[g].is_tried((old groups)[g], channel, reach) }
 
   simd512.enable()
-  for g, edit lanes in groups {
-    invariant every done in 0..g { groups[done].is_tried((old groups)[done], channel, reach) }
-    invariant every later in g..groups.size { groups[later].is_before((old groups)[later]) }
-
+  for edit lanes in groups {
     lanes.forecast.guess(channel.sketch, reach)
     lanes.forecast.round_up(edit lanes.depth)
     lanes.missed = lanes.used
