@@ -1,6 +1,5 @@
 // The shape of a cross-section, cut into horizontal bands at the heights of its surveyed points.
 // Within a band the banks are straight, so a short formula gives the exact shape of the water.
-import arrays
 import ./layers { Walls }
 import ./parts { Division, Outline, Part }
 import ./sketch { Sketch }
@@ -334,7 +333,9 @@ pub fn Channel.part_conveyances(self, depth: Depth) -> [F64; 3] {
 
   index = @quick_band_index(depth)
   rise = F64(depth) - @bands[index][0]
-  arrays.map([0, 1, 2], p => @parts[p].conveyance_in(index, rise).value)
+  var all = [0.0; 3]
+  for p in 0..3 { all[p] = @parts[p].conveyance_in(index, rise).value }
+  all
 }
 
 // Takes a band's index, and how far the water is above that band's bottom.
