@@ -1,20 +1,23 @@
 # Notes
 
 ## Open questions
-None.
+- Should a flag outside `--stations` keep a scenario from being safe? It does now, even upstream of the range, where it can't change the picked sections' water. The ticket narrows only the dikes, and rule 3 and SPEC.md say that a scenario with a flag is never safe.
 
 ## Rules that must always hold
-1. The sections that I'm told are overtopped are the ones that a plain solver finds, whatever other scenarios I run beside this one. So are the levels and the flags, with any banks and factors.
+1. The sections that I'm told are overtopped are the picked ones that a plain solver finds, whatever other scenarios I run beside this one. So are the levels and the flags, with any banks and factors.
 2. A section is flagged exactly when no slow, deep flow balances there.
-3. A scenario is never called safe if a section is flagged, or if the water is closer to a dike top than I allow.
+3. A scenario is never called safe if any section is flagged, picked or not, or if the water is closer to a picked section's dike top than I allow.
 4. Water is never reported below the riverbed.
 5. The largest safe flow is one that I tested, it's safe, and no larger one that I tested is.
 6. Rounding never makes the water look lower, or the clearance larger, than it was solved to be.
-7. Every coarse reach is in the warning, and no other reach is, whichever report I ask for.
+7. Every coarse reach is in the warning, and no other reach is, whichever report and stations I ask for.
 8. A warning or a skipped row never changes a level, a flag, a verdict, a safe flow or the exit code of a good run.
 9. `--plain` never takes an answer from the lanes or the families.
 10. A section's three printed flows add up to exactly the scenario's flow. None is negative, and a dry part has none.
 11. Banks at every section's ends, with channel factors of 1, give exactly the answers of a run without banks.
+12. A picked section's row in the profiles or flows is exactly its row in a run without `--stations`.
+13. A dike outside my range is never named as the weakest, too close or overtopped.
+14. A range that picks every section gives exactly the answers of a run without it.
 
 ## Other rules
 - The largest safe flow is given even if a smaller one isn't safe, with a count of those that aren't. A sill can be flagged at a low flow and drowned at a high one.
@@ -32,9 +35,9 @@ None.
 - A flagged section takes the highest of its critical depths. If no depth up to 100 km would do, it takes 100 km.
 - Depths are whole micrometers, so a balance that's within a micrometer of fast flow, or of a dry bed, is flagged.
 - With no flow, a section whose bed is at or above the water is dry, and so is flagged.
-- A stretch is a run of neighboring sections that are too close on either bank, around the one with the least clearance. A tie goes to the one nearest the sea.
+- A stretch is a run of neighboring picked sections that are too close on either bank, around the one with the least clearance. A tie goes to the one nearest the sea.
 - If the lowest flow that loses the clearance does so at several sea levels or roughnesses, the summary names the one that leaves the least. Any other tie between scenarios goes to the one whose row is printed first.
-- Numbers are read to the nearest millionth. Heights have to be within 10 km of zero, and stations and offsets within 100,000 km. `--help` gives the options' ranges.
+- Numbers are read to the nearest millionth. Heights have to be within 10 km of zero, and stations and offsets within 100,000 km. `--help` gives the options' ranges. The ends of `--stations` have no such limit.
 - An option's values are sorted, and repeats are dropped. It can have up to a million, counting repeats. A range includes TO only if a step lands on it.
 - If `--clearance` is given more than once, the largest applies.
 - Rows are printed by sea level, then roughness, then flow, and then station.
