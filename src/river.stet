@@ -8,6 +8,7 @@ pub data Section {
   channel: Channel,
   left_dike: Elevation,
   right_dike: Elevation,
+  is_picked: Bool = true,  // Every section is solved, but only a picked one's dikes are judged.
 }
 
 pub data Scenario { flow: Flow, sea: Elevation, roughness: Roughness }

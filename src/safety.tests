@@ -1,4 +1,4 @@
-import ./shapes { rectangle, section }
+import ./shapes { picking, rectangle, section }
 
 // The water is 1,000 micrometers deep everywhere, and the lower dike is on alternate banks.
 fn river_with(clearances: [Int]) -> (List<Section>, List<Stage>) {
@@ -45,6 +45,24 @@ test "overtopped and too-close sections are found on either bank" {
   expect overtopped(sections, stages) == [3, 4]
   expect first_too_close(sections, stages, 500) == 1
   expect first_too_close(sections[..1], stages[..1], 500) is none
+}
+
+test "only the picked sections' dikes are judged, and a stretch stops where they do" {
+  (all, stages) = river_with([-9, 100, -1, -1, 400, -9])
+  sections = picking(all, 1, 5)
+  expect judge(sections, stages, 500).weakest
+    == Stretch { first: 1, last: 4, worst: 2, clearance: -1 }
+  expect overtopped(sections, stages) == [2, 3]
+  expect first_too_close(sections, stages, 500) == 1
+  expect judge(picking(all, 4, 5), stages, 500).verdict == :too_close
+  expect judge(picking(all, 4, 5), stages, 400).verdict == :safe
+}
+
+test "a flag on either side of the picked sections keeps a scenario from being safe" {
+  (all, unflagged) = river_with([-1, 900, -1])
+  var stages = unflagged
+  stages[each(0, 2)].is_flagged = true
+  expect judge(picking(all, 1, 2), stages, 500).verdict == :flagged
 }
 
 expect largest_safe_flow([10, 30, 20, 40], [false, true, true, false]) == 30

@@ -73,6 +73,12 @@ pub fn section(
   }
 }
 
+// Picks only the sections from position `first` up to `end`.
+pub fn picking(take sections: List<Section>, first: Int, end: Int) -> List<Section> {
+  for i, edit each in sections { each.is_picked = first <= i < end }
+  sections
+}
+
 pub fn scenario(flow: F64, sea: F64, roughness: F64 = 0.03) -> Scenario {
   Scenario { flow: micro(flow), sea: micro(sea), roughness: micro(roughness) }
 }

@@ -15,7 +15,7 @@ pub data Study {
   sweep: Sweep,
   required: Clearance,
   is_plain: Bool = false,
-} where sections.size > 0
+} where sections.size > 0 and sections.any(section => section.is_picked)
 
 pub fn Study.profiles(self, scenarios: [Scenario]) -> List<List<Stage>> {
   claim if @is_plain { lanes.Batch.step never called }
