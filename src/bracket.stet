@@ -319,7 +319,7 @@ fn Bracket.depth_errors(self, sections: [Section]) -> List<Int>? {
   claim if result is some(errors) {
     errors.size == @open_legs and errors.is_sorted() and every i, error in errors {
       6 <= error < order.margin / 2
-        and min(@low.legs[i].clearance, @high.legs[i].clearance) >= -max_depth / 2
+        and max(@low.legs[i].last_depth, @high.legs[i].last_depth) <= max_depth / 2
     }
   }
 
@@ -346,9 +346,11 @@ fn Bracket.depth_errors(self, sections: [Section]) -> List<Int>? {
       next += 1
     }
 
-    // Water that has run out of depth is flagged, however calm it is.
+    // Water that has run out of depth is flagged, however calm it is. That would show at the end of
+    // its leg: energy never falls upstream, beds are within 20 km of each other, and slow water has
+    // at least two thirds of its energy as depth.
     (low, high) = (@low.legs[i], @high.legs[i])
-    if min(low.clearance, high.clearance) < -max_depth / 2 { return none }
+    if max(low.last_depth, high.last_depth) > max_depth / 2 { return none }
     error = 2 * (slack + 1)
     gap = (high.last_depth - low.last_depth).abs()
   }

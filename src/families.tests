@@ -3,8 +3,8 @@ import ./bracket { Detail }
 import ./readings
 import ./river { Section }
 import ./shapes {
-  any_division, any_irregular_river, any_river, banks_at, lowland_river, micro, points_of,
-  rectangle, section, with_floodplain,
+  any_division, any_irregular_river, any_river, banks_at, lowland_river, micro, picking,
+  picking_any, points_of, rectangle, section, with_floodplain,
 }
 import ./units { Clearance }
 import ./plain
@@ -66,6 +66,7 @@ test "each member gets the plain solver's findings" (_seed: u8) {
   }
 
   expect_plain_findings(sections, [family], required)
+  expect_plain_findings(picking_any(sections), [family], required)
 }
 
 test "so do families of several sizes, in a rough river" (_seed: u8) {
@@ -136,6 +137,25 @@ test "so do extreme families, in extreme rivers" {
   }
 
   expect_plain_findings(sections, families, 500_000)
+  expect_plain_findings(picking(sections, 1, 2), families, 500_000)
+}
+
+// Friction piles the water up in a slot, in calm steps. The two higher members run out of depth at
+// the top, and the lowest just doesn't. The step after that, if any, is onto a bed 20 km higher.
+test "a member is flagged where it runs out of depth, even if that section isn't picked" {
+  var sections = List.filled_by(40, i => section(33_750.0 * F64(i), rectangle(1.0, -1e4)))
+  if each(false, true) {
+    sections.push(section(33_750.0 * 39.0 + 1.0, rectangle(1.0, 1e4)))
+  }
+
+  family = Family { flow: micro(1000.0), roughness: micro(10.0), seas: [0, micro(9e3), micro(1e4)] }
+  flags = family.seas.map(sea => {
+    plain.profile(sections, Scenario { flow: family.flow, sea, roughness: family.roughness })
+      .any(stage => stage.is_flagged)
+  })
+
+  expect flags == [false, true, true]
+  expect_plain_findings(picking(sections, 0, 1), [family], 0)
 }
 
 // The tests above would also pass if no bracket were ever settled.
@@ -146,6 +166,7 @@ test "an ordinary family is settled by its lowest and highest members" {
     sections[30] = section(3000.0, rectangle(100.0, 7.0))  // Above this weir, no sea matters.
   }
 
+  if each(false, true) { sections = picking(sections, 40, 50) }
   seas = List<Elevation>.filled_by(9, n => micro(4.0 + 0.1 * F64(n)))
   inquiry = Inquiry { sections, required: 500_000, detail }
   members = solve_mouths(inquiry, [Family { flow: micro(flow), roughness: 30_000, seas }])[0]

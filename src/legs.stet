@@ -11,7 +11,7 @@ import ./evidence { is_plain_step }
 import ./lanes { Batch, Lanes, Row, each_lane, smaller, width }
 import ./plain { Step }
 import ./river { Section }
-import ./safety { Margin, margins_along }
+import ./safety { Margin, judged_capacity, margins_along }
 import ./units { Clearance }
 
 const mouth_size = 16
@@ -190,7 +190,7 @@ pub fn Patrol.walk(edit self, sections: [Section], number: Size, visit: fn(Size,
 
     if i > 0 { @batch.step(sections, i) }
     spec before = (@records, met)
-    note_section(edit @records, @batch, i % 64, sections[i].capacity(), @required)
+    note_section(edit @records, @batch, i % 64, judged_capacity(sections[i]), @required)
     spec runs = range_list(0, runs.size).map(n => runs[n] + [@batch.last_step(n)])
     spec met =
       range_list(0, runs.size).map(n => met[n] + [margin_of(sections[i], @batch.last_step(n))])
@@ -202,7 +202,7 @@ pub fn Patrol.walk(edit self, sections: [Section], number: Size, visit: fn(Size,
         before.1[n],
         first,
         @required,
-        sections[i].capacity(),
+        judged_capacity(sections[i]),
         @batch.groups[n / width].depth[n % width],
         @batch.flagged.has(n),
       )

@@ -79,6 +79,12 @@ pub fn picking(take sections: List<Section>, first: Int, end: Int) -> List<Secti
   sections
 }
 
+// Picks a run of the sections, which is often short, or reaches one of the river's ends.
+pub fn picking_any(sections: List<Section>) -> List<Section> {
+  first = max(Sim.below(sections.size + 3) - 3, 0)
+  picking(sections, first, first + 1 + Sim.below(sim.one_of([3, sections.size])))
+}
+
 pub fn scenario(flow: F64, sea: F64, roughness: F64 = 0.03) -> Scenario {
   Scenario { flow: micro(flow), sea: micro(sea), roughness: micro(roughness) }
 }

@@ -65,13 +65,14 @@ pub proof fn findings_are_judged(
   stages: [Stage],
   required: Clearance,
 ) {
-  require sections.size > 0, stages.size == sections.size, sections.size <= 1 << 48
+  require stages.size == sections.size, sections.size <= 1 << 48
+  require any section in sections { section.is_picked }
   require found.describes(margins_along(sections, stages), 0, required)
   claim found.margin.verdict(required) == safety.verdict_of(sections, stages, required)
   claim found.weakest == safety.judge(sections, stages, required).weakest.worst
   claim found.first_too_close == safety.first_too_close(sections, stages, required)
   claim every i: Size {
-    found.overtopped.has(i) == (i < sections.size and safety.reaches(sections[i], stages[i], 0))
+    found.overtopped.has(i) == (i < sections.size and safety.threatens(sections[i], stages[i], 0))
   }
 
   claim every i: Size {
@@ -80,7 +81,7 @@ pub proof fn findings_are_judged(
 
   margins = margins_along(sections, stages)
   prove every i in 0..sections.size {
-    margins[i].clearance == safety.clearance(sections[i], stages[i])
+    margins[i].clearance == safety.judged_capacity(sections[i]) - stages[i].depth
       and margins[i].is_flagged == stages[i].is_flagged
   }
 
@@ -206,7 +207,7 @@ pub fn Findings.add(edit self, number: Size, leg: Leg) {
 }
 
 pub fn plain_margins(sections: [Section], scenarios: [Scenario]) -> List<Margin> {
-  require sections.size > 0
+  require sections.any(section => section.is_picked)
   claim result.size == scenarios.size
   claim every n in 0..scenarios.size {
     is_margin(result[n], sections, plain.profile(sections, scenarios[n]))
@@ -216,7 +217,7 @@ pub fn plain_margins(sections: [Section], scenarios: [Scenario]) -> List<Margin>
 }
 
 pub fn margins(sections: [Section], scenarios: [Scenario]) -> List<Margin> {
-  require sections.size > 0
+  require sections.any(section => section.is_picked)
   claim result.size == scenarios.size
   claim every n in 0..scenarios.size { is_margin_of(result[n], sections, scenarios[n]) }
 
@@ -233,7 +234,10 @@ pub fn margins(sections: [Section], scenarios: [Scenario]) -> List<Margin> {
 
     spec before = (least, is_flagged, climb)
     if i > 0 { climb.step() }
-    keep_least(edit least, climb.batch.groups, F64(sections[i].capacity()))
+    if sections[i].is_picked {
+      keep_least(edit least, climb.batch.groups, F64(sections[i].capacity()))
+    }
+
     keep_flags(edit is_flagged, climb.batch.flagged)
     prove every n in 0..scenarios.size {
       is_least(least[n / width][n % width], is_flagged[n], sections, climb.water(n), i + 1)
@@ -280,7 +284,7 @@ pub fn plain_findings(sections: [Section], scenario: Scenario, required: Clearan
   outcome = safety.judge(sections, stages, required)
   spec margins = margins_along(sections, stages)
   prove every i in 0..sections.size {
-    margins[i].clearance == safety.clearance(sections[i], stages[i])
+    margins[i].clearance == safety.judged_capacity(sections[i]) - stages[i].depth
       and margins[i].is_flagged == stages[i].is_flagged
   }
 
@@ -294,7 +298,7 @@ pub fn plain_findings(sections: [Section], scenario: Scenario, required: Clearan
 }
 
 // Depths and capacities are whole numbers far below 2^53, so their differences are exact.
-fn whole(number: F64) -> Int { number.to_int() else panic("a river has a section") }
+fn whole(number: F64) -> Int { number.to_int() else panic("a section is picked") }
 
 simd fn keep_least(edit least: [Row], groups: [Lanes], capacity: F64) {
   require least.size == groups.size

@@ -1,7 +1,7 @@
 import sim
 import ./lanes { Batch }
 import ./legs { Patrol }
-import ./shapes { any_river, any_scenario, rectangle, scenario, section }
+import ./shapes { any_river, any_scenario, picking, picking_any, rectangle, scenario, section }
 
 // Walks every scenario up the whole river.
 fn findings(sections: [Section], scenarios: [Scenario], required: Clearance) -> List<Findings> {
@@ -27,6 +27,33 @@ test "so are their findings" (_seed: u8) {
   required = 500_000 * Sim.below(3)
   expect findings(sections, scenarios, required)
     == scenarios.map(scenario => plain_findings(sections, scenario, required))
+}
+
+test "so are both, if only some of the sections are picked" (_seed: u8) {
+  sections = picking_any(any_river(1 + Sim.below(20)).0)
+  scenarios = List.filled_by(1 + Sim.below(8), _ => any_scenario())
+  required = 500_000 * Sim.below(3)
+  expect margins(sections, scenarios) == plain_margins(sections, scenarios)
+  expect findings(sections, scenarios, required)
+    == scenarios.map(scenario => plain_findings(sections, scenario, required))
+}
+
+// The water is 100 km deep at the last section, and the picked one has nearly 20 km to spare.
+test "no water is deep enough, and no clearance large enough, to name a dike that isn't picked" {
+  river = [
+    section(0.0, rectangle(1e8, -1e4), dike: 1e4),
+    section(1e6, rectangle(0.000001, -1e4), dike: 1e4),
+  ]
+  (sections, chosen) = (picking(river.list(), 0, 1), scenario(1e7, -9990.0))
+  expect plain.profile(sections, chosen)[1].depth == channel.max_depth
+  expected = Findings {
+    ..Findings.blank(),
+    margin: Margin { clearance: 19_990_000_000, is_flagged: true },
+    flagged: Positions.of([1]),
+  }
+
+  expect findings(sections, [chosen], 10_000_000_000) == [expected]
+  expect plain_findings(sections, chosen, 10_000_000_000) == expected
 }
 
 // Still water is exactly level, so the clearances tie, and land on each limit and just beside it.

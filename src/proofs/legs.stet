@@ -2,7 +2,10 @@
 part of legs
 
 spec fn margin_of(section: Section, step: Step) -> Margin {
-  Margin { clearance: safety.clearance(section, step.stage), is_flagged: step.stage.is_flagged }
+  Margin {
+    clearance: judged_capacity(section) - step.stage.depth,
+    is_flagged: step.stage.is_flagged,
+  }
 }
 
 spec fn margins_of(sections: [Section], steps: [Step]) -> [Margin] {
@@ -156,7 +159,7 @@ proof fn starts_blank(lane: Lane, margins: [Margin], first: Size, required: Clea
 }
 
 proof fn key_is_close(depth: F64, capacity: Int, bit: Size, required: Clearance) {
-  require is_depth(depth), capacity.abs() <= max_depth, bit < 64
+  require is_depth(depth), -max_depth <= capacity <= 2 * max_depth, bit < 64
 
   spec key = depth.mul_add(-64.0, F64(64 * capacity + bit) + 0.5)
   spec clearance = capacity - depth_in(depth)
@@ -226,7 +229,7 @@ proof fn one_more_section(
   is_flagged: Bool,
 ) {
   require lane.sums_up(margins, first, required), margins.size < first / 64 * 64 + 64
-  require is_depth(depth), capacity.abs() <= max_depth
+  require is_depth(depth), -max_depth <= capacity <= 2 * max_depth
 
   spec bit = margins.size % 64
   spec margin = Margin { clearance: capacity - depth_in(depth), is_flagged }
