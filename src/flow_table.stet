@@ -1,4 +1,4 @@
-// The CSV report of where the water goes, which has a row for each water level.
+// The CSV report of where the water goes, which has a row for each water level at a picked section.
 import ./cells { Cells }
 import ./readings
 import ./river { Scenario, Section, Stage }
@@ -38,6 +38,7 @@ fn add_rows(
   var head = List<u8>()
   scenario.add_cells(edit head)
   for i, stage in stages {
+    if not sections[i].is_picked { continue }
     page.extend(head)
     stations.add_run(i, i + 1, edit page)
     units.add_millimeters(edit page, readings.level_millimeters(sections[i], stage))

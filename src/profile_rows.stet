@@ -21,6 +21,7 @@ type Places {
   cells: [[u8; 32]; run_size] = [[0; 32]; run_size],
   sizes: [u8; run_size] = [0; run_size],
   dikes: [Millimeters; run_size] = [0; run_size],
+  skipped: List<Size> = [],  // those that aren't picked
 }
 
 // The text of a run's numbers, as little-endian words, and where each piece starts in its row.
@@ -43,6 +44,7 @@ pub fn Printer.new(sections: [Section]) -> Printer {
     places.cells[i % run_size][..text.size].copy_from(text)
     places.sizes[i % run_size] = u8(text.size)
     places.dikes[i % run_size] = readings.dike_millimeters(section)
+    if not section.is_picked { places.skipped.push(i % run_size) }
   }
 
   Printer { page: Page.new(), section_count: sections.size, runs }
@@ -62,8 +64,10 @@ pub fn Printer.print<E>(
   for number, places in @runs {
     run = profile.chunk(number, run_size)
     count = min(@section_count - number * run_size, run_size)
+    if places.skipped.size == count { continue }
     @page.make_room(run_size * row_room)
     if layout.plan(u8(@head.size), places, run) {
+      for i in places.skipped { layout.size[i] = 0 }
       @page.size += layout.put_rows(
         head,
         u8(@head.size),
@@ -72,7 +76,9 @@ pub fn Printer.print<E>(
         edit @page.bytes[@page.size..],
       )
     } else {
-      for i in 0..count { @page.add(any_row(@head, places, i, run[i])) }
+      for i in 0..count {
+        if not places.skipped.has(i) { @page.add(any_row(@head, places, i, run[i])) }
+      }
     }
 
     @page.flush_if_full(write)

@@ -1,4 +1,4 @@
-// The CSV report that has a row for each water level.
+// The CSV report that has a row for each water level at a picked section.
 import ./lanes
 import ./profile_rows { Printer }
 import ./readings { Profiles }

@@ -1,7 +1,7 @@
 import sim
 import ./river { Section, Stage }
 import ./safety
-import ./shapes { any_river, any_scenario, rectangle, scenario, section }
+import ./shapes { any_river, any_scenario, picking, rectangle, scenario, section }
 import ./sweep { Sweep }
 import ./units { Clearance }
 import ./plain
@@ -10,6 +10,7 @@ import ./plain
 fn plain_rows(sections: [Section], chosen: Scenario, required: Clearance) -> Text {
   var rows = List<u8>()
   for i, stage in plain.profile(sections, chosen) {
+    if not sections[i].is_picked { continue }
     clearance = safety.clearance(sections[i], stage)
     chosen.add_cells(edit rows)
     rows.extend("{units.text(sections[i].station)},{units.text(sections[i].channel.bed)},")
@@ -86,4 +87,12 @@ test "a long river fills several runs and pages" {
     List.filled_by(17, n => scenario(0.1 * F64(n), 0.111111 * F64(n))),
     500_000,
   )
+}
+
+// The dikes that are 2 km high make the rows long, so that they're printed the slow way.
+test "only picked sections get rows, wherever they start and end in a run" {
+  (first, end) = each((0, 1), (1, 63), (63, 65), (64, 128), (5, 129), (129, 130))
+  dike = each(2.0, 2000.0)
+  river = List.filled_by(130, i => section(F64(i), rectangle(10.0, 0.01 * F64(i)), dike: dike))
+  expect_plain_rows(picking(river, first, end), [scenario(0.1, 0.5), scenario(3.0, 1.9)], 500_000)
 }

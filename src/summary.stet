@@ -161,7 +161,7 @@ fn counts_text(study: Study, tally: Tally) -> Text {
   counts = Verdict.all.reversed().map(
     verdict => "{tally.by_verdict[Int(verdict)].with_commas()} {verdict.name.replace("_", " ")}"
   )
-  sections = study.sections.size.with_noun("section", "sections")
+  sections = sections_text(study.sections)
   var text = "{sections}, with a required clearance of {units.text(study.required)} m\n"
   if spacing.warning(study.sections) is some(warning) { text.add("{warning}\n") }
   text.add("{study.sweep.size().with_noun("scenario", "scenarios")}: {counts.join(", ")}\n")
@@ -173,6 +173,14 @@ fn counts_text(study: Study, tally: Tally) -> Text {
   }
 
   text
+}
+
+fn sections_text(sections: [Section]) -> Text {
+  all = sections.size.with_noun("section", "sections")
+  picked = List.filled_by(sections.size, i => i).filter(i => sections[i].is_picked)
+  if picked.size == sections.size { return all }
+  stretch = stretch_text(sections, picked[0], picked[picked.size - 1])
+  "{picked.size.with_commas()} of {all} (station {stretch})"
 }
 
 fn weakest_text(sections: [Section], weakest: Judged) -> Text {
@@ -196,20 +204,16 @@ fn weakest_text(sections: [Section], weakest: Judged) -> Text {
   var clearance = List<u8>()
   units.add_millimeters(edit clearance, readings.clearance_millimeters(stretch.clearance))
   """
-    Weakest stretch: station {stretch_text(sections, stretch)}
+    Weakest stretch: station {stretch_text(sections, stretch.first, stretch.last)}
       {event} at {flow} m3/s, with sea level {sea} and roughness {units.text(scenario.roughness)}.
       That leaves {clearance.utf8_lossy()} m on {dike} at station {units.text(worst.station)}.
 
     """
 }
 
-fn stretch_text(sections: [Section], stretch: Stretch) -> Text {
-  first = units.text(sections[stretch.first].station)
-  if stretch.last == stretch.first {
-    first
-  } else {
-    "{first} to {units.text(sections[stretch.last].station)}"
-  }
+fn stretch_text(sections: [Section], first: Size, last: Size) -> Text {
+  from = units.text(sections[first].station)
+  if last == first { from } else { "{from} to {units.text(sections[last].station)}" }
 }
 
 fn limit_text(overall: Limit?) -> Text {
@@ -239,7 +243,8 @@ fn conditions_table(sections: [Section], conditions: [Condition], weakest: [Judg
     }
 
     if loses_clearance(weakest[i].verdict) {
-      row.extend([units.text(scenario.flow), stretch_text(sections, weakest[i].stretch)])
+      stretch = weakest[i].stretch
+      row.extend([units.text(scenario.flow), stretch_text(sections, stretch.first, stretch.last)])
     } else {
       row.extend(["never", "-"])
     }

@@ -1,6 +1,6 @@
 import sim
 import ./plain
-import ./shapes { lowland_river, micro, rectangle, section }
+import ./shapes { lowland_river, micro, picking, picking_any, rectangle, section }
 
 // The lower seas never lose the clearance, and the lowest is flagged.
 test "families give the plain solver's summary" {
@@ -27,13 +27,30 @@ test "the summary names the lower dike" {
   expect report(Study { sections, sweep, required: 0 }).contains("leaves 1.000 m on {name} at")
 }
 
-// One scenario, judged straight from the plain solver's stages.
+test "the first line says which sections are picked, unless they all are" {
+  (first, end, start) = each(
+    (0, 1200, "1,200 sections"),
+    (1, 1200, "1,199 of 1,200 sections (station 2.5 to 2997.5)"),
+    (0, 1, "1 of 1,200 sections (station 0)"),
+  )
+  river = List.filled(1200, section(0.0, rectangle(10.0, 0.0)))
+  sections = List.filled_by(river.size, i => Section { ..river[i], station: 2_500_000 * i })
+  sweep = Sweep { flows: [0], seas: [micro(1.0)], roughnesses: [0] }
+  expect report(Study { sections: picking(sections, first, end), sweep, required: 0 }).lines()[0]
+    == "{start}, with a required clearance of 0 m"
+}
+
+// One scenario, judged straight from the plain solver's stages. Only the picked sections have
+// clearances.
 data Run { scenario: Scenario, clearances: List<Int>, least: Int, is_flagged: Bool, is_safe: Bool }
 
 fn Run.of(study: Study, scenario: Scenario) -> Run {
   stages = plain.profile(study.sections, scenario)
-  clearances = List.filled_by(stages.size, i => study.sections[i].capacity() - stages[i].depth)
-  least = clearances.min() else panic("a river has a section")
+  clearances = List
+    .filled_by(stages.size, i => i)
+    .filter(i => study.sections[i].is_picked)
+    .map(i => study.sections[i].capacity() - stages[i].depth)
+  least = clearances.min() else panic("a section is picked")
   is_flagged = stages.any(stage => stage.is_flagged)
   Run {
     scenario,
@@ -49,7 +66,8 @@ fn Run.stretch(self, study: Study) -> Text {
   first = (@clearances[..worst].find_last_where(each => each >= study.required) else -1) + 1
   after = @clearances[worst + 1..]
   last = worst + (after.find_where(each => each >= study.required) else after.size)
-  (from, to) = (units.text(study.sections[first].station), units.text(study.sections[last].station))
+  stations = study.sections.filter(each => each.is_picked).map(each => each.station)
+  (from, to) = (units.text(stations[first]), units.text(stations[last]))
   if first == last { from } else { "{from} to {to}" }
 }
 
@@ -88,7 +106,11 @@ fn any_study() -> Study {
 }
 
 test "the summary says what the scenarios do, one by one" (_seed: u8) {
-  study = any_study()
+  var study = any_study()
+  if each(false, true) {
+    study = Study { ..study, sections: picking_any(study.sections) }
+  }
+
   runs = List.filled_by(study.sweep.size(), index => Run.of(study, study.sweep.scenario(index)))
   (losing, text) = (runs.filter(run => run.least < study.required), report(study))
   (safe, overtopped) = (runs.count(run => run.is_safe), runs.count(run => run.least < 0))
