@@ -12,6 +12,7 @@ import ./river { Section }
 import ./scenario_table
 import ./slabs
 import ./spacing
+import ./stations
 import ./study { Study }
 import ./summary
 import ./survey { Ground }
@@ -33,7 +34,8 @@ claim never uses lanes.Batch.step except [
 // compares them with its dikes. Lengths are in meters. VALUES is a list such as 500,1000:4000:250,
 // where a range is FROM:TO:STEP. Repeated lists are joined, and the largest clearance applies.
 // The file of banks has the columns station, left_bank, right_bank, left_factor, channel_factor and
-// right_factor.
+// right_factor. With --stations, the water is still solved from the sea, and a flag at any section
+// still keeps a scenario from being safe.
 data Options {
   sections: cli.File,         // a CSV file with the columns station, offset and elevation
   dikes: cli.File,            // a CSV file with the columns station, left and right
@@ -42,6 +44,7 @@ data Options {
   sea: Uses,                  // the level at the first section, from -10,000 to 10,000
   roughness: Uses,            // Manning's n, from 0 to 10
   clearance: Uses,            // the height that has to be left below every dike top
+  stations: Ranges,           // report only on the dikes from FROM to TO, both included
   report: Report = :summary,  // what to print
   plain: Bool,                // use the slow, plain solver, which should print exactly the same
 }
@@ -49,8 +52,9 @@ data Options {
 // Each use of an option. A plain Text would keep only the last, and say nothing.
 type Uses = List<Text> where it.size > 0
 
-// This is only a list so that a second use can be refused.
+// These are only lists so that a second use can be refused.
 type BankFiles = List<cli.File> where it.size <= 1, "can only be given once"
+type Ranges = List<Text> where it.size <= 1, "can only be given once"
 
 type Report = summary | scenarios | profiles | flows
 
@@ -62,6 +66,7 @@ Options is cli.Cli {
   sea as "--sea VALUES",
   roughness as "--roughness VALUES",
   clearance as "--clearance METERS",
+  stations as "--stations FROM:TO",
   report as "--report"
 }
 
@@ -124,12 +129,14 @@ fn read_study(options: Options) -> Study {
   })
 
   required = clearances.max() else panic("the option is required")
-  Study {
-    sections: read_river(options.sections, options.dikes, options.banks),
-    sweep: tested,
-    required,
-    is_plain: options.plain,
+  var sections = read_river(options.sections, options.dikes, options.banks)
+  for text in options.stations {
+    stations.Range.parse(text).pick(edit sections) catch problem {
+      fail BadInput { message: "--stations {problem.message}" }
+    }
   }
+
+  Study { sections, sweep: tested, required, is_plain: options.plain }
 }
 
 fn print_report(chosen: Study, report: Report) {
@@ -148,7 +155,7 @@ fn print_report(chosen: Study, report: Report) {
 
 // The library says that any list can be repeated.
 fn help_line(line: Str) -> Str {
-  if line.trim_start().starts_with("--banks") {
+  if line.words().first() is some("--banks" | "--stations") {
     line.trim_suffix(" (can be repeated)")
   } else {
     line
