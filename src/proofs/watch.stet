@@ -13,13 +13,14 @@ spec fn is_least(
 
   0 <= count <= min(sections.size, stages.size)
     and is_flagged == (any i in 0..count { stages[i].is_flagged })
-    and if count == 0 {
+    and if every i in 0..count { not sections[i].is_picked } {
       least == F64.infinity()
     } else {
       any weakest in 0..count {
         lowest = safety.clearance(sections[weakest], stages[weakest])
-        least == F64(lowest)
-          and every i in 0..count { lowest <= safety.clearance(sections[i], stages[i]) }
+        sections[weakest].is_picked
+          and least == F64(lowest)
+          and every i in 0..count { not safety.threatens(sections[i], stages[i], lowest) }
       }
     }
 }
@@ -37,7 +38,7 @@ proof fn one_more_section(
   require every j in 0..i { stages[j] == before[j] }
   require is_depth(lane), stages[i].depth == depth_in(lane)
   claim is_least(
-    smaller(F64(sections[i].capacity()) - lane, least),
+    if sections[i].is_picked { smaller(F64(sections[i].capacity()) - lane, least) } else { least },
     is_flagged or stages[i].is_flagged,
     sections,
     stages,
