@@ -1,12 +1,12 @@
 # Notes
 
 ## Open questions
-- Should a flag outside `--stations` keep a scenario from being safe? It does now, even upstream of the range, where it can't change the picked sections' water. The ticket narrows only the dikes, and rule 3 and SPEC.md say that a scenario with a flag is never safe.
+None.
 
 ## Rules that must always hold
 1. The sections that I'm told are overtopped are the picked ones that a plain solver finds, whatever other scenarios I run beside this one. So are the levels and the flags, with any banks and factors.
 2. A section is flagged exactly when no slow, deep flow balances there.
-3. A scenario is never called safe if any section is flagged, picked or not, or if the water is closer to a picked section's dike top than I allow.
+3. A scenario is never called safe if any section is flagged, even one upstream of `--stations`, or if the water is closer to a picked section's dike top than I allow.
 4. Water is never reported below the riverbed.
 5. The largest safe flow is one that I tested, it's safe, and no larger one that I tested is.
 6. Rounding never makes the water look lower, or the clearance larger, than it was solved to be.
