@@ -11,13 +11,13 @@ import ./quick_survey
 import ./river { Section }
 import ./scenario_table
 import ./slabs
-import ./spacing
 import ./stations
 import ./study { Study }
 import ./summary
 import ./survey { Ground }
 import ./sweep { Sweep }
 import ./units { Clearance, Distance, Elevation, Flow, Roughness }
+import ./warnings
 
 // --plain never takes an answer from the families or the lanes. These are the only ways to them,
 // and each has a rule that keeps --plain out. A claim on main couldn't follow the parallel loops.
@@ -96,7 +96,12 @@ fn read_quickly(path: Path) -> Map<Distance, List<Point>>? {
   quick_survey.read_points(() => file.next_at(edit at))
 }
 
-fn read_river(sections: cli.File, dikes: cli.File, banks: BankFiles) -> List<Section> {
+// Returns the sections, and the warnings about them.
+fn read_river(
+  sections: cli.File,
+  dikes: cli.File,
+  banks: BankFiles,
+) -> (List<Section>, List<Text>) {
   var ground = read_ground(sections) catch survey.Problem(problem) {
     fail BadInput { message: "{sections.text()}: {problem.message}" }
   }
@@ -107,9 +112,12 @@ fn read_river(sections: cli.File, dikes: cli.File, banks: BankFiles) -> List<Sec
     }
   }
 
-  ground.with_dikes(read_text(dikes)) catch survey.Problem(problem) {
+  diked = ground.with_dikes(read_text(dikes)) catch survey.Problem(problem) {
     fail BadInput { message: "{dikes.text()}: {problem.message}" }
   }
+
+  lines = warnings.lines(diked)
+  (diked, lines)
 }
 
 fn read_study(options: Options) -> Study {
@@ -129,20 +137,20 @@ fn read_study(options: Options) -> Study {
   })
 
   required = clearances.max() else panic("the option is required")
-  var sections = read_river(options.sections, options.dikes, options.banks)
+  var (sections, lines) = read_river(options.sections, options.dikes, options.banks)
   for text in options.stations {
     stations.Range.parse(text).pick(edit sections) catch problem {
       fail BadInput { message: "--stations {problem.message}" }
     }
   }
 
-  Study { sections, sweep: tested, required, is_plain: options.plain }
+  Study { sections, sweep: tested, required, is_plain: options.plain, warnings: lines }
 }
 
 fn print_report(chosen: Study, report: Report) {
-  // The summary has the warning in it. This isn't logged, since a log would cut a long line short.
-  if report is not :summary and spacing.warning(chosen.sections) is some(warning) {
-    io.print_error("backwater: {warning}")
+  // The summary has the warnings in it. They aren't logged, since a log cuts a long line short.
+  if report is not :summary {
+    for warning in chosen.warnings { io.print_error("backwater: {warning}") }
   }
 
   match report {

@@ -11,6 +11,12 @@ pub data Section {
   is_picked: Bool = true,  // Every section is solved, but only a picked one's dikes are judged.
 }
 
+// Names the sections from one position to another, as in "0 to 100", or "400" if there's just one.
+pub fn stretch_text(sections: [Section], first: Size, last: Size) -> Text {
+  from = units.text(sections[first].station)
+  if last == first { from } else { "{from} to {units.text(sections[last].station)}" }
+}
+
 pub data Scenario { flow: Flow, sea: Elevation, roughness: Roughness }
 
 // Appends the cells that begin a row in all the CSV reports.

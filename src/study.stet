@@ -15,6 +15,7 @@ pub data Study {
   sweep: Sweep,
   required: Clearance,
   is_plain: Bool = false,
+  warnings: List<Text> = [],  // about the survey, a line each
 } where sections.size > 0 and sections.any(section => section.is_picked)
 
 pub fn Study.profiles(self, scenarios: [Scenario]) -> List<List<Stage>> {

@@ -3,10 +3,9 @@ import parallel
 import unicode
 import ./lanes
 import ./readings
-import ./river { Scenario, Section }
+import ./river { Scenario, Section, stretch_text }
 import ./safety { Margin, Stretch, Verdict }
 import ./slabs { Slab }
-import ./spacing
 import ./study { Study }
 import ./sweep { Sweep }
 import ./tally { Condition, Limit, Mark, Tally, loses_clearance }
@@ -163,7 +162,7 @@ fn counts_text(study: Study, tally: Tally) -> Text {
   )
   sections = sections_text(study.sections)
   var text = "{sections}, with a required clearance of {units.text(study.required)} m\n"
-  if spacing.warning(study.sections) is some(warning) { text.add("{warning}\n") }
+  for warning in study.warnings { text.add("{warning}\n") }
   text.add("{study.sweep.size().with_noun("scenario", "scenarios")}: {counts.join(", ")}\n")
   if tally.with_flags > 0 {
     text.add(
@@ -209,11 +208,6 @@ fn weakest_text(sections: [Section], weakest: Judged) -> Text {
       That leaves {clearance.utf8_lossy()} m on {dike} at station {units.text(worst.station)}.
 
     """
-}
-
-fn stretch_text(sections: [Section], first: Size, last: Size) -> Text {
-  from = units.text(sections[first].station)
-  if last == first { from } else { "{from} to {units.text(sections[last].station)}" }
 }
 
 fn limit_text(overall: Limit?) -> Text {

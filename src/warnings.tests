@@ -8,8 +8,9 @@ fn river_of(beds: [(F64, F64)]) -> List<Section> {
 
 // Returns the warning's list of runs.
 fn places(sections: [Section]) -> Text {
-  line = warning(sections) else return "none"
-  line.trim_prefix("Warning: sections may be too far apart from station ")
+  all = lines(sections)
+  warning = all.first() else return "none"
+  warning.trim_prefix("Warning: sections may be too far apart from station ")
     .trim_suffix(". Levels there and upstream may be too low.")
 }
 

@@ -1,0 +1,91 @@
+// Finds where a survey may give levels that are too low, by rules of thumb. A *reach* is the river
+// between two neighboring sections, and reach `i` starts at section `i`.
+import ./river { Section, stretch_text }
+import ./units { million }
+
+// A reach that's no longer than this is never coarse.
+const short_reach = 100 * million
+
+// Returns a line for each warning, without its ending.
+pub fn lines(sections: [Section]) -> List<Text> {
+  require sections.size > 0
+  claim result.is_empty() == every i in 0..sections.size - 1 { not is_coarse_at(sections, i) }
+
+  var all = List<Text>()
+  if reaches_text(sections, coarse_reaches(sections)) is some(places) {
+    all.push(line("sections may be too far apart from station {places}"))
+  }
+
+  all
+}
+
+fn line(doubt: Str) -> Text {
+  "Warning: {doubt}. Levels there and upstream may be too low."
+}
+
+fn reaches_text(sections: [Section], is_marked: [Bool]) -> Text? {
+  claim (result is none) == not is_marked.has(true)
+
+  runs = runs_of(is_marked)
+  if runs.is_empty() { return none }
+  runs.map(run => stretch_text(sections, run.first, run.last + 1)).join(", ")
+}
+
+// Neighboring positions, with both ends included.
+data Run { first: Size, last: Size }
+
+fn runs_of(is_marked: [Bool]) -> List<Run> {
+  claim are_runs(result, is_marked, is_marked.size)
+
+  var runs = List<Run>()
+  for i in 0..is_marked.size {
+    invariant are_runs(runs, is_marked, i)
+
+    if not is_marked[i] { continue }
+    if runs.last()?.last == i - 1 {
+      runs[runs.size - 1].last = i
+    } else {
+      runs.push(Run { first: i, last: i })
+    }
+  }
+
+  runs
+}
+
+// Among the positions before `end`, the runs have every marked one and no other. They go upstream,
+// and no two touch.
+spec fn are_runs(runs: [Run], is_marked: [Bool], end: Int) -> Bool {
+  end <= is_marked.size
+    and (every run in runs { run.first <= run.last < end })
+    and (every k in 1..runs.size { runs[k - 1].last + 1 < runs[k].first })
+    and every i in 0..end {
+      is_marked[i] == any run in runs { run.first <= i <= run.last }
+    }
+}
+
+fn coarse_reaches(sections: [Section]) -> List<Bool> {
+  require sections.size > 0
+  claim result.size == sections.size - 1
+  claim every i in 0..result.size { result[i] == is_coarse_at(sections, i) }
+
+  List.filled_by(sections.size - 1, i => is_coarse(sections[i], sections[i + 1]))
+}
+
+fn is_coarse(below: Section, above: Section) -> Bool {
+  rise = above.channel.bed - below.channel.bed
+  above.station - below.station > short_reach
+    and 4 * rise.abs() > min(below.capacity(), above.capacity())
+}
+
+// Whether reach `i` is over 100 m long, and its beds differ by more than a quarter of the height of
+// any of its four dikes.
+spec fn is_coarse_at(sections: [Section], i: Int) -> Bool {
+  if not (0 <= i < sections.size - 1) { return false }
+  (below, above) = (sections[i], sections[i + 1])
+  difference = max(below.channel.bed, above.channel.bed) - min(below.channel.bed, above.channel.bed)
+  above.station - below.station > 100_000_000
+    and (4 * difference > below.left_dike - below.channel.bed
+      or 4 * difference > below.right_dike - below.channel.bed
+      or 4 * difference > above.left_dike - above.channel.bed
+      or 4 * difference > above.right_dike - above.channel.bed)
+}
