@@ -925,3 +925,69 @@ test "the example river's upper dikes hold more than the one at 14000" with scen
   expect lines[0] == "3 of 11 sections (station 16000 to 20000), with a required clearance of 0.5 m"
   expect lines.has("Largest flow that's safe at every sea level and roughness: 1740 m3/s")
 }
+
+fn split_warning(runs: Str) -> Text {
+  "Warning: land behind a dike may be counted as river at station {runs}. "
+    + "Levels there and upstream may be too low."
+}
+
+test "land that's surveyed behind the example's dikes is warned about" with scenarios {
+  [within_dikes, tops, _] = example_river()
+  var ground = copy within_dikes
+  for i, edge in [420, 400, 380, 360, 300, 240, 260, 320, 340, 340, 330] {
+    ground.add("{2000 * i},{edge + 15},1\n{2000 * i},{edge + 200},1\n")
+  }
+
+  stdout = """
+    11 sections, with a required clearance of 0.5 m
+    {split_warning("0 to 20000")}
+    5 scenarios: 4 safe, 0 flagged, 1 too close, 0 overtopped
+
+    Weakest stretch: station 14000
+      It loses its clearance first, at 2000 m3/s, with sea level 0 and roughness 0.03.
+      That leaves 0.479 m on the right dike at station 14000.
+
+    Largest flow that's safe at every sea level and roughness: 1750 m3/s
+
+    sea  roughness  largest safe flow  smaller but unsafe  too close from  at station
+      0       0.03               1750                   0            2000  14000
+
+    """
+  expect run_on(ground, tops, "--flow 1000:2000:250 --sea 0") == CommandResult { stdout }
+}
+
+// Returns the sections file, from each station and its points, which are written as "0,4 10,-3".
+fn ground_of(surveyed: [(Int, Str)]) -> Text {
+  rows = surveyed.flat_map(((station, points)) => points.words().map(p => "{station},{p}\n"))
+  "station,offset,elevation\n{rows.join("")}"
+}
+
+// The crest at 200 is just too low, the land at 300 isn't low enough, and 400 has an island.
+test "split sections are warned about, even outside the range" with scenarios {
+  ground = ground_of([
+    (0, "0,4 10,-3 110,-3 120,3 125,1 135,1"),
+    (100, "-20,-3.5 -15,-3.5 0,4 10,-3 110,-3 120,3"),
+    (200, "0,4 10,-3 110,-3 120,2.999 125,1 135,1"),
+    (300, "-20,3 -10,3 0,4 10,-3 110,-3 120,3 130,5 140,3.5"),
+    (400, "0,4 10,-3 55,-3 60,3.5 65,-3 110,-3 120,3"),
+    (500, "0,4 10,-3 110,-3 120,3"),
+  ])
+  tops = "station,left,right\n{List.filled_by(6, i => "{100 * i},4,3\n").join("")}"
+  stdout = """
+    2 of 6 sections (station 200 to 300), with a required clearance of 0.5 m
+    {split_warning("0 to 100, 400")}
+    2 scenarios: 2 safe, 0 flagged, 0 too close, 0 overtopped
+
+    Weakest stretch: station 300
+      It keeps its clearance, but comes closest at 900 m3/s, with sea level 2 and roughness 0.03.
+      That leaves 0.903 m on the right dike at station 300.
+
+    Largest flow that's safe at every sea level and roughness: 900 m3/s
+
+    sea  roughness  largest safe flow  smaller but unsafe  too close from  at station
+      2       0.03                900                   0           never  -
+
+    """
+  expect run_on(ground, tops, "--flow 300,900 --sea 2 --stations 200:300")
+    == CommandResult { stdout }
+}
