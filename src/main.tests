@@ -991,3 +991,106 @@ test "split sections are warned about, even outside the range" with scenarios {
   expect run_on(ground, tops, "--flow 300,900 --sea 2 --stations 200:300")
     == CommandResult { stdout }
 }
+
+// A section whose offsets and heights are whole meters.
+data Drawn { station: Int, points: List<(Int, Int)>, left: Int, right: Int }
+
+// Its ground is from 0 to 4 m high, and is often level with a dike top.
+fn Drawn.any(station: Int) -> Drawn {
+  var points = List<(Int, Int)>(), offset = 0
+  for i in 0..2 + Sim.below(5) {
+    points.push((offset, Sim.below(5)))
+    offset += if i == 0 { 6 } else { sim.one_of([0, 2, 3]) }
+  }
+
+  bed = Drawn { station, points, left: 0, right: 0 }.bed()
+  Drawn { station, points, left: bed + 1 + Sim.below(4), right: bed + 1 + Sim.below(4) }
+}
+
+fn Drawn.bed(self) -> Int {
+  @points.map(point => point.1).min() else panic("it has points")
+}
+
+fn Drawn.top(self) -> Int { min(@left, @right) }
+
+// Counts the separate bodies of water, when that's level with the lower dike top.
+fn Drawn.pools(self) -> Int {
+  @points.map(point => if point.1 < @top() { "~" } else { " " }).join("").words().count()
+}
+
+// Takes the stations at the ends of each place, and joins a place to the last if `is_joined`.
+fn runs_text(places: [(Int, Int)], is_joined: fn(Int, Int) -> Bool) -> Text {
+  var runs = List<(Int, Int)>()
+  for (from, to) in places {
+    if edit runs.last() is some(last) and is_joined(last.1, from) {
+      last.1 = to
+    } else {
+      runs.push((from, to))
+    }
+  }
+
+  runs.map(((from, to)) => if from == to { "{from}" } else { "{from} to {to}" }).join(", ")
+}
+
+fn model_warnings(river: [Drawn]) -> List<Text> {
+  var expected = List<Text>()
+  reaches = List.filled_by(river.size - 1, i => (river[i], river[i + 1]))
+  coarse = reaches
+    .filter(
+      ((a, b)) => b.station - a.station > 100
+        and 4 * (a.bed() - b.bed()).abs() > min(a.top() - a.bed(), b.top() - b.bed())
+    )
+    .map(((a, b)) => (a.station, b.station))
+  if not coarse.is_empty() {
+    expected.push(warning_for(runs_text(coarse, (end, start) => end == start)))
+  }
+
+  split = river.filter(each => each.pools() > 1).map(each => (each.station, each.station))
+  if not split.is_empty() {
+    expected.push(split_warning(runs_text(split, (end, start) => {
+      not river.any(each => end < each.station < start)
+    })))
+  }
+
+  expected
+}
+
+// Runs the tool with any report, and perhaps with banks or a range. Returns its warnings.
+fn printed_warnings(river: [Drawn]) -> List<Text> {
+  var ground = "station,offset,elevation\n", tops = "station,left,right\n"
+  var banks = "{bank_header}\n"
+  for Drawn { station, points, left, right } in river {
+    for (offset, height) in points { ground.add("{station},{offset},{height}\n") }
+    tops.add("{station},{left},{right}\n")
+    banks.add("{station},1,5,2,1,3\n")
+  }
+
+  (report, picked) = (sim.one_of(Report.all), sim.one_of(river).station)
+  range = if Sim.below(2) == 0 { "" } else { "--stations {picked}:{picked}" }
+  options = "--flow 1 --sea 2 --report {report.name} {range}"
+  run = if Sim.below(2) == 0 {
+    run_on(ground, tops, options)
+  } else {
+    run_with_banks([ground, tops, banks], "--roughness 0.03 {options}")
+  }
+
+  expect run.exit_code == 0
+  if report is :summary {
+    expect run.stderr == ""
+    lines = run.stdout.lines()
+    end = lines.find_where(line => line.starts_with("1 scenario:")) else panic("it's counted")
+    return lines[1..end].map(line => "{line}")
+  }
+
+  expect not run.stdout.contains("Warning")
+  run.stderr.lines().map(line => "{line.strip_prefix("backwater: ") else panic("it's named")}")
+}
+
+test "any survey gets just its own warnings, whatever I ask for" (_seed: u8) with scenarios {
+  var river = [Drawn.any(-100)].list()
+  for i in 0..Sim.below(7) {
+    river.push(Drawn.any(river[i].station + sim.one_of([1, 100, 101])))
+  }
+
+  expect printed_warnings(river) == model_warnings(river)
+}
