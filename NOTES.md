@@ -10,7 +10,7 @@ None.
 4. Water is never reported below the riverbed.
 5. The largest safe flow is one that I tested, it's safe, and no larger one that I tested is.
 6. Rounding never makes the water look lower, or the clearance larger, than it was solved to be.
-7. Every coarse reach is in the warning, and no other reach is, whichever report and stations I ask for.
+7. Every coarse reach and split section is in its warning, and no other is, whichever report and stations I ask for.
 8. A warning or a skipped row never changes a level, a flag, a verdict, a safe flow or the exit code of a good run.
 9. `--plain` never takes an answer from the lanes or the families.
 10. A section's three printed flows add up to exactly the scenario's flow. None is negative, and a dry part has none.
@@ -24,7 +24,7 @@ None.
 - The weakest stretch is the one that loses its clearance at the lowest tested flow. If no dike ever does, it's the section that comes closest.
 - If several levels balance, the highest one with slow flow is taken, since that's the worst for the dikes.
 - Each reach is one step, however long it is, so a coarse survey is warned about, and never refused or filled in. Where friction takes much of the depth in one step, a higher sea can give lower water upstream.
-- With a CSV report, the warning is written before the first row, so it's given even if the report is cut short. It's never shortened.
+- With a CSV report, the warnings are written before the first row, so they're given even if the report is cut short. They're never shortened.
 - Water that's exactly level with a dike top isn't overtopping it, and exactly the required clearance is enough.
 - Above the first and the last surveyed point, a section's sides are vertical walls.
 - A conveyance is held so that it never falls as the water rises. With banks, each part's is held by itself.

@@ -116,7 +116,7 @@ fn read_river(
     fail BadInput { message: "{dikes.text()}: {problem.message}" }
   }
 
-  lines = warnings.lines(diked)
+  lines = warnings.lines(diked, diked.map(section => ground.points_at(section.station)))
   (diked, lines)
 }
 

@@ -31,6 +31,14 @@ pub fn Scenario.add_cells(self, edit out: List<u8>) {
 // which can't be negative, so that no solver can put the water below the bed.
 pub data Stage { depth: Depth, is_flagged: Bool }
 
+// Returns the lower dike top.
+pub fn Section.brim(self) -> Elevation {
+  claim result <= @left_dike and result <= @right_dike
+  claim result == @left_dike or result == @right_dike
+
+  min(@left_dike, @right_dike)
+}
+
 // Returns the greatest depth that both dikes hold.
 pub fn Section.capacity(self) -> Int { min(@left_dike, @right_dike) - @channel.bed }
 

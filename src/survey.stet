@@ -84,7 +84,7 @@ pub fn Ground.with_dikes(self, text: Str) -> List<Section> {
   parallel.map(@points.keys().sorted(), station => {
     (left_dike, right_dike) = dikes.get(station)
       else fail Problem { message: "the section at station {units.text(station)} has no dikes" }
-    points = @points.get(station) else panic("the station is one of the keys")
+    points = @points_at(station)
     channel = match @divisions.get(station) {
       some(division) => Channel.divided(points, division)
       none => Channel.new(points)
@@ -92,6 +92,10 @@ pub fn Ground.with_dikes(self, text: Str) -> List<Section> {
 
     Section { station, channel, left_dike, right_dike }
   })
+}
+
+pub fn Ground.points_at(self, station: Distance) -> [Point] {
+  @points.get(station) else panic("a section was surveyed there")
 }
 
 // The cells of a line that are wanted, with the names of their columns.

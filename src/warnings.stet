@@ -1,19 +1,27 @@
 // Finds where a survey may give levels that are too low, by rules of thumb. A *reach* is the river
 // between two neighboring sections, and reach `i` starts at section `i`.
+import ./brim
+import ./channel { Point }
 import ./river { Section, stretch_text }
 import ./units { million }
 
 // A reach that's no longer than this is never coarse.
 const short_reach = 100 * million
 
-// Returns a line for each warning, without its ending.
-pub fn lines(sections: [Section]) -> List<Text> {
-  require sections.size > 0
-  claim result.is_empty() == every i in 0..sections.size - 1 { not is_coarse_at(sections, i) }
+// Takes each section's surveyed points. Returns a line for each warning, without its ending.
+pub fn lines(sections: [Section], points: [[Point]]) -> List<Text> {
+  require sections.size > 0, points.size == sections.size
+  claim result.size
+    == Int(any i in 0..sections.size - 1 { is_coarse_at(sections, i) })
+      + Int(any i in 0..sections.size { brim.has_divide(points[i], sections[i].brim()) })
 
   var all = List<Text>()
-  if reaches_text(sections, coarse_reaches(sections)) is some(places) {
+  if places_text(sections, coarse_reaches(sections), :reaches) is some(places) {
     all.push(line("sections may be too far apart from station {places}"))
+  }
+
+  if places_text(sections, split_sections(sections, points), :sections) is some(places) {
+    all.push(line("land behind a dike may be counted as river at station {places}"))
   }
 
   all
@@ -23,12 +31,18 @@ fn line(doubt: Str) -> Text {
   "Warning: {doubt}. Levels there and upstream may be too low."
 }
 
-fn reaches_text(sections: [Section], is_marked: [Bool]) -> Text? {
+// What a warning marks, and how many sections upstream of its start one of those ends.
+table Marked | length: Size {
+  sections   | 0
+  reaches    | 1
+}
+
+fn places_text(sections: [Section], is_marked: [Bool], marked: Marked) -> Text? {
   claim (result is none) == not is_marked.has(true)
 
   runs = runs_of(is_marked)
   if runs.is_empty() { return none }
-  runs.map(run => stretch_text(sections, run.first, run.last + 1)).join(", ")
+  runs.map(run => stretch_text(sections, run.first, run.last + marked.length)).join(", ")
 }
 
 // Neighboring positions, with both ends included.
@@ -88,4 +102,12 @@ spec fn is_coarse_at(sections: [Section], i: Int) -> Bool {
       or 4 * difference > below.right_dike - below.channel.bed
       or 4 * difference > above.left_dike - above.channel.bed
       or 4 * difference > above.right_dike - above.channel.bed)
+}
+
+fn split_sections(sections: [Section], points: [[Point]]) -> List<Bool> {
+  require points.size == sections.size
+  claim result.size == sections.size
+  claim every i in 0..result.size { result[i] == brim.has_divide(points[i], sections[i].brim()) }
+
+  List.filled_by(sections.size, i => brim.is_split(points[i], sections[i].brim()))
 }

@@ -6,9 +6,10 @@ fn river_of(beds: [(F64, F64)]) -> List<Section> {
   beds.map(((station, bed)) => section(station, rectangle(60.0, bed), dike: bed + 4.0))
 }
 
-// Returns the warning's list of runs.
+// Returns the runs of coarse reaches, as they're printed.
 fn places(sections: [Section]) -> Text {
-  all = lines(sections)
+  no_points = List<Point>()
+  all = lines(sections, sections.map(_ => no_points[..]))
   warning = all.first() else return "none"
   warning.trim_prefix("Warning: sections may be too far apart from station ")
     .trim_suffix(". Levels there and upstream may be too low.")
