@@ -1094,3 +1094,87 @@ test "any survey gets just its own warnings, whatever I ask for" (_seed: u8) wit
 
   expect printed_warnings(river) == model_warnings(river)
 }
+
+fn sharp_warning(runs: Str) -> Text {
+  "Warning: the width changes sharply from station {runs}. Levels there and upstream may be too low."
+}
+
+test "a river that widens is warned about" with scenarios {
+  ground = ground_of([(0, "0,2 0,-3 50,-3 50,2"), (5000, "0,2 0,-3 150,-3 150,2")])
+  stdout = """
+    2 sections, with a required clearance of 0.5 m
+    {sharp_warning("0 to 5000")}
+    4 scenarios: 3 safe, 0 flagged, 1 too close, 0 overtopped
+
+    Weakest stretch: station 5000
+      It loses its clearance first, at 500 m3/s, with sea level 0 and roughness 0.03.
+      That leaves 0.438 m on both dikes at station 5000.
+
+    Largest flow that's safe at every sea level and roughness: 450 m3/s
+
+    sea  roughness  largest safe flow  smaller but unsafe  too close from  at station
+      0       0.03                450                   0             500  5000
+
+    """
+  expect run_on(ground, "station,left,right\n0,2,2\n5000,2,2\n", "--flow 350:500:50 --sea 0")
+    == CommandResult { stdout }
+}
+
+test "so are both ends of a narrow bridge" with scenarios {
+  var ground = "station,offset,elevation\n", tops = "station,left,right\n"
+  for station in [0, 500, 990, 1000, 1010, 1020, 1500, 2000] {
+    width = if station is 1000 | 1010 { 40 } else { 100 }
+    ground.add("{station},0,2\n{station},0,-5\n{station},{width},-5\n{station},{width},2\n")
+    tops.add("{station},2,2\n")
+  }
+
+  stdout = """
+    8 sections, with a required clearance of 0.5 m
+    {sharp_warning("990 to 1000, 1010 to 1020")}
+    5 scenarios: 4 safe, 0 flagged, 1 too close, 0 overtopped
+
+    Weakest stretch: station 2000
+      It loses its clearance first, at 1000 m3/s, with sea level 1 and roughness 0.03.
+      That leaves 0.478 m on both dikes at station 2000.
+
+    Largest flow that's safe at every sea level and roughness: 900 m3/s
+
+    sea  roughness  largest safe flow  smaller but unsafe  too close from  at station
+      1       0.03                900                   0            1000  2000
+
+    """
+  expect run_on(ground, tops, "--flow 600:1000:100 --sea 1 {each("--plain", "")}")
+    == CommandResult { stdout }
+}
+
+// Exactly 1.5 times as wide isn't sharp. The triangle at 400 has a mean width of 90 m.
+test "each warning has its own line, in the order coarse, sharp, split" with scenarios {
+  ground = ground_of([
+    (0, "0,2 0,-3 100,-3 100,2"),
+    (100, "0,2 0,-3 150,-3 150,2"),
+    (200, "0,2 0,-3 100,-3 100,2"),
+    (300, "0,2 0,-3 150.01,-3 150.01,2"),
+    (400, "0,2 90,-3 180,2"),
+    (500, "0,2 0,-3 100,-3 100,2"),
+    (1000, "0,4 0,-1 100,-1 100,4 105,3 115,3"),
+  ])
+  tops = "station,left,right\n{List.filled_by(6, i => "{100 * i},2,2\n").join("")}1000,4,4\n"
+  stdout = """
+    7 sections, with a required clearance of 0.5 m
+    {warning_for("500 to 1000")}
+    {sharp_warning("200 to 400")}
+    {split_warning("1000")}
+    2 scenarios: 2 safe, 0 flagged, 0 too close, 0 overtopped
+
+    Weakest stretch: station 500
+      It keeps its clearance, but comes closest at 200 m3/s, with sea level 1 and roughness 0.03.
+      That leaves 0.981 m on both dikes at station 500.
+
+    Largest flow that's safe at every sea level and roughness: 200 m3/s
+
+    sea  roughness  largest safe flow  smaller but unsafe  too close from  at station
+      1       0.03                200                   0           never  -
+
+    """
+  expect run_on(ground, tops, "--flow 100,200 --sea 1") == CommandResult { stdout }
+}
