@@ -1018,6 +1018,19 @@ fn Drawn.pools(self) -> Int {
   @points.map(point => if point.1 < @top() { "~" } else { " " }).join("").words().count()
 }
 
+// In centimeters. The ground between two points is cut into 12 strips, so that a shore always falls
+// between two of them, and the area is exact.
+fn Drawn.mean_width(self) -> Int {
+  var area = 0  // in 288ths of a square meter
+  for i in 1..@points.size {
+    ((from, before), (to, after)) = (@points[i - 1], @points[i])
+    depths = List.filled_by(13, k => max(12 * (@top() - before) - k * (after - before), 0))
+    for k in 0..12 { area += (to - from) * (depths[k] + depths[k + 1]) }
+  }
+
+  area.mul_div(100, 288 * (@top() - @bed()), :half_up) else panic("it's small")
+}
+
 // Takes the stations at the ends of each place, and joins a place to the last if `is_joined`.
 fn runs_text(places: [(Int, Int)], is_joined: fn(Int, Int) -> Bool) -> Text {
   var runs = List<(Int, Int)>()
@@ -1043,6 +1056,16 @@ fn model_warnings(river: [Drawn]) -> List<Text> {
     .map(((a, b)) => (a.station, b.station))
   if not coarse.is_empty() {
     expected.push(warning_for(runs_text(coarse, (end, start) => end == start)))
+  }
+
+  sharp = reaches
+    .filter(
+      ((a, b)) => F64(a.mean_width()) > 1.5 * F64(b.mean_width())
+        or F64(b.mean_width()) > 1.5 * F64(a.mean_width())
+    )
+    .map(((a, b)) => (a.station, b.station))
+  if not sharp.is_empty() {
+    expected.push(sharp_warning(runs_text(sharp, (end, start) => end == start)))
   }
 
   split = river.filter(each => each.pools() > 1).map(each => (each.station, each.station))
