@@ -10,7 +10,7 @@ None.
 4. Water is never reported below the riverbed.
 5. The largest safe flow is one that I tested, it's safe, and no larger one that I tested is.
 6. Rounding never makes the water look lower, or the clearance larger, than it was solved to be.
-7. Every coarse reach and split section is in its warning, and no other is, whichever report and stations I ask for.
+7. Every coarse reach, sharp reach and split section is in its warning, and no other is, whichever report and stations I ask for.
 8. A warning or a skipped row never changes a level, a flag, a verdict, a safe flow or the exit code of a good run.
 9. `--plain` never takes an answer from the lanes or the families.
 10. A section's three printed flows add up to exactly the scenario's flow. None is negative, and a dry part has none.
@@ -25,6 +25,7 @@ None.
 - If several levels balance, the highest one with slow flow is taken, since that's the worst for the dikes.
 - Each reach is one step, however long it is, so a coarse survey is warned about, and never refused or filled in. Where friction takes much of the depth in one step, a higher sea can give lower water upstream.
 - With a CSV report, the warnings are written before the first row, so they're given even if the report is cut short. They're never shortened.
+- A mean width that's exactly half a centimeter over is rounded up. Its area is exact, except that the triangle at each sloping shore is rounded up to half a square micrometer.
 - Water that's exactly level with a dike top isn't overtopping it, and exactly the required clearance is enough.
 - Above the first and the last surveyed point, a section's sides are vertical walls.
 - A conveyance is held so that it never falls as the water rises. With banks, each part's is held by itself.

@@ -13,11 +13,16 @@ pub fn lines(sections: [Section], points: [[Point]]) -> List<Text> {
   require sections.size > 0, points.size == sections.size
   claim result.size
     == Int(any i in 0..sections.size - 1 { is_coarse_at(sections, i) })
+      + Int(any i in 0..sections.size - 1 { is_sharp_at(mean_widths(sections, points), i) })
       + Int(any i in 0..sections.size { brim.has_divide(points[i], sections[i].brim()) })
 
   var all = List<Text>()
   if places_text(sections, coarse_reaches(sections), :reaches) is some(places) {
     all.push(line("sections may be too far apart from station {places}"))
+  }
+
+  if places_text(sections, sharp_reaches(mean_widths(sections, points)), :reaches) is some(places) {
+    all.push(line("the width changes sharply from station {places}"))
   }
 
   if places_text(sections, split_sections(sections, points), :sections) is some(places) {
@@ -102,6 +107,29 @@ spec fn is_coarse_at(sections: [Section], i: Int) -> Bool {
       or 4 * difference > below.right_dike - below.channel.bed
       or 4 * difference > above.left_dike - above.channel.bed
       or 4 * difference > above.right_dike - above.channel.bed)
+}
+
+fn mean_widths(sections: [Section], points: [[Point]]) -> List<Int> {
+  require points.size == sections.size
+  claim result.size == sections.size
+
+  List.filled_by(sections.size, i => brim.mean_width(points[i], sections[i].brim()))
+}
+
+fn sharp_reaches(widths: [Int]) -> List<Bool> {
+  require widths.size > 0
+  claim result.size == widths.size - 1
+  claim every i in 0..result.size { result[i] == is_sharp_at(widths, i) }
+
+  List.filled_by(widths.size - 1, i => {
+    2 * max(widths[i], widths[i + 1]) > 3 * min(widths[i], widths[i + 1])
+  })
+}
+
+// Whether either mean width of reach `i` is more than 1.5 times the other.
+spec fn is_sharp_at(widths: [Int], i: Int) -> Bool {
+  0 <= i < widths.size - 1
+    and (10 * widths[i] > 15 * widths[i + 1] or 10 * widths[i + 1] > 15 * widths[i])
 }
 
 fn split_sections(sections: [Section], points: [[Point]]) -> List<Bool> {

@@ -8,8 +8,8 @@ fn river_of(beds: [(F64, F64)]) -> List<Section> {
 
 // Returns the runs of coarse reaches, as they're printed.
 fn places(sections: [Section]) -> Text {
-  no_points = List<Point>()
-  all = lines(sections, sections.map(_ => no_points[..]))
+  points = sections.map(each => rectangle(60.0, units.to_float(each.channel.bed)))
+  all = lines(sections, points.map(each => each[..]))
   warning = all.first() else return "none"
   warning.trim_prefix("Warning: sections may be too far apart from station ")
     .trim_suffix(". Levels there and upstream may be too low.")
