@@ -1201,3 +1201,40 @@ test "each warning has its own line, in the order coarse, sharp, split" with sce
     """
   expect run_on(ground, tops, "--flow 100,200 --sea 1") == CommandResult { stdout }
 }
+
+const comma_advice = "has a comma that may be inside a number. Write one number with no comma, as "
+  + "1740 or 0.03. If you meant two, give the option once for each."
+
+test "a comma inside a number is refused" with scenarios {
+  (option, options) = each(
+    ("--flow", "--flow 1,740 --sea 0 --roughness 0.03"),
+    ("--flow", "--flow 2,000 --sea 0 --roughness 0.03"),
+    ("--flow", "--flow 5 --flow 1,500:3000:100 --sea 0 --roughness 0.03"),
+    ("--sea", "--flow 400 --sea -1,05 --roughness 0.03"),
+    ("--roughness", "--flow 400 --sea 0 --roughness 0,03"),
+    ("--roughness", "--flow 400 --sea 0 --roughness 0,02:0,05:0,01"),
+  )
+  with_tool(() => {
+    expect refusal("s.csv d.csv --clearance 0.5 {options}") == "backwater: {option} {comma_advice}"
+  })
+}
+
+test "other lists are read as lists" with scenarios {
+  ground = ground_of([(0, "0,4.2 0,-5 100,-5 100,4.2"), (500, "0,4 0,-5 100,-5 100,4 105,1 125,1")])
+  flows = each("0,100,2,1000,50,200 --flow 5.0,740", "0,100,2,1000,50,200,5 --flow 740")
+  stdout = """
+    flow,sea,roughness,verdict,first_too_close,weakest,clearance,overtopped,flagged
+    0,2.0005,0.03,safe,,500,1.999,,
+    2,2.0005,0.03,safe,,500,1.999,,
+    5,2.0005,0.03,safe,,500,1.999,,
+    50,2.0005,0.03,safe,,500,1.999,,
+    100,2.0005,0.03,safe,,500,1.998,,
+    200,2.0005,0.03,safe,,500,1.995,,
+    740,2.0005,0.03,safe,,500,1.947,,
+    1000,2.0005,0.03,safe,,500,1.904,,
+
+    """
+  tops = "station,left,right\n0,4.2,4.2\n500,4,4\n"
+  expect run_on(ground, tops, "--flow {flows} --sea 2.0005 --report scenarios")
+    == CommandResult { stdout, stderr: "backwater: {split_warning("500")}\n" }
+}
