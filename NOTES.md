@@ -18,6 +18,7 @@ None.
 12. A picked section's row in the profiles or flows is exactly its row in a run without `--stations`.
 13. A dike outside my range is never named as the weakest, too close or overtopped.
 14. A range that picks every section gives exactly the answers of a run without it.
+15. A list of values that's accepted has exactly the values of its items, however it's shared among repeated options.
 
 ## Other rules
 - The largest safe flow is given even if a smaller one isn't safe, with a count of those that aren't. A sill can be flagged at a low flow and drowned at a high one.
@@ -40,6 +41,7 @@ None.
 - If the lowest flow that loses the clearance does so at several sea levels or roughnesses, the summary names the one that leaves the least. Any other tie between scenarios goes to the one whose row is printed first.
 - Numbers are read to the nearest millionth. Heights have to be within 10 km of zero, and stations and offsets within 100,000 km. `--help` gives the options' ranges. The ends of `--stations` have no such limit.
 - An option's values are sorted, and repeats are dropped. It can have up to a million, counting repeats. A range includes TO only if a step lands on it.
+- A comma is only in doubt within one use of an option, so `--flow 1 --flow 740` is two flows. So is `"1, 740"`, since a space beside a comma shows that it isn't in a number. A space before the lone digit doesn't, so `"500, 1,740"` is refused.
 - If `--clearance` is given more than once, the largest applies.
 - Rows are printed by sea level, then roughness, then flow, and then station.
 - Sections may come in any order, and columns in any order or case. Other columns are ignored, but two with the same name are refused.

@@ -32,10 +32,10 @@ claim never uses lanes.Batch.step except [
 
 // Solves a river's water levels for every combination of flow, sea level and roughness, and
 // compares them with its dikes. Lengths are in meters. VALUES is a list such as 500,1000:4000:250,
-// where a range is FROM:TO:STEP. Repeated lists are joined, and the largest clearance applies.
-// The file of banks has the columns station, left_bank, right_bank, left_factor, channel_factor and
-// right_factor. With --stations, the water is still solved from the sea, and a flag at any section
-// still keeps a scenario from being safe.
+// where a range is FROM:TO:STEP, and a number has no commas. Repeated lists are joined, and the
+// largest clearance applies. The file of banks has the columns station, left_bank, right_bank,
+// left_factor, channel_factor and right_factor. With --stations, the water is still solved from the
+// sea, and a flag at any section still keeps a scenario from being safe.
 data Options {
   sections: cli.File,         // a CSV file with the columns station, offset and elevation
   dikes: cli.File,            // a CSV file with the columns station, left and right
@@ -73,7 +73,7 @@ Options is cli.Cli {
 type BadInput { message: Text }
 
 fn values<T: Owned>(option: Str, lists: [Text], checked: fn(Int) -> T?) -> List<T> {
-  sweep.parse_values(lists.join(","), checked) catch problem {
+  sweep.parse_values(lists, checked) catch problem {
     fail BadInput { message: "{option} {problem.message}" }
   }
 }

@@ -2,7 +2,7 @@ import sim
 import ./shapes { micro }
 
 fn seas(text: Str) -> Text {
-  parse_values(text, n => Elevation.of(n)).map(n => units.text(n)).join(" ")
+  parse_values([text], n => Elevation.of(n)).map(n => units.text(n)).join(" ")
 }
 
 expect seas("2,-0.5,2.0") == "-0.5 2"
@@ -30,10 +30,10 @@ test "a sweep has every combination once, in order" {
   expect List.filled_by(sweep.size(), i => sweep.scenario(i)) == expected
 }
 
-fn flows(text: Str) -> List<Flow> { parse_values(text, n => Flow.of(n)) }
+fn flows(text: Str) -> List<Flow> { parse_values([text], n => Flow.of(n)) }
 
 fn is_refused(text: Str) -> Bool {
-  _ = flows(text) catch _ { return true }
+  _ = flows(text) catch problem { return problem is :comma }
   false
 }
 
