@@ -1,13 +1,16 @@
 """Writes sections.csv, dikes.csv and banks.csv for a made-up river, with floodplains and a sill.
 
-Usage: make_river.py SECTIONS POINTS_PER_SECTION
+Usage: make_river.py SECTIONS POINTS_PER_SECTION [RUN]
+
+With RUN, the ground and the dikes are raised by the station divided by that.
 """
 import math
 import random
 import sys
 
 LENGTH = 100_000
-section_count, point_count = map(int, sys.argv[1:])
+section_count, point_count = map(int, sys.argv[1:3])
+run = int(sys.argv[3]) if len(sys.argv) > 3 else math.inf
 noise = random.Random(1)
 
 with (
@@ -20,7 +23,7 @@ with (
     print("station,left_bank,right_bank,left_factor,channel_factor,right_factor", file=banks)
     for i in range(section_count):
         station = LENGTH * i // section_count
-        floodplain = 1 + station / 10_000
+        floodplain = 1 + station / 10_000 + station / run
         width = 700 + 200 * math.sin(station / 3000) + 40 * noise.random()
         depth = 1.5 if i == section_count * 4 // 5 else 6 + noise.random()
         left, right = (floodplain + 5 + 0.8 * noise.random() for _ in range(2))
