@@ -11,3 +11,12 @@ for run in 50 150; do
   python3 "$helpers/make_river.py" 2000 100 $run
   python3 "$helpers/summary_time.py" "$PROGRAM" $river $study
 done
+
+# The same goes for any slope, if the flows are small or the low dikes aren't picked.
+small='--flow 80:2000:80 --sea -1:3.9:0.1 --roughness 0.02:0.05:0.01'
+for run in 20 1000 5000; do
+  python3 "$helpers/make_river.py" 2000 100 $run
+  for options in "$small" "$small --banks banks.csv" "$study --stations 0:400"; do
+    python3 "$helpers/summary_time.py" "$PROGRAM" $river $options
+  done
+done
