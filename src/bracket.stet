@@ -30,6 +30,9 @@ pub type Bracket {
   pub readonly open_legs: Size,  // how many after the mouth come before those that are settled
   pub readonly settled: Findings = Findings.blank(),
   ceiling: Int = Int.max_value(),  // no scenario's least clearance is above this
+
+  // On a leg that `narrow` has settled, no scenario has less clearance than this.
+  pub readonly floor: Int = Int.max_value(),
 }
 
 // The range of the scenarios' least clearances in the mouth, where every one has been solved.
@@ -58,12 +61,28 @@ fn Bracket.narrow_within(edit self, errors: [Int], inquiry: Inquiry, mouths: Mou
     }
   }
 
+  claim @floor <= old @floor
+  claim every member: List<Margin> {
+    if (old self).encloses(member, errors, inquiry.required, mouths) {
+      every i in @open_legs..errors.size { stays_above(member, i + 1, @floor) }
+    }
+  }
+
   (for_lists, ceiling) = @legs_for_lists(errors, inquiry, mouths)
   @ceiling = min(@ceiling, ceiling)
   @settle_from(max(for_lists, match inquiry.detail {
     :verdict => @legs_for_verdict(errors, inquiry.required)
     :findings => @legs_for_weakest(errors, inquiry.required, mouths)
   }))
+
+  @floor = min(@floor, @floor_from(@open_legs, errors))
+}
+
+// Returns a clearance that every member keeps on the legs from `first` up to the last bound.
+fn Bracket.floor_from(self, first: Size, errors: [Int]) -> Int {
+  var floor = Int.max_value()
+  for i in first..errors.size { floor = min(floor, @high.legs[i].clearance - errors[i]) }
+  floor
 }
 
 // Whether a member's margins are within the bounds, in the mouth and on each open leg.
@@ -112,6 +131,13 @@ spec fn is_between(
 // Whether any section before `end` has no more than this clearance.
 spec fn reaches_down_to(member: [Margin], end: Int, clearance: Int) -> Bool {
   any s in 0..min(end, member.size) { member[s].clearance <= clearance }
+}
+
+// Whether every section on a leg has at least this clearance.
+spec fn stays_above(member: [Margin], number: Int, clearance: Int) -> Bool {
+  require number >= 1
+
+  every s in first_of(number)..end_of(number, member.size) { member[s].clearance >= clearance }
 }
 
 spec fn Bracket.can_settle(

@@ -24,8 +24,9 @@ pub type Solved {
   upstream: List<Findings> = [],  // for the legs after the mouth
 }
 
-// `upstream` is a position in the family's list, which several members may share.
-type Member { progress: Progress, mouth: Leg, upstream: Size = 0 }
+// `upstream` is a position in the family's list, which several members may share. Where another's
+// legs stand in for its own there, it has at least `floor` as its clearance.
+type Member { progress: Progress, mouth: Leg, upstream: Size = 0, floor: Int = Int.max_value() }
 
 pub fn Solved.size(self) -> Size { @members.size }
 
@@ -54,6 +55,9 @@ pub fn Solved.margin(self, n: Size) -> Margin {
     is_flagged: mouth.flagged != 0 or rest.is_flagged,
   }
 }
+
+// Returns a clearance that a member is sure to keep. It's exact if no leg of its was only bounded.
+pub fn Solved.floor(self, n: Size) -> Int { min(@margin(n).clearance, @members[n].floor) }
 
 // The members that are strictly between two ranks, and so still have to be solved.
 type Gap { family: Size, low: Size, high: Size, bracket: Bracket }
@@ -107,9 +111,19 @@ fn Solved.new(take members: List<Member>) -> Solved {
 
 fn Solved.at(self, rank: Size) -> read Member { @members[@by_rank[rank]] }
 
-// Gives the same findings to the ranks from `first` up to `end`.
-fn Solved.assign(edit self, first: Size, end: Size, take found: Findings) {
-  for rank in first..end { @members[@by_rank[rank]].upstream = @upstream.size }
+// Gives the same findings and floor to the ranks from `first` up to `end`.
+fn Solved.assign(
+  edit self,
+  first: Size,
+  end: Size,
+  take found: Findings,
+  floor: Int = Int.max_value(),
+) {
+  for rank in first..end {
+    edit member = @members[@by_rank[rank]]
+    (member.upstream, member.floor) = (@upstream.size, floor)
+  }
+
   @upstream.push(found)
 }
 
@@ -186,7 +200,12 @@ fn split(inquiry: Inquiry, take gaps: List<Gap>, edit all: [Solved]) -> List<Gap
   for n, trace in traces.follow(inquiry.sections, inquiry.required, trips) {
     (gap, middle) = (gaps[n], middles[n])
     edit family = all[gap.family]
-    family.assign(middle, middle + 1, findings_of(trace.value, gap.bracket.settled))
+    family.assign(
+      middle,
+      middle + 1,
+      findings_of(trace.value, gap.bracket.settled),
+      gap.bracket.floor,
+    )
     var lower = Gap { ..gap, high: middle }, upper = Gap { ..gap, low: middle }
     (lower.bracket.high, upper.bracket.low) = (trace, trace)
     family.settle_or_keep(inquiry, lower, edit left)
@@ -207,7 +226,7 @@ fn Solved.settle_or_keep(edit self, inquiry: Inquiry, take gap: Gap, edit kept: 
   if gap.bracket.open_legs > 0 {
     kept.push(gap)
   } else {
-    @assign(gap.low + 1, gap.high, gap.bracket.settled)
+    @assign(gap.low + 1, gap.high, gap.bracket.settled, gap.bracket.floor)
   }
 }
 

@@ -22,6 +22,7 @@ fn expect_plain_findings(sections: [Section], families: [Family], required: Clea
         expect margin.is_flagged == expected.margin.is_flagged
       }
 
+      expect verdicts[f].floor(n) <= expected.margin.clearance
       expect Findings { ..found, margin: expected.margin } == expected
       expect readings.clearance_millimeters(found.margin.clearance)
         == readings.clearance_millimeters(expected.margin.clearance)

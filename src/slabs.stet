@@ -44,13 +44,18 @@ pub fn Slab.place(self, index: Int) -> (Size, Size) {
   (sea / @seas * @stride + pair, sea % @seas)
 }
 
+// The reverse of `place`. For a position that the family doesn't have, it's past the slab's end.
+pub fn Slab.index(self, family: Size, position: Size) -> Int {
+  @start + (family / @stride * @seas + position) * @stride + family % @stride
+}
+
 fn Slab.family_count(self) -> Size {
   (size, layer) = (@end - @start, @stride * @seas)
   size / layer * @stride + min(size % layer, @stride)
 }
 
 fn Slab.family(self, sweep: Sweep, number: Size) -> Family {
-  first = @start + number / @stride * @stride * @seas + number % @stride
+  first = @index(number, 0)
   lowest = sweep.scenario(first)
   size = min(@seas, (@end - first).ceil_div(@stride))
   Family {

@@ -23,6 +23,9 @@ test "the slabs have every scenario once, in its own place" (_seed: u8) {
     expect clearances.sum(each => each.size) == slab.end - start
     for index in start..slab.end {
       (chosen, (number, position)) = (sweep.scenario(index), slab.place(index))
+      expect slab.index(number, position) == index
+      expect slab.index(number, clearances[number].size) >= slab.end
+        or clearances[number].size == slab.seas
       family = slab.family(sweep, number)
       expect (family.flow, family.roughness) == (chosen.flow, chosen.roughness)
       expect clearances[number][position] == 2_000_000 - chosen.sea

@@ -1,13 +1,13 @@
 // The report for people: the weakest stretch of dike, and the largest safe flows.
 import parallel
 import unicode
+import ./families { Solved }
 import ./lanes
 import ./readings
 import ./river { Scenario, Section, stretch_text }
 import ./safety { Margin, Stretch, Verdict }
 import ./slabs { Slab }
 import ./study { Study }
-import ./sweep { Sweep }
 import ./tally { Condition, Limit, Mark, Tally, loses_clearance }
 import ./units { Clearance, Flow }
 import ./watch
@@ -18,8 +18,7 @@ const most_families = 1 << 17
 // With fewer sea levels than this, it's quickest to solve every scenario in full.
 const least_family = 4
 
-// A condition's weakest scenario, which is the lowest flow that loses the clearance, or else the
-// one that comes closest.
+// A scenario whose weakest stretch may be printed.
 type Judged { scenario: Scenario, verdict: Verdict, stretch: Stretch }
 
 pub fn report(study: Study) -> Text {
@@ -30,75 +29,118 @@ pub fn report(study: Study) -> Text {
   }
 
   if tally.size() != study.sweep.size() { panic("every scenario has been tallied") }
-  judged = judge(study, List.filled_by(tally.conditions.size, number => {
-    first_loss = tally.conditions[number].first_loss.map(n => number * tally.flows.size + n)
-    study.sweep.scenario(first_loss else closest.of_condition[number].1)
-  }))
+  var named = List<Int>()
+  for number, condition in tally.conditions {
+    if condition.first_loss is some(n) { named.push(number * tally.flows.size + n) }
+  }
 
+  if not tally.has_loss() { named.push(closest.index) }
+  judged = judge(study, named.map(index => study.sweep.scenario(index)))
   [
     counts_text(study, tally),
     weakest_text(study.sections, weakest_of(judged)),
     limit_text(tally.overall_limit()),
-    conditions_table(study.sections, tally.conditions, judged),
+    conditions_table(study, tally.conditions, judged),
   ].join("\n")
 }
 
-fn tally_singly(study: Study) -> (Tally, Closest) {
+// A scenario's least clearance, and its index in the sweep. The least of these is the scenario that
+// comes closest, since a tie goes to the first.
+data Approach { clearance: Int, index: Int }
+
+Approach is Ordered
+
+const no_approach = Approach { clearance: Int.max_value(), index: Int.max_value() }
+
+// Returns the tally, and the closest approach.
+fn tally_singly(study: Study) -> (Tally, Approach) {
   sweep = study.sweep
   study.fold(
     sweep.size(),
     Int.max_value(),
-    (Tally.new(sweep.flows), Closest.new(sweep)),
+    (Tally.new(sweep.flows), no_approach),
     (start, end) => (start, margins_of(study, sweep.scenarios(start, end))),
     (edit totals, take batch) => for n, margin in batch.1 {
       totals.0.add(batch.0 + n, Mark.of(margin, study.required))
-      totals.1.add(sweep, batch.0 + n, margin)
+      totals.1 = min(totals.1, Approach { clearance: margin.clearance, index: batch.0 + n })
     },
   )
 }
 
-// A family's members have no exact clearances, so the conditions that need them are solved again.
-fn tally_by_family(study: Study) -> (Tally, Closest) {
+// The closest approach is only looked for while no scenario has lost the clearance.
+fn tally_by_family(study: Study) -> (Tally, Approach) {
   proved require not study.is_plain
 
   sweep = study.sweep
-  var tally = Tally.new(sweep.flows), next = 0
+  var tally = Tally.new(sweep.flows), closest = no_approach, next = 0
   while next < sweep.size() {
     slab = Slab.starting_at(next, sweep, most_families)
-    marks = slab.solve(study, :verdict, family => {
-      List.filled_by(family.size(), n => Mark.of(family.margin(n), study.required))
-    })
-
+    digests = slab.solve(study, :verdict, family => Digest.of(family, study.required))
     for index in slab.start..slab.end {
       (family, position) = slab.place(index)
-      tally.add(index, marks[family][position])
+      tally.add(index, digests[family].marks[position])
     }
 
+    if not tally.has_loss() { closest = closest_in(study, slab, digests, closest) }
     next = slab.end
   }
 
-  holding = List
-    .filled_by(tally.conditions.size, number => number)
-    .filter(number => tally.conditions[number].first_loss is none)
-  (tally, closest_in(study, holding))
+  (tally, closest)
 }
 
-// Solves every flow of the conditions that have these numbers.
-fn closest_in(study: Study, conditions: [Int]) -> Closest {
-  (sweep, flows) = (study.sweep, study.sweep.flows.size)
+// A family's marks, the lowest of its members' floors, and the position of the first that has it.
+type Digest { marks: List<Mark>, floor: Int, lowest: Size }
+
+fn Digest.of(family: Solved, required: Clearance) -> Digest {
+  var digest = Digest {
+    marks: List.filled_by(family.size(), n => Mark.of(family.margin(n), required)),
+    floor: family.floor(0),
+    lowest: 0,
+  }
+
+  for n in 1..family.size() {
+    floor = family.floor(n)
+    if floor < digest.floor { (digest.floor, digest.lowest) = (floor, n) }
+  }
+
+  digest
+}
+
+// Returns the closest approach, of the slab's and an earlier one. A floor needn't be exact, so the
+// family that has the lowest is solved again, and then any others that might still come closer.
+fn closest_in(study: Study, slab: Slab, digests: [Digest], earlier: Approach) -> Approach {
+  floors = List.filled_by(digests.size, family => Approach {
+    clearance: digests[family].floor,
+    index: slab.index(family, digests[family].lowest),
+  })
+
+  likeliest = floors.find_min_by(floor => floor) else panic("a slab has a family")
+  if earlier < floors[likeliest] { return earlier }
+  so_far = min(earlier, closest_member(study, slab, [likeliest]))
+  rivals = List<Size>
+    .filled_by(floors.size, family => family)
+    .filter(family => family != likeliest and floors[family] < so_far)
+  min(so_far, closest_member(study, slab, rivals))
+}
+
+// Solves every member of the families that have these numbers.
+fn closest_member(study: Study, slab: Slab, families: [Size]) -> Approach {
   study.fold(
-    conditions.size * flows,
+    families.size * slab.seas,
     Int.max_value(),
-    Closest.new(sweep),
+    no_approach,
     (start, end) => {
-      indexes = List.filled_by(
-        end - start,
-        n => conditions[(start + n) / flows] * flows + (start + n) % flows,
-      )
-      margins = margins_of(study, indexes.map(index => sweep.scenario(index)))
+      indexes = List
+        .filled_by(end - start, n => {
+          slab.index(families[(start + n) / slab.seas], (start + n) % slab.seas)
+        })
+        .filter(index => index < slab.end)
+      margins = margins_of(study, indexes.map(index => study.sweep.scenario(index)))
       (indexes, margins)
     },
-    (edit closest, take batch) => for n, index in batch.0 { closest.add(sweep, index, batch.1[n]) },
+    (edit closest, take batch) => for n, index in batch.0 {
+      closest = min(closest, Approach { clearance: batch.1[n].clearance, index })
+    },
   )
 }
 
@@ -120,18 +162,6 @@ fn judge(study: Study, scenarios: [Scenario]) -> List<Judged> {
       })
     })
     .flatten()
-}
-
-// Each condition's least clearance so far, and the index of the first scenario that has it.
-type Closest { of_condition: List<(Int, Int)> }
-
-fn Closest.new(sweep: Sweep) -> Closest {
-  Closest { of_condition: List.filled(sweep.size() / sweep.flows.size, (Int.max_value(), 0)) }
-}
-
-fn Closest.add(edit self, sweep: Sweep, index: Int, margin: Margin) {
-  edit least = @of_condition[index / sweep.flows.size]
-  if margin.clearance < least.0 { least = (margin.clearance, index) }
 }
 
 // Returns the lowest flow that loses the clearance, or else the scenario that comes closest.
@@ -222,13 +252,15 @@ fn limit_text(overall: Limit?) -> Text {
   text
 }
 
-fn conditions_table(sections: [Section], conditions: [Condition], weakest: [Judged]) -> Text {
+// `judged` has the first loss of each condition that has one, in order.
+fn conditions_table(study: Study, conditions: [Condition], judged: [Judged]) -> Text {
   var rows: List<List<Text>> = [
     ["sea", "roughness", "largest safe flow", "smaller but unsafe", "too close from", "at station"],
   ]
 
+  var losses = 0
   for i, condition in conditions {
-    scenario = weakest[i].scenario
+    scenario = study.sweep.scenario(i * study.sweep.flows.size)
     var row: List<Text> = [units.text(scenario.sea), units.text(scenario.roughness)]
     if condition.limit is some(limit) {
       row.extend([units.text(limit.flow), "{limit.unsafe_below}"])
@@ -236,9 +268,10 @@ fn conditions_table(sections: [Section], conditions: [Condition], weakest: [Judg
       row.extend(["none", "-"])
     }
 
-    if loses_clearance(weakest[i].verdict) {
-      stretch = weakest[i].stretch
-      row.extend([units.text(scenario.flow), stretch_text(sections, stretch.first, stretch.last)])
+    if condition.first_loss is not none {
+      (flow, stretch) = (judged[losses].scenario.flow, judged[losses].stretch)
+      row.extend([units.text(flow), stretch_text(study.sections, stretch.first, stretch.last)])
+      losses += 1
     } else {
       row.extend(["never", "-"])
     }

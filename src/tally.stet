@@ -46,6 +46,11 @@ pub fn Tally.new(flows: [Flow]) -> Tally {
 // Returns how many scenarios have been added.
 pub fn Tally.size(self) -> Int { @conditions.size * @flows.size + @pending.size }
 
+// Whether any scenario so far loses the clearance.
+pub fn Tally.has_loss(self) -> Bool {
+  Verdict.all.any(verdict => loses_clearance(verdict) and @by_verdict[Int(verdict)] > 0)
+}
+
 // Takes the scenario that has this index in the sweep. They have to come in order.
 pub fn Tally.add(edit self, index: Int, mark: Mark) {
   require index == @size()

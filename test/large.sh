@@ -48,6 +48,12 @@ for sweep in '--flow 2:8200:2 --sea -1:5.4:0.1' '--flow 0.1:6600:0.1 --sea 2:5:1
     run $sweep --roughness 0.02,0.03 --report $report > fast
     cmp plain fast
   done
+
+  # No scenario loses this clearance, so every slab is searched for the closest.
+  sed '2,$s/,.*/,99,99/' dikes.csv > high.csv
+  "$PROGRAM" sections.csv high.csv --clearance 0 $sweep --roughness 0.02,0.03 --plain > plain
+  "$PROGRAM" sections.csv high.csv --clearance 0 $sweep --roughness 0.02,0.03 | cmp - plain
+  grep -q 'comes closest' plain
 done
 
 # A survey of 100,000 sections with empty rows between them, where every other reach is coarse.

@@ -6,10 +6,13 @@ set -eu
 helpers=$(dirname "$0")
 river='sections.csv dikes.csv --clearance 0.5'
 study='--flow 400:10000:400 --sea -1:3.9:0.1 --roughness 0.02:0.05:0.01'
+few='--flow 20:10000:2495 --sea -1:3.9:0.7 --roughness 0.02,0.05'
 
 for run in 50 150; do
   python3 "$helpers/make_river.py" 2000 100 $run
   python3 "$helpers/summary_time.py" "$PROGRAM" $river $study
+  "$PROGRAM" $river $few --plain > plain
+  "$PROGRAM" $river $few | cmp - plain
 done
 
 # The same goes for any slope, if the flows are small or the low dikes aren't picked.
