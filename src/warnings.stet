@@ -1,5 +1,6 @@
 // Finds where a survey may give levels that are too low, by rules of thumb. A *reach* is the river
 // between two neighboring sections, and reach `i` starts at section `i`.
+import parallel
 import ./brim
 import ./channel { Point }
 import ./river { Section, stretch_text }
@@ -113,7 +114,7 @@ fn mean_widths(sections: [Section], points: [[Point]]) -> List<Int> {
   require points.size == sections.size
   claim result.size == sections.size
 
-  List.filled_by(sections.size, i => brim.mean_width(points[i], sections[i].brim()))
+  parallel.filled_by(sections.size, i => brim.mean_width(points[i], sections[i].brim()))
 }
 
 fn sharp_reaches(widths: [Int]) -> List<Bool> {
