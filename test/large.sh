@@ -76,3 +76,25 @@ for report in scenarios profiles flows; do
   run $one --report $report > rows 2> errors
   sed 's/^/backwater: /' warning | cmp - errors
 done
+
+# Another, where every other reach is sharp and every other section is split.
+awk 'BEGIN {
+  print "station,offset,elevation" > "sections.csv"
+  print "station,left,right" > "dikes.csv"
+  for (i = 0; i < 100000; i++) {
+    width = int((i + 1) / 2) % 2 ? 100 : 60
+    printf "%d,0,-4\n%d,%d,-4\n%d,%d,2\n", i, i, width, i, width > "sections.csv"
+    if (i % 2) printf "%d,%d,1\n", i, width + 1 > "sections.csv"
+    printf "%d,2,2\n", i > "dikes.csv"
+  }
+  printf "Warning: the width changes sharply from station "
+  for (i = 1; i < 100000; i += 2) printf "%s%d to %d", (i > 1 ? ", " : ""), i - 1, i
+  print ". Levels there and upstream may be too low."
+  printf "Warning: land behind a dike may be counted as river at station "
+  for (i = 1; i < 100000; i += 2) printf "%s%d", (i > 1 ? ", " : ""), i
+  print ". Levels there and upstream may be too low."
+}' > warning
+run $one > summary
+sed -n 2,3p summary | cmp - warning
+run $one --report scenarios > rows 2> errors
+sed 's/^/backwater: /' warning | cmp - errors

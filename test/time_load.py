@@ -1,5 +1,5 @@
 """Times a build on a flood study: 400,000 scenarios on 2,000 sections, and 40,000 profiles.
-Each report is timed without banks, and then with them.
+Each report is timed without banks, and then with them. Last come the first two on steep rivers.
 
 Usage: python3 time_load.py PROGRAM [OUTPUT]
 
@@ -18,15 +18,19 @@ options = "sections.csv dikes.csv --clearance 0.5 --flow 20:10000:20 --roughness
 runs = [("summary", "-1:3.9:0.1"), ("scenarios", "-1:3.9:0.1"), ("profiles", "-1:3:1"), ("flows", "-1:3:1")]
 runs += [(*run, "--banks", "banks.csv") for run in runs]
 
+rivers = [([], runs), (["150"], runs[:2]), (["50"], runs[:2])]
+
 with tempfile.TemporaryDirectory() as folder:
-    subprocess.run([sys.executable, make_river, "2000", "100"], cwd=folder, check=True)
-    for report, seas, *more in runs:
-        command = [program, *options.split(), "--sea", seas, "--report", report, *more]
-        times = []
-        for _ in range(5):
-            with open(output, "wb") as out:
-                start = time.monotonic()
-                _, status, usage = os.wait4(subprocess.Popen(command, cwd=folder, stdout=out).pid, 0)
-                times.append(time.monotonic() - start)
-            assert status == 0
-        print(f"{report:9} {min(times):6.3f} s {usage.ru_maxrss / 1024:4.0f} MB", *more)
+    for slope, river_runs in rivers:
+        subprocess.run([sys.executable, make_river, "2000", "100", *slope], cwd=folder, check=True)
+        for report, seas, *more in river_runs:
+            command = [program, *options.split(), "--sea", seas, "--report", report, *more]
+            times = []
+            for _ in range(5):
+                with open(output, "wb") as out:
+                    start = time.monotonic()
+                    _, status, usage = os.wait4(subprocess.Popen(command, cwd=folder, stdout=out).pid, 0)
+                    times.append(time.monotonic() - start)
+                assert status == 0
+            notes = more + [f"at 1 in {run}" for run in slope]
+            print(f"{report:9} {min(times):6.3f} s {usage.ru_maxrss / 1024:4.0f} MB", *notes)
