@@ -12,7 +12,7 @@ import ./tally { Condition, Limit, Mark, Tally, loses_clearance }
 import ./units { Clearance, Flow }
 import ./watch
 
-// A slab's marks take about 150 bytes for each family.
+// A slab's digests take about 170 bytes for each family.
 const most_families = 1 << 17
 
 // With fewer sea levels than this, it's quickest to solve every scenario in full.
