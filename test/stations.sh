@@ -22,9 +22,12 @@ for range in 0:400 3190:3210 30001:62345 90000:200000; do
     run $few --report $report --stations $range | cmp - expected
   done
 
-  # On this river, it's as if the other dikes were a kilometer high.
+  # On this river, it's as if the other dikes were a kilometer high. But dikes that high give
+  # their sections other mean widths, so that survey is warned about where they start.
   awk -F, $ends 'NR > 1 && ($1 < from || to < $1) { $0 = $1 ",1000,1000" } 1' dikes.csv > raised.csv
   dikes=raised.csv
-  run $study | sed 1d | cmp - summary
+  run $study > raised
+  sed -n 2p raised | grep -q '^Warning: the width changes sharply '
+  sed 1,2d raised | cmp - summary
   run $many --report scenarios | cmp - scenarios
 done
