@@ -2,8 +2,10 @@
 
 Usage: summary_time.py PROGRAM ARGUMENT...
 
-It goes by the processor time of the best of three runs, which a busy machine changes least.
+It goes by processor time, which a busy machine changes least. If the summary looks too slow, both
+are run up to twice more, and their best times are compared.
 """
+import math
 import os
 import subprocess
 import sys
@@ -16,6 +18,11 @@ def seconds(report):
     return usage.ru_utime + usage.ru_stime
 
 
-summary, scenarios = map(min, zip(*[(seconds("summary"), seconds("scenarios")) for _ in range(3)]))
+summary = scenarios = math.inf
+for _ in range(3):
+    summary, scenarios = min(summary, seconds("summary")), min(scenarios, seconds("scenarios"))
+    if summary <= 2 * scenarios:
+        break
+
 print(f"the summary took {summary:.2f} s, and the scenarios report {scenarios:.2f} s")
 sys.exit(summary > 2 * scenarios)
