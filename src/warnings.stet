@@ -59,6 +59,7 @@ fn runs_of(is_marked: [Bool]) -> List<Run> {
 
   var runs = List<Run>()
   for i in 0..is_marked.size {
+    // The runs are already right for the positions so far.
     invariant are_runs(runs, is_marked, i)
 
     if not is_marked[i] { continue }
