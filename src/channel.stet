@@ -74,7 +74,8 @@ pub fn Channel.divided(points: [Point], division: Division) -> Channel {
   claim every point in points { result.bed <= point.elevation }
   claim any point in points { result.bed == point.elevation }
 
-  // Rule 11. Banks at the ends, with a channel factor of 1, give the very same section as no banks.
+  // Rule 9 in NOTES.md. Banks at the ends, with a channel factor of 1, give the very same section
+  // as no banks.
   claim if division.left_bank == points[0].offset
       and division.right_bank == points[points.size - 1].offset
       and division.factors[1] == 1_000_000 {

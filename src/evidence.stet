@@ -1,5 +1,5 @@
 // What the lanes find out about a depth, and why that makes it the plain solver's answer. There's
-// no code here, only the terms of the proof of rule 1.
+// no code here, only the terms of the proof of rule 1 in NOTES.md.
 import ./channel { Banks, Channel, Depth, PackedBand, band_is_found, depth_in, is_depth }
 import ./energy { Balance, Forcing, Handover, Reach, Trial }
 import ./plain { Step, has_enough, is_slow, trial_at }
@@ -206,7 +206,8 @@ pub proof fn run_gives_profile(
   claim is_profile(stages, sections, scenario)
 }
 
-// Rule 1. If the arithmetic can be trusted at each step of a run, its water is the plain solver's.
+// Rule 1 in NOTES.md. If the arithmetic can be trusted at each step of a run, its water is the
+// plain solver's.
 pub proof fn run_is_plain(steps: [Step], sections: [Section], scenario: Scenario) {
   require is_run(steps, sections, scenario), steps.size == sections.size
   require every i in 1..steps.size {

@@ -1,4 +1,5 @@
-// The proof of rule 1 takes `can_trust` as given, so these try it, on depths where it's tightest.
+// The proof of rule 1 in NOTES.md takes `can_trust` as given, so these try it, on depths where it's
+// tightest.
 import sim
 import ./channel { max_depth }
 import ./shapes { any_river, any_scenario, rectangle, scenario, section }

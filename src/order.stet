@@ -3,21 +3,22 @@
 // where it isn't.
 //
 // Write S(y) for a depth plus its velocity head. A solved section hands over an energy from
-// S(y) - 1 to S(y). A step is *calm* for a scenario if, from a little below its depths upward,
-// 1. S rises at least half as fast as the depth, at both sections, and
-// 2. a rise downstream adds more to S than it takes off the friction loss.
+// S(y) - 1 to S(y). A step is *calm* for a scenario if two premises hold, from a little below
+// its depths upward:
+// A. S rises at least half as fast as the depth, at both sections.
+// B. A rise downstream adds more to S than it takes off the friction loss.
 //
 // Suppose that a second scenario has at most `slack` less energy before a calm step, with a slack
 // of at least 1. Then it has at most that much less afterward:
 // - If it ends up at least as deep, its S is no less.
 // - If it's shallower upstream and no deeper downstream, it gains at least as much from friction.
-// - If it's shallower upstream but deeper downstream, rule 2 makes up for the friction.
-// By rule 1 it's then at most 2 * (slack + 1) shallower, and isn't flagged.
+// - If it's shallower upstream but deeper downstream, premise B makes up for the friction.
+// By premise A it's then at most 2 * (slack + 1) shallower, and isn't flagged.
 import ./channel { Channel, Depth, gravity, max_depth }
 import ./energy { Balance, Forcing, Handover, Reach }
 import ./plain
 
-// The rules have to hold from this many micrometers below a scenario's depths.
+// The premises have to hold from this many micrometers below a scenario's depths.
 pub const margin = 20_000
 
 // A calm step is also calm with more depth, less flow or less friction.
@@ -35,7 +36,7 @@ pub fn is_calm(
 
   // Say that the conveyance downstream grows by at most 5/3 * widening of itself in a meter.
   // Whatever it is, a rise there then takes at most 40/81 * loss * widening of itself off the
-  // friction loss. Rule 1 leaves room for 1/2.
+  // friction loss. Premise A leaves room for 1/2.
   conveyance = quick_conveyance(upstream, low)
   loss = forcing.friction * reach.length * 1e-6 / (conveyance * conveyance)
   if downstream.is_divided() {
@@ -69,7 +70,7 @@ fn quick_conveyance(channel: Channel, depth: Depth) -> F64 {
 pub data Span { least: Handover, most: Handover }
 
 // Covers the scenarios that have up to `below` less energy than one at this depth, or up to `above`
-// more. Returns none unless rule 1 holds there.
+// more. Returns none unless premise A holds there.
 pub fn Span.around(
   channel: Channel,
   forcing: Forcing,

@@ -17,7 +17,7 @@ test "deeper water stays at least as high across a calm step" (_seed: u8) {
   reach = Reach.between(sections[0], sections[1])
   forcing = Forcing.of(any_scenario())
 
-  // The lowest calm depth is where the rules have least to spare.
+  // The lowest calm depth is where the premises have least to spare.
   for depth in 30_000..12_000_000 by 150_000 {
     lower = plain.step_upstream(upstream, forcing, reach, any_handover(downstream, forcing, depth))
     if not is_calm(downstream, upstream, reach, forcing, depth, lower.stage.depth) { continue }

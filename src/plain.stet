@@ -272,7 +272,7 @@ pub spec fn deeper_has_more(channel: Channel, balance: Balance) -> Bool {
   }
 }
 
-// What rule 2 rests on. Both facts hold in exact arithmetic, and are tested in floats.
+// What rule 2 in NOTES.md rests on. Both facts hold in exact arithmetic, and are tested in floats.
 pub spec fn is_regular(channel: Channel, balance: Balance) -> Bool {
   changes_once(channel, balance.flow_squared) and deeper_has_more(channel, balance)
 }

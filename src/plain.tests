@@ -145,7 +145,7 @@ fn telling_depths(channel: Channel, ranges: [Range], answer: Depth) -> List<Dept
     .sorted()
 }
 
-// The proof of rule 2 takes `is_regular` as given.
+// The proof of rule 2 in NOTES.md takes `is_regular` as given.
 test "the ranges have the slow depths, and deeper water in one never has less energy" (_seed: u8) {
   (sections, _) = any_river(2, has_banks: each(false, true))
   (chosen, channel) = (any_scenario(), sections[1].channel)

@@ -15,7 +15,7 @@ const full = 1_000_000_000_000_000
 const noise = 1000
 
 pub fn part_flows(channel: Channel, depth: Depth, flow: Flow) -> [Int; 3] {
-  // Rule 10. No water is lost or made up, and none goes where none can be carried.
+  // Rule 8 in NOTES.md. No water is lost or made up, and none goes where none can be carried.
   claim result[0] + result[1] + result[2] == flow, every share in result { share >= 0 }
   claim if channel.is_divided() {
     every p in 0..3 { channel.part_conveyances(depth)[p] > 0.0 or result[p] == 0 }
