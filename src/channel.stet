@@ -1,5 +1,5 @@
 // The shape of a cross-section, cut into horizontal bands at the heights of its surveyed points.
-// Within a band the banks are straight, so a short formula gives the exact shape of the water.
+// Within a band the ground is straight, so a short formula gives the exact shape of the water.
 import ./layers { Walls }
 import ./parts { Division, Outline, Part }
 import ./sketch { Sketch }
@@ -19,7 +19,7 @@ pub data Point { offset: Distance, elevation: Elevation }
 pub data Wetted { area: F64, width: F64, perimeter: F64 }
 
 // How the water's shape changes across a band.
-pub data Banks {
+pub data BandShape {
   base: Wetted,       // with the water at the band's bottom
   width_growth: F64,  // for each meter that the water rises
   perimeter_growth: F64,
@@ -28,10 +28,10 @@ pub data Banks {
 
 // A band covers the depths from `bottom` to `top`, inclusive. Across it, the Froude number of any
 // one flow only rises or only falls.
-pub data Band { bottom: Depth, top: Depth, banks: Banks }
+pub data Band { bottom: Depth, top: Depth, shape: BandShape }
 
 // A band as one vector, so that eight lanes can fetch theirs with eight loads and a transpose. It
-// has the bottom, the top, and then the numbers of the banks.
+// has the bottom, the top, and then the numbers of its shape.
 pub type PackedBand = [F64; 8]
 
 // The bands are in rising order, and cover every Depth. A flow whose square is less than a band's
@@ -60,7 +60,7 @@ pub spec fn are_in_order(bands: [PackedBand]) -> Bool {
     and every i in 1..bands.size { depth_in(bands[i][0]) == depth_in(bands[i - 1][1]) + 1 }
 }
 
-// The points run from one bank to the other. Above the first and the last, the sides are vertical.
+// The points run from left to right. Above the first and the last, the sides are vertical.
 pub fn Channel.new(points: [Point]) -> Channel {
   claim every point in points { result.bed <= point.elevation }
   claim any point in points { result.bed == point.elevation }
@@ -124,7 +124,7 @@ fn bands_of(points: [Point], bed: Elevation, cuts: [Depth]) -> List<Band> {
     invariant covers(bands, bottoms.get(i) else (max_depth + 1))
 
     top = if bottoms.get(i + 1) is some(next) { next - 1 } else { max_depth }
-    push_split_at_froude_peak(edit bands, Band { bottom, top, banks: stacked[i] })
+    push_split_at_froude_peak(edit bands, Band { bottom, top, shape: stacked[i] })
   }
 
   bands
@@ -145,7 +145,7 @@ fn slow_limits_of(bands: [Band]) -> List<F32> {
   for i, band in reverse bands {
     limit = min(limit, band.wetted_at(band.top).critical_flow_squared())
     limits[i] = F32(0.99 * limit)
-    limit = min(limit, band.banks.base.critical_flow_squared())
+    limit = min(limit, band.shape.base.critical_flow_squared())
   }
 
   limits
@@ -158,7 +158,7 @@ pub fn Channel.slow_limit_from(self, depth: Depth) -> F64 {
 }
 
 // Returns the width between the walls, in meters.
-pub fn Channel.full_width(self) -> F64 { @band(@bands.size - 1).banks.base.width }
+pub fn Channel.full_width(self) -> F64 { @band(@bands.size - 1).shape.base.width }
 
 // Asks for the tables that have a number for each band to be brought into the cache.
 pub inline fn Channel.prefetch_tables(self) {
@@ -250,7 +250,7 @@ pub inline fn Channel.band(self, index: Int) -> Band {
   Band {
     bottom: to_depth(packed[0]),
     top: to_depth(packed[1]),
-    banks: Banks.unpacked(i => packed[i]),
+    shape: BandShape.unpacked(i => packed[i]),
   }
 }
 
@@ -277,7 +277,7 @@ pub inline fn whole_above(micrometers: F64) -> F64 {
 }
 
 pub fn Band.packed(self) -> PackedBand {
-  Banks { base, width_growth, perimeter_growth, least_conveyance } = @banks
+  BandShape { base, width_growth, perimeter_growth, least_conveyance } = @shape
   [
     F64(@bottom),
     F64(@top),
@@ -291,8 +291,8 @@ pub fn Band.packed(self) -> PackedBand {
 }
 
 // `field` returns the number at each index of a PackedBand.
-pub inline fn Banks.unpacked(field: fn(Int) -> F64) -> Banks {
-  Banks {
+pub inline fn BandShape.unpacked(field: fn(Int) -> F64) -> BandShape {
+  BandShape {
     base: Wetted { area: field(2), width: field(3), perimeter: field(4) },
     width_growth: field(5),
     perimeter_growth: field(6),
@@ -300,10 +300,10 @@ pub inline fn Banks.unpacked(field: fn(Int) -> F64) -> Banks {
   }
 }
 
-pub fn Band.wetted_at(self, depth: Depth) -> Wetted { @banks.wetted_above(F64(depth - @bottom)) }
+pub fn Band.wetted_at(self, depth: Depth) -> Wetted { @shape.wetted_above(F64(depth - @bottom)) }
 
 // Returns the shape of the water when it's this many micrometers above the band's bottom.
-pub inline fn Banks.wetted_above(self, micrometers: F64) -> Wetted {
+pub inline fn BandShape.wetted_above(self, micrometers: F64) -> Wetted {
   rise = micrometers * 1e-6
   width = @width_growth.mul_add(rise, @base.width)
   Wetted {
@@ -348,10 +348,10 @@ pub inline fn Channel.conveyance_in(self, index: Int, micrometers: F64) -> Conve
   }
 
   packed = @bands[index]
-  Banks.unpacked(field => packed[field]).conveyance_above(micrometers)
+  BandShape.unpacked(field => packed[field]).conveyance_above(micrometers)
 }
 
-pub inline fn Banks.conveyance_above(self, micrometers: F64) -> Conveyance {
+pub inline fn BandShape.conveyance_above(self, micrometers: F64) -> Conveyance {
   water = @wetted_above(micrometers)
   root = inverse_cube_root(water.radicand())
   own = water.conveyance_with(root)
@@ -365,7 +365,7 @@ pub inline fn Banks.conveyance_above(self, micrometers: F64) -> Conveyance {
 
 // Manning's formula alone would have a river carry less as it spills onto a floodplain, where the
 // perimeter grows much faster than the area. So the conveyance is held until it has caught up.
-pub inline fn Banks.hold(self, conveyance: F64) -> F64 {
+pub inline fn BandShape.hold(self, conveyance: F64) -> F64 {
   if conveyance < @least_conveyance { @least_conveyance } else { conveyance }
 }
 
@@ -422,19 +422,19 @@ fn push_split_at_froude_peak(edit bands: List<Band>, band: Band) {
   proved require covers(bands, band.bottom), band.bottom <= band.top
   claim covers(bands, band.top + 1)
 
-  (banks, width) = (band.banks, band.banks.base.width)
-  peak_width_squared = (2.0 * banks.width_growth * banks.base.area - width * width) / 5.0
+  (shape, width) = (band.shape, band.shape.base.width)
+  peak_width_squared = (2.0 * shape.width_growth * shape.base.area - width * width) / 5.0
   if peak_width_squared > width * width {
-    rise = (peak_width_squared.sqrt() - width) / banks.width_growth * F64(million)
+    rise = (peak_width_squared.sqrt() - width) / shape.width_growth * F64(million)
     if 0.0 <= rise < F64(band.top + 1 - band.bottom) {
       peak = band.bottom + (rise.floor().to_int() else panic("the peak is inside the band"))
       prove rise.floor() <= rise
       if peak > band.bottom { bands.push(Band { ..band, top: peak - 1 }) }
-      widened = band.wetted_at(peak).as_fast_as(banks.wetted_above(rise))
-      bands.push(Band { bottom: peak, top: peak, banks: Banks { ..banks, base: widened } })
+      widened = band.wetted_at(peak).as_fast_as(shape.wetted_above(rise))
+      bands.push(Band { bottom: peak, top: peak, shape: BandShape { ..shape, base: widened } })
       if peak < band.top {
-        upper_banks = Banks { ..banks, base: band.wetted_at(peak + 1) }
-        bands.push(Band { ..band, bottom: peak + 1, banks: upper_banks })
+        upper_shape = BandShape { ..shape, base: band.wetted_at(peak + 1) }
+        bands.push(Band { ..band, bottom: peak + 1, shape: upper_shape })
       }
 
       return

@@ -1,6 +1,6 @@
 // What the lanes find out about a depth, and why that makes it the plain solver's answer. There's
 // no code here, only the terms of the proof of rule 1 in NOTES.md.
-import ./channel { Banks, Channel, Depth, PackedBand, band_is_found, depth_in, is_depth }
+import ./channel { BandShape, Channel, Depth, PackedBand, band_is_found, depth_in, is_depth }
 import ./energy { Balance, Forcing, Handover, Reach, Trial }
 import ./plain { Step, has_enough, is_slow, trial_at }
 import ./river { Scenario, Section, Stage }
@@ -121,9 +121,9 @@ pub proof fn is_pinned_down(
 pub spec fn lane_trial(band: PackedBand, balance: Balance, lane: F64) -> Trial {
   opaque
 
-  banks = Banks.unpacked(field => band[field])
+  shape = BandShape.unpacked(field => band[field])
   rise = lane - band[0]
-  balance.try_depth(lane, banks.wetted_above(rise), banks.conveyance_above(rise))
+  balance.try_depth(lane, shape.wetted_above(rise), shape.conveyance_above(rise))
 }
 
 // If the lane's depth is in that band, so does the plain solver, unless the section is divided.
@@ -146,7 +146,7 @@ pub spec fn searched_trial(channel: Channel, index: Int, balance: Balance, lane:
   require 0 <= index < channel.bands.size
 
   band = channel.bands[index]
-  water = Banks.unpacked(field => band[field]).wetted_above(lane - band[0])
+  water = BandShape.unpacked(field => band[field]).wetted_above(lane - band[0])
   balance.try_depth(lane, water, channel.conveyance_in(index, lane - band[0]))
 }
 

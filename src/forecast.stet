@@ -1,7 +1,7 @@
 // Predicts each lane's depth at the next section, in single precision, which fits twice as many
 // lanes in a vector. It's right to the micrometer about 98 times in 100. Every prediction is
 // checked, so nothing here has to be exact, or even finite.
-import ./channel { Banks, is_whole, whole_above }
+import ./channel { BandShape, is_whole, whole_above }
 import ./energy { Forcing, Handover, Reach, head_per_velocity_squared }
 import ./lanes { Row, each_lane, width }
 import ./seats { Seats }
@@ -177,15 +177,15 @@ pub data RoughBand {
   least_conveyance: F32,
 }
 
-pub inline fn RoughBand.of(bottom: F64, banks: Banks) -> RoughBand {
+pub inline fn RoughBand.of(bottom: F64, shape: BandShape) -> RoughBand {
   RoughBand {
     bottom: F32(bottom),
-    area: F32(banks.base.area),
-    area_growth: F32(banks.base.width * 1e-6),
-    area_curve: F32(banks.width_growth * 0.5e-12),
-    perimeter: F32(banks.base.perimeter),
-    perimeter_growth: F32(banks.perimeter_growth) * 1e-6,
-    least_conveyance: F32(banks.least_conveyance),
+    area: F32(shape.base.area),
+    area_growth: F32(shape.base.width * 1e-6),
+    area_curve: F32(shape.width_growth * 0.5e-12),
+    perimeter: F32(shape.base.perimeter),
+    perimeter_growth: F32(shape.perimeter_growth) * 1e-6,
+    least_conveyance: F32(shape.least_conveyance),
   }
 }
 

@@ -526,7 +526,7 @@ inline fn Lanes.measure(self, seats: Seats, reach: Reach) -> Measures {
     each_lane_in(half, k => {
       invariant every j in 0..k { all.is_of(self, j, seats, reach) }
 
-      all.conveyance[k] = seats.banks(k).hold(all.water(k).conveyance_with(root[k]))
+      all.conveyance[k] = seats.band_shape(k).hold(all.water(k).conveyance_with(root[k]))
       all.inverse[k] = @balance(k, reach).inverse(all.area[k], all.conveyance[k])
     })
   }
@@ -535,7 +535,7 @@ inline fn Lanes.measure(self, seats: Seats, reach: Reach) -> Measures {
 }
 
 inline fn Lanes.water(self, k: Int, seats: Seats) -> Wetted {
-  seats.banks(k).wetted_above(@depth[k] - seats.bottom(k))
+  seats.band_shape(k).wetted_above(@depth[k] - seats.bottom(k))
 }
 
 // The compiler keeps rows in registers for loops over 16 lanes, but not for one over all of them.

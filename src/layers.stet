@@ -1,5 +1,5 @@
 // Cuts some ground into horizontal layers, and works out the shape of the water in each.
-import ./channel { Banks, Point, Wetted }
+import ./channel { BandShape, Point, Wetted }
 import ./units { Distance, Elevation, million }
 
 // A place on the ground. Its height is in micrometers above the bed, and needn't be whole.
@@ -14,10 +14,10 @@ pub data Walls { left: Bool, right: Bool }
 
 // Returns the shape of the water from each height up to the next. The heights have to rise, and to
 // include every spot's.
-pub fn stack(ground: [Spot], walls: Walls, heights: [F64]) -> List<Banks> {
+pub fn stack(ground: [Spot], walls: Walls, heights: [F64]) -> List<BandShape> {
   claim result.size == heights.size
 
-  var all = List<Banks>(), least_conveyance = 0.0
+  var all = List<BandShape>(), least_conveyance = 0.0
   var base = Wetted { area: 0.0, width: 0.0, perimeter: 0.0 }
   all.reserve(heights.size)
   for i, layer in layers_of(ground, walls, heights) {
@@ -25,7 +25,7 @@ pub fn stack(ground: [Spot], walls: Walls, heights: [F64]) -> List<Banks> {
     if base.area > 0.0 { least_conveyance = max(least_conveyance, base.conveyance()) }
     base.width += layer.flat_width
     base.perimeter += layer.flat_width
-    all.push(Banks {
+    all.push(BandShape {
       base,
       width_growth: layer.width_growth,
       perimeter_growth: layer.perimeter_growth,

@@ -1,6 +1,6 @@
 // Divides a cross-section at its two banks. The three *parts* are always in the same order: the
 // left floodplain, the main channel and the right floodplain.
-import ./channel { Band, Banks, Conveyance, Depth, PackedBand, Point, to_depth }
+import ./channel { Band, BandShape, Conveyance, Depth, PackedBand, Point, to_depth }
 import ./layers { Spot, Walls }
 import ./units { Distance, Elevation, Factor, million }
 
@@ -81,7 +81,7 @@ pub fn Outline.part(self, number: Int, bands: [Band]) -> Part {
     bands: bands.map(band => {
       at = heights.partition_point(height => height <= F64(band.bottom)) - 1
       base = stacked[at].wetted_above(F64(band.bottom) - heights[at])
-      Band { ..band, banks: Banks { ..stacked[at], base } }.packed()
+      Band { ..band, shape: BandShape { ..stacked[at], base } }.packed()
     }),
   }
 }
@@ -89,11 +89,11 @@ pub fn Outline.part(self, number: Int, bands: [Band]) -> Part {
 // Returns the width between the part's banks or walls, in meters.
 pub fn Part.full_width(self) -> F64 {
   packed = @bands[@bands.size - 1]
-  Banks.unpacked(field => packed[field]).base.width
+  BandShape.unpacked(field => packed[field]).base.width
 }
 
 // Takes a band's index, and how far the water is above that band's bottom.
 pub inline fn Part.conveyance_in(self, index: Int, micrometers: F64) -> Conveyance {
   packed = @bands[index]
-  Banks.unpacked(field => packed[field]).conveyance_above(micrometers).times(@weight)
+  BandShape.unpacked(field => packed[field]).conveyance_above(micrometers).times(@weight)
 }

@@ -1,6 +1,6 @@
 import ./shapes { picking, rectangle, section }
 
-// The water is 1,000 micrometers deep everywhere, and the lower dike is on alternate banks.
+// The water is 1,000 micrometers deep everywhere, and the lower dike is on alternate sides.
 fn river_with(clearances: [Int]) -> (List<Section>, List<Stage>) {
   sections = List.filled_by(clearances.size, i => {
     (low, high) = (1000 + clearances[i], 5000)
@@ -40,7 +40,7 @@ test "the weakest stretch is the run of too-close sections around the worst one"
     == Stretch { first: 1, last: 1, worst: 1, clearance: 600 }
 }
 
-test "overtopped and too-close sections are found on either bank" {
+test "overtopped and too-close sections are found on either side" {
   (sections, stages) = river_with([500, 499, 0, -1, -1])
   expect overtopped(sections, stages) == [3, 4]
   expect first_too_close(sections, stages, 500) == 1

@@ -10,8 +10,8 @@ import masks
 import cpu/simd
 import cpu/simd512
 import ./channel {
-  Banks, Channel, Conveyance, Depth, PackedBand, Wetted, depth_in, fetch_bands, is_depth, is_whole,
-  max_depth, whole_above,
+  BandShape, Channel, Conveyance, Depth, PackedBand, Wetted, depth_in, fetch_bands, is_depth,
+  is_whole, max_depth, whole_above,
 }
 import ./energy { Balance, Handover, Trial }
 import ./evidence { is_above_short, is_enough, max_froude_squared }
@@ -209,11 +209,13 @@ inline fn Search.find_bands(edit self, channel: Channel) {
   fetch_bands(channel.bands, indexes, edit @band)
 }
 
-inline fn Search.banks(self, k: Int) -> Banks { Banks.unpacked(field => @band[field][k]) }
+inline fn Search.band_shape(self, k: Int) -> BandShape {
+  BandShape.unpacked(field => @band[field][k])
+}
 
 inline fn Search.rise(self, k: Int) -> F64 { @depth[k] - @band[0][k] }
 
-inline fn Search.wetted(self, k: Int) -> Wetted { @banks(k).wetted_above(@rise(k)) }
+inline fn Search.wetted(self, k: Int) -> Wetted { @band_shape(k).wetted_above(@rise(k)) }
 
 inline fn Search.is_in_band(self, k: Int) -> Bool {
   (@depth[k] >= @band[0][k]) & (@depth[k] <= @band[1][k])
@@ -229,10 +231,10 @@ inline fn Search.measure(edit self, channel: Channel) {
 
 inline fn Search.measure_whole(self) -> Measured {
   claim every k in 0..width {
-    identical(measure_in(result, k), @banks(k).conveyance_above(@rise(k)))
+    identical(measure_in(result, k), @band_shape(k).conveyance_above(@rise(k)))
   }
 
-  measure_each(k => @banks(k).conveyance_above(@rise(k)))
+  measure_each(k => @band_shape(k).conveyance_above(@rise(k)))
 }
 
 inline fn Search.measure_divided(self, channel: Channel) -> Measured {
@@ -255,7 +257,7 @@ inline fn Search.measure_part(self, part: Part) -> Measured {
   var band = [[0.0; width]; 8]
   fetch_bands(part.bands, @index, edit band)
   measure_each(k => {
-    Banks.unpacked(field => band[field][k]).conveyance_above(@rise(k)).times(part.weight)
+    BandShape.unpacked(field => band[field][k]).conveyance_above(@rise(k)).times(part.weight)
   })
 }
 

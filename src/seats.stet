@@ -1,5 +1,5 @@
 // The band that each lane's depth is in, laid out so that a vector loads one field for many lanes.
-import ./channel { Banks, Channel, PackedBand, bottoms_rise, fetch_bands }
+import ./channel { BandShape, Channel, PackedBand, bottoms_rise, fetch_bands }
 import ./evidence { is_within_limit }
 import ./forecast { RoughBand, RoughRow }
 import ./lanes { Row, each_lane, lanes_where, width }
@@ -28,7 +28,10 @@ pub inline fn Seats.forget_section(edit self) {
 
 pub inline fn Seats.bottom(self, k: Int) -> F64 { @exact[0][k] }
 pub inline fn Seats.top(self, k: Int) -> F64 { @exact[1][k] }
-pub inline fn Seats.banks(self, k: Int) -> Banks { Banks.unpacked(field => @exact[field][k]) }
+
+pub inline fn Seats.band_shape(self, k: Int) -> BandShape {
+  BandShape.unpacked(field => @exact[field][k])
+}
 
 pub inline fn Seats.rough_band(self, k: Int) -> RoughBand {
   RoughBand.unpacked(field => @rough[field][k])
@@ -72,7 +75,7 @@ inline fn Seats.round_off(edit self) {
   claim identical(@exact, old @exact), identical(@shared, old @shared)
 
   each_lane(k => {
-    rough = RoughBand.of(@bottom(k), @banks(k)).packed()
+    rough = RoughBand.of(@bottom(k), @band_shape(k)).packed()
     for field in 0..7 { @rough[field][k] = rough[field] }
   })
 }

@@ -55,7 +55,7 @@ spec fn Measures.is_of(self, lanes: Lanes, k: Int, seats: Seats, reach: Reach) -
 
   water = lanes.water(k, seats)
   identical(@water(k), water)
-    and identical(@conveyance[k], seats.banks(k).hold(water.conveyance()))
+    and identical(@conveyance[k], seats.band_shape(k).hold(water.conveyance()))
     and identical(@inverse[k], lanes.balance(k, reach).inverse(water.area, @conveyance[k]))
 }
 
