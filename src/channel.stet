@@ -1,7 +1,7 @@
 // The shape of a cross-section, cut into horizontal bands at the heights of its surveyed points.
 // Within a band the ground is straight, so a short formula gives the exact shape of the water.
 import ./layers { Walls }
-import ./parts { Division, Outline, Part }
+import ./parts { Banks, Outline, Part }
 import ./sketch { Sketch }
 import ./units { Distance, Elevation, million }
 
@@ -70,21 +70,21 @@ pub fn Channel.new(points: [Point]) -> Channel {
 }
 
 // The banks have to be within the points' offsets.
-pub fn Channel.divided(points: [Point], division: Division) -> Channel {
+pub fn Channel.divided(points: [Point], banks: Banks) -> Channel {
   claim every point in points { result.bed <= point.elevation }
   claim any point in points { result.bed == point.elevation }
 
   // Rule 9 in NOTES.md. Banks at the ends, with a channel factor of 1, give the very same section
   // as no banks.
-  claim if division.left_bank == points[0].offset
-      and division.right_bank == points[points.size - 1].offset
-      and division.factors[1] == 1_000_000 {
+  claim if banks.left_bank == points[0].offset
+      and banks.right_bank == points[points.size - 1].offset
+      and banks.factors[1] == 1_000_000 {
     identical(result, Channel.new(points))
   }
 
-  if division.changes_nothing(points) { return Channel.new(points) }
+  if banks.changes_nothing(points) { return Channel.new(points) }
   bed = bed_of(points)
-  outline = Outline.new(points, bed, division)
+  outline = Outline.new(points, bed, banks)
   bands = bands_of(points, bed, outline.bank_depths())
   Channel.of(bed, bands, [outline.part(0, bands), outline.part(1, bands), outline.part(2, bands)])
 }

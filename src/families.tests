@@ -3,8 +3,8 @@ import ./bracket { Detail }
 import ./readings
 import ./river { Section }
 import ./shapes {
-  any_division, any_irregular_river, any_river, banks_at, lowland_river, micro, picking,
-  picking_any, points_of, rectangle, section, with_floodplain,
+  any_banks, any_irregular_river, any_river, banks_at, lowland_river, micro, picking, picking_any,
+  points_of, rectangle, section, with_floodplain,
 }
 import ./units { Clearance }
 import ./plain
@@ -34,7 +34,7 @@ fn expect_plain_findings(sections: [Section], families: [Family], required: Clea
 fn any_lowland(has_banks: Bool) -> List<Section> {
   (gap, slope) = (sim.one_of([10.0, 200.0, 1500.0]), sim.one_of([0.0, 2e-5, 2e-4]))
   has_floodplain = Sim.below(2) == 0
-  division = if has_banks { any_division(rectangle(15.0, 0.0)) } else { none }
+  banks = if has_banks { any_banks(rectangle(15.0, 0.0)) } else { none }
   List.filled_by(sim.one_of([17, 64, 70, 140]), i => {
     sill = if Sim.below(50) == 0 { 0.03 * F64(Sim.below(100)) } else { 0.0 }
     bed = slope * gap * F64(i) + 0.01 * F64(Sim.below(20)) + sill
@@ -44,7 +44,7 @@ fn any_lowland(has_banks: Bool) -> List<Section> {
       rectangle(F64(15 + Sim.below(9)), bed)
     }
 
-    section(gap * F64(i), points, division: division)
+    section(gap * F64(i), points, banks: banks)
   })
 }
 
@@ -112,10 +112,10 @@ test "a member can overtop a dike that the outer ones both stay below" {
 // water ends up the highest, by far.
 test "so can one whose water is just over a smooth floodplain" {
   shelf = points_of([(0.0, 0.0), (10.0, 0.0), (10.0, 10.0), (20.0, 10.0)])
-  division = banks_at(0.0, 10.0, [1.0, 100.0, 0.1])
-  var sections = List.filled_by(20, i => section(0.001 * F64(i), shelf, division: division))
+  banks = banks_at(0.0, 10.0, [1.0, 100.0, 0.1])
+  var sections = List.filled_by(20, i => section(0.001 * F64(i), shelf, banks: banks))
   sections[0].left_dike = micro(1.0)
-  sections.push(section(1000.0, rectangle(10.0, 0.0), division: banks_at(0.0, 10.0, [50.0; 3])))
+  sections.push(section(1000.0, rectangle(10.0, 0.0), banks: banks_at(0.0, 10.0, [50.0; 3])))
   family = Family { flow: micro(5.0), roughness: 30_000, seas: [9_500_000, 10_000_000, 10_200_000] }
   levels = family.seas.map(sea => {
     plain.profile(sections, Scenario { flow: family.flow, sea, roughness: 30_000 })[20].depth

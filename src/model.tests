@@ -1,7 +1,7 @@
 // A textbook model of the river, in meters. It works straight from the surveyed points, and calls
 // none of the program's code.
 import ./channel { Point }
-import ./parts { Division }
+import ./parts { Banks }
 import ./river { Scenario }
 
 const g = 9.80665
@@ -44,12 +44,12 @@ pub fn conveyance(points: [Point], level: F64) -> F64 {
 }
 
 // A section's points, and its banks if it has any.
-pub data Survey { points: List<Point>, division: Division? = none }
+pub data Survey { points: List<Point>, banks: Banks? = none }
 
 // Returns the area and the perimeter of each part's water.
-pub fn part_shapes(points: [Point], division: Division, level: F64) -> [(F64, F64); 3] {
+pub fn part_shapes(points: [Point], banks: Banks, level: F64) -> [(F64, F64); 3] {
   (first, last) = (points[0], points[points.size - 1])
-  limits: [Int; 4] = [first.offset, division.left_bank, division.right_bank, last.offset]
+  limits: [Int; 4] = [first.offset, banks.left_bank, banks.right_bank, last.offset]
   var all = [(0.0, 0.0); 3]
   for i in 1..points.size {
     (from, to) = (points[i - 1], points[i])
@@ -104,10 +104,10 @@ fn highest_at(points: [Point], offset: Int) -> Int {
 
 // Each part's best conveyance at or below the level, over its factor. It can only peak just under
 // a surveyed point or a bank.
-pub fn part_conveyances(points: [Point], division: Division, level: F64) -> [F64; 3] {
+pub fn part_conveyances(points: [Point], banks: Banks, level: F64) -> [F64; 3] {
   var peaks = points.map(point => meters(point.elevation)), best = [0.0; 3]
   for i in 1..points.size {
-    for bank in [division.left_bank, division.right_bank] {
+    for bank in [banks.left_bank, banks.right_bank] {
       if points[i - 1].offset < bank < points[i].offset {
         peaks.push(height_at(points[i - 1], points[i], bank))
       }
@@ -116,10 +116,10 @@ pub fn part_conveyances(points: [Point], division: Division, level: F64) -> [F64
 
   for height in peaks.map(peak => peak - 1e-12) + [level] {
     if height > level { continue }
-    for p, (area, perimeter) in part_shapes(points, division, height) {
+    for p, (area, perimeter) in part_shapes(points, banks, height) {
       if area > 0.0 {
         own = area * (area / perimeter).pow(2.0 / 3.0)
-        best[p] = max(best[p], own / meters(division.factors[p]))
+        best[p] = max(best[p], own / meters(banks.factors[p]))
       }
     }
   }
@@ -128,8 +128,8 @@ pub fn part_conveyances(points: [Point], division: Division, level: F64) -> [F64
 }
 
 pub fn Survey.conveyance(self, level: F64) -> F64 {
-  division = @division else return conveyance(@points, level)
-  part_conveyances(@points, division, level).sum()
+  banks = @banks else return conveyance(@points, level)
+  part_conveyances(@points, banks, level).sum()
 }
 
 pub data Water { level: F64, is_flagged: Bool }

@@ -1,6 +1,6 @@
 import sim
 import ./shapes {
-  any_division, any_points, any_river, any_scenario, banks_at, micro, rectangle, scenario,
+  any_banks, any_points, any_river, any_scenario, banks_at, micro, rectangle, scenario,
 }
 
 fn any_gap() -> Int { Sim.below(sim.one_of([3, 1000, 100_000, 4_000_000])) }
@@ -45,7 +45,7 @@ test "a divided section's conveyance grows no faster than its bound, at any dept
   _seed: u8,
 ) {
   points = any_points(0.0)
-  channel = Channel.divided(points, any_division(points))
+  channel = Channel.divided(points, any_banks(points))
   if not channel.is_divided() { return }
   for index in 0..channel.bands.size {
     depth = channel.band(index).bottom + 1 + Sim.below(sim.one_of([10, 10_000, 1_000_000]))

@@ -5,15 +5,15 @@ import ./layers { Spot, Walls }
 import ./units { Distance, Elevation, Factor, million }
 
 // A section's row in the file of banks.
-pub data Division { left_bank: Distance, right_bank: Distance, factors: [Factor; 3] }
+pub data Banks { left_bank: Distance, right_bank: Distance, factors: [Factor; 3] }
   where left_bank < right_bank
 
-pub fn Division.fits(self, points: [Point]) -> Bool {
+pub fn Banks.fits(self, points: [Point]) -> Bool {
   points[0].offset <= @left_bank and @right_bank <= points[points.size - 1].offset
 }
 
 // Whether it has no floodplain, and keeps the scenario's roughness.
-pub fn Division.changes_nothing(self, points: [Point]) -> Bool {
+pub fn Banks.changes_nothing(self, points: [Point]) -> Bool {
   @left_bank == points[0].offset
     and @right_bank == points[points.size - 1].offset
     and @factors[1] == million
@@ -23,10 +23,10 @@ pub fn Division.changes_nothing(self, points: [Point]) -> Bool {
 // floodplain that isn't there is a single spot, which holds no water.
 pub type Outline { ground: List<Spot>, ends: [Size; 4], factors: [Factor; 3] }
 
-pub fn Outline.new(points: [Point], bed: Elevation, division: Division) -> Outline {
-  require division.fits(points)
+pub fn Outline.new(points: [Point], bed: Elevation, banks: Banks) -> Outline {
+  require banks.fits(points)
 
-  Division { left_bank, right_bank, factors } = division
+  Banks { left_bank, right_bank, factors } = banks
   var ground = layers.spots_of(points, bed)
   add_spot(edit ground, left_bank)
   add_spot(edit ground, right_bank)

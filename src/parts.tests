@@ -1,17 +1,17 @@
 import sim
 import ./channel { Channel }
 import ./model
-import ./shapes { any_division, any_points, banks_at, micro, points_of, rectangle }
+import ./shapes { any_banks, any_points, banks_at, micro, points_of, rectangle }
 
 fn is_close(a: F64, b: F64) -> Bool { (a - b).abs() <= 1e-9 * (1.0 + b.abs()) }
 
 // Takes each part's area and perimeter, with the water at this level.
-fn expect_parts(points: [Point], division: Division, level: F64, shapes: [(F64, F64); 3]) {
-  channel = Channel.divided(points, division)
+fn expect_parts(points: [Point], banks: Banks, level: F64, shapes: [(F64, F64); 3]) {
+  channel = Channel.divided(points, banks)
   found = channel.part_conveyances(micro(level) - channel.bed)
   for p, (area, perimeter) in shapes {
     own = if area > 0.0 { area * (area / perimeter).pow(2.0 / 3.0) } else { 0.0 }
-    expect is_close(found[p], own / units.to_float(division.factors[p]))
+    expect is_close(found[p], own / units.to_float(banks.factors[p]))
   }
 }
 
@@ -24,13 +24,13 @@ test "the water between two parts isn't perimeter, and a wall is the outermost p
 }
 
 test "a vertical face at a bank belongs to the part whose water touches it" {
-  division = banks_at(10.0, 20.0, [1.0; 3])
+  banks = banks_at(10.0, 20.0, [1.0; 3])
   steps = points_of([(0.0, 2.0), (10.0, 2.0), (10.0, 1.0), (20.0, 1.0), (20.0, 0.0), (30.0, 0.0)])
-  expect_parts(steps, division, 9.0, [(70.0, 17.0), (80.0, 11.0), (90.0, 20.0)])
+  expect_parts(steps, banks, 9.0, [(70.0, 17.0), (80.0, 11.0), (90.0, 20.0)])
 
   // Each side has its own face of a thin wall, and is wet though the wall is higher.
   walled = points_of([(0.0, 1.0), (10.0, 1.0), (10.0, 5.0), (10.0, 0.0), (20.0, 0.0)])
-  expect_parts(walled, division, 3.0, [(20.0, 14.0), (30.0, 16.0), (0.0, 0.0)])
+  expect_parts(walled, banks, 3.0, [(20.0, 14.0), (30.0, 16.0), (0.0, 0.0)])
 }
 
 test "a face at the section's end is the main channel's, if there's no floodplain" {
@@ -49,10 +49,10 @@ test "a bank between two points is on the straight ground, to less than a microm
 
 test "each part's conveyance is the textbook model's, and the section's is their sum" (_seed: u8) {
   points = any_points(-3.0)
-  division = any_division(points)
-  channel = Channel.divided(points, division)
+  banks = any_banks(points)
+  channel = Channel.divided(points, banks)
   depth = 1 + Sim.below(8_000_000)
-  expected = model.part_conveyances(points, division, units.to_float(channel.bed + depth))
+  expected = model.part_conveyances(points, banks, units.to_float(channel.bed + depth))
   expect is_close(channel.conveyance_at(depth), expected.sum())
   if not channel.is_divided() { return }
   for p, conveyance in channel.part_conveyances(depth) { expect is_close(conveyance, expected[p]) }
@@ -60,7 +60,7 @@ test "each part's conveyance is the textbook model's, and the section's is their
 
 test "no part's conveyance falls as the water rises into a band" (_seed: u8) {
   points = any_points(0.0)
-  channel = Channel.divided(points, any_division(points))
+  channel = Channel.divided(points, any_banks(points))
   if not channel.is_divided() { return }
   for index in 1..channel.bands.size {
     bottom = channel.band(index).bottom
@@ -75,7 +75,7 @@ test "no part's conveyance falls as the water rises into a band" (_seed: u8) {
 
 test "banks don't change the whole section's area" (_seed: u8) {
   points = any_points(0.0)
-  (whole, divided) = (Channel.new(points), Channel.divided(points, any_division(points)))
+  (whole, divided) = (Channel.new(points), Channel.divided(points, any_banks(points)))
   depth = Sim.below(8_000_000)
   area = whole.band_at(depth).wetted_at(depth).area
   expect divided.bed == whole.bed and is_close(divided.band_at(depth).wetted_at(depth).area, area)

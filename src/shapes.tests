@@ -2,7 +2,7 @@
 import sim
 import ./channel { Channel, Point }
 import ./model { Survey }
-import ./parts { Division }
+import ./parts { Banks }
 import ./river { Scenario, Section }
 
 pub fn micro(meters: F64) -> Int { (meters * 1e6).round().to_int() else panic("it's in range") }
@@ -31,8 +31,8 @@ pub fn any_points(bed: F64) -> List<Point> {
 }
 
 // Takes the banks in meters, and the three factors.
-pub fn banks_at(left: F64, right: F64, factors: [F64; 3]) -> Division {
-  Division {
+pub fn banks_at(left: F64, right: F64, factors: [F64; 3]) -> Banks {
+  Banks {
     left_bank: micro(left),
     right_bank: micro(right),
     factors: [micro(factors[0]), micro(factors[1]), micro(factors[2])],
@@ -40,13 +40,13 @@ pub fn banks_at(left: F64, right: F64, factors: [F64; 3]) -> Division {
 }
 
 // Returns banks that are often at a point or an end, with factors that are often at their limits.
-pub fn any_division(points: [Point]) -> Division {
+pub fn any_banks(points: [Point]) -> Banks {
   (first, last) = (points[0].offset, points[points.size - 1].offset)
   offsets = points.map(point => point.offset)
     + List.filled_by(points.size, _ => first + Sim.below(last - first))
   one = sim.one_of(offsets)
   other = sim.one_of(offsets.filter(offset => offset != one))
-  Division {
+  Banks {
     left_bank: min(one, other),
     right_bank: max(one, other),
     factors: [any_factor(), any_factor(), any_factor()],
@@ -55,16 +55,11 @@ pub fn any_division(points: [Point]) -> Division {
 
 fn any_factor() -> Int { micro(sim.one_of([1.0, 0.1, 100.0, any_magnitude(-1, 1)])) }
 
-pub fn section(
-  station: F64,
-  points: [Point],
-  dike: F64 = 100.0,
-  division: Division? = none,
-) -> Section {
+pub fn section(station: F64, points: [Point], dike: F64 = 100.0, banks: Banks? = none) -> Section {
   Section {
     station: micro(station),
-    channel: if division is some(banks) {
-      Channel.divided(points, banks)
+    channel: if banks is some(given) {
+      Channel.divided(points, given)
     } else {
       Channel.new(points)
     },
@@ -94,9 +89,9 @@ pub fn any_river(size: Int, has_banks: Bool = false) -> (List<Section>, List<Sur
   var sections = List<Section>(), surveys = List<Survey>(), station = 0.0
   for _ in 0..size {
     points = any_points(F64(Sim.below(200)) / 100.0 - 3.0)
-    division = if has_banks { any_division(points) } else { none }
-    sections.push(section(station, points, 2.0 + F64(Sim.below(400)) / 100.0, division))
-    surveys.push(Survey { points, division })
+    banks = if has_banks { any_banks(points) } else { none }
+    sections.push(section(station, points, 2.0 + F64(Sim.below(400)) / 100.0, banks))
+    surveys.push(Survey { points, banks })
     station += [1.0, 50.0, 800.0][Sim.below(3)]
   }
 
@@ -110,7 +105,7 @@ pub fn any_irregular_river(has_banks: Bool) -> List<Section> {
   List.filled_by(sim.one_of([24, 70]), i => {
     rise = micro(slope * gap * F64(i)) + Sim.below(300_000)
     points = sim.one_of(shapes).map(point => Point { ..point, elevation: point.elevation + rise })
-    section(gap * F64(i), points, division: if has_banks { any_division(points) } else { none })
+    section(gap * F64(i), points, banks: if has_banks { any_banks(points) } else { none })
   })
 }
 
@@ -129,7 +124,7 @@ pub fn any_extreme_river(size: Int, has_banks: Bool) -> List<Section> {
     })
 
     points = points_of(pairs)
-    section(gap * F64(i), points, division: if has_banks { any_division(points) } else { none })
+    section(gap * F64(i), points, banks: if has_banks { any_banks(points) } else { none })
   })
 }
 
@@ -168,12 +163,8 @@ fn lowland(bed: F64, spread: F64) -> List<Point> {
 pub fn lowland_river(size: Int, gap: F64, has_banks: Bool = false) -> List<Section> {
   List.filled_by(size, i => {
     spread = 1.0 + 0.03 * F64(i % 4)
-    division = if has_banks {
-      banks_at(140.0 * spread, 259.0 * spread, [2.0, 1.1, 3.0])
-    } else {
-      none
-    }
+    banks = if has_banks { banks_at(140.0 * spread, 259.0 * spread, [2.0, 1.1, 3.0]) } else { none }
 
-    section(gap * F64(i), lowland(0.07 * F64(i % 3), spread), division: division)
+    section(gap * F64(i), lowland(0.07 * F64(i % 3), spread), banks: banks)
   })
 }

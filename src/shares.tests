@@ -2,7 +2,7 @@ import sim
 import ./model
 import ./plain
 import ./shapes {
-  any_division, any_extreme_river, any_extreme_scenario, any_points, banks_at, micro, points_of,
+  any_banks, any_extreme_river, any_extreme_scenario, any_points, banks_at, micro, points_of,
   rectangle,
 }
 
@@ -48,10 +48,10 @@ test "a floodplain that's level with the water is dry, even for the largest flow
 
 test "the flows are in proportion to the textbook model's conveyances" (_seed: u8) {
   points = any_points(0.0)
-  division = any_division(points)
-  divided = Channel.divided(points, division)
+  banks = any_banks(points)
+  divided = Channel.divided(points, banks)
   (depth, flow) = (1 + Sim.below(8_000_000), Sim.below(5000_000_000))
-  expected = model.part_conveyances(points, division, units.to_float(divided.bed + depth))
+  expected = model.part_conveyances(points, banks, units.to_float(divided.bed + depth))
   if expected.sum() == 0.0 { return }  // This is a slot of no width, where no flow is solved.
   flows = part_flows(divided, depth, flow)
   expect flows.sum() == flow and flows.count(share => share % hundredth == 0) >= 2

@@ -2,7 +2,7 @@
 import csv
 import parallel
 import ./channel { Channel, Point }
-import ./parts { Division }
+import ./parts { Banks }
 import ./river { Section }
 import ./units { Distance, Elevation, Factor }
 
@@ -10,7 +10,7 @@ import ./units { Distance, Elevation, Factor }
 pub data Problem { message: Text }
 
 // The points of each section, and its banks if they've been read, by its station.
-pub type Ground { points: Map<Distance, List<Point>>, divisions: Map<Distance, Division> = Map() }
+pub type Ground { points: Map<Distance, List<Point>>, banks: Map<Distance, Banks> = Map() }
 
 pub const point_names: [Str; 3] = ["station", "offset", "elevation"]
 
@@ -52,17 +52,17 @@ pub fn Ground.divide(edit self, text: Str) {
     (station, left_bank, right_bank) = (row.distance(0), row.distance(1), row.distance(2))
     factors = [row.factor(3), row.factor(4), row.factor(5)]
     points = @points.get(station) else fail row.problem("no section was surveyed at this station")
-    if @divisions.has(station) { fail row.problem("this station is listed twice") }
+    if @banks.has(station) { fail row.problem("this station is listed twice") }
     if left_bank >= right_bank {
       fail row.problem("the left bank has to be less than the right")
     }
 
-    division = Division { left_bank, right_bank, factors }
-    if not division.fits(points) { fail row.problem("a bank is outside its section's offsets") }
-    @divisions[station] = division
+    banks = Banks { left_bank, right_bank, factors }
+    if not banks.fits(points) { fail row.problem("a bank is outside its section's offsets") }
+    @banks[station] = banks
   })
 
-  if @points.keys().filter(station => not @divisions.has(station)).min() is some(station) {
+  if @points.keys().filter(station => not @banks.has(station)).min() is some(station) {
     fail Problem { message: "the section at station {units.text(station)} has no banks" }
   }
 }
@@ -85,8 +85,8 @@ pub fn Ground.with_dikes(self, text: Str) -> List<Section> {
     (left_dike, right_dike) = dikes.get(station)
       else fail Problem { message: "the section at station {units.text(station)} has no dikes" }
     points = @points_at(station)
-    channel = match @divisions.get(station) {
-      some(division) => Channel.divided(points, division)
+    channel = match @banks.get(station) {
+      some(banks) => Channel.divided(points, banks)
       none => Channel.new(points)
     }
 
