@@ -5,8 +5,8 @@
 // The lower one's leg can then stand in for the others'.
 part proofs/bracket
 
-import ./channel { max_depth }
 import ./energy { Forcing, Reach }
+import ./geometry { max_depth }
 import ./legs { Leg, end_of, first_of }
 import ./lookout { Upset }
 import ./order { Span }
@@ -388,12 +388,12 @@ fn Bracket.depth_errors(self, sections: [Section]) -> List<Int>? {
 // energies can be below and above its own beforehand.
 fn Bracket.spread_across(self, sections: [Section], upset: Upset, below: Int, above: Int) -> Int? {
   end = try upset.end
-  downstream = sections[upset.first - 1].channel
+  downstream = sections[upset.first - 1].geometry
   var span = try Span.around(downstream, @forcing, upset.depth_before, below, above)
   var widest = 0
   for i in upset.first..end {
     reach = Reach.between(sections[i - 1], sections[i])
-    (next, spread) = try span.step_upstream(sections[i].channel, @forcing, reach)
+    (next, spread) = try span.step_upstream(sections[i].geometry, @forcing, reach)
     (span, widest) = (next, max(widest, spread))
   }
 

@@ -8,7 +8,7 @@ import ./traces { Trip }
 
 // Returns the bracket of the members whose water is lowest and highest after the mouth.
 fn bracket_of(sections: [Section], members: [Scenario]) -> Bracket {
-  var patrol = Patrol.new(Batch.at_sea(sections[0].channel, members), 0)
+  var patrol = Patrol.new(Batch.at_sea(sections[0].geometry, members), 0)
   patrol.walk(sections, 0, (_, _) => {})
   ranked = List
     .filled_by(members.size, n => patrol.batch.progress(n))

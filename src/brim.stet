@@ -1,6 +1,6 @@
 // What a section is like when it's full to the brim, which is its lower dike top. This goes by the
 // surveyed points alone, so banks can't change it.
-import ./channel { Point }
+import ./geometry { Point }
 import ./units { Elevation, million }
 
 const centimeter = million / 100
@@ -24,7 +24,7 @@ pub spec fn has_divide(points: [Point], brim: Int) -> Bool {
 }
 
 // Returns the area of all the water over its greatest depth, to the nearest centimeter. This uses
-// whole numbers and not the channel's floats, so that an exact half always goes up.
+// whole numbers and not the geometry's floats, so that an exact half always goes up.
 pub fn mean_width(points: [Point], brim: Elevation) -> Int {
   var twice_area: i128 = 0, height = 0
   for i in 1..points.size {

@@ -1,5 +1,5 @@
 import sim
-import ./channel { Channel }
+import ./geometry { Geometry }
 import ./shapes { any_points, micro, points_of, rectangle }
 
 // Takes the points' heights. They're a meter apart, and the brim is at 3.
@@ -29,7 +29,7 @@ test "the widest and deepest section has a mean width" {
 
 test "it has the area that the solvers use" (_seed: u8) {
   points = any_points(-3.0)
-  (channel, height) = (Channel.new(points), 1 + Sim.below(8_000_000))
-  width = channel.band_at(height).wetted_at(height).area / units.to_float(height)
-  expect (F64(mean_width(points, channel.bed + height)) - 100.0 * width).abs() <= 0.500001
+  (geometry, height) = (Geometry.new(points), 1 + Sim.below(8_000_000))
+  width = geometry.band_at(height).wetted_at(height).area / units.to_float(height)
+  expect (F64(mean_width(points, geometry.bed + height)) - 100.0 * width).abs() <= 0.500001
 }

@@ -1,7 +1,7 @@
 // Takes scenarios from the sea to the last section, side by side in the lanes.
-import ./channel { to_depth }
 import ./energy { Forcing }
 import ./evidence { is_profile, is_run }
+import ./geometry { to_depth }
 import ./lanes { Batch, width }
 import ./plain { Step }
 import ./river { Scenario, Section, Stage }
@@ -39,7 +39,7 @@ pub fn Climb.new(sections: [Section], scenarios: [Scenario]) -> Climb {
   require sections.size > 0
   claim identical(result.sections, sections), result.scenarios == scenarios, result.count == 1
 
-  batch = Batch.at_sea(sections[0].channel, scenarios)
+  batch = Batch.at_sea(sections[0].geometry, scenarios)
   spec runs = range_list(0, batch.size).map(n => [batch.last_step(n)])
   Climb { sections, scenarios, batch, count: 1, runs: proof_only(runs) }
 }

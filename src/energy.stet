@@ -3,7 +3,7 @@
 //   level + V^2 / 2g  =  downstream energy + length * (n * Q / mean conveyance)^2
 //
 // Heights are in micrometers. Both solvers do their arithmetic here, so they get the same bits.
-import ./channel { Channel, Conveyance, Depth, Wetted, gravity }
+import ./geometry { Geometry, Conveyance, Depth, Wetted, gravity }
 import ./river { Scenario, Section }
 import ./units { million }
 
@@ -24,11 +24,11 @@ pub fn Forcing.of(scenario: Scenario) -> Forcing {
 pub data Handover { energy: F64, conveyance: F64 }
 
 // Starts from a depth that no balance gave: the sea's, or a flagged section's.
-pub fn Handover.at(channel: Channel, forcing: Forcing, depth: Depth) -> Handover {
-  area = channel.band_at(depth).wetted_at(depth).area
+pub fn Handover.at(geometry: Geometry, forcing: Forcing, depth: Depth) -> Handover {
+  area = geometry.band_at(depth).wetted_at(depth).area
   Handover {
     energy: F64(depth) + head_per_velocity_squared * forcing.flow_squared / (area * area),
-    conveyance: channel.conveyance_at(depth),
+    conveyance: geometry.conveyance_at(depth),
   }
 }
 
@@ -38,7 +38,7 @@ pub data Reach { length: F64, bed_rise: F64 }
 pub fn Reach.between(downstream: Section, upstream: Section) -> Reach {
   Reach {
     length: F64(upstream.station - downstream.station),
-    bed_rise: F64(upstream.channel.bed - downstream.channel.bed),
+    bed_rise: F64(upstream.geometry.bed - downstream.geometry.bed),
   }
 }
 

@@ -1,20 +1,20 @@
 // The proof of rule 1 in NOTES.md takes `can_trust` as given, so these try it, on depths where it's
 // tightest.
 import sim
-import ./channel { max_depth }
-import ./shapes { any_river, any_scenario, rectangle, scenario, section }
+import ./geometry { max_depth }
 import ./river { Scenario, Section }
+import ./shapes { any_river, any_scenario, rectangle, scenario, section }
 
 // Returns how many of the depths seemed to be the lowest.
 fn expect_trustworthy(sections: [Section], chosen: Scenario) -> Int {
-  (channel, forcing) = (sections[1].channel, Forcing.of(chosen))
+  (geometry, forcing) = (sections[1].geometry, Forcing.of(chosen))
   reach = Reach.between(sections[0], sections[1])
-  below = plain.start_at_sea(sections[0].channel, forcing, chosen.sea).handover
+  below = plain.start_at_sea(sections[0].geometry, forcing, chosen.sea).handover
   (balance, ranges) =
-    (Balance.new(forcing, reach, below), plain.slow_ranges(channel, forcing.flow_squared))
-  var places: List<Int> = [plain.step_upstream(channel, forcing, reach, below).stage.depth]
+    (Balance.new(forcing, reach, below), plain.slow_ranges(geometry, forcing.flow_squared))
+  var places: List<Int> = [plain.step_upstream(geometry, forcing, reach, below).stage.depth]
   for range in ranges { places.extend([range.low, range.high]) }
-  for i in 0..channel.bands.size { places.push(channel.band(i).bottom) }
+  for i in 0..geometry.bands.size { places.push(geometry.band(i).bottom) }
   slow_from = if ranges.last() is some(top) and top.high == max_depth {
     top.low
   } else {
@@ -23,12 +23,12 @@ fn expect_trustworthy(sections: [Section], chosen: Scenario) -> Int {
 
   var lowest_count = 0
   for depth in places.flat_map(place => [-2, -1, 0, 1, 2].filter_map(by => Depth.of(place + by))) {
-    index = channel.band_index(F64(depth))
-    if channel.slow_limits[..=index].all(limit => forcing.flow_squared >= F64(limit)) { continue }
-    trial = trial_at(channel, balance, depth)
+    index = geometry.band_index(F64(depth))
+    if geometry.slow_limits[..=index].all(limit => forcing.flow_squared >= F64(limit)) { continue }
+    trial = trial_at(geometry, balance, depth)
     if trial.froude_squared < max_froude_squared { expect slow_from <= depth }
-    if depth > channel.band(index).bottom and trial.terms.is_surely_lowest() {
-      expect slow_from < depth and not has_enough(channel, balance, depth - 1)
+    if depth > geometry.band(index).bottom and trial.terms.is_surely_lowest() {
+      expect slow_from < depth and not has_enough(geometry, balance, depth - 1)
       expect trial.terms.surplus <= 1.0
       lowest_count += 1
     }

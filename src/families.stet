@@ -73,7 +73,7 @@ pub fn solve(inquiry: Inquiry, families: [Family]) -> List<Solved> {
 
 // Near the sea, it's scenarios with the same sea level that have similar water.
 fn solve_mouths(inquiry: Inquiry, families: [Family]) -> List<List<Member>> {
-  channel = inquiry.sections[0].channel
+  geometry = inquiry.sections[0].geometry
   var all = families.map(_ => List<Member>())
   for f, edit members in all { members.reserve(families[f].seas.size) }
   for turn in 0..(families.map(family => family.seas.size).max() else 0) {
@@ -84,7 +84,7 @@ fn solve_mouths(inquiry: Inquiry, families: [Family]) -> List<List<Member>> {
       // Seas that are too low for slow flow all give the very same water.
       if all[f].last() is some(last)
           and last.mouth.flagged & 1 != 0
-          and not plain.is_slow_at_sea(channel, last.progress.forcing, sea) {
+          and not plain.is_slow_at_sea(geometry, last.progress.forcing, sea) {
         all[f].push(last)
       } else {
         taking_part.push(f)
@@ -92,7 +92,7 @@ fn solve_mouths(inquiry: Inquiry, families: [Family]) -> List<List<Member>> {
       }
     }
 
-    var patrol = Patrol.new(Batch.at_sea(channel, scenarios), inquiry.required)
+    var patrol = Patrol.new(Batch.at_sea(geometry, scenarios), inquiry.required)
     patrol.walk(inquiry.sections, 0, (_, _) => {})
     for n, f in taking_part {
       all[f].push(Member { progress: patrol.batch.progress(n), mouth: patrol.leg(n) })

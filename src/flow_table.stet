@@ -42,7 +42,7 @@ fn add_rows(
     page.extend(head)
     stations.add_run(i, i + 1, edit page)
     units.add_millimeters(edit page, readings.level_millimeters(sections[i], stage))
-    for share in shares.part_flows(sections[i].channel, stage.depth, scenario.flow) {
+    for share in shares.part_flows(sections[i].geometry, stage.depth, scenario.flow) {
       page.push(',')
       units.add_text(edit page, share)
     }

@@ -1,8 +1,8 @@
 // Predicts each lane's depth at the next section, in single precision, which fits twice as many
 // lanes in a vector. It's right to the micrometer about 98 times in 100. Every prediction is
 // checked, so nothing here has to be exact, or even finite.
-import ./channel { BandShape, is_whole, whole_above }
 import ./energy { Forcing, Handover, Reach, head_per_velocity_squared }
+import ./geometry { BandShape, is_whole, whole_above }
 import ./lanes { Row, each_lane, width }
 import ./seats { Seats }
 import ./sketch { Sketch }
@@ -151,7 +151,7 @@ inline fn Forecast.draft(self, seats: Seats) -> Draft {
   draft
 }
 
-// Returns x^(-1/3) to within 4%, as channel.rough_root does.
+// Returns x^(-1/3) to within 4%, as geometry.rough_root does.
 inline fn rough_root(x: F32) -> F32 {
   F32.from_bits(0x54a2_0000 -% ((if x > 0.0 { x } else { 0.0 }).bits() >> 16) *% 0x5555)
 }

@@ -12,13 +12,13 @@ part proofs/lanes
 import masks
 import cpu/simd
 import cpu/simd512
-import ./channel {
-  Channel, Depth, PackedBand, Wetted, bottoms_rise, closer_root, depth_in, final_root, is_depth,
-  is_whole, rough_root, to_depth,
-}
 import ./energy { Balance, Forcing, Handover, Reach }
 import ./evidence { is_plain_step, lane_trial }
 import ./forecast { Forecast }
+import ./geometry {
+  Geometry, Depth, PackedBand, Wetted, bottoms_rise, closer_root, depth_in, final_root, is_depth,
+  is_whole, rough_root, to_depth,
+}
 import ./plain { Step }
 import ./river { Scenario, Section, Stage }
 import ./search { Search }
@@ -69,14 +69,14 @@ pub data Progress { forcing: Forcing, depth: Depth, handover: Handover }
 
 pub fn Batch.new() -> Batch { Batch {} }
 
-// Solves the first section, whose channel this is.
-pub fn Batch.at_sea(channel: Channel, scenarios: [Scenario]) -> Batch {
+// Solves the first section, whose geometry this is.
+pub fn Batch.at_sea(geometry: Geometry, scenarios: [Scenario]) -> Batch {
   claim result.size == scenarios.size
   claim every n in 0..scenarios.size {
     identical(result.forcing(n), Forcing.of(scenarios[n]))
       and identical(
         result.last_step(n),
-        plain.start_at_sea(channel, result.forcing(n), scenarios[n].sea),
+        plain.start_at_sea(geometry, result.forcing(n), scenarios[n].sea),
       )
   }
 
@@ -87,12 +87,12 @@ pub fn Batch.at_sea(channel: Channel, scenarios: [Scenario]) -> Batch {
       identical(batch.forcing(m), Forcing.of(scenarios[m]))
         and identical(
           batch.last_step(m),
-          plain.start_at_sea(channel, batch.forcing(m), scenarios[m].sea),
+          plain.start_at_sea(geometry, batch.forcing(m), scenarios[m].sea),
         )
     }
 
     forcing = Forcing.of(scenario)
-    step = plain.start_at_sea(channel, forcing, scenario.sea)
+    step = plain.start_at_sea(geometry, forcing, scenario.sea)
     batch.add(Progress { forcing, depth: step.stage.depth, handover: step.handover })
     if step.stage.is_flagged { batch.flagged.push(n) }
   }
@@ -161,7 +161,7 @@ pub fn Batch.step(edit self, sections: [Section], i: Size) {
     identical(@forcing(n), (old self).forcing(n))
       and is_plain_step(
         @last_step(n),
-        sections[i].channel,
+        sections[i].geometry,
         @forcing(n),
         Reach.between(sections[i - 1], sections[i]),
         (old self).last_step(n).handover,
@@ -169,22 +169,22 @@ pub fn Batch.step(edit self, sections: [Section], i: Size) {
   }
 
   spec before = @groups
-  (channel, reach) = (sections[i].channel, Reach.between(sections[i - 1], sections[i]))
-  next = sections[min(i + 1, sections.size - 1)].channel
-  sections[min(i + 2, sections.size - 1)].channel.prefetch_tables()
+  (geometry, reach) = (sections[i].geometry, Reach.between(sections[i - 1], sections[i]))
+  next = sections[min(i + 1, sections.size - 1)].geometry
+  sections[min(i + 2, sections.size - 1)].geometry.prefetch_tables()
   sections.prefetch(i + 4)
-  if channel.is_divided() {
-    guess_depths(edit @groups, channel, reach)
+  if geometry.is_divided() {
+    guess_depths(edit @groups, geometry, reach)
   } else {
-    try_forecasts(edit @groups, channel, next, reach, edit @seating)
+    try_forecasts(edit @groups, geometry, next, reach, edit @seating)
   }
 
   spec tried = @groups
   list_missed(@groups, edit @missed)
-  search_for(@groups, @missed, edit @searches, channel, reach)
-  settle_missed(edit @groups, @missed, @searches, edit @flagged, channel, reach)
-  prove every n in 0..@size { is_settled(@groups, before, @flagged, n, channel, reach) } by {
-    prove tried[n / width].is_tried(before[n / width], channel, reach)
+  search_for(@groups, @missed, edit @searches, geometry, reach)
+  settle_missed(edit @groups, @missed, @searches, edit @flagged, geometry, reach)
+  prove every n in 0..@size { is_settled(@groups, before, @flagged, n, geometry, reach) } by {
+    prove tried[n / width].is_tried(before[n / width], geometry, reach)
     prove has_bit(before[n / width].used, n % width)
     cases @missed.has(n)
   }
@@ -237,14 +237,14 @@ fn search_for(
   groups: [Lanes],
   missed: [Size],
   edit searches: List<Search>,
-  channel: Channel,
+  geometry: Geometry,
   reach: Reach,
 ) {
   proved require every n in missed {
     n < groups.size * width and is_whole(groups[n / width].depth[n % width])
   }
 
-  claim are_searched(searches, missed, groups, channel, reach)
+  claim are_searched(searches, missed, groups, geometry, reach)
 
   vectors = missed.size.ceil_div(search.width)
   while searches.size < vectors { searches.push(Search.new()) }
@@ -262,7 +262,7 @@ fn search_for(
     searches[j / search.width].load(j % search.width, lanes.balance(k, reach), lanes.depth[k])
   }
 
-  search.run(edit searches[..vectors], missed.size, channel)
+  search.run(edit searches[..vectors], missed.size, geometry)
 }
 
 // Takes each search's answer, or else the plain solver's.
@@ -271,21 +271,21 @@ fn settle_missed(
   missed: [Size],
   searches: [Search],
   edit flagged: List<Size>,
-  channel: Channel,
+  geometry: Geometry,
   reach: Reach,
 ) {
-  proved require is_rising(missed), are_searched(searches, missed, groups, channel, reach)
+  proved require is_rising(missed), are_searched(searches, missed, groups, geometry, reach)
   claim groups.size == (old groups).size,
     every g in 0..groups.size { groups[g].used == (old groups)[g].used }
   claim every n in flagged { missed.has(n) }
-  claim every n in missed { is_settled(groups, old groups, flagged, n, channel, reach) }
+  claim every n in missed { is_settled(groups, old groups, flagged, n, geometry, reach) }
   claim every n in 0..groups.size * width { missed.has(n) or is_untouched(groups, old groups, n) }
 
   flagged.clear()
   for j, n in missed {
     invariant every m in flagged { missed[..j].has(m) }
     invariant every done in 0..j {
-      is_settled(groups, old groups, flagged, missed[done], channel, reach)
+      is_settled(groups, old groups, flagged, missed[done], geometry, reach)
     }
 
     invariant every m in 0..groups.size * width {
@@ -297,7 +297,7 @@ fn settle_missed(
       n % width,
       searches[j / search.width],
       j % search.width,
-      channel,
+      geometry,
       reach,
     )
     if is_flagged { flagged.push(n) }
@@ -310,17 +310,17 @@ inline fn Lanes.settle(
   k: Int,
   searched: Search,
   j: Int,
-  channel: Channel,
+  geometry: Geometry,
   reach: Reach,
 ) -> Bool {
   require 0 <= k < width, 0 <= j < search.width
-  proved require searched.is_sound(j, channel, @balance(k, reach))
-  claim @used == old @used, @is_solved(old self, k, result, channel, reach)
+  proved require searched.is_sound(j, geometry, @balance(k, reach))
+  claim @used == old @used, @is_solved(old self, k, result, geometry, reach)
   claim every other in 0..width { other == k or @is_same_in(old self, other) }
 
   if searched.answer(j) is some((depth, handover)) {
     proof evidence.is_pinned_down(
-      channel,
+      geometry,
       @forcing(k),
       reach,
       @handover(k),
@@ -331,7 +331,7 @@ inline fn Lanes.settle(
     return false
   }
 
-  step = plain.step_upstream(channel, @forcing(k), reach, @handover(k))
+  step = plain.step_upstream(geometry, @forcing(k), reach, @handover(k))
   @resume_from(k, F64(step.stage.depth), step.handover)
   step.stage.is_flagged
 }
@@ -386,13 +386,13 @@ inline fn Lanes.resume_from(edit self, k: Int, depth: F64, handover: Handover) {
 }
 
 // Marks every lane as missed, with a first guess as its depth.
-simd fn guess_depths(edit groups: [Lanes], channel: Channel, reach: Reach) {
+simd fn guess_depths(edit groups: [Lanes], geometry: Geometry, reach: Reach) {
   claim groups.size == (old groups).size
-  claim every g in 0..groups.size { groups[g].is_tried((old groups)[g], channel, reach) }
+  claim every g in 0..groups.size { groups[g].is_tried((old groups)[g], geometry, reach) }
 
   simd512.enable()
   for edit lanes in groups {
-    lanes.forecast.guess(channel.sketch, reach)
+    lanes.forecast.guess(geometry.sketch, reach)
     lanes.forecast.round_up(edit lanes.depth)
     lanes.missed = lanes.used
   }
@@ -402,14 +402,14 @@ simd fn guess_depths(edit groups: [Lanes], channel: Channel, reach: Reach) {
 // Those keep their handovers, and have the forecast as their depth. `next` is only prefetched.
 simd fn try_forecasts(
   edit groups: [Lanes],
-  channel: Channel,
-  next: Channel,
+  geometry: Geometry,
+  next: Geometry,
   reach: Reach,
   edit seats: Seats,
 ) {
-  proved require not channel.is_divided()
+  proved require not geometry.is_divided()
   claim groups.size == (old groups).size
-  claim every g in 0..groups.size { groups[g].is_tried((old groups)[g], channel, reach) }
+  claim every g in 0..groups.size { groups[g].is_tried((old groups)[g], geometry, reach) }
 
   simd.enable_gathers()
   simd512.enable()
@@ -417,26 +417,26 @@ simd fn try_forecasts(
   for edit lanes in groups {
     invariant every g in 0..groups.size { groups[g].is_before((old groups)[g]) }
 
-    lanes.forecast.guess(channel.sketch, reach)
+    lanes.forecast.guess(geometry.sketch, reach)
   }
 
   first = groups.first() else return
 
   // The first lane tends to have the lowest water.
-  lowest = next.sketch.find_band(first.forecast.depth[0] - F32(next.bed - channel.bed)) - 2
+  lowest = next.sketch.find_band(first.forecast.depth[0] - F32(next.bed - geometry.bed)) - 2
   for g, edit lanes in groups {
     // Each earlier group's lanes are solved, or are marked as missed.
-    invariant every done in 0..g { groups[done].is_tried((old groups)[done], channel, reach) }
+    invariant every done in 0..g { groups[done].is_tried((old groups)[done], geometry, reach) }
     invariant every later in g..groups.size { groups[later].is_before((old groups)[later]) }
 
     for above in 0..4 { next.bands.prefetch(lowest + 4 * g + above) }
     seats.move(
-      channel, lanes.forecast.depth, lanes.used, lanes.flow_squared, lanes.most_flow_squared,
+      geometry, lanes.forecast.depth, lanes.used, lanes.flow_squared, lanes.most_flow_squared,
     )
     lanes.forecast.refine(seats, reach, lanes.energy, edit lanes.depth)
     spec refined = lanes
     lanes.check_depths(seats, reach)
-    proof checks_suffice(lanes, refined, (old groups)[g], seats, channel, reach)
+    proof checks_suffice(lanes, refined, (old groups)[g], seats, geometry, reach)
   }
 }
 

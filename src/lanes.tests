@@ -83,7 +83,7 @@ test "the forecasts of an ordinary river nearly all hit, and the search solves t
   sections = lowland_river(61, 100.0)
   sea = each(4.0, 7.0)
   scenarios = List.filled_by(width, k => scenario(12.0 * F64(k), sea))
-  var batch = Batch.at_sea(sections[0].channel, scenarios), misses = 0
+  var batch = Batch.at_sea(sections[0].geometry, scenarios), misses = 0
   for i in 1..sections.size {
     batch.step(sections, i)
     misses += batch.missed.size
@@ -100,7 +100,7 @@ test "the search solves every lane of an ordinary river that has banks" {
   sections = lowland_river(21, 100.0, has_banks: true)
   sea = each(4.0, 7.0)
   scenarios = List.filled_by(width, k => scenario(12.0 * F64(k), sea))
-  var batch = Batch.at_sea(sections[0].channel, scenarios)
+  var batch = Batch.at_sea(sections[0].geometry, scenarios)
   for i in 1..sections.size {
     batch.step(sections, i)
     for j in 0..width {
@@ -112,17 +112,17 @@ test "the search solves every lane of an ordinary river that has banks" {
 // A lane's forecast is only as good as what it's fed, so this feeds the check directly.
 test "no depth is accepted but the plain solver's" (_seed: u8) {
   (sections, _) = any_river(2)
-  (channel, reach) = (sections[1].channel, Reach.between(sections[0], sections[1]))
+  (geometry, reach) = (sections[1].geometry, Reach.between(sections[0], sections[1]))
   chosen = any_scenario()
   answer = plain.profile(sections, chosen)[1]
-  var lanes = copy Batch.at_sea(sections[0].channel, List.filled(width, chosen)).groups[0]
+  var lanes = copy Batch.at_sea(sections[0].geometry, List.filled(width, chosen)).groups[0]
   var seating = Seats.new(), seat_depths = [F32(0); width]
   for k in 0..width {
     lanes.depth[k] = F64(if k < 9 { answer.depth + k - 4 } else { Sim.below(8_000_000) })
     seat_depths[k] = F32(lanes.depth[k])
   }
 
-  seating.move(channel, seat_depths, lanes.used, lanes.flow_squared, lanes.most_flow_squared)
+  seating.move(geometry, seat_depths, lanes.used, lanes.flow_squared, lanes.most_flow_squared)
   lanes.check_depths(seating, reach)
   for k in 0..width {
     if (lanes.missed >> k) & 1 == 0 {
@@ -139,7 +139,7 @@ test "results come back in the scenarios' own order" (_seed: u8) {
 test "scenarios carry on in another batch, and when later ones are dropped" (_seed: u8) {
   (sections, _) = any_river(4)
   scenarios = List.filled_by(70, _ => any_scenario())
-  var first = Batch.at_sea(sections[0].channel, scenarios), second = Batch.new()
+  var first = Batch.at_sea(sections[0].geometry, scenarios), second = Batch.new()
   first.step(sections, 1)
   for n in reverse 0..70 { second.add(first.progress(n)) }
   second.step(sections, 2)

@@ -1,5 +1,5 @@
 // Cuts some ground into horizontal layers, and works out the shape of the water in each.
-import ./channel { BandShape, Point, Wetted }
+import ./geometry { BandShape, Point, Wetted }
 import ./units { Distance, Elevation, million }
 
 // A place on the ground. Its height is in micrometers above the bed, and needn't be whole.

@@ -5,9 +5,9 @@
 part proofs/legs
 
 import cpu/simd512
-import ./channel { Depth, depth_in, is_depth, max_depth, to_depth }
 import ./energy { Reach }
 import ./evidence { is_plain_step }
+import ./geometry { Depth, depth_in, is_depth, max_depth, to_depth }
 import ./lanes { Batch, Lanes, Row, each_lane, smaller, width }
 import ./plain { Step }
 import ./river { Section }

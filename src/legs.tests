@@ -10,7 +10,7 @@ test "the legs cover a river, and each lies within one word" (size: u8) {
 test "a leg says how close it came to other findings" {
   dikes = [1.6, 1.5003, 0.998, 0.999]
   sections = List.filled_by(4, i => section(F64(i), rectangle(10.0, 0.0), dike: dikes[i]))
-  var patrol = Patrol.new(Batch.at_sea(sections[0].channel, [scenario(0.0, 1.0)]), 500_000)
+  var patrol = Patrol.new(Batch.at_sea(sections[0].geometry, [scenario(0.0, 1.0)]), 500_000)
   patrol.walk(sections, 0, (_, _) => {})
   expect patrol.leg(0) == Leg {
     clearance: -2000,

@@ -3,8 +3,8 @@
 // One test of the least depth and the greatest forcing usually clears a whole batch. If it doesn't,
 // the lanes are halved until it does.
 import cpu/simd512
-import ./channel { Depth, to_depth }
 import ./energy { Forcing, Reach }
+import ./geometry { Depth, to_depth }
 import ./lanes { Batch, Lanes, Row, smaller, width }
 import ./order
 import ./river { Section }
@@ -90,8 +90,8 @@ fn are_calm(sections: [Section], i: Size, forcing: Forcing, before: F64, now: F6
   (downstream, upstream) = (sections[i - 1], sections[i])
   reach = Reach.between(downstream, upstream)
   order.is_calm(
-    downstream.channel,
-    upstream.channel,
+    downstream.geometry,
+    upstream.geometry,
     reach,
     forcing,
     to_depth(before),

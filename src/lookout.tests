@@ -6,7 +6,7 @@ test "the upsets are the steps that aren't calm, until patience runs out" (_seed
   (sections, _) = any_river(6, has_banks: each(false, true))
   scenarios = List.filled_by(70 - Sim.below(70), _ => any_scenario())
   patience = Sim.below(6)
-  var batch = Batch.at_sea(sections[0].channel, scenarios), lookout = Lookout.new(batch, patience)
+  var batch = Batch.at_sea(sections[0].geometry, scenarios), lookout = Lookout.new(batch, patience)
   for i in 1..6 {
     batch.step(sections, i)
     lookout.observe(batch, sections, i)

@@ -2,9 +2,9 @@
 import cli
 import io
 import system
-import ./channel { Point }
 import ./families
 import ./flow_table
+import ./geometry { Point }
 import ./lanes
 import ./profile_table
 import ./quick_survey

@@ -1,6 +1,6 @@
 // A textbook model of the river, in meters. It works straight from the surveyed points, and calls
 // none of the program's code.
-import ./channel { Point }
+import ./geometry { Point }
 import ./parts { Banks }
 import ./river { Scenario }
 

@@ -14,8 +14,8 @@
 // - If it's shallower upstream and no deeper downstream, it gains at least as much from friction.
 // - If it's shallower upstream but deeper downstream, premise B makes up for the friction.
 // By premise A it's then at most 2 * (slack + 1) shallower, and isn't flagged.
-import ./channel { Channel, Depth, gravity, max_depth }
 import ./energy { Balance, Forcing, Handover, Reach }
+import ./geometry { Geometry, Depth, gravity, max_depth }
 import ./plain
 
 // The premises have to hold from this many micrometers below a scenario's depths.
@@ -23,8 +23,8 @@ pub const margin = 20_000
 
 // A calm step is also calm with more depth, less flow or less friction.
 pub fn is_calm(
-  downstream: Channel,
-  upstream: Channel,
+  downstream: Geometry,
+  upstream: Geometry,
   reach: Reach,
   forcing: Forcing,
   depth_before: Depth,
@@ -43,7 +43,7 @@ pub fn is_calm(
     return loss * most_divided_widening(downstream, low_before) <= 1.0
   }
 
-  // In one channel, the widening is the width over the area.
+  // In a section that isn't divided, the widening is the width over the area.
   width = downstream.full_width()
   most_widening_cubed = width * width * gravity / slow_limit
   loss * loss * loss * most_widening_cubed <= 1.0
@@ -55,15 +55,15 @@ pub fn is_calm(
 // A part's perimeter is at least its width. So its conveyance K grows by at most
 // 5/3 * K^(2/5) * (width / factor)^(3/5) in a meter. By Hölder's inequality, the same holds of the
 // sums over the parts, and the sum of the conveyances never falls.
-fn most_divided_widening(channel: Channel, depth: Depth) -> F64 {
+fn most_divided_widening(geometry: Geometry, depth: Depth) -> F64 {
   var weighted_width = 0.0
-  for part in channel.parts { weighted_width += part.weight * part.full_width() }
-  (weighted_width / quick_conveyance(channel, depth)).pow(0.6)
+  for part in geometry.parts { weighted_width += part.weight * part.full_width() }
+  (weighted_width / quick_conveyance(geometry, depth)).pow(0.6)
 }
 
-fn quick_conveyance(channel: Channel, depth: Depth) -> F64 {
-  index = channel.quick_band_index(depth)
-  channel.conveyance_in(index, F64(depth - channel.band(index).bottom)).value
+fn quick_conveyance(geometry: Geometry, depth: Depth) -> F64 {
+  index = geometry.quick_band_index(depth)
+  geometry.conveyance_in(index, F64(depth - geometry.band(index).bottom)).value
 }
 
 // Bounds on what any of several scenarios hands over at a section.
@@ -72,7 +72,7 @@ pub data Span { least: Handover, most: Handover }
 // Covers the scenarios that have up to `below` less energy than one at this depth, or up to `above`
 // more. Returns none unless premise A holds there.
 pub fn Span.around(
-  channel: Channel,
+  geometry: Geometry,
   forcing: Forcing,
   depth: Depth,
   below: Int,
@@ -80,17 +80,21 @@ pub fn Span.around(
 ) -> Span? {
   require 0 <= 2 * (below + 1) <= margin, above >= 0
 
-  if 2.0 * forcing.flow_squared >= channel.slow_limit_from(max(depth - margin, 0)) { return none }
-  var span =
-    Span.between(channel, forcing, depth - 2 * (below + 1), min(depth + 2 * (above + 1), max_depth))
-  energy = Handover.at(channel, forcing, depth).energy
+  if 2.0 * forcing.flow_squared >= geometry.slow_limit_from(max(depth - margin, 0)) { return none }
+  var span = Span.between(
+    geometry,
+    forcing,
+    depth - 2 * (below + 1),
+    min(depth + 2 * (above + 1), max_depth),
+  )
+  energy = Handover.at(geometry, forcing, depth).energy
   (span.least.energy, span.most.energy) = (energy - F64(below + 1), energy + F64(above))
   span
 }
 
 // The flow has to be slow from one depth to the other, unless they're the same.
-fn Span.between(channel: Channel, forcing: Forcing, low: Depth, high: Depth) -> Span {
-  (least, most) = (Handover.at(channel, forcing, low), Handover.at(channel, forcing, high))
+fn Span.between(geometry: Geometry, forcing: Forcing, low: Depth, high: Depth) -> Span {
+  (least, most) = (Handover.at(geometry, forcing, low), Handover.at(geometry, forcing, high))
 
   // The fractions cover rounding.
   Span {
@@ -102,19 +106,24 @@ fn Span.between(channel: Channel, forcing: Forcing, low: Depth, high: Depth) -> 
 // Takes any step, calm or not, by solving its two extremes. Returns the next span, and how far
 // apart the depths can be, or none if some of the scenarios might be flagged or jump to another
 // depth.
-pub fn Span.step_upstream(self, channel: Channel, forcing: Forcing, reach: Reach) -> (Span, Int)? {
+pub fn Span.step_upstream(
+  self,
+  geometry: Geometry,
+  forcing: Forcing,
+  reach: Reach,
+) -> (Span, Int)? {
   easiest = Balance.new(forcing, reach, Handover { ..@least, conveyance: @most.conveyance })
   hardest = Balance.new(forcing, reach, Handover { ..@most, conveyance: @least.conveyance })
-  ranges = plain.slow_ranges(channel, forcing.flow_squared)
+  ranges = plain.slow_ranges(geometry, forcing.flow_squared)
   for range in ranges {
     for end in [range.low, range.high] {
-      if plain.has_enough(channel, easiest, end) != plain.has_enough(channel, hardest, end) {
+      if plain.has_enough(geometry, easiest, end) != plain.has_enough(geometry, hardest, end) {
         return none
       }
     }
   }
 
-  low = plain.solve_balance(channel, forcing, easiest, ranges).stage.depth
-  high = plain.solve_balance(channel, forcing, hardest, ranges).stage.depth
-  (Span.between(channel, forcing, low, high), high - low)
+  low = plain.solve_balance(geometry, forcing, easiest, ranges).stage.depth
+  high = plain.solve_balance(geometry, forcing, hardest, ranges).stage.depth
+  (Span.between(geometry, forcing, low, high), high - low)
 }

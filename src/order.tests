@@ -6,14 +6,14 @@ import ./shapes {
 fn any_gap() -> Int { Sim.below(sim.one_of([3, 1000, 100_000, 4_000_000])) }
 
 // Returns one of the handovers that a solved depth can have.
-fn any_handover(channel: Channel, forcing: Forcing, depth: Depth) -> Handover {
-  full = Handover.at(channel, forcing, depth)
+fn any_handover(geometry: Geometry, forcing: Forcing, depth: Depth) -> Handover {
+  full = Handover.at(geometry, forcing, depth)
   Handover { ..full, energy: full.energy - sim.one_of([0.0, 0.5, 1.0]) }
 }
 
 test "deeper water stays at least as high across a calm step" (_seed: u8) {
   (sections, _) = any_river(2, has_banks: each(false, true))
-  (downstream, upstream) = (sections[0].channel, sections[1].channel)
+  (downstream, upstream) = (sections[0].geometry, sections[1].geometry)
   reach = Reach.between(sections[0], sections[1])
   forcing = Forcing.of(any_scenario())
 
@@ -34,7 +34,7 @@ test "deeper water stays at least as high across a calm step" (_seed: u8) {
 }
 
 test "a step isn't calm if it's fast, or if friction takes much of the depth" {
-  flume = Channel.new(rectangle(10.0, 0.0))
+  flume = Geometry.new(rectangle(10.0, 0.0))
   (flow, length, expected) = each((10.0, 100.0, true), (70.0, 1.0, false), (10.0, 9000.0, false))
   reach = Reach { length: F64(micro(length)), bed_rise: 0.0 }
   forcing = Forcing.of(scenario(flow, 0.0))
@@ -45,33 +45,33 @@ test "a divided section's conveyance grows no faster than its bound, at any dept
   _seed: u8,
 ) {
   points = any_points(0.0)
-  channel = Channel.divided(points, any_banks(points))
-  if not channel.is_divided() { return }
-  for index in 0..channel.bands.size {
-    depth = channel.band(index).bottom + 1 + Sim.below(sim.one_of([10, 10_000, 1_000_000]))
-    (here, next) = (channel.conveyance_at(depth), channel.conveyance_at(depth + 1))
-    most = most_divided_widening(channel, depth - sim.one_of([0, Sim.below(depth)]))
+  geometry = Geometry.divided(points, any_banks(points))
+  if not geometry.is_divided() { return }
+  for index in 0..geometry.bands.size {
+    depth = geometry.band(index).bottom + 1 + Sim.below(sim.one_of([10, 10_000, 1_000_000]))
+    (here, next) = (geometry.conveyance_at(depth), geometry.conveyance_at(depth + 1))
+    most = most_divided_widening(geometry, depth - sim.one_of([0, Sim.below(depth)]))
     expect here == 0.0 or (next / here).ln() <= 5.0 / 3.0 * most * 1.000001e-6
   }
 }
 
 // A looser bound would only cost time, so no answer would show it.
 test "that bound is one over the depth in a wide, flat section, whatever its factors" {
-  channel = Channel.divided(rectangle(1e5, 0.0), banks_at(2e4, 7e4, [0.1, 1.0, 100.0]))
-  expect 0.5 <= most_divided_widening(channel, micro(2.0)) < 0.5001
+  geometry = Geometry.divided(rectangle(1e5, 0.0), banks_at(2e4, 7e4, [0.1, 1.0, 100.0]))
+  expect 0.5 <= most_divided_widening(geometry, micro(2.0)) < 0.5001
 }
 
 // Near critical flow, the depth changes by nearly twice as much as the energy.
 test "a span starts with every depth whose energy is close enough" (_seed: u8) {
   (sections, _) = any_river(1, has_banks: each(false, true))
-  (channel, forcing) = (sections[0].channel, Forcing.of(any_scenario()))
+  (geometry, forcing) = (sections[0].geometry, Forcing.of(any_scenario()))
   (below, above) = (Sim.below(margin / 2 - 1), any_gap())
   for depth in 30_000..12_000_000 by 50_000 {
-    span = Span.around(channel, forcing, depth, below, above) else continue
-    own = any_handover(channel, forcing, depth).energy
+    span = Span.around(geometry, forcing, depth, below, above) else continue
+    own = any_handover(geometry, forcing, depth).energy
     for tenths in -20..=30 {
       other = any_handover(
-        channel,
+        geometry,
         forcing,
         depth + (if tenths < 0 { below } else { above }) * tenths / 10,
       )
@@ -86,16 +86,16 @@ test "a span starts with every depth whose energy is close enough" (_seed: u8) {
 
 test "a span holds every scenario that starts in it" (_seed: u8) {
   (sections, _) = any_river(4, has_banks: each(false, true))
-  (channel, forcing) = (sections[0].channel, Forcing.of(any_scenario()))
+  (geometry, forcing) = (sections[0].geometry, Forcing.of(any_scenario()))
   for _ in 0..10 {
     (depth, gap) = (Sim.below(8_000_000), any_gap())
-    var span = Span.around(channel, forcing, depth, 1, gap + 1) else continue
+    var span = Span.around(geometry, forcing, depth, 1, gap + 1) else continue
     var handovers =
-      [0, Sim.below(gap + 1), gap].map(more => any_handover(channel, forcing, depth + more))
+      [0, Sim.below(gap + 1), gap].map(more => any_handover(geometry, forcing, depth + more))
     for i in 1..sections.size {
       reach = Reach.between(sections[i - 1], sections[i])
-      (next, spread) = span.step_upstream(sections[i].channel, forcing, reach) else break
-      steps = handovers.map(each => plain.step_upstream(sections[i].channel, forcing, reach, each))
+      (next, spread) = span.step_upstream(sections[i].geometry, forcing, reach) else break
+      steps = handovers.map(each => plain.step_upstream(sections[i].geometry, forcing, reach, each))
       for step in steps {
         expect step.stage.is_flagged == steps[0].stage.is_flagged
         expect steps.all(other => other.stage.depth - step.stage.depth <= spread)

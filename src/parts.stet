@@ -1,6 +1,6 @@
 // Divides a cross-section at its two banks. The three *parts* are always in the same order: the
 // left floodplain, the main channel and the right floodplain.
-import ./channel { Band, BandShape, Conveyance, Depth, PackedBand, Point, to_depth }
+import ./geometry { Band, BandShape, Conveyance, Depth, PackedBand, Point, to_depth }
 import ./layers { Spot, Walls }
 import ./units { Distance, Elevation, Factor, million }
 

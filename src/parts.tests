@@ -1,5 +1,5 @@
 import sim
-import ./channel { Channel }
+import ./geometry { Geometry }
 import ./model
 import ./shapes { any_banks, any_points, banks_at, micro, points_of, rectangle }
 
@@ -7,8 +7,8 @@ fn is_close(a: F64, b: F64) -> Bool { (a - b).abs() <= 1e-9 * (1.0 + b.abs()) }
 
 // Takes each part's area and perimeter, with the water at this level.
 fn expect_parts(points: [Point], banks: Banks, level: F64, shapes: [(F64, F64); 3]) {
-  channel = Channel.divided(points, banks)
-  found = channel.part_conveyances(micro(level) - channel.bed)
+  geometry = Geometry.divided(points, banks)
+  found = geometry.part_conveyances(micro(level) - geometry.bed)
   for p, (area, perimeter) in shapes {
     own = if area > 0.0 { area * (area / perimeter).pow(2.0 / 3.0) } else { 0.0 }
     expect is_close(found[p], own / units.to_float(banks.factors[p]))
@@ -40,8 +40,8 @@ test "a face at the section's end is the main channel's, if there's no floodplai
 
 test "a bank between two points is on the straight ground, to less than a micrometer" {
   ramp = points_of([(0.0, 0.0), (3000.0, 0.000001)])
-  channel = Channel.divided(ramp, banks_at(1000.0, 2000.0, [1.0; 3]))
-  for p, conveyance in channel.part_conveyances(1) {
+  geometry = Geometry.divided(ramp, banks_at(1000.0, 2000.0, [1.0; 3]))
+  for p, conveyance in geometry.part_conveyances(1) {
     area = 1000.0 * [5.0, 3.0, 1.0][p] / 6e6
     expect (conveyance / (area * (area / 1000.0).pow(2.0 / 3.0)) - 1.0).abs() < 1e-9
   }
@@ -50,23 +50,23 @@ test "a bank between two points is on the straight ground, to less than a microm
 test "each part's conveyance is the textbook model's, and the section's is their sum" (_seed: u8) {
   points = any_points(-3.0)
   banks = any_banks(points)
-  channel = Channel.divided(points, banks)
+  geometry = Geometry.divided(points, banks)
   depth = 1 + Sim.below(8_000_000)
-  expected = model.part_conveyances(points, banks, units.to_float(channel.bed + depth))
-  expect is_close(channel.conveyance_at(depth), expected.sum())
-  if not channel.is_divided() { return }
-  for p, conveyance in channel.part_conveyances(depth) { expect is_close(conveyance, expected[p]) }
+  expected = model.part_conveyances(points, banks, units.to_float(geometry.bed + depth))
+  expect is_close(geometry.conveyance_at(depth), expected.sum())
+  if not geometry.is_divided() { return }
+  for p, conveyance in geometry.part_conveyances(depth) { expect is_close(conveyance, expected[p]) }
 }
 
 test "no part's conveyance falls as the water rises into a band" (_seed: u8) {
   points = any_points(0.0)
-  channel = Channel.divided(points, any_banks(points))
-  if not channel.is_divided() { return }
-  for index in 1..channel.bands.size {
-    bottom = channel.band(index).bottom
+  geometry = Geometry.divided(points, any_banks(points))
+  if not geometry.is_divided() { return }
+  for index in 1..geometry.bands.size {
+    bottom = geometry.band(index).bottom
     for rise in [0, 1, 1000] {
-      below = channel.part_conveyances(bottom - 1)
-      for p, above in channel.part_conveyances(bottom + rise) {
+      below = geometry.part_conveyances(bottom - 1)
+      for p, above in geometry.part_conveyances(bottom + rise) {
         expect above >= below[p] * (1.0 - 1e-12)
       }
     }
@@ -75,7 +75,7 @@ test "no part's conveyance falls as the water rises into a band" (_seed: u8) {
 
 test "banks don't change the whole section's area" (_seed: u8) {
   points = any_points(0.0)
-  (whole, divided) = (Channel.new(points), Channel.divided(points, any_banks(points)))
+  (whole, divided) = (Geometry.new(points), Geometry.divided(points, any_banks(points)))
   depth = Sim.below(8_000_000)
   area = whole.band_at(depth).wetted_at(depth).area
   expect divided.bed == whole.bed and is_close(divided.band_at(depth).wetted_at(depth).area, area)

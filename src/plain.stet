@@ -1,8 +1,8 @@
 // The plain solver, which defines the answer. It takes one scenario at a time, and only bisects.
 part proofs/plain
 
-import ./channel { Band, Channel, Depth, band_follows, band_is_found, max_depth }
 import ./energy { Balance, Forcing, Handover, Reach, Trial }
+import ./geometry { Band, Geometry, Depth, band_follows, band_is_found, max_depth }
 import ./river { Scenario, Section, Stage }
 import ./units { Elevation }
 
@@ -19,7 +19,7 @@ pub fn profile(sections: [Section], scenario: Scenario) -> List<Stage> {
   }
 
   forcing = Forcing.of(scenario)
-  var last = start_at_sea(sections[0].channel, forcing, scenario.sea)
+  var last = start_at_sea(sections[0].geometry, forcing, scenario.sea)
   var stages: List<Stage> = [last.stage]
   for i in 1..sections.size {
     invariant stages.size == i
@@ -30,7 +30,7 @@ pub fn profile(sections: [Section], scenario: Scenario) -> List<Stage> {
     }
 
     reach = Reach.between(sections[i - 1], sections[i])
-    last = step_upstream(sections[i].channel, forcing, reach, last.handover)
+    last = step_upstream(sections[i].geometry, forcing, reach, last.handover)
     stages.push(last.stage)
   }
 
@@ -42,113 +42,113 @@ pub spec fn is_chain(steps: [Step], sections: [Section], scenario: Scenario) -> 
   forcing = Forcing.of(scenario)
   steps.size == sections.size
     and steps.size > 0
-    and (if start_at_sea(sections[0].channel, forcing, scenario.sea) returns first {
+    and (if start_at_sea(sections[0].geometry, forcing, scenario.sea) returns first {
       identical(steps[0], first)
     })
     and every i in 1..steps.size {
       reach = Reach.between(sections[i - 1], sections[i])
-      if step_upstream(sections[i].channel, forcing, reach, steps[i - 1].handover) returns next {
+      if step_upstream(sections[i].geometry, forcing, reach, steps[i - 1].handover) returns next {
         identical(steps[i], next)
       }
     }
 }
 
 // The sea sets the level at the first section, unless it's too low for slow flow there.
-pub fn start_at_sea(channel: Channel, forcing: Forcing, sea: Elevation) -> Step {
-  claim result.stage.is_flagged or channel.bed + result.stage.depth == sea
+pub fn start_at_sea(geometry: Geometry, forcing: Forcing, sea: Elevation) -> Step {
+  claim result.stage.is_flagged or geometry.bed + result.stage.depth == sea
   claim result.stage.is_flagged
-    == (sea <= channel.bed or not is_slow(channel, forcing.flow_squared, sea - channel.bed))
+    == (sea <= geometry.bed or not is_slow(geometry, forcing.flow_squared, sea - geometry.bed))
 
   // A flag never puts the water below the sea.
-  claim if changes_once(channel, forcing.flow_squared) { channel.bed + result.stage.depth >= sea }
+  claim if changes_once(geometry, forcing.flow_squared) { geometry.bed + result.stage.depth >= sea }
 
-  if is_slow_at_sea(channel, forcing, sea) {
-    depth = sea - channel.bed
+  if is_slow_at_sea(geometry, forcing, sea) {
+    depth = sea - geometry.bed
     return Step {
       stage: Stage { depth, is_flagged: false },
-      handover: Handover.at(channel, forcing, depth),
+      handover: Handover.at(geometry, forcing, depth),
     }
   }
 
-  flagged(channel, forcing, highest_critical_depth(slow_ranges(channel, forcing.flow_squared)))
+  flagged(geometry, forcing, highest_critical_depth(slow_ranges(geometry, forcing.flow_squared)))
 }
 
-pub fn is_slow_at_sea(channel: Channel, forcing: Forcing, sea: Elevation) -> Bool {
-  depth = sea - channel.bed
-  depth > 0 and channel.band_at(depth).wetted_at(depth).is_slow(forcing.flow_squared)
+pub fn is_slow_at_sea(geometry: Geometry, forcing: Forcing, sea: Elevation) -> Bool {
+  depth = sea - geometry.bed
+  depth > 0 and geometry.band_at(depth).wetted_at(depth).is_slow(forcing.flow_squared)
 }
 
 // Finds the highest depth at which slow flow balances, rounded up to a micrometer.
 pub fn step_upstream(
-  channel: Channel,
+  geometry: Geometry,
   forcing: Forcing,
   reach: Reach,
   downstream: Handover,
 ) -> Step {
-  claim is_answer(result, channel, Balance.new(forcing, reach, downstream))
+  claim is_answer(result, geometry, Balance.new(forcing, reach, downstream))
 
   // Water that was short of energy would hide the overtopping here and upstream, even with a flag.
-  claim is_high_enough(result.stage, channel, Balance.new(forcing, reach, downstream))
+  claim is_high_enough(result.stage, geometry, Balance.new(forcing, reach, downstream))
 
   balance = Balance.new(forcing, reach, downstream)
-  solve_balance(channel, forcing, balance, slow_ranges(channel, forcing.flow_squared))
+  solve_balance(geometry, forcing, balance, slow_ranges(geometry, forcing.flow_squared))
 }
 
 // Takes the flow's `slow_ranges`.
 pub fn solve_balance(
-  channel: Channel,
+  geometry: Geometry,
   forcing: Forcing,
   balance: Balance,
   ranges: [Range],
 ) -> Step {
-  claim if are_slow_ranges(ranges, channel, balance.flow_squared) {
-    is_answer(result, channel, balance)
+  claim if are_slow_ranges(ranges, geometry, balance.flow_squared) {
+    is_answer(result, geometry, balance)
   }
 
-  claim is_high_enough(result.stage, channel, balance)
+  claim is_high_enough(result.stage, geometry, balance)
 
   for at, range in reverse ranges {
     // No higher range has a depth that balances.
-    invariant every later in at..ranges.size { not crosses(channel, balance, ranges[later]) }
+    invariant every later in at..ranges.size { not crosses(geometry, balance, ranges[later]) }
 
-    if has_enough(channel, balance, range.low) or not has_enough(channel, balance, range.high) {
+    if has_enough(geometry, balance, range.low) or not has_enough(geometry, balance, range.high) {
       continue
     }
 
-    depth = bisect(range, middle => has_enough(channel, balance, middle))
-    proof found_the_highest(channel, balance, ranges, at, depth)
+    depth = bisect(range, middle => has_enough(geometry, balance, middle))
+    proof found_the_highest(geometry, balance, ranges, at, depth)
     return Step {
       stage: Stage { depth, is_flagged: false },
-      handover: trial_at(channel, balance, depth).handover,
+      handover: trial_at(geometry, balance, depth).handover,
     }
   }
 
-  proof none_balances(channel, balance, ranges)
+  proof none_balances(geometry, balance, ranges)
 
   // The water passes through critical depth, unless the balance asks for more than any depth has.
   critical = highest_critical_depth(ranges)
   flagged(
-    channel,
+    geometry,
     forcing,
-    if has_enough(channel, balance, critical) { critical } else { max_depth },
+    if has_enough(geometry, balance, critical) { critical } else { max_depth },
   )
 }
 
-fn flagged(channel: Channel, forcing: Forcing, depth: Depth) -> Step {
+fn flagged(geometry: Geometry, forcing: Forcing, depth: Depth) -> Step {
   claim result.stage == Stage { depth, is_flagged: true }
 
-  Step { stage: Stage { depth, is_flagged: true }, handover: Handover.at(channel, forcing, depth) }
+  Step { stage: Stage { depth, is_flagged: true }, handover: Handover.at(geometry, forcing, depth) }
 }
 
-pub fn trial_at(channel: Channel, balance: Balance, depth: Depth) -> Trial {
-  index = channel.band_index(F64(depth))
-  band = channel.band(index)
-  conveyance = channel.conveyance_in(index, F64(depth - band.bottom))
+pub fn trial_at(geometry: Geometry, balance: Balance, depth: Depth) -> Trial {
+  index = geometry.band_index(F64(depth))
+  band = geometry.band(index)
+  conveyance = geometry.conveyance_in(index, F64(depth - band.bottom))
   balance.try_depth(F64(depth), band.wetted_at(depth), conveyance)
 }
 
-pub fn has_enough(channel: Channel, balance: Balance, depth: Depth) -> Bool {
-  trial_at(channel, balance, depth).terms.surplus >= 0.0
+pub fn has_enough(geometry: Geometry, balance: Balance, depth: Depth) -> Bool {
+  trial_at(geometry, balance, depth).terms.surplus >= 0.0
 }
 
 // Both ends are included.
@@ -156,14 +156,14 @@ pub data Range { low: Depth, high: Depth }
 
 // Returns the depths at which the flow is slow, in rising order. There can be several ranges, since
 // water that has just spread over a floodplain is shallow on average.
-pub fn slow_ranges(channel: Channel, flow_squared: F64) -> List<Range> {
-  claim are_slow_ranges(result, channel, flow_squared)
+pub fn slow_ranges(geometry: Geometry, flow_squared: F64) -> List<Range> {
+  claim are_slow_ranges(result, geometry, flow_squared)
 
   var ranges = List<Range>()
-  for i in 0..channel.bands.size {
-    invariant are_slow_below(ranges, channel, flow_squared, channel.depths_below(i))
+  for i in 0..geometry.bands.size {
+    invariant are_slow_below(ranges, geometry, flow_squared, geometry.depths_below(i))
 
-    part = slow_part(channel, i, flow_squared)
+    part = slow_part(geometry, i, flow_squared)
     if part is some(range) { join(edit ranges, range) }
   }
 
@@ -171,12 +171,12 @@ pub fn slow_ranges(channel: Channel, flow_squared: F64) -> List<Range> {
 }
 
 // Returns the depths in one band at which the flow is slow.
-fn slow_part(channel: Channel, index: Size, flow_squared: F64) -> Range? {
-  require index < channel.bands.size
-  claim is_slow_part(result, channel, flow_squared, channel.band(index))
+fn slow_part(geometry: Geometry, index: Size, flow_squared: F64) -> Range? {
+  require index < geometry.bands.size
+  claim is_slow_part(result, geometry, flow_squared, geometry.band(index))
 
-  band = channel.band(index)
-  proof band_has_its_depths(channel, index, flow_squared)
+  band = geometry.band(index)
+  proof band_has_its_depths(geometry, index, flow_squared)
   var range = Range { low: band.bottom, high: band.top }
   starts_slow = band.wetted_at(band.bottom).is_slow(flow_squared)
   ends_slow = band.wetted_at(band.top).is_slow(flow_squared)
@@ -225,34 +225,34 @@ fn bisect(range: Range, passes: fn(Depth) -> Bool) -> Depth {
   high
 }
 
-pub spec fn is_slow(channel: Channel, flow_squared: F64, depth: Depth) -> Bool {
+pub spec fn is_slow(geometry: Geometry, flow_squared: F64, depth: Depth) -> Bool {
   opaque
 
-  channel.band_at(depth).wetted_at(depth).is_slow(flow_squared)
+  geometry.band_at(depth).wetted_at(depth).is_slow(flow_squared)
 }
 
 // Slow flow balances within the micrometer below this depth.
-pub spec fn balances(channel: Channel, balance: Balance, depth: Depth) -> Bool {
+pub spec fn balances(geometry: Geometry, balance: Balance, depth: Depth) -> Bool {
   depth > 0
-    and is_slow(channel, balance.flow_squared, depth - 1)
-    and is_slow(channel, balance.flow_squared, depth)
-    and not has_enough(channel, balance, depth - 1)
-    and has_enough(channel, balance, depth)
+    and is_slow(geometry, balance.flow_squared, depth - 1)
+    and is_slow(geometry, balance.flow_squared, depth)
+    and not has_enough(geometry, balance, depth - 1)
+    and has_enough(geometry, balance, depth)
 }
 
 // Within a band, the flow changes between fast and slow at most once.
-pub spec fn changes_once(channel: Channel, flow_squared: F64) -> Bool {
+pub spec fn changes_once(geometry: Geometry, flow_squared: F64) -> Bool {
   opaque
 
-  every i in 0..channel.bands.size { changes_once_in(channel, flow_squared, channel.band(i)) }
+  every i in 0..geometry.bands.size { changes_once_in(geometry, flow_squared, geometry.band(i)) }
 }
 
-spec fn changes_once_in(channel: Channel, flow_squared: F64, band: Band) -> Bool {
+spec fn changes_once_in(geometry: Geometry, flow_squared: F64, band: Band) -> Bool {
   every high in band.bottom..band.top + 1 {
     every low in band.bottom..high {
-      if is_slow(channel, flow_squared, low) == is_slow(channel, flow_squared, high) {
+      if is_slow(geometry, flow_squared, low) == is_slow(geometry, flow_squared, high) {
         every depth in low..high {
-          is_slow(channel, flow_squared, depth) == is_slow(channel, flow_squared, high)
+          is_slow(geometry, flow_squared, depth) == is_slow(geometry, flow_squared, high)
         }
       }
     }
@@ -260,56 +260,56 @@ spec fn changes_once_in(channel: Channel, flow_squared: F64, band: Band) -> Bool
 }
 
 // While the flow is slow, water that has enough energy still has it a micrometer deeper.
-pub spec fn deeper_has_more(channel: Channel, balance: Balance) -> Bool {
+pub spec fn deeper_has_more(geometry: Geometry, balance: Balance) -> Bool {
   opaque
 
   every depth in 0..max_depth {
-    if is_slow(channel, balance.flow_squared, depth)
-        and is_slow(channel, balance.flow_squared, depth + 1)
-        and has_enough(channel, balance, depth) {
-      has_enough(channel, balance, depth + 1)
+    if is_slow(geometry, balance.flow_squared, depth)
+        and is_slow(geometry, balance.flow_squared, depth + 1)
+        and has_enough(geometry, balance, depth) {
+      has_enough(geometry, balance, depth + 1)
     }
   }
 }
 
 // What rule 2 in NOTES.md rests on. Both facts hold in exact arithmetic, and are tested in floats.
-pub spec fn is_regular(channel: Channel, balance: Balance) -> Bool {
-  changes_once(channel, balance.flow_squared) and deeper_has_more(channel, balance)
+pub spec fn is_regular(geometry: Geometry, balance: Balance) -> Bool {
+  changes_once(geometry, balance.flow_squared) and deeper_has_more(geometry, balance)
 }
 
-// Unless it's flagged, it's where the water first has enough energy. In a regular channel it's
+// Unless it's flagged, it's where the water first has enough energy. In a regular section it's
 // flagged exactly if no slow flow balances, and is otherwise the highest depth that does.
-pub spec fn is_answer(step: Step, channel: Channel, balance: Balance) -> Bool {
+pub spec fn is_answer(step: Step, geometry: Geometry, balance: Balance) -> Bool {
   Stage { depth, is_flagged } = step.stage
   (is_flagged
       or (depth > 0
-        and has_enough(channel, balance, depth)
-        and not has_enough(channel, balance, depth - 1)
-        and identical(step.handover, trial_at(channel, balance, depth).handover)))
-    and if is_regular(channel, balance) {
+        and has_enough(geometry, balance, depth)
+        and not has_enough(geometry, balance, depth - 1)
+        and identical(step.handover, trial_at(geometry, balance, depth).handover)))
+    and if is_regular(geometry, balance) {
       if is_flagged {
-        none_balance(channel, balance)
+        none_balance(geometry, balance)
       } else {
-        is_highest_balance(channel, balance, depth)
+        is_highest_balance(geometry, balance, depth)
       }
     } else {
       true
     }
 }
 
-spec fn is_high_enough(stage: Stage, channel: Channel, balance: Balance) -> Bool {
-  stage.depth == max_depth or has_enough(channel, balance, stage.depth)
+spec fn is_high_enough(stage: Stage, geometry: Geometry, balance: Balance) -> Bool {
+  stage.depth == max_depth or has_enough(geometry, balance, stage.depth)
 }
 
-pub spec fn none_balance(channel: Channel, balance: Balance) -> Bool {
+pub spec fn none_balance(geometry: Geometry, balance: Balance) -> Bool {
   opaque
 
-  every depth: Depth { not balances(channel, balance, depth) }
+  every depth: Depth { not balances(geometry, balance, depth) }
 }
 
-pub spec fn is_highest_balance(channel: Channel, balance: Balance, depth: Depth) -> Bool {
+pub spec fn is_highest_balance(geometry: Geometry, balance: Balance, depth: Depth) -> Bool {
   opaque
 
-  balances(channel, balance, depth)
-    and every other: Depth { other <= depth or not balances(channel, balance, other) }
+  balances(geometry, balance, depth)
+    and every other: Depth { other <= depth or not balances(geometry, balance, other) }
 }

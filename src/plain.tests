@@ -83,8 +83,8 @@ test "the higher of two slow solutions is taken" {
 }
 
 test "a sliver of fast flow inside a band is found" {
-  channel = Channel.new(points_of([(0.0, -2.9), (5.0, 1.0), (155.0, 3.1)]))
-  expect slow_ranges(channel, 900.0)
+  geometry = Geometry.new(points_of([(0.0, -2.9), (5.0, 1.0), (155.0, 3.1)]))
+  expect slow_ranges(geometry, 900.0)
     == [Range { low: 3_388_444, high: 4_054_977 }, Range { low: 4_068_248, high: max_depth }]
 }
 
@@ -135,10 +135,10 @@ test "each level is the textbook model's, rounded up to a micrometer" (_seed: u8
 }
 
 // Rounding matters most where something changes, so these depths crowd around those places.
-fn telling_depths(channel: Channel, ranges: [Range], answer: Depth) -> List<Depth> {
+fn telling_depths(geometry: Geometry, ranges: [Range], answer: Depth) -> List<Depth> {
   var places: List<Int> = [answer]
   for range in ranges { places.extend([range.low, range.high]) }
-  for i in 0..channel.bands.size { places.push(channel.band(i).bottom) }
+  for i in 0..geometry.bands.size { places.push(geometry.band(i).bottom) }
   for _ in 0..20 { places.push(Sim.below(9_000_000)) }
   places
     .flat_map(place => [-1000, -2, -1, 0, 1, 2, 1000].filter_map(by => Depth.of(place + by)))
@@ -148,20 +148,20 @@ fn telling_depths(channel: Channel, ranges: [Range], answer: Depth) -> List<Dept
 // The proof of rule 2 in NOTES.md takes `is_regular` as given.
 test "the ranges have the slow depths, and deeper water in one never has less energy" (_seed: u8) {
   (sections, _) = any_river(2, has_banks: each(false, true))
-  (chosen, channel) = (any_scenario(), sections[1].channel)
+  (chosen, geometry) = (any_scenario(), sections[1].geometry)
   (forcing, reach) = (Forcing.of(chosen), Reach.between(sections[0], sections[1]))
-  below = start_at_sea(sections[0].channel, forcing, chosen.sea).handover
+  below = start_at_sea(sections[0].geometry, forcing, chosen.sea).handover
   (balance, ranges) =
-    (Balance.new(forcing, reach, below), slow_ranges(channel, forcing.flow_squared))
-  answer = step_upstream(channel, forcing, reach, below).stage.depth
-  tried = telling_depths(channel, ranges, answer)
+    (Balance.new(forcing, reach, below), slow_ranges(geometry, forcing.flow_squared))
+  answer = step_upstream(geometry, forcing, reach, below).stage.depth
+  tried = telling_depths(geometry, ranges, answer)
   for depth in tried {
-    expect channel.band_at(depth).wetted_at(depth).is_slow(forcing.flow_squared)
+    expect geometry.band_at(depth).wetted_at(depth).is_slow(forcing.flow_squared)
       == ranges.any(range => range.low <= depth <= range.high)
   }
 
   for range in ranges {
     inside = tried.filter(depth => range.low <= depth <= range.high)
-    expect inside.map(depth => has_enough(channel, balance, depth)).is_sorted()
+    expect inside.map(depth => has_enough(geometry, balance, depth)).is_sorted()
   }
 }

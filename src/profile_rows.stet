@@ -40,7 +40,7 @@ pub fn Printer.new(sections: [Section]) -> Printer {
   var runs = List.filled(sections.size.ceil_div(run_size), Places {})
   for i, section in sections {
     edit places = runs[i / run_size]
-    text = "{units.text(section.station)},{units.text(section.channel.bed)},"
+    text = "{units.text(section.station)},{units.text(section.geometry.bed)},"
     places.cells[i % run_size][..text.size].copy_from(text)
     places.sizes[i % run_size] = u8(text.size)
     places.dikes[i % run_size] = readings.dike_millimeters(section)

@@ -13,7 +13,7 @@ fn plain_rows(sections: [Section], chosen: Scenario, required: Clearance) -> Tex
     if not sections[i].is_picked { continue }
     clearance = safety.clearance(sections[i], stage)
     chosen.add_cells(edit rows)
-    rows.extend("{units.text(sections[i].station)},{units.text(sections[i].channel.bed)},")
+    rows.extend("{units.text(sections[i].station)},{units.text(sections[i].geometry.bed)},")
     units.add_millimeters(edit rows, readings.level_millimeters(sections[i], stage))
     rows.push(',')
     units.add_millimeters(edit rows, readings.clearance_millimeters(clearance))

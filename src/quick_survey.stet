@@ -4,7 +4,7 @@ import csv
 import parallel
 import streams
 import system
-import ./channel { Point }
+import ./geometry { Point }
 import ./survey
 import ./units { Distance, Elevation }
 

@@ -2,9 +2,9 @@
 part proofs/readings
 
 import cpu/simd512
-import ./channel { Depth, depth_in, is_depth, max_depth }
 import ./climb { Climb }
 import ./evidence { is_profile }
+import ./geometry { Depth, depth_in, is_depth, max_depth }
 import ./lanes { Batch, Lanes, each_lane, width }
 import ./plain
 import ./river { Scenario, Section, Stage }
@@ -13,8 +13,8 @@ import ./units { Clearance, Elevation }
 
 // Levels are printed to the millimeter, and rounded toward danger.
 pub fn level_millimeters(section: Section, stage: Stage) -> Int {
-  claim result * 1000 >= section.channel.bed
-  claim 0 <= result * 1000 - (section.channel.bed + stage.depth) < 1000
+  claim result * 1000 >= section.geometry.bed
+  claim 0 <= result * 1000 - (section.geometry.bed + stage.depth) < 1000
 
   section.level(stage).ceil_div(1000)
 }
@@ -63,8 +63,8 @@ pub spec fn reads_as(
     :clear
   }
 
-  level >= section.channel.bed
-    and 0 <= level - (section.channel.bed + stage.depth) < 1000
+  level >= section.geometry.bed
+    and 0 <= level - (section.geometry.bed + stage.depth) < 1000
     and 0 <= safety.clearance(section, stage) - clearance < 1000
     and status_of(reading) == 2 * Int(state) + Int(stage.is_flagged)
 }
@@ -296,7 +296,7 @@ type Gauge { bed: F64, capacity: F64, dike: F64, limit: F64 }
 
 inline fn Gauge.new(section: Section, required: Clearance) -> Gauge {
   Gauge {
-    bed: F64(section.channel.bed),
+    bed: F64(section.geometry.bed),
     capacity: F64(section.capacity()),
     dike: F64(dike_millimeters(section)),
     limit: F64(section.capacity() - required),

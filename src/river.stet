@@ -1,11 +1,11 @@
 // What the solvers take and give.
-import ./channel { Channel, Depth }
+import ./geometry { Geometry, Depth }
 import ./units { Distance, Elevation, Flow, Roughness }
 
 // A river is a list of these, from the sea upstream. The station is the distance from the sea.
 pub data Section {
   station: Distance,
-  channel: Channel,
+  geometry: Geometry,
   left_dike: Elevation,
   right_dike: Elevation,
   is_picked: Bool = true,  // Every section is solved, but only a picked one's dikes are judged.
@@ -40,10 +40,10 @@ pub fn Section.brim(self) -> Elevation {
 }
 
 // Returns the greatest depth that both dikes hold.
-pub fn Section.capacity(self) -> Int { min(@left_dike, @right_dike) - @channel.bed }
+pub fn Section.capacity(self) -> Int { min(@left_dike, @right_dike) - @geometry.bed }
 
 pub fn Section.level(self, stage: Stage) -> Int {
-  claim result >= @channel.bed
+  claim result >= @geometry.bed
 
-  @channel.bed + stage.depth
+  @geometry.bed + stage.depth
 }

@@ -1,5 +1,5 @@
 // Judges a level profile against the picked sections' dikes. A flag counts wherever it is.
-import ./channel { max_depth }
+import ./geometry { max_depth }
 import ./river { Section, Stage }
 import ./units { Clearance, Flow }
 
@@ -172,7 +172,7 @@ fn weakest_stretch(sections: [Section], stages: [Stage], required: Clearance) ->
 
 // Whether the water is above the line that's `margin` below the top of either dike.
 pub spec fn reaches(section: Section, stage: Stage, margin: Int) -> Bool {
-  level = section.channel.bed + stage.depth
+  level = section.geometry.bed + stage.depth
   level + margin > section.left_dike or level + margin > section.right_dike
 }
 

@@ -9,12 +9,12 @@ part proofs/search
 import masks
 import cpu/simd
 import cpu/simd512
-import ./channel {
-  BandShape, Channel, Conveyance, Depth, PackedBand, Wetted, depth_in, fetch_bands, is_depth,
-  is_whole, max_depth, whole_above,
-}
 import ./energy { Balance, Handover, Trial }
 import ./evidence { is_above_short, is_enough, max_froude_squared }
+import ./geometry {
+  BandShape, Geometry, Conveyance, Depth, PackedBand, Wetted, depth_in, fetch_bands, is_depth,
+  is_whole, max_depth, whole_above,
+}
 import ./parts { Part }
 
 pub const width = 16
@@ -108,13 +108,13 @@ pub spec fn Search.guess(self, k: Int) -> F64 {
 }
 
 // If a lane has an answer, it has the evidence for it.
-pub spec fn Search.is_sound(self, k: Int, channel: Channel, balance: Balance) -> Bool {
+pub spec fn Search.is_sound(self, k: Int, geometry: Geometry, balance: Balance) -> Bool {
   require 0 <= k < width
 
   if @answer(k) is some((depth, handover)) {
     is_depth(depth)
-      and is_above_short(channel, balance, depth_in(depth))
-      and is_enough(channel, balance, depth_in(depth), handover)
+      and is_above_short(geometry, balance, depth_in(depth))
+      and is_enough(geometry, balance, depth_in(depth), handover)
   } else {
     true
   }
@@ -122,13 +122,13 @@ pub spec fn Search.is_sound(self, k: Int, channel: Channel, balance: Balance) ->
 
 // Solves the first `count` lanes. A round is one long chain of arithmetic, so the vectors take
 // turns at each part of it.
-pub simd fn run(edit searches: [Search], count: Size, channel: Channel) {
+pub simd fn run(edit searches: [Search], count: Size, geometry: Geometry) {
   require searches.size == count.ceil_div(width)
   claim searches.size == (old searches).size
   claim every i in 0..searches.size {
     every k in 0..width {
       if is_whole((old searches)[i].guess(k)) {
-        searches[i].is_sound(k, channel, (old searches)[i].balance_of(k))
+        searches[i].is_sound(k, geometry, (old searches)[i].balance_of(k))
       }
     }
   }
@@ -138,36 +138,36 @@ pub simd fn run(edit searches: [Search], count: Size, channel: Channel) {
   spec start = searches
   for i, edit lanes in searches { lanes.begin(min(count - i * width, width)) }
   for _ in 0..max_rounds {
-    invariant every j in 0..searches.size { searches[j].follows(start[j], channel) }
+    invariant every j in 0..searches.size { searches[j].follows(start[j], geometry) }
 
     for i, edit lanes in searches {
-      invariant every j in 0..searches.size { searches[j].follows(start[j], channel) }
-      invariant every j in 0..i { searches[j].is_seated(channel) }
+      invariant every j in 0..searches.size { searches[j].follows(start[j], geometry) }
+      invariant every j in 0..i { searches[j].is_seated(geometry) }
 
-      if lanes.strayed != 0 { lanes.find_bands(channel) }
+      if lanes.strayed != 0 { lanes.find_bands(geometry) }
     }
 
     for i, edit lanes in searches {
       invariant every j in 0..i {
-        searches[j].unsettled == 0 or searches[j].is_measured(channel)
+        searches[j].unsettled == 0 or searches[j].is_measured(geometry)
       }
 
-      if lanes.unsettled != 0 { lanes.measure(channel) }
+      if lanes.unsettled != 0 { lanes.measure(geometry) }
     }
 
     for i, edit lanes in searches {
       invariant every j in 0..searches.size {
-        searches[j].follows(start[j], channel) and searches[j].is_seated(channel)
+        searches[j].follows(start[j], geometry) and searches[j].is_seated(geometry)
       }
 
       invariant every j in i..searches.size {
-        searches[j].unsettled == 0 or searches[j].is_measured(channel)
+        searches[j].unsettled == 0 or searches[j].is_measured(geometry)
       }
 
       spec before = lanes
       if lanes.unsettled != 0 {
         lanes.step()
-        proof has_stepped(lanes, before, start[i], channel)
+        proof has_stepped(lanes, before, start[i], geometry)
       }
     }
 
@@ -176,10 +176,10 @@ pub simd fn run(edit searches: [Search], count: Size, channel: Channel) {
 
   prove every i in 0..searches.size {
     every k in 0..width {
-      if is_whole(start[i].guess(k)) { searches[i].is_sound(k, channel, start[i].balance_of(k)) }
+      if is_whole(start[i].guess(k)) { searches[i].is_sound(k, geometry, start[i].balance_of(k)) }
     }
   } by {
-    has_ended(searches[i], start[i], k, channel)
+    has_ended(searches[i], start[i], k, geometry)
   }
 }
 
@@ -197,16 +197,16 @@ inline fn Search.begin(edit self, count: Int) {
   @strayed = @unsettled
 }
 
-inline fn Search.find_bands(edit self, channel: Channel) {
+inline fn Search.find_bands(edit self, geometry: Geometry) {
   claim identical(self, Search { ..old self, index: @index, band: @band, slow_limit: @slow_limit })
-  claim @is_seated(channel)
+  claim @is_seated(geometry)
 
   var depths = [F32(0); width]
   for k in 0..width { depths[k] = F32(@depth[k] + 0.5) }
-  indexes = channel.sketch.find_bands(depths)
+  indexes = geometry.sketch.find_bands(depths)
   @index = indexes
-  for k in 0..width { @slow_limit[k] = channel.slow_limits[Int(indexes[k])] }
-  fetch_bands(channel.bands, indexes, edit @band)
+  for k in 0..width { @slow_limit[k] = geometry.slow_limits[Int(indexes[k])] }
+  fetch_bands(geometry.bands, indexes, edit @band)
 }
 
 inline fn Search.band_shape(self, k: Int) -> BandShape {
@@ -221,12 +221,12 @@ inline fn Search.is_in_band(self, k: Int) -> Bool {
   (@depth[k] >= @band[0][k]) & (@depth[k] <= @band[1][k])
 }
 
-inline fn Search.measure(edit self, channel: Channel) {
-  proved require @is_seated(channel)
+inline fn Search.measure(edit self, geometry: Geometry) {
+  proved require @is_seated(geometry)
   claim identical(self, Search { ..old self, measured: @measured })
-  claim @is_measured(channel)
+  claim @is_measured(geometry)
 
-  @measured = if channel.is_divided() { @measure_divided(channel) } else { @measure_whole() }
+  @measured = if geometry.is_divided() { @measure_divided(geometry) } else { @measure_whole() }
 }
 
 inline fn Search.measure_whole(self) -> Measured {
@@ -237,15 +237,15 @@ inline fn Search.measure_whole(self) -> Measured {
   measure_each(k => @band_shape(k).conveyance_above(@rise(k)))
 }
 
-inline fn Search.measure_divided(self, channel: Channel) -> Measured {
-  require channel.is_divided()
+inline fn Search.measure_divided(self, geometry: Geometry) -> Measured {
+  require geometry.is_divided()
   claim every k in 0..width {
-    identical(measure_in(result, k), channel.conveyance_in(Int(@index[k]), @rise(k)))
+    identical(measure_in(result, k), geometry.conveyance_in(Int(@index[k]), @rise(k)))
   }
 
-  left = @measure_part(channel.parts[0])
-  main = @measure_part(channel.parts[1])
-  right = @measure_part(channel.parts[2])
+  left = @measure_part(geometry.parts[0])
+  main = @measure_part(geometry.parts[1])
+  right = @measure_part(geometry.parts[2])
   measure_each(k => measure_in(left, k).plus(measure_in(main, k)).plus(measure_in(right, k)))
 }
 

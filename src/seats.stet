@@ -1,7 +1,7 @@
 // The band that each lane's depth is in, laid out so that a vector loads one field for many lanes.
-import ./channel { BandShape, Channel, PackedBand, bottoms_rise, fetch_bands }
 import ./evidence { is_within_limit }
 import ./forecast { RoughBand, RoughRow }
+import ./geometry { BandShape, Geometry, PackedBand, bottoms_rise, fetch_bands }
 import ./lanes { Row, each_lane, lanes_where, width }
 
 // A lane's top is negative if its flow isn't surely slow from that band's top upward, so that no
@@ -21,7 +21,7 @@ const none_shared = SharedBand { bottom: 0.0, top: 0.0, slow_limit: 0.0 }
 pub fn Seats.new() -> Seats { Seats {} }
 
 pub inline fn Seats.forget_section(edit self) {
-  claim every channel: Channel { @is_for(channel) }
+  claim every geometry: Geometry { @is_for(geometry) }
 
   @shared = none_shared
 }
@@ -40,32 +40,32 @@ pub inline fn Seats.rough_band(self, k: Int) -> RoughBand {
 // Seats the lanes whose bits are set in `used`. The others may get any band.
 pub inline fn Seats.move(
   edit self,
-  channel: Channel,
+  geometry: Geometry,
   depths: RoughRow,
   used: u64,
   flows_squared: Row,
   most_flow_squared: F64,
 ) {
-  proved require @is_for(channel), is_most(most_flow_squared, flows_squared)
-  claim @is_for(channel)
-  claim every k in 0..width { is_seat(@band(k), channel, flows_squared[k]) }
+  proved require @is_for(geometry), is_most(most_flow_squared, flows_squared)
+  claim @is_for(geometry)
+  claim every k in 0..width { is_seat(@band(k), geometry, flows_squared[k]) }
 
   if @shared.holds(depths, used, most_flow_squared) { return }
 
   // Try the first lane's band for all of them.
-  at = channel.sketch.find_band(depths[0])
-  band = channel.bands[at]
+  at = geometry.sketch.find_band(depths[0])
+  band = geometry.bands[at]
   @shared = SharedBand {
     bottom: F32(band[0]),
     top: F32(band[1]),
-    slow_limit: F64(channel.slow_limits[at]),
+    slow_limit: F64(geometry.slow_limits[at]),
   }
 
   if @shared.holds(depths, used, most_flow_squared) {
     @seat_together(band)
   } else {
     @shared = none_shared
-    @seat_apart(channel, channel.sketch.find_bands(depths), flows_squared, most_flow_squared)
+    @seat_apart(geometry, geometry.sketch.find_bands(depths), flows_squared, most_flow_squared)
   }
 
   @round_off()
@@ -98,27 +98,27 @@ inline fn SharedBand.holds(self, depths: RoughRow, used: u64, most_flow_squared:
 
 inline fn Seats.seat_apart(
   edit self,
-  channel: Channel,
+  geometry: Geometry,
   indexes: [u32; width],
   flows_squared: Row,
   most_flow_squared: F64,
 ) {
   proved require is_most(most_flow_squared, flows_squared)
   claim identical(@shared, old @shared)
-  claim every k in 0..width { is_seat(@band(k), channel, flows_squared[k]) } by {
-    bottoms_rise(channel, 0, Int(indexes[k]))
+  claim every k in 0..width { is_seat(@band(k), geometry, flows_squared[k]) } by {
+    bottoms_rise(geometry, 0, Int(indexes[k]))
   }
 
-  fetch_bands(channel.bands, indexes, edit @exact)
+  fetch_bands(geometry.bands, indexes, edit @exact)
   spec fetched = @exact
 
   // The slow limits rise with the bands, so one test usually serves for all of the lanes.
   var lowest = u32.max_value()
   for k in 0..width { lowest = min(lowest, indexes[k]) }
 
-  if most_flow_squared < F64(channel.slow_limits[Int(lowest)]) {
-    prove every k in 0..width { is_within_limit(channel, flows_squared[k], @exact[0][k]) } by {
-      bottoms_rise(channel, Int(lowest), Int(indexes[k]))
+  if most_flow_squared < F64(geometry.slow_limits[Int(lowest)]) {
+    prove every k in 0..width { is_within_limit(geometry, flows_squared[k], @exact[0][k]) } by {
+      bottoms_rise(geometry, Int(lowest), Int(indexes[k]))
     }
 
     return
@@ -127,7 +127,7 @@ inline fn Seats.seat_apart(
   for k, index in indexes {
     invariant every j in k..width { identical(@exact[1][j], fetched[1][j]) }
 
-    if flows_squared[k] >= F64(channel.slow_limits[Int(index)]) { @exact[1][k] = -1.0 }
+    if flows_squared[k] >= F64(geometry.slow_limits[Int(index)]) { @exact[1][k] = -1.0 }
   }
 }
 
@@ -146,18 +146,18 @@ pub spec fn Seats.band(self, k: Int) -> PackedBand {
   ]
 }
 
-// A seat has no depths, or else it's one of the channel's bands, and the flow is within its limit.
-pub spec fn is_seat(band: PackedBand, channel: Channel, flow_squared: F64) -> Bool {
+// A seat has no depths, or else it's one of the section's bands, and the flow is within its limit.
+pub spec fn is_seat(band: PackedBand, geometry: Geometry, flow_squared: F64) -> Bool {
   band[1] < band[0]
-    or (is_within_limit(channel, flow_squared, band[0])
-      and any b in 0..channel.bands.size { identical(band, channel.bands[b]) })
+    or (is_within_limit(geometry, flow_squared, band[0])
+      and any b in 0..geometry.bands.size { identical(band, geometry.bands[b]) })
 }
 
-// If a band is shared, it's this channel's, and every lane has it.
-pub spec fn Seats.is_for(self, channel: Channel) -> Bool {
-  @shared.slow_limit == 0.0 or any b in 0..channel.bands.size {
-    identical(@shared.slow_limit, F64(channel.slow_limits[b]))
-      and every k in 0..width { identical(@band(k), channel.bands[b]) }
+// If a band is shared, it's this section's, and every lane has it.
+pub spec fn Seats.is_for(self, geometry: Geometry) -> Bool {
+  @shared.slow_limit == 0.0 or any b in 0..geometry.bands.size {
+    identical(@shared.slow_limit, F64(geometry.slow_limits[b]))
+      and every k in 0..width { identical(@band(k), geometry.bands[b]) }
   }
 }
 

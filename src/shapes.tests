@@ -1,6 +1,6 @@
 // Cross-sections, rivers and scenarios for the tests.
 import sim
-import ./channel { Channel, Point }
+import ./geometry { Geometry, Point }
 import ./model { Survey }
 import ./parts { Banks }
 import ./river { Scenario, Section }
@@ -58,10 +58,10 @@ fn any_factor() -> Int { micro(sim.one_of([1.0, 0.1, 100.0, any_magnitude(-1, 1)
 pub fn section(station: F64, points: [Point], dike: F64 = 100.0, banks: Banks? = none) -> Section {
   Section {
     station: micro(station),
-    channel: if banks is some(given) {
-      Channel.divided(points, given)
+    geometry: if banks is some(given) {
+      Geometry.divided(points, given)
     } else {
-      Channel.new(points)
+      Geometry.new(points)
     },
     left_dike: micro(dike),
     right_dike: micro(dike),

@@ -1,5 +1,5 @@
 // Shares a section's flow among its left floodplain, its main channel and its right floodplain.
-import ./channel { Channel, Depth }
+import ./geometry { Geometry, Depth }
 import ./units { Flow }
 
 // The two smaller flows are whole multiples of this, which is 0.01 m3/s.
@@ -14,17 +14,17 @@ const full = 1_000_000_000_000_000
 // rounding would break a tie between mirrored parts, or take 0.01 m3/s off an exact half.
 const noise = 1000
 
-pub fn part_flows(channel: Channel, depth: Depth, flow: Flow) -> [Int; 3] {
+pub fn part_flows(geometry: Geometry, depth: Depth, flow: Flow) -> [Int; 3] {
   // Rule 8 in NOTES.md. No water is lost or made up, and none goes where none can be carried.
   claim result[0] + result[1] + result[2] == flow, every share in result { share >= 0 }
-  claim if channel.is_divided() {
-    every p in 0..3 { channel.part_conveyances(depth)[p] > 0.0 or result[p] == 0 }
+  claim if geometry.is_divided() {
+    every p in 0..3 { geometry.part_conveyances(depth)[p] > 0.0 or result[p] == 0 }
   } else {
     result == [0, flow, 0]
   }
 
-  if flow == 0 or not channel.is_divided() { return [0, flow, 0] }
-  [left, main, right] = channel.part_conveyances(depth)
+  if flow == 0 or not geometry.is_divided() { return [0, flow, 0] }
+  [left, main, right] = geometry.part_conveyances(depth)
   most = max(main, max(left, right))
   split(flow, [weight_of(left, most), weight_of(main, most), weight_of(right, most)])
 }

@@ -21,11 +21,11 @@ test "mirrored floodplains tie" (_seed: u8) {
   side = any_points(0.0)
   edge = side[side.size - 1].offset
   points = side + side.reversed().map(point => {
-    channel.Point { ..point, offset: 2 * edge + micro(1.0) - point.offset }
+    geometry.Point { ..point, offset: 2 * edge + micro(1.0) - point.offset }
   })
 
   bank = units.to_float(edge - Sim.below(10) * 100_000)
-  mirrored = Channel.divided(points, banks_at(bank, units.to_float(2 * edge) + 1.0 - bank, [
+  mirrored = Geometry.divided(points, banks_at(bank, units.to_float(2 * edge) + 1.0 - bank, [
     0.1, 100.0, 0.1,
   ]))
   [left, _, right] = part_flows(mirrored, micro(7.0) + Sim.below(1_000_000), micro(100.005))
@@ -35,13 +35,13 @@ test "mirrored floodplains tie" (_seed: u8) {
 test "an exact share isn't rounded down" (_seed: u8) {
   valley = points_of([(0.0, 3.3), (7.0, 1.1), (20.0, 0.0), (33.0, 1.1), (40.0, 3.3)])
   (factor, expected) = each((1.0, "0 150 150"), (2.0, "0 200 100"), (0.2, "0 50 250"))
-  halved = Channel.divided(valley, banks_at(0.0, 20.0, [1.0, 1.0, factor]))
+  halved = Geometry.divided(valley, banks_at(0.0, 20.0, [1.0, 1.0, factor]))
   expect printed(part_flows(halved, 1 + Sim.below(9_000_000), micro(300.0))) == expected
 }
 
 test "a floodplain that's level with the water is dry, even for the largest flow" {
   shelf = points_of([(0.0, 0.0), (1.0, 0.0), (1.0, 2.0), (1e6, 2.0)])
-  divided = Channel.divided(shelf, banks_at(0.0, 1.0, [0.1, 100.0, 0.1]))
+  divided = Geometry.divided(shelf, banks_at(0.0, 1.0, [0.1, 100.0, 0.1]))
   expect printed(part_flows(divided, micro(2.0), micro(1e7))) == "0 10000000 0"
   expect part_flows(divided, micro(2.0) + 1, micro(1e7))[2] > 0
 }
@@ -49,7 +49,7 @@ test "a floodplain that's level with the water is dry, even for the largest flow
 test "the flows are in proportion to the textbook model's conveyances" (_seed: u8) {
   points = any_points(0.0)
   banks = any_banks(points)
-  divided = Channel.divided(points, banks)
+  divided = Geometry.divided(points, banks)
   (depth, flow) = (1 + Sim.below(8_000_000), Sim.below(5000_000_000))
   expected = model.part_conveyances(points, banks, units.to_float(divided.bed + depth))
   if expected.sum() == 0.0 { return }  // This is a slot of no width, where no flow is solved.
@@ -69,11 +69,11 @@ test "the flows are in proportion to the textbook model's conveyances" (_seed: u
 test "any solved level has a part to carry its flow" (_seed: u8) {
   (sections, chosen) = (any_extreme_river(3, has_banks: true), any_extreme_scenario())
   for i, stage in plain.profile(sections, chosen) {
-    expect part_flows(sections[i].channel, stage.depth, chosen.flow).sum() == chosen.flow
+    expect part_flows(sections[i].geometry, stage.depth, chosen.flow).sum() == chosen.flow
   }
 }
 
 test "with no flow, all three are 0, even in a section that's dry" {
-  dry = Channel.divided(rectangle(10.0, 0.0), banks_at(2.0, 8.0, [1.0; 3]))
+  dry = Geometry.divided(rectangle(10.0, 0.0), banks_at(2.0, 8.0, [1.0; 3]))
   expect part_flows(dry, each(0, 1_000_000), 0) == [0, 0, 0]
 }

@@ -1,6 +1,6 @@
 // A rough picture of a cross-section in single precision, which a vector of 16 lanes can look up
 // at once. It only guides the search for a depth, so an error here costs time, and nothing else.
-import ./channel { Band }
+import ./geometry { Band }
 
 // A table of this size is one vector, and is read with a shuffle.
 type Table = [F32; 16]

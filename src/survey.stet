@@ -1,7 +1,7 @@
 // Reads a river from CSV files: one of surveyed points, one of dike tops, and perhaps one of banks.
 import csv
 import parallel
-import ./channel { Channel, Point }
+import ./geometry { Geometry, Point }
 import ./parts { Banks }
 import ./river { Section }
 import ./units { Distance, Elevation, Factor }
@@ -85,12 +85,12 @@ pub fn Ground.with_dikes(self, text: Str) -> List<Section> {
     (left_dike, right_dike) = dikes.get(station)
       else fail Problem { message: "the section at station {units.text(station)} has no dikes" }
     points = @points_at(station)
-    channel = match @banks.get(station) {
-      some(banks) => Channel.divided(points, banks)
-      none => Channel.new(points)
+    geometry = match @banks.get(station) {
+      some(banks) => Geometry.divided(points, banks)
+      none => Geometry.new(points)
     }
 
-    Section { station, channel, left_dike, right_dike }
+    Section { station, geometry: geometry, left_dike, right_dike }
   })
 }
 

@@ -11,7 +11,7 @@ fn problem(ground_text: Str, dikes_text: Str) -> Text {
 
 test "sections are put in order from the sea, each with its own dikes" {
   sections = read_ground(ground).with_dikes(dikes)
-  expect sections.map(each => (each.station, each.channel.bed, each.left_dike, each.right_dike))
+  expect sections.map(each => (each.station, each.geometry.bed, each.left_dike, each.right_dike))
     == [(0, -2_000_000, 4_000_000, 4_500_000), (500_000_000, -1_500_000, 5_250_000, 5_000_000)]
 }
 

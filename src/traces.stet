@@ -1,5 +1,5 @@
 // Follows scenarios upstream from the river's mouth, each only as far as it's needed.
-import ./channel { Depth }
+import ./geometry { Depth }
 import ./lanes { Batch, Progress }
 import ./legs { Leg, Patrol, end_of, first_of }
 import ./lookout { Lookout, Upset }

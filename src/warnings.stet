@@ -2,7 +2,7 @@
 // between two neighboring sections, and reach `i` starts at section `i`.
 import parallel
 import ./brim
-import ./channel { Point }
+import ./geometry { Point }
 import ./river { Section, stretch_text }
 import ./units { million }
 
@@ -93,7 +93,7 @@ fn coarse_reaches(sections: [Section]) -> List<Bool> {
 }
 
 fn is_coarse(below: Section, above: Section) -> Bool {
-  rise = above.channel.bed - below.channel.bed
+  rise = above.geometry.bed - below.geometry.bed
   above.station - below.station > short_reach
     and 4 * rise.abs() > min(below.capacity(), above.capacity())
 }
@@ -103,12 +103,13 @@ fn is_coarse(below: Section, above: Section) -> Bool {
 spec fn is_coarse_at(sections: [Section], i: Int) -> Bool {
   if not (0 <= i < sections.size - 1) { return false }
   (below, above) = (sections[i], sections[i + 1])
-  difference = max(below.channel.bed, above.channel.bed) - min(below.channel.bed, above.channel.bed)
+  difference =
+    max(below.geometry.bed, above.geometry.bed) - min(below.geometry.bed, above.geometry.bed)
   above.station - below.station > 100_000_000
-    and (4 * difference > below.left_dike - below.channel.bed
-      or 4 * difference > below.right_dike - below.channel.bed
-      or 4 * difference > above.left_dike - above.channel.bed
-      or 4 * difference > above.right_dike - above.channel.bed)
+    and (4 * difference > below.left_dike - below.geometry.bed
+      or 4 * difference > below.right_dike - below.geometry.bed
+      or 4 * difference > above.left_dike - above.geometry.bed
+      or 4 * difference > above.right_dike - above.geometry.bed)
 }
 
 fn mean_widths(sections: [Section], points: [[Point]]) -> List<Int> {

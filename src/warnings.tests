@@ -8,7 +8,7 @@ fn river_of(beds: [(F64, F64)]) -> List<Section> {
 
 // Returns the runs of coarse reaches, as they're printed.
 fn places(sections: [Section]) -> Text {
-  points = sections.map(each => rectangle(60.0, units.to_float(each.channel.bed)))
+  points = sections.map(each => rectangle(60.0, units.to_float(each.geometry.bed)))
   all = lines(sections, points.map(each => each[..]))
   warning = all.first() else return "none"
   warning.trim_prefix("Warning: sections may be too far apart from station ")

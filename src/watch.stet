@@ -2,9 +2,9 @@
 // kept. The plain versions, which define the answers, judge whole profiles with safety.stet.
 part proofs/watch
 
-import ./channel { depth_in, is_depth }
 import ./climb { Climb }
 import ./evidence { is_profile }
+import ./geometry { depth_in, is_depth }
 import ./lanes { Lanes, Row, smaller, width }
 import ./legs { Leg, end_of, first_of }
 import ./plain

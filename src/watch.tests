@@ -5,7 +5,7 @@ import ./shapes { any_river, any_scenario, picking, picking_any, rectangle, scen
 
 // Walks every scenario up the whole river.
 fn findings(sections: [Section], scenarios: [Scenario], required: Clearance) -> List<Findings> {
-  var patrol = Patrol.new(Batch.at_sea(sections[0].channel, scenarios), required)
+  var patrol = Patrol.new(Batch.at_sea(sections[0].geometry, scenarios), required)
   var all = List.filled(scenarios.size, Findings.blank())
   for number in 0..legs.count(sections.size) {
     patrol.walk(sections, number, (_, _) => {})
@@ -45,7 +45,7 @@ test "no water is deep enough, and no clearance large enough, to name a dike tha
     section(1e6, rectangle(0.000001, -1e4), dike: 1e4),
   ]
   (sections, chosen) = (picking(river.list(), 0, 1), scenario(1e7, -9990.0))
-  expect plain.profile(sections, chosen)[1].depth == channel.max_depth
+  expect plain.profile(sections, chosen)[1].depth == geometry.max_depth
   expected = Findings {
     ..Findings.blank(),
     margin: Margin { clearance: 19_990_000_000, is_flagged: true },

@@ -30,7 +30,7 @@ spec fn Lanes.is_solved(
   was: Lanes,
   k: Int,
   is_flagged: Bool,
-  channel: Channel,
+  geometry: Geometry,
   reach: Reach,
 ) -> Bool {
   require 0 <= k < width
@@ -38,7 +38,7 @@ spec fn Lanes.is_solved(
   step = Step { stage: Stage { depth: depth_in(@depth[k]), is_flagged }, handover: @handover(k) }
   identical(@forcing(k), was.forcing(k))
     and is_depth(@depth[k])
-    and is_plain_step(step, channel, was.forcing(k), reach, was.handover(k))
+    and is_plain_step(step, geometry, was.forcing(k), reach, was.handover(k))
 }
 
 spec fn is_accepted(band: PackedBand, balance: Balance, lane: F64) -> Bool {
@@ -90,7 +90,7 @@ spec fn Lanes.is_checked(self, was: Lanes, seats: Seats, reach: Reach) -> Bool {
 }
 
 // Each lane that has a scenario is solved, or else has missed and is ready for the search.
-spec fn Lanes.is_tried(self, was: Lanes, channel: Channel, reach: Reach) -> Bool {
+spec fn Lanes.is_tried(self, was: Lanes, geometry: Geometry, reach: Reach) -> Bool {
   @used == was.used and every k in 0..width {
     if has_bit(@missed, k) {
       has_bit(@used, k)
@@ -98,7 +98,7 @@ spec fn Lanes.is_tried(self, was: Lanes, channel: Channel, reach: Reach) -> Bool
         and identical(@forcing(k), was.forcing(k))
         and identical(@handover(k), was.handover(k))
     } else {
-      not has_bit(@used, k) or @is_solved(was, k, false, channel, reach)
+      not has_bit(@used, k) or @is_solved(was, k, false, geometry, reach)
     }
   }
 }
@@ -106,12 +106,12 @@ spec fn Lanes.is_tried(self, was: Lanes, channel: Channel, reach: Reach) -> Bool
 proof fn accepted_is_plain(
   band: PackedBand,
   lane: F64,
-  channel: Channel,
+  geometry: Geometry,
   forcing: Forcing,
   reach: Reach,
   downstream: Handover,
 ) {
-  require not channel.is_divided(), is_seat(band, channel, forcing.flow_squared), is_whole(lane)
+  require not geometry.is_divided(), is_seat(band, geometry, forcing.flow_squared), is_whole(lane)
   require is_accepted(band, Balance.new(forcing, reach, downstream), lane)
   claim is_depth(lane)
   claim is_plain_step(
@@ -119,19 +119,19 @@ proof fn accepted_is_plain(
       stage: Stage { depth: depth_in(lane), is_flagged: false },
       handover: accepted_handover(band, Balance.new(forcing, reach, downstream), lane),
     },
-    channel,
+    geometry,
     forcing,
     reach,
     downstream,
   )
 
   (balance, depth) = (Balance.new(forcing, reach, downstream), depth_in(lane))
-  if channel.bands.find_where(each => identical(band, each)) is some(b) {
-    evidence.trials_agree(channel, b, balance, lane)
-    prove evidence.is_within_limit(channel, forcing.flow_squared, F64(depth))
-    prove evidence.seems_lowest(channel, balance, depth)
+  if geometry.bands.find_where(each => identical(band, each)) is some(b) {
+    evidence.trials_agree(geometry, b, balance, lane)
+    prove evidence.is_within_limit(geometry, forcing.flow_squared, F64(depth))
+    prove evidence.seems_lowest(geometry, balance, depth)
     evidence.is_pinned_down(
-      channel,
+      geometry,
       forcing,
       reach,
       downstream,
@@ -146,21 +146,21 @@ proof fn checks_suffice(
   refined: Lanes,
   was: Lanes,
   seats: Seats,
-  channel: Channel,
+  geometry: Geometry,
   reach: Reach,
 ) {
-  require not channel.is_divided(), refined.is_before(was), now.is_checked(refined, seats, reach)
+  require not geometry.is_divided(), refined.is_before(was), now.is_checked(refined, seats, reach)
   require every k in 0..width { is_whole(refined.depth[k]) }
-  require every k in 0..width { is_seat(seats.band(k), channel, refined.flow_squared[k]) }
-  claim now.is_tried(was, channel, reach)
+  require every k in 0..width { is_seat(seats.band(k), geometry, refined.flow_squared[k]) }
+  claim now.is_tried(was, geometry, reach)
 
   prove every k in 0..width {
     if has_bit(now.used, k)
         and is_accepted(seats.band(k), refined.balance(k, reach), now.depth[k]) {
-      now.is_solved(was, k, false, channel, reach)
+      now.is_solved(was, k, false, geometry, reach)
     }
   } by {
-    accepted_is_plain(seats.band(k), now.depth[k], channel, was.forcing(k), reach, was.handover(k))
+    accepted_is_plain(seats.band(k), now.depth[k], geometry, was.forcing(k), reach, was.handover(k))
   }
 }
 
@@ -184,14 +184,14 @@ spec fn are_searched(
   searches: [Search],
   missed: [Size],
   groups: [Lanes],
-  channel: Channel,
+  geometry: Geometry,
   reach: Reach,
 ) -> Bool {
   missed.size <= searches.size * search.width and every j, n in missed {
     n < groups.size * width
       and searches[j / search.width].is_sound(
         j % search.width,
-        channel,
+        geometry,
         groups[n / width].balance(n % width, reach),
       )
   }
@@ -208,10 +208,10 @@ spec fn is_settled(
   were: [Lanes],
   flagged: [Size],
   n: Size,
-  channel: Channel,
+  geometry: Geometry,
   reach: Reach,
 ) -> Bool {
   n < groups.size * width
     and groups.size == were.size
-    and groups[n / width].is_solved(were[n / width], n % width, flagged.has(n), channel, reach)
+    and groups[n / width].is_solved(were[n / width], n % width, flagged.has(n), geometry, reach)
 }

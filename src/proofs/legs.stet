@@ -31,7 +31,7 @@ spec fn is_way(
         identical(steps[i], from.last_step(n))
       } else {
         reach = Reach.between(sections[i - 1], sections[i])
-        is_plain_step(steps[i], sections[i].channel, from.forcing(n), reach, steps[i - 1].handover)
+        is_plain_step(steps[i], sections[i].geometry, from.forcing(n), reach, steps[i - 1].handover)
       }
     }
 }

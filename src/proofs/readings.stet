@@ -54,7 +54,7 @@ proof fn gauge_is_exact(section: Section, required: Clearance, lane: F64) {
 
   if not is_depth(lane) { return }
   depth = depth_in(lane)
-  (bed, capacity) = (section.channel.bed, section.capacity())
+  (bed, capacity) = (section.geometry.bed, section.capacity())
   level_is_exact(bed, depth, lane)
   clearance_is_exact(capacity, depth, lane)
   status: u8 = if depth > capacity { 4 } else if depth > capacity - required { 2 } else { 0 }

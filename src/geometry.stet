@@ -38,7 +38,7 @@ pub type PackedBand = [F64; 8]
 // slow limit is slow from that band's top all the way up, with room to spare for rounding.
 //
 // The bands are the whole section's. If it's divided, only its conveyance comes from its parts.
-pub type Channel {
+pub type Geometry {
   pub readonly bed: Elevation,
   pub readonly bands: List<PackedBand>,
   pub readonly slow_limits: List<F32>,
@@ -61,16 +61,16 @@ pub spec fn are_in_order(bands: [PackedBand]) -> Bool {
 }
 
 // The points run from left to right. Above the first and the last, the sides are vertical.
-pub fn Channel.new(points: [Point]) -> Channel {
+pub fn Geometry.new(points: [Point]) -> Geometry {
   claim every point in points { result.bed <= point.elevation }
   claim any point in points { result.bed == point.elevation }
 
   bed = bed_of(points)
-  Channel.of(bed, bands_of(points, bed, []), [])
+  Geometry.of(bed, bands_of(points, bed, []), [])
 }
 
 // The banks have to be within the points' offsets.
-pub fn Channel.divided(points: [Point], banks: Banks) -> Channel {
+pub fn Geometry.divided(points: [Point], banks: Banks) -> Geometry {
   claim every point in points { result.bed <= point.elevation }
   claim any point in points { result.bed == point.elevation }
 
@@ -79,23 +79,23 @@ pub fn Channel.divided(points: [Point], banks: Banks) -> Channel {
   claim if banks.left_bank == points[0].offset
       and banks.right_bank == points[points.size - 1].offset
       and banks.factors[1] == 1_000_000 {
-    identical(result, Channel.new(points))
+    identical(result, Geometry.new(points))
   }
 
-  if banks.changes_nothing(points) { return Channel.new(points) }
+  if banks.changes_nothing(points) { return Geometry.new(points) }
   bed = bed_of(points)
   outline = Outline.new(points, bed, banks)
   bands = bands_of(points, bed, outline.bank_depths())
-  Channel.of(bed, bands, [outline.part(0, bands), outline.part(1, bands), outline.part(2, bands)])
+  Geometry.of(bed, bands, [outline.part(0, bands), outline.part(1, bands), outline.part(2, bands)])
 }
 
-pub inline fn Channel.is_divided(self) -> Bool { not @parts.is_empty() }
+pub inline fn Geometry.is_divided(self) -> Bool { not @parts.is_empty() }
 
-fn Channel.of(bed: Elevation, bands: [Band], take three: List<Part>) -> Channel {
+fn Geometry.of(bed: Elevation, bands: [Band], take three: List<Part>) -> Geometry {
   proved require covers(bands, max_depth + 1)
   proved require three.size is 0 | 3, every part in three { part.bands.size == bands.size }
 
-  Channel {
+  Geometry {
     bed,
     bands: bands.map(band => band.packed()),
     slow_limits: slow_limits_of(bands),
@@ -152,16 +152,16 @@ fn slow_limits_of(bands: [Band]) -> List<F32> {
 }
 
 // A flow whose square is less than this is slow from `depth` all the way up.
-pub fn Channel.slow_limit_from(self, depth: Depth) -> F64 {
+pub fn Geometry.slow_limit_from(self, depth: Depth) -> F64 {
   index = @quick_band_index(depth)
   min(0.99 * @band(index).wetted_at(depth).critical_flow_squared(), F64(@slow_limits[index]))
 }
 
 // Returns the width between the walls, in meters.
-pub fn Channel.full_width(self) -> F64 { @band(@bands.size - 1).shape.base.width }
+pub fn Geometry.full_width(self) -> F64 { @band(@bands.size - 1).shape.base.width }
 
 // Asks for the tables that have a number for each band to be brought into the cache.
-pub inline fn Channel.prefetch_tables(self) {
+pub inline fn Geometry.prefetch_tables(self) {
   for at in 0..min(@bands.size + 16, 256) by 16 {
     @sketch.bottoms.prefetch(at)
     @slow_limits.prefetch(at)
@@ -191,7 +191,7 @@ pub inline fn fetch_bands<n>(all: [PackedBand], indexes: [u32; n], edit fields: 
   }
 }
 
-pub fn Channel.band_at(self, depth: Depth) -> Band {
+pub fn Geometry.band_at(self, depth: Depth) -> Band {
   claim never panics
   claim result.bottom <= depth <= result.top
 
@@ -199,50 +199,50 @@ pub fn Channel.band_at(self, depth: Depth) -> Band {
 }
 
 // How many depths the first `count` bands have.
-pub spec fn Channel.depths_below(self, count: Int) -> Int {
+pub spec fn Geometry.depths_below(self, count: Int) -> Int {
   require 0 <= count <= @bands.size
 
   if count == 0 { 0 } else { depth_in(@bands[count - 1][1]) + 1 }
 }
 
-pub proof fn band_is_found(channel: Channel, index: Int, depth: Depth) {
-  require 0 <= index < channel.bands.size
-  require channel.band(index).bottom <= depth <= channel.band(index).top
-  claim channel.band_index(F64(depth)) == index
+pub proof fn band_is_found(geometry: Geometry, index: Int, depth: Depth) {
+  require 0 <= index < geometry.bands.size
+  require geometry.band(index).bottom <= depth <= geometry.band(index).top
+  claim geometry.band_index(F64(depth)) == index
 
-  prove every i in 0..channel.bands.size {
+  prove every i in 0..geometry.bands.size {
     every j in 0..i {
-      depth_in(channel.bands[j][1]) < depth_in(channel.bands[i][0])
+      depth_in(geometry.bands[j][1]) < depth_in(geometry.bands[i][0])
     }
   }
 }
 
-pub proof fn bottoms_rise(channel: Channel, lower: Int, higher: Int) {
-  require 0 <= lower <= higher < channel.bands.size
-  claim 0.0 <= channel.bands[lower][0] <= channel.bands[higher][0]
-  claim channel.bands[higher][1] <= F64(max_depth)
+pub proof fn bottoms_rise(geometry: Geometry, lower: Int, higher: Int) {
+  require 0 <= lower <= higher < geometry.bands.size
+  claim 0.0 <= geometry.bands[lower][0] <= geometry.bands[higher][0]
+  claim geometry.bands[higher][1] <= F64(max_depth)
 }
 
-pub proof fn band_follows(channel: Channel, index: Int) {
-  require 0 <= index < channel.bands.size
-  claim channel.depths_below(index) == channel.band(index).bottom
-  claim channel.band(index).bottom <= channel.band(index).top
-  claim channel.depths_below(index + 1) == channel.band(index).top + 1
-  claim channel.depths_below(channel.bands.size) == max_depth + 1
+pub proof fn band_follows(geometry: Geometry, index: Int) {
+  require 0 <= index < geometry.bands.size
+  claim geometry.depths_below(index) == geometry.band(index).bottom
+  claim geometry.band(index).bottom <= geometry.band(index).top
+  claim geometry.depths_below(index + 1) == geometry.band(index).top + 1
+  claim geometry.depths_below(geometry.bands.size) == max_depth + 1
 }
 
-pub inline fn Channel.band_index(self, depth: F64) -> Int {
+pub inline fn Geometry.band_index(self, depth: F64) -> Int {
   @bands.partition_point(band => band[1] < depth)
 }
 
 // Returns the same as `band_index`, but reads far less memory.
-pub inline fn Channel.quick_band_index(self, depth: Depth) -> Int {
+pub inline fn Geometry.quick_band_index(self, depth: Depth) -> Int {
   var index = @sketch.find_band(F32(depth))
   while @bands[index][0] > F64(depth) { index -= 1 }
   index
 }
 
-pub inline fn Channel.band(self, index: Int) -> Band {
+pub inline fn Geometry.band(self, index: Int) -> Band {
   require 0 <= index < @bands.size
   claim never panics
 
@@ -324,12 +324,12 @@ pub inline fn Conveyance.plus(self, other: Conveyance) -> Conveyance {
   Conveyance { value: @value + other.value, growth: @growth + other.growth }
 }
 
-pub fn Channel.conveyance_at(self, depth: Depth) -> F64 {
+pub fn Geometry.conveyance_at(self, depth: Depth) -> F64 {
   index = @band_index(F64(depth))
   @conveyance_in(index, F64(depth - @band(index).bottom)).value
 }
 
-pub fn Channel.part_conveyances(self, depth: Depth) -> [F64; 3] {
+pub fn Geometry.part_conveyances(self, depth: Depth) -> [F64; 3] {
   require @is_divided()
 
   index = @quick_band_index(depth)
@@ -340,7 +340,7 @@ pub fn Channel.part_conveyances(self, depth: Depth) -> [F64; 3] {
 }
 
 // Takes a band's index, and how far the water is above that band's bottom.
-pub inline fn Channel.conveyance_in(self, index: Int, micrometers: F64) -> Conveyance {
+pub inline fn Geometry.conveyance_in(self, index: Int, micrometers: F64) -> Conveyance {
   if @is_divided() {
     return @parts[0].conveyance_in(index, micrometers)
       .plus(@parts[1].conveyance_in(index, micrometers))
