@@ -11,7 +11,7 @@ import ./geometry { Depth, depth_in, is_depth, max_depth, to_depth }
 import ./lanes { Batch, Lanes, Row, each_lane, smaller, width }
 import ./plain { Step }
 import ./river { Section }
-import ./safety { Margin, judged_capacity, margins_along }
+import ./safety { Margin, judged_height, margins_along }
 import ./units { Clearance }
 
 const mouth_size = 16
@@ -190,7 +190,7 @@ pub fn Patrol.walk(edit self, sections: [Section], number: Size, visit: fn(Size,
 
     if i > 0 { @batch.step(sections, i) }
     spec before = (@records, met)
-    note_section(edit @records, @batch, i % 64, judged_capacity(sections[i]), @required)
+    note_section(edit @records, @batch, i % 64, judged_height(sections[i]), @required)
     spec runs = range_list(0, runs.size).map(n => runs[n] + [@batch.last_step(n)])
     spec met =
       range_list(0, runs.size).map(n => met[n] + [margin_of(sections[i], @batch.last_step(n))])
@@ -202,7 +202,7 @@ pub fn Patrol.walk(edit self, sections: [Section], number: Size, visit: fn(Size,
         before.1[n],
         first,
         @required,
-        judged_capacity(sections[i]),
+        judged_height(sections[i]),
         @batch.groups[n / width].depth[n % width],
         @batch.flagged.has(n),
       )
@@ -280,13 +280,7 @@ inline fn Lane.leg(self, required: Clearance, last_depth: Depth) -> Leg {
 fn least_gap(keys_apart: F64) -> u16 { u16((keys_apart / 64.0).to_int_clamped(0, u16.max_value())) }
 
 // Adds the section that the batch has just solved to each scenario's record.
-fn note_section(
-  edit records: [Record],
-  batch: Batch,
-  bit: Size,
-  capacity: Int,
-  required: Clearance,
-) {
+fn note_section(edit records: [Record], batch: Batch, bit: Size, height: Int, required: Clearance) {
   require records.size == batch.groups.size, bit < 64
   claim records.size == batch.groups.size
   claim every n in 0..batch.size {
@@ -294,11 +288,11 @@ fn note_section(
       ((old records)[n / width].lane(n % width), batch.groups[n / width].depth[n % width])
     identical(
       records[n / width].lane(n % width),
-      was.after(depth, bit, capacity, required).with_flag(bit, batch.flagged.has(n)),
+      was.after(depth, bit, height, required).with_flag(bit, batch.flagged.has(n)),
     )
   }
 
-  keep_records(edit records, batch.groups, bit, capacity, required)
+  keep_records(edit records, batch.groups, bit, height, required)
   spec unflagged = records
   for done, n in batch.flagged {
     invariant every m in 0..batch.size {
@@ -316,7 +310,7 @@ simd fn keep_records(
   edit records: [Record],
   groups: [Lanes],
   bit: Size,
-  capacity: Int,
+  height: Int,
   required: Clearance,
 ) {
   require records.size == groups.size, bit < 64
@@ -325,20 +319,20 @@ simd fn keep_records(
     every k in 0..width {
       identical(
         records[g].lane(k),
-        (old records)[g].lane(k).after(groups[g].depth[k], bit, capacity, required),
+        (old records)[g].lane(k).after(groups[g].depth[k], bit, height, required),
       )
     }
   }
 
   simd512.enable()
-  (dry_key, wanted, mask) = (dry_key_of(capacity, bit), F64(64 * required), u64(1) << bit)
+  (dry_key, wanted, mask) = (dry_key_of(height, bit), F64(64 * required), u64(1) << bit)
   for g, edit record in records {
     lanes = groups[g]
     each_lane(k => {
       invariant every j in 0..k {
         identical(
           record.lane(j),
-          (old records)[g].lane(j).after(lanes.depth[j], bit, capacity, required),
+          (old records)[g].lane(j).after(lanes.depth[j], bit, height, required),
         )
       }
 
@@ -352,7 +346,7 @@ simd fn keep_records(
   }
 }
 
-inline fn dry_key_of(capacity: Int, bit: Size) -> F64 { F64(64 * capacity + bit) + 0.5 }
+inline fn dry_key_of(height: Int, bit: Size) -> F64 { F64(64 * height + bit) + 0.5 }
 inline fn key_of(depth: F64, dry_key: F64) -> F64 { depth.mul_add(-64.0, dry_key) }
 
 // `wanted` is 64 times the required clearance, and `mask` has the section's bit.

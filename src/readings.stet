@@ -69,9 +69,7 @@ pub spec fn reads_as(
     and status_of(reading) == 2 * Int(state) + Int(stage.is_flagged)
 }
 
-pub fn dike_millimeters(section: Section) -> Millimeters {
-  i32(min(section.left_dike, section.right_dike).floor_div(1000))
-}
+pub fn dike_millimeters(section: Section) -> Millimeters { i32(section.brim().floor_div(1000)) }
 
 // The readings of some scenarios, one profile after another. Each is padded with zeros or
 // repeats to a multiple of `padded_to`.
@@ -291,29 +289,29 @@ spec fn is_lanes_reading(
   if is_depth(lane) { reading == plain_reading(section, stage, required) } else { true }
 }
 
-// A section's heights, in the form that the lanes use.
-type Gauge { bed: F64, capacity: F64, dike: F64, limit: F64 }
+// What the water at a section is measured against, in the form that the lanes use.
+type Gauge { bed: F64, height: F64, dike: F64, limit: F64 }
 
 inline fn Gauge.new(section: Section, required: Clearance) -> Gauge {
   Gauge {
     bed: F64(section.geometry.bed),
-    capacity: F64(section.capacity()),
+    height: F64(section.height()),
     dike: F64(dike_millimeters(section)),
-    limit: F64(section.capacity() - required),
+    limit: F64(section.height() - required),
   }
 }
 
 // Each half keeps a number far from a whole one, so it rounds the right way.
 inline fn Gauge.read(self, depth: F64) -> Reading {
   level = millimeters_up(@bed, depth)
-  carry = millimeters_down(@capacity, depth) - (@dike - level)
-  packed(level, carry, if depth > @capacity { 4.5 } else if depth > @limit { 2.5 } else { 0.5 })
+  carry = millimeters_down(@height, depth) - (@dike - level)
+  packed(level, carry, if depth > @height { 4.5 } else if depth > @limit { 2.5 } else { 0.5 })
 }
 
 inline fn millimeters_up(bed: F64, depth: F64) -> F64 { ((depth + (bed - 0.5)) * 0.001).ceil() }
 
-inline fn millimeters_down(capacity: F64, depth: F64) -> F64 {
-  (((capacity + 0.5) - depth) * 0.001).floor()
+inline fn millimeters_down(height: F64, depth: F64) -> F64 {
+  (((height + 0.5) - depth) * 0.001).floor()
 }
 
 // Levels are within 110 km of zero, so only a spare lane's reading can be out of range.

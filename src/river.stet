@@ -40,7 +40,7 @@ pub fn Section.brim(self) -> Elevation {
 }
 
 // Returns the greatest depth that both dikes hold.
-pub fn Section.capacity(self) -> Int { min(@left_dike, @right_dike) - @geometry.bed }
+pub fn Section.height(self) -> Int { @brim() - @geometry.bed }
 
 pub fn Section.level(self, stage: Stage) -> Int {
   claim result >= @geometry.bed

@@ -20,13 +20,13 @@ pub data Margin { clearance: Int, is_flagged: Bool }
 pub inline fn clearance(section: Section, stage: Stage) -> Int {
   claim reaches(section, stage, result + 1) and not reaches(section, stage, result)
 
-  min(section.left_dike, section.right_dike) - section.level(stage)
+  section.brim() - section.level(stage)
 }
 
 // A leg (see legs.stet) has a clearance for every one of its sections. So one that isn't picked is
 // given dikes that no water comes near: they leave more than any real dike can, or can be asked to.
-pub inline fn judged_capacity(section: Section) -> Int {
-  if section.is_picked { section.capacity() } else { 2 * max_depth }
+pub inline fn judged_height(section: Section) -> Int {
+  if section.is_picked { section.height() } else { 2 * max_depth }
 }
 
 // Whether a section is picked, and has less than this clearance.
@@ -203,7 +203,7 @@ pub spec fn is_margin(margin: Margin, sections: [Section], stages: [Stage]) -> B
 // Each section's own margin, as far as the stages go.
 pub spec fn margins_along(sections: [Section], stages: [Stage]) -> [Margin] {
   range_list(0, min(sections.size, stages.size)).map(i => Margin {
-    clearance: judged_capacity(sections[i]) - stages[i].depth,
+    clearance: judged_height(sections[i]) - stages[i].depth,
     is_flagged: stages[i].is_flagged,
   })
 }

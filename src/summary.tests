@@ -76,7 +76,7 @@ fn Run.of(study: Study, scenario: Scenario) -> Run {
   clearances = List
     .filled_by(stages.size, i => i)
     .filter(i => study.sections[i].is_picked)
-    .map(i => study.sections[i].capacity() - stages[i].depth)
+    .map(i => study.sections[i].height() - stages[i].depth)
   least = clearances.min() else panic("a section is picked")
   is_flagged = stages.any(stage => stage.is_flagged)
   Run {

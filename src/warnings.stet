@@ -95,7 +95,7 @@ fn coarse_reaches(sections: [Section]) -> List<Bool> {
 fn is_coarse(below: Section, above: Section) -> Bool {
   rise = above.geometry.bed - below.geometry.bed
   above.station - below.station > short_reach
-    and 4 * rise.abs() > min(below.capacity(), above.capacity())
+    and 4 * rise.abs() > min(below.height(), above.height())
 }
 
 // Whether reach `i` is over 100 m long, and its beds differ by more than a quarter of the height of

@@ -81,7 +81,7 @@ pub proof fn findings_are_judged(
 
   margins = margins_along(sections, stages)
   prove every i in 0..sections.size {
-    margins[i].clearance == safety.judged_capacity(sections[i]) - stages[i].depth
+    margins[i].clearance == safety.judged_height(sections[i]) - stages[i].depth
       and margins[i].is_flagged == stages[i].is_flagged
   }
 
@@ -235,7 +235,7 @@ pub fn margins(sections: [Section], scenarios: [Scenario]) -> List<Margin> {
     spec before = (least, is_flagged, climb)
     if i > 0 { climb.step() }
     if sections[i].is_picked {
-      keep_least(edit least, climb.batch.groups, F64(sections[i].capacity()))
+      keep_least(edit least, climb.batch.groups, F64(sections[i].height()))
     }
 
     keep_flags(edit is_flagged, climb.batch.flagged)
@@ -284,7 +284,7 @@ pub fn plain_findings(sections: [Section], scenario: Scenario, required: Clearan
   outcome = safety.judge(sections, stages, required)
   spec margins = margins_along(sections, stages)
   prove every i in 0..sections.size {
-    margins[i].clearance == safety.judged_capacity(sections[i]) - stages[i].depth
+    margins[i].clearance == safety.judged_height(sections[i]) - stages[i].depth
       and margins[i].is_flagged == stages[i].is_flagged
   }
 
@@ -297,20 +297,20 @@ pub fn plain_findings(sections: [Section], scenario: Scenario, required: Clearan
   }
 }
 
-// Depths and capacities are whole numbers far below 2^53, so their differences are exact.
+// Depths and heights are whole numbers far below 2^53, so their differences are exact.
 fn whole(number: F64) -> Int { number.to_int() else panic("a section is picked") }
 
-simd fn keep_least(edit least: [Row], groups: [Lanes], capacity: F64) {
+simd fn keep_least(edit least: [Row], groups: [Lanes], height: F64) {
   require least.size == groups.size
   claim least.size == groups.size
   claim every g in 0..groups.size {
     every k in 0..width {
-      identical(least[g][k], smaller(capacity - groups[g].depth[k], (old least)[g][k]))
+      identical(least[g][k], smaller(height - groups[g].depth[k], (old least)[g][k]))
     }
   }
 
   for g, edit row in least {
-    for k in 0..width { row[k] = smaller(capacity - groups[g].depth[k], row[k]) }
+    for k in 0..width { row[k] = smaller(height - groups[g].depth[k], row[k]) }
   }
 }
 

@@ -2,10 +2,7 @@
 part of legs
 
 spec fn margin_of(section: Section, step: Step) -> Margin {
-  Margin {
-    clearance: judged_capacity(section) - step.stage.depth,
-    is_flagged: step.stage.is_flagged,
-  }
+  Margin { clearance: judged_height(section) - step.stage.depth, is_flagged: step.stage.is_flagged }
 }
 
 spec fn margins_of(sections: [Section], steps: [Step]) -> [Margin] {
@@ -48,10 +45,10 @@ proof fn way_is_witness(
   claim is_met_on_the_way(margins_of(sections, steps), sections, first, from, to, n)
 }
 
-spec fn Lane.after(self, depth: F64, bit: Size, capacity: Int, required: Clearance) -> Lane {
+spec fn Lane.after(self, depth: F64, bit: Size, height: Int, required: Clearance) -> Lane {
   require bit < 64
 
-  key = depth.mul_add(-64.0, F64(64 * capacity + bit) + 0.5)
+  key = depth.mul_add(-64.0, F64(64 * height + bit) + 0.5)
   @with_key(key, F64(64 * required), u64(1) << bit)
 }
 
@@ -158,11 +155,11 @@ proof fn starts_blank(lane: Lane, margins: [Margin], first: Size, required: Clea
   claim lane.sums_up(margins, first, required)
 }
 
-proof fn key_is_close(depth: F64, capacity: Int, bit: Size, required: Clearance) {
-  require is_depth(depth), -max_depth <= capacity <= 2 * max_depth, bit < 64
+proof fn key_is_close(depth: F64, height: Int, bit: Size, required: Clearance) {
+  require is_depth(depth), -max_depth <= height <= 2 * max_depth, bit < 64
 
-  spec key = depth.mul_add(-64.0, F64(64 * capacity + bit) + 0.5)
-  spec clearance = capacity - depth_in(depth)
+  spec key = depth.mul_add(-64.0, F64(64 * height + bit) + 0.5)
+  spec clearance = height - depth_in(depth)
   claim is_key(key, 64 * clearance + bit)
   claim is_within(key.abs(), clearance.abs()) by { cases clearance < 0 }
   claim is_within((key - F64(64 * required)).abs(), (clearance - required).abs()) by {
@@ -224,21 +221,21 @@ proof fn one_more_section(
   margins: [Margin],
   first: Size,
   required: Clearance,
-  capacity: Int,
+  height: Int,
   depth: F64,
   is_flagged: Bool,
 ) {
   require lane.sums_up(margins, first, required), margins.size < first / 64 * 64 + 64
-  require is_depth(depth), -max_depth <= capacity <= 2 * max_depth
+  require is_depth(depth), -max_depth <= height <= 2 * max_depth
 
   spec bit = margins.size % 64
-  spec margin = Margin { clearance: capacity - depth_in(depth), is_flagged }
-  spec next = lane.after(depth, bit, capacity, required).with_flag(bit, is_flagged)
+  spec margin = Margin { clearance: height - depth_in(depth), is_flagged }
+  spec next = lane.after(depth, bit, height, required).with_flag(bit, is_flagged)
   claim next.sums_up(margins + [margin], first, required)
 
-  key = depth.mul_add(-64.0, F64(64 * capacity + bit) + 0.5)
+  key = depth.mul_add(-64.0, F64(64 * height + bit) + 0.5)
   (more, last) = (margins + [margin], margins.size)
-  key_is_close(depth, capacity, bit, required)
+  key_is_close(depth, height, bit, required)
   key_meets_limit(key, 64 * margin.clearance + bit, required)
   prove every weakest in first..last + 1 {
     every stop in first..last + 1 {

@@ -29,11 +29,11 @@ proof fn level_is_exact(bed: Elevation, depth: Depth, lane: F64) {
   rounds_up_to((lane + (F64(bed) - 0.5)) * 0.001, (bed + depth).ceil_div(1000))
 }
 
-proof fn clearance_is_exact(capacity: Int, depth: Depth, lane: F64) {
-  require lane == F64(depth), capacity.abs() <= max_depth
-  claim millimeters_down(F64(capacity), lane) == F64((capacity - depth).floor_div(1000))
+proof fn clearance_is_exact(height: Int, depth: Depth, lane: F64) {
+  require lane == F64(depth), height.abs() <= max_depth
+  claim millimeters_down(F64(height), lane) == F64((height - depth).floor_div(1000))
 
-  rounds_down_to(((F64(capacity) + 0.5) - lane) * 0.001, (capacity - depth).floor_div(1000))
+  rounds_down_to(((F64(height) + 0.5) - lane) * 0.001, (height - depth).floor_div(1000))
 }
 
 proof fn packing_is_exact(
@@ -54,22 +54,16 @@ proof fn gauge_is_exact(section: Section, required: Clearance, lane: F64) {
 
   if not is_depth(lane) { return }
   depth = depth_in(lane)
-  (bed, capacity) = (section.geometry.bed, section.capacity())
+  (bed, height) = (section.geometry.bed, section.height())
   level_is_exact(bed, depth, lane)
-  clearance_is_exact(capacity, depth, lane)
-  status: u8 = if depth > capacity { 4 } else if depth > capacity - required { 2 } else { 0 }
-  half = if lane > F64(capacity) {
-    4.5
-  } else if lane > F64(capacity - required) {
-    2.5
-  } else {
-    0.5
-  }
+  clearance_is_exact(height, depth, lane)
+  status: u8 = if depth > height { 4 } else if depth > height - required { 2 } else { 0 }
+  half = if lane > F64(height) { 4.5 } else if lane > F64(height - required) { 2.5 } else { 0.5 }
 
   packing_is_exact(
-    (millimeters_up(F64(bed), lane), millimeters_down(F64(capacity), lane), half),
+    (millimeters_up(F64(bed), lane), millimeters_down(F64(height), lane), half),
     (bed + depth).ceil_div(1000),
-    (capacity - depth).floor_div(1000),
+    (height - depth).floor_div(1000),
     dike_millimeters(section),
     status,
   )

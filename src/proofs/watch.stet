@@ -38,15 +38,15 @@ proof fn one_more_section(
   require every j in 0..i { stages[j] == before[j] }
   require is_depth(lane), stages[i].depth == depth_in(lane)
   claim is_least(
-    if sections[i].is_picked { smaller(F64(sections[i].capacity()) - lane, least) } else { least },
+    if sections[i].is_picked { smaller(F64(sections[i].height()) - lane, least) } else { least },
     is_flagged or stages[i].is_flagged,
     sections,
     stages,
     i + 1,
   )
 
-  (capacity, depth) = (sections[i].capacity(), stages[i].depth)
-  prove F64(capacity) - lane == F64(capacity) - F64(depth)
+  (height, depth) = (sections[i].height(), stages[i].depth)
+  prove F64(height) - lane == F64(height) - F64(depth)
 }
 
 proof fn least_is_margin(
