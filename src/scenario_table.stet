@@ -1,10 +1,11 @@
 // The CSV report that has a row for each scenario.
 import ./cells { Cells, Page }
 import ./history { Brief, History }
+import ./positions { Positions }
 import ./slabs { Slab }
 import ./study { Study }
 import ./units
-import ./watch { Positions }
+import ./watch
 
 // A slab's histories take a bit for each family and section, and a few bytes for each scenario.
 const most_families = 1 << 15
@@ -83,7 +84,7 @@ type Rows { page: List<u8>, overtopped: Positions, flagged: Positions }
 fn Rows.new() -> Rows {
   var page = List<u8>()
   page.reserve(piece_size)
-  Rows { page, overtopped: Positions.of([]), flagged: Positions.of([]) }
+  Rows { page, overtopped: Positions.new(), flagged: Positions.new() }
 }
 
 fn Rows.add(edit self, study: Study, stations: Cells, index: Int, brief: Brief) {
