@@ -6,6 +6,7 @@
 part proofs/bracket
 
 import ./energy { Forcing, Reach }
+import ./findings { Findings }
 import ./geometry { max_depth }
 import ./legs { Leg, end_of, first_of }
 import ./lookout { Upset }
@@ -15,7 +16,6 @@ import ./river { Section }
 import ./safety { Margin, Verdict }
 import ./traces { Trace }
 import ./units { Clearance }
-import ./watch { Findings }
 
 // What has to come out right: the verdict and whether there's a flag, or else all of the findings,
 // with the clearance to the millimeter.

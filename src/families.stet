@@ -5,14 +5,14 @@
 // all the way. After that, each round takes one member from the middle of every bracket, solves it
 // as far as the bracket is open, and splits the bracket there.
 import ./bracket { Bracket, Inquiry, Mouths }
+import ./findings { Findings }
 import ./lanes { Batch, Progress }
 import ./legs { Leg, Patrol, end_of }
+import ./plain
 import ./river { Scenario }
 import ./safety { Margin }
 import ./traces { Trace, Trip }
 import ./units { Clearance, Elevation, Flow, Roughness }
-import ./watch { Findings }
-import ./plain
 
 pub data Family { flow: Flow, roughness: Roughness, seas: [Elevation] } where seas.size > 0
 

@@ -15,7 +15,7 @@ fn expect_plain_findings(sections: [Section], families: [Family], required: Clea
   for f, family in families {
     for n, sea in family.seas {
       chosen = Scenario { flow: family.flow, sea, roughness: family.roughness }
-      expected = watch.plain_findings(sections, chosen, required)
+      expected = findings.plain_findings(sections, chosen, required)
       found = detailed[f].findings(n)
       for margin in [verdicts[f].margin(n), found.margin] {
         expect margin.verdict(required) == expected.margin.verdict(required)

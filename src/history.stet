@@ -1,10 +1,10 @@
 // A family's findings, packed to wait until their rows are printed. From one sea level to the next
 // they mostly stay the same, or a few sections join a list, so only the changes are kept.
+import ./findings { Findings }
 import ./positions { Positions }
 import ./readings
 import ./safety { Verdict }
 import ./units { Clearance }
-import ./watch { Findings }
 
 // What a row says before its lists. The clearance is in millimeters.
 pub data Brief { verdict: Verdict, first_too_close: u32?, weakest: u32, clearance: i32 }

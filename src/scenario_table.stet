@@ -1,11 +1,11 @@
 // The CSV report that has a row for each scenario.
 import ./cells { Cells, Page }
+import ./findings
 import ./history { Brief, History }
 import ./positions { Positions }
 import ./slabs { Slab }
 import ./study { Study }
 import ./units
-import ./watch
 
 // A slab's histories take a bit for each family and section, and a few bytes for each scenario.
 const most_families = 1 << 15
@@ -43,7 +43,7 @@ fn write_plain_rows<E: Copy>(
   cells.write_pages(0, study.sweep.size(), rows_per_piece(stations), write_out, (start, end) => {
     var rows = Rows.new()
     for index in start..end {
-      found = watch.plain_findings(study.sections, study.sweep.scenario(index), study.required)
+      found = findings.plain_findings(study.sections, study.sweep.scenario(index), study.required)
       (rows.overtopped, rows.flagged) = (found.overtopped, found.flagged)
       rows.add(study, stations, index, Brief.of(found, study.required))
     }

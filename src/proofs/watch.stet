@@ -1,4 +1,4 @@
-// Why the least of some floats is the least clearance, and what adding a leg does to findings.
+// Why the least of some floats is the least clearance.
 part of watch
 
 // Whether a lane's float and flag sum up the first `count` sections.
@@ -62,27 +62,4 @@ proof fn least_is_margin(
   require is_least(least, margin.is_flagged, sections, stages, sections.size)
   require least.to_int() == margin.clearance
   claim is_margin_of(margin, sections, scenario)
-}
-
-// Whether these are the earlier findings along with a leg's, whose bits are in this word.
-spec fn Findings.is_joined(self, was: Findings, word: Int, leg: Leg) -> Bool {
-  weakest = 64 * word + Int(leg.weakest)
-  is_weaker = leg.clearance < was.margin.clearance
-    or (leg.clearance == was.margin.clearance and weakest < was.weakest)
-  @margin.clearance == min(leg.clearance, was.margin.clearance)
-    and @weakest == (if is_weaker { weakest } else { was.weakest })
-    and @margin.is_flagged == (was.margin.is_flagged or leg.flagged != 0)
-    and (if leg.first_too_close is some(bit) {
-      @first_too_close is some(i)
-        and i == min(64 * word + Int(bit), was.first_too_close else (64 * word + Int(bit)))
-    } else {
-      @first_too_close == was.first_too_close
-    })
-    and (every i: Size {
-      @overtopped.has(i)
-        == (was.overtopped.has(i) or (i / 64 == word and has_bit(leg.overtopped, i % 64)))
-    })
-    and every i: Size {
-      @flagged.has(i) == (was.flagged.has(i) or (i / 64 == word and has_bit(leg.flagged, i % 64)))
-    }
 }
