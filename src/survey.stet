@@ -51,8 +51,7 @@ pub fn Ground.divide(edit self, text: Str) {
   each_row(text, bank_names, row => {
     (station, left_bank, right_bank) = (row.distance(0), row.distance(1), row.distance(2))
     factors = [row.factor(3), row.factor(4), row.factor(5)]
-    points = @points.get(station) else fail row.problem("no section was surveyed at this station")
-    if @banks.has(station) { fail row.problem("this station is listed twice") }
+    points = @points_for_row(row, station, @banks)
     if left_bank >= right_bank {
       fail row.problem("the left bank has to be less than the right")
     }
@@ -62,9 +61,7 @@ pub fn Ground.divide(edit self, text: Str) {
     @banks[station] = banks
   })
 
-  if @points.keys().filter(station => not @banks.has(station)).min() is some(station) {
-    fail Problem { message: "the section at station {units.text(station)} has no banks" }
-  }
+  @check_all_listed(@banks, "banks")
 }
 
 // Reads the dike tops, one row for each section, and returns the sections from the sea upstream.
@@ -72,8 +69,7 @@ pub fn Ground.with_dikes(self, text: Str) -> List<Section> {
   var dikes = Map<Distance, (Elevation, Elevation)>()
   each_row(text, ["station", "left", "right"], row => {
     (station, left, right) = (row.distance(0), row.elevation(1), row.elevation(2))
-    points = @points.get(station) else fail row.problem("no section was surveyed at this station")
-    if dikes.has(station) { fail row.problem("this station is listed twice") }
+    points = @points_for_row(row, station, dikes)
     if points.all(point => min(left, right) <= point.elevation) {
       fail row.problem("a dike top isn't above the riverbed")
     }
@@ -81,9 +77,9 @@ pub fn Ground.with_dikes(self, text: Str) -> List<Section> {
     dikes[station] = (left, right)
   })
 
+  @check_all_listed(dikes, "dikes")
   parallel.map(@points.keys().sorted(), station => {
-    (left_dike, right_dike) = dikes.get(station)
-      else fail Problem { message: "the section at station {units.text(station)} has no dikes" }
+    (left_dike, right_dike) = dikes.get(station) else panic("every section is listed")
     points = @points_at(station)
     geometry = match @banks.get(station) {
       some(banks) => Geometry.divided(points, banks)
@@ -92,6 +88,27 @@ pub fn Ground.with_dikes(self, text: Str) -> List<Section> {
 
     Section { station, geometry: geometry, left_dike, right_dike }
   })
+}
+
+// The banks and the dikes both need exactly one row for each section. This refuses a row that's one
+// too many, given those that are listed so far, and otherwise returns its section's points.
+fn Ground.points_for_row<T>(
+  self,
+  row: Row,
+  station: Distance,
+  listed: Map<Distance, T>,
+) -> [Point] {
+  points = @points.get(station) else fail row.problem("no section was surveyed at this station")
+  if listed.has(station) { fail row.problem("this station is listed twice") }
+  points
+}
+
+// Refuses a file that has too few rows, and names the missing section that's nearest the sea.
+fn Ground.check_all_listed<T>(self, listed: Map<Distance, T>, noun: Str) {
+  if listed.size == @points.size { return }
+  station = @points.keys().filter(each => not listed.has(each)).min()
+    else panic("only surveyed stations are listed")
+  fail Problem { message: "the section at station {units.text(station)} has no {noun}" }
 }
 
 pub fn Ground.points_at(self, station: Distance) -> [Point] {

@@ -145,6 +145,17 @@ test "every section needs exactly one row of banks" {
   expect bank_problem("7,5,15,2,1,2") == "line 4: no section was surveyed at this station"
 }
 
+test "a row's numbers are checked before its station, and its station before what they mean" {
+  expect problem(ground, dikes + "7,x,9\n") == "line 4: the left column needs a number"
+  expect problem(ground, dikes + "0,-9,9\n") == "line 4: this station is listed twice"
+  expect bank_problem("7,5,15,2,1,x") == "line 4: the right_factor column needs a number"
+  expect bank_problem("0,25,5,2,1,2") == "line 4: this station is listed twice"
+}
+
+test "of several sections that have no row, the one nearest the sea is named" {
+  expect problem(ground, "station,left,right\n") == "the section at station 0 has no dikes"
+}
+
 test "the banks have to be in order, and within the section" {
   expect bank_problem(each("500,0,20,1,1,1", "500,0,0.000001,1,1,1")) == "none"
   expect bank_problem(each("500,-0.000001,20,1,1,1", "500,0,20.000001,1,1,1"))
