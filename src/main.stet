@@ -85,7 +85,7 @@ fn read_text(file: cli.File) -> Text {
 // If the quick reader gives up, the full one starts again, and reports whatever is wrong.
 fn read_ground(file: cli.File) -> Ground {
   quick = read_quickly(file.path()) catch _ { none }
-  if take quick is some(points) { Ground.new(points) } else { survey.read_ground(read_text(file)) }
+  if take quick is some(points) { Ground.new(points) } else { Ground.parse(read_text(file)) }
 }
 
 // A pipe is left alone, since it can't be read twice.
@@ -96,28 +96,19 @@ fn read_quickly(path: Path) -> Map<Distance, List<Point>>? {
   quick_survey.read_points(() => file.next_at(edit at))
 }
 
-// Returns the sections, and the warnings about them.
-fn read_river(
-  sections: cli.File,
-  dikes: cli.File,
-  banks: BankFiles,
-) -> (List<Section>, List<Text>) {
-  var ground = read_ground(sections) catch survey.Problem(problem) {
-    fail BadInput { message: "{sections.text()}: {problem.message}" }
+// Calls `attempt`, and names the file in any problem that it finds there.
+fn naming_file<T: Owned>(file: cli.File, attempt: fn() -> T fails survey.Problem | BadInput) -> T {
+  attempt() catch survey.Problem(problem) {
+    fail BadInput { message: "{file.text()}: {problem.message}" }
   }
+}
 
-  for file in banks {
-    ground.divide(read_text(file)) catch survey.Problem(problem) {
-      fail BadInput { message: "{file.text()}: {problem.message}" }
-    }
-  }
-
-  diked = ground.with_dikes(read_text(dikes)) catch survey.Problem(problem) {
-    fail BadInput { message: "{dikes.text()}: {problem.message}" }
-  }
-
-  lines = warnings.lines(diked, diked.map(section => ground.points_at(section.station)))
-  (diked, lines)
+// Returns the ground as it was surveyed, and the sections that are made from it.
+fn read_river(options: Options) -> (Ground, List<Section>) {
+  var ground = naming_file(options.sections, () => read_ground(options.sections))
+  for file in options.banks { naming_file(file, () => ground.divide(read_text(file))) }
+  sections = naming_file(options.dikes, () => ground.with_dikes(read_text(options.dikes)))
+  (ground, sections)
 }
 
 fn read_study(options: Options) -> Study {
@@ -137,13 +128,14 @@ fn read_study(options: Options) -> Study {
   })
 
   required = clearances.max() else panic("the option is required")
-  var (sections, lines) = read_river(options.sections, options.dikes, options.banks)
+  var (ground, sections) = read_river(options)
   for text in options.stations {
     stations.Range.parse(text).pick(edit sections) catch problem {
       fail BadInput { message: "--stations {problem.message}" }
     }
   }
 
+  lines = warnings.lines(sections, sections.map(section => ground.points_at(section.station)))
   Study { sections, sweep: tested, required, is_plain: options.plain, warnings: lines }
 }
 

@@ -14,7 +14,7 @@ pub type Ground { points: Map<Distance, List<Point>>, banks: Map<Distance, Banks
 
 pub const point_names: [Str; 3] = ["station", "offset", "elevation"]
 
-pub fn read_ground(text: Str) -> Ground { Ground.new(read_points(text)) }
+pub fn Ground.parse(text: Str) -> Ground { Ground.new(read_points(text)) }
 
 pub fn Ground.new(take points: Map<Distance, List<Point>>) -> Ground {
   if points.is_empty() { fail Problem { message: "there are no sections" } }

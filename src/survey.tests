@@ -5,19 +5,19 @@ const ground = "station,offset,elevation\n500,0,-1\n500,20,-1.5\n0,0,-2\n0,30,-2
 const dikes = "station,left,right\n0,4,4.5\n500,5.25,5\n"
 
 fn problem(ground_text: Str, dikes_text: Str) -> Text {
-  _ = read_ground(ground_text).with_dikes(dikes_text) catch error { return error.message }
+  _ = Ground.parse(ground_text).with_dikes(dikes_text) catch error { return error.message }
   "none"
 }
 
 test "sections are put in order from the sea, each with its own dikes" {
-  sections = read_ground(ground).with_dikes(dikes)
+  sections = Ground.parse(ground).with_dikes(dikes)
   expect sections.map(each => (each.station, each.geometry.bed, each.left_dike, each.right_dike))
     == [(0, -2_000_000, 4_000_000, 4_500_000), (500_000_000, -1_500_000, 5_250_000, 5_000_000)]
 }
 
 test "a spreadsheet's export is read" {
   exported = "\u{feff}Right, Station ,note,Left\r\n4.5, 0.0 ,\"a, b\",4\r\n\r\n5,5e2,,5.25\r\n"
-  expect read_ground(ground).with_dikes(exported) == read_ground(ground).with_dikes(dikes)
+  expect Ground.parse(ground).with_dikes(exported) == Ground.parse(ground).with_dikes(dikes)
 }
 
 // Returns a row of one to six cells, each of which is one of these.
@@ -39,8 +39,8 @@ fn with_rows(text: Str, cells: [Str]) -> Text {
 
 test "empty rows change nothing in either file" (_seed: u8) {
   cells: [Str; 5] = ["", " ", "   ", `""`, `" "`]
-  expect read_ground(with_rows(ground, cells)).with_dikes(with_rows(dikes, cells))
-    == read_ground(ground).with_dikes(dikes)
+  expect Ground.parse(with_rows(ground, cells)).with_dikes(with_rows(dikes, cells))
+    == Ground.parse(ground).with_dikes(dikes)
 }
 
 test "the quick reader skips empty rows, and doesn't give up" (_seed: u8) {
@@ -134,7 +134,7 @@ const bank_header = "station,left_bank,right_bank,left_factor,channel_factor,rig
 
 // Takes the row for station 500, whose offsets go from 0 to 20.
 fn bank_problem(row: Str) -> Text {
-  var read = read_ground(ground)
+  var read = Ground.parse(ground)
   read.divide("{bank_header}\n0,5,25,2,1,2\n,,\n{row}\n") catch error { return error.message }
   "none"
 }
