@@ -75,15 +75,11 @@ fn Bracket.narrow_within(edit self, errors: [Int], inquiry: Inquiry, mouths: Mou
     :findings => @legs_for_weakest(errors, inquiry.required, mouths)
   }))
 
-  @floor = min(@floor, @floor_from(@open_legs, errors))
+  for i in @open_legs..errors.size { @floor = min(@floor, @least_on(i, errors)) }
 }
 
-// Returns a clearance that every member keeps on the legs from `first` up to the last bound.
-fn Bracket.floor_from(self, first: Size, errors: [Int]) -> Int {
-  var floor = Int.max_value()
-  for i in first..errors.size { floor = min(floor, @high.legs[i].clearance - errors[i]) }
-  floor
-}
+// Returns a clearance that every member keeps on open leg `i`.
+fn Bracket.least_on(self, i: Size, errors: [Int]) -> Int { @high.legs[i].clearance - errors[i] }
 
 // Whether a member's margins are within the bounds, in the mouth and on each open leg.
 spec fn Bracket.encloses(
@@ -199,7 +195,8 @@ spec fn Bracket.keeps_weakest(
   }
 }
 
-// Leaves this many legs open.
+// Leaves this many legs open. It doesn't lower the floor, so the caller has to, unless every member
+// has exactly the low trace's water on the legs that this settles.
 pub fn Bracket.settle_from(edit self, open_legs: Size) {
   require open_legs <= @open_legs
   claim identical(self, Bracket { ..old self, open_legs, settled: @settled })
@@ -293,9 +290,9 @@ fn Bracket.legs_for_verdict(self, errors: [Int], required: Clearance) -> Size {
     }
   }
 
-  for i, error in reverse errors {
-    floor = min(@high.legs[i].clearance - error, @ceiling)
-    if verdict_at(floor, required) != verdict_at(@ceiling, required) { return i + 1 }
+  for i in reverse 0..errors.size {
+    worst = min(@least_on(i, errors), @ceiling)
+    if verdict_at(worst, required) != verdict_at(@ceiling, required) { return i + 1 }
   }
 
   0
@@ -317,24 +314,21 @@ fn Bracket.legs_for_weakest(self, errors: [Int], required: Clearance, mouths: Mo
   }
 
   var candidates = Int(mouths.least <= @ceiling), needed: Size = 0
-  for i, error in errors {
+  for i in 0..errors.size {
     invariant every j in needed..i { not @is_candidate(errors, j) }
     invariant if mouths.least <= @ceiling { candidates >= 1 + min(needed, 1) }
     invariant if candidates <= 1 {
       every j in 0..needed - 1 { not @is_candidate(errors, j) }
     }
 
-    if @high.legs[i].clearance - error <= @ceiling {
-      (candidates, needed) = (candidates + 1, i + 1)
-    }
+    if @least_on(i, errors) <= @ceiling { (candidates, needed) = (candidates + 1, i + 1) }
   }
 
   if candidates > 1 or needed == 0 { return needed }
-  leg = @high.legs[needed - 1]
-  floor = leg.clearance - errors[needed - 1]
-  is_settled = floor + Int(leg.lead) > @ceiling
-    and readings.clearance_millimeters(floor) == readings.clearance_millimeters(@ceiling)
-    and verdict_at(floor, required) == verdict_at(@ceiling, required)
+  least = @least_on(needed - 1, errors)
+  is_settled = least + Int(@high.legs[needed - 1].lead) > @ceiling
+    and readings.clearance_millimeters(least) == readings.clearance_millimeters(@ceiling)
+    and verdict_at(least, required) == verdict_at(@ceiling, required)
   if is_settled { 0 } else { needed }
 }
 

@@ -218,6 +218,9 @@ fn split(inquiry: Inquiry, take gaps: List<Gap>, edit all: [Solved]) -> List<Gap
 fn Solved.settle_or_keep(edit self, inquiry: Inquiry, take gap: Gap, edit kept: List<Gap>) {
   if gap.low + 1 >= gap.high { return }
   if @at(gap.low).progress == @at(gap.high).progress {
+    // The ranks between two equal members leave the mouth with that same water, so the low one's
+    // legs are exactly theirs. Their margins then have those legs' true clearance, which
+    // `Solved.floor` takes in, and the bracket's floor needn't be lowered.
     gap.bracket.settle_from(0)
   } else {
     gap.bracket.narrow(inquiry, @mouths(gap.low, gap.high))

@@ -159,6 +159,23 @@ test "a member is flagged where it runs out of depth, even if that section isn't
   expect_plain_findings(picking(sections, 0, 1), [family], 0)
 }
 
+// No sea matters above the weir in the mouth, and the weakest dike is further upstream.
+test "members that leave the mouth with the same water have exact floors" {
+  var sections = lowland_river(70, 100.0)
+  sections[5] = section(500.0, rectangle(100.0, 7.0))
+  sections[40].left_dike = micro(9.0)
+  family = Family {
+    flow: micro(50.0),
+    roughness: 30_000,
+    seas: [micro(4.0), micro(4.5), micro(5.0)],
+  }
+
+  solved = solve(Inquiry { sections, required: 500_000, detail: :verdict }, [family])[0]
+  middle = Scenario { flow: family.flow, sea: family.seas[1], roughness: family.roughness }
+  expected = findings.plain_findings(sections, middle, 500_000)
+  expect expected.weakest == 40 and solved.floor(1) == expected.margin.clearance
+}
+
 // The tests above would also pass if no bracket were ever settled.
 test "an ordinary family is settled by its lowest and highest members" {
   var sections = lowland_river(70, 100.0, has_banks: each(false, true))

@@ -53,10 +53,10 @@ spec fn Bracket.is_candidate(self, errors: [Int], i: Int) -> Bool {
 spec fn Bracket.is_sole_weakest(self, i: Int, error: Int, required: Clearance) -> Bool {
   require 0 <= i < @high.legs.size
 
-  floor = @high.legs[i].clearance - error
-  floor + @high.legs[i].lead > @ceiling
-    and floor.floor_div(1000) == @ceiling.floor_div(1000)
-    and (floor < required) == (@ceiling < required)
+  least = @high.legs[i].clearance - error
+  least + @high.legs[i].lead > @ceiling
+    and least.floor_div(1000) == @ceiling.floor_div(1000)
+    and (least < required) == (@ceiling < required)
 }
 
 spec fn leg_of(position: Int) -> Int {
