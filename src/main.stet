@@ -25,8 +25,8 @@ claim never uses families.solve except [slabs.Slab.solve]
 
 claim never uses lanes.Batch.step except [
   slabs.Slab.solve,
-  summary.margins_of,
   profile_table.solve,
+  Study.margins,
   Study.profiles,
 ]
 

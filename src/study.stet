@@ -4,8 +4,10 @@ import ./climb
 import ./lanes
 import ./plain
 import ./river { Scenario, Section, Stage }
+import ./safety { Margin }
 import ./sweep { Sweep }
 import ./units { Clearance }
+import ./watch
 
 // A wide batch shares the cost of fetching each section, but its lanes have to stay in the cache.
 const most_scenarios = 4096
@@ -26,6 +28,13 @@ pub fn Study.profiles(self, scenarios: [Scenario]) -> List<List<Stage>> {
   } else {
     climb.profiles(@sections, scenarios)
   }
+}
+
+pub fn Study.margins(self, scenarios: [Scenario]) -> List<Margin> {
+  claim if @is_plain { lanes.Batch.step never called }
+
+  if @is_plain { return watch.plain_margins(@sections, scenarios) }
+  lanes.with_similar_together(scenarios, sorted => watch.margins(@sections, sorted))
 }
 
 // Cuts `count` scenarios into batches. Passes each one's start and end to `solve`, on any core, and

@@ -1,16 +1,15 @@
 // The report for people: the weakest stretch of dike, and the largest safe flows.
 import parallel
 import unicode
-import ./families { Solved }
+import ./closest { Approach, Floor }
 import ./lanes
 import ./readings
 import ./river { Scenario, Section, stretch_text }
-import ./safety { Margin, Stretch, Verdict }
+import ./safety { Stretch, Verdict }
 import ./slabs { Slab }
 import ./study { Study }
 import ./tally { Condition, Limit, Mark, Tally, loses_clearance }
-import ./units { Clearance, Flow }
-import ./watch
+import ./units
 
 // A slab's digests take about 170 bytes for each family.
 const most_families = 1 << 17
@@ -22,7 +21,7 @@ const least_family = 4
 type Judged { scenario: Scenario, verdict: Verdict, stretch: Stretch }
 
 pub fn report(study: Study) -> Text {
-  (tally, closest) = if study.is_plain or study.sweep.seas.size < least_family {
+  Tallied { tally, closest: approach } = if study.is_plain or study.sweep.seas.size < least_family {
     tally_singly(study)
   } else {
     tally_by_family(study)
@@ -34,7 +33,7 @@ pub fn report(study: Study) -> Text {
     if condition.first_loss is some(n) { named.push(number * tally.flows.size + n) }
   }
 
-  if not tally.has_loss() { named.push(closest.index) }
+  if approach is some(only) { named.push(only.index) }
   judged = judge(study, named.map(index => study.sweep.scenario(index)))
   [
     counts_text(study, tally),
@@ -44,111 +43,57 @@ pub fn report(study: Study) -> Text {
   ].join("\n")
 }
 
-// A scenario's least clearance, and its index in the sweep. The least of these is the scenario that
-// comes closest, since a tie goes to the first.
-data Approach { clearance: Int, index: Int }
+// The closest approach is none if any scenario loses the clearance, since it isn't reported then.
+type Tallied { tally: Tally, closest: Approach? = none }
 
-Approach is Ordered
-
-const no_approach = Approach { clearance: Int.max_value(), index: Int.max_value() }
-
-// Returns the tally, and the closest approach.
-fn tally_singly(study: Study) -> (Tally, Approach) {
+fn tally_singly(study: Study) -> Tallied {
   sweep = study.sweep
-  study.fold(
+  var all = study.fold(
     sweep.size(),
     Int.max_value(),
-    (Tally.new(sweep.flows), no_approach),
-    (start, end) => (start, margins_of(study, sweep.scenarios(start, end))),
-    (edit totals, take batch) => for n, margin in batch.1 {
-      totals.0.add(batch.0 + n, Mark.of(margin, study.required))
-      totals.1 = min(totals.1, Approach { clearance: margin.clearance, index: batch.0 + n })
+    Tallied { tally: Tally.new(sweep.flows) },
+    (start, end) => (start, study.margins(sweep.scenarios(start, end))),
+    (edit so_far, take batch) => for n, margin in batch.1 {
+      index = batch.0 + n
+      so_far.tally.add(index, Mark.of(margin, study.required))
+      so_far.closest = Approach { clearance: margin.clearance, index }.or_closer(so_far.closest)
     },
   )
+
+  if all.tally.has_loss() { all.closest = none }
+  all
 }
 
-// The closest approach is only looked for while no scenario has lost the clearance.
-fn tally_by_family(study: Study) -> (Tally, Approach) {
+// What's kept of a solved family: each member's mark, and the lowest floor.
+type Digest { marks: List<Mark>, floor: Floor }
+
+fn tally_by_family(study: Study) -> Tallied {
   proved require not study.is_plain
 
   sweep = study.sweep
-  var tally = Tally.new(sweep.flows), closest = no_approach, next = 0
+  var all = Tallied { tally: Tally.new(sweep.flows) }, next = 0
   while next < sweep.size() {
     slab = Slab.starting_at(next, sweep, most_families)
-    digests = slab.solve(study, :verdict, family => Digest.of(family, study.required))
+    digests = slab.solve(study, :verdict, family => Digest {
+      marks: List.filled_by(family.size(), n => Mark.of(family.margin(n), study.required)),
+      floor: Floor.of(family),
+    })
+
     for index in slab.start..slab.end {
       (family, position) = slab.place(index)
-      tally.add(index, digests[family].marks[position])
+      all.tally.add(index, digests[family].marks[position])
     }
 
-    if not tally.has_loss() { closest = closest_in(study, slab, digests, closest) }
+    all.closest = if all.tally.has_loss() {
+      none
+    } else {
+      closest.in_slab(study, slab, digests.map(digest => digest.floor), all.closest)
+    }
+
     next = slab.end
   }
 
-  (tally, closest)
-}
-
-// A family's marks, the lowest of its members' floors, and the position of the first that has it.
-type Digest { marks: List<Mark>, floor: Int, lowest: Size }
-
-fn Digest.of(family: Solved, required: Clearance) -> Digest {
-  var digest = Digest {
-    marks: List.filled_by(family.size(), n => Mark.of(family.margin(n), required)),
-    floor: family.floor(0),
-    lowest: 0,
-  }
-
-  for n in 1..family.size() {
-    floor = family.floor(n)
-    if floor < digest.floor { (digest.floor, digest.lowest) = (floor, n) }
-  }
-
-  digest
-}
-
-// Returns the closest approach, of the slab's and an earlier one. A floor needn't be exact, so the
-// family that has the lowest is solved again, and then any others that might still come closer.
-fn closest_in(study: Study, slab: Slab, digests: [Digest], earlier: Approach) -> Approach {
-  floors = List.filled_by(digests.size, family => Approach {
-    clearance: digests[family].floor,
-    index: slab.index(family, digests[family].lowest),
-  })
-
-  likeliest = floors.find_min_by(floor => floor) else panic("a slab has a family")
-  if earlier < floors[likeliest] { return earlier }
-  so_far = min(earlier, closest_member(study, slab, [likeliest]))
-  rivals = List<Size>
-    .filled_by(floors.size, family => family)
-    .filter(family => family != likeliest and floors[family] < so_far)
-  min(so_far, closest_member(study, slab, rivals))
-}
-
-// Solves every member of the families that have these numbers.
-fn closest_member(study: Study, slab: Slab, families: [Size]) -> Approach {
-  study.fold(
-    families.size * slab.seas,
-    Int.max_value(),
-    no_approach,
-    (start, end) => {
-      indexes = List
-        .filled_by(end - start, n => {
-          slab.index(families[(start + n) / slab.seas], (start + n) % slab.seas)
-        })
-        .filter(index => index < slab.end)
-      margins = margins_of(study, indexes.map(index => study.sweep.scenario(index)))
-      (indexes, margins)
-    },
-    (edit closest, take batch) => for n, index in batch.0 {
-      closest = min(closest, Approach { clearance: batch.1[n].clearance, index })
-    },
-  )
-}
-
-fn margins_of(study: Study, scenarios: [Scenario]) -> List<Margin> {
-  claim if study.is_plain { lanes.Batch.step never called }
-
-  if study.is_plain { return watch.plain_margins(study.sections, scenarios) }
-  lanes.with_similar_together(scenarios, sorted => watch.margins(study.sections, sorted))
+  all
 }
 
 // Only a few scenarios' stretches are printed, so those are solved again to find them.

@@ -40,9 +40,8 @@ test "families find the very scenario that comes closest" (_seed: u8) {
 
   study = Study { sections, sweep, required: 500_000 }
   clearances = List.filled_by(sweep.size(), index => Run.of(study, sweep.scenario(index)).least)
-  closest = tally_by_family(study).1
-  expect clearances.min() == closest.clearance
-    and clearances.find(closest.clearance) == closest.index
+  found = tally_by_family(study).closest else panic("no scenario loses the clearance")
+  expect clearances.min() == found.clearance and clearances.find(found.clearance) == found.index
 }
 
 test "the summary names the lower dike" {
