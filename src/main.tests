@@ -1,93 +1,95 @@
-// These tests run the real main on a simulated machine.
+// Runs the real main on a simulated machine, and tests its options and exit codes.
 import sim
 import server/scenarios { CommandResult, run_command, start_command }
+import ./inputs { Files, flume }
 
-// A flume that's 10 m wide, with a sill at 100 m and a low right dike at 200 m.
-const sections = """
-  station,offset,elevation
-  0,0,-2
-  0,10,-2
-  100,0,0.0004
-  100,10,0.0004
-  200,0,-2
-  200,10,-2
-  """
-
-const dikes = "station,left,right\n0,2,2\n100,2,2\n200,3,1.6\n"
-
-fn with_tool(scene: fn()) {
-  scenarios.run(main, autostart: false, files: [("s.csv", sections), ("d.csv", dikes)], scene)
+// Every test starts the tool through this.
+fn with_tool(files: Files, scene: fn()) {
+  var disk: List<(Str, [u8])> = [("s.csv", files.sections.bytes), ("d.csv", files.dikes.bytes)]
+  if files.banks is some(banks) { disk.push(("banks.csv", banks.bytes)) }
+  scenarios.run(main, autostart: false, files: disk, scene)
 }
 
-fn output(options: Str) -> Text {
-  run = run_command("s.csv d.csv --clearance 0.5 {options}")
+// Runs the tool with just these options.
+pub fn run_tool(files: Files, options: Str, operands: Str = "s.csv d.csv") -> CommandResult {
+  var ended = CommandResult { exit_code: -1 }
+  with_tool(files, () => { ended = run_command("{operands} {options}") })
+  ended
+}
+
+// Expects a good run with no warning on standard error, and returns what it printed.
+pub fn output(files: Files, options: Str) -> Text {
+  run = run_tool(files, options)
   expect run.exit_code == 0 and run.stderr == ""
   run.stdout.trim_suffix("\n")
 }
 
-fn refusal(arguments: Str) -> Text {
-  run = run_command(arguments)
+// Expects the input to be refused, and returns the message.
+pub fn refusal(files: Files, options: Str, operands: Str = "s.csv d.csv") -> Text {
+  run = run_tool(files, options, operands)
   expect run.exit_code == 2 and run.stdout == ""
   run.stderr.trim()
 }
 
 // With no friction, the pool behind a flagged sill has 1.5 times the critical depth as its energy.
 test "each scenario gets a verdict, and its overtopped and flagged sections" with scenarios {
-  with_tool(() => {
-    expect output("--flow 10,50 --sea 0,1,2.1 --roughness 0 --report scenarios") == """
-      flow,sea,roughness,verdict,first_too_close,weakest,clearance,overtopped,flagged
-      10,0,0,flagged,,200,0.905,,100
-      50,0,0,overtopped,200,200,-0.369,200,100
-      10,1,0,safe,,200,0.600,,
-      50,1,0,overtopped,200,200,-0.369,200,100
-      10,2.1,0,overtopped,0,200,-0.500,0 100 200,
-      50,2.1,0,overtopped,0,200,-0.500,0 200,
-      """
-  })
+  expect output(
+    flume,
+    "--flow 10,50 --sea 0,1,2.1 --roughness 0 --clearance 0.5 --report scenarios",
+  ) == """
+    flow,sea,roughness,verdict,first_too_close,weakest,clearance,overtopped,flagged
+    10,0,0,flagged,,200,0.905,,100
+    50,0,0,overtopped,200,200,-0.369,200,100
+    10,1,0,safe,,200,0.600,,
+    50,1,0,overtopped,200,200,-0.369,200,100
+    10,2.1,0,overtopped,0,200,-0.500,0 100 200,
+    50,2.1,0,overtopped,0,200,-0.500,0 200,
+    """
 }
 
 test "a profile rounds levels up and clearances down" with scenarios {
-  with_tool(() => {
-    expect output("--flow 0 --sea -1,1.2004,1.6001 --roughness 0 --report profiles") == """
-      flow,sea,roughness,station,bed,level,clearance,dikes,flagged
-      0,-1,0,0,-2,-1.000,3.000,clear,no
-      0,-1,0,100,0.0004,0.001,1.999,clear,yes
-      0,-1,0,200,-2,0.001,1.599,clear,no
-      0,1.2004,0,0,-2,1.201,0.799,clear,no
-      0,1.2004,0,100,0.0004,1.201,0.799,clear,no
-      0,1.2004,0,200,-2,1.201,0.399,too_close,no
-      0,1.6001,0,0,-2,1.601,0.399,too_close,no
-      0,1.6001,0,100,0.0004,1.601,0.399,too_close,no
-      0,1.6001,0,200,-2,1.601,-0.001,overtopped,no
-      """
-  })
+  expect output(
+    flume,
+    "--flow 0 --sea -1,1.2004,1.6001 --roughness 0 --clearance 0.5 --report profiles",
+  ) == """
+    flow,sea,roughness,station,bed,level,clearance,dikes,flagged
+    0,-1,0,0,-2,-1.000,3.000,clear,no
+    0,-1,0,100,0.0004,0.001,1.999,clear,yes
+    0,-1,0,200,-2,0.001,1.599,clear,no
+    0,1.2004,0,0,-2,1.201,0.799,clear,no
+    0,1.2004,0,100,0.0004,1.201,0.799,clear,no
+    0,1.2004,0,200,-2,1.201,0.399,too_close,no
+    0,1.6001,0,0,-2,1.601,0.399,too_close,no
+    0,1.6001,0,100,0.0004,1.601,0.399,too_close,no
+    0,1.6001,0,200,-2,1.601,-0.001,overtopped,no
+    """
 }
 
 test "the summary has the weakest stretch, and the largest safe flows" with scenarios {
-  with_tool(() => {
-    expect output("--flow 0,10,50 --sea 0,1,2.1 --roughness 0") == """
-      3 sections, with a required clearance of 0.5 m
-      9 scenarios: 2 safe, 2 flagged, 0 too close, 5 overtopped
-        In all, 4 have a section with no slow, deep flow. Levels from there upstream are estimates.
+  expect output(flume, "--flow 0,10,50 --sea 0,1,2.1 --roughness 0 --clearance 0.5") == """
+    3 sections, with a required clearance of 0.5 m
+    9 scenarios: 2 safe, 2 flagged, 0 too close, 5 overtopped
+      In all, 4 have a section with no slow, deep flow. Levels from there upstream are estimates.
 
-      Weakest stretch: station 0 to 200
-        It loses its clearance first, at 0 m3/s, with sea level 2.1 and roughness 0.
-        That leaves -0.500 m on the right dike at station 200.
+    Weakest stretch: station 0 to 200
+      It loses its clearance first, at 0 m3/s, with sea level 2.1 and roughness 0.
+      That leaves -0.500 m on the right dike at station 200.
 
-      Largest flow that's safe at every sea level and roughness: none
+    Largest flow that's safe at every sea level and roughness: none
 
-      sea  roughness  largest safe flow  smaller but unsafe  too close from  at station
-        0          0               none                   -              50  200
-        1          0                 10                   0              50  200
-      2.1          0               none                   -               0  0 to 200
-      """
-  })
+    sea  roughness  largest safe flow  smaller but unsafe  too close from  at station
+      0          0               none                   -              50  200
+      1          0                 10                   0              50  200
+    2.1          0               none                   -               0  0 to 200
+    """
 }
 
 // With no flow the sill is dry, but friction backs the other flows up until they drown it.
 test "a safe flow is reported with the smaller ones that are flagged" with scenarios {
-  with_tool(() => {
-    expect output("--flow 0,1,2 --sea 0 --roughness 0.5").lines()[4..].join("\n") == """
+  expect output(flume, "--flow 0,1,2 --sea 0 --roughness 0.5 --clearance 0.5")
+      .lines()[4..]
+      .join("\n")
+    == """
       Weakest stretch: station 200
         It keeps its clearance, but comes closest at 2 m3/s, with sea level 0 and roughness 0.5.
         That leaves 0.878 m on the right dike at station 200.
@@ -98,23 +100,25 @@ test "a safe flow is reported with the smaller ones that are flagged" with scena
       sea  roughness  largest safe flow  smaller but unsafe  too close from  at station
         0        0.5                  2                   1           never  -
       """
-  })
 }
 
 test "if no dike loses its clearance, the sea level that comes closest is named" with scenarios {
-  with_tool(() => {
-    expect output("--flow 0 --sea 0.5,1 --roughness 0").lines()[3..6].join("\n") == """
+  expect output(flume, "--flow 0 --sea 0.5,1 --roughness 0 --clearance 0.5")
+      .lines()[3..6]
+      .join("\n")
+    == """
       Weakest stretch: station 200
         It keeps its clearance, but comes closest at 0 m3/s, with sea level 1 and roughness 0.
         That leaves 0.600 m on the right dike at station 200.
       """
-  })
 }
 
 // At 20 m3/s the sill is flagged, which is all that's wrong where there's no friction.
 test "a flow is only safe overall if it's safe at every sea level and roughness" with scenarios {
-  with_tool(() => {
-    expect output("--flow 5:20:5 --sea 1,1.05 --roughness 0,0.03").lines()[4..].join("\n") == """
+  expect output(flume, "--flow 5:20:5 --sea 1,1.05 --roughness 0,0.03 --clearance 0.5")
+      .lines()[4..]
+      .join("\n")
+    == """
       Weakest stretch: station 200
         It loses its clearance first, at 15 m3/s, with sea level 1.05 and roughness 0.03.
         That leaves 0.497 m on the right dike at station 200.
@@ -127,14 +131,11 @@ test "a flow is only safe overall if it's safe at every sea level and roughness"
       1.05          0                 15                   0           never  -
       1.05       0.03                 10                   0              15  200
       """
-  })
 }
 
 test "a second --sea doesn't hide the first" with scenarios {
-  with_tool(() => {
-    expect output("--flow 10 --sea 2.1 --sea 1 --roughness 0")
-      .contains("Largest flow that's safe at every sea level and roughness: none")
-  })
+  expect output(flume, "--flow 10 --sea 2.1 --sea 1 --roughness 0 --clearance 0.5")
+    .contains("Largest flow that's safe at every sea level and roughness: none")
 }
 
 test "every value is tested, however it's shared among options" (_seed: u8) with scenarios {
@@ -145,47 +146,40 @@ test "every value is tested, however it's shared among options" (_seed: u8) with
     for item in items { apart.insert(Sim.below(apart.size + 1), "{option} {item}") }
   }
 
-  with_tool(() => {
-    expect output("{apart.join(" ")} --report scenarios")
-      == output("{together.join(" ")} --report scenarios")
-  })
+  expect output(flume, "{apart.join(" ")} --clearance 0.5 --report scenarios")
+    == output(flume, "{together.join(" ")} --clearance 0.5 --report scenarios")
 }
 
 test "every clearance that's given is kept" with scenarios {
-  with_tool(() => {
-    more = each("--clearance 0.7 --clearance 0", "--clearance 0 --clearance 0.7")
-    expect output("--flow 10 --sea 1 --roughness 0 {more} --report scenarios").lines()[1]
-      == "10,1,0,too_close,200,200,0.600,,"
-  })
+  more = each("--clearance 0.7 --clearance 0", "--clearance 0 --clearance 0.7")
+  expect output(flume, "--flow 10 --sea 1 --roughness 0 --clearance 0.5 {more} --report scenarios")
+      .lines()[1]
+    == "10,1,0,too_close,200,200,0.600,,"
 }
 
 test "the plain solver prints the same profiles" with scenarios {
-  with_tool(() => {
-    options = "--flow 0:60:5 --sea -3:3:1 --roughness 0.03 --report profiles"
-    expect output(options) == output("{options} --plain")
-  })
+  options = "--flow 0:60:5 --sea -3:3:1 --roughness 0.03 --clearance 0.5 --report profiles"
+  expect output(flume, options) == output(flume, "{options} --plain")
 }
 
 test "bad input is refused, with the option or the file that it's in" with scenarios {
-  with_tool(() => {
-    rest = "--sea 0 --roughness 0.03"
-    expect refusal("s.csv d.csv --flow -1 {rest} --clearance 1")
-      == "backwater: --flow has a value that's out of range"
-    expect refusal("s.csv d.csv --flow 1 {rest} --clearance -0.1")
-      == "backwater: --clearance needs a number from 0 to 10,000"
-    expect refusal("s.csv d.csv --flow 1 {rest}").contains("--clearance")
-    expect refusal("s.csv d.csv {rest} --clearance 1").contains("--flow")
-    expect refusal("s.csv x.csv --flow 1 {rest} --clearance 1")
-      == "backwater: x.csv: no such file or folder"
-    expect refusal("d.csv s.csv --flow 1 {rest} --clearance 1")
-      == "backwater: d.csv: the first line has to name one column \"offset\""
-    expect refusal("s.csv s.csv --flow 1 {rest} --clearance 1")
-      == "backwater: s.csv: the first line has to name one column \"left\""
-  })
+  rest = "--sea 0 --roughness 0.03"
+  expect refusal(flume, "--flow -1 {rest} --clearance 1")
+    == "backwater: --flow has a value that's out of range"
+  expect refusal(flume, "--flow 1 {rest} --clearance -0.1")
+    == "backwater: --clearance needs a number from 0 to 10,000"
+  expect refusal(flume, "--flow 1 {rest}").contains("--clearance")
+  expect refusal(flume, "{rest} --clearance 1").contains("--flow")
+  expect refusal(flume, "--flow 1 {rest} --clearance 1", "s.csv x.csv")
+    == "backwater: x.csv: no such file or folder"
+  expect refusal(flume, "--flow 1 {rest} --clearance 1", "d.csv s.csv")
+    == "backwater: d.csv: the first line has to name one column \"offset\""
+  expect refusal(flume, "--flow 1 {rest} --clearance 1", "s.csv s.csv")
+    == "backwater: s.csv: the first line has to name one column \"left\""
 }
 
 test "a reader that goes away ends the tool with 141" with scenarios {
-  with_tool(() => {
+  with_tool(flume, () => {
     process = start_command("s.csv d.csv --flow 1 --sea 1 --roughness 0.03 --clearance 1")
     process.close_output()
     expect process.wait_for_exit(1m) == 141
@@ -898,13 +892,12 @@ test "a picked section's rows are those of a run without --stations" with scenar
 // The sill at 100 is flagged, and at 50 m3/s the dike at 200 is overtopped.
 test "a flag outside the range is still listed, and keeps a scenario from being safe"
     with scenarios {
-  with_tool(() => {
-    options = "--flow 10,50 --sea 0 --roughness 0 --report scenarios {each("--plain", "")}"
-    expect output("{options} --stations 0:0").lines()[1..]
-      == ["10,0,0,flagged,,0,2.000,,100", "50,0,0,flagged,,0,2.000,,100"]
-    expect output("{options} --stations 200:200").lines()[1..]
-      == ["10,0,0,flagged,,200,0.905,,100", "50,0,0,overtopped,200,200,-0.369,200,100"]
-  })
+  options = "--flow 10,50 --sea 0 --roughness 0 --clearance 0.5 --report scenarios"
+  solver = each("--plain", "")
+  expect output(flume, "{options} {solver} --stations 0:0").lines()[1..]
+    == ["10,0,0,flagged,,0,2.000,,100", "50,0,0,flagged,,0,2.000,,100"]
+  expect output(flume, "{options} {solver} --stations 200:200").lines()[1..]
+    == ["10,0,0,flagged,,200,0.905,,100", "50,0,0,overtopped,200,200,-0.369,200,100"]
 }
 
 test "the survey outside the range is still checked, and warned about" with scenarios {
@@ -1214,9 +1207,7 @@ test "a comma inside a number is refused" with scenarios {
     ("--roughness", "--flow 400 --sea 0 --roughness 0,03"),
     ("--roughness", "--flow 400 --sea 0 --roughness 0,02:0,05:0,01"),
   )
-  with_tool(() => {
-    expect refusal("s.csv d.csv --clearance 0.5 {options}") == "backwater: {option} {comma_advice}"
-  })
+  expect refusal(flume, "--clearance 0.5 {options}") == "backwater: {option} {comma_advice}"
 }
 
 test "other lists are read as lists" with scenarios {
