@@ -3,6 +3,31 @@
 // The tool finds these as s.csv, d.csv and banks.csv.
 pub data Files { sections: Text, dikes: Text, banks: Text? = none }
 
+// One section's rows in the three files. Its points are written as "0,4 10,-3", and its dikes and
+// banks as the cells that follow the station.
+pub type Surveyed { station: F64, points: Text, dikes: Text, banks: Text? }
+
+pub fn Surveyed.new(station: F64, points: Str, dikes: Str, banks: Str? = none) -> Surveyed {
+  Surveyed { station, points, dikes, banks }
+}
+
+// There's only a file of banks if some section has them.
+pub fn Files.of(river: [Surveyed]) -> Files {
+  points = river.flat_map(each => each.points.words().map(point => "{each.station},{point}\n"))
+  dikes = river.map(each => "{each.station},{each.dikes}\n")
+  banks = river.filter_map(each => "{each.station},{try each.banks}\n")
+  Files {
+    sections: "station,offset,elevation\n{points.join("")}",
+    dikes: "station,left,right\n{dikes.join("")}",
+    banks: if banks.is_empty() { none } else { "{bank_header}\n{banks.join("")}" },
+  }
+}
+
+const bank_header = "station,left_bank,right_bank,left_factor,channel_factor,right_factor"
+
+// Returns the points of a flat bed.
+pub fn flat(width: F64, bed: F64) -> Text { "0,{bed} {width},{bed}" }
+
 // A flume that's 10 m wide, with a sill at 100 m and a low right dike at 200 m. Its sections file
 // has no line break at the end.
 pub const flume = Files {
@@ -17,3 +42,10 @@ pub const flume = Files {
     """,
   dikes: "station,left,right\n0,2,2\n100,2,2\n200,3,1.6\n",
 }
+
+// A channel that rises 1 in 5,000, with a low right dike in the middle.
+pub const gentle = Files.of([
+  Surveyed(0.0, flat(60.0, -4.0), "3,3"),
+  Surveyed(500.0, flat(60.0, -3.9), "3.2,2.6"),
+  Surveyed(1000.0, flat(60.0, -3.8), "3.3,3.3"),
+])

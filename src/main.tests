@@ -31,108 +31,6 @@ pub fn refusal(files: Files, options: Str, operands: Str = "s.csv d.csv") -> Tex
   run.stderr.trim()
 }
 
-// With no friction, the pool behind a flagged sill has 1.5 times the critical depth as its energy.
-test "each scenario gets a verdict, and its overtopped and flagged sections" with scenarios {
-  expect output(
-    flume,
-    "--flow 10,50 --sea 0,1,2.1 --roughness 0 --clearance 0.5 --report scenarios",
-  ) == """
-    flow,sea,roughness,verdict,first_too_close,weakest,clearance,overtopped,flagged
-    10,0,0,flagged,,200,0.905,,100
-    50,0,0,overtopped,200,200,-0.369,200,100
-    10,1,0,safe,,200,0.600,,
-    50,1,0,overtopped,200,200,-0.369,200,100
-    10,2.1,0,overtopped,0,200,-0.500,0 100 200,
-    50,2.1,0,overtopped,0,200,-0.500,0 200,
-    """
-}
-
-test "a profile rounds levels up and clearances down" with scenarios {
-  expect output(
-    flume,
-    "--flow 0 --sea -1,1.2004,1.6001 --roughness 0 --clearance 0.5 --report profiles",
-  ) == """
-    flow,sea,roughness,station,bed,level,clearance,dikes,flagged
-    0,-1,0,0,-2,-1.000,3.000,clear,no
-    0,-1,0,100,0.0004,0.001,1.999,clear,yes
-    0,-1,0,200,-2,0.001,1.599,clear,no
-    0,1.2004,0,0,-2,1.201,0.799,clear,no
-    0,1.2004,0,100,0.0004,1.201,0.799,clear,no
-    0,1.2004,0,200,-2,1.201,0.399,too_close,no
-    0,1.6001,0,0,-2,1.601,0.399,too_close,no
-    0,1.6001,0,100,0.0004,1.601,0.399,too_close,no
-    0,1.6001,0,200,-2,1.601,-0.001,overtopped,no
-    """
-}
-
-test "the summary has the weakest stretch, and the largest safe flows" with scenarios {
-  expect output(flume, "--flow 0,10,50 --sea 0,1,2.1 --roughness 0 --clearance 0.5") == """
-    3 sections, with a required clearance of 0.5 m
-    9 scenarios: 2 safe, 2 flagged, 0 too close, 5 overtopped
-      In all, 4 have a section with no slow, deep flow. Levels from there upstream are estimates.
-
-    Weakest stretch: station 0 to 200
-      It loses its clearance first, at 0 m3/s, with sea level 2.1 and roughness 0.
-      That leaves -0.500 m on the right dike at station 200.
-
-    Largest flow that's safe at every sea level and roughness: none
-
-    sea  roughness  largest safe flow  smaller but unsafe  too close from  at station
-      0          0               none                   -              50  200
-      1          0                 10                   0              50  200
-    2.1          0               none                   -               0  0 to 200
-    """
-}
-
-// With no flow the sill is dry, but friction backs the other flows up until they drown it.
-test "a safe flow is reported with the smaller ones that are flagged" with scenarios {
-  expect output(flume, "--flow 0,1,2 --sea 0 --roughness 0.5 --clearance 0.5")
-      .lines()[4..]
-      .join("\n")
-    == """
-      Weakest stretch: station 200
-        It keeps its clearance, but comes closest at 2 m3/s, with sea level 0 and roughness 0.5.
-        That leaves 0.878 m on the right dike at station 200.
-
-      Largest flow that's safe at every sea level and roughness: 2 m3/s
-        But 1 smaller flow isn't always safe.
-
-      sea  roughness  largest safe flow  smaller but unsafe  too close from  at station
-        0        0.5                  2                   1           never  -
-      """
-}
-
-test "if no dike loses its clearance, the sea level that comes closest is named" with scenarios {
-  expect output(flume, "--flow 0 --sea 0.5,1 --roughness 0 --clearance 0.5")
-      .lines()[3..6]
-      .join("\n")
-    == """
-      Weakest stretch: station 200
-        It keeps its clearance, but comes closest at 0 m3/s, with sea level 1 and roughness 0.
-        That leaves 0.600 m on the right dike at station 200.
-      """
-}
-
-// At 20 m3/s the sill is flagged, which is all that's wrong where there's no friction.
-test "a flow is only safe overall if it's safe at every sea level and roughness" with scenarios {
-  expect output(flume, "--flow 5:20:5 --sea 1,1.05 --roughness 0,0.03 --clearance 0.5")
-      .lines()[4..]
-      .join("\n")
-    == """
-      Weakest stretch: station 200
-        It loses its clearance first, at 15 m3/s, with sea level 1.05 and roughness 0.03.
-        That leaves 0.497 m on the right dike at station 200.
-
-      Largest flow that's safe at every sea level and roughness: 10 m3/s
-
-       sea  roughness  largest safe flow  smaller but unsafe  too close from  at station
-         1          0                 15                   0           never  -
-         1       0.03                 15                   0              20  200
-      1.05          0                 15                   0           never  -
-      1.05       0.03                 10                   0              15  200
-      """
-}
-
 test "a second --sea doesn't hide the first" with scenarios {
   expect output(flume, "--flow 10 --sea 2.1 --sea 1 --roughness 0 --clearance 0.5")
     .contains("Largest flow that's safe at every sea level and roughness: none")
@@ -152,14 +50,8 @@ test "every value is tested, however it's shared among options" (_seed: u8) with
 
 test "every clearance that's given is kept" with scenarios {
   more = each("--clearance 0.7 --clearance 0", "--clearance 0 --clearance 0.7")
-  expect output(flume, "--flow 10 --sea 1 --roughness 0 --clearance 0.5 {more} --report scenarios")
-      .lines()[1]
-    == "10,1,0,too_close,200,200,0.600,,"
-}
-
-test "the plain solver prints the same profiles" with scenarios {
-  options = "--flow 0:60:5 --sea -3:3:1 --roughness 0.03 --clearance 0.5 --report profiles"
-  expect output(flume, options) == output(flume, "{options} --plain")
+  options = "--flow 10 --sea 1 --roughness 0 --clearance 0.5 {more} --report scenarios"
+  expect output(flume, options).lines()[1] == "10,1,0,too_close,200,200,0.600,,"
 }
 
 test "bad input is refused, with the option or the file that it's in" with scenarios {
@@ -198,58 +90,6 @@ fn run_on(sections_text: Str, dikes_text: Str, options: Str) -> CommandResult {
     },
   )
   ended
-}
-
-const gentle_sections = """
-  station,offset,elevation
-  0,0,-4
-  0,60,-4
-  500,0,-3.9
-  500,60,-3.9
-  1000,0,-3.8
-  1000,60,-3.8
-  """
-
-const gentle_dikes = "station,left,right\n0,3,3\n500,3.2,2.6\n1000,3.3,3.3\n"
-
-// A normal run takes four sea levels to the families, which would panic if --plain did too.
-test "--plain sums up four sea levels without the families" with scenarios {
-  options = "--flow 400,800 --sea 0,1,2,2.5 {each("--plain", "")}"
-  stdout = """
-    3 sections, with a required clearance of 0.5 m
-    8 scenarios: 5 safe, 0 flagged, 2 too close, 1 overtopped
-
-    Weakest stretch: station 500
-      It loses its clearance first, at 400 m3/s, with sea level 2.5 and roughness 0.03.
-      That leaves 0.049 m on the right dike at station 500.
-
-    Largest flow that's safe at every sea level and roughness: none
-
-    sea  roughness  largest safe flow  smaller but unsafe  too close from  at station
-      0       0.03                800                   0           never  -
-      1       0.03                800                   0           never  -
-      2       0.03                400                   0             800  500
-    2.5       0.03               none                   -             400  500
-
-    """
-  expect run_on(gentle_sections, gentle_dikes, options) == CommandResult { stdout }
-}
-
-test "--plain lists the scenarios of four sea levels without the families" with scenarios {
-  options = "--flow 400,800 --sea 0,1,2,2.5 --report scenarios {each("--plain", "")}"
-  stdout = """
-    flow,sea,roughness,verdict,first_too_close,weakest,clearance,overtopped,flagged
-    400,0,0.03,safe,,500,2.370,,
-    800,0,0.03,safe,,500,1.740,,
-    400,1,0.03,safe,,500,1.485,,
-    800,1,0.03,safe,,500,1.141,,
-    400,2,0.03,safe,,500,0.535,,
-    800,2,0.03,too_close,500,500,0.337,,
-    400,2.5,0.03,too_close,500,500,0.049,,
-    800,2.5,0.03,overtopped,500,500,-0.105,500,
-
-    """
-  expect run_on(gentle_sections, gentle_dikes, options) == CommandResult { stdout }
 }
 
 test "a spreadsheet's empty rows are skipped" with scenarios {

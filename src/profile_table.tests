@@ -1,10 +1,13 @@
 import sim
+import server/scenarios
+import ./inputs { flume }
+import ./main { output }
+import ./plain
 import ./river { Section, Stage }
 import ./safety
 import ./shapes { any_river, any_scenario, picking, rectangle, scenario, section }
 import ./sweep { Sweep }
 import ./units { Clearance }
-import ./plain
 
 // Prints a profile straight from the plain solver's stages.
 fn plain_rows(sections: [Section], chosen: Scenario, required: Clearance) -> Text {
@@ -95,4 +98,25 @@ test "only picked sections get rows, wherever they start and end in a run" {
   dike = each(2.0, 2000.0)
   river = List.filled_by(130, i => section(F64(i), rectangle(10.0, 0.01 * F64(i)), dike: dike))
   expect_plain_rows(picking(river, first, end), [scenario(0.1, 0.5), scenario(3.0, 1.9)], 500_000)
+}
+
+test "a profile rounds levels up and clearances down" with scenarios {
+  options = "--flow 0 --sea -1,1.2004,1.6001 --roughness 0 --clearance 0.5 --report profiles"
+  expect output(flume, options) == """
+    flow,sea,roughness,station,bed,level,clearance,dikes,flagged
+    0,-1,0,0,-2,-1.000,3.000,clear,no
+    0,-1,0,100,0.0004,0.001,1.999,clear,yes
+    0,-1,0,200,-2,0.001,1.599,clear,no
+    0,1.2004,0,0,-2,1.201,0.799,clear,no
+    0,1.2004,0,100,0.0004,1.201,0.799,clear,no
+    0,1.2004,0,200,-2,1.201,0.399,too_close,no
+    0,1.6001,0,0,-2,1.601,0.399,too_close,no
+    0,1.6001,0,100,0.0004,1.601,0.399,too_close,no
+    0,1.6001,0,200,-2,1.601,-0.001,overtopped,no
+    """
+}
+
+test "the plain solver prints the same profiles" with scenarios {
+  options = "--flow 0:60:5 --sea -3:3:1 --roughness 0.03 --clearance 0.5 --report profiles"
+  expect output(flume, options) == output(flume, "{options} --plain")
 }

@@ -1,4 +1,7 @@
 import sim
+import server/scenarios { CommandResult }
+import ./inputs { flume, gentle }
+import ./main { output, run_tool }
 import ./plain
 import ./river { Scenario }
 import ./shapes { lowland_river, micro, picking, picking_any, rectangle, section }
@@ -23,8 +26,8 @@ test "families give the plain solver's summary" {
 test "the summary names the lower dike" {
   (left, right, name) =
     each((2.0, 3.0, "the left dike"), (3.0, 2.0, "the right dike"), (2.0, 2.0, "both dikes"))
-  flume = section(0.0, rectangle(10.0, 0.0))
-  sections: List<Section> = [Section { ..flume, left_dike: micro(left), right_dike: micro(right) }]
+  only = section(0.0, rectangle(10.0, 0.0))
+  sections: List<Section> = [Section { ..only, left_dike: micro(left), right_dike: micro(right) }]
   sweep = Sweep { flows: [0], seas: [micro(1.0)], roughnesses: [0] }
   expect report(Study { sections, sweep, required: 0 }).contains("leaves 1.000 m on {name} at")
 }
@@ -143,4 +146,90 @@ test "the summary says what the scenarios do, one by one" (_seed: u8) {
   expect text.contains("every sea level and roughness: {overall}")
   rows = runs.chunks(study.sweep.flows.size).map(condition => model_row(study, condition))
   expect text.lines().last_items(rows.size).map(line => line.words().list().join(" ")) == rows
+}
+
+test "the summary has the weakest stretch, and the largest safe flows" with scenarios {
+  options = "--flow 0,10,50 --sea 0,1,2.1 --roughness 0 --clearance 0.5"
+  expect output(flume, options) == """
+    3 sections, with a required clearance of 0.5 m
+    9 scenarios: 2 safe, 2 flagged, 0 too close, 5 overtopped
+      In all, 4 have a section with no slow, deep flow. Levels from there upstream are estimates.
+
+    Weakest stretch: station 0 to 200
+      It loses its clearance first, at 0 m3/s, with sea level 2.1 and roughness 0.
+      That leaves -0.500 m on the right dike at station 200.
+
+    Largest flow that's safe at every sea level and roughness: none
+
+    sea  roughness  largest safe flow  smaller but unsafe  too close from  at station
+      0          0               none                   -              50  200
+      1          0                 10                   0              50  200
+    2.1          0               none                   -               0  0 to 200
+    """
+}
+
+// With no flow the sill is dry, but friction backs the other flows up until they drown it.
+test "a safe flow is reported with the smaller ones that are flagged" with scenarios {
+  options = "--flow 0,1,2 --sea 0 --roughness 0.5 --clearance 0.5"
+  expect output(flume, options).lines()[4..].join("\n") == """
+      Weakest stretch: station 200
+        It keeps its clearance, but comes closest at 2 m3/s, with sea level 0 and roughness 0.5.
+        That leaves 0.878 m on the right dike at station 200.
+
+      Largest flow that's safe at every sea level and roughness: 2 m3/s
+        But 1 smaller flow isn't always safe.
+
+      sea  roughness  largest safe flow  smaller but unsafe  too close from  at station
+        0        0.5                  2                   1           never  -
+      """
+}
+
+test "if no dike loses its clearance, the sea level that comes closest is named" with scenarios {
+  options = "--flow 0 --sea 0.5,1 --roughness 0 --clearance 0.5"
+  expect output(flume, options).lines()[3..6].join("\n") == """
+      Weakest stretch: station 200
+        It keeps its clearance, but comes closest at 0 m3/s, with sea level 1 and roughness 0.
+        That leaves 0.600 m on the right dike at station 200.
+      """
+}
+
+// At 20 m3/s the sill is flagged, which is all that's wrong where there's no friction.
+test "a flow is only safe overall if it's safe at every sea level and roughness" with scenarios {
+  options = "--flow 5:20:5 --sea 1,1.05 --roughness 0,0.03 --clearance 0.5"
+  expect output(flume, options).lines()[4..].join("\n") == """
+      Weakest stretch: station 200
+        It loses its clearance first, at 15 m3/s, with sea level 1.05 and roughness 0.03.
+        That leaves 0.497 m on the right dike at station 200.
+
+      Largest flow that's safe at every sea level and roughness: 10 m3/s
+
+       sea  roughness  largest safe flow  smaller but unsafe  too close from  at station
+         1          0                 15                   0           never  -
+         1       0.03                 15                   0              20  200
+      1.05          0                 15                   0           never  -
+      1.05       0.03                 10                   0              15  200
+      """
+}
+
+// A normal run takes four sea levels to the families, which would panic if --plain did too.
+test "--plain sums up four sea levels without the families" with scenarios {
+  options = "--flow 400,800 --sea 0,1,2,2.5 --roughness 0.03 --clearance 0.5 {each("--plain", "")}"
+  stdout = """
+    3 sections, with a required clearance of 0.5 m
+    8 scenarios: 5 safe, 0 flagged, 2 too close, 1 overtopped
+
+    Weakest stretch: station 500
+      It loses its clearance first, at 400 m3/s, with sea level 2.5 and roughness 0.03.
+      That leaves 0.049 m on the right dike at station 500.
+
+    Largest flow that's safe at every sea level and roughness: none
+
+    sea  roughness  largest safe flow  smaller but unsafe  too close from  at station
+      0       0.03                800                   0           never  -
+      1       0.03                800                   0           never  -
+      2       0.03                400                   0             800  500
+    2.5       0.03               none                   -             400  500
+
+    """
+  expect run_tool(gentle, options) == CommandResult { stdout }
 }
