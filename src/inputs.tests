@@ -13,7 +13,7 @@ pub fn Surveyed.new(station: F64, points: Str, dikes: Str, banks: Str? = none) -
 
 // There's only a file of banks if some section has them.
 pub fn Files.of(river: [Surveyed]) -> Files {
-  points = river.flat_map(each => each.points.words().map(point => "{each.station},{point}\n"))
+  points = river.map(each => point_rows(each.station, each.points))
   dikes = river.map(each => "{each.station},{each.dikes}\n")
   banks = river.filter_map(each => "{each.station},{try each.banks}\n")
   Files {
@@ -24,6 +24,10 @@ pub fn Files.of(river: [Surveyed]) -> Files {
 }
 
 const bank_header = "station,left_bank,right_bank,left_factor,channel_factor,right_factor"
+
+pub fn point_rows(station: F64, points: Str) -> Text {
+  points.words().map(point => "{station},{point}\n").join("")
+}
 
 // Returns the points of a flat bed.
 pub fn flat(width: F64, bed: F64) -> Text { "0,{bed} {width},{bed}" }
@@ -49,3 +53,19 @@ pub const gentle = Files.of([
   Surveyed(500.0, flat(60.0, -3.9), "3.2,2.6"),
   Surveyed(1000.0, flat(60.0, -3.8), "3.3,3.3"),
 ])
+
+// A channel with vertical sides, between two flat floodplains. Takes each section's banks.
+pub fn stepped(banks: [Str?; 3] = [none; 3]) -> Files {
+  Files.of([
+    Surveyed(0.0, "0,1 50,1 50,-3 90,-3 90,1.5 170,1.5", "4,4", banks[0]),
+    Surveyed(500.0, "0,1.1 50,1.1 50,-2.9 90,-2.9 90,1.6 170,1.6", "4.1,4.1", banks[1]),
+    Surveyed(1000.0, "0,1.2 50,1.2 50,-2.8 90,-2.8 90,1.7 170,1.7", "4.2,4.2", banks[2]),
+  ])
+}
+
+const example_sections: Str = embed "../example/sections.csv"
+const example_dikes: Str = embed "../example/dikes.csv"
+const example_banks: Str = embed "../example/banks.csv"
+
+// The README's river.
+pub const example = Files { sections: example_sections, dikes: example_dikes, banks: example_banks }

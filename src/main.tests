@@ -3,6 +3,8 @@ import sim
 import server/scenarios { CommandResult, run_command, start_command }
 import ./inputs { Files, flume }
 
+pub const report_names: List<Text> = Report.all.map(report => "{report.name}")
+
 // Every test starts the tool through this.
 fn with_tool(files: Files, scene: fn()) {
   var disk: List<(Str, [u8])> = [("s.csv", files.sections.bytes), ("d.csv", files.dikes.bytes)]
@@ -271,108 +273,6 @@ fn run_with_banks(texts: [Str; 3], options: Str) -> CommandResult {
   ended
 }
 
-// A channel with vertical sides, between two flat floodplains.
-const stepped_sections = """
-  station,offset,elevation
-  0,0,1
-  0,50,1
-  0,50,-3
-  0,90,-3
-  0,90,1.5
-  0,170,1.5
-  500,0,1.1
-  500,50,1.1
-  500,50,-2.9
-  500,90,-2.9
-  500,90,1.6
-  500,170,1.6
-  1000,0,1.2
-  1000,50,1.2
-  1000,50,-2.8
-  1000,90,-2.8
-  1000,90,1.7
-  1000,170,1.7
-  """
-
-const stepped_dikes = "station,left,right\n0,4,4\n500,4.1,4.1\n1000,4.2,4.2\n"
-
-test "floodplains have their own roughness" with scenarios {
-  banks = "{bank_header}\n0,50,90,2,1,3\n500,50,90,2,1,3\n1000,50,90,2,1,3\n"
-  options = "--flow 100,600 --sea 0,2.5 --roughness 0.03 --report profiles {each("--plain", "")}"
-  stdout = """
-    flow,sea,roughness,station,bed,level,clearance,dikes,flagged
-    100,0,0.03,0,-3,0.000,4.000,clear,no
-    100,0,0.03,500,-2.9,0.088,4.012,clear,no
-    100,0,0.03,1000,-2.8,0.176,4.024,clear,no
-    600,0,0.03,0,-3,0.000,4.000,clear,no
-    600,0,0.03,500,-2.9,2.126,1.974,clear,no
-    600,0,0.03,1000,-2.8,2.639,1.561,clear,no
-    100,2.5,0.03,0,-3,2.500,1.500,clear,no
-    100,2.5,0.03,500,-2.9,2.510,1.590,clear,no
-    100,2.5,0.03,1000,-2.8,2.521,1.679,clear,no
-    600,2.5,0.03,0,-3,2.500,1.500,clear,no
-    600,2.5,0.03,500,-2.9,2.844,1.256,clear,no
-    600,2.5,0.03,1000,-2.8,3.128,1.072,clear,no
-
-    """
-  expect run_with_banks([stepped_sections, stepped_dikes, banks], options)
-    == CommandResult { stdout }
-}
-
-test "a channel factor sets each section's roughness" with scenarios {
-  ground = """
-    station,offset,elevation
-    0,0,-3
-    0,60,-3
-    600,0,-2.9
-    600,60,-2.9
-    1200,0,-2.8
-    1200,60,-2.8
-    1300,0,0.4
-    1300,60,0.4
-    """
-  tops = "station,left,right\n0,3,3\n600,3,3\n1200,3,3\n1300,4.5,4.5\n"
-  banks = "{bank_header}\n0,0,60,1,1,1\n600,0,60,1,2,1\n1200,0,60,1,3,1\n1300,0,60,1,0.5,1\n"
-  options = "--flow 40,350,500,600 --sea 0,1.5 --roughness 0.028 --report scenarios"
-  stdout = """
-    flow,sea,roughness,verdict,first_too_close,weakest,clearance,overtopped,flagged
-    40,0,0.028,flagged,,1200,2.949,,1300
-    350,0,0.028,flagged,,1200,1.183,,1300
-    500,0,0.028,too_close,1200,1200,0.329,,1300
-    600,0,0.028,overtopped,1200,1200,-0.196,1200,1300
-    40,1.5,0.028,safe,,1200,1.486,,
-    350,1.5,0.028,flagged,,1200,0.668,,1300
-    500,1.5,0.028,too_close,1200,1200,0.058,,1300
-    600,1.5,0.028,overtopped,1200,1200,-0.361,1200,
-
-    """
-  expect run_with_banks([ground, tops, banks], "{options} {each("--plain", "")}")
-    == CommandResult { stdout }
-}
-
-test "the example river carries more with its banks" with scenarios {
-  options = "--flow 1000:2000:50 --sea 0,1,2,3.5 --roughness 0.028 {each("--plain", "")}"
-  stdout = """
-    11 sections, with a required clearance of 0.5 m
-    84 scenarios: 51 safe, 0 flagged, 24 too close, 9 overtopped
-
-    Weakest stretch: station 12000 to 14000
-      It loses its clearance first, at 1500 m3/s, with sea level 3.5 and roughness 0.028.
-      That leaves 0.423 m on the right dike at station 14000.
-
-    Largest flow that's safe at every sea level and roughness: 1450 m3/s
-
-    sea  roughness  largest safe flow  smaller but unsafe  too close from  at station
-      0      0.028               1650                   0            1700  14000
-      1      0.028               1650                   0            1700  14000
-      2      0.028               1600                   0            1650  14000
-    3.5      0.028               1450                   0            1500  12000 to 14000
-
-    """
-  [ground, tops, banks] = example_river()
-  expect run_with_banks([ground, tops, banks], options) == CommandResult { stdout }
-}
-
 // The example river is the same shape all along, but for its right floodplain's width.
 fn example_river() -> [Text; 3] {
   edges = [420, 400, 380, 360, 300, 240, 260, 320, 340, 340, 330]
@@ -403,119 +303,6 @@ fn example_river() -> [Text; 3] {
   [ground, tops, banks]
 }
 
-test "banks at the ends, with channel factors of 1, change no report" with scenarios {
-  banks = "{bank_header}\n0,0,170,5,1,0.1\n500,0,170,1,1,1\n1000,0,170,100,1,7\n"
-  options = "--flow 0:900:150 --sea -4:3:1 --report {each(Report.all).name}"
-  without = run_on(stepped_sections, stepped_dikes, options)
-  expect without.exit_code == 0
-  expect run_with_banks([stepped_sections, stepped_dikes, banks], "{options} --roughness 0.03")
-    == without
-}
-
-test "bad banks are refused, with their file and the line or station" with scenarios {
-  (middle, more, message) = each(
-    ("", "", "banks.csv: the section at station 500 has no banks"),
-    ("500,50,170.5,2,1,3\n", "", "banks.csv: line 3: a bank is outside its section's offsets"),
-    ("500,50,90,2,1,3\n", "--banks banks.csv", "--banks: can only be given once (see --help)"),
-  )
-  banks = "{bank_header}\n0,50,90,2,1,3\n{middle}1000,50,90,2,1,3\n"
-  options = "--flow 100 --sea 0 --roughness 0.03 --report profiles {more}"
-  run = run_with_banks([stepped_sections, stepped_dikes, banks], options)
-  expect run.exit_code == 2 and run.stdout == ""
-  expect run.stderr.lines()[0] == "backwater: {message}"
-}
-
-// The banks are between points, at the ends, and on a high face with water behind it.
-test "the flows report shares each flow among the parts" with scenarios {
-  ground = """
-    station,offset,elevation
-    0,0,4
-    0,10,1
-    0,60,1
-    0,80,-3
-    0,120,-3
-    0,140,1.5
-    0,200,2
-    0,210,4
-    400,0,4
-    400,20,-2.8
-    400,70,-2.8
-    400,85,1.2
-    400,180,1.6
-    400,190,4
-    800,0,0.2
-    800,60,0.2
-    800,60,3
-    800,70,-2.6
-    800,120,-2.6
-    800,130,4.2
-    """
-  tops = "station,left,right\n0,4,4\n400,4,4\n800,4.2,4.2\n"
-  banks = """
-    Station,Channel_Factor,Left_Bank,Right_Bank,Left_Factor,Right_Factor,cover
-    800,1,60,130,0.8,5,grass
-    ,,,,,,
-    0,1,65,136,2,1.5,reeds
-    400,1.2,0,85,5,2.5,wood
-    """
-  options = "--flow 60.5,450 --sea 0,2.5 --roughness 0.028 --report flows {each("--plain", "")}"
-  stdout = """
-    flow,sea,roughness,station,level,left,channel,right,flagged
-    60.5,0,0.028,0,0.000,0,60.5,0,no
-    60.5,0,0.028,400,0.017,0,60.5,0,no
-    60.5,0,0.028,800,0.032,0,60.5,0,no
-    450,0,0.028,0,0.000,0,450,0,no
-    450,0,0.028,400,0.754,0,450,0,no
-    450,0,0.028,800,1.134,56.08,393.92,0,no
-    60.5,2.5,0.028,0,2.500,3.33,55.5,1.67,no
-    60.5,2.5,0.028,400,2.502,0,57.27,3.23,no
-    60.5,2.5,0.028,800,2.503,16.19,44.31,0,no
-    450,2.5,0.028,0,2.500,24.78,412.77,12.45,no
-    450,2.5,0.028,400,2.570,0,424.11,25.89,no
-    450,2.5,0.028,800,2.629,124.4,325.6,0,no
-
-    """
-  expect run_with_banks([ground, tops, banks], options) == CommandResult { stdout }
-}
-
-test "a floodplain can have all of the flow, and its conveyance is held" with scenarios {
-  ground = """
-    station,offset,elevation
-    0,0,3
-    0,10,0.5
-    0,40,0.5
-    0,45,1
-    0,50,-1
-    0,56,-1
-    0,58,1
-    0,200,1
-    0,205,3
-    100,0,3.02
-    100,10,0.52
-    100,40,0.52
-    100,45,1.02
-    100,50,-0.98
-    100,56,-0.98
-    100,58,1.02
-    100,200,1.02
-    100,205,3.02
-    """
-  tops = "station,left,right\n0,3,3\n100,3,3\n"
-  banks = "{bank_header}\n0,0,45,1,1,1.5\n100,0,45,1,1,1.5\n"
-  options = "--flow 12 --sea 0.3,1.05,1.5 --roughness 0.03 --report flows {each("--plain", "")}"
-  stdout = """
-    flow,sea,roughness,station,level,left,channel,right,flagged
-    12,0.3,0.03,0,0.300,0,0,12,no
-    12,0.3,0.03,100,0.525,0,0,12,no
-    12,1.05,0.03,0,1.050,0,5.18,6.82,no
-    12,1.05,0.03,100,1.068,0,5.16,6.84,no
-    12,1.5,0.03,0,1.500,0,5.02,6.98,no
-    12,1.5,0.03,100,1.503,0,5.07,6.93,no
-
-    """
-  expect run_with_banks([ground, tops, banks], options) == CommandResult { stdout }
-}
-
 test "without banks, the whole flow is in the channel" with scenarios {
   ground = channel_of([(0.0, -3), (1000.0, -1)])
   options = "--flow 0,150.125 --sea -0.5,1 --report flows {each("--plain", "")}"
@@ -533,23 +320,6 @@ test "without banks, the whole flow is in the channel" with scenarios {
     """
   expect run_on(ground, "station,left,right\n0,2,2\n1000,4,4\n", options)
     == CommandResult { stdout, stderr: "backwater: {warning_for("0 to 1000")}\n" }
-}
-
-// The middles of the rows differ: the bed, level, clearance and dikes, or the level and the flows.
-test "the flows have the rows of the profiles, and a flagged section has its share" with scenarios {
-  banks = "{bank_header}\n0,50,90,2,1,3\n500,60,90,2,1,3\n1000,50,100,0.1,1,3\n"
-  texts: [Str; 3] = [stepped_sections, stepped_dikes, banks]
-  options = "--flow 0,0.001,2000.005 --sea -4:2:2 --roughness 0,0.03 --report"
-  (profiles, flows) =
-    (run_with_banks(texts, "{options} profiles"), run_with_banks(texts, "{options} flows"))
-  (expected, rows) = (profiles.stdout.lines(), flows.stdout.lines())
-  expect rows.size == 73 and expected.size == 73
-  expect rows.any(row => row.ends_with(",yes") and not row.split(',').list()[5..8].has("0"))
-  for i in 1..rows.size {
-    (profile, row) = (expected[i].split(',').list(), rows[i].split(',').list())
-    expect row[..4] == profile[..4] and row[4] == profile[5] and row[8] == profile[8]
-    expect row[5..8].filter_map(cell => units.parse(cell)).sum() == units.parse(row[0])
-  }
 }
 
 test "the help doesn't say that --banks or --stations can be repeated" with scenarios {
