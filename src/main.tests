@@ -2,6 +2,7 @@
 import sim
 import server/scenarios { CommandResult, run_command, start_command }
 import ./inputs { Files, flume }
+import ./warnings_model { warning }
 
 pub const report_names: List<Text> = Report.all.map(report => "{report.name}")
 
@@ -142,16 +143,11 @@ const coarse_sections = """
 
 const coarse_dikes = "station,left,right\n0,3.5,3.5\n2000,4.5,4.5\n4000,10,10\n"
 
-fn warning_for(runs: Str) -> Text {
-  "Warning: sections may be too far apart from station {runs}. "
-    + "Levels there and upstream may be too low."
-}
-
 test "a coarse survey is warned about in the summary's second line" with scenarios {
   options = "--flow 500:700:50 --sea 2 {each("", "--plain")}"
   stdout = """
     3 sections, with a required clearance of 0.5 m
-    {warning_for("0 to 4000")}
+    {warning(:coarse, "0 to 4000")}
     5 scenarios: 4 safe, 0 flagged, 1 too close, 0 overtopped
 
     Weakest stretch: station 2000
@@ -199,7 +195,7 @@ test "a survey that's just past them has each of its runs named" with scenarios 
   tops = "station,left,right\n0,4,5\n1000,6,0.999999\n2000,4,4\n3000,4,4\n3100.5,4,4\n3150,4,4\n"
   stdout = """
     6 sections, with a required clearance of 0.5 m
-    {warning_for("0 to 2000, 3000 to 3100.5")}
+    {warning(:coarse, "0 to 2000, 3000 to 3100.5")}
     1 scenario: 1 safe, 0 flagged, 0 too close, 0 overtopped
 
     Weakest stretch: station 1000
@@ -231,14 +227,14 @@ test "a CSV report's warning goes to standard error" with scenarios {
   (report, stdout) = each(("profiles", profiles), ("scenarios", rows))
   options = "--flow 650 --sea 2 --report {report} {each("", "--plain")}"
   expect run_on(coarse_sections, coarse_dikes, options)
-    == CommandResult { stdout, stderr: "backwater: {warning_for("0 to 4000")}\n" }
+    == CommandResult { stdout, stderr: "backwater: {warning(:coarse, "0 to 4000")}\n" }
 }
 
 // Every other reach is coarse, and the line is longer than a log would allow.
 test "every report gives all the runs, however many there are" with scenarios {
   ground = channel_of(List.filled_by(400, i => (200.0 * F64(i), (i + 1) / 2 % 2 * 2 - 4)))
   tops = "station,left,right\n{List.filled_by(400, i => "{200 * i},2,2\n").join("")}"
-  expected = warning_for(List.filled_by(200, n => "{400 * n} to {400 * n + 200}").join(", "))
+  expected = warning(:coarse, List.filled_by(200, n => "{400 * n} to {400 * n + 200}").join(", "))
   report = each(Report.all)
   run = run_on(ground, tops, "--flow 0 --sea 0 --report {report.name}")
   expect run.exit_code == 0
@@ -319,7 +315,7 @@ test "without banks, the whole flow is in the channel" with scenarios {
 
     """
   expect run_on(ground, "station,left,right\n0,2,2\n1000,4,4\n", options)
-    == CommandResult { stdout, stderr: "backwater: {warning_for("0 to 1000")}\n" }
+    == CommandResult { stdout, stderr: "backwater: {warning(:coarse, "0 to 1000")}\n" }
 }
 
 test "the help doesn't say that --banks or --stations can be repeated" with scenarios {
@@ -513,7 +509,7 @@ test "a flag outside the range is still listed, and keeps a scenario from being 
 test "the survey outside the range is still checked, and warned about" with scenarios {
   options = "--flow 1 --sea 2 --stations 0:0"
   expect run_on(coarse_sections, coarse_dikes, options).stdout.lines()[1]
-    == warning_for("0 to 4000")
+    == warning(:coarse, "0 to 4000")
   expect run_on(coarse_sections, "station,left,right\n0,3,3\n2000,4,4\n", options)
     == CommandResult {
       exit_code: 2,
@@ -529,11 +525,6 @@ test "the example river's upper dikes hold more than the one at 14000" with scen
   expect lines.has("Largest flow that's safe at every sea level and roughness: 1740 m3/s")
 }
 
-fn split_warning(runs: Str) -> Text {
-  "Warning: land behind a dike may be counted as river at station {runs}. "
-    + "Levels there and upstream may be too low."
-}
-
 test "land that's surveyed behind the example's dikes is warned about" with scenarios {
   [within_dikes, tops, _] = example_river()
   var ground = copy within_dikes
@@ -543,7 +534,7 @@ test "land that's surveyed behind the example's dikes is warned about" with scen
 
   stdout = """
     11 sections, with a required clearance of 0.5 m
-    {split_warning("0 to 20000")}
+    {warning(:split, "0 to 20000")}
     5 scenarios: 4 safe, 0 flagged, 1 too close, 0 overtopped
 
     Weakest stretch: station 14000
@@ -578,7 +569,7 @@ test "split sections are warned about, even outside the range" with scenarios {
   tops = "station,left,right\n{List.filled_by(6, i => "{100 * i},4,3\n").join("")}"
   stdout = """
     2 of 6 sections (station 200 to 300), with a required clearance of 0.5 m
-    {split_warning("0 to 100, 400")}
+    {warning(:split, "0 to 100, 400")}
     2 scenarios: 2 safe, 0 flagged, 0 too close, 0 overtopped
 
     Weakest stretch: station 300
@@ -595,141 +586,11 @@ test "split sections are warned about, even outside the range" with scenarios {
     == CommandResult { stdout }
 }
 
-// A section whose offsets and heights are whole meters.
-data Drawn { station: Int, points: List<(Int, Int)>, left: Int, right: Int }
-
-// Its ground is from 0 to 4 m high, and is often level with a dike top.
-fn Drawn.any(station: Int) -> Drawn {
-  var points = List<(Int, Int)>(), offset = 0
-  for i in 0..2 + Sim.below(5) {
-    points.push((offset, Sim.below(5)))
-    offset += if i == 0 { 6 } else { sim.one_of([0, 2, 3]) }
-  }
-
-  bed = Drawn { station, points, left: 0, right: 0 }.bed()
-  Drawn { station, points, left: bed + 1 + Sim.below(4), right: bed + 1 + Sim.below(4) }
-}
-
-fn Drawn.bed(self) -> Int {
-  @points.map(point => point.1).min() else panic("it has points")
-}
-
-fn Drawn.top(self) -> Int { min(@left, @right) }
-
-// Counts the separate bodies of water, when that's level with the lower dike top.
-fn Drawn.pools(self) -> Int {
-  @points.map(point => if point.1 < @top() { "~" } else { " " }).join("").words().count()
-}
-
-// In centimeters. The ground between two points is cut into 12 strips, so that a shore always falls
-// between two of them, and the area is exact.
-fn Drawn.mean_width(self) -> Int {
-  var area = 0  // in 288ths of a square meter
-  for i in 1..@points.size {
-    ((from, before), (to, after)) = (@points[i - 1], @points[i])
-    depths = List.filled_by(13, k => max(12 * (@top() - before) - k * (after - before), 0))
-    for k in 0..12 { area += (to - from) * (depths[k] + depths[k + 1]) }
-  }
-
-  area.mul_div(100, 288 * (@top() - @bed()), :half_up) else panic("it's small")
-}
-
-// Takes the stations at the ends of each place, and joins a place to the last if `is_joined`.
-fn runs_text(places: [(Int, Int)], is_joined: fn(Int, Int) -> Bool) -> Text {
-  var runs = List<(Int, Int)>()
-  for (from, to) in places {
-    if edit runs.last() is some(last) and is_joined(last.1, from) {
-      last.1 = to
-    } else {
-      runs.push((from, to))
-    }
-  }
-
-  runs.map(((from, to)) => if from == to { "{from}" } else { "{from} to {to}" }).join(", ")
-}
-
-fn model_warnings(river: [Drawn]) -> List<Text> {
-  var expected = List<Text>()
-  reaches = List.filled_by(river.size - 1, i => (river[i], river[i + 1]))
-  coarse = reaches
-    .filter(
-      ((a, b)) => b.station - a.station > 100
-        and 4 * (a.bed() - b.bed()).abs() > min(a.top() - a.bed(), b.top() - b.bed())
-    )
-    .map(((a, b)) => (a.station, b.station))
-  if not coarse.is_empty() {
-    expected.push(warning_for(runs_text(coarse, (end, start) => end == start)))
-  }
-
-  sharp = reaches
-    .filter(
-      ((a, b)) => F64(a.mean_width()) > 1.5 * F64(b.mean_width())
-        or F64(b.mean_width()) > 1.5 * F64(a.mean_width())
-    )
-    .map(((a, b)) => (a.station, b.station))
-  if not sharp.is_empty() {
-    expected.push(sharp_warning(runs_text(sharp, (end, start) => end == start)))
-  }
-
-  split = river.filter(each => each.pools() > 1).map(each => (each.station, each.station))
-  if not split.is_empty() {
-    expected.push(split_warning(runs_text(split, (end, start) => {
-      not river.any(each => end < each.station < start)
-    })))
-  }
-
-  expected
-}
-
-// Runs the tool with any report, and perhaps with banks or a range. Returns its warnings.
-fn printed_warnings(river: [Drawn]) -> List<Text> {
-  var ground = "station,offset,elevation\n", tops = "station,left,right\n"
-  var banks = "{bank_header}\n"
-  for Drawn { station, points, left, right } in river {
-    for (offset, height) in points { ground.add("{station},{offset},{height}\n") }
-    tops.add("{station},{left},{right}\n")
-    banks.add("{station},1,5,2,1,3\n")
-  }
-
-  (report, picked) = (sim.one_of(Report.all), sim.one_of(river).station)
-  range = if Sim.below(2) == 0 { "" } else { "--stations {picked}:{picked}" }
-  options = "--flow 1 --sea 2 --report {report.name} {range}"
-  run = if Sim.below(2) == 0 {
-    run_on(ground, tops, options)
-  } else {
-    run_with_banks([ground, tops, banks], "--roughness 0.03 {options}")
-  }
-
-  expect run.exit_code == 0
-  if report is :summary {
-    expect run.stderr == ""
-    lines = run.stdout.lines()
-    end = lines.find_where(line => line.starts_with("1 scenario:")) else panic("it's counted")
-    return lines[1..end].map(line => "{line}")
-  }
-
-  expect not run.stdout.contains("Warning")
-  run.stderr.lines().map(line => "{line.strip_prefix("backwater: ") else panic("it's named")}")
-}
-
-test "any survey gets just its own warnings, whatever I ask for" (_seed: u8) with scenarios {
-  var river = [Drawn.any(-100)].list()
-  for i in 0..Sim.below(7) {
-    river.push(Drawn.any(river[i].station + sim.one_of([1, 100, 101])))
-  }
-
-  expect printed_warnings(river) == model_warnings(river)
-}
-
-fn sharp_warning(runs: Str) -> Text {
-  "Warning: the width changes sharply from station {runs}. Levels there and upstream may be too low."
-}
-
 test "a river that widens is warned about" with scenarios {
   ground = ground_of([(0, "0,2 0,-3 50,-3 50,2"), (5000, "0,2 0,-3 150,-3 150,2")])
   stdout = """
     2 sections, with a required clearance of 0.5 m
-    {sharp_warning("0 to 5000")}
+    {warning(:sharp, "0 to 5000")}
     4 scenarios: 3 safe, 0 flagged, 1 too close, 0 overtopped
 
     Weakest stretch: station 5000
@@ -756,7 +617,7 @@ test "so are both ends of a narrow bridge" with scenarios {
 
   stdout = """
     8 sections, with a required clearance of 0.5 m
-    {sharp_warning("990 to 1000, 1010 to 1020")}
+    {warning(:sharp, "990 to 1000, 1010 to 1020")}
     5 scenarios: 4 safe, 0 flagged, 1 too close, 0 overtopped
 
     Weakest stretch: station 2000
@@ -787,9 +648,9 @@ test "each warning has its own line, in the order coarse, sharp, split" with sce
   tops = "station,left,right\n{List.filled_by(6, i => "{100 * i},2,2\n").join("")}1000,4,4\n"
   stdout = """
     7 sections, with a required clearance of 0.5 m
-    {warning_for("500 to 1000")}
-    {sharp_warning("200 to 400")}
-    {split_warning("1000")}
+    {warning(:coarse, "500 to 1000")}
+    {warning(:sharp, "200 to 400")}
+    {warning(:split, "1000")}
     2 scenarios: 2 safe, 0 flagged, 0 too close, 0 overtopped
 
     Weakest stretch: station 500
@@ -837,5 +698,5 @@ test "other lists are read as lists" with scenarios {
     """
   tops = "station,left,right\n0,4.2,4.2\n500,4,4\n"
   expect run_on(ground, tops, "--flow {flows} --sea 2.0005 --report scenarios")
-    == CommandResult { stdout, stderr: "backwater: {split_warning("500")}\n" }
+    == CommandResult { stdout, stderr: "backwater: {warning(:split, "500")}\n" }
 }

@@ -1,5 +1,9 @@
 import sim
+import server/scenarios
+import ./inputs { Files, Surveyed }
+import ./main { report_names, run_tool }
 import ./shapes { micro, rectangle, section }
+import ./warnings_model { Drawn, model_warnings }
 
 // Takes each section's station and bed in meters. Its dikes are 4 m above that bed.
 fn river_of(beds: [(F64, F64)]) -> List<Section> {
@@ -60,4 +64,37 @@ test "a reach is inside one of the printed runs exactly if it's coarse" (_seed: 
     expect listed.chunks(2).any(run => run[0] <= micro(from) and micro(to) <= run[1])
       == (to - from > 100.0 and bed != next_bed)
   }
+}
+
+// Runs the tool with any report, and perhaps with banks or a range. Returns its warnings.
+fn printed_warnings(river: [Drawn]) -> List<Text> {
+  files = Files.of(river.map(drawn => {
+    points = drawn.points.map(((offset, height)) => "{offset},{height}").join(" ")
+    Surveyed(F64(drawn.station), points, "{drawn.left},{drawn.right}", "1,5,2,1,3")
+  }))
+
+  (report, picked) = (sim.one_of(report_names), sim.one_of(river).station)
+  range = if Sim.below(2) == 0 { "" } else { "--stations {picked}:{picked}" }
+  banks = if Sim.below(2) == 0 { "" } else { "--banks banks.csv" }
+  options = "--flow 1 --sea 2 --roughness 0.03 --clearance 0.5"
+  run = run_tool(files, "{options} --report {report} {range} {banks}")
+  expect run.exit_code == 0
+  if report == "summary" {
+    expect run.stderr == ""
+    lines = run.stdout.lines()
+    end = lines.find_where(line => line.starts_with("1 scenario:")) else panic("it's counted")
+    return lines[1..end].map(line => "{line}")
+  }
+
+  expect not run.stdout.contains("Warning")
+  run.stderr.lines().map(line => "{line.strip_prefix("backwater: ") else panic("it's named")}")
+}
+
+test "any survey gets just its own warnings, whatever I ask for" (_seed: u8) with scenarios {
+  var river = [Drawn.any(-100)].list()
+  for i in 0..Sim.below(7) {
+    river.push(Drawn.any(river[i].station + sim.one_of([1, 100, 101])))
+  }
+
+  expect printed_warnings(river) == model_warnings(river)
 }
