@@ -54,6 +54,13 @@ pub const gentle = Files.of([
   Surveyed(1000.0, flat(60.0, -3.8), "3.3,3.3"),
 ])
 
+// A channel that rises 1 in 500, with a section every 2,000 m.
+pub const coarse = Files.of([
+  Surveyed(0.0, flat(60.0, -3.0), "3.5,3.5"),
+  Surveyed(2000.0, flat(60.0, 1.0), "4.5,4.5"),
+  Surveyed(4000.0, flat(60.0, 5.0), "10,10"),
+])
+
 // A channel with vertical sides, between two flat floodplains. Takes each section's banks.
 pub fn stepped(banks: [Str?; 3] = [none; 3]) -> Files {
   Files.of([

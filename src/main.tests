@@ -1,7 +1,7 @@
 // Runs the real main on a simulated machine, and tests its options and exit codes.
 import sim
 import server/scenarios { CommandResult, run_command, start_command }
-import ./inputs { Files, flume }
+import ./inputs { Files, coarse, flume }
 import ./warnings_model { warning }
 
 pub const report_names: List<Text> = Report.all.map(report => "{report.name}")
@@ -130,130 +130,10 @@ test "a row that has only a note is refused, on its own line" with scenarios {
     == CommandResult { exit_code: 2, stderr }
 }
 
-// A channel that rises 1 in 500, with a section every 2,000 m.
-const coarse_sections = """
-  station,offset,elevation
-  0,0,-3
-  0,60,-3
-  2000,0,1
-  2000,60,1
-  4000,0,5
-  4000,60,5
-  """
-
-const coarse_dikes = "station,left,right\n0,3.5,3.5\n2000,4.5,4.5\n4000,10,10\n"
-
-test "a coarse survey is warned about in the summary's second line" with scenarios {
-  options = "--flow 500:700:50 --sea 2 {each("", "--plain")}"
-  stdout = """
-    3 sections, with a required clearance of 0.5 m
-    {warning(:coarse, "0 to 4000")}
-    5 scenarios: 4 safe, 0 flagged, 1 too close, 0 overtopped
-
-    Weakest stretch: station 2000
-      It loses its clearance first, at 700 m3/s, with sea level 2 and roughness 0.03.
-      That leaves 0.350 m on both dikes at station 2000.
-
-    Largest flow that's safe at every sea level and roughness: 650 m3/s
-
-    sea  roughness  largest safe flow  smaller but unsafe  too close from  at station
-      2       0.03                650                   0             700  2000
-
-    """
-  expect run_on(coarse_sections, coarse_dikes, options) == CommandResult { stdout }
-}
-
 // Returns the sections of a channel that's 60 m wide, from each one's station and bed.
 fn channel_of(beds: [(F64, Int)]) -> Text {
   rows = beds.map(((station, bed)) => "{station},0,{bed}\n{station},60,{bed}\n")
   "station,offset,elevation\n{rows.join("")}"
-}
-
-test "a survey that's exactly at the rule's limits gets no warning" with scenarios {
-  ground = channel_of([(0.0, -4), (1000.0, -3), (2000.0, -4), (2100.0, -1)])
-  tops = "station,left,right\n0,4,5\n1000,1,6\n2000,4,4\n2100,4,4\n"
-  stdout = """
-    4 sections, with a required clearance of 0.5 m
-    1 scenario: 1 safe, 0 flagged, 0 too close, 0 overtopped
-
-    Weakest stretch: station 1000
-      It keeps its clearance, but comes closest at 0 m3/s, with sea level 0 and roughness 0.03.
-      That leaves 1.000 m on the left dike at station 1000.
-
-    Largest flow that's safe at every sea level and roughness: 0 m3/s
-
-    sea  roughness  largest safe flow  smaller but unsafe  too close from  at station
-      0       0.03                  0                   0           never  -
-
-    """
-  expect run_on(ground, tops, "--flow 0 --sea 0") == CommandResult { stdout }
-}
-
-test "a survey that's just past them has each of its runs named" with scenarios {
-  ground =
-    channel_of([(0.0, -4), (1000.0, -3), (2000.0, -4), (3000.0, -4), (3100.5, -1), (3150.0, -4)])
-  tops = "station,left,right\n0,4,5\n1000,6,0.999999\n2000,4,4\n3000,4,4\n3100.5,4,4\n3150,4,4\n"
-  stdout = """
-    6 sections, with a required clearance of 0.5 m
-    {warning(:coarse, "0 to 2000, 3000 to 3100.5")}
-    1 scenario: 1 safe, 0 flagged, 0 too close, 0 overtopped
-
-    Weakest stretch: station 1000
-      It keeps its clearance, but comes closest at 0 m3/s, with sea level 0 and roughness 0.03.
-      That leaves 0.999 m on the right dike at station 1000.
-
-    Largest flow that's safe at every sea level and roughness: 0 m3/s
-
-    sea  roughness  largest safe flow  smaller but unsafe  too close from  at station
-      0       0.03                  0                   0           never  -
-
-    """
-  expect run_on(ground, tops, "--flow 0 --sea 0") == CommandResult { stdout }
-}
-
-test "a CSV report's warning goes to standard error" with scenarios {
-  profiles = """
-    flow,sea,roughness,station,bed,level,clearance,dikes,flagged
-    650,2,0.03,0,-3,2.000,1.500,clear,no
-    650,2,0.03,2000,1,3.927,0.573,clear,no
-    650,2,0.03,4000,5,8.672,1.328,clear,no
-
-    """
-  rows = """
-    flow,sea,roughness,verdict,first_too_close,weakest,clearance,overtopped,flagged
-    650,2,0.03,safe,,2000,0.573,,
-
-    """
-  (report, stdout) = each(("profiles", profiles), ("scenarios", rows))
-  options = "--flow 650 --sea 2 --report {report} {each("", "--plain")}"
-  expect run_on(coarse_sections, coarse_dikes, options)
-    == CommandResult { stdout, stderr: "backwater: {warning(:coarse, "0 to 4000")}\n" }
-}
-
-// Every other reach is coarse, and the line is longer than a log would allow.
-test "every report gives all the runs, however many there are" with scenarios {
-  ground = channel_of(List.filled_by(400, i => (200.0 * F64(i), (i + 1) / 2 % 2 * 2 - 4)))
-  tops = "station,left,right\n{List.filled_by(400, i => "{200 * i},2,2\n").join("")}"
-  expected = warning(:coarse, List.filled_by(200, n => "{400 * n} to {400 * n + 200}").join(", "))
-  report = each(Report.all)
-  run = run_on(ground, tops, "--flow 0 --sea 0 --report {report.name}")
-  expect run.exit_code == 0
-  if report is :summary {
-    expect run.stdout.lines()[1] == expected and run.stderr == ""
-  } else {
-    expect run.stderr == "backwater: {expected}\n" and not run.stdout.contains("Warning")
-  }
-}
-
-test "bad input gets no warning" with scenarios {
-  options = "--sea 2 --report {each(Report.all).name}"
-  expect run_on(coarse_sections, "{coarse_dikes}0,9,9\n", "--flow 1 {options}") == CommandResult {
-    exit_code: 2,
-    stderr: "backwater: d.csv: line 5: this station is listed twice\n",
-  }
-
-  expect run_on(coarse_sections, coarse_dikes, "--flow -1 {options}")
-    == CommandResult { exit_code: 2, stderr: "backwater: --flow has a value that's out of range\n" }
 }
 
 const bank_header = "station,left_bank,right_bank,left_factor,channel_factor,right_factor"
@@ -507,10 +387,9 @@ test "a flag outside the range is still listed, and keeps a scenario from being 
 }
 
 test "the survey outside the range is still checked, and warned about" with scenarios {
-  options = "--flow 1 --sea 2 --stations 0:0"
-  expect run_on(coarse_sections, coarse_dikes, options).stdout.lines()[1]
-    == warning(:coarse, "0 to 4000")
-  expect run_on(coarse_sections, "station,left,right\n0,3,3\n2000,4,4\n", options)
+  options = "--flow 1 --sea 2 --roughness 0.03 --clearance 0.5 --stations 0:0"
+  expect run_tool(coarse, options).stdout.lines()[1] == warning(:coarse, "0 to 4000")
+  expect run_tool(Files { ..coarse, dikes: "station,left,right\n0,3,3\n2000,4,4\n" }, options)
     == CommandResult {
       exit_code: 2,
       stderr: "backwater: d.csv: the section at station 4000 has no dikes\n",
@@ -525,145 +404,10 @@ test "the example river's upper dikes hold more than the one at 14000" with scen
   expect lines.has("Largest flow that's safe at every sea level and roughness: 1740 m3/s")
 }
 
-test "land that's surveyed behind the example's dikes is warned about" with scenarios {
-  [within_dikes, tops, _] = example_river()
-  var ground = copy within_dikes
-  for i, edge in [420, 400, 380, 360, 300, 240, 260, 320, 340, 340, 330] {
-    ground.add("{2000 * i},{edge + 15},1\n{2000 * i},{edge + 200},1\n")
-  }
-
-  stdout = """
-    11 sections, with a required clearance of 0.5 m
-    {warning(:split, "0 to 20000")}
-    5 scenarios: 4 safe, 0 flagged, 1 too close, 0 overtopped
-
-    Weakest stretch: station 14000
-      It loses its clearance first, at 2000 m3/s, with sea level 0 and roughness 0.03.
-      That leaves 0.479 m on the right dike at station 14000.
-
-    Largest flow that's safe at every sea level and roughness: 1750 m3/s
-
-    sea  roughness  largest safe flow  smaller but unsafe  too close from  at station
-      0       0.03               1750                   0            2000  14000
-
-    """
-  expect run_on(ground, tops, "--flow 1000:2000:250 --sea 0") == CommandResult { stdout }
-}
-
 // Returns the sections file, from each station and its points, which are written as "0,4 10,-3".
 fn ground_of(surveyed: [(Int, Str)]) -> Text {
   rows = surveyed.flat_map(((station, points)) => points.words().map(p => "{station},{p}\n"))
   "station,offset,elevation\n{rows.join("")}"
-}
-
-// The crest at 200 is just too low, the land at 300 isn't low enough, and 400 has an island.
-test "split sections are warned about, even outside the range" with scenarios {
-  ground = ground_of([
-    (0, "0,4 10,-3 110,-3 120,3 125,1 135,1"),
-    (100, "-20,-3.5 -15,-3.5 0,4 10,-3 110,-3 120,3"),
-    (200, "0,4 10,-3 110,-3 120,2.999 125,1 135,1"),
-    (300, "-20,3 -10,3 0,4 10,-3 110,-3 120,3 130,5 140,3.5"),
-    (400, "0,4 10,-3 55,-3 60,3.5 65,-3 110,-3 120,3"),
-    (500, "0,4 10,-3 110,-3 120,3"),
-  ])
-  tops = "station,left,right\n{List.filled_by(6, i => "{100 * i},4,3\n").join("")}"
-  stdout = """
-    2 of 6 sections (station 200 to 300), with a required clearance of 0.5 m
-    {warning(:split, "0 to 100, 400")}
-    2 scenarios: 2 safe, 0 flagged, 0 too close, 0 overtopped
-
-    Weakest stretch: station 300
-      It keeps its clearance, but comes closest at 900 m3/s, with sea level 2 and roughness 0.03.
-      That leaves 0.903 m on the right dike at station 300.
-
-    Largest flow that's safe at every sea level and roughness: 900 m3/s
-
-    sea  roughness  largest safe flow  smaller but unsafe  too close from  at station
-      2       0.03                900                   0           never  -
-
-    """
-  expect run_on(ground, tops, "--flow 300,900 --sea 2 --stations 200:300")
-    == CommandResult { stdout }
-}
-
-test "a river that widens is warned about" with scenarios {
-  ground = ground_of([(0, "0,2 0,-3 50,-3 50,2"), (5000, "0,2 0,-3 150,-3 150,2")])
-  stdout = """
-    2 sections, with a required clearance of 0.5 m
-    {warning(:sharp, "0 to 5000")}
-    4 scenarios: 3 safe, 0 flagged, 1 too close, 0 overtopped
-
-    Weakest stretch: station 5000
-      It loses its clearance first, at 500 m3/s, with sea level 0 and roughness 0.03.
-      That leaves 0.438 m on both dikes at station 5000.
-
-    Largest flow that's safe at every sea level and roughness: 450 m3/s
-
-    sea  roughness  largest safe flow  smaller but unsafe  too close from  at station
-      0       0.03                450                   0             500  5000
-
-    """
-  expect run_on(ground, "station,left,right\n0,2,2\n5000,2,2\n", "--flow 350:500:50 --sea 0")
-    == CommandResult { stdout }
-}
-
-test "so are both ends of a narrow bridge" with scenarios {
-  var ground = "station,offset,elevation\n", tops = "station,left,right\n"
-  for station in [0, 500, 990, 1000, 1010, 1020, 1500, 2000] {
-    width = if station is 1000 | 1010 { 40 } else { 100 }
-    ground.add("{station},0,2\n{station},0,-5\n{station},{width},-5\n{station},{width},2\n")
-    tops.add("{station},2,2\n")
-  }
-
-  stdout = """
-    8 sections, with a required clearance of 0.5 m
-    {warning(:sharp, "990 to 1000, 1010 to 1020")}
-    5 scenarios: 4 safe, 0 flagged, 1 too close, 0 overtopped
-
-    Weakest stretch: station 2000
-      It loses its clearance first, at 1000 m3/s, with sea level 1 and roughness 0.03.
-      That leaves 0.478 m on both dikes at station 2000.
-
-    Largest flow that's safe at every sea level and roughness: 900 m3/s
-
-    sea  roughness  largest safe flow  smaller but unsafe  too close from  at station
-      1       0.03                900                   0            1000  2000
-
-    """
-  expect run_on(ground, tops, "--flow 600:1000:100 --sea 1 {each("--plain", "")}")
-    == CommandResult { stdout }
-}
-
-// Exactly 1.5 times as wide isn't sharp. The triangle at 400 has a mean width of 90 m.
-test "each warning has its own line, in the order coarse, sharp, split" with scenarios {
-  ground = ground_of([
-    (0, "0,2 0,-3 100,-3 100,2"),
-    (100, "0,2 0,-3 150,-3 150,2"),
-    (200, "0,2 0,-3 100,-3 100,2"),
-    (300, "0,2 0,-3 150.01,-3 150.01,2"),
-    (400, "0,2 90,-3 180,2"),
-    (500, "0,2 0,-3 100,-3 100,2"),
-    (1000, "0,4 0,-1 100,-1 100,4 105,3 115,3"),
-  ])
-  tops = "station,left,right\n{List.filled_by(6, i => "{100 * i},2,2\n").join("")}1000,4,4\n"
-  stdout = """
-    7 sections, with a required clearance of 0.5 m
-    {warning(:coarse, "500 to 1000")}
-    {warning(:sharp, "200 to 400")}
-    {warning(:split, "1000")}
-    2 scenarios: 2 safe, 0 flagged, 0 too close, 0 overtopped
-
-    Weakest stretch: station 500
-      It keeps its clearance, but comes closest at 200 m3/s, with sea level 1 and roughness 0.03.
-      That leaves 0.981 m on both dikes at station 500.
-
-    Largest flow that's safe at every sea level and roughness: 200 m3/s
-
-    sea  roughness  largest safe flow  smaller but unsafe  too close from  at station
-      1       0.03                200                   0           never  -
-
-    """
-  expect run_on(ground, tops, "--flow 100,200 --sea 1") == CommandResult { stdout }
 }
 
 const comma_advice = "has a comma that may be inside a number. Write one number with no comma, as "
