@@ -1,7 +1,8 @@
 import server/scenarios { CommandResult }
-import ./inputs { Files, Surveyed, stepped }
+import ./inputs { Files, Surveyed, flat, stepped }
 import ./main { run_tool }
 import ./shapes { picking, rectangle, scenario, section }
+import ./warnings_model { warning }
 
 test "only picked sections get rows" {
   sections = picking(List.filled_by(3, i => section(F64(i), rectangle(10.0, 0.0))), 1, 2)
@@ -64,6 +65,26 @@ test "a floodplain can have all of the flow, and its conveyance is held" with sc
 
     """
   expect run_tool(files, "--banks banks.csv --clearance 0.5 {options}") == CommandResult { stdout }
+}
+
+test "without banks, the whole flow is in the channel" with scenarios {
+  files =
+    Files.of([Surveyed(0.0, flat(60.0, -3.0), "2,2"), Surveyed(1000.0, flat(60.0, -1.0), "4,4")])
+  options = "--flow 0,150.125 --sea -0.5,1 --roughness 0.03 --clearance 0.5 --report flows"
+  stdout = """
+    flow,sea,roughness,station,level,left,channel,right,flagged
+    0,-0.5,0.03,0,-0.500,0,0,0,no
+    0,-0.5,0.03,1000,-0.500,0,0,0,no
+    150.125,-0.5,0.03,0,-0.500,0,150.125,0,no
+    150.125,-0.5,0.03,1000,0.025,0,150.125,0,no
+    0,1,0.03,0,1.000,0,0,0,no
+    0,1,0.03,1000,1.000,0,0,0,no
+    150.125,1,0.03,0,1.000,0,150.125,0,no
+    150.125,1,0.03,1000,1.091,0,150.125,0,no
+
+    """
+  expect run_tool(files, "{options} {each("--plain", "")}")
+    == CommandResult { stdout, stderr: "backwater: {warning(:coarse, "0 to 1000")}\n" }
 }
 
 // The middles of the rows differ: the bed, level, clearance and dikes, or the level and the flows.

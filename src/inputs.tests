@@ -23,7 +23,7 @@ pub fn Files.of(river: [Surveyed]) -> Files {
   }
 }
 
-const bank_header = "station,left_bank,right_bank,left_factor,channel_factor,right_factor"
+pub const bank_header = "station,left_bank,right_bank,left_factor,channel_factor,right_factor"
 
 pub fn point_rows(station: F64, points: Str) -> Text {
   points.words().map(point => "{station},{point}\n").join("")

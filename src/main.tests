@@ -1,7 +1,7 @@
 // Runs the real main on a simulated machine, and tests its options and exit codes.
 import sim
 import server/scenarios { CommandResult, run_command, start_command }
-import ./inputs { Files, flume }
+import ./inputs { Files, Surveyed, flume }
 import ./warnings_model { warning }
 
 pub const report_names: List<Text> = Report.all.map(report => "{report.name}")
@@ -81,82 +81,8 @@ test "a reader that goes away ends the tool with 141" with scenarios {
   })
 }
 
-// Runs the tool on these two files.
-fn run_on(sections_text: Str, dikes_text: Str, options: Str) -> CommandResult {
-  var ended = CommandResult { exit_code: -1 }
-  scenarios.run(
-    main,
-    autostart: false,
-    files: [("s.csv", sections_text), ("d.csv", dikes_text)],
-    () => {
-      ended = run_command("s.csv d.csv --roughness 0.03 --clearance 0.5 {options}")
-    },
-  )
-  ended
-}
-
-test "a spreadsheet's empty rows are skipped" with scenarios {
-  spaced = """
-    station,offset,elevation,note
-    ,,,
-    0,0,-4,
-    0,60,-4,
-    ,,,
-    500,0,-3.9,
-     , ,,
-    500,60,-3.9,
-    ,
-    1000,0,-3.8,
-    1000,60,-3.8,
-    ,,,,,
-
-    """
-  spaced_dikes = "station,left,right\n0,3,3\n,,\n500,3.2,2.6\n1000,3.3,3.3\n,,\n"
-  stdout = """
-    flow,sea,roughness,station,bed,level,clearance,dikes,flagged
-    400,1,0.03,0,-4,1.000,2.000,clear,no
-    400,1,0.03,500,-3.9,1.115,1.485,clear,no
-    400,1,0.03,1000,-3.8,1.229,2.071,clear,no
-
-    """
-  expect run_on(spaced, spaced_dikes, "--flow 400 --sea 1 --report profiles")
-    == CommandResult { stdout }
-}
-
-test "a row that has only a note is refused, on its own line" with scenarios {
-  noted = "station,offset,elevation,note\n0,0,-4,\n,,,\n0,60,-4,\n,,,bridge\n"
-  stderr = "backwater: s.csv: line 5: the offset column needs a number\n"
-  expect run_on(noted, "station,left,right\n0,3,3\n", "--flow 400 --sea 1")
-    == CommandResult { exit_code: 2, stderr }
-}
-
-// Returns the sections of a channel that's 60 m wide, from each one's station and bed.
-fn channel_of(beds: [(F64, Int)]) -> Text {
-  rows = beds.map(((station, bed)) => "{station},0,{bed}\n{station},60,{bed}\n")
-  "station,offset,elevation\n{rows.join("")}"
-}
-
-test "without banks, the whole flow is in the channel" with scenarios {
-  ground = channel_of([(0.0, -3), (1000.0, -1)])
-  options = "--flow 0,150.125 --sea -0.5,1 --report flows {each("--plain", "")}"
-  stdout = """
-    flow,sea,roughness,station,level,left,channel,right,flagged
-    0,-0.5,0.03,0,-0.500,0,0,0,no
-    0,-0.5,0.03,1000,-0.500,0,0,0,no
-    150.125,-0.5,0.03,0,-0.500,0,150.125,0,no
-    150.125,-0.5,0.03,1000,0.025,0,150.125,0,no
-    0,1,0.03,0,1.000,0,0,0,no
-    0,1,0.03,1000,1.000,0,0,0,no
-    150.125,1,0.03,0,1.000,0,150.125,0,no
-    150.125,1,0.03,1000,1.091,0,150.125,0,no
-
-    """
-  expect run_on(ground, "station,left,right\n0,2,2\n1000,4,4\n", options)
-    == CommandResult { stdout, stderr: "backwater: {warning(:coarse, "0 to 1000")}\n" }
-}
-
 test "the help doesn't say that --banks or --stations can be repeated" with scenarios {
-  run = run_on("", "", "--help")
+  run = run_tool(flume, "--help")
   expect run.exit_code == 0 and run.stdout.starts_with("usage: backwater")
   expect run.stdout.lines()
       .filter(line => line.ends_with("(can be repeated)"))
@@ -164,12 +90,6 @@ test "the help doesn't say that --banks or --stations can be repeated" with scen
     == ["--flow", "--sea", "--roughness", "--clearance"]
   expect run.stdout.contains("  --banks FILE ")
   expect run.stdout.contains("  --stations FROM:TO ")
-}
-
-// Returns the sections file, from each station and its points, which are written as "0,4 10,-3".
-fn ground_of(surveyed: [(Int, Str)]) -> Text {
-  rows = surveyed.flat_map(((station, points)) => points.words().map(p => "{station},{p}\n"))
-  "station,offset,elevation\n{rows.join("")}"
 }
 
 const comma_advice = "has a comma that may be inside a number. Write one number with no comma, as "
@@ -187,8 +107,11 @@ test "a comma inside a number is refused" with scenarios {
   expect refusal(flume, "--clearance 0.5 {options}") == "backwater: {option} {comma_advice}"
 }
 
-test "other lists are read as lists" with scenarios {
-  ground = ground_of([(0, "0,4.2 0,-5 100,-5 100,4.2"), (500, "0,4 0,-5 100,-5 100,4 105,1 125,1")])
+test "a list whose commas aren't in doubt gives a row for each value" with scenarios {
+  files = Files.of([
+    Surveyed(0.0, "0,4.2 0,-5 100,-5 100,4.2", "4.2,4.2"),
+    Surveyed(500.0, "0,4 0,-5 100,-5 100,4 105,1 125,1", "4,4"),
+  ])
   flows = each("0,100,2,1000,50,200 --flow 5.0,740", "0,100,2,1000,50,200,5 --flow 740")
   stdout = """
     flow,sea,roughness,verdict,first_too_close,weakest,clearance,overtopped,flagged
@@ -202,7 +125,7 @@ test "other lists are read as lists" with scenarios {
     1000,2.0005,0.03,safe,,500,1.904,,
 
     """
-  tops = "station,left,right\n0,4.2,4.2\n500,4,4\n"
-  expect run_on(ground, tops, "--flow {flows} --sea 2.0005 --report scenarios")
+  options = "--flow {flows} --sea 2.0005 --roughness 0.03 --clearance 0.5 --report scenarios"
+  expect run_tool(files, options)
     == CommandResult { stdout, stderr: "backwater: {warning(:split, "500")}\n" }
 }

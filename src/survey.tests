@@ -1,4 +1,7 @@
 import sim
+import server/scenarios { CommandResult }
+import ./inputs { Files, bank_header }
+import ./main { run_tool }
 import ./quick_survey
 
 const ground = "station,offset,elevation\n500,0,-1\n500,20,-1.5\n0,0,-2\n0,30,-2\n"
@@ -130,8 +133,6 @@ test "the quick reader reads what the full one does, or gives up if it's damaged
   }
 }
 
-const bank_header = "station,left_bank,right_bank,left_factor,channel_factor,right_factor"
-
 // Takes the row for station 500, whose offsets go from 0 to 20.
 fn bank_problem(row: Str) -> Text {
   var read = Ground.parse(ground)
@@ -177,4 +178,41 @@ test "a factor is from 0.1 to 100, even where there's no floodplain" {
   factors = List.filled_by(3, p => if p == part { "{cell}" } else { "1" })
   expect bank_problem("500,0,20,{factors.join(",")}")
     == if expected == "" { "none" } else { "line 4: the {name}_factor column {expected}" }
+}
+
+test "a spreadsheet's empty rows are skipped" with scenarios {
+  spaced = """
+    station,offset,elevation,note
+    ,,,
+    0,0,-4,
+    0,60,-4,
+    ,,,
+    500,0,-3.9,
+     , ,,
+    500,60,-3.9,
+    ,
+    1000,0,-3.8,
+    1000,60,-3.8,
+    ,,,,,
+
+    """
+  spaced_dikes = "station,left,right\n0,3,3\n,,\n500,3.2,2.6\n1000,3.3,3.3\n,,\n"
+  files = Files { sections: spaced, dikes: spaced_dikes }
+  stdout = """
+    flow,sea,roughness,station,bed,level,clearance,dikes,flagged
+    400,1,0.03,0,-4,1.000,2.000,clear,no
+    400,1,0.03,500,-3.9,1.115,1.485,clear,no
+    400,1,0.03,1000,-3.8,1.229,2.071,clear,no
+
+    """
+  expect run_tool(files, "--flow 400 --sea 1 --roughness 0.03 --clearance 0.5 --report profiles")
+    == CommandResult { stdout }
+}
+
+test "a row that has only a note is refused, on its own line" with scenarios {
+  noted = "station,offset,elevation,note\n0,0,-4,\n,,,\n0,60,-4,\n,,,bridge\n"
+  files = Files { sections: noted, dikes: "station,left,right\n0,3,3\n" }
+  stderr = "backwater: s.csv: line 5: the offset column needs a number\n"
+  expect run_tool(files, "--flow 400 --sea 1 --roughness 0.03 --clearance 0.5")
+    == CommandResult { exit_code: 2, stderr }
 }
