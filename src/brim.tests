@@ -18,7 +18,7 @@ test "a mean width goes to the nearest centimeter, and a half goes up" {
 }
 
 // The shores are a third of the way along 1 m and 2.03 m of ground, so neither area is whole.
-test "so does a half that's made of two sloping shores" {
+test "a mean width rounds up a half that's made of two sloping shores" {
   expect mean_width(points_of([(0.0, 3.0), (1.0, 0.0), (3.03, 3.0)]), micro(1.0)) == 51
 }
 
@@ -27,7 +27,7 @@ test "the widest and deepest section has a mean width" {
   expect mean_width(points_of([(-1e8, -1e4), (1e8, 1e4)]), micro(9999.999999)) == 10_000_000_000
 }
 
-test "it has the area that the solvers use" (_seed: u8) {
+test "a mean width has the area that the solvers use" (_seed: u8) {
   points = any_points(-3.0)
   (geometry, height) = (Geometry.new(points), 1 + Sim.below(8_000_000))
   width = geometry.band_at(height).wetted_at(height).area / units.to_float(height)

@@ -37,13 +37,13 @@ fn expect_trustworthy(sections: [Section], chosen: Scenario) -> Int {
   lowest_count
 }
 
-test "a depth that seems slow, or the lowest with enough energy, is" (_seed: u8) {
+test "the lanes' quick tests of a depth can be trusted in a rough river" (_seed: u8) {
   (sections, _) = any_river(2, has_banks: each(false, true))
   _ = expect_trustworthy(sections, any_scenario())
 }
 
 // Critical depth is 0.467 m here, and the surplus hardly rises with the depth just above that.
-test "so is one that's close to critical, or only a film" (_seed: u8) {
+test "the lanes' quick tests can be trusted near critical flow, and in a film" (_seed: u8) {
   flume = List.filled_by(2, i => section(0.001 * F64(i), rectangle(10.0, 0.0)))
   _ = expect_trustworthy(flume, scenario(10.0, 0.467 + 0.000001 * F64(Sim.below(20_000))))
   _ = expect_trustworthy(

@@ -70,7 +70,7 @@ test "each member gets the plain solver's findings" (_seed: u8) {
   expect_plain_findings(picking_any(sections), [family], required)
 }
 
-test "so do families of several sizes, in a rough river" (_seed: u8) {
+test "families of several sizes get the plain findings in a rough river" (_seed: u8) {
   (sections, _) = any_river(15 + Sim.below(6), has_banks: each(false, true))
   seas = any_seas()
   families = List.filled_by(3, _ => Family {
@@ -83,7 +83,7 @@ test "so do families of several sizes, in a rough river" (_seed: u8) {
 }
 
 // The weakest section is above the mouth, where the members may be out of order.
-test "so do families in an irregular river, with seas from below the bed upward" (_seed: u8) {
+test "an irregular river's families get the plain findings, from a dry bed upward" (_seed: u8) {
   var sections = any_irregular_river(has_banks: each(false, true))
   seas = List<Elevation>.filled_by(9, n => micro(0.5 * F64(n) - 0.5))
   family = Family { flow: micro(sim.one_of([83.0, 130.0])), roughness: 80_000, seas }
@@ -110,7 +110,7 @@ test "a member can overtop a dike that the outer ones both stay below" {
 // Below the long reach, a smooth shelf beside a choked channel takes over the flow within a few
 // centimeters. The whole section is deep, so its shape gives no hint of that. The middle member's
 // water ends up the highest, by far.
-test "so can one whose water is just over a smooth floodplain" {
+test "a member that's just over a smooth floodplain can be the only one to overtop a dike" {
   shelf = points_of([(0.0, 0.0), (10.0, 0.0), (10.0, 10.0), (20.0, 10.0)])
   banks = banks_at(0.0, 10.0, [1.0, 100.0, 0.1])
   var sections = List.filled_by(20, i => section(0.001 * F64(i), shelf, banks: banks))
@@ -126,7 +126,7 @@ test "so can one whose water is just over a smooth floodplain" {
   expect_plain_findings(sections, [family], 500_000)
 }
 
-test "so do extreme families, in extreme rivers" {
+test "extreme families get the plain findings in extreme rivers" {
   (river_width, gap) = (each(0.000001, 1e8), each(0.000001, 1e6))
   bed_rise = each(-400.0, 0.0, 400.0)
   sections =

@@ -4,7 +4,7 @@ import ./main { run_tool }
 import ./shapes { picking, rectangle, scenario, section }
 import ./warnings_model { warning }
 
-test "only picked sections get rows" {
+test "only picked sections get rows in the flows report" {
   sections = picking(List.filled_by(3, i => section(F64(i), rectangle(10.0, 0.0))), 1, 2)
   stations = Cells.new(3, (edit out, i) => out.extend("{i},"))
   stages = List.filled_by(3, i => Stage { depth: 1000 * i, is_flagged: i != 1 })

@@ -4,7 +4,7 @@ import ./shapes { any_ditch, any_points, micro, points_of, with_floodplain }
 
 fn is_close(a: F64, b: F64) -> Bool { (a - b).abs() <= 1e-9 * (1.0 + b.abs()) }
 
-test "a trapezoid, and the walls above it" {
+test "the water has the right shape in a trapezoid, and between the walls above it" {
   geometry = Geometry.new(points_of([(0.0, 1.0), (4.0, -2.0), (14.0, -2.0), (18.0, 1.0)]))
   expect geometry.bed == micro(-2.0)
   half = geometry.band_at(micro(1.5)).wetted_at(micro(1.5))

@@ -16,7 +16,7 @@ test "each lane gets the plain solver's answer, whatever is in the other lanes" 
   expect_plain_answers(sections, List.filled_by(80 - Sim.below(80), _ => any_scenario()))
 }
 
-test "so do extreme scenarios, in extreme rivers" {
+test "the lanes give the plain answers for extreme scenarios in extreme rivers" {
   river_width = each(0.000001, 10.0, 1e8)
   (gap, bed_rise) = (each(0.000001, 1e7), each(-4000.0, 0.0, 4000.0))
   sections =
@@ -32,7 +32,7 @@ test "so do extreme scenarios, in extreme rivers" {
 }
 
 // Each is also solved alone, since the first lane of a group picks the band that the rest try.
-test "so do scenarios of any size, in irregular rivers of any size" (_seed: u8) {
+test "the lanes give the plain answers for scenarios and rivers of any size" (_seed: u8) {
   sections = any_extreme_river(4, has_banks: each(false, true))
   scenarios = List.filled_by(6, _ => any_extreme_scenario())
   expect_plain_answers(sections, scenarios)
@@ -40,13 +40,13 @@ test "so do scenarios of any size, in irregular rivers of any size" (_seed: u8) 
 }
 
 // The friction slope in the sluice is so steep that the forecast above it overflows.
-test "so does a flood through a sluice, below a section with many points" {
+test "the lanes give the plain answer for a flood through a sluice, below a valley" {
   valley = points_of(List.filled_by(19, i => (100.0 * F64(i), 0.25 * F64(i))))
   sections = [section(0.0, rectangle(0.1, 0.0)), section(20_000.0, valley)]
   expect_plain_answers(sections, [scenario(1000.0, 1.0, roughness: 0.1)])
 }
 
-test "so do trickles that spill from a ditch onto a shelf" (_seed: u8) {
+test "the lanes give the plain answers for trickles from a ditch onto a shelf" (_seed: u8) {
   ditch = any_ditch()
   sections = [section(0.0, rectangle(1000.0, -10.0)), section(1.0, ditch)]
   expect_plain_answers(sections, List.filled_by(width, k => {
@@ -56,14 +56,14 @@ test "so do trickles that spill from a ditch onto a shelf" (_seed: u8) {
 }
 
 // These levels pass through the floodplain's, where the larger flows have two solutions or none.
-test "so do lanes that are close to critical flow, or to a floodplain" {
+test "the lanes give the plain answers close to critical flow, or to a floodplain" {
   sections = List.filled_by(4, i => section(F64(i), with_floodplain(0.01 * F64(i % 2))))
   flow = each(5.0, 30.0, 80.0)
   expect_plain_answers(sections, List.filled_by(32, k => scenario(flow, 1.9 + 0.005 * F64(k))))
 }
 
 // Whole groups share a band here, or straddle a few, and the forecasts mostly hit.
-test "so do similar scenarios in a smooth river" (_seed: u8) {
+test "the lanes give the plain answers for similar scenarios in a smooth river" (_seed: u8) {
   sections = lowland_river(6, sim.one_of([1.0, 50.0, 2000.0]), has_banks: each(false, true))
   (flow, sea) = (F64(Sim.below(4000)), F64(Sim.below(100)) / 10.0)
   expect_plain_answers(
@@ -72,7 +72,7 @@ test "so do similar scenarios in a smooth river" (_seed: u8) {
   )
 }
 
-test "so do they where only some of the sections are divided" (_seed: u8) {
+test "the lanes give the plain answers where only some sections are divided" (_seed: u8) {
   rivers = [lowland_river(8, 50.0), lowland_river(8, 50.0, has_banks: true)]
   sections = List.filled_by(8, i => copy rivers[Sim.below(2)][i])
   expect_plain_answers(sections, List.filled_by(70, k => scenario(40.0 * F64(k), 6.0)))

@@ -56,7 +56,7 @@ test "a divided section's conveyance grows no faster than its bound, at any dept
 }
 
 // A looser bound would only cost time, so no answer would show it.
-test "that bound is one over the depth in a wide, flat section, whatever its factors" {
+test "the bound on widening is one over the depth in a wide, flat section, whatever its factors" {
   geometry = Geometry.divided(rectangle(1e5, 0.0), banks_at(2e4, 7e4, [0.1, 1.0, 100.0]))
   expect 0.5 <= most_divided_widening(geometry, micro(2.0)) < 0.5001
 }

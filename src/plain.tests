@@ -89,7 +89,7 @@ test "a sliver of fast flow inside a band is found" {
 }
 
 // This trickle is slow at the ditch's brim and a micrometer above it, but fast in between.
-test "so is one that's thinner than a micrometer" {
+test "a sliver of fast flow that's thinner than a micrometer is found" {
   ditch = points_of([(0.0, 0.0), (0.016, 0.0), (0.016, 0.0008), (1000.0, 0.000801)])
   river = [section(0.0, rectangle(1000.0, -10.0)), section(1.0, ditch)]
   stages = profile(river, scenario(0.000001, 0.0009, roughness: 0.0))

@@ -64,7 +64,7 @@ test "a micrometer decides the rounding and the state of the dikes" {
   expect_plain_rows(sections, seas.map(sea => scenario(0.0, sea)), 250_000)
 }
 
-test "the longest numbers fit" {
+test "the longest numbers fit in a profile's row" {
   bed = each(-9999.999999, 9999.999998)
   sections = List.filled_by(3, i => {
     section(F64(i) - 99_999_999.999999, rectangle(0.000001, bed), dike: bed + 0.000001)
@@ -93,7 +93,7 @@ test "a long river fills several runs and pages" {
 }
 
 // The dikes that are 2 km high make the rows long, so that they're printed the slow way.
-test "only picked sections get rows, wherever they start and end in a run" {
+test "only picked sections get rows in the profiles, wherever they start and end in a run" {
   (first, end) = each((0, 1), (1, 63), (63, 65), (64, 128), (5, 129), (129, 130))
   dike = each(2.0, 2000.0)
   river = List.filled_by(130, i => section(F64(i), rectangle(10.0, 0.01 * F64(i)), dike: dike))

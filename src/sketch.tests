@@ -22,7 +22,7 @@ test "a depth that makes no sense still gets a band" {
   expect found == [0, 0, u32(geometry.bands.size - 1)]
 }
 
-test "so does any float, by either search, however many bands there are" (
+test "any float gets a band, by either search, however many bands there are" (
   any_float: F32,
   _seed: u8,
 ) {

@@ -9,7 +9,7 @@ expect Range.parse("7:7.0000004") == Range { from: 7_000_000, to: 7_000_000 }
 expect Range.parse("7.000001:7") fails Problem.backward
 expect Range.parse("1e300:7") fails Problem.backward
 
-test "anything but two numbers joined by a colon is refused" {
+test "a range is refused unless it's two numbers joined by a colon" {
   text = each("", ":", "1", "1:", ":1", "1:2:1", "1::2", "1,2", "1:2,3:4", "a:b", "0:inf", "nan:1")
   expect Range.parse(text) fails Problem.malformed
 }

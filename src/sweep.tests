@@ -65,7 +65,7 @@ table Item | written: Str | value: F64 | is_digit: Bool | is_group: Bool | is_pa
   padded   | "03"         | 3.0        | false          | false          | true
 }
 
-test "any other list means what its items do" {
+test "a list means what its items do, unless a comma is in doubt" {
   items = [each(Item.all), each(Item.all), each(Item.all)]
   text = items.map(item => item.written).join(",")
   if [1, 2].any(i => items[i].is_padded or (items[i - 1].is_digit and items[i].is_group)) {

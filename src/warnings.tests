@@ -36,7 +36,7 @@ test "the lowest of a reach's four dikes sets its height" {
   expect places(sections) == "0 to 500"
 }
 
-test "reaches that share a section are joined, and others aren't" {
+test "coarse reaches that share a section are joined, and others aren't" {
   beds = [(-300.5, 0.0), (0.0, 2.0), (200.0, 0.0), (400.0, 0.0), (600.0, 2.0), (650.0, 0.0)]
   expect places(river_of(beds)) == "-300.5 to 200, 400 to 600"
 }
