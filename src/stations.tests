@@ -1,5 +1,5 @@
 import server/scenarios { CommandResult }
-import ./inputs { Files, Surveyed, coarse, example, flume }
+import ./inputs { Files, Surveyed, coarse, example, flat, flume }
 import ./main { output, refusal, report_names, run_tool }
 import ./shapes { rectangle, section }
 import ./warnings_model { warning }
@@ -206,4 +206,23 @@ test "the example river's upper dikes hold more than the one at 14000" with scen
   lines = run_tool(example, "{options} --banks banks.csv").stdout.lines().map(line => "{line}")
   expect lines[0] == "3 of 11 sections (station 16000 to 20000), with a required clearance of 0.5 m"
   expect lines.has("Largest flow that's safe at every sea level and roughness: 1740 m3/s")
+}
+
+test "a scenario that loses the clearance still lists a flag upstream of the range" with scenarios {
+  files = Files.of([
+    Surveyed(0.0, flat(50.0, -3.0), "3,3"),
+    Surveyed(800.0, flat(50.0, -2.9), "2.6,3"),
+    Surveyed(850.0, flat(50.0, 1.5), "6,6"),
+  ])
+  options = "--flow 50,400 --sea 0.5,2.2 --roughness 0.03 --clearance 0.5 --stations 0:800"
+    + " --report scenarios"
+  stdout = """
+    flow,sea,roughness,verdict,first_too_close,weakest,clearance,overtopped,flagged
+    50,0.5,0.03,flagged,,800,2.086,,850
+    400,0.5,0.03,flagged,,800,1.384,,850
+    50,2.2,0.03,too_close,800,800,0.396,,
+    400,2.2,0.03,too_close,800,800,0.160,,850
+
+    """
+  expect run_tool(files, options) == CommandResult { stdout }
 }

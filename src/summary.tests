@@ -1,6 +1,6 @@
 import sim
 import server/scenarios { CommandResult }
-import ./inputs { flume, gentle }
+import ./inputs { Files, Surveyed, flat, flume, gentle }
 import ./main { output, run_tool }
 import ./plain
 import ./river { Scenario }
@@ -232,4 +232,82 @@ test "--plain sums up four sea levels without the families" with scenarios {
 
     """
   expect run_tool(gentle, options) == CommandResult { stdout }
+}
+
+test "the scenario that comes closest is found among five sea levels, far upstream" with scenarios {
+  files = Files.of(List.filled_by(21, i => {
+    dikes = if i == 18 { "4.6,5.5" } else { "5.5,5.5" }
+    Surveyed(250.0 * F64(i), flat(80.0, 0.02 * F64(i) - 4.0), dikes)
+  }))
+
+  options = "--flow 200,520 --sea 0:2:0.5 --roughness 0.03 --clearance 0.5"
+  stdout = """
+    21 sections, with a required clearance of 0.5 m
+    10 scenarios: 10 safe, 0 flagged, 0 too close, 0 overtopped
+
+    Weakest stretch: station 4500
+      It keeps its clearance, but comes closest at 520 m3/s, with sea level 2 and roughness 0.03.
+      That leaves 2.092 m on the left dike at station 4500.
+
+    Largest flow that's safe at every sea level and roughness: 520 m3/s
+
+    sea  roughness  largest safe flow  smaller but unsafe  too close from  at station
+      0       0.03                520                   0           never  -
+    0.5       0.03                520                   0           never  -
+      1       0.03                520                   0           never  -
+    1.5       0.03                520                   0           never  -
+      2       0.03                520                   0           never  -
+
+    """
+  expect run_tool(files, options) == CommandResult { stdout }
+}
+
+test "a sill that only a large flow drowns leaves several smaller flows unsafe" with scenarios {
+  files = Files.of([
+    Surveyed(0.0, flat(40.0, -2.0), "5,5"),
+    Surveyed(3000.0, flat(40.0, -2.0), "5,5"),
+    Surveyed(3050.0, flat(40.0, 0.2), "5,5"),
+    Surveyed(3100.0, flat(40.0, -2.0), "5,5"),
+  ])
+  options = "--flow 10,20,150,250,450 --sea 0 --roughness 0.035 --clearance 0.5"
+  stdout = """
+    4 sections, with a required clearance of 0.5 m
+    5 scenarios: 1 safe, 3 flagged, 1 too close, 0 overtopped
+      In all, 4 have a section with no slow, deep flow. Levels from there upstream are estimates.
+
+    Weakest stretch: station 3000 to 3100
+      It loses its clearance first, at 450 m3/s, with sea level 0 and roughness 0.035.
+      That leaves 0.206 m on both dikes at station 3100.
+
+    Largest flow that's safe at every sea level and roughness: 250 m3/s
+      But 3 smaller flows aren't always safe.
+
+    sea  roughness  largest safe flow  smaller but unsafe  too close from  at station
+      0      0.035                250                   3             450  3000 to 3100
+
+    """
+  expect run_tool(files, options) == CommandResult { stdout }
+}
+
+test "a tide that just covers a wide marsh is flagged, far below the dikes" with scenarios {
+  files = Files.of([Surveyed(0.0, "0,1 1000,1 1000,-4 1100,-4 1100,1 2100,1", "5,5")])
+  options = "--flow 100:1500:100 --sea 0.99,1.1,1.2 --roughness 0.03 --clearance 0.5"
+  stdout = """
+    1 section, with a required clearance of 0.5 m
+    45 scenarios: 42 safe, 3 flagged, 0 too close, 0 overtopped
+      In all, 3 have a section with no slow, deep flow. Levels from there upstream are estimates.
+
+    Weakest stretch: station 0
+      It keeps its clearance, but comes closest at 100 m3/s, with sea level 1.2 and roughness 0.03.
+      That leaves 3.800 m on both dikes at station 0.
+
+    Largest flow that's safe at every sea level and roughness: 1200 m3/s
+
+     sea  roughness  largest safe flow  smaller but unsafe  too close from  at station
+    0.99       0.03               1500                   0           never  -
+     1.1       0.03               1200                   0           never  -
+     1.2       0.03               1500                   0           never  -
+
+    """
+  expect run_tool(files, options) == CommandResult { stdout }
 }

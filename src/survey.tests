@@ -1,7 +1,7 @@
 import sim
 import server/scenarios { CommandResult }
 import ./inputs { Files, bank_header }
-import ./main { run_tool }
+import ./main { refusal, run_tool }
 import ./quick_survey
 
 const ground = "station,offset,elevation\n500,0,-1\n500,20,-1.5\n0,0,-2\n0,30,-2\n"
@@ -215,4 +215,45 @@ test "a row that has only a note is refused, on its own line" with scenarios {
   stderr = "backwater: s.csv: line 5: the offset column needs a number\n"
   expect run_tool(files, "--flow 400 --sea 1 --roughness 0.03 --clearance 0.5")
     == CommandResult { exit_code: 2, stderr }
+}
+
+test "a spreadsheet's export is solved from its lowest station, whatever its order" with scenarios {
+  rows: [Str; 5] = [
+    "Elevation,Note,STATION,Offset",
+    `-1.9,"left, at the quay",400,0`,
+    "-2,,100,0",
+    "-1.9,,400,30",
+    `-2,,100,"30"`,
+  ]
+  files = Files {
+    sections: "{rows.join("\r\n")}\r\n",
+    dikes: "right,station,left\r\n1.5,400,1.9\r\n2.5,100,2\r\n",
+  }
+
+  options = "--flow 65,210 --sea -3 --sea 1.25"
+    + " --roughness 0.03 --clearance 0.8 --clearance 0.2 --report profiles"
+  stdout = """
+    flow,sea,roughness,station,bed,level,clearance,dikes,flagged
+    65,-3,0.03,100,-2,-1.217,3.217,clear,yes
+    65,-3,0.03,400,-1.9,-0.257,1.757,clear,no
+    210,-3,0.03,100,-2,-0.290,2.290,clear,yes
+    210,-3,0.03,400,-1.9,1.140,0.360,too_close,no
+    65,1.25,0.03,100,-2,1.250,0.750,too_close,no
+    65,1.25,0.03,400,-1.9,1.283,0.217,too_close,no
+    210,1.25,0.03,100,-2,1.250,0.750,too_close,no
+    210,1.25,0.03,400,-1.9,1.584,-0.084,overtopped,no
+
+    """
+  expect run_tool(files, options) == CommandResult { stdout }
+}
+
+test "an extra row of dikes or banks is refused, with its file and line" with scenarios {
+  sections = "station,offset,elevation\n0,0,-4\n0,60,-4\n500,0,-3.9\n500,60,-3.9\n"
+  tops = "station,left,right\n0,3,3\n500,3,3\n"
+  banks = "{bank_header}\n0,10,50,2,1,2\n250,10,50,2,1,2\n500,10,50,2,1,2\n"
+  options = "--flow 400 --sea 1 --roughness 0.03 --clearance 0.5"
+  expect refusal(Files { sections, dikes: "{tops},,\n500,4,4\n" }, options)
+    == "backwater: d.csv: line 5: this station is listed twice"
+  expect refusal(Files { sections, dikes: tops, banks }, "{options} --banks banks.csv")
+    == "backwater: banks.csv: line 3: no section was surveyed at this station"
 }

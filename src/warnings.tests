@@ -192,6 +192,33 @@ test "both ends of a narrow bridge are warned about" with scenarios {
   expect run_tool(files, options) == CommandResult { stdout }
 }
 
+// The comma in `12,500` is not in doubt, so those are two flows.
+test "mean widths are rounded to the centimeter before they are compared" with scenarios {
+  files = Files.of([
+    Surveyed(0.0, flat(100.0, -3.0), "2,2"),
+    Surveyed(100.0, flat(150.004, -3.0), "2,2"),
+    Surveyed(200.0, flat(100.0, -3.0), "2,2"),
+    Surveyed(300.0, flat(150.005, -3.0), "2,2"),
+  ])
+  options = "--flow 12,500 --sea 1 --roughness 0.03 --clearance 0.5"
+  stdout = """
+    4 sections, with a required clearance of 0.5 m
+    {warning(:sharp, "200 to 300")}
+    2 scenarios: 2 safe, 0 flagged, 0 too close, 0 overtopped
+
+    Weakest stretch: station 300
+      It keeps its clearance, but comes closest at 500 m3/s, with sea level 1 and roughness 0.03.
+      That leaves 0.909 m on both dikes at station 300.
+
+    Largest flow that's safe at every sea level and roughness: 500 m3/s
+
+    sea  roughness  largest safe flow  smaller but unsafe  too close from  at station
+      1       0.03                500                   0           never  -
+
+    """
+  expect run_tool(files, options) == CommandResult { stdout }
+}
+
 // Split sections
 
 test "land that's surveyed behind the example's dikes is warned about" with scenarios {
