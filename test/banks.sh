@@ -1,9 +1,9 @@
 #!/bin/sh
 # Runs the built program with banks, on a river of real size, and compares its two solvers.
 set -eu
+. "$(dirname "$0")/common.sh"
 
-python3 "$(dirname "$0")/make_river.py" 2000 100
-run() { "$PROGRAM" sections.csv dikes.csv --clearance 0.5 "$@"; }
+make_river 2000 100
 banks='--banks banks.csv'
 few='--flow 100:10000:1100 --sea -1,0,1,2,3.75 --roughness 0.025,0.04'
 

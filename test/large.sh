@@ -1,9 +1,9 @@
 #!/bin/sh
 # Runs the built program on a river of real size, and compares its two solvers.
 set -eu
+. "$(dirname "$0")/common.sh"
 
-python3 "$(dirname "$0")/make_river.py" 2000 100
-run() { "$PROGRAM" sections.csv dikes.csv --clearance 0.5 "$@"; }
+make_river 2000 100
 
 # 10,000 scenarios, which is 20 million water levels.
 many='--flow 100:10000:100 --sea -1:3.75:0.25 --roughness 0.025:0.045:0.005'
@@ -25,15 +25,7 @@ cmp plain profiles
 awk -F, 'NR > 1 && $6 < $5 { exit 1 }' profiles
 awk -F, '$4 == "safe" && $8 $9 != "" { exit 1 }' scenarios
 
-# A whole flood study of 400,000 scenarios, most of which are settled by their neighbors. Its report
-# is 2 GB, so only the counts of the verdicts are kept, and the rows of 225 scenarios.
-study='--flow 20:10000:20 --sea -1:3.9:0.1 --roughness 0.02:0.05:0.002'
-sample='--flow 40:10000:680 --sea -0.8,0.3,1.4,2.7,3.8 --roughness 0.02,0.034,0.05'
-run $sample --report scenarios --plain > plain
-run $study --report scenarios | python3 "$(dirname "$0")/sample_rows.py" plain counts > sampled
-cmp plain sampled
-run $study > summary
-grep -qx "400,000 scenarios: $(cat counts)" summary
+check_study
 
 run $sample --plain > plain
 run $sample > summary
@@ -41,7 +33,7 @@ cmp plain summary
 
 # These sweeps take several slabs. The first has too many sea levels for one family, and the second
 # too many families for one slab. The river is short, so that the plain solver can do them all.
-python3 "$(dirname "$0")/make_river.py" 3 8
+make_river 3 8
 for sweep in '--flow 2:8200:2 --sea -1:5.4:0.1' '--flow 0.1:6600:0.1 --sea 2:5:1'; do
   for report in summary scenarios; do
     run $sweep --roughness 0.02,0.03 --report $report --plain > plain

@@ -13,9 +13,15 @@ import time
 
 program = os.path.abspath(sys.argv[1])
 output = sys.argv[2] if len(sys.argv) > 2 else os.devnull
-make_river = os.path.join(os.path.dirname(os.path.abspath(__file__)), "make_river.py")
-options = "sections.csv dikes.csv --clearance 0.5 --flow 20:10000:20 --roughness 0.02:0.05:0.002"
-runs = [("summary", "-1:3.9:0.1"), ("scenarios", "-1:3.9:0.1"), ("profiles", "-1:3:1"), ("flows", "-1:3:1")]
+helpers = os.path.dirname(os.path.abspath(__file__))
+make_river = os.path.join(helpers, "make_river.py")
+with open(os.path.join(helpers, "study.options")) as file:
+    study = file.read().split()
+
+# The reports that have a row for each section get a tenth of the sea levels.
+fewer_seas = study.copy()
+fewer_seas[study.index("--sea") + 1] = "-1:3:1"
+runs = [("summary", study), ("scenarios", study), ("profiles", fewer_seas), ("flows", fewer_seas)]
 runs += [(*run, "--banks", "banks.csv") for run in runs]
 
 rivers = [([], runs), (["150"], runs[:2]), (["50"], runs[:2])]
@@ -23,8 +29,9 @@ rivers = [([], runs), (["150"], runs[:2]), (["50"], runs[:2])]
 with tempfile.TemporaryDirectory() as folder:
     for slope, river_runs in rivers:
         subprocess.run([sys.executable, make_river, "2000", "100", *slope], cwd=folder, check=True)
-        for report, seas, *more in river_runs:
-            command = [program, *options.split(), "--sea", seas, "--report", report, *more]
+        for report, options, *more in river_runs:
+            command = [program, "sections.csv", "dikes.csv", "--clearance", "0.5", *options]
+            command += ["--report", report, *more]
             times = []
             for _ in range(5):
                 with open(output, "wb") as out:
