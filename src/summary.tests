@@ -1,6 +1,6 @@
 import sim
 import server/scenarios { CommandResult }
-import ./inputs { Files, Surveyed, flat, flume, gentle }
+import ./inputs { Files, Surveyed, example, flat, flume, gentle }
 import ./main { output, run_tool }
 import ./plain
 import ./river { Scenario }
@@ -310,4 +310,29 @@ test "a tide that just covers a wide marsh is flagged, far below the dikes" with
 
     """
   expect run_tool(files, options) == CommandResult { stdout }
+}
+
+test "the README's example prints what it shows" with scenarios {
+  options = "--flow 500:3000:50 --sea 0:4:2 --roughness 0.025,0.035 --clearance 0.5"
+  stdout = """
+    11 sections, with a required clearance of 0.5 m
+    306 scenarios: 106 safe, 0 flagged, 41 too close, 159 overtopped
+      In all, 14 have a section with no slow, deep flow. Levels from there upstream are estimates.
+
+    Weakest stretch: station 12000 to 14000
+      It loses its clearance first, at 1000 m3/s, with sea level 4 and roughness 0.035.
+      That leaves 0.494 m on the right dike at station 12000.
+
+    Largest flow that's safe at every sea level and roughness: 950 m3/s
+
+    sea  roughness  largest safe flow  smaller but unsafe  too close from  at station
+      0      0.025               1700                   0            1750  14000
+      0      0.035               1200                   0            1250  14000
+      2      0.025               1650                   0            1700  14000
+      2      0.035               1150                   0            1200  14000
+      4      0.025               1350                   0            1400  14000
+      4      0.035                950                   0            1000  12000 to 14000
+
+    """
+  expect run_tool(example, options) == CommandResult { stdout }
 }

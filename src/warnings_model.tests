@@ -1,4 +1,4 @@
-// A slow model of the warnings, written from the README's words. It shares no code with the tool.
+// A slow model of the warnings, from README.md and NOTES.md. It shares no code with the tool.
 import sim
 
 pub table Kind | doubt: Str {
